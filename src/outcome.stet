@@ -1,0 +1,106 @@
+// What happened to a message, going by its delivery receipts. Only which receipts exist matters,
+// and never when they came or how often.
+import csv { Csv }
+import json { Json }
+import sql { Row }
+
+// How many parts a message has, or which one is meant. A concatenated text counts them in a byte.
+pub type Parts = Int where 1 <= it <= 255
+
+pub type Status = delivered | failed | expired | rejected | enroute
+pub Status is Csv
+pub Status is Json
+pub Status is Row
+
+pub data Receipt { part: Parts, status: Status }
+
+pub type Outcome = delivered | failed | pending
+pub Outcome is Json
+pub Outcome is Row
+
+pub table reported_by(status: Status) -> Outcome {
+  :delivered                       => :delivered
+  :failed or :expired or :rejected => :failed
+  :enroute                         => :pending
+}
+
+pub spec fn has_arrived(receipts: [Receipt], part: Int) -> Bool {
+  receipts.any(receipt => receipt.part == part and receipt.status is :delivered)
+}
+
+pub spec fn is_lost(receipts: [Receipt], part: Int) -> Bool {
+  not has_arrived(receipts, part) and receipts.any(receipt => {
+    receipt.part == part and receipt.status is :failed | :expired | :rejected
+  })
+}
+
+pub spec fn all_arrived(parts: Int, receipts: [Receipt]) -> Bool {
+  every part in 1..=parts { has_arrived(receipts, part) }
+}
+
+pub spec fn any_lost(parts: Int, receipts: [Receipt]) -> Bool {
+  any part in 1..=parts { is_lost(receipts, part) }
+}
+
+// `receipts` are those of one attempt. A delivery wins over a failure, since carriers go on trying
+// after they have reported one.
+pub fn of_part(receipts: [Receipt], part: Int) -> Outcome {
+  claim (result is :delivered) == has_arrived(receipts, part)
+  claim (result is :failed) == is_lost(receipts, part)
+
+  if reports(receipts, part, :delivered) { return :delivered }
+  if reports(receipts, part, :failed) { :failed } else { :pending }
+}
+
+fn reports(receipts: [Receipt], part: Int, outcome: Outcome) -> Bool {
+  receipts.any(receipt => receipt.part == part and reported_by(receipt.status) == outcome)
+}
+
+// A receipt for a part that the message doesn't have counts for nothing.
+pub fn of_attempt(parts: Parts, receipts: [Receipt]) -> Outcome {
+  claim (result is :delivered) == all_arrived(parts, receipts)
+  claim (result is :failed) == any_lost(parts, receipts)
+
+  var is_whole = true
+  for part in 1..parts + 1 {
+    invariant is_whole == all_arrived(part - 1, receipts) and not any_lost(part - 1, receipts)
+
+    match of_part(receipts, part) {
+      :delivered => {}
+      :failed => return :failed
+      :pending => is_whole = false
+    }
+  }
+
+  if is_whole { :delivered } else { :pending }
+}
+
+// `attempts` has the receipts of each attempt. A phone can't join parts that came by different
+// attempts, so those never add up to a delivery.
+pub fn of_message(parts: Parts, attempts: [List<Receipt>]) -> Outcome {
+  claim (result is :delivered) == attempts.any(receipts => all_arrived(parts, receipts))
+  claim (result is :failed) == attempts.all(receipts => any_lost(parts, receipts))
+
+  if attempts.any(receipts => of_attempt(parts, receipts) is :delivered) { return :delivered }
+  if attempts.all(receipts => of_attempt(parts, receipts) is :failed) { :failed } else { :pending }
+}
+
+// True if each receipt in `fewer` is also in `more`, wherever and however often.
+pub spec fn are_among(fewer: [Receipt], more: [Receipt]) -> Bool {
+  every receipt in fewer { more.has(receipt) }
+}
+
+pub proof fn order_and_repeats_are_ignored(parts: Parts, a: [List<Receipt>], b: [List<Receipt>]) {
+  require a.size == b.size
+  require every i in 0..a.size { are_among(a[i], b[i]) and are_among(b[i], a[i]) }
+
+  claim of_message(parts, a) == of_message(parts, b)
+}
+
+// Neither a late receipt nor another attempt undoes a delivery.
+pub proof fn delivery_is_final(parts: Parts, before: [List<Receipt>], after: [List<Receipt>]) {
+  require before.size <= after.size
+  require every i in 0..before.size { are_among(before[i], after[i]) }
+
+  claim if of_message(parts, before) is :delivered { of_message(parts, after) is :delivered }
+}

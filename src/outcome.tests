@@ -1,0 +1,34 @@
+fn arrived(part: Parts) -> Receipt { Receipt { part, status: :delivered } }
+fn lost(part: Parts) -> Receipt { Receipt { part, status: :failed } }
+
+test "a message is pending until a final receipt comes" {
+  expect of_message(1, [[]]) == :pending
+  expect of_message(1, [[Receipt { part: 1, status: :enroute }]]) == :pending
+  expect of_message(2, [[arrived(1)]]) == :pending
+}
+
+test "one lost part fails the attempt" {
+  status = each(Status.failed, Status.expired, Status.rejected)
+  expect of_message(3, [[arrived(1), Receipt { part: 2, status }]]) == :failed
+}
+
+test "a delivery wins over a failure, in either order" {
+  expect of_message(1, [[lost(1), arrived(1)]]) == :delivered
+  expect of_message(1, [[arrived(1), lost(1)]]) == :delivered
+}
+
+test "a repeated or a stray receipt doesn't stand in for a missing part" {
+  expect of_message(2, [[arrived(1), arrived(1)]]) == :pending
+  expect of_message(2, [[arrived(1), arrived(3)]]) == :pending
+  expect of_message(1, [[lost(2)]]) == :pending
+}
+
+test "parts that arrived on different attempts aren't a delivery" {
+  expect of_message(2, [[arrived(1), lost(2)], [lost(1), arrived(2)]]) == :failed
+  expect of_message(2, [[arrived(1)], [arrived(2)]]) == :pending
+}
+
+test "a retry can save a message" {
+  expect of_message(2, [[lost(1)], []]) == :pending
+  expect of_message(2, [[lost(1)], [arrived(2), arrived(1)]]) == :delivered
+}
