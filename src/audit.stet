@@ -1,0 +1,87 @@
+// Checks the invoice lines that bill one attempt against what its contract allows.
+import json { Json }
+import sql { Row }
+import ./contracts { Naira, PartCount, Price }
+
+// These are wider than any honest line, since a wrong one has to be read to be disputed.
+pub type BilledParts = Int where 0 <= it
+pub type Amount = Naira where 0 <= it <= 10_000_000
+
+pub data Charge is Row { parts: BilledParts, amount: Amount }
+
+pub type Reason = unknown_attempt | not_billable | already_billed | too_many_parts | wrong_price
+pub Reason is Json
+pub Reason is Row
+
+// There's a reason just when some of the charge is disputed.
+pub data Verdict is Row { disputed: Naira, reason: Reason? }
+
+pub data Audit {
+  verdicts: List<Verdict>,  // One for each charge.
+  accepted: Naira,
+  not_invoiced: Naira,  // What the carrier may still bill for this attempt.
+}
+
+// The verdict on a charge that matches none of our attempts.
+pub fn unmatched(charge: Charge) -> Verdict {
+  Verdict {
+    disputed: charge.amount,
+    reason: if charge.amount > 0 { :unknown_attempt } else { none },
+  }
+}
+
+// `left` is how many of the `billable` parts no earlier line has billed.
+fn judge(charge: Charge, billable: PartCount, left: PartCount, price: Price) -> Verdict {
+  claim charge.amount - result.disputed == min(charge.amount, price * min(charge.parts, left))
+  claim (result.reason is none) == (result.disputed == 0)
+
+  allowed: Naira = price * min(charge.parts, left)
+  if charge.amount <= allowed { return Verdict { disputed: 0, reason: none } }
+  Verdict { disputed: charge.amount - allowed, reason: reason_for(charge.parts, billable, left) }
+}
+
+fn reason_for(billed: BilledParts, billable: PartCount, left: PartCount) -> Reason {
+  if billable == 0 { return :not_billable }
+  if billed <= left { return :wrong_price }
+  if left < billable { :already_billed } else { :too_many_parts }
+}
+
+pub spec fn is_honest(charges: [Charge], billable: Int, price: Price) -> Bool {
+  charges.sum(charge => charge.parts) <= billable
+    and charges.all(charge => charge.amount <= price * charge.parts)
+}
+
+// A carrier may bill a long message on one line or on several. The charges use up the billable
+// parts in the order given, so it's the later of two duplicates that's disputed.
+pub fn review(charges: [Charge], billable: PartCount, price: Price) -> Audit {
+  claim result.verdicts.size == charges.size
+  claim every i, verdict in result.verdicts { 0 <= verdict.disputed <= charges[i].amount }
+
+  // All that was billed is either accepted or disputed.
+  claim result.accepted + result.verdicts.sum(verdict => verdict.disputed)
+    == charges.sum(charge => charge.amount)
+
+  // The carrier never gets more than its contract allows, even once it has billed the rest.
+  claim result.accepted + result.not_invoiced <= price * billable
+  claim result.not_invoiced == price * max(billable - charges.sum(charge => charge.parts), 0)
+
+  claim if is_honest(charges, billable, price) {
+    result.verdicts.all(verdict => verdict.disputed == 0)
+  }
+
+  var verdicts = List<Verdict>(), accepted: Naira = 0, left = billable
+  for at, charge in charges {
+    invariant verdicts.size == at
+    invariant left == max(billable - charges[..at].sum(earlier => earlier.parts), 0)
+    invariant accepted + price * left <= price * billable
+    invariant accepted + verdicts.sum(verdict => verdict.disputed)
+      == charges[..at].sum(earlier => earlier.amount)
+
+    verdict = judge(charge, billable, left, price)
+    accepted += charge.amount - verdict.disputed
+    left -= min(charge.parts, left)
+    verdicts.push(verdict)
+  }
+
+  Audit { verdicts, accepted, not_invoiced: price * left }
+}
