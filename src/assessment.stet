@@ -1,0 +1,118 @@
+// Works out all the money for one message from its records, so that the customer's credit, the
+// carriers' disputes and the margin can't disagree about what happened.
+import json { Json }
+import sql { Row }
+import ./audit { Audit, Charge, Verdict }
+import ./contracts { CarrierTerms, CustomerTerms, Naira, parts_owed }
+import ./outcome { Outcome, Parts, Receipt, all_arrived, any_lost, are_among }
+
+pub data Attempt { terms: CarrierTerms, receipts: List<Receipt>, charges: List<Charge> }
+pub data Message { parts: Parts, terms: CustomerTerms, attempts: List<Attempt> }
+
+pub data Figures is Json, Row {
+  outcome: Outcome,
+  price: Naira,
+  credit_due: Naira,
+  accepted: Naira,      // Invoiced by carriers, within their contracts.
+  disputed: Naira,      // Invoiced beyond them.
+  not_invoiced: Naira,  // Owed to carriers, who haven't billed it yet.
+}
+
+// `verdicts` has a list for each attempt, with a verdict for each of its charges.
+pub data Assessment { figures: Figures, verdicts: List<List<Verdict>> }
+
+spec fn is_delivered(message: Message) -> Bool {
+  any attempt in message.attempts { all_arrived(message.parts, attempt.receipts) }
+}
+
+spec fn has_failed(message: Message) -> Bool {
+  every attempt in message.attempts { any_lost(message.parts, attempt.receipts) }
+}
+
+spec fn customer_owes(message: Message) -> Bool {
+  match message.terms.rule {
+    :sent => true
+    :not_failed => not has_failed(message)
+    :delivered => is_delivered(message)
+  }
+}
+
+fn Attempt.review(self, parts: Parts) -> Audit {
+  audit.review(@charges, @terms.rule.billable_parts(parts, @receipts), @terms.price_per_part)
+}
+
+pub fn assess(message: Message) -> Assessment {
+  claim (result.figures.outcome is :delivered) == is_delivered(message)
+  claim (result.figures.outcome is :failed) == has_failed(message)
+
+  // The customer pays one price or nothing, however many attempts there were.
+  claim result.figures.price == message.terms.price_per_part * message.parts
+  claim result.figures.credit_due == if customer_owes(message) { 0 } else { result.figures.price }
+
+  // The carriers get no more than their contracts allow, and none of what they billed goes missing.
+  claim result.figures.accepted + result.figures.not_invoiced <= message.attempts.sum(attempt => {
+    attempt.terms.price_per_part * parts_owed(attempt.terms.rule, message.parts, attempt.receipts)
+  })
+
+  claim result.figures.accepted + result.figures.disputed
+    == message.attempts.sum(attempt => attempt.charges.sum(charge => charge.amount))
+
+  add_up(message.parts, message.terms, message.outcome(), message.audits())
+}
+
+fn Message.outcome(self) -> Outcome {
+  outcome.of_message(@parts, @attempts.map(attempt => copy attempt.receipts))
+}
+
+fn Message.audits(self) -> List<Audit> { @attempts.map(attempt => attempt.review(@parts)) }
+
+fn add_up(parts: Parts, terms: CustomerTerms, state: Outcome, audits: [Audit]) -> Assessment {
+  figures = Figures {
+    outcome: state,
+    price: terms.price_of(parts),
+    credit_due: terms.credit_due(parts, state),
+    accepted: audits.sum(each => each.accepted),
+    disputed: audits.sum(each => each.verdicts.sum(verdict => verdict.disputed)),
+    not_invoiced: audits.sum(each => each.not_invoiced),
+  }
+
+  Assessment { figures, verdicts: audits.map(each => copy each.verdicts) }
+}
+
+spec fn differ_only_in_receipt_order(a: Attempt, b: Attempt) -> Bool {
+  a.terms == b.terms
+    and a.charges == b.charges
+    and are_among(a.receipts, b.receipts)
+    and are_among(b.receipts, a.receipts)
+}
+
+// Shuffling or repeating receipts changes no outcome, credit, cost or dispute.
+pub proof fn receipt_order_is_ignored(a: Message, b: Message) {
+  require a.parts == b.parts and a.terms == b.terms and a.attempts.size == b.attempts.size
+  require every i in 0..a.attempts.size {
+    differ_only_in_receipt_order(a.attempts[i], b.attempts[i])
+  }
+
+  claim assess(a) == assess(b)
+
+  prove a.outcome() == b.outcome()
+  prove every i in 0..a.attempts.size {
+    a.attempts[i].review(a.parts) == b.attempts[i].review(a.parts)
+  } by {
+    same_review(a.parts, a.attempts[i], b.attempts[i])
+  }
+
+  prove a.audits() == b.audits()
+}
+
+proof fn same_review(parts: Parts, a: Attempt, b: Attempt) {
+  require differ_only_in_receipt_order(a, b)
+
+  claim a.review(parts) == b.review(parts)
+
+  prove every part: Int {
+    outcome.has_arrived(a.receipts, part) == outcome.has_arrived(b.receipts, part)
+  }
+
+  prove parts_owed(a.terms.rule, parts, a.receipts) == parts_owed(a.terms.rule, parts, b.receipts)
+}
