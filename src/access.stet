@@ -60,3 +60,36 @@ pub Customers is row_ids.Table {
 
 pub fn customers() -> Rows<Customers> { Customers.rows().read_only() }
 pub fn customers_for(_: Staff<Text>) -> Writable<Customers, Everyone> { Customers.rows() }
+
+pub type Contracts {}
+Contracts is tables.Shared { name = "contract" }
+
+pub Contracts is row_ids.Table {
+  Key = Int
+  fn column() -> row_ids.Column { Contracts.whole().ids_in("id") }
+}
+
+pub fn contracts() -> Rows<Contracts> { Contracts.rows().read_only() }
+pub fn contracts_for(_: Staff<Text>) -> Writable<Contracts, Everyone> { Contracts.rows() }
+
+pub type Carriers {}
+Carriers is tables.Shared { name = "carrier" }
+
+pub Carriers is row_ids.Table {
+  Key = Int
+  fn column() -> row_ids.Column { Carriers.whole().ids_in("id") }
+}
+
+pub fn carriers() -> Rows<Carriers> { Carriers.rows().read_only() }
+pub fn carriers_for(_: Staff<Text>) -> Writable<Carriers, Everyone> { Carriers.rows() }
+
+pub type Routes {}
+Routes is tables.Shared { name = "route" }
+
+pub Routes is row_ids.Table {
+  Key = Int
+  fn column() -> row_ids.Column { Routes.whole().ids_in("id") }
+}
+
+pub fn routes() -> Rows<Routes> { Routes.rows().read_only() }
+pub fn routes_for(_: Staff<Text>) -> Writable<Routes, Everyone> { Routes.rows() }

@@ -26,5 +26,24 @@ pub Migrations is db.Schema {
       "create_customer",
       "create table customer (id bigserial primary key, name text not null unique)",
     ),
+    db.step(
+      "create_contracts",
+      """
+        create table contract (
+          id bigserial primary key,
+          customer_id bigint not null references customer,
+          name text not null,
+          rule text not null,
+          price_per_part numeric not null check (price_per_part >= 0),
+          unique (customer_id, name));
+        create table carrier (id bigserial primary key, name text not null unique);
+        create table route (
+          id bigserial primary key,
+          carrier_id bigint not null references carrier,
+          name text not null unique,
+          rule text not null,
+          price_per_part numeric not null check (price_per_part >= 0))
+        """,
+    ),
   ]
 }

@@ -50,3 +50,28 @@ test "an admin adds a customer, once" {
     expect ada.get("/customers").json_at("items") == `[{"id":1,"name":"Eko Bank"}]`
   })
 }
+
+fn terms(name: Str, rule: Str, price: Str) -> Text {
+  `{"name":"` + name + `","rule":"` + rule + `","price_per_part":` + price + "}"
+}
+
+test "an admin records contracts and routes" {
+  (party, terms_path) =
+    each(("/customers", "/customers/1/contracts"), ("/carriers", "/carriers/1/routes"))
+  with_server(() => {
+    (ada, good) = (add_operator("ada"), terms("standard", "delivered", "2.3456"))
+    expect admin().post(terms_path, good).status() == 404 and ada.get(terms_path).status() == 404
+    expect ada.post(party, named("Eko")).status() == 403
+    expect admin().post(party, named("Eko")).status() == 201
+    expect ada.post(terms_path, good).status() == 403
+    for price in ["-1", "2.34567", "10000.01"] {
+      expect admin().post(terms_path, terms("standard", "delivered", price)).status() == 400
+    }
+
+    expect admin().post(terms_path, terms("standard", "always", "1")).status() == 400
+    expect admin().post(terms_path, good).status() == 201
+    expect admin().post(terms_path, terms("standard", "sent", "1")).status() == 409
+    expect ada.get(party).text_at("items.0.name") == "Eko"
+    expect ada.get(terms_path).json_at("items.0.price_per_part") == "2.3456"
+  })
+}
