@@ -5,6 +5,7 @@ import json { Json }
 import keys
 import sql { Everyone, Row, Rows, Writable }
 import server/auth
+import server/db { Tx }
 import server/http { Staff }
 import server/row_ids
 import server/tables
@@ -93,3 +94,47 @@ pub Routes is row_ids.Table {
 
 pub fn routes() -> Rows<Routes> { Routes.rows().read_only() }
 pub fn routes_for(_: Staff<Text>) -> Writable<Routes, Everyone> { Routes.rows() }
+
+// ## Tables that any operator changes
+
+pub type Campaigns {}
+
+Campaigns is tables.Shared {
+  name = "campaign"
+  fixed = ["contract_id"]
+}
+
+pub Campaigns is row_ids.Table {
+  Key = Int
+  fn column() -> row_ids.Column { Campaigns.whole().ids_in("id") }
+}
+
+pub fn campaigns() -> Writable<Campaigns, Everyone> { Campaigns.rows() }
+
+// ## The records
+// A message's figures depend on rows in several tables, from several carriers. So transactions take
+// turns to change any of them, and only a Turn gives these tables for writing.
+
+pub check Turn {}
+
+// Any number will do that no other user of the database locks.
+const turn_lock = 0x5e771e
+
+// Waits for the turn, across all copies of the server, and keeps it until the transaction ends.
+// Read what the change depends on after this call.
+pub fn take_turn(edit tx: Tx) -> Turn {
+  _ = tx.execute_and_count("select pg_advisory_xact_lock({turn_lock})")
+  Turn {}
+}
+
+pub type Messages {}
+Messages is tables.Shared { name = "message" }
+
+pub fn messages() -> Rows<Messages> { Messages.rows().read_only() }
+pub fn Turn.messages(self) -> Writable<Messages, Everyone> { Messages.rows() }
+
+pub type Attempts {}
+Attempts is tables.Shared { name = "attempt" }
+
+pub fn attempts() -> Rows<Attempts> { Attempts.rows().read_only() }
+pub fn Turn.attempts(self) -> Writable<Attempts, Everyone> { Attempts.rows() }

@@ -45,5 +45,31 @@ pub Migrations is db.Schema {
           price_per_part numeric not null check (price_per_part >= 0))
         """,
     ),
+    db.step(
+      "create_attempts",
+      """
+        create table campaign (
+          id bigserial primary key,
+          contract_id bigint not null references contract,
+          name text not null,
+          unique (contract_id, name));
+        create table message (
+          id bigserial primary key,
+          campaign_id bigint not null references campaign,
+          reference text collate "C" not null,
+          parts smallint not null check (parts between 1 and 255),
+          unique (campaign_id, reference));
+        alter table route add unique (carrier_id, id);
+        create table attempt (
+          carrier_id bigint not null,
+          reference text collate "C" not null,
+          message_id bigint not null references message,
+          route_id bigint not null,
+          sent_at timestamptz not null,
+          primary key (carrier_id, reference),
+          foreign key (carrier_id, route_id) references route (carrier_id, id));
+        create index attempt_by_message on attempt (message_id)
+        """,
+    ),
   ]
 }

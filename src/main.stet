@@ -10,6 +10,8 @@ import server/db { Db }
 import server/http
 import ./access { Role }
 import ./accounts
+import ./attempts
+import ./campaigns
 import ./carriers
 import ./customers
 import ./database
@@ -18,6 +20,8 @@ fn add_routes(edit router: http.Router<Text>) {
   accounts.add_routes(edit router)
   customers.add_routes(edit router)
   carriers.add_routes(edit router)
+  campaigns.add_routes(edit router)
+  attempts.add_routes(edit router)
   router.health("/healthz", () => true)
 }
 
@@ -36,9 +40,9 @@ fn main() {
   // Check the settings first, since a migration can't be undone.
   http_config.validate(host)
 
-  // Transactions behave as if they ran one at a time, across all copies of the server. So what a
-  // handler has checked is still true when it commits.
-  var opened = db.open_from_settings(db.all_serializable())
+  // Writers take turns by a lock (access.take_turn), so each has to see what the last one saved
+  // while it waited. A serializable transaction wouldn't, and a long upload would be run again.
+  var opened = db.open_from_settings(db.all_read_committed())
   opened.migrate<database.Migrations>()
 
   // Up to four cores serve requests. They share what's created above, and the database's

@@ -1,9 +1,11 @@
 // These tests run the real server beside an empty database, on a simulated network and clock.
 import json
 import keys { FakeKeys }
+import sql
 import server/db { Schema }
-import server/scenarios { TestClient, anonymous, as_user }
+import server/scenarios { Reply, TestClient, anonymous, as_user }
 import server/test_db
+import ./uploads
 
 with scenarios
 
@@ -73,5 +75,90 @@ test "an admin records contracts and routes" {
     expect admin().post(terms_path, terms("standard", "sent", "1")).status() == 409
     expect ada.get(party).text_at("items.0.name") == "Eko"
     expect ada.get(terms_path).json_at("items.0.price_per_part") == "2.3456"
+  })
+}
+
+// ## Attempts
+
+// Campaign 1 is sold at 5.00 a part, and billed on delivery. Carrier 1 has the route "mtn", at 2.00
+// for each part that's sent, and carrier 2 has "glo", at 3.00 a part for whole deliveries.
+fn with_campaign(scene: fn(TestClient)) {
+  with_server(() => {
+    for (path, body) in [
+      ("/customers", named("Eko Bank")),
+      ("/customers/1/contracts", terms("2027", "delivered", "5")),
+      ("/carriers", named("MTN")),
+      ("/carriers/1/routes", terms("mtn", "sent", "2")),
+      ("/carriers", named("Glo")),
+      ("/carriers/2/routes", terms("glo", "delivered", "3")),
+    ] {
+      expect admin().post(path, body).status() == 201
+    }
+
+    ada = add_operator("ada")
+    expect ada.post("/campaigns", `{"name":"March","contract_id":1}`).status() == 201
+    scene(ada)
+  })
+}
+
+fn upload(client: TestClient, path: Str, header: Str, rows: [Str]) -> Reply {
+  client.post(path, "{header}\n{rows.join("\n")}\n", :text)
+}
+
+// Each row is "message,parts,route,reference".
+fn send_attempts(client: TestClient, rows: [Str], campaign: Int = 1) -> Reply {
+  client.post(
+    "/campaigns/{campaign}/attempts",
+    "message,parts,route,reference,sent_at\n{rows.map(row => "{row},2027-03-01T09:00:00+01:00\n").join("")}",
+    :text,
+  )
+}
+
+fn counts(added: Int, repeated: Int) -> Text { json.encode(uploads.Counts { added, repeated }) }
+
+fn count_of(query: Sql) -> Int { test_db.rows(query).size }
+
+test "a campaign needs a contract, and a name of its own" {
+  with_campaign(ada => {
+    expect ada.post("/campaigns", `{"name":"April","contract_id":2}`).status() == 400
+    expect ada.post("/campaigns", `{"name":"March","contract_id":1}`).status() == 409
+    expect ada.get("/campaigns").int_at("items.size") == 1
+    expect send_attempts(ada, ["m1,1,mtn,a"], campaign: 2).status() == 404
+  })
+}
+
+test "attempts can be sent again, and a retry isn't a new message" {
+  with_campaign(ada => {
+    expect send_attempts(ada, ["m1,2,mtn,a", "m1,2,mtn,a", "m2,1,mtn,b"]).body == counts(2, 1)
+    expect send_attempts(ada, [" m1 ,2,mtn,a", "m1,2,glo,a"]).body == counts(1, 1)
+    expect send_attempts(ada, []).body == counts(0, 0)
+    expect count_of("select id from message") == 2
+  })
+}
+
+test "a file with one bad attempt is refused whole, and the line is named" {
+  (bad, status) = each(
+    ("m1,3,glo,c", 409),  // The message has two parts.
+    ("m3,1,mtn,a", 409),  // The reference is stored for another message.
+    ("m3,1,mtn,b", 409),  // The line above has it.
+    ("m3,1,airtel,c", 400),
+    ("m3,0,mtn,c", 400),
+    ("m3,256,mtn,c", 400),
+    ("m3,1,mtn,", 400),
+    ("m3,1,mtn", 400),
+  )
+  with_campaign(ada => {
+    expect send_attempts(ada, ["m1,2,mtn,a"]).status() == 200
+    refusal = send_attempts(ada, ["m2,1,mtn,b", bad])
+    expect refusal.status() == status and refusal.text_at("error").contains("ine 3")
+    expect count_of("select id from message") == 1 and count_of("select 1 from attempt") == 1
+  })
+}
+
+test "a file that has no header isn't taken for an empty one" {
+  with_campaign(ada => {
+    refusal = upload(ada, "/campaigns/1/attempts", "m1,1,mtn,a,2027-03-01T09:00:00Z", [])
+    expect refusal.text_at("code") == "missing_column"
+    expect ada.post("/campaigns/1/attempts", "", :text).status() == 400
   })
 }

@@ -1,0 +1,133 @@
+// Uploads of attempts. An attempt is one try at sending all the parts of a message by one route.
+// The carrier knows it by a reference, which its receipts and invoices quote.
+import csv { Csv }
+import error
+import sql { Row }
+import server/db { Tx }
+import server/http { SignedIn }
+import server/row_ids { Id }
+import server/verbs { Verbs }
+import ./access { Campaigns, Turn }
+import ./campaigns
+import ./fields { Reference }
+import ./outcome { Parts }
+import ./uploads { Counts, Numbered }
+
+pub fn add_routes(edit router: http.Router<Text>) {
+  router.with(uploads.limits, group => group.write("POST /campaigns/:id/attempts", upload))
+}
+
+// Rows with the same `message` are tries of one message.
+data Sent is Csv {
+  message: Reference,
+  parts: Parts,
+  route: Reference,
+  reference: Reference,
+  sent_at: Moment,
+}
+
+fn upload(_: SignedIn<Text>, id: Id<Campaigns>, body: http.TextBody) -> Counts {
+  rows = uploads.read<Sent>(body)
+  uploads.save(rows.size, (tx, turn) => {
+    campaigns.check_exists(edit tx, id)
+    var added = 0
+    for batch in rows.chunks(uploads.batch_size) {
+      messages = add_messages(edit tx, turn, id, batch)
+      added += add_attempts(edit tx, turn, messages, batch)
+    }
+
+    added
+  })
+}
+
+data NewMessage is Row { campaign_id: Id<Campaigns>, reference: Text, parts: Parts }
+data Message is Row { id: Int, reference: Text, parts: Parts }
+
+// Returns each of the batch's messages as it's stored, by its reference.
+fn add_messages(
+  edit tx: Tx,
+  turn: Turn,
+  campaign_id: Id<Campaigns>,
+  batch: [Numbered<Sent>],
+) -> Map<Text, Message> {
+  new = batch.map(sent => NewMessage {
+    campaign_id,
+    reference: sent.row.message,
+    parts: sent.row.parts,
+  })
+
+  _ = tx.insert_all(turn.messages(), new, on_conflict: "(campaign_id, reference) do nothing")
+  stored = tx.all<Message>("""
+    select id, reference, parts from {access.messages()}
+    where campaign_id = {campaign_id} and reference = any({new.map(message => copy message.reference)})
+    """)
+  Map.of(stored, message => (copy message.reference, copy message))
+}
+
+data Route is Row { id: Int, carrier_id: Int, name: Text }
+
+data Attempt is Row {
+  carrier_id: Int,
+  reference: Text,
+  message_id: Int,
+  route_id: Int,
+  sent_at: Moment,
+}
+
+// Returns how many were new. A row may repeat what's stored or an earlier row, but not contradict
+// it.
+fn add_attempts(
+  edit tx: Tx,
+  turn: Turn,
+  messages: Map<Text, Message>,
+  batch: [Numbered<Sent>],
+) -> Int {
+  names = Set.of(batch.map(sent => copy sent.row.route)).keys()
+  routes = Map.of(
+    tx.all<Route>("select id, carrier_id, name from {access.routes()} where name = any({names})"),
+    route => (copy route.name, copy route),
+  )
+
+  var attempts = List<Attempt>()
+  for sent in batch {
+    route = routes.get(sent.row.route)
+      else fail error.bad_request("Line {sent.line} names an unknown route.", code: "unknown_route")
+    message = messages.get(sent.row.message) else panic("each of the batch's messages was added")
+    if message.parts != sent.row.parts {
+      fail error.conflict(
+        "The message on line {sent.line} has a part count of {message.parts}.",
+        code: "parts_differ",
+      )
+    }
+
+    attempts.push(Attempt {
+      carrier_id: route.carrier_id,
+      reference: sent.row.reference,
+      message_id: message.id,
+      route_id: route.id,
+      sent_at: sent.row.sent_at,
+    })
+  }
+
+  added =
+    tx.insert_all(turn.attempts(), attempts, on_conflict: "(carrier_id, reference) do nothing")
+  if added < attempts.size and find_contradiction(edit tx, attempts) is some(index) {
+    fail error.conflict(
+      "The reference on line {batch[index].line} is another attempt's.",
+      code: "reference_taken",
+    )
+  }
+
+  added
+}
+
+// Returns the position of the first attempt that differs from the one stored under its reference.
+fn find_contradiction(edit tx: Tx, attempts: [Attempt]) -> Int? {
+  carrier_ids = attempts.map(attempt => attempt.carrier_id)
+  references = attempts.map(attempt => copy attempt.reference)
+  stored = Set.of(tx.all<Attempt>("""
+    select carrier_id, reference, message_id, route_id, sent_at from {access.attempts()}
+    where (carrier_id, reference) in (select * from unnest({carrier_ids}::bigint[], {references}::text[]))
+    """))
+  attempts.find_where(attempt => not stored.has(attempt))
+}

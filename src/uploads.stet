@@ -1,0 +1,59 @@
+// What the uploads share. Each is a CSV file that's saved whole or not at all. Its rows are keyed
+// by the sender's own references, so it's always safe to send a file again.
+import csv { Csv }
+import error
+import json { Json }
+import server/db { Tx }
+import server/http
+import server/slots
+import ./access { Turn }
+
+// For routes that work through a whole file, campaign or invoice.
+pub const limits = http.Options { max_body: 8 << 20, time_limit: 15m, cpu: 2s }
+
+// How many rows are held and sent at a time.
+pub const batch_size = 2000
+
+// A row of a file, with the line that it starts on.
+pub data Numbered<T> { line: Int, row: T }
+
+// `repeated` counts the rows that were already saved, or that the file has more than once.
+pub data Counts is Json { added: Int, repeated: Int }
+
+// Columns that T has no field for are ignored.
+pub fn read<T: Csv + Owned>(body: http.TextBody) -> List<Numbered<T>> {
+  var rows = List<Numbered<T>>()
+  {
+    var reader = csv.named_reader(body.text, ',', max_cells: 1000)
+    error.check(
+      csv.column_names<T>().all(name => reader.names.any(header => header == name)),
+      "The first line has to name each of the columns.",
+      code: "missing_column",
+    )
+    while reader.next() {
+      row = reader.decode<T>(csv.RecordOptions { trim_cells: true })
+      rows.push(Numbered { line: reader.line, row })
+    }
+  } catch e {
+    match e {
+      csv.ParseError(problem) => fail problem.error()
+      csv.RecordError(problem) => fail problem.error()
+      error.Error(problem) => fail problem
+    }
+  }
+
+  rows
+}
+
+// Saves `count` rows in one transaction, by calling `add`, which returns how many were new. Uploads
+// queue here first, so that those that are waiting for their turn don't hold all the connections.
+pub inline fn save(count: Int, add: fn(edit Tx, Turn) -> Int fails error.Error) -> Counts {
+  added = slots.run_when_free("uploads", () => 2, 5m, () => {
+    db.transaction(tx => {
+      turn = access.take_turn(edit tx)
+      add(edit tx, turn)
+    })
+  }) else fail error.unavailable("too many uploads are waiting")
+
+  Counts { added, repeated: count - added }
+}
