@@ -138,3 +138,15 @@ Attempts is tables.Shared { name = "attempt" }
 
 pub fn attempts() -> Rows<Attempts> { Attempts.rows().read_only() }
 pub fn Turn.attempts(self) -> Writable<Attempts, Everyone> { Attempts.rows() }
+
+pub type Receipts {}
+Receipts is tables.Shared { name = "receipt" }
+
+pub fn receipts() -> Rows<Receipts> { Receipts.rows().read_only() }
+pub fn Turn.receipts(self) -> Writable<Receipts, Everyone> { Receipts.rows() }
+
+pub type Assessments {}
+Assessments is tables.Shared { name = "assessment" }
+
+pub fn assessments() -> Rows<Assessments> { Assessments.rows().read_only() }
+pub fn Turn.assessments(self) -> Writable<Assessments, Everyone> { Assessments.rows() }

@@ -11,6 +11,7 @@ import ./access { Campaigns, Turn }
 import ./campaigns
 import ./fields { Reference }
 import ./outcome { Parts }
+import ./reconcile
 import ./uploads { Counts, Numbered }
 
 pub fn add_routes(edit router: http.Router<Text>) {
@@ -30,12 +31,16 @@ fn upload(_: SignedIn<Text>, id: Id<Campaigns>, body: http.TextBody) -> Counts {
   rows = uploads.read<Sent>(body)
   uploads.save(rows.size, (tx, turn) => {
     campaigns.check_exists(edit tx, id)
-    var added = 0
+    var added = 0, touched = Set<Int>()
     for batch in rows.chunks(uploads.batch_size) {
       messages = add_messages(edit tx, turn, id, batch)
-      added += add_attempts(edit tx, turn, messages, batch)
+      new = add_attempts(edit tx, turn, messages, batch)
+      if new == 0 { continue }
+      added += new
+      touched.extend(messages.map((_, message) => message.id))
     }
 
+    reconcile.reassess(edit tx, turn, touched)
     added
   })
 }

@@ -71,5 +71,27 @@ pub Migrations is db.Schema {
         create index attempt_by_message on attempt (message_id)
         """,
     ),
+    db.step(
+      "create_receipts",
+      """
+        create table receipt (
+          carrier_id bigint not null references carrier,
+          reference text collate "C" not null,
+          part smallint not null check (part between 1 and 255),
+          status text collate "C" not null,
+          reported_at timestamptz not null,
+          primary key (carrier_id, reference, part, status, reported_at));
+        create table assessment (
+          message_id bigint primary key references message,
+          campaign_id bigint not null,
+          outcome text not null,
+          price numeric not null,
+          credit_due numeric not null check (credit_due in (0, price)),
+          accepted numeric not null,
+          disputed numeric not null,
+          not_invoiced numeric not null);
+        create index assessment_by_campaign on assessment (campaign_id)
+        """,
+    ),
   ]
 }

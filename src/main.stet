@@ -15,6 +15,8 @@ import ./campaigns
 import ./carriers
 import ./customers
 import ./database
+import ./messages
+import ./receipts
 
 fn add_routes(edit router: http.Router<Text>) {
   accounts.add_routes(edit router)
@@ -22,6 +24,8 @@ fn add_routes(edit router: http.Router<Text>) {
   carriers.add_routes(edit router)
   campaigns.add_routes(edit router)
   attempts.add_routes(edit router)
+  receipts.add_routes(edit router)
+  messages.add_routes(edit router)
   router.health("/healthz", () => true)
 }
 

@@ -162,3 +162,71 @@ test "a file that has no header isn't taken for an empty one" {
     expect ada.post("/campaigns/1/attempts", "", :text).status() == 400
   })
 }
+
+// ## Receipts
+
+// Each row is "reference,part,status".
+fn send_receipts(client: TestClient, carrier: Int, rows: [Str]) -> Reply {
+  dated = rows.map(row => "{row},2027-03-01T08:05:00Z\n").join("")
+  client.post("/carriers/{carrier}/receipts", "reference,part,status,reported_at\n{dated}", :text)
+}
+
+// Returns one field of each item in a list, with spaces between them.
+fn column(list: Reply, field: Str) -> Text {
+  var cells = List<Text>()
+  for i in 0..list.int_at("items.size") {
+    cells.push(list.json_at("items.{i}.{field}").replace(`"`, ""))
+  }
+
+  cells.join(" ")
+}
+
+fn outcomes(client: TestClient) -> Text {
+  column(client.get("/campaigns/1/messages"), "figures.outcome")
+}
+
+test "outcomes follow late and repeated receipts" {
+  with_campaign(ada => {
+    _ = send_attempts(ada, ["m1,2,mtn,a", "m2,1,mtn,b", "m3,1,mtn,c"])
+    first = ["a,1,delivered", "a,2,expired", "b,1,delivered", "b,1,delivered", "c,1,enroute"]
+    expect send_receipts(ada, 1, first).body == counts(4, 1)
+    expect outcomes(ada) == "failed delivered pending"
+
+    expect send_receipts(ada, 1, ["a,2,delivered", "b,1,failed", "c,1,rejected"]).status() == 200
+    expect send_receipts(ada, 1, first).body == counts(0, 5)
+    expect outcomes(ada) == "delivered delivered failed"
+    expect column(ada.get("/campaigns/1/messages?outcome=failed"), "message") == "m3"
+  })
+}
+
+test "two carriers may use one reference, and their parts don't add up" {
+  with_campaign(ada => {
+    _ = send_attempts(ada, ["m1,2,mtn,a", "m1,2,glo,a"])
+    _ = send_receipts(ada, 1, ["a,1,delivered", "a,2,failed"])
+    _ = send_receipts(ada, 2, ["a,2,delivered"])
+    expect outcomes(ada) == "pending"
+    _ = send_receipts(ada, 2, ["a,1,delivered"])
+    expect outcomes(ada) == "delivered"
+  })
+}
+
+test "a receipt that comes before its attempt waits for it" {
+  with_campaign(ada => {
+    _ = send_receipts(ada, 1, ["a,1,delivered", "a,2,failed"])
+    expect column(ada.get("/carriers/1/unmatched-receipts"), "part") == "1 2"
+    _ = send_attempts(ada, ["m1,1,mtn,a"])
+    expect outcomes(ada) == "delivered"
+    expect column(ada.get("/carriers/1/unmatched-receipts"), "part") == "2"
+  })
+}
+
+test "a file with one bad receipt is refused whole" {
+  with_campaign(ada => {
+    for bad in ["a,1,arrived", "a,0,failed", "a\u{0},1,failed", `"a,1,failed`] {
+      expect send_receipts(ada, 1, ["a,1,delivered", bad]).status() == 400
+    }
+
+    expect send_receipts(ada, 3, ["a,1,delivered"]).status() == 404
+    expect count_of("select 1 from receipt") == 0
+  })
+}

@@ -1,0 +1,68 @@
+// Uploads of delivery receipts. One that matches no attempt is kept, and counts as soon as its
+// attempt is uploaded.
+import csv { Csv }
+import json { Json }
+import sql { Row, Rows }
+import server/db { Page, Tx }
+import server/http { SignedIn }
+import server/row_ids { Id }
+import server/verbs { Verbs }
+import ./access { Carriers }
+import ./carriers
+import ./fields { Paging, Reference }
+import ./outcome { Parts, Status }
+import ./reconcile
+import ./uploads { Counts }
+
+pub fn add_routes(edit router: http.Router<Text>) {
+  router.with(uploads.limits, group => {
+    group.write("POST /carriers/:id/receipts", upload)
+    group.query("GET /carriers/:id/unmatched-receipts", list_unmatched)
+  })
+}
+
+// The time is kept as evidence, and decides nothing.
+data Report is Csv, Json, Row {
+  reference: Reference,
+  part: Parts,
+  status: Status,
+  reported_at: Moment,
+}
+
+data NewReceipt is Row { carrier_id: Id<Carriers>, report: Report }
+
+fn upload(_: SignedIn<Text>, id: Id<Carriers>, body: http.TextBody) -> Counts {
+  rows = uploads.read<Report>(body)
+  uploads.save(rows.size, (tx, turn) => {
+    carriers.check_exists(edit tx, id)
+    var added = 0, touched = Set<Int>()
+    for batch in rows.chunks(uploads.batch_size) {
+      receipts = batch.map(each => NewReceipt { carrier_id: id, report: each.row })
+      new = tx.insert_all(turn.receipts(), receipts, on_conflict: "do nothing")
+      if new == 0 { continue }
+      added += new
+      touched.extend(reconcile.messages_of(edit tx, id, batch.map(each => copy each.row.reference)))
+    }
+
+    reconcile.reassess(edit tx, turn, touched)
+    added
+  })
+}
+
+// These are for an attempt that we don't have, or for a part that its message doesn't.
+fn list_unmatched(
+  _: SignedIn<Text>,
+  edit tx: Tx,
+  id: Id<Carriers>,
+  paging: Paging,
+) -> Page<Report> {
+  carriers.check_exists(edit tx, id)
+  unmatched: Rows<Report> = """
+    select reference, part, status, reported_at from {access.receipts()}
+    where carrier_id = {id} and not exists (
+      select 1 from {access.attempts()} join {access.messages()} on message.id = attempt.message_id
+      where attempt.carrier_id = receipt.carrier_id and attempt.reference = receipt.reference
+        and receipt.part <= message.parts)
+    """
+  tx.page<Report>(unmatched, "reference, part, status, reported_at", paging.page())
+}

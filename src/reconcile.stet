@@ -1,0 +1,88 @@
+// Keeps each message's stored figures true. Whatever changes a record calls `reassess` before it
+// commits. That starts again from all of the message's records, and never from its last figures, so
+// the order of uploads can't leave a trace.
+import sql { Row }
+import server/db { Tx }
+import server/row_ids { Id }
+import ./access { Carriers, Turn }
+import ./assessment { Attempt, Figures, Message }
+import ./contracts { CarrierTerms, CustomerTerms }
+import ./outcome { Parts, Receipt }
+import ./uploads
+
+// Returns the ids of the messages whose attempts this carrier knows by these references.
+pub fn messages_of(edit tx: Tx, carrier_id: Id<Carriers>, references: [Text]) -> List<Int> {
+  tx.all<Int>("""
+    select message_id from {access.attempts()}
+    where carrier_id = {carrier_id} and reference = any({references})
+    """)
+}
+
+pub fn reassess(edit tx: Tx, turn: Turn, message_ids: Set<Int>) {
+  for batch in message_ids.keys().sorted().chunks(uploads.batch_size) {
+    reassess_batch(edit tx, turn, batch)
+  }
+}
+
+data AttemptKey is Row { carrier_id: Int, reference: Text }
+data MessageRow is Row { id: Int, campaign_id: Int, parts: Parts, terms: CustomerTerms }
+data AttemptRow is Row { message_id: Int, key: AttemptKey, terms: CarrierTerms }
+data ReceiptRow is Row { key: AttemptKey, receipt: Receipt }
+data AssessmentRow is Row { message_id: Int, campaign_id: Int, figures: Figures }
+
+fn reassess_batch(edit tx: Tx, turn: Turn, ids: [Int]) {
+  attempts = load_attempts(edit tx, ids).group_by(row => row.message_id)
+  receipts = load_receipts(edit tx, ids).group_by(row => copy row.key)
+
+  var assessments = List<AssessmentRow>()
+  for message in load_messages(edit tx, ids) {
+    tries = attempts.get(message.id) else panic("a message is only added with an attempt")
+    assessed = assessment.assess(Message {
+      parts: message.parts,
+      terms: message.terms,
+      attempts: tries.map(attempt => Attempt {
+        terms: attempt.terms,
+        receipts: (receipts.get(attempt.key) else []).map(row => row.receipt),
+        charges: [],
+      }),
+    })
+
+    assessments.push(AssessmentRow {
+      message_id: message.id,
+      campaign_id: message.campaign_id,
+      figures: assessed.figures,
+    })
+  }
+
+  _ = tx.insert_all(turn.assessments(), assessments, on_conflict: """
+    (message_id) do update set
+      outcome = excluded.outcome, price = excluded.price, credit_due = excluded.credit_due,
+      accepted = excluded.accepted, disputed = excluded.disputed, not_invoiced = excluded.not_invoiced
+    """)
+}
+
+fn load_messages(edit tx: Tx, ids: [Int]) -> List<MessageRow> {
+  tx.all<MessageRow>("""
+    select message.id, campaign_id, parts, rule, price_per_part
+    from {access.messages()}
+    join {access.campaigns()} on campaign.id = campaign_id
+    join {access.contracts()} on contract.id = contract_id
+    where message.id = any({ids})
+    """)
+}
+
+fn load_attempts(edit tx: Tx, ids: [Int]) -> List<AttemptRow> {
+  tx.all<AttemptRow>("""
+    select message_id, attempt.carrier_id, reference, rule, price_per_part
+    from {access.attempts()} join {access.routes()} on route.id = route_id
+    where message_id = any({ids})
+    """)
+}
+
+fn load_receipts(edit tx: Tx, ids: [Int]) -> List<ReceiptRow> {
+  tx.all<ReceiptRow>("""
+    select distinct carrier_id, reference, part, status
+    from {access.attempts()} join {access.receipts()} using (carrier_id, reference)
+    where message_id = any({ids})
+    """)
+}
