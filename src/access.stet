@@ -111,6 +111,16 @@ pub Campaigns is row_ids.Table {
 
 pub fn campaigns() -> Writable<Campaigns, Everyone> { Campaigns.rows() }
 
+pub type Invoices {}
+Invoices is tables.Shared { name = "invoice" }
+
+pub Invoices is row_ids.Table {
+  Key = Int
+  fn column() -> row_ids.Column { Invoices.whole().ids_in("id") }
+}
+
+pub fn invoices() -> Writable<Invoices, Everyone> { Invoices.rows() }
+
 // ## The records
 // A message's figures depend on rows in several tables, from several carriers. So transactions take
 // turns to change any of them, and only a Turn gives these tables for writing.
@@ -150,3 +160,13 @@ Assessments is tables.Shared { name = "assessment" }
 
 pub fn assessments() -> Rows<Assessments> { Assessments.rows().read_only() }
 pub fn Turn.assessments(self) -> Writable<Assessments, Everyone> { Assessments.rows() }
+
+pub type Lines {}
+
+Lines is tables.Shared {
+  name = "invoice_line"
+  fixed = ["invoice_id", "item", "carrier_id", "reference", "parts", "amount"]
+}
+
+pub fn lines() -> Rows<Lines> { Lines.rows().read_only() }
+pub fn Turn.lines(self) -> Writable<Lines, Everyone> { Lines.rows() }

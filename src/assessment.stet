@@ -49,6 +49,12 @@ pub fn assess(message: Message) -> Assessment {
   claim result.figures.price == message.terms.price_per_part * message.parts
   claim result.figures.credit_due == if customer_owes(message) { 0 } else { result.figures.price }
 
+  // Each charge has its own attempt's verdict.
+  claim result.verdicts.size == message.attempts.size
+  claim every i, attempt in message.attempts {
+    result.verdicts[i] == attempt.review(message.parts).verdicts
+  }
+
   // The carriers get no more than their contracts allow, and none of what they billed goes missing.
   claim result.figures.accepted + result.figures.not_invoiced <= message.attempts.sum(attempt => {
     attempt.terms.price_per_part * parts_owed(attempt.terms.rule, message.parts, attempt.receipts)

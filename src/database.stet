@@ -93,5 +93,28 @@ pub Migrations is db.Schema {
         create index assessment_by_campaign on assessment (campaign_id)
         """,
     ),
+    db.step(
+      "create_invoices",
+      """
+        create table invoice (
+          id bigserial primary key,
+          carrier_id bigint not null references carrier,
+          number text not null,
+          constraint one_invoice_per_number unique (carrier_id, number),
+          unique (carrier_id, id));
+        create table invoice_line (
+          invoice_id bigint not null,
+          item bigint not null,
+          carrier_id bigint not null,
+          reference text collate "C" not null,
+          parts bigint not null,
+          amount numeric not null,
+          disputed numeric not null check (disputed between 0 and amount),
+          reason text check ((reason is null) = (disputed = 0)),
+          primary key (invoice_id, item),
+          foreign key (carrier_id, invoice_id) references invoice (carrier_id, id));
+        create index invoice_line_by_attempt on invoice_line (carrier_id, reference)
+        """,
+    ),
   ]
 }

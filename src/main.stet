@@ -15,6 +15,7 @@ import ./campaigns
 import ./carriers
 import ./customers
 import ./database
+import ./invoices
 import ./messages
 import ./receipts
 
@@ -26,6 +27,7 @@ fn add_routes(edit router: http.Router<Text>) {
   attempts.add_routes(edit router)
   receipts.add_routes(edit router)
   messages.add_routes(edit router)
+  invoices.add_routes(edit router)
   router.health("/healthz", () => true)
 }
 

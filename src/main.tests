@@ -230,3 +230,76 @@ test "a file with one bad receipt is refused whole" {
     expect count_of("select 1 from receipt") == 0
   })
 }
+
+// ## Invoices
+
+fn add_invoice(client: TestClient, carrier: Int, number: Str) -> Reply {
+  client.post("/carriers/{carrier}/invoices", json.object().text("number", number).finish())
+}
+
+// Each row is "item,reference,parts,amount".
+fn send_lines(client: TestClient, invoice: Int, rows: [Str]) -> Reply {
+  upload(client, "/invoices/{invoice}/lines", "item,reference,parts,amount", rows)
+}
+
+fn reasons(client: TestClient, invoice: Int) -> Text {
+  column(client.get("/invoices/{invoice}/lines"), "reason")
+}
+
+test "an invoice's number is its carrier's own" {
+  with_campaign(ada => {
+    expect add_invoice(ada, 1, "N1").status() == 201 and add_invoice(ada, 2, "N1").status() == 201
+    expect add_invoice(ada, 1, "N1").status() == 409 and add_invoice(ada, 3, "N1").status() == 404
+    expect column(ada.get("/carriers/2/invoices"), "id") == "2"
+  })
+}
+
+test "each invoice line is checked against its attempt" {
+  with_campaign(ada => {
+    _ = send_attempts(ada, ["m1,2,glo,a", "m2,2,glo,b", "m3,1,glo,c", "m4,1,glo,d", "m5,1,mtn,e"])
+    _ = send_receipts(ada, 2, ["a,1,delivered", "a,2,delivered", "b,1,delivered"])
+    _ = send_receipts(ada, 2, ["c,1,delivered", "d,1,delivered"])
+    _ = add_invoice(ada, 2, "G1")
+    lines = ["1,a,2,6", "2,b,2,6", "3,c,2,6", "4,d,1,3.25", "5,e,1,3", "6,a,1,3"]
+    expect send_lines(ada, 1, lines).body == counts(6, 0)
+    expect reasons(ada, 1)
+      == "null not_billable too_many_parts wrong_price unknown_attempt already_billed"
+    expect column(ada.get("/invoices/1/lines?disputed=true"), "disputed")
+      == "6.0000 3.0000 0.2500 3.0000 3.0000"
+    expect column(ada.get("/invoices/1/lines?disputed=false"), "item") == "1"
+  })
+}
+
+test "a line is checked again when its attempt or its receipt comes late" {
+  with_campaign(ada => {
+    _ = add_invoice(ada, 2, "G1")
+    _ = send_lines(ada, 1, ["1,a,1,3"])
+    expect reasons(ada, 1) == "unknown_attempt"
+    _ = send_attempts(ada, ["m1,1,glo,a"])
+    expect reasons(ada, 1) == "not_billable"
+    _ = send_receipts(ada, 2, ["a,1,delivered"])
+    expect reasons(ada, 1) == "null"
+  })
+}
+
+test "of two invoices for one attempt the later is disputed, whichever lines came first" {
+  with_campaign(ada => {
+    _ = send_attempts(ada, ["m1,1,mtn,a"])
+    for number in ["March", "April"] { _ = add_invoice(ada, 1, number) }
+    for invoice in each([1, 2], [2, 1]) { _ = send_lines(ada, invoice, ["1,a,1,2"]) }
+    expect reasons(ada, 1) == "null" and reasons(ada, 2) == "already_billed"
+  })
+}
+
+test "invoice lines can be sent again, but not changed" {
+  with_campaign(ada => {
+    _ = send_attempts(ada, ["m1,1,mtn,a"])
+    _ = add_invoice(ada, 1, "N1")
+    expect send_lines(ada, 1, ["1,a,1,2"]).body == counts(1, 0)
+    expect send_lines(ada, 1, ["1,a,1,2.00"]).body == counts(0, 1)
+    expect send_lines(ada, 1, ["2,b,1,2", "1,a,1,3"]).text_at("code") == "item_taken"
+    expect send_lines(ada, 1, ["2,b,1,-2"]).status() == 400
+    expect send_lines(ada, 2, ["2,b,1,2"]).status() == 404
+    expect reasons(ada, 1) == "null"
+  })
+}

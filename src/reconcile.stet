@@ -1,11 +1,12 @@
-// Keeps each message's stored figures true. Whatever changes a record calls `reassess` before it
-// commits. That starts again from all of the message's records, and never from its last figures, so
-// the order of uploads can't leave a trace.
+// Keeps the stored figures of messages and invoice lines true. Whatever changes a record calls
+// `reassess` before it commits. That starts again from all of the message's records, and never from
+// its last figures, so the order of uploads can't leave a trace.
 import sql { Row }
 import server/db { Tx }
 import server/row_ids { Id }
 import ./access { Carriers, Turn }
 import ./assessment { Attempt, Figures, Message }
+import ./audit { Charge, Verdict }
 import ./contracts { CarrierTerms, CustomerTerms }
 import ./outcome { Parts, Receipt }
 import ./uploads
@@ -24,7 +25,16 @@ pub fn reassess(edit tx: Tx, turn: Turn, message_ids: Set<Int>) {
   }
 }
 
-data AttemptKey is Row { carrier_id: Int, reference: Text }
+pub data AttemptKey is Row { carrier_id: Int, reference: Text }
+
+pub data Line is Row {
+  invoice_id: Int,
+  item: Int,
+  key: AttemptKey,
+  charge: Charge,
+  verdict: Verdict,
+}
+
 data MessageRow is Row { id: Int, campaign_id: Int, parts: Parts, terms: CustomerTerms }
 data AttemptRow is Row { message_id: Int, key: AttemptKey, terms: CarrierTerms }
 data ReceiptRow is Row { key: AttemptKey, receipt: Receipt }
@@ -33,8 +43,9 @@ data AssessmentRow is Row { message_id: Int, campaign_id: Int, figures: Figures 
 fn reassess_batch(edit tx: Tx, turn: Turn, ids: [Int]) {
   attempts = load_attempts(edit tx, ids).group_by(row => row.message_id)
   receipts = load_receipts(edit tx, ids).group_by(row => copy row.key)
+  lines = load_lines(edit tx, ids).group_by(line => copy line.key)
 
-  var assessments = List<AssessmentRow>()
+  var assessments = List<AssessmentRow>(), changed_lines = List<Line>()
   for message in load_messages(edit tx, ids) {
     tries = attempts.get(message.id) else panic("a message is only added with an attempt")
     assessed = assessment.assess(Message {
@@ -43,7 +54,7 @@ fn reassess_batch(edit tx: Tx, turn: Turn, ids: [Int]) {
       attempts: tries.map(attempt => Attempt {
         terms: attempt.terms,
         receipts: (receipts.get(attempt.key) else []).map(row => row.receipt),
-        charges: [],
+        charges: (lines.get(attempt.key) else []).map(line => line.charge),
       }),
     })
 
@@ -52,8 +63,22 @@ fn reassess_batch(edit tx: Tx, turn: Turn, ids: [Int]) {
       campaign_id: message.campaign_id,
       figures: assessed.figures,
     })
+
+    for i, attempt in tries {
+      for j, line in lines.get(attempt.key) else [] {
+        verdict = assessed.verdicts[i][j]
+        if verdict != line.verdict { changed_lines.push(Line { ..copy line, verdict }) }
+      }
+    }
   }
 
+  save(edit tx, turn, assessments, changed_lines)
+}
+
+fn save(edit tx: Tx, turn: Turn, assessments: [AssessmentRow], lines: [Line]) {
+  _ = tx.insert_all(turn.lines(), lines, on_conflict: """
+    (invoice_id, item) do update set disputed = excluded.disputed, reason = excluded.reason
+    """)
   _ = tx.insert_all(turn.assessments(), assessments, on_conflict: """
     (message_id) do update set
       outcome = excluded.outcome, price = excluded.price, credit_due = excluded.credit_due,
@@ -84,5 +109,15 @@ fn load_receipts(edit tx: Tx, ids: [Int]) -> List<ReceiptRow> {
     select distinct carrier_id, reference, part, status
     from {access.attempts()} join {access.receipts()} using (carrier_id, reference)
     where message_id = any({ids})
+    """)
+}
+
+// In the order that they use up an attempt's billable parts.
+fn load_lines(edit tx: Tx, ids: [Int]) -> List<Line> {
+  tx.all<Line>("""
+    select invoice_id, item, carrier_id, reference, parts, amount, disputed, reason
+    from {access.attempts()} join {access.lines()} using (carrier_id, reference)
+    where message_id = any({ids})
+    order by invoice_id, item
     """)
 }

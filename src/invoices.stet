@@ -1,0 +1,140 @@
+// Carriers' invoices. A month's lines may not fit in one file, so an invoice is added first, and
+// its lines are uploaded in as many files as it takes.
+import csv { Csv }
+import error
+import json { Json }
+import sql { Row }
+import server/db { Page, Tx }
+import server/http { Created, SignedIn }
+import server/row_ids { Id }
+import server/verbs { Verbs }
+import ./access { Carriers, Invoices, Turn }
+import ./audit { Amount, BilledParts, Charge, Reason }
+import ./carriers
+import ./contracts { Naira }
+import ./fields { Paging, Reference }
+import ./reconcile { Line }
+import ./uploads { Counts, Numbered }
+
+pub fn add_routes(edit router: http.Router<Text>) {
+  router.change("POST /carriers/:id/invoices", add_invoice)
+  router.query("GET /carriers/:id/invoices", list_invoices)
+  router.with(uploads.limits, group => {
+    group.write("POST /invoices/:id/lines", upload)
+    group.query("GET /invoices/:id/lines", list_lines)
+  })
+}
+
+data NewInvoice is Json { number: Reference }
+pub data Invoice is Json, Row { id: Id<Invoices>, carrier_id: Id<Carriers>, number: Text }
+
+fn add_invoice(
+  _: SignedIn<Text>,
+  edit tx: Tx,
+  id: Id<Carriers>,
+  new: NewInvoice,
+) -> Created<Invoice> {
+  carriers.check_exists(edit tx, id)
+  added = tx.execute_one<Invoice>("""
+    insert into {access.invoices()} (carrier_id, number) values ({id}, {new.number})
+    on conflict do nothing returning *
+    """)
+  Created(added else fail error.conflict(code: "number_taken"))
+}
+
+fn list_invoices(
+  _: SignedIn<Text>,
+  edit tx: Tx,
+  id: Id<Carriers>,
+  paging: Paging,
+) -> Page<Invoice> {
+  carriers.check_exists(edit tx, id)
+  tx.page<Invoice>(access.invoices().where("carrier_id = {id}"), "id", paging.page())
+}
+
+// Fails with 404 if there's no such invoice.
+pub fn get(edit tx: Tx, id: Id<Invoices>) -> Invoice {
+  error.found(tx.find<Invoice>(access.invoices(), id))
+}
+
+// A line's number on its invoice. It's what tells a file that was sent twice from a carrier that
+// billed twice.
+type Item = Int where 1 <= it
+data Billed is Csv, Row { item: Item, reference: Reference, parts: BilledParts, amount: Amount }
+
+fn upload(_: SignedIn<Text>, id: Id<Invoices>, body: http.TextBody) -> Counts {
+  rows = uploads.read<Billed>(body)
+  uploads.save(rows.size, (tx, turn) => {
+    invoice = get(edit tx, id)
+    var added = 0, touched = Set<Int>()
+    for batch in rows.chunks(uploads.batch_size) {
+      new = add_lines(edit tx, turn, invoice, batch)
+      if new == 0 { continue }
+      added += new
+      references = batch.map(billed => copy billed.row.reference)
+      touched.extend(reconcile.messages_of(edit tx, invoice.carrier_id, references))
+    }
+
+    reconcile.reassess(edit tx, turn, touched)
+    added
+  })
+}
+
+// Returns how many were new. Each is disputed in full, until a reassessment finds its attempt.
+fn add_lines(edit tx: Tx, turn: Turn, invoice: Invoice, batch: [Numbered<Billed>]) -> Int {
+  lines = batch.map(billed => {
+    charge = Charge { parts: billed.row.parts, amount: billed.row.amount }
+    Line {
+      invoice_id: invoice.id.value,
+      item: billed.row.item,
+      key: reconcile.AttemptKey {
+        carrier_id: invoice.carrier_id.value,
+        reference: billed.row.reference,
+      },
+      charge,
+      verdict: audit.unmatched(charge),
+    }
+  })
+
+  added = tx.insert_all(turn.lines(), lines, on_conflict: "(invoice_id, item) do nothing")
+  if added == lines.size { return added }
+
+  stored = Set.of(tx.all<Billed>("""
+    select item, reference, parts, amount from {access.lines()}
+    where invoice_id = {invoice.id} and item = any({lines.map(line => line.item)})
+    """))
+  if batch.first_where(billed => not stored.has(billed.row)) is some(billed) {
+    fail error.conflict(
+      "The item on line {billed.line} has other details already.",
+      code: "item_taken",
+    )
+  }
+
+  added
+}
+
+data CheckedLine is Row {
+  item: Int,
+  reference: Text,
+  parts: Int,
+  amount: Naira,
+  disputed: Naira,
+  reason: Reason?,
+}
+
+CheckedLine is Json { writes_null = true }
+
+data Filter is http.Query { disputed: Bool? = none }
+
+fn list_lines(
+  _: SignedIn<Text>,
+  edit tx: Tx,
+  id: Id<Invoices>,
+  filter: Filter,
+  paging: Paging,
+) -> Page<CheckedLine> {
+  _ = get(edit tx, id)
+  var lines = access.lines().where("invoice_id = {id}")
+  if filter.disputed is some(wanted) { lines = lines.where("(disputed > 0) = {wanted}") }
+  tx.page<CheckedLine>(lines, "item", paging.page())
+}
