@@ -30,7 +30,7 @@ data Sent is Csv {
 fn upload(_: SignedIn<Text>, id: Id<Campaigns>, body: http.TextBody) -> Counts {
   rows = uploads.read<Sent>(body)
   uploads.save(rows.size, (tx, turn) => {
-    campaigns.check_exists(edit tx, id)
+    _ = campaigns.get(edit tx, id)
     var added = 0, touched = Set<Int>()
     for batch in rows.chunks(uploads.batch_size) {
       messages = add_messages(edit tx, turn, id, batch)

@@ -35,6 +35,6 @@ fn list_campaigns(_: SignedIn<Text>, paging: Paging) -> Page<Campaign> {
 }
 
 // Fails with 404 if there's no such campaign.
-pub fn check_exists(edit tx: Tx, id: Id<Campaigns>) {
-  _ = error.found(tx.find<Campaign>(access.campaigns(), id))
+pub fn get(edit tx: Tx, id: Id<Campaigns>) -> Campaign {
+  error.found(tx.find<Campaign>(access.campaigns(), id))
 }

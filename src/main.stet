@@ -16,6 +16,7 @@ import ./carriers
 import ./customers
 import ./database
 import ./invoices
+import ./margins
 import ./messages
 import ./receipts
 
@@ -28,6 +29,7 @@ fn add_routes(edit router: http.Router<Text>) {
   receipts.add_routes(edit router)
   messages.add_routes(edit router)
   invoices.add_routes(edit router)
+  margins.add_routes(edit router)
   router.health("/healthz", () => true)
 }
 

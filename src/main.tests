@@ -303,3 +303,49 @@ test "invoice lines can be sent again, but not changed" {
     expect reasons(ada, 1) == "null"
   })
 }
+
+// ## Margins
+
+// Returns some of a reply's fields, with spaces between them.
+fn fields_of(reply: Reply, paths: [Str]) -> Text {
+  paths.map(path => reply.json_at(path)).join(" ")
+}
+
+fn margin_of(client: TestClient, campaign: Int = 1) -> Text {
+  report = client.get("/campaigns/{campaign}/margin")
+  fields_of(report, ["revenue", "cost", "margin", "margin_if_disputes_fail"])
+}
+
+test "a retried message earns once, and costs what each route's contract says" {
+  with_campaign(ada => {
+    expect margin_of(ada) == "0.0000 0.0000 0.0000 0.0000"
+    _ = send_attempts(ada, ["m1,2,mtn,a", "m1,2,glo,b", "m2,1,glo,c", "m3,1,mtn,d"])
+    _ = send_receipts(ada, 1, ["a,1,delivered", "a,2,failed"])
+    _ = send_receipts(ada, 2, ["b,1,delivered", "b,2,delivered", "c,1,failed"])
+
+    // Only m1 earns. MTN is owed for three parts at 2.00, and Glo for two at 3.00.
+    expect margin_of(ada) == "10.0000 12.0000 -2.0000 -2.0000"
+    expect ada.get("/campaigns/1/margin").json_at("messages")
+      == `{"delivered":1,"failed":1,"pending":1}`
+
+    // Glo takes 1.00 off m1, and bills m2, which it didn't deliver.
+    _ = add_invoice(ada, 2, "G1")
+    _ = send_lines(ada, 1, ["1,b,2,5", "2,c,1,3"])
+    expect margin_of(ada) == "10.0000 11.0000 -1.0000 -4.0000"
+  })
+}
+
+test "one invoice is shared out among the campaigns that it bills" {
+  with_campaign(ada => {
+    _ = ada.post("/campaigns", `{"name":"April","contract_id":1}`)
+    _ = send_attempts(ada, ["m1,1,mtn,a"])
+    _ = send_attempts(ada, ["m1,3,mtn,b"], campaign: 2)
+    _ = send_receipts(ada, 1, ["a,1,delivered"])
+    _ = add_invoice(ada, 1, "N1")
+    _ = send_lines(ada, 1, ["1,a,1,2", "2,b,3,7", "3,nobody,1,2"])
+    expect column(ada.get("/margins"), "margin_if_disputes_fail") == "3.0000 -7.0000"
+    next = ada.get("/margins?limit=1").text_at("next")
+    expect column(ada.get("/margins?after={next}"), "campaign.name") == "April"
+    expect ada.get("/campaigns/3/margin").status() == 404
+  })
+}

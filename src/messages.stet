@@ -34,7 +34,7 @@ fn list_messages(
   filter: Filter,
   paging: Paging,
 ) -> Page<Assessed> {
-  campaigns.check_exists(edit tx, id)
+  _ = campaigns.get(edit tx, id)
   var rows = assessed_in(id)
   if filter.outcome is some(wanted) { rows = rows.where("outcome = {wanted}") }
   tx.page<Assessed>(rows, "message", paging.page())

@@ -1,0 +1,88 @@
+// What each campaign earned, added up from its messages' figures.
+import json { Json }
+import sql { Row }
+import server/db { Page, Tx }
+import server/http { SignedIn }
+import server/owned
+import server/row
+import server/row_ids { Id }
+import server/verbs { Verbs }
+import ./access { Campaigns }
+import ./campaigns { Campaign }
+import ./contracts { Naira }
+import ./uploads
+
+pub fn add_routes(edit router: http.Router<Text>) {
+  router.with(uploads.limits, group => {
+    group.query("GET /campaigns/:id/margin", show_margin)
+    group.query("GET /margins", list_margins)
+  })
+}
+
+data MessageCounts is Json, Row { delivered: Int, failed: Int, pending: Int }
+
+data Totals is Json, Row {
+  price: Naira,
+  credit_due: Naira,
+  accepted: Naira,
+  disputed: Naira,
+  not_invoiced: Naira,
+}
+
+data Report is Json {
+  campaign: Campaign,
+  messages: MessageCounts,
+  totals: Totals,
+  revenue: Naira,
+  cost: Naira,
+  margin: Naira,
+  margin_if_disputes_fail: Naira,
+}
+
+// What carriers have yet to invoice is a cost already, or a campaign would look best before its
+// invoices came.
+fn report_of(campaign: Campaign, messages: MessageCounts, totals: Totals) -> Report {
+  revenue = totals.price - totals.credit_due
+  cost = totals.accepted + totals.not_invoiced
+  margin = revenue - cost
+  Report {
+    campaign,
+    messages,
+    totals,
+    revenue,
+    cost,
+    margin,
+    margin_if_disputes_fail: margin - totals.disputed,
+  }
+}
+
+data Sums is Row { messages: MessageCounts, totals: Totals }
+
+fn load_report(edit tx: Tx, campaign: Campaign) -> Report {
+  sums = row.required(tx.one<Sums>("""
+    select
+      count(*) filter (where outcome = 'delivered') as delivered,
+      count(*) filter (where outcome = 'failed') as failed,
+      count(*) filter (where outcome = 'pending') as pending,
+      coalesce(sum(price), 0) as price,
+      coalesce(sum(credit_due), 0) as credit_due,
+      coalesce(sum(accepted), 0) as accepted,
+      coalesce(sum(disputed), 0) as disputed,
+      coalesce(sum(not_invoiced), 0) as not_invoiced
+    from {access.assessments()} where campaign_id = {campaign.id}
+    """))
+  report_of(campaign, sums.messages, sums.totals)
+}
+
+fn show_margin(_: SignedIn<Text>, edit tx: Tx, id: Id<Campaigns>) -> Report {
+  campaign = campaigns.get(edit tx, id)
+  load_report(edit tx, campaign)
+}
+
+// Pages are short, since each report reads all of its campaign's messages.
+fn list_margins(_: SignedIn<Text>, edit tx: Tx, paging: owned.Wanted<25>) -> Page<Report> {
+  page = tx.page<Campaign>(access.campaigns(), "id", paging.page())
+  var items = List<Report>()
+  for campaign in page.items { items.push(load_report(edit tx, campaign)) }
+  Page { items, next: page.next }
+}
