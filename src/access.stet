@@ -6,7 +6,7 @@ import keys
 import sql { Everyone, Row, Rows, Writable }
 import server/auth
 import server/db { Tx }
-import server/http { Staff }
+import server/http { SignedIn, Staff }
 import server/row_ids
 import server/tables
 
@@ -36,6 +36,10 @@ pub fn sign_in(request: http.SignInRequest, admin_token: keys.Key) -> auth.SignI
     owner = Accounts.whole().find_by_token<TokenOwner>("token_hash", hash) else return :unknown
     :found("{owner.id}", Int(owner.role))
   })
+}
+
+pub fn account_of(caller: SignedIn<Text>) -> Int {
+  caller.id.to_int() else panic("sign_in gives an account's number as its id")
 }
 
 // ## Tables that only an admin changes
@@ -170,3 +174,20 @@ Lines is tables.Shared {
 
 pub fn lines() -> Rows<Lines> { Lines.rows().read_only() }
 pub fn Turn.lines(self) -> Writable<Lines, Everyone> { Lines.rows() }
+
+pub type CreditNotes {}
+CreditNotes is tables.Shared { name = "credit_note" }
+
+pub CreditNotes is row_ids.Table {
+  Key = Int
+  fn column() -> row_ids.Column { CreditNotes.whole().ids_in("id") }
+}
+
+pub fn credit_notes() -> Rows<CreditNotes> { CreditNotes.rows().read_only() }
+pub fn Turn.credit_notes(self) -> Writable<CreditNotes, Everyone> { CreditNotes.rows() }
+
+pub type CreditLines {}
+CreditLines is tables.Shared { name = "credit_line" }
+
+pub fn credit_lines() -> Rows<CreditLines> { CreditLines.rows().read_only() }
+pub fn Turn.credit_lines(self) -> Writable<CreditLines, Everyone> { CreditLines.rows() }

@@ -1,5 +1,6 @@
 // The tables.
 import server/db
+import server/db_rules
 import server/idempotency_sql
 
 pub type Migrations {}
@@ -116,5 +117,36 @@ pub Migrations is db.Schema {
         create index invoice_line_by_attempt on invoice_line (carrier_id, reference)
         """,
     ),
+    db.step(
+      "create_credit_notes",
+      """
+        create table credit_note (
+          id bigserial primary key,
+          campaign_id bigint not null references campaign,
+          customer_id bigint not null references customer,
+          lines bigint not null,
+          amount numeric not null,
+          issued_by bigint not null references account,
+          issued_at timestamptz not null default now());
+        create index credit_note_by_campaign on credit_note (campaign_id, id);
+        create index credit_note_by_customer on credit_note (customer_id, id);
+        create table credit_line (
+          message_id bigint not null references message,
+          note_id bigint not null references credit_note,
+          outcome text not null,
+          amount numeric not null,
+          primary key (message_id, note_id))
+        """,
+    ),
+    db_rules.on_insert(
+      "credits_stay_within_price",
+      "credit_line",
+      """
+        (select sum(amount) from credit_line where message_id = new.message_id)
+          in (0, (select price from assessment where message_id = new.message_id))
+        """,
+    ),
+    db_rules.on_update("credit_line_is_final", "credit_line", "false"),
+    db_rules.on_delete("credit_line_is_kept", "credit_line", "false"),
   ]
 }

@@ -13,6 +13,7 @@ import ./accounts
 import ./attempts
 import ./campaigns
 import ./carriers
+import ./credits
 import ./customers
 import ./database
 import ./invoices
@@ -30,6 +31,7 @@ fn add_routes(edit router: http.Router<Text>) {
   messages.add_routes(edit router)
   invoices.add_routes(edit router)
   margins.add_routes(edit router)
+  credits.add_routes(edit router)
   router.health("/healthz", () => true)
 }
 

@@ -2,7 +2,7 @@
 import json
 import keys { FakeKeys }
 import sql
-import server/db { Schema }
+import server/db { Db, Schema }
 import server/scenarios { Reply, TestClient, anonymous, as_user }
 import server/test_db
 import ./uploads
@@ -347,5 +347,60 @@ test "one invoice is shared out among the campaigns that it bills" {
     next = ada.get("/margins?limit=1").text_at("next")
     expect column(ada.get("/margins?after={next}"), "campaign.name") == "April"
     expect ada.get("/campaigns/3/margin").status() == 404
+  })
+}
+
+// ## Credit notes
+
+fn issue_credit(client: TestClient, campaign: Int = 1) -> Reply {
+  client.post("/campaigns/{campaign}/credit-notes", "")
+}
+
+test "a message is refunded once, however many routes failed" {
+  with_campaign(ada => {
+    _ = send_attempts(ada, ["m1,2,mtn,a", "m1,2,glo,a", "m2,1,mtn,b", "m3,1,mtn,c"])
+    _ = send_receipts(ada, 1, ["a,1,failed", "b,1,delivered"])
+    _ = send_receipts(ada, 2, ["a,2,failed"])
+    expect fields_of(issue_credit(ada), ["customer_id", "lines", "amount", "issued_by"])
+      == "1 2 15.0000 2"
+    expect ada.get("/credit-notes/1/lines").json_at("items.0")
+      == `{"message":"m1","outcome":"failed","amount":10.0000}`
+
+    _ = send_attempts(ada, ["m1,2,mtn,again"])
+    expect issue_credit(ada).text_at("code") == "nothing_to_issue"
+    expect ada.get("/campaigns/1/margin").json_at("credited") == "15.0000"
+    expect issue_credit(ada, 2).status() == 404 and ada.get("/credit-notes/2/lines").status() == 404
+  })
+}
+
+test "a late delivery takes its refund back, even in a note that comes to zero" {
+  with_campaign(ada => {
+    _ = send_attempts(ada, ["m1,1,mtn,a"])
+    _ = issue_credit(ada)
+    _ = send_receipts(ada, 1, ["a,1,delivered"])
+    _ = send_attempts(ada, ["m2,1,mtn,b"])
+    expect issue_credit(ada).status() == 201
+    expect column(ada.get("/credit-notes/2/lines"), "amount") == "-5.0000 5.0000"
+    expect column(ada.get("/credit-notes?customer_id=1&campaign_id=1"), "amount") == "5.0000 0.0000"
+    for filter in ["customer_id=2", "campaign_id=2"] {
+      expect ada.get("/credit-notes?{filter}").int_at("items.size") == 0
+    }
+  })
+}
+
+test "the database itself refuses a second refund" {
+  with_campaign(ada => {
+    _ = send_attempts(ada, ["m1,1,mtn,a"])
+    _ = issue_credit(ada)
+    _ = send_attempts(ada, ["m2,1,mtn,b"])
+    _ = issue_credit(ada)
+    with db.Pool = db.new_pool(), Db = test_db.of_scene() {
+      expect db.execute("insert into credit_line values (1, 2, 'failed', 5)") fails _
+      expect db.execute("update credit_line set amount = 10") fails _
+      expect db.execute("delete from credit_line") fails _
+
+      // Taking the refund back is allowed.
+      _ = db.execute("insert into credit_line values (1, 2, 'delivered', -5)")
+    }
   })
 }

@@ -33,6 +33,7 @@ data Report is Json {
   campaign: Campaign,
   messages: MessageCounts,
   totals: Totals,
+  credited: Naira,  // By the notes so far. The margin counts all that's due, issued or not.
   revenue: Naira,
   cost: Naira,
   margin: Naira,
@@ -41,7 +42,12 @@ data Report is Json {
 
 // What carriers have yet to invoice is a cost already, or a campaign would look best before its
 // invoices came.
-fn report_of(campaign: Campaign, messages: MessageCounts, totals: Totals) -> Report {
+fn report_of(
+  campaign: Campaign,
+  messages: MessageCounts,
+  totals: Totals,
+  credited: Naira,
+) -> Report {
   revenue = totals.price - totals.credit_due
   cost = totals.accepted + totals.not_invoiced
   margin = revenue - cost
@@ -49,6 +55,7 @@ fn report_of(campaign: Campaign, messages: MessageCounts, totals: Totals) -> Rep
     campaign,
     messages,
     totals,
+    credited,
     revenue,
     cost,
     margin,
@@ -71,7 +78,12 @@ fn load_report(edit tx: Tx, campaign: Campaign) -> Report {
       coalesce(sum(not_invoiced), 0) as not_invoiced
     from {access.assessments()} where campaign_id = {campaign.id}
     """))
-  report_of(campaign, sums.messages, sums.totals)
+  credited = row.required(
+    tx.one<Naira>(
+      "select coalesce(sum(amount), 0) from {access.credit_notes()} where campaign_id = {campaign.id}"
+    )
+  )
+  report_of(campaign, sums.messages, sums.totals, credited)
 }
 
 fn show_margin(_: SignedIn<Text>, edit tx: Tx, id: Id<Campaigns>) -> Report {

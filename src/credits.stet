@@ -1,0 +1,104 @@
+// Credit notes. Each has, for each of a campaign's messages, the difference between the credit
+// that's due and what earlier notes gave. A note is final, so a late delivery is a negative line in
+// the next one.
+import error
+import json { Json }
+import sql { Row, Rows }
+import server/db { Page, Tx }
+import server/http { Created, SignedIn }
+import server/row
+import server/row_ids { Id }
+import server/verbs { Verbs }
+import ./access { Campaigns, CreditNotes, Customers }
+import ./campaigns
+import ./contracts { Naira }
+import ./fields { Paging }
+import ./outcome { Outcome }
+import ./uploads
+
+pub fn add_routes(edit router: http.Router<Text>) {
+  router.read("GET /credit-notes", list_notes)
+  router.with(uploads.limits, group => {
+    group.change("POST /campaigns/:id/credit-notes", issue)
+    group.query("GET /credit-notes/:id/lines", list_lines)
+  })
+}
+
+data CreditNote is Json, Row {
+  id: Id<CreditNotes>,
+  campaign_id: Id<Campaigns>,
+  customer_id: Id<Customers>,
+  lines: Int,
+  amount: Naira,
+  issued_by: Int,
+  issued_at: Moment,
+}
+
+data Difference is Row { message_id: Int, outcome: Outcome, amount: Naira }
+
+fn differences_in(campaign_id: Id<Campaigns>) -> Rows<Difference> {
+  all: Rows<Difference> = """
+    select message_id, outcome, credit_due - (
+      select coalesce(sum(amount), 0) from {access.credit_lines()}
+      where credit_line.message_id = assessment.message_id) as amount
+    from {access.assessments()} where campaign_id = {campaign_id}
+    """
+  all.where("amount <> 0")
+}
+
+data Total is Row { lines: Int, amount: Naira }
+
+fn issue(operator: SignedIn<Text>, edit tx: Tx, id: Id<Campaigns>) -> Created<CreditNote> {
+  turn = access.take_turn(edit tx)
+  campaign = campaigns.get(edit tx, id)
+  differences = differences_in(id)
+  total = row.required(
+    tx.one<Total>(
+      "select count(*) as lines, coalesce(sum(amount), 0) as amount from {differences} difference"
+    )
+  )
+  if total.lines == 0 {
+    fail error.conflict("Earlier notes have credited just what's due.", code: "nothing_to_issue")
+  }
+
+  customer_id = row.required(
+    tx.one<Int>("select customer_id from {access.contracts()} where id = {campaign.contract_id}")
+  )
+  note = row.required(tx.execute_one<CreditNote>("""
+    insert into {turn.credit_notes()} (campaign_id, customer_id, lines, amount, issued_by)
+    values ({id}, {customer_id}, {total.lines}, {total.amount}, {access.account_of(operator)})
+    returning *
+    """))
+  tx.execute("""
+    insert into {turn.credit_lines()} (note_id, message_id, outcome, amount)
+    select {note.id}, message_id, outcome, amount from {differences} difference
+    """)
+  Created(note)
+}
+
+data Filter is http.Query { campaign_id: Int? = none, customer_id: Int? = none }
+
+fn list_notes(_: SignedIn<Text>, filter: Filter, paging: Paging) -> Page<CreditNote> {
+  var notes = access.credit_notes()
+  if filter.campaign_id is some(id) { notes = notes.where("campaign_id = {id}") }
+  if filter.customer_id is some(id) { notes = notes.where("customer_id = {id}") }
+  db.page<CreditNote>(notes, "id", paging.page())
+}
+
+// The outcome is as it was when the note was issued.
+data CreditLine is Json, Row { message: Text, outcome: Outcome, amount: Naira }
+
+fn list_lines(
+  _: SignedIn<Text>,
+  edit tx: Tx,
+  id: Id<CreditNotes>,
+  paging: Paging,
+) -> Page<CreditLine> {
+  note = error.found(tx.find<CreditNote>(access.credit_notes(), id))
+  lines: Rows<CreditLine> = """
+    select reference as message, outcome, amount
+    from {access.messages()} join {access.credit_lines()} on message_id = message.id
+    where campaign_id = {note.campaign_id} and note_id = {id}
+    """
+  tx.page<CreditLine>(lines, "message", paging.page())
+}
