@@ -191,3 +191,20 @@ CreditLines is tables.Shared { name = "credit_line" }
 
 pub fn credit_lines() -> Rows<CreditLines> { CreditLines.rows().read_only() }
 pub fn Turn.credit_lines(self) -> Writable<CreditLines, Everyone> { CreditLines.rows() }
+
+pub type Disputes {}
+Disputes is tables.Shared { name = "dispute" }
+
+pub Disputes is row_ids.Table {
+  Key = Int
+  fn column() -> row_ids.Column { Disputes.whole().ids_in("id") }
+}
+
+pub fn disputes() -> Rows<Disputes> { Disputes.rows().read_only() }
+pub fn Turn.disputes(self) -> Writable<Disputes, Everyone> { Disputes.rows() }
+
+pub type DisputeLines {}
+DisputeLines is tables.Shared { name = "dispute_line" }
+
+pub fn dispute_lines() -> Rows<DisputeLines> { DisputeLines.rows().read_only() }
+pub fn Turn.dispute_lines(self) -> Writable<DisputeLines, Everyone> { DisputeLines.rows() }

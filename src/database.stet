@@ -148,5 +148,28 @@ pub Migrations is db.Schema {
     ),
     db_rules.on_update("credit_line_is_final", "credit_line", "false"),
     db_rules.on_delete("credit_line_is_kept", "credit_line", "false"),
+    db.step(
+      "create_disputes",
+      """
+        create table dispute (
+          id bigserial primary key,
+          invoice_id bigint not null references invoice,
+          carrier_id bigint not null references carrier,
+          lines bigint not null,
+          amount numeric not null,
+          issued_by bigint not null references account,
+          issued_at timestamptz not null default now());
+        create index dispute_by_invoice on dispute (invoice_id, id);
+        create index dispute_by_carrier on dispute (carrier_id, id);
+        create table dispute_line (
+          invoice_id bigint not null,
+          item bigint not null,
+          dispute_id bigint not null references dispute,
+          reason text,
+          amount numeric not null,
+          primary key (invoice_id, item, dispute_id),
+          foreign key (invoice_id, item) references invoice_line)
+        """,
+    ),
   ]
 }

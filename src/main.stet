@@ -16,6 +16,7 @@ import ./carriers
 import ./credits
 import ./customers
 import ./database
+import ./disputes
 import ./invoices
 import ./margins
 import ./messages
@@ -32,6 +33,7 @@ fn add_routes(edit router: http.Router<Text>) {
   invoices.add_routes(edit router)
   margins.add_routes(edit router)
   credits.add_routes(edit router)
+  disputes.add_routes(edit router)
   router.health("/healthz", () => true)
 }
 

@@ -404,3 +404,41 @@ test "the database itself refuses a second refund" {
     }
   })
 }
+
+// ## Disputes
+
+fn issue_dispute(client: TestClient, invoice: Int) -> Reply {
+  client.post("/invoices/{invoice}/disputes", "")
+}
+
+fn balance_of(client: TestClient, invoice: Int) -> Text {
+  balance = client.get("/invoices/{invoice}")
+  fields_of(balance, ["totals.billed", "totals.accepted", "totals.disputed", "raised"])
+}
+
+test "a charge is disputed once, and withdrawn if a late receipt justifies it" {
+  with_campaign(ada => {
+    _ = send_attempts(ada, ["m1,1,glo,a", "m2,1,glo,b"])
+    _ = send_receipts(ada, 2, ["a,1,delivered"])
+    _ = add_invoice(ada, 2, "G1")
+    expect issue_dispute(ada, 1).text_at("code") == "nothing_to_issue"
+    _ = send_lines(ada, 1, ["1,a,1,3", "2,b,1,3", "3,nobody,1,4"])
+    expect balance_of(ada, 1) == "10.0000 3.0000 7.0000 0.0000"
+    expect fields_of(issue_dispute(ada, 1), ["carrier_id", "lines", "amount"]) == "2 2 7.0000"
+    expect issue_dispute(ada, 1).text_at("code") == "nothing_to_issue"
+
+    _ = send_receipts(ada, 2, ["b,1,delivered"])
+    expect issue_dispute(ada, 1).status() == 201
+    expect column(ada.get("/disputes/1/lines"), "reason") == "not_billable unknown_attempt"
+    expect ada.get("/disputes/2/lines").json_at("items")
+      == `[{"item":2,"reference":"b","billed":3.0000,"reason":null,"amount":-3.0000}]`
+    expect balance_of(ada, 1) == "10.0000 6.0000 4.0000 4.0000"
+
+    expect column(ada.get("/disputes?carrier_id=2&invoice_id=1"), "amount") == "7.0000 -3.0000"
+    for filter in ["carrier_id=1", "invoice_id=2"] {
+      expect ada.get("/disputes?{filter}").int_at("items.size") == 0
+    }
+
+    expect issue_dispute(ada, 2).status() == 404 and ada.get("/disputes/3/lines").status() == 404
+  })
+}

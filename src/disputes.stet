@@ -1,0 +1,134 @@
+// Dispute notices. Each has, for each of an invoice's lines, the difference between what's disputed
+// now and what earlier notices raised. A notice is final, so a late receipt that justifies a charge
+// is a negative line in the next one.
+import error
+import json { Json }
+import sql { Row, Rows }
+import server/db { Page, Tx }
+import server/http { Created, SignedIn }
+import server/row
+import server/row_ids { Id }
+import server/verbs { Verbs }
+import ./access { Carriers, Disputes, Invoices }
+import ./audit { Reason }
+import ./contracts { Naira }
+import ./fields { Paging }
+import ./invoices { Invoice }
+import ./uploads
+
+pub fn add_routes(edit router: http.Router<Text>) {
+  router.read("GET /disputes", list_disputes)
+  router.with(uploads.limits, group => {
+    group.query("GET /invoices/:id", show_balance)
+    group.change("POST /invoices/:id/disputes", issue)
+    group.query("GET /disputes/:id/lines", list_lines)
+  })
+}
+
+data Totals is Json, Row { lines: Int, billed: Naira, accepted: Naira, disputed: Naira }
+
+// `raised` is what the notices so far have disputed.
+data Balance is Json { invoice: Invoice, totals: Totals, raised: Naira }
+
+fn show_balance(_: SignedIn<Text>, edit tx: Tx, id: Id<Invoices>) -> Balance {
+  invoice = invoices.get(edit tx, id)
+  totals = row.required(tx.one<Totals>("""
+    select
+      count(*) as lines,
+      coalesce(sum(amount), 0) as billed,
+      coalesce(sum(amount - disputed), 0) as accepted,
+      coalesce(sum(disputed), 0) as disputed
+    from {access.lines()} where invoice_id = {id}
+    """))
+  raised = row.required(
+    tx.one<Naira>(
+      "select coalesce(sum(amount), 0) from {access.disputes()} where invoice_id = {id}"
+    )
+  )
+  Balance { invoice, totals, raised }
+}
+
+data Dispute is Json, Row {
+  id: Id<Disputes>,
+  invoice_id: Id<Invoices>,
+  carrier_id: Id<Carriers>,
+  lines: Int,
+  amount: Naira,
+  issued_by: Int,
+  issued_at: Moment,
+}
+
+data Difference is Row { item: Int, reason: Reason?, amount: Naira }
+
+fn differences_in(invoice_id: Id<Invoices>) -> Rows<Difference> {
+  all: Rows<Difference> = """
+    select item, reason, disputed - (
+      select coalesce(sum(dispute_line.amount), 0) from {access.dispute_lines()}
+      where dispute_line.invoice_id = invoice_line.invoice_id
+        and dispute_line.item = invoice_line.item) as amount
+    from {access.lines()} where invoice_id = {invoice_id}
+    """
+  all.where("amount <> 0")
+}
+
+data Total is Row { lines: Int, amount: Naira }
+
+fn issue(operator: SignedIn<Text>, edit tx: Tx, id: Id<Invoices>) -> Created<Dispute> {
+  turn = access.take_turn(edit tx)
+  invoice = invoices.get(edit tx, id)
+  differences = differences_in(id)
+  total = row.required(
+    tx.one<Total>(
+      "select count(*) as lines, coalesce(sum(amount), 0) as amount from {differences} difference"
+    )
+  )
+  if total.lines == 0 {
+    fail error.conflict("Nothing is left to raise or to withdraw.", code: "nothing_to_issue")
+  }
+
+  dispute = row.required(tx.execute_one<Dispute>("""
+    insert into {turn.disputes()} (invoice_id, carrier_id, lines, amount, issued_by)
+    values ({id}, {invoice.carrier_id}, {total.lines}, {total.amount}, {access.account_of(operator)})
+    returning *
+    """))
+  tx.execute("""
+    insert into {turn.dispute_lines()} (dispute_id, invoice_id, item, reason, amount)
+    select {dispute.id}, {id}, item, reason, amount from {differences} difference
+    """)
+  Created(dispute)
+}
+
+data Filter is http.Query { invoice_id: Int? = none, carrier_id: Int? = none }
+
+fn list_disputes(_: SignedIn<Text>, filter: Filter, paging: Paging) -> Page<Dispute> {
+  var disputes = access.disputes()
+  if filter.invoice_id is some(id) { disputes = disputes.where("invoice_id = {id}") }
+  if filter.carrier_id is some(id) { disputes = disputes.where("carrier_id = {id}") }
+  db.page<Dispute>(disputes, "id", paging.page())
+}
+
+// A line has no reason if it withdraws all that was raised.
+data DisputeLine is Row {
+  item: Int,
+  reference: Text,
+  billed: Naira,
+  reason: Reason?,
+  amount: Naira,
+}
+
+DisputeLine is Json { writes_null = true }
+
+fn list_lines(
+  _: SignedIn<Text>,
+  edit tx: Tx,
+  id: Id<Disputes>,
+  paging: Paging,
+) -> Page<DisputeLine> {
+  dispute = error.found(tx.find<Dispute>(access.disputes(), id))
+  lines: Rows<DisputeLine> = """
+    select item, reference, invoice_line.amount as billed, dispute_line.reason, dispute_line.amount
+    from {access.dispute_lines()} join {access.lines()} using (invoice_id, item)
+    where invoice_id = {dispute.invoice_id} and dispute_id = {id}
+    """
+  tx.page<DisputeLine>(lines, "item", paging.page())
+}
