@@ -171,5 +171,13 @@ pub Migrations is db.Schema {
           foreign key (invoice_id, item) references invoice_line)
         """,
     ),
+    db.step(
+      "cancel_invoices",
+      """
+        alter table invoice add is_canceled boolean not null default false;
+        alter table invoice drop constraint one_invoice_per_number;
+        create unique index one_invoice_per_number on invoice (carrier_id, number) where not is_canceled
+        """,
+    ),
   ]
 }

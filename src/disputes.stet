@@ -25,6 +25,7 @@ pub fn add_routes(edit router: http.Router<Text>) {
   })
 }
 
+// Nothing on a canceled invoice is either accepted or disputed.
 data Totals is Json, Row { lines: Int, billed: Naira, accepted: Naira, disputed: Naira }
 
 // `raised` is what the notices so far have disputed.
@@ -36,7 +37,7 @@ fn show_balance(_: SignedIn<Text>, edit tx: Tx, id: Id<Invoices>) -> Balance {
     select
       count(*) as lines,
       coalesce(sum(amount), 0) as billed,
-      coalesce(sum(amount - disputed), 0) as accepted,
+      coalesce(sum(amount - disputed) filter (where not {invoice.is_canceled}), 0) as accepted,
       coalesce(sum(disputed), 0) as disputed
     from {access.lines()} where invoice_id = {id}
     """))

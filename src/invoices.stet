@@ -22,11 +22,18 @@ pub fn add_routes(edit router: http.Router<Text>) {
   router.with(uploads.limits, group => {
     group.write("POST /invoices/:id/lines", upload)
     group.query("GET /invoices/:id/lines", list_lines)
+    group.change("POST /invoices/:id/cancel", cancel)
   })
 }
 
 data NewInvoice is Json { number: Reference }
-pub data Invoice is Json, Row { id: Id<Invoices>, carrier_id: Id<Carriers>, number: Text }
+
+pub data Invoice is Json, Row {
+  id: Id<Invoices>,
+  carrier_id: Id<Carriers>,
+  number: Text,
+  is_canceled: Bool,
+}
 
 fn add_invoice(
   _: SignedIn<Text>,
@@ -57,6 +64,34 @@ pub fn get(edit tx: Tx, id: Id<Invoices>) -> Invoice {
   error.found(tx.find<Invoice>(access.invoices(), id))
 }
 
+data Listed is Row { item: Int, reference: Text }
+
+// For an invoice that was uploaded by mistake, or that the carrier has replaced. Its lines are
+// kept, but no longer count, so another invoice may bill those parts, and have its number.
+fn cancel(_: SignedIn<Text>, edit tx: Tx, id: Id<Invoices>) -> Invoice {
+  turn = access.take_turn(edit tx)
+  invoice = get(edit tx, id)
+  if invoice.is_canceled { return invoice }
+  tx.execute("update {access.invoices()} set is_canceled = true where id = {id}")
+  tx.execute(
+    "update {turn.lines()} set disputed = 0, reason = null where invoice_id = {id} and disputed > 0"
+  )
+
+  var after = 0
+  loop {
+    batch = tx.all<Listed>("""
+      select item, reference from {access.lines()}
+      where invoice_id = {id} and item > {after} order by item limit {uploads.batch_size}
+      """)
+    after = (batch.last() else break).item
+    references = batch.map(line => copy line.reference)
+    touched = reconcile.messages_of(edit tx, invoice.carrier_id, references)
+    reconcile.reassess(edit tx, turn, Set.of(touched))
+  }
+
+  Invoice { ..invoice, is_canceled: true }
+}
+
 // A line's number on its invoice. It's what tells a file that was sent twice from a carrier that
 // billed twice.
 type Item = Int where 1 <= it
@@ -66,6 +101,7 @@ fn upload(_: SignedIn<Text>, id: Id<Invoices>, body: http.TextBody) -> Counts {
   rows = uploads.read<Billed>(body)
   uploads.save(rows.size, (tx, turn) => {
     invoice = get(edit tx, id)
+    if invoice.is_canceled { fail error.conflict(code: "invoice_canceled") }
     var added = 0, touched = Set<Int>()
     for batch in rows.chunks(uploads.batch_size) {
       new = add_lines(edit tx, turn, invoice, batch)

@@ -442,3 +442,25 @@ test "a charge is disputed once, and withdrawn if a late receipt justifies it" {
     expect issue_dispute(ada, 2).status() == 404 and ada.get("/disputes/3/lines").status() == 404
   })
 }
+
+test "a canceled invoice gives way to the one that replaces it" {
+  with_campaign(ada => {
+    _ = send_attempts(ada, ["m1,1,mtn,a"])
+    for number in ["N1", "N1 corrected"] { _ = add_invoice(ada, 1, number) }
+    _ = send_lines(ada, 1, ["1,a,1,9", "2,nobody,1,1"])
+    _ = send_lines(ada, 2, ["1,a,1,2"])
+    _ = issue_dispute(ada, 1)
+    expect reasons(ada, 2) == "already_billed"
+      and margin_of(ada) == "0.0000 2.0000 -2.0000 -11.0000"
+
+    for _ in 0..2 {
+      expect ada.post("/invoices/1/cancel", "").json_at("is_canceled") == "true"
+    }
+
+    expect reasons(ada, 2) == "null" and margin_of(ada) == "0.0000 2.0000 -2.0000 -2.0000"
+    expect balance_of(ada, 1) == "10.0000 0.0000 0.0000 8.0000"
+    expect issue_dispute(ada, 1).json_at("amount") == "-8.0000"
+    expect send_lines(ada, 1, ["3,a,1,2"]).text_at("code") == "invoice_canceled"
+    expect add_invoice(ada, 1, "N1").status() == 201 and add_invoice(ada, 1, "N1").status() == 409
+  })
+}

@@ -118,6 +118,7 @@ fn load_lines(edit tx: Tx, ids: [Int]) -> List<Line> {
     select invoice_id, item, carrier_id, reference, parts, amount, disputed, reason
     from {access.attempts()} join {access.lines()} using (carrier_id, reference)
     where message_id = any({ids})
+      and invoice_id not in (select id from {access.invoices()} where is_canceled)
     order by invoice_id, item
     """)
 }
