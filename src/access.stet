@@ -175,6 +175,10 @@ Lines is tables.Shared {
 pub fn lines() -> Rows<Lines> { Lines.rows().read_only() }
 pub fn Turn.lines(self) -> Writable<Lines, Everyone> { Lines.rows() }
 
+pub fn lines_that_count() -> Rows<Lines> {
+  lines().where("invoice_id not in (select invoice.id from {invoices()} where invoice.is_canceled)")
+}
+
 pub type CreditNotes {}
 CreditNotes is tables.Shared { name = "credit_note" }
 

@@ -464,3 +464,21 @@ test "a canceled invoice gives way to the one that replaces it" {
     expect add_invoice(ada, 1, "N1").status() == 201 and add_invoice(ada, 1, "N1").status() == 409
   })
 }
+
+test "a message shows the records that it was decided from" {
+  with_campaign(ada => {
+    _ = send_attempts(ada, ["a/1,1,mtn,a", "a/1,1,glo,a", "other,1,glo,b"])
+    _ = send_receipts(ada, 1, ["a,1,failed"])
+    _ = add_invoice(ada, 2, "G1")
+    _ = send_lines(ada, 1, ["7,a,1,3", "8,b,1,3"])
+    shown = ada.get("/campaigns/1/messages/a%2F1")
+    expect shown.text_at("figures.outcome") == "pending" and shown.int_at("attempts.size") == 2
+    expect shown.text_at("attempts.0.attempt.sent_at") == "2027-03-01T08:00:00.000Z"
+    expect shown.text_at("attempts.0.receipts.0.status") == "failed"
+    expect fields_of(shown, ["attempts.0.invoice_lines", "attempts.1.receipts"]) == "[] []"
+    expect shown.json_at("attempts.1.invoice_lines")
+      == `[{"invoice_id":1,"item":7,"parts":1,"amount":3.0000,"disputed":3.0000,"reason":"not_billable"}]`
+    expect ada.get("/campaigns/1/messages/a").status() == 404
+    expect ada.get("/campaigns/2/messages/other").status() == 404
+  })
+}

@@ -116,9 +116,8 @@ fn load_receipts(edit tx: Tx, ids: [Int]) -> List<ReceiptRow> {
 fn load_lines(edit tx: Tx, ids: [Int]) -> List<Line> {
   tx.all<Line>("""
     select invoice_id, item, carrier_id, reference, parts, amount, disputed, reason
-    from {access.attempts()} join {access.lines()} using (carrier_id, reference)
+    from {access.attempts()} join {access.lines_that_count()} using (carrier_id, reference)
     where message_id = any({ids})
-      and invoice_id not in (select id from {access.invoices()} where is_canceled)
     order by invoice_id, item
     """)
 }
