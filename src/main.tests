@@ -1,10 +1,14 @@
 // These tests run the real server beside an empty database, on a simulated network and clock.
 import json
 import keys { FakeKeys }
+import random
 import sql
 import server/db { Db, Schema }
 import server/scenarios { Reply, TestClient, anonymous, as_user }
 import server/test_db
+import ./contracts { CarrierRule, CustomerRule }
+import ./model { Bill, Model, Report, tries }
+import ./outcome { Status }
 import ./uploads
 
 with scenarios
@@ -83,14 +87,23 @@ test "an admin records contracts and routes" {
 // Campaign 1 is sold at 5.00 a part, and billed on delivery. Carrier 1 has the route "mtn", at 2.00
 // for each part that's sent, and carrier 2 has "glo", at 3.00 a part for whole deliveries.
 fn with_campaign(scene: fn(TestClient)) {
+  with_terms(
+    terms("2027", "delivered", "5"),
+    terms("mtn", "sent", "2"),
+    terms("glo", "delivered", "3"),
+    scene,
+  )
+}
+
+fn with_terms(contract: Text, mtn: Text, glo: Text, scene: fn(TestClient)) {
   with_server(() => {
     for (path, body) in [
       ("/customers", named("Eko Bank")),
-      ("/customers/1/contracts", terms("2027", "delivered", "5")),
+      ("/customers/1/contracts", copy contract),
       ("/carriers", named("MTN")),
-      ("/carriers/1/routes", terms("mtn", "sent", "2")),
+      ("/carriers/1/routes", copy mtn),
       ("/carriers", named("Glo")),
-      ("/carriers/2/routes", terms("glo", "delivered", "3")),
+      ("/carriers/2/routes", copy glo),
     ] {
       expect admin().post(path, body).status() == 201
     }
@@ -481,4 +494,98 @@ test "a message shows the records that it was decided from" {
     expect ada.get("/campaigns/1/messages/a").status() == 404
     expect ada.get("/campaigns/2/messages/other").status() == 404
   })
+}
+
+// ## The server against a plain model
+
+// Invoices 1 and 3 are the first carrier's, and 2 and 4 the second's.
+const invoice_ids = [1, 2, 3, 4]
+
+// Makes one random change to both the server and the model.
+fn take_step(ada: TestClient, edit expected: Model, edit rng: random.Rng) {
+  attempt = rng.below(tries.size)
+  sent = tries[attempt]
+  invoice = sent.carrier + 2 * rng.below(2)
+  match rng.below(16) {
+    0..=3 => {
+      route = ["mtn", "glo"][sent.carrier - 1]
+      expect send_attempts(ada, ["{sent.message},{sent.parts},{route},{sent.reference}"]).status()
+        == 200
+      expected.sent.add(attempt)
+    }
+    4..=10 => {
+      status = if rng.below(2) == 0 { Status.delivered } else { Status.all[rng.below(5)] }
+      part = 1 + rng.below(2)
+      expect send_receipts(ada, sent.carrier, ["{sent.reference},{part},{status.name}"]).status()
+        == 200
+      expected.reports.push(Report { attempt, part, status: status.name })
+    }
+    11..=14 => {
+      // Items are numbered downward, so lines don't come in the order that they count in.
+      bill = Bill {
+        invoice,
+        item: 99 - expected.bills.size,
+        attempt,
+        parts: rng.below(4),
+        amount: rng.below(7),
+      }
+
+      reply = send_lines(ada, invoice, ["{bill.item},{sent.reference},{bill.parts},{bill.amount}"])
+      expect reply.status() == if expected.canceled.has(invoice) { 409 } else { 200 }
+      expected.bills.push(bill)
+    }
+    else => {
+      expect ada.post("/invoices/{invoice}/cancel", "").status() == 200
+      expected.canceled.add(invoice)
+    }
+  }
+}
+
+fn naira(amounts: [Int]) -> Text { amounts.map(amount => "{amount}.0000").join(" ") }
+
+fn expect_margin(ada: TestClient, expected: Model) {
+  ((paid, _), (cost, worst_cost)) = (expected.paid_and_refunded(), expected.costs())
+  expect margin_of(ada) == naira([paid, cost, paid - cost, paid - worst_cost])
+}
+
+// Whatever was issued before, one more round of notes brings the totals to what's due.
+fn settle_and_compare(ada: TestClient, expected: Model) {
+  _ = issue_credit(ada)
+  expect ada.get("/campaigns/1/margin").json_at("credited")
+    == naira([expected.paid_and_refunded().1])
+  for invoice in invoice_ids {
+    _ = issue_dispute(ada, invoice)
+    disputed = expected.disputed_on(invoice)
+    expect fields_of(ada.get("/invoices/{invoice}"), ["totals.disputed", "raised"])
+      == naira([disputed, disputed])
+  }
+}
+
+test "uploads in any order give the model's credits, disputes and margin" {
+  set_time_limit(5m)
+  customer_rule = each(CustomerRule.all)
+  first = each(0..4)
+  var rng = random.new(u64(Int(customer_rule) * 8 + first * 2 + each(0, 1)))
+  (mtn, glo) = (CarrierRule.all[first], CarrierRule.all[rng.below(4)])
+  with_terms(
+    terms("2027", customer_rule.name, "{model.customer_price}"),
+    terms("mtn", mtn.name, "{model.carrier_price}"),
+    terms("glo", glo.name, "{model.carrier_price}"),
+    ada => {
+      for id in invoice_ids {
+        expect add_invoice(ada, 2 - id % 2, "N{id}").int_at("id") == id
+      }
+
+      var expected = Model {
+        customer_rule: customer_rule.name,
+        carrier_rules: [mtn.name, glo.name],
+      }
+
+      for step in 1..=32 {
+        take_step(ada, edit expected, edit rng)
+        expect_margin(ada, expected)
+        if step % 8 == 0 { settle_and_compare(ada, expected) }
+      }
+    },
+  )
 }
