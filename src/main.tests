@@ -3,6 +3,8 @@ import json
 import keys { FakeKeys }
 import random
 import sql
+import tasks
+import server/access_test { Customer }
 import server/db { Db, Schema }
 import server/scenarios { Reply, TestClient, anonymous, as_user }
 import server/test_db
@@ -588,4 +590,76 @@ test "uploads in any order give the model's credits, disputes and margin" {
       }
     },
   )
+}
+
+// ## Races and failures
+
+test "uploads that race all count" {
+  with_campaign(ada => {
+    _ = send_attempts(ada, ["m1,2,glo,a"])
+    _ = add_invoice(ada, 2, "G1")
+    statuses = tasks
+      .map_index(5, i => match i {
+        0 => send_receipts(ada, 2, ["a,1,delivered"])
+        1 => send_receipts(ada, 2, ["a,2,delivered"])
+        2 => send_attempts(ada, ["m2,1,mtn,b"])
+        3 => send_receipts(ada, 1, ["b,1,delivered"])
+        else => send_lines(ada, 1, ["1,a,2,5"])
+      })
+      .map(reply => reply.status())
+    expect statuses.all(status => status == 200)
+    expect outcomes(ada) == "delivered delivered"
+    expect margin_of(ada) == "15.0000 7.0000 8.0000 8.0000"
+  })
+}
+
+test "when several operators settle at once, only one note and one notice are issued" {
+  with_campaign(ada => {
+    _ = send_attempts(ada, ["m1,1,glo,a"])
+    _ = add_invoice(ada, 2, "G1")
+    _ = send_lines(ada, 1, ["1,a,1,3"])
+    expect tasks.map_index(3, _ => issue_credit(ada).status()).sorted() == [201, 409, 409]
+    expect tasks.map_index(3, _ => issue_dispute(ada, 1).status()).sorted() == [201, 409, 409]
+  })
+}
+
+test "whatever fails, a file is saved whole or not at all, and a retry refunds once" {
+  set_time_limit(5m)
+  with_campaign(ada => {
+    _ = send_attempts(ada, ["m1,1,mtn,a", "m2,1,mtn,b"])
+    receipts = ["a,1,delivered", "b,1,failed"]
+    retrying = ada.with_header("idempotency-key", "k")
+    simulate(() => {
+      if send_receipts(ada, 1, receipts).end is :status(200) { _ = issue_credit(retrying) }
+    })
+
+    saved = count_of("select 1 from receipt")
+    expect (saved, outcomes(ada)) is (0, "pending pending") | (2, "delivered failed")
+    expect send_receipts(ada, 1, receipts).body == counts(2 - saved, saved)
+    expect fields_of(issue_credit(retrying), ["lines", "amount"]) == "1 5.0000"
+    expect count_of("select 1 from credit_note") == 1 and count_of("select 1 from credit_line") == 1
+  })
+}
+
+// ## Access
+
+test "a stranger can use no route, and an operator none of an admin's" {
+  set_time_limit(5m)
+  access_test.run(scene => with_campaign(_ => scene()), set_up_operator, [:shared("/*")])
+}
+
+// The test copies these requests, so the set-up uses each route that it can't guess.
+fn set_up_operator(name: Str) -> Customer {
+  operator = add_operator(name)
+  _ = send_attempts(operator, ["{name},1,glo,{name}"])
+  _ = send_receipts(operator, 2, ["{name},1,failed", "{name},2,failed"])
+  invoice = add_invoice(operator, 2, name).int_at("id")
+  _ = send_lines(operator, invoice, ["1,{name},1,3"])
+  _ = issue_credit(operator)
+  _ = issue_dispute(operator, invoice)
+  _ = operator.get("/campaigns/1/messages/{name}")
+  Customer {
+    people: [copy operator, admin()],
+    refused: [(operator, "POST /accounts/* /customers/* /carriers /carriers/:id/routes")],
+  }
 }
