@@ -138,6 +138,9 @@ const turn_lock = 0x5e771e
 // Read what the change depends on after this call.
 pub fn take_turn(edit tx: Tx) -> Turn {
   _ = tx.execute_and_count("select pg_advisory_xact_lock({turn_lock})")
+
+  // One upload can make a table many times the size that Postgres has planned for.
+  tx.execute("select set_config('enable_seqscan', 'off', true), set_config('jit', 'off', true)")
   Turn {}
 }
 

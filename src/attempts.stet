@@ -28,8 +28,7 @@ data Sent is Csv {
 }
 
 fn upload(_: SignedIn<Text>, id: Id<Campaigns>, body: http.TextBody) -> Counts {
-  rows = uploads.read<Sent>(body)
-  uploads.save(rows.size, (tx, turn) => {
+  uploads.save<Sent>(body, (tx, turn, rows) => {
     _ = campaigns.get(edit tx, id)
     var added = 0, touched = Set<Int>()
     for batch in rows.chunks(uploads.batch_size) {

@@ -98,8 +98,7 @@ type Item = Int where 1 <= it
 data Billed is Csv, Row { item: Item, reference: Reference, parts: BilledParts, amount: Amount }
 
 fn upload(_: SignedIn<Text>, id: Id<Invoices>, body: http.TextBody) -> Counts {
-  rows = uploads.read<Billed>(body)
-  uploads.save(rows.size, (tx, turn) => {
+  uploads.save<Billed>(body, (tx, turn, rows) => {
     invoice = get(edit tx, id)
     if invoice.is_canceled { fail error.conflict(code: "invoice_canceled") }
     var added = 0, touched = Set<Int>()

@@ -32,8 +32,7 @@ data Report is Csv, Json, Row {
 data NewReceipt is Row { carrier_id: Id<Carriers>, report: Report }
 
 fn upload(_: SignedIn<Text>, id: Id<Carriers>, body: http.TextBody) -> Counts {
-  rows = uploads.read<Report>(body)
-  uploads.save(rows.size, (tx, turn) => {
+  uploads.save<Report>(body, (tx, turn, rows) => {
     carriers.check_exists(edit tx, id)
     var added = 0, touched = Set<Int>()
     for batch in rows.chunks(uploads.batch_size) {

@@ -104,19 +104,28 @@ fn load_attempts(edit tx: Tx, ids: [Int]) -> List<AttemptRow> {
     """)
 }
 
+// This and `load_lines` look up each attempt by itself. As a join, Postgres may read all of a
+// carrier's rows for every batch.
 fn load_receipts(edit tx: Tx, ids: [Int]) -> List<ReceiptRow> {
   tx.all<ReceiptRow>("""
-    select distinct carrier_id, reference, part, status
-    from {access.attempts()} join {access.receipts()} using (carrier_id, reference)
+    select carrier_id, reference, part, status
+    from {access.attempts()}, lateral (
+      select distinct part, status from {access.receipts()}
+      where receipt.carrier_id = attempt.carrier_id and receipt.reference = attempt.reference) found
     where message_id = any({ids})
     """)
 }
 
-// In the order that they use up an attempt's billable parts.
+// In the order that they use up an attempt's billable parts. The offset keeps the subquery from
+// being planned as a join.
 fn load_lines(edit tx: Tx, ids: [Int]) -> List<Line> {
   tx.all<Line>("""
     select invoice_id, item, carrier_id, reference, parts, amount, disputed, reason
-    from {access.attempts()} join {access.lines_that_count()} using (carrier_id, reference)
+    from {access.attempts()}, lateral (
+      select invoice_id, item, parts, amount, disputed, reason from {access.lines_that_count()}
+      where invoice_line.carrier_id = attempt.carrier_id
+        and invoice_line.reference = attempt.reference
+      offset 0) found
     where message_id = any({ids})
     order by invoice_id, item
     """)

@@ -3,6 +3,7 @@
 import csv { Csv }
 import error
 import json { Json }
+import tasks
 import server/db { Tx }
 import server/http
 import server/slots
@@ -21,7 +22,7 @@ pub data Numbered<T> { line: Int, row: T }
 pub data Counts is Json { added: Int, repeated: Int }
 
 // Columns that T has no field for are ignored.
-pub fn read<T: Csv + Owned>(body: http.TextBody) -> List<Numbered<T>> {
+fn read<T: Csv + Owned>(body: http.TextBody) -> List<Numbered<T>> {
   var rows = List<Numbered<T>>()
   {
     var reader = csv.named_reader(body.text, ',', max_cells: 1000)
@@ -33,6 +34,7 @@ pub fn read<T: Csv + Owned>(body: http.TextBody) -> List<Numbered<T>> {
     while reader.next() {
       row = reader.decode<T>(csv.RecordOptions { trim_cells: true })
       rows.push(Numbered { line: reader.line, row })
+      if not tasks.yield_now() { fail error.unavailable("the upload was stopped") }
     }
   } catch e {
     match e {
@@ -45,15 +47,19 @@ pub fn read<T: Csv + Owned>(body: http.TextBody) -> List<Numbered<T>> {
   rows
 }
 
-// Saves `count` rows in one transaction, by calling `add`, which returns how many were new. Uploads
-// queue here first, so that those that are waiting for their turn don't hold all the connections.
-pub inline fn save(count: Int, add: fn(edit Tx, Turn) -> Int fails error.Error) -> Counts {
-  added = slots.run_when_free("uploads", () => 2, 5m, () => {
-    db.transaction(tx => {
+// Saves a file in one transaction, by calling `add`, which returns how many rows were new. Uploads
+// queue here first, so that those that are waiting for their turn hold no connection and no rows.
+pub inline fn save<T: Csv + Owned>(
+  body: http.TextBody,
+  add: fn(edit Tx, Turn, [Numbered<T>]) -> Int fails error.Error,
+) -> Counts {
+  slots.run_when_free("uploads", () => 2, 5m, () => {
+    rows = read<T>(body)
+    added = db.transaction(tx => {
       turn = access.take_turn(edit tx)
-      add(edit tx, turn)
+      add(edit tx, turn, rows)
     })
-  }) else fail error.unavailable("too many uploads are waiting")
 
-  Counts { added, repeated: count - added }
+    Counts { added, repeated: rows.size - added }
+  }) else fail error.unavailable("too many uploads are waiting")
 }
