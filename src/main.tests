@@ -44,6 +44,8 @@ test "only admins hand out tokens, and a new token ends the last one" {
     ada = add_operator("ada")
     expect ada.get("/customers").status() == 200 and anonymous().get("/customers").status() == 401
     expect ada.post("/accounts/2/token", "").status() == 403
+    expect ada.get("/accounts").status() == 403
+    expect admin().get("/accounts").json_at("items.1") == `{"id":2,"name":"ada","role":"operator"}`
     expect admin().post("/accounts/2/token", "").status() == 201
     expect ada.get("/customers").status() == 401
   })
