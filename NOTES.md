@@ -16,3 +16,18 @@ SPEC.md is silent on these. Each says what the program does until someone decide
 4. A customer is refunded for exactly the messages that their contract doesn't bill, and never gets back more than a message's price.
 5. We never accept more from a carrier than its contract allows for an attempt, however many lines or invoices bill it, and we don't dispute an honest charge.
 6. Credits, disputes and margins always agree with the same records. An upload is saved whole, with all that follows from it, or not at all.
+
+## Other rules
+- A message is taken to be sold at its parts times the contract's price. The service issues credits against that, and doesn't invoice customers or record payments.
+- A message that isn't billable is refunded in full, even if some of its parts arrived. Under the `delivered` rule that includes a pending one, so the operator chooses how long to wait before issuing a note.
+- A message is failed once every attempt has lost a part. A retry that's uploaded later makes it pending again.
+- All the parts of an attempt share one reference, which its carrier never uses for another attempt. References, messages and route names are matched exactly, case included, once spaces around them are trimmed.
+- Contracts and routes never change. A new price or rule is a new contract, or a route with a new name.
+- Each attempt is judged by its own route's terms, so two carriers may both be owed for one message.
+- Invoice lines use up an attempt's billable parts in the order that their invoices were added, and then by item. Only the excess is disputed, and a charge below the contract's price is accepted.
+- A dispute's reason is the first that fits of `unknown_attempt`, `not_billable`, `already_billed` or `too_many_parts`, and `wrong_price`.
+- A line that matches no attempt is disputed in full and belongs to no campaign, until its attempt is uploaded. Lines can't be negative, so a carrier's correction is a canceled invoice and a new one.
+- When an invoice is canceled, its next notice withdraws all that was raised on it. A carrier's answer to a dispute isn't recorded.
+- Asking for a note or a notice when nothing has changed gets 409 `nothing_to_issue`.
+- A margin counts credits that are due but not issued, and what carriers are owed but haven't invoiced. It leaves out what's disputed, which `margin_if_disputes_fail` counts.
+- A message has at most 255 parts, a part costs at most ₦10,000, and an invoice line at most ₦10,000,000. A reference has up to 200 bytes, and a name up to 200 characters. Times need an offset.

@@ -1,3 +1,82 @@
 # Bulk message settlement
 
-An HTTP service on Postgres that matches text campaigns to delivery receipts and carrier invoices. SPEC.md has the brief, and NOTES.md the rules.
+An HTTP service on Postgres for a provider of text campaigns. Operators upload attempts, delivery receipts and carrier invoices, in any order. It decides each message's outcome, applies each contract's rule, and produces customer credit notes, carrier disputes and each campaign's margin. NOTES.md has the decisions that SPEC.md left open.
+
+## Running it
+`stet build` writes tmp/main. It needs ADMIN_TOKEN, of 16 bytes or more, and the DATABASE_URL of Postgres 14 or later, whose tables it creates. It listens on HOST and PORT, or on 127.0.0.1:8080. To try it on a development database:
+
+    export ADMIN_TOKEN=$(openssl rand -hex 16)
+    kit/bin/with-database tmp/main &
+
+Once it's listening, this settles a campaign of two messages. The long one arrives on a retry, and the short one is lost.
+
+    api() { path=$1; shift; curl -s "127.0.0.1:8080$path" -H "Authorization: Bearer $ADMIN_TOKEN" "$@"; echo; }
+    api /customers --json '{"name": "Eko Bank"}'
+    api /customers/1/contracts --json '{"name": "2027", "rule": "delivered", "price_per_part": 6}'
+    api /carriers --json '{"name": "MTN"}'
+    api /carriers/1/routes --json '{"name": "mtn-bulk", "rule": "delivered", "price_per_part": 2.5}'
+    api /carriers/1/routes --json '{"name": "mtn-direct", "rule": "sent", "price_per_part": 4}'
+    api /campaigns --json '{"name": "March", "contract_id": 1}'
+    api /campaigns/1/attempts --data-binary 'message,parts,route,reference,sent_at
+    long,2,mtn-bulk,A1,2027-03-01T09:00:00+01:00
+    long,2,mtn-direct,A2,2027-03-01T09:10:00+01:00
+    short,1,mtn-bulk,A3,2027-03-01T09:00:00+01:00'
+    api /carriers/1/receipts --data-binary 'reference,part,status,reported_at
+    A1,1,delivered,2027-03-01T09:01:00+01:00
+    A2,1,delivered,2027-03-01T09:11:00+01:00
+    A2,2,delivered,2027-03-01T09:11:00+01:00
+    A3,1,expired,2027-03-02T09:00:00+01:00'
+    api /carriers/1/invoices --json '{"number": "MTN-0327"}'
+    api /invoices/1/lines --data-binary 'item,reference,parts,amount
+    1,A1,2,5.00
+    2,A2,2,8.00'
+    api /campaigns/1/credit-notes -X POST   # refunds 6, for the short message
+    api /invoices/1/disputes -X POST        # disputes 5, for the attempt that half arrived
+    api /campaigns/1/margin                 # revenue 12, cost 8, margin 4
+
+## Routes
+Every route but `GET /healthz` needs a bearer token. Only an admin may use /accounts, or add customers, contracts, carriers and routes. An operator may do all the rest.
+
+| Route | What it does |
+|-|-|
+| `POST`, `GET /accounts` | Accounts, with a `name` and a `role` of `operator` or `admin` |
+| `POST /accounts/:id/token` | Makes a token, and ends the account's last one |
+| `POST`, `GET /customers`, `/customers/:id/contracts` | Customers, and the terms that they buy on |
+| `POST`, `GET /carriers`, `/carriers/:id/routes` | Carriers, and the terms of each route |
+| `POST`, `GET /campaigns`, `/carriers/:id/invoices` | Campaigns and invoices |
+| `POST /campaigns/:id/attempts` | Uploads attempts. Rows with the same `message` are tries of one message |
+| `POST /carriers/:id/receipts` | Uploads receipts: `delivered`, `failed`, `expired`, `rejected` or `enroute` |
+| `POST /invoices/:id/lines` | Uploads invoice lines. `item` is a line's number on its invoice |
+| `GET /campaigns/:id/messages?outcome=` | Each message's outcome (`delivered`, `failed` or `pending`) and money |
+| `GET /campaigns/:id/messages/:message` | One message, with its attempts, receipts and invoice lines |
+| `GET /carriers/:id/unmatched-receipts` | Receipts that match no part of any attempt |
+| `GET /invoices/:id`, `/invoices/:id/lines?disputed=` | What's accepted and disputed, and why |
+| `POST /invoices/:id/cancel` | Stops an invoice's lines from counting |
+| `POST /campaigns/:id/credit-notes` | Issues the difference between what's due and what has been credited |
+| `GET /credit-notes?customer_id=&campaign_id=`, `/credit-notes/:id/lines` | The notes that were issued |
+| `POST /invoices/:id/disputes` | Issues the difference between what's disputed and what has been raised |
+| `GET /disputes?carrier_id=&invoice_id=`, `/disputes/:id/lines` | The notices that were issued |
+| `GET /campaigns/:id/margin`, `/margins` | Revenue, cost and margin, for one campaign or for all |
+
+An upload is CSV of up to 8 MiB, with the columns shown above, and others are ignored. Send a larger one in several files. It's saved whole or not at all, and is safe to send again. Lists take `limit` and `after`, and return `items` and `next`. Amounts are in naira, to four places.
+
+| Rule | A customer pays for a message | A carrier is paid for an attempt's |
+|-|-|-|
+| `sent` | Always | Parts, always |
+| `not_failed` | Unless every attempt lost a part | Parts, unless one was lost |
+| `delivered` | If all its parts arrived on one attempt | Parts, if they all arrived |
+| `delivered_parts` | (Not for customers) | Parts that arrived |
+
+Uploads, notes and notices take turns, across all copies of the server, and reads don't wait for them. On four shared cores, uploads went in at about 15,000 rows a second.
+
+## How it's checked
+**Proved,** of the function that assesses one message from its records:
+- The customer pays the message's price once or not at all, however many attempts it had, and is refunded just when the contract's rule says.
+- It's delivered just when all its parts arrived on one attempt. No later receipt or attempt undoes that.
+- Reordering or repeating its receipts changes no outcome, credit, cost or dispute.
+- What's accepted from carriers, with what they've yet to invoice, never exceeds what their contracts allow. All that they billed is either accepted or disputed.
+- Nothing is disputed for an attempt whose lines keep to its billable parts and its price.
+
+**Checked at run time,** by the database: a message's credits add up to nothing or to its price, a credit line is never changed or removed, and no line is disputed for more than it billed.
+
+**Only tested:** everything around that function. That's reading the files, finding a message's records, keeping the stored figures up to date, the reason given for a dispute, adding up notes, notices and margins, and who may use each route. The server is compared with a plain model on random histories, and tried with races, crashes and lost replies. test/largest_files.py sends the largest files through two real copies, and slow/million_messages.sh does so for a million messages.
