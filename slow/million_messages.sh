@@ -1,5 +1,5 @@
 #!/bin/sh
 # Settles a campaign of a million messages, which takes some ten minutes. It needs what
-# test/largest_files.py does.
+# test/harness.py does.
 set -e
 MESSAGES=1000000 REFERENCE_SIZE=1 exec "$(dirname "$0")/../test/largest_files.py"

@@ -64,8 +64,6 @@ pub fn get(edit tx: Tx, id: Id<Invoices>) -> Invoice {
   error.found(tx.find<Invoice>(access.invoices(), id))
 }
 
-data Listed is Row { item: Int, reference: Text }
-
 // For an invoice that was uploaded by mistake, or that the carrier has replaced. Its lines are
 // kept, but no longer count, so another invoice may bill those parts, and have its number.
 fn cancel(_: SignedIn<Text>, edit tx: Tx, id: Id<Invoices>) -> Invoice {
@@ -77,19 +75,24 @@ fn cancel(_: SignedIn<Text>, edit tx: Tx, id: Id<Invoices>) -> Invoice {
     "update {turn.lines()} set disputed = 0, reason = null where invoice_id = {id} and disputed > 0"
   )
 
-  var after = 0
+  touched = messages_billed_by(edit tx, invoice)
+  reconcile.reassess(edit tx, turn, touched)
+  Invoice { ..invoice, is_canceled: true }
+}
+
+data Listed is Row { item: Int, reference: Text }
+
+fn messages_billed_by(edit tx: Tx, invoice: Invoice) -> Set<Int> {
+  var message_ids = Set<Int>(), after = 0
   loop {
     batch = tx.all<Listed>("""
       select item, reference from {access.lines()}
-      where invoice_id = {id} and item > {after} order by item limit {uploads.batch_size}
+      where invoice_id = {invoice.id} and item > {after} order by item limit {uploads.batch_size}
       """)
-    after = (batch.last() else break).item
+    after = (batch.last() else return message_ids).item
     references = batch.map(line => copy line.reference)
-    touched = reconcile.messages_of(edit tx, invoice.carrier_id, references)
-    reconcile.reassess(edit tx, turn, Set.of(touched))
+    message_ids.extend(reconcile.messages_of(edit tx, invoice.carrier_id, references))
   }
-
-  Invoice { ..invoice, is_canceled: true }
 }
 
 // A line's number on its invoice. It's what tells a file that was sent twice from a carrier that

@@ -1,62 +1,15 @@
 #!/usr/bin/env python3
 # Sends the largest files that the server takes through two real copies of it, at the same time, and
-# checks the totals. It needs PROGRAM, a free PORT (and the next), and an empty DATABASE_URL. MESSAGES
-# is a multiple of 4, and REFERENCE_SIZE is the longest allowed, so that few rows fill a file.
-import http.client
-import json
+# checks the totals. MESSAGES is a multiple of 4, and REFERENCE_SIZE is the longest allowed, so that
+# few rows fill a file.
 import os
-import random
-import socket
-import subprocess
-import time
 from concurrent.futures import ThreadPoolExecutor
-from decimal import Decimal
 
-PORTS = [int(os.environ["PORT"]), int(os.environ["PORT"]) + 1]
+from harness import PORTS, call, files, servers_on
+
 MESSAGES = int(os.environ.get("MESSAGES", 40_000))
 REFERENCE_SIZE = int(os.environ.get("REFERENCE_SIZE", 200))
-TOKEN = "the-admin-token-for-tests"
-MAX_BODY = 8 << 20
 WHEN = "2027-03-01T09:00:00+01:00"
-
-
-def start(port):
-    env = {**os.environ, "PORT": str(port), "ADMIN_TOKEN": TOKEN}
-    server = subprocess.Popen([os.environ["PROGRAM"]], env=env, stdout=subprocess.DEVNULL)
-    while server.poll() is None:
-        try:
-            socket.create_connection(("127.0.0.1", port)).close()
-            return server
-        except ConnectionRefusedError:
-            time.sleep(0.05)
-    raise AssertionError("the server didn't start")
-
-
-def call(method, path, body=None, port=PORTS[0], expected=(200, 201)):
-    is_json = isinstance(body, dict)
-    headers = {"Authorization": f"Bearer {TOKEN}", "Content-Type": "application/json" if is_json else "text/csv"}
-    connection = http.client.HTTPConnection("127.0.0.1", port, timeout=900)
-    began = time.monotonic()
-    connection.request(method, path, json.dumps(body) if is_json else body, headers)
-    response = connection.getresponse()
-    text = response.read()
-    if (took := time.monotonic() - began) > 0.5:
-        print(f"{took:6.1f} s  {method} {path}  {text[:60].decode()}", flush=True)
-    assert response.status in expected, (path, response.status, text)
-    return json.loads(text, parse_float=Decimal)
-
-
-def files(path, header, rows):
-    """Shuffles the rows, and packs them into files that are as large as they may be."""
-    random.Random(1).shuffle(rows)
-    lines, size = [header], len(header) + 1
-    for row in rows:
-        if size + len(row) + 1 > MAX_BODY:
-            yield path, "\n".join(lines)
-            lines, size = [header], len(header) + 1
-        lines.append(row)
-        size += len(row) + 1
-    yield path, "\n".join(lines)
 
 
 def count_items(path):
@@ -114,12 +67,5 @@ def settle():
     assert call("GET", "/margins")["items"][0]["totals"]["not_invoiced"] == 15 * fours
 
 
-servers = []
-try:
-    for each in PORTS:
-        servers.append(start(each))
+with servers_on(PORTS):
     settle()
-finally:
-    for running in servers:
-        running.terminate()
-        running.wait()

@@ -1,0 +1,41 @@
+#!/usr/bin/env python3
+# Sends the largest files whose rows are all about one message, as a faulty export's might be. It
+# takes a few minutes, and needs what test/harness.py does.
+import sys
+from pathlib import Path
+
+sys.path.insert(0, str(Path(__file__).resolve().parent.parent / "test"))
+from harness import PORTS, call, files, servers_on
+
+ATTEMPTS = "/campaigns/1/attempts", "message,parts,route,reference,sent_at"
+WHEN = "2027-03-01T09:00:00Z"
+
+
+def fill_one_file(path, header, rows):
+    """Uploads as many of the rows as fit in a file, and returns how many that was."""
+    return call("POST", *next(files(path, header, rows)))["added"]
+
+
+def set_up():
+    call("POST", "/customers", {"name": "Eko Bank"})
+    call("POST", "/customers/1/contracts", {"name": "2027", "rule": "delivered", "price_per_part": 5})
+    call("POST", "/carriers", {"name": "MTN"})
+    call("POST", "/carriers/1/routes", {"name": "d", "rule": "sent", "price_per_part": 1})
+    call("POST", "/campaigns", {"name": "March", "contract_id": 1})
+
+
+def bill_one_attempt_on_every_line():
+    fill_one_file(*ATTEMPTS, [f"billed,255,d,a,{WHEN}"])
+    lines = [f"{item},a,1,1" for item in range(1, 700_000)]
+    for invoice in (1, 2):
+        call("POST", "/carriers/1/invoices", {"number": f"N{invoice}"})
+        count = fill_one_file(f"/invoices/{invoice}/lines", "item,reference,parts,amount", lines)
+    assert call("POST", "/invoices/2/disputes")["amount"] == count
+
+    call("POST", "/invoices/1/cancel")
+    assert call("POST", "/invoices/2/disputes")["amount"] == -255
+
+
+with servers_on(PORTS[:1]):
+    set_up()
+    bill_one_attempt_on_every_line()
