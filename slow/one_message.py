@@ -24,12 +24,30 @@ def set_up():
     call("POST", "/campaigns", {"name": "March", "contract_id": 1})
 
 
+def attempts_shown_for(message):
+    return call("GET", f"/campaigns/1/messages/{message}")["attempts"]
+
+
+def retry_on_every_line():
+    count = fill_one_file(*ATTEMPTS, [f"retried,255,d,{n},{WHEN}" for n in range(300_000)])
+    assert len(attempts_shown_for("retried")) == count
+
+
+def report_one_attempt_on_every_line():
+    fill_one_file(*ATTEMPTS, [f"reported,255,d,b,{WHEN}"])
+    receipts = [f"b,{n % 255 + 1},failed,{2000 + n // 255}{WHEN[4:]}" for n in range(300_000)]
+    count = fill_one_file("/carriers/1/receipts", "reference,part,status,reported_at", receipts)
+    assert len(attempts_shown_for("reported")[0]["receipts"]) == count
+
+
 def bill_one_attempt_on_every_line():
     fill_one_file(*ATTEMPTS, [f"billed,255,d,a,{WHEN}"])
-    lines = [f"{item},a,1,1" for item in range(1, 700_000)]
+    total, lines = 0, [f"{item},a,1,1" for item in range(1, 700_000)]
     for invoice in (1, 2):
         call("POST", "/carriers/1/invoices", {"number": f"N{invoice}"})
         count = fill_one_file(f"/invoices/{invoice}/lines", "item,reference,parts,amount", lines)
+        total += count
+    assert len(attempts_shown_for("billed")[0]["invoice_lines"]) == total
     assert call("POST", "/invoices/2/disputes")["amount"] == count
 
     call("POST", "/invoices/1/cancel")
@@ -38,4 +56,6 @@ def bill_one_attempt_on_every_line():
 
 with servers_on(PORTS[:1]):
     set_up()
+    retry_on_every_line()
+    report_one_attempt_on_every_line()
     bill_one_attempt_on_every_line()

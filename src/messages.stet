@@ -13,10 +13,14 @@ import ./audit { Reason }
 import ./contracts { Naira }
 import ./fields { Paging }
 import ./outcome { Outcome, Parts, Status }
+import ./reconcile { AttemptKey }
+import ./uploads
 
 pub fn add_routes(edit router: http.Router<Text>) {
   router.query("GET /campaigns/:id/messages", list_messages)
-  router.query("GET /campaigns/:id/messages/:message*", show_message)
+  router.with(uploads.limits, group => {
+    group.query("GET /campaigns/:id/messages/:message*", show_message)
+  })
 }
 
 data Assessed is Json, Row { message: Text, parts: Parts, figures: Figures }
@@ -70,35 +74,48 @@ fn show_message(
   assessed = error.found(
     tx.one<Assessed>("select * from {assessed_in(id)} assessed where message = {message.text}")
   )
-  tries = tx.all<Attempt>("""
-    select attempt.carrier_id, route.name as route, attempt.reference, sent_at
-    from {access.messages()}
-    join {access.attempts()} on message_id = message.id
-    join {access.routes()} on route.id = route_id
-    where campaign_id = {id} and message.reference = {message.text}
-    order by sent_at, attempt.carrier_id, attempt.reference
-    """)
-
-  var attempts = List<Evidence>()
-  for attempt in tries { attempts.push(load_evidence(edit tx, attempt)) }
   Explained {
     message: assessed.message,
     parts: assessed.parts,
     figures: assessed.figures,
-    attempts,
+    attempts: load_evidence(edit tx, attempts_of(id, message.text)),
   }
 }
 
-fn load_evidence(edit tx: Tx, attempt: Attempt) -> Evidence {
-  receipts = tx.all<Receipt>("""
-    select part, status, reported_at from {access.receipts()}
-    where carrier_id = {attempt.carrier_id} and reference = {attempt.reference}
+fn attempts_of(campaign_id: Id<Campaigns>, message: Str) -> Rows<Attempt> {
+  """
+    select attempt.carrier_id, route.name as route, attempt.reference, sent_at
+    from {access.messages()}
+    join {access.attempts()} on message_id = message.id
+    join {access.routes()} on route.id = route_id
+    where campaign_id = {campaign_id} and message.reference = {message}
+    """
+}
+
+data ReceiptRow is Row { key: AttemptKey, receipt: Receipt }
+data LineRow is Row { key: AttemptKey, line: Line }
+
+fn load_evidence(edit tx: Tx, tries: Rows<Attempt>) -> List<Evidence> {
+  attempts = tx.all<Attempt>("select * from {tries} tried order by sent_at, carrier_id, reference")
+  receipts = tx.all<ReceiptRow>("""
+    select carrier_id, reference, part, status, reported_at
+    from {tries} tried join {access.receipts()} using (carrier_id, reference)
     order by part, reported_at, status
     """)
-  invoice_lines = tx.all<Line>("""
-    select invoice_id, item, parts, amount, disputed, reason from {access.lines_that_count()}
-    where carrier_id = {attempt.carrier_id} and reference = {attempt.reference}
+    .group_by(row => copy row.key)
+  lines = tx.all<LineRow>("""
+    select carrier_id, reference, invoice_id, item, parts, amount, disputed, reason
+    from {tries} tried join {access.lines_that_count()} using (carrier_id, reference)
     order by invoice_id, item
     """)
-  Evidence { attempt, receipts, invoice_lines }
+    .group_by(row => copy row.key)
+
+  attempts.map(attempt => {
+    key = AttemptKey { carrier_id: attempt.carrier_id, reference: attempt.reference }
+    Evidence {
+      attempt,
+      receipts: (receipts.get(key) else []).map(row => row.receipt),
+      invoice_lines: (lines.get(key) else []).map(row => row.line),
+    }
+  })
 }

@@ -9,8 +9,9 @@ import server/http
 import server/slots
 import ./access { Turn }
 
-// For routes that work through a whole file, campaign or invoice. The memory is for the worst file,
-// whose every line bills the same attempt, since a message's records are loaded together.
+// For routes that work through a whole file, campaign, invoice or message. The memory is for the
+// worst file, whose every line bills the same attempt, since a message's records are loaded
+// together.
 pub const limits = http.Options { max_body: 8 << 20, time_limit: 15m, cpu: 2s, memory: 1 << 30 }
 
 // How many rows are held and sent at a time.

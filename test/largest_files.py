@@ -60,6 +60,7 @@ def settle():
     assert count_items("/credit-notes/1/lines") == fours
     assert count_items("/disputes/1/lines") == 2 * fours
     assert count_items("/campaigns/1/messages") == MESSAGES
+    assert [len(each["receipts"]) for each in call("GET", "/campaigns/1/messages/m2")["attempts"]] == [2, 2]
     assert count_items("/carriers/1/unmatched-receipts") == 0
 
     call("POST", "/invoices/1/cancel")
