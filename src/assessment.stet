@@ -37,6 +37,11 @@ spec fn customer_owes(message: Message) -> Bool {
   }
 }
 
+spec fn is_billed_honestly(attempt: Attempt, parts: Int) -> Bool {
+  owed = parts_owed(attempt.terms.rule, parts, attempt.receipts)
+  audit.is_honest(attempt.charges, owed, attempt.terms.price_per_part)
+}
+
 fn Attempt.review(self, parts: Parts) -> Audit {
   audit.review(@charges, @terms.rule.billable_parts(parts, @receipts), @terms.price_per_part)
 }
@@ -54,6 +59,16 @@ pub fn assess(message: Message) -> Assessment {
   claim every i, attempt in message.attempts {
     result.verdicts[i] == attempt.review(message.parts).verdicts
   }
+
+  // No honest charge is disputed, and the message's figure is just what its charges' verdicts say.
+  claim every i, attempt in message.attempts {
+    if is_billed_honestly(attempt, message.parts) {
+      result.verdicts[i].all(verdict => verdict.disputed == 0)
+    }
+  }
+
+  claim result.figures.disputed
+    == result.verdicts.sum(verdicts => verdicts.sum(verdict => verdict.disputed))
 
   // The carriers get no more than their contracts allow, and none of what they billed goes missing.
   claim result.figures.accepted + result.figures.not_invoiced <= message.attempts.sum(attempt => {
