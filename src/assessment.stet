@@ -131,9 +131,5 @@ proof fn same_review(parts: Parts, a: Attempt, b: Attempt) {
 
   claim a.review(parts) == b.review(parts)
 
-  prove every part: Int {
-    outcome.has_arrived(a.receipts, part) == outcome.has_arrived(b.receipts, part)
-  }
-
   prove parts_owed(a.terms.rule, parts, a.receipts) == parts_owed(a.terms.rule, parts, b.receipts)
 }

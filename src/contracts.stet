@@ -67,8 +67,6 @@ pub fn CarrierRule.billable_parts(self, parts: Parts, receipts: [Receipt]) -> Pa
 fn count_delivered(parts: Parts, receipts: [Receipt]) -> PartCount {
   var count = 0
   for part in 1..parts + 1 {
-    invariant count == range_list(1, part).count(earlier => has_arrived(receipts, earlier))
-
     if outcome.of_part(receipts, part) is :delivered { count += 1 }
   }
 

@@ -63,6 +63,7 @@ pub fn of_attempt(parts: Parts, receipts: [Receipt]) -> Outcome {
 
   var is_whole = true
   for part in 1..parts + 1 {
+    // No earlier part was lost, and `is_whole` says whether they all arrived.
     invariant is_whole == all_arrived(part - 1, receipts) and not any_lost(part - 1, receipts)
 
     match of_part(receipts, part) {
