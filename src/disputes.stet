@@ -109,15 +109,11 @@ fn list_disputes(_: SignedIn<Text>, filter: Filter, paging: Paging) -> Page<Disp
 }
 
 // A line has no reason if it withdraws all that was raised.
-data DisputeLine is Row {
-  item: Int,
-  reference: Text,
-  billed: Naira,
-  reason: Reason?,
-  amount: Naira,
-}
+data DisputeLine { item: Int, reference: Text, billed: Naira, reason: Reason?, amount: Naira }
 
 DisputeLine is Json { writes_null = true }
+
+data Billed is Row { item: Int, reference: Text, amount: Naira }
 
 fn list_lines(
   _: SignedIn<Text>,
@@ -126,10 +122,29 @@ fn list_lines(
   paging: Paging,
 ) -> Page<DisputeLine> {
   dispute = error.found(tx.find<Dispute>(access.disputes(), id))
-  lines: Rows<DisputeLine> = """
-    select item, reference, invoice_line.amount as billed, dispute_line.reason, dispute_line.amount
-    from {access.dispute_lines()} join {access.lines()} using (invoice_id, item)
-    where invoice_id = {dispute.invoice_id} and dispute_id = {id}
-    """
-  tx.page<DisputeLine>(lines, "item", paging.page())
+
+  // These are two statements because Postgres may plan a join to read the whole invoice for every
+  // page.
+  page = tx.page<Difference>(
+    access.dispute_lines().where("invoice_id = {dispute.invoice_id} and dispute_id = {id}"),
+    "item",
+    paging.page(),
+  )
+  stored = tx.all<Billed>("""
+    select item, reference, amount from {access.lines()}
+    where invoice_id = {dispute.invoice_id} and item = any({page.items.map(line => line.item)})
+    """)
+  by_item = Map.of(stored, billed => (billed.item, copy billed))
+  items = page.items.map(line => {
+    billed = by_item.get(line.item) else panic("a foreign key keeps each disputed line")
+    DisputeLine {
+      item: line.item,
+      reference: billed.reference,
+      billed: billed.amount,
+      reason: line.reason,
+      amount: line.amount,
+    }
+  })
+
+  Page { items, next: page.next }
 }
