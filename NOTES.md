@@ -31,3 +31,5 @@ SPEC.md is silent on these. Each says what the program does until someone decide
 - Asking for a note or a notice when nothing has changed gets 409 `nothing_to_issue`.
 - A margin counts credits that are due but not issued, and what carriers are owed but haven't invoiced. It leaves out what's disputed, which `margin_if_disputes_fail` counts.
 - A message has at most 255 parts, a part costs at most ₦10,000, and an invoice line at most ₦10,000,000. A reference has up to 200 bytes, and a name up to 200 characters. Times need an offset.
+- A message's records are loaded together, within 1 GiB. That holds over a million invoice lines for one message, and an upload that needs more is refused whole.
+- ADMIN_TOKEN always signs in as account 1, even after that account is given a token. It ends only when the setting is changed.

@@ -3,7 +3,7 @@
 An HTTP service on Postgres for a provider of text campaigns. Operators upload attempts, delivery receipts and carrier invoices, in any order. It decides each message's outcome, applies each contract's rule, and produces customer credit notes, carrier disputes and each campaign's margin. NOTES.md has the decisions that SPEC.md left open.
 
 ## Running it
-`stet build` writes tmp/main. It needs ADMIN_TOKEN, of 16 bytes or more, and the DATABASE_URL of Postgres 14 or later, whose tables it creates. It listens on HOST and PORT, or on 127.0.0.1:8080. To try it on a development database:
+`stet build` writes tmp/main, and a TLS helper that has to stay beside it. The program needs ADMIN_TOKEN, of 16 bytes or more, and the DATABASE_URL of Postgres 14 or later, whose tables it creates. It listens on HOST and PORT, or on 127.0.0.1:8080. To try it on a development database:
 
     export ADMIN_TOKEN=$(openssl rand -hex 16)
     kit/bin/with-database tmp/main &
@@ -67,10 +67,10 @@ An upload is CSV of up to 8 MiB, with the columns shown above, and others are ig
 | `delivered` | If all its parts arrived on one attempt | Parts, if they all arrived |
 | `delivered_parts` | (Not for customers) | Parts that arrived |
 
-Uploads, notes and notices take turns, across all copies of the server, and reads don't wait for them. On four shared cores, uploads went in at about 15,000 rows a second.
+Uploads, notes and notices take turns, across all copies of the server, and reads don't wait for them. On four shared cores, uploads went in at 10,000 to 20,000 rows a second.
 
 ## How it's checked
-**Proved,** of the function that assesses one message from its records:
+**Proved,** of the function that assesses one message from its records, whenever it returns (a total too large for its type would fail the request):
 - The customer pays the message's price once or not at all, however many attempts it had, and is refunded just when the contract's rule says.
 - It's delivered just when all its parts arrived on one attempt. No later receipt or attempt undoes that.
 - Reordering or repeating its receipts changes no outcome, credit, cost or dispute.
@@ -79,4 +79,4 @@ Uploads, notes and notices take turns, across all copies of the server, and read
 
 **Checked at run time,** by the database: a message's credits add up to nothing or to its price, a credit line is never changed or removed, and no line is disputed for more than it billed.
 
-**Only tested:** everything around that function. That's reading the files, finding a message's records, keeping the stored figures up to date, the reason given for a dispute, adding up notes, notices and margins, and who may use each route. The server is compared with a plain model on random histories, and tried with races, crashes and lost replies. test/largest_files.py sends the largest files through two real copies, and slow/million_messages.sh does so for a million messages.
+**Only tested:** everything around that function. That's reading the files, finding a message's records, keeping the stored figures up to date, the reason given for a dispute, adding up notes, notices and margins, and who may use each route. The server is compared with a plain model on random histories, and tried with races, crashes and lost replies. test/largest_files.py sends the largest files through two real copies, slow/million_messages.sh does so for a million messages, and slow/one_message.py sends files whose rows are all about one message.
