@@ -60,6 +60,16 @@ pub fn assess(message: Message) -> Assessment {
     result.verdicts[i] == attempt.review(message.parts).verdicts
   }
 
+  // Only a charge's excess is disputed, and for the right reason.
+  claim every i, attempt in message.attempts {
+    audit.dispute_just_the_excess(
+      result.verdicts[i],
+      attempt.charges,
+      parts_owed(attempt.terms.rule, message.parts, attempt.receipts),
+      attempt.terms.price_per_part,
+    )
+  }
+
   // No honest charge is disputed, and the message's figure is just what its charges' verdicts say.
   claim every i, attempt in message.attempts {
     if is_billed_honestly(attempt, message.parts) {

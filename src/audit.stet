@@ -24,6 +24,9 @@ pub data Audit {
 
 // The verdict on a charge that matches none of our attempts.
 pub fn unmatched(charge: Charge) -> Verdict {
+  claim result.disputed == charge.amount
+  claim if charge.amount == 0 { result.reason is none } else { result.reason is some(:unknown_attempt) }
+
   Verdict {
     disputed: charge.amount,
     reason: if charge.amount > 0 { :unknown_attempt } else { none },
@@ -51,11 +54,46 @@ pub spec fn is_honest(charges: [Charge], billable: Int, price: Price) -> Bool {
     and charges.all(charge => charge.amount <= price * charge.parts)
 }
 
+// How many parts the charges before this position have billed, rightly or not.
+spec fn billed_before(charges: [Charge], at: Int) -> Int {
+  require 0 <= at <= charges.size
+
+  charges[..at].sum(charge => charge.parts)
+}
+
+// What a charge asks beyond the price of its parts that are billable, once `earlier` are billed.
+spec fn excess(charge: Charge, earlier: Int, billable: Int, price: Price) -> Naira {
+  fair_parts = min(earlier + charge.parts, billable) - min(earlier, billable)
+  max(charge.amount - price * fair_parts, 0)
+}
+
+spec fn first_reason_that_fits(charge: Charge, earlier: Int, billable: Int) -> Reason {
+  if billable == 0 { return :not_billable }
+  if charge.parts > 0 and earlier + charge.parts > billable {
+    return if earlier > 0 { :already_billed } else { :too_many_parts }
+  }
+
+  :wrong_price
+}
+
+spec fn is_fair(verdict: Verdict, charge: Charge, earlier: Int, billable: Int, price: Price) -> Bool {
+  verdict.disputed == excess(charge, earlier, billable, price)
+    and verdict.reason == if verdict.disputed == 0 { none } else { some(first_reason_that_fits(charge, earlier, billable)) }
+}
+
+// Each charge is disputed for just its own excess, whatever the others ask for.
+pub spec fn dispute_just_the_excess(verdicts: [Verdict], charges: [Charge], billable: Int, price: Price) -> Bool {
+  verdicts.size == charges.size and every i in 0..charges.size {
+    is_fair(verdicts[i], charges[i], billed_before(charges, i), billable, price)
+  }
+}
+
 // A carrier may bill a long message on one line or on several. The charges use up the billable
 // parts in the order given, so it's the later of two duplicates that's disputed.
 pub fn review(charges: [Charge], billable: PartCount, price: Price) -> Audit {
   claim result.verdicts.size == charges.size
   claim every i, verdict in result.verdicts { 0 <= verdict.disputed <= charges[i].amount }
+  claim dispute_just_the_excess(result.verdicts, charges, billable, price)
 
   // All that was billed is either accepted or disputed.
   claim result.accepted + result.verdicts.sum(verdict => verdict.disputed)
@@ -73,6 +111,9 @@ pub fn review(charges: [Charge], billable: PartCount, price: Price) -> Audit {
   for at, charge in charges {
     invariant verdicts.size == at
     invariant left == max(billable - charges[..at].sum(earlier => earlier.parts), 0)
+    invariant every i in 0..at {
+      is_fair(verdicts[i], charges[i], billed_before(charges, i), billable, price)
+    }
     invariant accepted + price * left <= price * billable
     invariant accepted + verdicts.sum(verdict => verdict.disputed)
       == charges[..at].sum(earlier => earlier.amount)
