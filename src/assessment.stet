@@ -42,6 +42,12 @@ spec fn is_billed_honestly(attempt: Attempt, parts: Int) -> Bool {
   audit.is_honest(attempt.charges, owed, attempt.terms.price_per_part)
 }
 
+spec fn contract_cost(message: Message) -> Naira {
+  message.attempts.sum(attempt => {
+    attempt.terms.price_per_part * parts_owed(attempt.terms.rule, message.parts, attempt.receipts)
+  })
+}
+
 fn Attempt.review(self, parts: Parts) -> Audit {
   audit.review(@charges, @terms.rule.billable_parts(parts, @receipts), @terms.price_per_part)
 }
@@ -81,12 +87,23 @@ pub fn assess(message: Message) -> Assessment {
     == result.verdicts.sum(verdicts => verdicts.sum(verdict => verdict.disputed))
 
   // The carriers get no more than their contracts allow, and none of what they billed goes missing.
-  claim result.figures.accepted + result.figures.not_invoiced <= message.attempts.sum(attempt => {
-    attempt.terms.price_per_part * parts_owed(attempt.terms.rule, message.parts, attempt.receipts)
-  })
-
+  claim result.figures.accepted + result.figures.not_invoiced <= contract_cost(message)
   claim result.figures.accepted + result.figures.disputed
     == message.attempts.sum(attempt => attempt.charges.sum(charge => charge.amount))
+
+  // Each billable part that no line has billed is still owed, at its own route's price.
+  claim result.figures.not_invoiced == message.attempts.sum(attempt => {
+    owed = parts_owed(attempt.terms.rule, message.parts, attempt.receipts)
+    attempt.terms.price_per_part * max(owed - attempt.charges.sum(charge => charge.parts), 0)
+  })
+
+  // Only a carrier's discount makes a message look cheaper than its contracts say. An invoice
+  // that's missing, repeated or too high doesn't.
+  claim if message.attempts.all(
+    attempt => audit.has_no_discount(attempt.charges, attempt.terms.price_per_part)
+  ) {
+    result.figures.accepted + result.figures.not_invoiced == contract_cost(message)
+  }
 
   add_up(message.parts, message.terms, message.outcome(), message.audits())
 }

@@ -54,6 +54,10 @@ pub spec fn is_honest(charges: [Charge], billable: Int, price: Price) -> Bool {
     and charges.all(charge => charge.amount <= price * charge.parts)
 }
 
+pub spec fn has_no_discount(charges: [Charge], price: Price) -> Bool {
+  charges.all(charge => charge.amount >= price * charge.parts)
+}
+
 // How many parts the charges before this position have billed, rightly or not.
 spec fn billed_before(charges: [Charge], at: Int) -> Int {
   require 0 <= at <= charges.size
@@ -103,6 +107,11 @@ pub fn review(charges: [Charge], billable: PartCount, price: Price) -> Audit {
   claim result.accepted + result.not_invoiced <= price * billable
   claim result.not_invoiced == price * max(billable - charges.sum(charge => charge.parts), 0)
 
+  // Nor does it get less, unless it asked for less.
+  claim if has_no_discount(charges, price) {
+    result.accepted + result.not_invoiced == price * billable
+  }
+
   claim if is_honest(charges, billable, price) {
     result.verdicts.all(verdict => verdict.disputed == 0)
   }
@@ -115,6 +124,7 @@ pub fn review(charges: [Charge], billable: PartCount, price: Price) -> Audit {
       is_fair(verdicts[i], charges[i], billed_before(charges, i), billable, price)
     }
     invariant accepted + price * left <= price * billable
+    invariant if has_no_discount(charges, price) { accepted + price * left == price * billable }
     invariant accepted + verdicts.sum(verdict => verdict.disputed)
       == charges[..at].sum(earlier => earlier.amount)
 
