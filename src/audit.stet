@@ -25,7 +25,11 @@ pub data Audit {
 // The verdict on a charge that matches none of our attempts.
 pub fn unmatched(charge: Charge) -> Verdict {
   claim result.disputed == charge.amount
-  claim if charge.amount == 0 { result.reason is none } else { result.reason is some(:unknown_attempt) }
+  claim if charge.amount == 0 {
+    result.reason is none
+  } else {
+    result.reason is some(:unknown_attempt)
+  }
 
   Verdict {
     disputed: charge.amount,
@@ -80,13 +84,29 @@ spec fn first_reason_that_fits(charge: Charge, earlier: Int, billable: Int) -> R
   :wrong_price
 }
 
-spec fn is_fair(verdict: Verdict, charge: Charge, earlier: Int, billable: Int, price: Price) -> Bool {
+spec fn is_fair(
+  verdict: Verdict,
+  charge: Charge,
+  earlier: Int,
+  billable: Int,
+  price: Price,
+) -> Bool {
   verdict.disputed == excess(charge, earlier, billable, price)
-    and verdict.reason == if verdict.disputed == 0 { none } else { some(first_reason_that_fits(charge, earlier, billable)) }
+    and verdict.reason
+      == if verdict.disputed == 0 {
+        none
+      } else {
+        some(first_reason_that_fits(charge, earlier, billable))
+      }
 }
 
 // Each charge is disputed for just its own excess, whatever the others ask for.
-pub spec fn dispute_just_the_excess(verdicts: [Verdict], charges: [Charge], billable: Int, price: Price) -> Bool {
+pub spec fn dispute_just_the_excess(
+  verdicts: [Verdict],
+  charges: [Charge],
+  billable: Int,
+  price: Price,
+) -> Bool {
   verdicts.size == charges.size and every i in 0..charges.size {
     is_fair(verdicts[i], charges[i], billed_before(charges, i), billable, price)
   }
@@ -123,6 +143,7 @@ pub fn review(charges: [Charge], billable: PartCount, price: Price) -> Audit {
     invariant every i in 0..at {
       is_fair(verdicts[i], charges[i], billed_before(charges, i), billable, price)
     }
+
     invariant accepted + price * left <= price * billable
     invariant if has_no_discount(charges, price) { accepted + price * left == price * billable }
     invariant accepted + verdicts.sum(verdict => verdict.disputed)

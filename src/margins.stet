@@ -48,6 +48,15 @@ fn report_of(
   totals: Totals,
   credited: Naira,
 ) -> Report {
+  claim result.campaign == campaign and result.messages == messages
+  claim result.totals == totals and result.credited == credited
+
+  // All that the messages were sold for is refunded, owed to a carrier, or margin.
+  claim totals.price == totals.credit_due + result.revenue
+  claim result.cost == totals.accepted + totals.not_invoiced
+  claim result.revenue == result.cost + result.margin
+  claim result.revenue == result.cost + totals.disputed + result.margin_if_disputes_fail
+
   revenue = totals.price - totals.credit_due
   cost = totals.accepted + totals.not_invoiced
   margin = revenue - cost
@@ -61,6 +70,18 @@ fn report_of(
     margin,
     margin_if_disputes_fail: margin - totals.disputed,
   }
+}
+
+// A campaign doesn't look better for a note that hasn't been issued, or an invoice that hasn't
+// come.
+pub proof fn paperwork_leaves_the_margin_alone(before: Report, after: Report) {
+  require before.totals.price == after.totals.price
+  require before.totals.credit_due == after.totals.credit_due
+  require after.totals.accepted - before.totals.accepted
+    == before.totals.not_invoiced - after.totals.not_invoiced
+
+  claim report_of(before.campaign, before.messages, before.totals, before.credited).margin
+    == report_of(after.campaign, after.messages, after.totals, after.credited).margin
 }
 
 data Sums is Row { messages: MessageCounts, totals: Totals }
