@@ -179,5 +179,53 @@ pub Migrations is db.Schema {
         create unique index one_invoice_per_number on invoice (carrier_id, number) where not is_canceled
         """,
     ),
+    // A constraint keeps `disputed` between 0 and what the line billed.
+    db_rules.on_insert(
+      "notices_raise_what_is_disputed",
+      "dispute_line",
+      """
+        (select sum(amount) from dispute_line where invoice_id = new.invoice_id and item = new.item)
+          = (select disputed from invoice_line where invoice_id = new.invoice_id and item = new.item)
+        """,
+    ),
+    db_rules.on_update("dispute_line_is_final", "dispute_line", "false"),
+    db_rules.on_delete("dispute_line_is_kept", "dispute_line", "false"),
+    db.step("key_disputes_by_invoice", "alter table dispute add unique (invoice_id, id)"),
+    db.step(
+      "keep_notices_to_their_invoice",
+      """
+        alter table dispute_line
+          drop constraint dispute_line_dispute_id_fkey,
+          add constraint dispute_line_dispute_id_fkey
+            foreign key (invoice_id, dispute_id) references dispute (invoice_id, id)
+        """,
+    ),
+    // A sum of no lines is null, which breaks a rule, so a notice can't be empty.
+    db_rules.always(
+      "dispute_adds_up",
+      "dispute",
+      """
+        lines = (
+          select count(*) from dispute_line
+          where invoice_id = dispute.invoice_id and dispute_id = dispute.id)
+        and amount = (
+          select sum(amount) from dispute_line
+          where invoice_id = dispute.invoice_id and dispute_id = dispute.id)
+        """,
+    ),
+    db_rules.on_update("dispute_is_final", "dispute", "false"),
+    db.step(
+      "index_credit_lines",
+      "create index concurrently if not exists credit_line_by_note on credit_line (note_id)",
+    ),
+    db_rules.always(
+      "credit_note_adds_up",
+      "credit_note",
+      """
+        lines = (select count(*) from credit_line where note_id = credit_note.id)
+          and amount = (select sum(amount) from credit_line where note_id = credit_note.id)
+        """,
+    ),
+    db_rules.on_update("credit_note_is_final", "credit_note", "false"),
   ]
 }

@@ -405,20 +405,44 @@ test "a late delivery takes its refund back, even in a note that comes to zero" 
   })
 }
 
-test "the database itself refuses a second refund" {
+// Sends a statement straight to the database, as a faulty route or another program might.
+fn is_allowed(statement: sql.Statement) -> Bool {
+  with db.Pool = db.new_pool(), Db = test_db.of_scene() {
+    _ = db.execute(statement) catch _ { return false }
+  }
+
+  true
+}
+
+// A note with one line, which is for message 1.
+fn forged_note(lines: Int, total: Int, amount: Int) -> sql.Statement {
+  """
+    with note as (
+      insert into credit_note (campaign_id, customer_id, lines, amount, issued_by)
+      values (1, 1, {lines}, {total}, 1) returning id)
+    insert into credit_line select 1, id, 'failed', {amount} from note
+    """
+}
+
+test "the database itself refuses a second refund, and a note that changes or doesn't add up" {
   with_campaign(ada => {
     _ = send_attempts(ada, ["m1,1,mtn,a"])
     _ = issue_credit(ada)
     _ = send_attempts(ada, ["m2,1,mtn,b"])
     _ = issue_credit(ada)
-    with db.Pool = db.new_pool(), Db = test_db.of_scene() {
-      expect db.execute("insert into credit_line values (1, 2, 'failed', 5)") fails _
-      expect db.execute("update credit_line set amount = 10") fails _
-      expect db.execute("delete from credit_line") fails _
+    expect not is_allowed("insert into credit_line values (1, 2, 'failed', 5)")
+    expect not is_allowed("insert into credit_line values (1, 2, 'delivered', -5)")
+    expect not is_allowed("update credit_line set amount = 10")
+    expect not is_allowed("update credit_line set outcome = 'failed'")
+    expect not is_allowed("update credit_note set issued_by = 1")
+    expect not is_allowed("delete from credit_line")
+    expect not is_allowed("with gone as (delete from credit_line) delete from credit_note")
+    expect not is_allowed("insert into credit_note values (9, 1, 1, 0, 0, 1)")
+    for amount in [5, -1, -10] { expect not is_allowed(forged_note(1, amount, amount)) }
+    expect not is_allowed(forged_note(1, -4, -5)) and not is_allowed(forged_note(2, -5, -5))
 
-      // Taking the refund back is allowed.
-      _ = db.execute("insert into credit_line values (1, 2, 'delivered', -5)")
-    }
+    // Taking the refund back is allowed.
+    expect is_allowed(forged_note(1, -5, -5))
   })
 }
 
@@ -457,6 +481,37 @@ test "a charge is disputed once, and withdrawn if a late receipt justifies it" {
     }
 
     expect issue_dispute(ada, 2).status() == 404 and ada.get("/disputes/3/lines").status() == 404
+  })
+}
+
+// A notice with one line, which is for the first item of invoice 1.
+fn forged_notice(lines: Int, total: Int, amount: Int, invoice: Int = 1) -> sql.Statement {
+  """
+    with notice as (
+      insert into dispute (invoice_id, carrier_id, lines, amount, issued_by)
+      values ({invoice}, 1, {lines}, {total}, 1) returning id)
+    insert into dispute_line select 1, 1, id, 'wrong_price', {amount} from notice
+    """
+}
+
+test "the database itself refuses a notice that raises the wrong amount, changes or doesn't add up" {
+  with_campaign(ada => {
+    for number in ["N1", "N2"] { _ = add_invoice(ada, 1, number) }
+    _ = send_lines(ada, 1, ["1,a,1,5"])
+    _ = issue_dispute(ada, 1)
+
+    // Of the 5.00 that was raised, 3.00 is still disputed. Nothing has been raised on item 2.
+    _ = send_attempts(ada, ["m1,1,mtn,a"])
+    _ = send_lines(ada, 1, ["2,nobody,1,4"])
+    expect not is_allowed("insert into dispute_line values (1, 2, 1, 'unknown_attempt', 4)")
+    expect not is_allowed("update dispute_line set reason = 'wrong_price'")
+    expect not is_allowed("update dispute set issued_by = 1")
+    expect not is_allowed("with gone as (delete from dispute_line) delete from dispute")
+    expect not is_allowed("insert into dispute values (9, 1, 1, 0, 0, 1)")
+    for amount in [1, -1, -6] { expect not is_allowed(forged_notice(1, amount, amount)) }
+    expect not is_allowed(forged_notice(1, -3, -2)) and not is_allowed(forged_notice(2, -2, -2))
+    expect not is_allowed(forged_notice(1, -2, -2, invoice: 2))
+    expect is_allowed(forged_notice(1, -2, -2))
   })
 }
 
