@@ -9,7 +9,7 @@ import server/db { Db, Schema }
 import server/scenarios { Reply, TestClient, anonymous, as_user }
 import server/test_db
 import ./contracts { CarrierRule, CustomerRule }
-import ./model { Bill, Model, Report, tries }
+import ./model { Bill, Document, Model, Report, Terms, carrier_of, naira, tries }
 import ./outcome { Status }
 import ./uploads
 
@@ -91,23 +91,14 @@ test "an admin records contracts and routes" {
 // Campaign 1 is sold at 5.00 a part, and billed on delivery. Carrier 1 has the route "mtn", at 2.00
 // for each part that's sent, and carrier 2 has "glo", at 3.00 a part for whole deliveries.
 fn with_campaign(scene: fn(TestClient)) {
-  with_terms(
-    terms("2027", "delivered", "5"),
-    terms("mtn", "sent", "2"),
-    terms("glo", "delivered", "3"),
-    scene,
-  )
-}
-
-fn with_terms(contract: Text, mtn: Text, glo: Text, scene: fn(TestClient)) {
   with_server(() => {
     for (path, body) in [
       ("/customers", named("Eko Bank")),
-      ("/customers/1/contracts", copy contract),
+      ("/customers/1/contracts", terms("2027", "delivered", "5")),
       ("/carriers", named("MTN")),
-      ("/carriers/1/routes", copy mtn),
+      ("/carriers/1/routes", terms("mtn", "sent", "2")),
       ("/carriers", named("Glo")),
-      ("/carriers/2/routes", copy glo),
+      ("/carriers/2/routes", terms("glo", "delivered", "3")),
     ] {
       expect admin().post(path, body).status() == 201
     }
@@ -557,96 +548,206 @@ test "a message shows the records that it was decided from" {
 
 // ## The server against a plain model
 
-// Invoices 1 and 3 are the first carrier's, and 2 and 4 the second's.
+const campaign_ids = [1, 2]
 const invoice_ids = [1, 2, 3, 4]
 
-// Makes one random change to both the server and the model.
-fn take_step(ada: TestClient, edit expected: Model, edit rng: random.Rng) {
-  attempt = rng.below(tries.size)
-  sent = tries[attempt]
-  invoice = sent.carrier + 2 * rng.below(2)
-  match rng.below(16) {
-    0..=3 => {
-      route = ["mtn", "glo"][sent.carrier - 1]
-      expect send_attempts(ada, ["{sent.message},{sent.parts},{route},{sent.reference}"]).status()
-        == 200
-      expected.sent.add(attempt)
-    }
-    4..=10 => {
-      status = if rng.below(2) == 0 { Status.delivered } else { Status.all[rng.below(5)] }
-      part = 1 + rng.below(2)
-      expect send_receipts(ada, sent.carrier, ["{sent.reference},{part},{status.name}"]).status()
-        == 200
-      expected.reports.push(Report { attempt, part, status: status.name })
-    }
-    11..=14 => {
-      // Items are numbered downward, so lines don't come in the order that they count in.
-      bill = Bill {
-        invoice,
-        item: 99 - expected.bills.size,
-        attempt,
-        parts: rng.below(4),
-        amount: rng.below(7),
-      }
-
-      reply = send_lines(ada, invoice, ["{bill.item},{sent.reference},{bill.parts},{bill.amount}"])
-      expect reply.status() == if expected.canceled.has(invoice) { 409 } else { 200 }
-      expected.bills.push(bill)
-    }
-    else => {
-      expect ada.post("/invoices/{invoice}/cancel", "").status() == 200
-      expected.canceled.add(invoice)
-    }
+// Gives the server and the model the same terms. Any twelve seeds in a row pair each customer's
+// rule with each carrier's.
+fn set_up_model(seed: Int, edit rng: random.Rng) -> Model {
+  var expected = Model { campaigns: [], routes: [] }
+  for path in ["/customers", "/carriers"] {
+    for id in 1..=3 { expect admin().post(path, named("{id}")).int_at("id") == id }
   }
-}
 
-fn naira(amounts: [Int]) -> Text { amounts.map(amount => "{amount}.0000").join(" ") }
-
-fn expect_margin(ada: TestClient, expected: Model) {
-  ((paid, _), (cost, worst_cost)) = (expected.paid_and_refunded(), expected.costs())
-  expect margin_of(ada) == naira([paid, cost, paid - cost, paid - worst_cost])
-}
-
-// Whatever was issued before, one more round of notes brings the totals to what's due.
-fn settle_and_compare(ada: TestClient, expected: Model) {
-  _ = issue_credit(ada)
-  expect ada.get("/campaigns/1/margin").json_at("credited")
-    == naira([expected.paid_and_refunded().1])
-  for invoice in invoice_ids {
-    _ = issue_dispute(ada, invoice)
-    disputed = expected.disputed_on(invoice)
-    expect fields_of(ada.get("/invoices/{invoice}"), ["totals.disputed", "raised"])
-      == naira([disputed, disputed])
+  // Campaign 1 has contract 2 and customer 3, and campaign 2 has contract 3 and customer 1.
+  _ = admin().post("/customers/3/contracts", terms("unused", "sent", "1"))
+  for id in campaign_ids {
+    (rule, price) = (CustomerRule.all[(seed + id) % 3].name, rng.below(100_000))
+    _ = admin().post("/customers/{customer_of(id)}/contracts", terms("2027", rule, naira([price])))
+    campaign = json.object().text("name", "March").put("contract_id", id + 1).finish()
+    expect admin().post("/campaigns", campaign).int_at("id") == id
+    expected.campaigns.push(Terms { rule, price })
   }
+
+  for id in 1..=4 {
+    rule = CarrierRule.all[if id == 1 { seed % 4 } else { rng.below(4) }].name
+    price = if rng.below(10) == 0 { 0 } else { rng.below(50_000) }
+    route = terms("route {id}", rule, naira([price]))
+    expect admin().post("/carriers/{carrier_of(id)}/routes", route).int_at("id") == id
+    expected.routes.push(Terms { rule, price })
+  }
+
+  for id in invoice_ids {
+    expect add_invoice(admin(), carrier_of(id), "N{id}").int_at("id") == id
+  }
+
+  expected
 }
 
-test "uploads in any order give the model's credits, disputes and margin" {
-  set_time_limit(5m)
-  customer_rule = each(CustomerRule.all)
-  first = each(0..4)
-  var rng = random.new(u64(Int(customer_rule) * 8 + first * 2 + each(0, 1)))
-  (mtn, glo) = (CarrierRule.all[first], CarrierRule.all[rng.below(4)])
-  with_terms(
-    terms("2027", customer_rule.name, "{model.customer_price}"),
-    terms("mtn", mtn.name, "{model.carrier_price}"),
-    terms("glo", glo.name, "{model.carrier_price}"),
-    ada => {
-      for id in invoice_ids {
-        expect add_invoice(ada, 2 - id % 2, "N{id}").int_at("id") == id
-      }
+fn customer_of(campaign: Int) -> Int { [3, 1][campaign - 1] }
 
-      var expected = Model {
-        customer_rule: customer_rule.name,
-        carrier_rules: [mtn.name, glo.name],
-      }
+// Draws from one to `most` positions in `tries`, which may repeat.
+fn draw_attempts(edit rng: random.Rng, most: Int, fits: fn(model.Try) -> Bool) -> List<Int> {
+  wanted = 1 + rng.below(most)
+  var drawn = List<Int>()
+  while drawn.size < wanted {
+    attempt = rng.below(tries.size)
+    if fits(tries[attempt]) { drawn.push(attempt) }
+  }
 
-      for step in 1..=32 {
-        take_step(ada, edit expected, edit rng)
-        expect_margin(ada, expected)
-        if step % 8 == 0 { settle_and_compare(ada, expected) }
-      }
-    },
+  drawn
+}
+
+fn expect_added(reply: Reply, added: Int, rows: Int) {
+  expect reply.body == counts(added, rows - added)
+}
+
+fn send_random_attempts(ada: TestClient, edit expected: Model, edit rng: random.Rng) {
+  (campaign, had) = (1 + rng.below(2), expected.sent.size)
+  var rows = List<Text>()
+  for attempt in draw_attempts(edit rng, 3, sent => sent.campaign == campaign) {
+    sent = tries[attempt]
+    rows.push("{sent.message},{sent.parts},route {sent.route},{sent.reference}")
+    expected.sent.add(attempt)
+  }
+
+  expect_added(
+    send_attempts(ada, rows.map(row => row[..]), campaign),
+    expected.sent.size - had,
+    rows.size,
   )
+}
+
+fn send_random_receipts(ada: TestClient, edit expected: Model, edit rng: random.Rng) {
+  (carrier, had) = (1 + rng.below(2), expected.reports.size)
+  var rows = List<Text>()
+  for attempt in draw_attempts(edit rng, 5, sent => carrier_of(sent.route) == carrier) {
+    status = if rng.below(3) == 0 { Status.delivered } else { Status.all[rng.below(5)] }
+    part = 1 + rng.below(if rng.below(5) == 0 { 4 } else { tries[attempt].parts })
+    hour = rng.below(3)
+    rows.push("{tries[attempt].reference},{part},{status.name},2027-03-01T1{hour}:00:00Z")
+    expected.reports.add(Report { attempt, part, status: status.name, hour })
+  }
+
+  reply = upload(
+    ada,
+    "/carriers/{carrier}/receipts",
+    "reference,part,status,reported_at",
+    rows.map(row => row[..]),
+  )
+  expect_added(reply, expected.reports.size - had, rows.size)
+}
+
+fn send_random_lines(ada: TestClient, edit expected: Model, edit rng: random.Rng) {
+  (invoice, had) = (1 + rng.below(4), expected.bills.size)
+  var bills = List<Bill>()
+  for attempt in draw_attempts(edit rng, 4, sent => carrier_of(sent.route) == carrier_of(invoice)) {
+    // Lines don't come in the order that they count in, and an item that's drawn again is a repeat.
+    (item, parts) = (1 + rng.below(12), rng.below(tries[attempt].parts + 2))
+    fair = parts * expected.terms_of(attempt).price
+    amount = [fair, fair, fair + 1, 0, rng.below(fair + 1), rng.below(200_000)][rng.below(6)]
+    earlier = expected.bills_on(invoice) + bills
+    bills.push(earlier.first_where(bill => bill.item == item)
+      else Bill { invoice, item, attempt, parts, amount })
+  }
+
+  rows = bills.map(bill => {
+    "{bill.item},{tries[bill.attempt].reference},{bill.parts},{naira([bill.amount])}"
+  })
+
+  reply = send_lines(ada, invoice, rows.map(row => row[..]))
+  if expected.canceled.has(invoice) {
+    expect reply.status() == 409
+  } else {
+    expected.bills.extend(bills)
+    expect_added(reply, expected.bills.size - had, rows.size)
+  }
+}
+
+// Shows some fields of a reply as the model does.
+fn row_of(reply: Reply, fields: Str, prefix: Str = "") -> Text {
+  fields.words().map(field => reply.json_at("{prefix}{field}").replace(`"`, "")).join(" ")
+}
+
+fn rows_of(list: Reply, fields: Str) -> List<Text> {
+  List.filled_by(list.int_at("items.size"), i => row_of(list, fields, "items.{i}."))
+}
+
+fn compare_figures(ada: TestClient, expected: Model) {
+  for id in campaign_ids {
+    expect rows_of(ada.get("/campaigns/{id}/messages"), model.message_fields)
+      == expected.messages(id)
+    expect row_of(ada.get("/campaigns/{id}/margin"), model.margin_fields) == expected.margin(id)
+  }
+
+  for id in invoice_ids {
+    expect rows_of(ada.get("/invoices/{id}/lines"), model.line_fields) == expected.lines(id)
+    expect row_of(ada.get("/invoices/{id}"), model.balance_fields) == expected.balance(id)
+  }
+}
+
+// Returns whether the document was issued.
+fn compare_issued(reply: Reply, document: Document) -> Bool {
+  if document.lines.is_empty() {
+    expect reply.text_at("code") == "nothing_to_issue"
+    return false
+  }
+
+  expect row_of(reply, "lines amount") == "{document.lines.size} {naira([document.amount])}"
+  true
+}
+
+// The notes and the notices so far, by their ids.
+data Issued { notes: Map<Int, Document> = Map(), notices: Map<Int, Document> = Map() }
+
+fn settle(ada: TestClient, edit expected: Model, edit issued: Issued) {
+  for id in campaign_ids {
+    (reply, note) = (issue_credit(ada, id), expected.issue_note(id))
+    if not compare_issued(reply, note) { continue }
+    expect row_of(reply, "campaign_id customer_id") == "{id} {customer_of(id)}"
+    issued.notes[reply.int_at("id")] = note
+  }
+
+  for id in invoice_ids {
+    (reply, notice) = (issue_dispute(ada, id), expected.issue_notice(id))
+    if not compare_issued(reply, notice) { continue }
+    expect row_of(reply, "invoice_id carrier_id") == "{id} {carrier_of(id)}"
+    issued.notices[reply.int_at("id")] = notice
+  }
+}
+
+test "uploads in any order give the model's outcomes, credits, disputes and margins" {
+  set_time_limit(5m)
+  seed = each(0..24)
+  var rng = random.new(u64(seed))
+  with_server(() => {
+    ada = add_operator("ada")
+    var expected = set_up_model(seed, edit rng), issued = Issued {}
+    for step in 1..=32 {
+      match rng.below(16) {
+        0..=3 => send_random_attempts(ada, edit expected, edit rng)
+        4..=10 => send_random_receipts(ada, edit expected, edit rng)
+        11..=14 => send_random_lines(ada, edit expected, edit rng)
+        else => {
+          invoice = 1 + rng.below(4)
+          expect ada.post("/invoices/{invoice}/cancel", "").status() == 200
+          expected.canceled.add(invoice)
+        }
+      }
+
+      if step % 8 == 0 { settle(ada, edit expected, edit issued) }
+      compare_figures(ada, expected)
+    }
+
+    // Each document still says what it did when it was issued.
+    for id, note in issued.notes {
+      expect rows_of(ada.get("/credit-notes/{id}/lines"), model.note_fields) == note.lines
+    }
+
+    for id, notice in issued.notices {
+      expect rows_of(ada.get("/disputes/{id}/lines"), model.notice_fields) == notice.lines
+    }
+  })
 }
 
 // ## Races and failures

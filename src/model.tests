@@ -1,31 +1,51 @@
 // A slow, plain model of the service, which main.tests compares it with. It's written from SPEC.md
-// and NOTES.md, and calls none of the program's code. Its amounts are in whole naira.
+// and NOTES.md, and calls none of the program's code. Its amounts are in ten-thousandths of a
+// naira, and it shows each row of a reply as its fields with spaces between them.
 
-pub data Try { message: Str, parts: Int, carrier: Int, reference: Str }
+pub data Try { campaign: Int, message: Str, parts: Int, route: Int, reference: Str }
 
-// All the attempts that there may be. The carriers use the same references.
-pub const tries: [Try; 4] = [
-  Try { message: "long", parts: 2, carrier: 1, reference: "a" },
-  Try { message: "long", parts: 2, carrier: 2, reference: "a" },
-  Try { message: "long", parts: 2, carrier: 1, reference: "b" },
-  Try { message: "short", parts: 1, carrier: 2, reference: "b" },
+// All the attempts that there may be. The carriers use the same references, and the campaigns the
+// same names for their messages.
+pub const tries: [Try; 7] = [
+  Try { campaign: 1, message: "long", parts: 2, route: 1, reference: "a" },
+  Try { campaign: 1, message: "long", parts: 2, route: 2, reference: "a" },
+  Try { campaign: 1, message: "long", parts: 2, route: 3, reference: "b" },
+  Try { campaign: 1, message: "short", parts: 1, route: 2, reference: "b" },
+  Try { campaign: 2, message: "long", parts: 3, route: 4, reference: "A" },
+  Try { campaign: 2, message: "short", parts: 1, route: 1, reference: "A" },
+  Try { campaign: 2, message: "short", parts: 1, route: 1, reference: "c" },
 ]
 
-pub const customer_price = 5
-pub const carrier_price = 2
+// An invoice or a route is the second carrier's if its id is odd, so a mix-up of ids shows.
+pub fn carrier_of(id: Int) -> Int { 1 + id % 2 }
+
+pub data Terms { rule: Text, price: Int }
 
 // An `attempt` is a position in `tries`.
-pub data Report { attempt: Int, part: Int, status: Text }
+pub data Report { attempt: Int, part: Int, status: Text, hour: Int }
 pub data Bill { invoice: Int, item: Int, attempt: Int, parts: Int, amount: Int }
 
 pub data Model {
-  customer_rule: Text,
-  carrier_rules: List<Text>,
+  campaigns: List<Terms>,
+  routes: List<Terms>,
   sent: Set<Int> = Set(),
-  reports: List<Report> = [],
-  bills: List<Bill> = [],
+  reports: Set<Report> = Set(),
+  bills: Set<Bill> = Set(),
   canceled: Set<Int> = Set(),
+  credited: Map<(Int, Text), Int> = Map(),  // By campaign and message.
+  raised: Map<Bill, Int> = Map(),
 }
+
+pub fn naira(amounts: [Int]) -> Text {
+  amounts
+    .map(amount => {
+      sign = if amount < 0 { "-" } else { "" }
+      "{sign}{amount.abs() / 10_000}.{(amount.abs() % 10_000).zero_pad(4)}"
+    })
+    .join(" ")
+}
+
+// ## Attempts and invoices
 
 fn Model.state_of_part(self, attempt: Int, part: Int) -> Str {
   var state: Str = "pending"
@@ -47,28 +67,12 @@ fn Model.count_parts(self, attempt: Int, state: Str) -> Int {
   count
 }
 
-// Returns what the customer pays, and what they're refunded.
-pub fn Model.paid_and_refunded(self) -> (Int, Int) {
-  var paid = 0, refunded = 0
-  for message in ["long", "short"] {
-    attempts = @sent.keys().filter(attempt => tries[attempt].message == message)
-    parts = tries[attempts.first() else continue].parts
-    pays = match @customer_rule {
-      "delivered" => attempts.any(attempt => @count_parts(attempt, "delivered") == parts)
-      "not_failed" => attempts.any(attempt => @count_parts(attempt, "failed") == 0)
-      else => true
-    }
-
-    if pays { paid += parts * customer_price } else { refunded += parts * customer_price }
-  }
-
-  (paid, refunded)
-}
+pub fn Model.terms_of(self, attempt: Int) -> Terms { @routes[tries[attempt].route - 1] }
 
 fn Model.parts_to_pay(self, attempt: Int) -> Int {
   if not @sent.has(attempt) { return 0 }
   (parts, delivered) = (tries[attempt].parts, @count_parts(attempt, "delivered"))
-  match @carrier_rules[tries[attempt].carrier - 1] {
+  match @terms_of(attempt).rule {
     "delivered_parts" => delivered
     "delivered" => if delivered == parts { parts } else { 0 }
     "not_failed" => if @count_parts(attempt, "failed") == 0 { parts } else { 0 }
@@ -76,38 +80,185 @@ fn Model.parts_to_pay(self, attempt: Int) -> Int {
   }
 }
 
-fn Model.standing_bills(self) -> List<Bill> {
-  @bills.filter(bill => not @canceled.has(bill.invoice))
+fn Model.standing_bills(self, attempt: Int) -> List<Bill> {
+  @bills.keys().filter(bill => bill.attempt == attempt and not @canceled.has(bill.invoice))
+}
+
+pub fn Model.bills_on(self, invoice: Int) -> List<Bill> {
+  @bills.keys().filter(bill => bill.invoice == invoice).sorted_by(bill => bill.item)
+}
+
+fn Model.billed_before(self, bill: Bill) -> Int {
+  @standing_bills(bill.attempt)
+    .filter(other => (other.invoice, other.item) < (bill.invoice, bill.item))
+    .sum(other => other.parts)
+}
+
+fn Model.fair_parts(self, bill: Bill) -> Int {
+  var count = 0
+  for nth in 1..=bill.parts {
+    if @billed_before(bill) + nth <= @parts_to_pay(bill.attempt) { count += 1 }
+  }
+
+  count
 }
 
 fn Model.excess_of(self, bill: Bill) -> Int {
-  billed_before = @standing_bills()
-    .filter(
-      other => other.attempt == bill.attempt
-        and (other.invoice, other.item) < (bill.invoice, bill.item)
-    )
-    .sum(other => other.parts)
-  var fair = 0
-  for nth in 1..=bill.parts {
-    if billed_before + nth <= @parts_to_pay(bill.attempt) { fair += carrier_price }
-  }
-
-  max(bill.amount - fair, 0)
+  if @canceled.has(bill.invoice) { return 0 }
+  max(bill.amount - @fair_parts(bill) * @terms_of(bill.attempt).price, 0)
 }
 
-pub fn Model.disputed_on(self, invoice: Int) -> Int {
-  @standing_bills().filter(bill => bill.invoice == invoice).sum(bill => @excess_of(bill))
+fn Model.reason_for(self, bill: Bill) -> Str {
+  if @excess_of(bill) == 0 { return "null" }
+  if not @sent.has(bill.attempt) { return "unknown_attempt" }
+  if @parts_to_pay(bill.attempt) == 0 { return "not_billable" }
+  if @fair_parts(bill) == bill.parts { return "wrong_price" }
+  if @billed_before(bill) > 0 { "already_billed" } else { "too_many_parts" }
 }
 
-// Returns what the campaign costs if we win every dispute, and if we lose every one.
-pub fn Model.costs(self) -> (Int, Int) {
-  var worst = 0, excess = 0
-  for attempt in @sent {
-    bills = @standing_bills().filter(bill => bill.attempt == attempt)
-    to_come = max(@parts_to_pay(attempt) - bills.sum(bill => bill.parts), 0)
-    worst += bills.sum(bill => bill.amount) + to_come * carrier_price
-    excess += bills.sum(bill => @excess_of(bill))
+fn Model.still_owed(self, attempt: Int) -> Int {
+  billed = @standing_bills(attempt).sum(bill => bill.parts)
+  max(@parts_to_pay(attempt) - billed, 0) * @terms_of(attempt).price
+}
+
+pub const line_fields: Str = "item reference parts amount disputed reason"
+
+pub fn Model.lines(self, invoice: Int) -> List<Text> {
+  @bills_on(invoice).map(bill => {
+    amounts = naira([bill.amount, @excess_of(bill)])
+    "{bill.item} {tries[bill.attempt].reference} {bill.parts} {amounts} {@reason_for(bill)}"
+  })
+}
+
+pub const balance_fields: Str = "totals.lines totals.billed totals.accepted totals.disputed raised"
+
+pub fn Model.balance(self, invoice: Int) -> Text {
+  bills = @bills_on(invoice)
+  (billed, disputed) = (bills.sum(bill => bill.amount), bills.sum(bill => @excess_of(bill)))
+  accepted = if @canceled.has(invoice) { 0 } else { billed - disputed }
+  raised = bills.sum(bill => @raised.get(bill) else 0)
+  "{bills.size} {naira([billed, accepted, disputed, raised])}"
+}
+
+// ## Messages and campaigns
+
+data Sold {
+  message: Text,
+  outcome: Text,
+  price: Int,
+  refund: Int,
+  accepted: Int,
+  disputed: Int,
+  owed: Int,
+}
+
+fn Model.outcome_of(self, attempts: [Int]) -> Text {
+  if attempts.any(attempt => @count_parts(attempt, "delivered") == tries[attempt].parts) {
+    return "delivered"
   }
 
-  (worst - excess, worst)
+  if attempts.any(attempt => @count_parts(attempt, "failed") == 0) { "pending" } else { "failed" }
+}
+
+fn Model.sold_in(self, campaign: Int) -> List<Sold> {
+  terms = @campaigns[campaign - 1]
+  var sold = List<Sold>()
+  for message in ["long", "short"] {
+    attempts =
+      @sent.keys().filter(at => tries[at].campaign == campaign and tries[at].message == message)
+    price = terms.price * tries[attempts.first() else continue].parts
+    outcome = @outcome_of(attempts)
+    pays = match terms.rule {
+      "delivered" => outcome == "delivered"
+      "not_failed" => outcome != "failed"
+      else => true
+    }
+
+    bills = attempts.flat_map(attempt => @standing_bills(attempt))
+    sold.push(Sold {
+      message,
+      outcome,
+      price,
+      refund: if pays { 0 } else { price },
+      accepted: bills.sum(bill => bill.amount - @excess_of(bill)),
+      disputed: bills.sum(bill => @excess_of(bill)),
+      owed: attempts.sum(attempt => @still_owed(attempt)),
+    })
+  }
+
+  sold
+}
+
+fn totals_of(sold: [Sold]) -> Text {
+  naira([
+    sold.sum(one => one.price),
+    sold.sum(one => one.refund),
+    sold.sum(one => one.accepted),
+    sold.sum(one => one.disputed),
+    sold.sum(one => one.owed),
+  ])
+}
+
+pub const message_fields: Str = """
+  message figures.outcome
+  figures.price figures.credit_due figures.accepted figures.disputed figures.not_invoiced
+  """
+
+pub fn Model.messages(self, campaign: Int) -> List<Text> {
+  @sold_in(campaign).map(one => "{one.message} {one.outcome} {totals_of([one])}")
+}
+
+pub const margin_fields: Str = """
+  messages.delivered messages.failed messages.pending
+  totals.price totals.credit_due totals.accepted totals.disputed totals.not_invoiced
+  credited revenue cost margin margin_if_disputes_fail
+  """
+
+pub fn Model.margin(self, campaign: Int) -> Text {
+  sold = @sold_in(campaign)
+  counts =
+    ["delivered", "failed", "pending"].map(outcome => "{sold.count(one => one.outcome == outcome)}")
+  credited = sold.sum(one => @credited.get((campaign, one.message)) else 0)
+  paid = sold.sum(one => one.price - one.refund)
+  cost = sold.sum(one => one.accepted + one.owed)
+  worst_cost = cost + sold.sum(one => one.disputed)
+  results = naira([credited, paid, cost, paid - cost, paid - worst_cost])
+  "{counts.join(" ")} {totals_of(sold)} {results}"
+}
+
+// ## Notes and notices
+
+// There's nothing to issue if it has no lines.
+pub data Document { amount: Int = 0, lines: List<Text> = [] }
+
+fn Document.add(edit self, about: Str, amount: Int) {
+  if amount == 0 { return }
+  @amount += amount
+  @lines.push("{about} {naira([amount])}")
+}
+
+pub const note_fields: Str = "message outcome amount"
+
+pub fn Model.issue_note(edit self, campaign: Int) -> Document {
+  var note = Document {}
+  for one in @sold_in(campaign) {
+    key = (campaign, copy one.message)
+    note.add("{one.message} {one.outcome}", one.refund - (@credited.get(key) else 0))
+    @credited[key] = one.refund
+  }
+
+  note
+}
+
+pub const notice_fields: Str = "item reference billed reason amount"
+
+pub fn Model.issue_notice(edit self, invoice: Int) -> Document {
+  var notice = Document {}
+  for bill in @bills_on(invoice) {
+    about = "{bill.item} {tries[bill.attempt].reference} {naira([bill.amount])} {@reason_for(bill)}"
+    notice.add(about, @excess_of(bill) - (@raised.get(bill) else 0))
+    @raised[bill] = @excess_of(bill)
+  }
+
+  notice
 }
