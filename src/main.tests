@@ -730,7 +730,7 @@ test "uploads in any order give the model's outcomes, credits, disputes and marg
         11..=14 => send_random_lines(ada, edit expected, edit rng)
         else => {
           invoice = 1 + rng.below(4)
-          expect ada.post("/invoices/{invoice}/cancel", "").status() == 200
+          expect cancel_invoice(ada, invoice).status() == 200
           expected.canceled.add(invoice)
         }
       }
@@ -778,6 +778,87 @@ test "when several operators settle at once, only one note and one notice are is
     _ = send_lines(ada, 1, ["1,a,1,3"])
     expect tasks.map_index(3, _ => issue_credit(ada).status()).sorted() == [201, 409, 409]
     expect tasks.map_index(3, _ => issue_dispute(ada, 1).status()).sorted() == [201, 409, 409]
+  })
+}
+
+// Makes calls 0 and 1 at once. The test is run for many orders of their steps, and with each step
+// held up in turn. A transaction that's held up for seconds gets 503, and the operator tries again.
+fn race(ada: TestClient, call: concurrent fn(TestClient, Int) -> Reply) -> (Reply, Reply) {
+  clients = List.filled_by(2, i => ada.with_header("idempotency-key", "{i}"))
+  var replies = simulate(only: [:slow], () => tasks.map_index(2, i => call(clients[i], i)))
+  for i in 0..2 {
+    if replies[i].status() == 503 { replies[i] = call(clients[i], i) }
+  }
+
+  (replies[0], replies[1])
+}
+
+fn cancel_invoice(client: TestClient, invoice: Int) -> Reply {
+  client.post("/invoices/{invoice}/cancel", "")
+}
+
+test "lines that race a cancel never count, whether or not they're saved" {
+  set_time_limit(5m)
+  with_campaign(ada => {
+    _ = send_attempts(ada, ["m1,1,mtn,a"])
+    _ = add_invoice(ada, 1, "N1")
+    (canceled, sent) = race(ada, (client, i) => {
+      if i == 0 {
+        cancel_invoice(client, 1)
+      } else {
+        send_lines(client, 1, ["1,a,1,9", "2,nobody,1,1"])
+      }
+    })
+
+    expect canceled.status() == 200
+    expect (sent.status(), balance_of(ada, 1)) is (200, "10.0000 0.0000 0.0000 0.0000")
+      | (409, "0.0000 0.0000 0.0000 0.0000")
+    expect figures_of(ada) == ["m1 pending 5.0000 5.0000 0.0000 0.0000 2.0000"]
+  })
+}
+
+fn figures_of(client: TestClient) -> List<Text> {
+  rows_of(client.get("/campaigns/1/messages"), model.message_fields)
+}
+
+test "a notice that races a cancel is either refused, or withdrawn whole by the next" {
+  set_time_limit(5m)
+  with_campaign(ada => {
+    _ = send_attempts(ada, ["m1,1,mtn,a"])
+    _ = add_invoice(ada, 1, "N1")
+    _ = send_lines(ada, 1, ["1,a,1,9", "2,nobody,1,1"])
+    (canceled, notice) = race(ada, (client, i) => if i == 0 {
+      cancel_invoice(client, 1)
+    } else {
+      issue_dispute(client, 1)
+    })
+
+    expect canceled.status() == 200 and issue_dispute(ada, 1).status() == notice.status()
+    expect (notice.status(), column(ada.get("/disputes"), "amount")) is (201, "8.0000 -8.0000")
+      | (409, "")
+    expect balance_of(ada, 1) == "10.0000 0.0000 0.0000 0.0000"
+  })
+}
+
+test "a note that races an upload goes by all of that file or none of it" {
+  set_time_limit(5m)
+  with_campaign(ada => {
+    _ = send_attempts(ada, ["m1,1,mtn,a", "m2,1,mtn,b", "m3,1,mtn,c"])
+    receipts = ["a,1,delivered", "b,1,delivered", "c,1,failed"]
+    (note, sent) = race(ada, (client, i) => if i == 0 {
+      issue_credit(client)
+    } else {
+      send_receipts(client, 1, receipts)
+    })
+
+    expect note.status() == 201 and sent.status() == 200
+    credited = column(ada.get("/credit-notes/{note.int_at("id")}/lines"), "outcome")
+    expect (note.json_at("amount"), credited, issue_credit(ada).status()) is (
+      "15.0000",
+      "pending pending pending",
+      201,
+    ) | ("5.0000", "failed", 409)
+    expect ada.get("/campaigns/1/margin").json_at("credited") == "5.0000"
   })
 }
 
