@@ -880,6 +880,81 @@ test "whatever fails, a file is saved whole or not at all, and a retry refunds o
   })
 }
 
+// The records, their figures and the notices. Ids are left out, since a rollback uses some up.
+fn saved_rows() -> List<List<Text?>> {
+  test_db.rows("""
+    select (reference, parts)::text from message
+    union all select (carrier_id, reference, route_id)::text from attempt
+    union all select receipt::text from receipt
+    union all select (outcome, price, credit_due, accepted, disputed, not_invoiced)::text from assessment
+    union all select invoice::text from invoice
+    union all select invoice_line::text from invoice_line
+    union all select (invoice_id, lines, amount)::text from dispute
+    union all select (invoice_id, item, reason, amount)::text from dispute_line
+    order by 1
+    """)
+}
+
+// Makes a call while things fail, and then again. The first has to save all that the call should or
+// nothing, and all if it said that it had. Returns the second reply.
+fn fail_and_retry(ada: TestClient, call: concurrent fn(TestClient) -> Reply) -> Reply {
+  retrying = ada.with_header("idempotency-key", "k")
+  before = saved_rows()
+  first = simulate(() => call(retrying))
+  meanwhile = saved_rows()
+  second = call(retrying)
+  if first.end is :status(200 | 201) or meanwhile != before { expect meanwhile == saved_rows() }
+  second
+}
+
+test "whatever fails, attempts are saved with their messages and verdicts, or not at all" {
+  set_time_limit(5m)
+  with_campaign(ada => {
+    _ = add_invoice(ada, 1, "N1")
+    _ = send_lines(ada, 1, ["1,a,1,3"])
+    expect fail_and_retry(ada, client => send_attempts(client, ["m1,1,mtn,a", "m2,2,mtn,b"]))
+        .status()
+      == 200
+    expect reasons(ada, 1) == "wrong_price" and margin_of(ada) == "0.0000 6.0000 -6.0000 -7.0000"
+  })
+}
+
+test "whatever fails, invoice lines are saved with their verdicts and costs, or not at all" {
+  set_time_limit(5m)
+  with_campaign(ada => {
+    _ = send_attempts(ada, ["m1,1,mtn,a"])
+    _ = add_invoice(ada, 1, "N1")
+    expect fail_and_retry(ada, client => send_lines(client, 1, ["1,a,1,1", "2,a,1,2"])).status()
+      == 200
+    expect reasons(ada, 1) == "null already_billed"
+    expect margin_of(ada) == "0.0000 1.0000 -1.0000 -3.0000"
+  })
+}
+
+test "whatever fails, a notice is issued whole, and once" {
+  set_time_limit(5m)
+  with_campaign(ada => {
+    _ = add_invoice(ada, 1, "N1")
+    _ = send_lines(ada, 1, ["1,a,1,1", "2,b,1,2"])
+    notice = fail_and_retry(ada, client => issue_dispute(client, 1))
+    expect row_of(notice, "lines amount") == "2 3.0000"
+    expect count_of("select 1 from dispute") == 1 and count_of("select 1 from dispute_line") == 2
+  })
+}
+
+test "whatever fails, a cancel frees its parts for the next invoice, or changes nothing" {
+  set_time_limit(5m)
+  with_campaign(ada => {
+    _ = send_attempts(ada, ["m1,1,mtn,a"])
+    for number in ["N1", "N2"] { _ = add_invoice(ada, 1, number) }
+    _ = send_lines(ada, 1, ["1,a,1,9"])
+    _ = send_lines(ada, 2, ["1,a,1,2"])
+    expect fail_and_retry(ada, client => cancel_invoice(client, 1)).status() == 200
+    expect count_of("select 1 from invoice_line where disputed > 0") == 0
+    expect margin_of(ada) == "0.0000 2.0000 -2.0000 -2.0000"
+  })
+}
+
 // ## Access
 
 test "a stranger can use no route, and an operator none of an admin's" {
