@@ -955,6 +955,73 @@ test "whatever fails, a cancel frees its parts for the next invoice, or changes 
   })
 }
 
+// ## Files of more than one batch
+
+type FileKind = attempts | receipts | lines
+
+// A row about message `n`.
+fn good_row(kind: FileKind, n: Int) -> Text {
+  match kind {
+    :attempts => "m{n},1,glo,r{n}"
+    :receipts => "r{n},1,delivered"
+    :lines => "{n},r{n},1,4"
+  }
+}
+
+// Sends a whole batch of good rows, and then `last`.
+fn send_long_file(client: TestClient, kind: FileKind, last: Str) -> Reply {
+  good = List.filled_by(uploads.batch_size, i => good_row(kind, i + 1))
+  rows = good.map(row => row[..]) + [last]
+  match kind {
+    :attempts => send_attempts(client, rows)
+    :receipts => send_receipts(client, 2, rows)
+    :lines => send_lines(client, 1, rows)
+  }
+}
+
+test "a file that's refused for a row past its first batch saves nothing" {
+  set_time_limit(5m)
+  (kind, bad, status) = each(
+    (FileKind.attempts, "m1,2,glo,last", 409),  // The first batch gave the message one part.
+    (FileKind.attempts, "last,1,glo,r1", 409),  // The first batch used the reference.
+    (FileKind.attempts, "last,1,airtel,last", 400),
+    (FileKind.receipts, "last,1,arrived", 400),
+    (FileKind.lines, "1,r1,1,5", 409),  // The first batch gave the item another amount.
+    (FileKind.lines, "0,last,1,4", 400),
+  )
+  with_campaign(ada => {
+    _ = send_attempts(ada, ["m2,1,glo,r2"])
+    _ = add_invoice(ada, 2, "G1")
+    before = saved_rows()
+    refusal = send_long_file(ada, kind, bad)
+    expect refusal.status() == status
+    expect refusal.text_at("error").contains("ine {uploads.batch_size + 2}")
+    expect saved_rows() == before
+  })
+}
+
+test "a new row counts, even after a whole batch of repeats" {
+  set_time_limit(5m)
+  size = uploads.batch_size
+  with_campaign(ada => {
+    _ = add_invoice(ada, 2, "G1")
+    for kind in FileKind.all {
+      for n in [size + 1, size + 2] {
+        reply = send_long_file(ada, kind, good_row(kind, n))
+        expect_added(reply, if n == size + 1 { n } else { 1 }, size + 1)
+      }
+    }
+
+    // Each message earns 5.00, and is billed at 4.00 on a route that costs 3.00.
+    (total, fields) = (size + 2, "revenue totals.accepted totals.disputed totals.not_invoiced")
+    expect row_of(ada.get("/campaigns/1/margin"), fields)
+      == "{5 * total}.0000 {3 * total}.0000 {total}.0000 0.0000"
+    expect cancel_invoice(ada, 1).status() == 200
+    expect row_of(ada.get("/campaigns/1/margin"), fields)
+      == "{5 * total}.0000 0.0000 0.0000 {3 * total}.0000"
+  })
+}
+
 // ## Access
 
 test "a stranger can use no route, and an operator none of an admin's" {
