@@ -1009,6 +1009,14 @@ test "a new row counts, even after a whole batch of repeats" {
       for n in [size + 1, size + 2] {
         reply = send_long_file(ada, kind, good_row(kind, n))
         expect_added(reply, if n == size + 1 { n } else { 1 }, size + 1)
+
+        // Look now, since the next kind of file would reassess a message that this one missed.
+        report = ada.get("/campaigns/1/margin")
+        match kind {
+          :attempts => expect report.int_at("messages.pending") == n
+          :receipts => expect report.int_at("messages.delivered") == n
+          :lines => expect report.json_at("totals.disputed") == "{n}.0000"
+        }
       }
     }
 
