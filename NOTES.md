@@ -14,8 +14,9 @@ SPEC.md is silent on these. Each says what the program does until someone decide
 2. A long message counts as delivered only when all its parts arrived on one attempt.
 3. The order in which receipts are uploaded never changes the outcome, and nor does uploading one again.
 4. A customer is refunded for exactly the messages that their contract doesn't bill, and never gets back more than a message's price.
-5. We never accept more from a carrier than its contract allows for an attempt, however many lines or invoices bill it, and we don't dispute an honest charge.
+5. We never accept more from a carrier than its contract allows for an attempt, however many lines or invoices bill it, and we dispute only a line's excess, so never an honest charge.
 6. Credits, disputes and margins always agree with the same records. An upload is saved whole, with all that follows from it, or not at all.
+7. A note or a notice is final, and its amount is the sum of its lines. What's been raised on an invoice line stays between nothing and what it billed.
 
 ## Other rules
 - A message is taken to be sold at its parts times the contract's price. The service issues credits against that, and doesn't invoice customers or record payments.

@@ -75,8 +75,23 @@ Uploads, notes and notices take turns, across all copies of the server, and read
 - It's delivered just when all its parts arrived on one attempt. No later receipt or attempt undoes that.
 - Reordering or repeating its receipts changes no outcome, credit, cost or dispute.
 - What's accepted from carriers, with what they've yet to invoice, never exceeds what their contracts allow. All that they billed is either accepted or disputed.
-- Nothing is disputed for an attempt whose lines keep to its billable parts and its price.
+- Each billable part that no line has billed is counted as owed, at its route's price. So the message costs just what its contracts say, unless a carrier charged less.
+- Each line is disputed for exactly what it asks beyond the price of the billable parts that earlier lines left it, and with the reason that NOTES.md gives. So nothing is disputed for an attempt whose lines keep to its billable parts and its price.
 
-**Checked at run time,** by the database: a message's credits add up to nothing or to its price, a credit line is never changed or removed, and no line is disputed for more than it billed.
+Two smaller functions are proved too:
+- A line that matches no attempt is disputed in full, as `unknown_attempt`.
+- Given a campaign's totals, its revenue is the price less the credit that's due, its cost is what's accepted or yet to be invoiced, and its margin is the difference. `margin_if_disputes_fail` also takes off what's disputed. Neither depends on what notes have credited.
 
-**Only tested:** everything around that function. That's reading the files, finding a message's records, keeping the stored figures up to date, the reason given for a dispute, adding up notes, notices and margins, and who may use each route. The server is compared with a plain model on random histories, and tried with races, crashes and lost replies. test/largest_files.py sends the largest files through two real copies, slow/million_messages.sh does so for a million messages, and slow/one_message.py sends files whose rows are all about one message.
+The proofs stop at the database. They don't cover finding the records that those functions are given, the order of an attempt's lines, saving the answers, or adding them up.
+
+**Checked at run time,** by the database, at each commit:
+- A message's credits add up to nothing or to its price, whenever one is added.
+- No line is disputed for less than nothing, or for more than it billed. A notice brings what's been raised on each of its lines to just what's then disputed.
+- A note's or a notice's amount and count are those of its lines. Once it's issued, neither it nor its lines are changed or removed.
+
+**Only tested:** reading the files, finding a message's records, keeping the stored figures up to date, which lines go in a note or a notice, adding up a campaign's or an invoice's totals, and who may use each route.
+- The server is compared with a plain model on 24 random histories, with two campaigns, four routes, prices to four places and files of several rows. That compares each message's outcome and money, each invoice line's dispute and reason, the margins, and the lines of every note and notice.
+- Each kind of upload, a note, a notice and a cancel are tried with a sample of crashes and lost replies, and then sent again.
+- Uploads, notes and notices each race their own kind. A cancel also races an upload of lines and a notice, and a note races an upload.
+- Files of more than one batch (2,000 rows) are saved whole, or refused whole for their last row.
+- test/largest_files.py sends the largest files through two real copies, slow/million_messages.sh does so for a million messages, and slow/one_message.py sends files whose rows are all about one message.
