@@ -67,7 +67,7 @@ An upload is CSV of up to 8 MiB, with the columns shown above, and others are ig
 | `delivered` | If all its parts arrived on one attempt | Parts, if they all arrived |
 | `delivered_parts` | (Not for customers) | Parts that arrived |
 
-Uploads, notes and notices take turns, across all copies of the server, and reads don't wait for them. On four shared cores, uploads went in at 10,000 to 20,000 rows a second.
+Uploads, notes and notices take turns, across all copies of the server, and reads don't wait for them. On four shared cores, uploads went in at 10,000 to 20,000 rows a second, and notes and notices, whose every line the database checks, were issued at about 5,000 lines a second.
 
 ## How it's checked
 **Proved,** of the function that assesses one message from its records, whenever it returns (a total too large for its type would fail the request):
