@@ -299,6 +299,19 @@ test "of two invoices for one attempt the later is disputed, whichever lines cam
   })
 }
 
+test "a lost part that's listed at no charge doesn't put the delivered one in dispute" {
+  lines = each(["1,a,1,2", "2,a,1,0"], ["1,a,1,0", "2,a,1,2"])
+  with_campaign(ada => {
+    _ = admin().post("/carriers/1/routes", terms("by part", "delivered_parts", "2"))
+    _ = send_attempts(ada, ["m1,2,by part,a"])
+    _ = send_receipts(ada, 1, ["a,1,failed", "a,2,delivered"])
+    _ = add_invoice(ada, 1, "N1")
+    _ = send_lines(ada, 1, lines.map(line => line[..]))
+    expect balance_of(ada, 1) == "2.0000 2.0000 0.0000 0.0000"
+    expect margin_of(ada) == "0.0000 2.0000 -2.0000 -2.0000"
+  })
+}
+
 test "invoice lines can be sent again, but not changed" {
   with_campaign(ada => {
     _ = send_attempts(ada, ["m1,1,mtn,a"])
