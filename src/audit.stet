@@ -53,8 +53,10 @@ fn reason_for(billed: BilledParts, billable: PartCount, left: PartCount) -> Reas
   if left < billable { :already_billed } else { :too_many_parts }
 }
 
+// The carrier asks for money for no more parts than are billable, and at no more than their price.
+// It may list any others for nothing.
 pub spec fn is_honest(charges: [Charge], billable: Int, price: Price) -> Bool {
-  charges.sum(charge => charge.parts) <= billable
+  charges.sum(charge => if charge.amount > 0 { charge.parts } else { 0 }) <= billable
     and charges.all(charge => charge.amount <= price * charge.parts)
 }
 
