@@ -312,6 +312,21 @@ test "a lost part that's listed at no charge doesn't put the delivered one in di
   })
 }
 
+test "a delivered part is still owed when only the lost one has been listed, at no charge" {
+  with_campaign(ada => {
+    _ = admin().post("/carriers/1/routes", terms("by part", "delivered_parts", "2"))
+    _ = send_attempts(ada, ["m1,2,by part,a"])
+    _ = send_receipts(ada, 1, ["a,1,failed", "a,2,delivered"])
+    _ = add_invoice(ada, 1, "N1")
+    _ = send_lines(ada, 1, ["1,a,1,0"])
+    expect margin_of(ada) == "0.0000 2.0000 -2.0000 -2.0000"
+
+    // The carrier waives the delivered part too.
+    _ = send_lines(ada, 1, ["2,a,1,0"])
+    expect margin_of(ada) == "0.0000 0.0000 0.0000 0.0000"
+  })
+}
+
 test "invoice lines can be sent again, but not changed" {
   with_campaign(ada => {
     _ = send_attempts(ada, ["m1,1,mtn,a"])
