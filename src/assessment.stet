@@ -42,6 +42,11 @@ spec fn is_billed_honestly(attempt: Attempt, parts: Int) -> Bool {
   audit.is_honest(attempt.charges, owed, attempt.terms.price_per_part)
 }
 
+spec fn is_not_discounted(attempt: Attempt, parts: Int) -> Bool {
+  owed = parts_owed(attempt.terms.rule, parts, attempt.receipts)
+  audit.has_no_discount(attempt.charges, parts - owed, attempt.terms.price_per_part)
+}
+
 spec fn contract_cost(message: Message) -> Naira {
   message.attempts.sum(attempt => {
     attempt.terms.price_per_part * parts_owed(attempt.terms.rule, message.parts, attempt.receipts)
@@ -98,10 +103,8 @@ pub fn assess(message: Message) -> Assessment {
   })
 
   // Only a carrier's discount makes a message look cheaper than its contracts say. An invoice
-  // that's missing, repeated or too high doesn't.
-  claim if message.attempts.all(
-    attempt => audit.has_no_discount(attempt.charges, attempt.terms.price_per_part)
-  ) {
+  // that's missing, repeated or too high doesn't, and nor does a lost part at no charge.
+  claim if message.attempts.all(attempt => is_not_discounted(attempt, message.parts)) {
     result.figures.accepted + result.figures.not_invoiced == contract_cost(message)
   }
 

@@ -60,8 +60,12 @@ pub spec fn is_honest(charges: [Charge], billable: Int, price: Price) -> Bool {
     and charges.all(charge => charge.amount <= price * charge.parts)
 }
 
-pub spec fn has_no_discount(charges: [Charge], price: Price) -> Bool {
-  charges.all(charge => charge.amount >= price * charge.parts)
+// The carrier asks at least its price for each part, but for up to `unbillable` that it lists for
+// nothing.
+pub spec fn has_no_discount(charges: [Charge], unbillable: Int, price: Price) -> Bool {
+  price == 0
+    or (charges.all(charge => charge.amount == 0 or charge.amount >= price * charge.parts)
+      and charges.sum(charge => if charge.amount == 0 { charge.parts } else { 0 }) <= unbillable)
 }
 
 // How many parts the charges before this position have billed, rightly or not.
@@ -130,7 +134,7 @@ pub fn review(charges: [Charge], billable: PartCount, price: Price) -> Audit {
   claim result.not_invoiced == price * max(billable - charges.sum(charge => charge.parts), 0)
 
   // Nor does it get less, unless it asked for less.
-  claim if has_no_discount(charges, price) {
+  claim if has_no_discount(charges, 0, price) {
     result.accepted + result.not_invoiced == price * billable
   }
 
@@ -147,7 +151,7 @@ pub fn review(charges: [Charge], billable: PartCount, price: Price) -> Audit {
     }
 
     invariant accepted + price * left <= price * billable
-    invariant if has_no_discount(charges, price) { accepted + price * left == price * billable }
+    invariant if has_no_discount(charges, 0, price) { accepted + price * left == price * billable }
     invariant accepted + verdicts.sum(verdict => verdict.disputed)
       == charges[..at].sum(earlier => earlier.amount)
 
