@@ -26,6 +26,7 @@ SPEC.md is silent on these. Each says what the program does until someone decide
 - Contracts and routes never change. A new price or rule is a new contract, or a route with a new name.
 - Each attempt is judged by its own route's terms, so two carriers may both be owed for one message.
 - Invoice lines use up an attempt's billable parts in the order that their invoices were added, and then by item. Only the excess is disputed, and a charge below the contract's price is accepted.
+- A line at no charge uses up no parts. The margin takes it to be for parts that aren't billable, and any beyond those to be waived, though a later line may still bill them.
 - A dispute's reason is the first that fits of `unknown_attempt`, `not_billable`, `already_billed` or `too_many_parts`, and `wrong_price`.
 - A line that matches no attempt is disputed in full and belongs to no campaign, until its attempt is uploaded. Lines can't be negative, so a carrier's correction is a canceled invoice and a new one.
 - When an invoice is canceled, its next notice withdraws all that was raised on it. A carrier's answer to a dispute isn't recorded.

@@ -54,7 +54,7 @@ spec fn contract_cost(message: Message) -> Naira {
 }
 
 fn Attempt.review(self, parts: Parts) -> Audit {
-  audit.review(@charges, @terms.rule.billable_parts(parts, @receipts), @terms.price_per_part)
+  audit.review(@charges, parts, @terms.rule.billable_parts(parts, @receipts), @terms.price_per_part)
 }
 
 pub fn assess(message: Message) -> Assessment {
@@ -96,10 +96,10 @@ pub fn assess(message: Message) -> Assessment {
   claim result.figures.accepted + result.figures.disputed
     == message.attempts.sum(attempt => attempt.charges.sum(charge => charge.amount))
 
-  // Each billable part that no line has billed is still owed, at its own route's price.
+  // Each billable part that no line has billed or waived is still owed, at its own route's price.
   claim result.figures.not_invoiced == message.attempts.sum(attempt => {
     owed = parts_owed(attempt.terms.rule, message.parts, attempt.receipts)
-    attempt.terms.price_per_part * max(owed - attempt.charges.sum(charge => charge.parts), 0)
+    attempt.terms.price_per_part * audit.parts_to_come(attempt.charges, message.parts, owed)
   })
 
   // Only a carrier's discount makes a message look cheaper than its contracts say. An invoice

@@ -2,6 +2,7 @@
 import json { Json }
 import sql { Row }
 import ./contracts { Naira, PartCount, Price }
+import ./outcome { Parts }
 
 // These are wider than any honest line, since a wrong one has to be read to be disputed.
 pub type BilledParts = Int where 0 <= it
@@ -19,7 +20,7 @@ pub data Verdict is Row { disputed: Naira, reason: Reason? }
 pub data Audit {
   verdicts: List<Verdict>,  // One for each charge.
   accepted: Naira,
-  not_invoiced: Naira,  // What the carrier may still bill for this attempt.
+  not_invoiced: Naira,  // What the carrier is still expected to bill for this attempt.
 }
 
 // The verdict on a charge that matches none of our attempts.
@@ -37,7 +38,7 @@ pub fn unmatched(charge: Charge) -> Verdict {
   }
 }
 
-// `left` is how many of the `billable` parts no earlier line has billed.
+// `left` is how many of the `billable` parts no earlier line has asked money for.
 fn judge(charge: Charge, billable: PartCount, left: PartCount, price: Price) -> Verdict {
   claim charge.amount - result.disputed == min(charge.amount, price * min(charge.parts, left))
   claim (result.reason is none) == (result.disputed == 0)
@@ -53,10 +54,17 @@ fn reason_for(billed: BilledParts, billable: PartCount, left: PartCount) -> Reas
   if left < billable { :already_billed } else { :too_many_parts }
 }
 
-// The carrier asks for money for no more parts than are billable, and at no more than their price.
-// It may list any others for nothing.
+// A carrier may list a part for nothing, as when it was lost.
+spec fn parts_charged_for(charges: [Charge]) -> Int {
+  charges.sum(charge => if charge.amount > 0 { charge.parts } else { 0 })
+}
+
+spec fn free_parts(charges: [Charge]) -> Int {
+  charges.sum(charge => if charge.amount == 0 { charge.parts } else { 0 })
+}
+
 pub spec fn is_honest(charges: [Charge], billable: Int, price: Price) -> Bool {
-  charges.sum(charge => if charge.amount > 0 { charge.parts } else { 0 }) <= billable
+  parts_charged_for(charges) <= billable
     and charges.all(charge => charge.amount <= price * charge.parts)
 }
 
@@ -65,14 +73,14 @@ pub spec fn is_honest(charges: [Charge], billable: Int, price: Price) -> Bool {
 pub spec fn has_no_discount(charges: [Charge], unbillable: Int, price: Price) -> Bool {
   price == 0
     or (charges.all(charge => charge.amount == 0 or charge.amount >= price * charge.parts)
-      and charges.sum(charge => if charge.amount == 0 { charge.parts } else { 0 }) <= unbillable)
+      and free_parts(charges) <= unbillable)
 }
 
-// How many parts the charges before this position have billed, rightly or not.
-spec fn billed_before(charges: [Charge], at: Int) -> Int {
-  require 0 <= at <= charges.size
-
-  charges[..at].sum(charge => charge.parts)
+// The billable parts that have been neither charged for nor waived. Free lines are taken to be for
+// the parts that aren't billable, and only waive any beyond those.
+pub spec fn parts_to_come(charges: [Charge], parts: Int, billable: Int) -> Int {
+  waived = max(free_parts(charges) - (parts - billable), 0)
+  max(billable - parts_charged_for(charges) - waived, 0)
 }
 
 // What a charge asks beyond the price of its parts that are billable, once `earlier` are billed.
@@ -114,13 +122,14 @@ pub spec fn dispute_just_the_excess(
   price: Price,
 ) -> Bool {
   verdicts.size == charges.size and every i in 0..charges.size {
-    is_fair(verdicts[i], charges[i], billed_before(charges, i), billable, price)
+    is_fair(verdicts[i], charges[i], parts_charged_for(charges[..i]), billable, price)
   }
 }
 
 // A carrier may bill a long message on one line or on several. The charges use up the billable
-// parts in the order given, so it's the later of two duplicates that's disputed.
-pub fn review(charges: [Charge], billable: PartCount, price: Price) -> Audit {
+// parts in the order given, so it's the later of two duplicates that's disputed. A free line uses
+// up none, since it may be for a part that was lost.
+pub fn review(charges: [Charge], parts: Parts, billable: PartCount, price: Price) -> Audit {
   claim result.verdicts.size == charges.size
   claim every i, verdict in result.verdicts { 0 <= verdict.disputed <= charges[i].amount }
   claim dispute_just_the_excess(result.verdicts, charges, billable, price)
@@ -131,10 +140,10 @@ pub fn review(charges: [Charge], billable: PartCount, price: Price) -> Audit {
 
   // The carrier never gets more than its contract allows, even once it has billed the rest.
   claim result.accepted + result.not_invoiced <= price * billable
-  claim result.not_invoiced == price * max(billable - charges.sum(charge => charge.parts), 0)
+  claim result.not_invoiced == price * parts_to_come(charges, parts, billable)
 
   // Nor does it get less, unless it asked for less.
-  claim if has_no_discount(charges, 0, price) {
+  claim if has_no_discount(charges, parts - billable, price) {
     result.accepted + result.not_invoiced == price * billable
   }
 
@@ -142,24 +151,30 @@ pub fn review(charges: [Charge], billable: PartCount, price: Price) -> Audit {
     result.verdicts.all(verdict => verdict.disputed == 0)
   }
 
-  var verdicts = List<Verdict>(), accepted: Naira = 0, left = billable
+  var verdicts = List<Verdict>(), accepted: Naira = 0, left = billable, unlisted: PartCount = parts
   for at, charge in charges {
     invariant verdicts.size == at
-    invariant left == max(billable - charges[..at].sum(earlier => earlier.parts), 0)
+    invariant left == max(billable - parts_charged_for(charges[..at]), 0)
+    invariant unlisted
+      == max(parts - parts_charged_for(charges[..at]) - free_parts(charges[..at]), 0)
     invariant every i in 0..at {
-      is_fair(verdicts[i], charges[i], billed_before(charges, i), billable, price)
+      is_fair(verdicts[i], charges[i], parts_charged_for(charges[..i]), billable, price)
     }
 
     invariant accepted + price * left <= price * billable
-    invariant if has_no_discount(charges, 0, price) { accepted + price * left == price * billable }
+    invariant if has_no_discount(charges, parts - billable, price) {
+      accepted + price * left == price * billable
+    }
+
     invariant accepted + verdicts.sum(verdict => verdict.disputed)
       == charges[..at].sum(earlier => earlier.amount)
 
     verdict = judge(charge, billable, left, price)
     accepted += charge.amount - verdict.disputed
-    left -= min(charge.parts, left)
+    if charge.amount > 0 { left -= min(charge.parts, left) }
+    unlisted -= min(charge.parts, unlisted)
     verdicts.push(verdict)
   }
 
-  Audit { verdicts, accepted, not_invoiced: price * left }
+  Audit { verdicts, accepted, not_invoiced: price * min(left, unlisted) }
 }

@@ -2,9 +2,9 @@ const accepted = Verdict { disputed: 0, reason: none }
 
 fn dispute(disputed: Naira, reason: Reason) -> Verdict { Verdict { disputed, reason } }
 
-// Each part costs 2.50.
+// The attempt has three parts, and each costs 2.50.
 fn verdicts_on(billable: PartCount, lines: [(BilledParts, Amount)]) -> List<Verdict> {
-  review(lines.map(((parts, amount)) => Charge { parts, amount }), billable, 2.5).verdicts
+  review(lines.map(((parts, amount)) => Charge { parts, amount }), 3, billable, 2.5).verdicts
 }
 
 test "a long message may be billed on one line or on several, and at a discount" {
@@ -29,6 +29,12 @@ test "odd lines are judged too" {
 }
 
 test "parts that haven't been billed are still owed" {
-  audit = review([Charge { parts: 1, amount: 2 }], 3, 2.5)
+  audit = review([Charge { parts: 1, amount: 2 }], 3, 3, 2.5)
   expect audit.accepted == 2 and audit.not_invoiced == 5
+}
+
+test "free lines waive only the parts beyond those that aren't billable" {
+  (free, owed) = each((1, 2), (2, 1), (3, 0), (4, 0))
+  expect review([Charge { parts: free, amount: 0 }], 3, 2, 2.5).not_invoiced
+    == Naira.units(25_000 * owed)
 }

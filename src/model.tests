@@ -90,7 +90,7 @@ pub fn Model.bills_on(self, invoice: Int) -> List<Bill> {
 
 fn Model.billed_before(self, bill: Bill) -> Int {
   @standing_bills(bill.attempt)
-    .filter(other => (other.invoice, other.item) < (bill.invoice, bill.item))
+    .filter(other => other.amount > 0 and (other.invoice, other.item) < (bill.invoice, bill.item))
     .sum(other => other.parts)
 }
 
@@ -117,8 +117,14 @@ fn Model.reason_for(self, bill: Bill) -> Str {
 }
 
 fn Model.still_owed(self, attempt: Int) -> Int {
-  billed = @standing_bills(attempt).sum(bill => bill.parts)
-  max(@parts_to_pay(attempt) - billed, 0) * @terms_of(attempt).price
+  var owed = @parts_to_pay(attempt), lost = tries[attempt].parts - @parts_to_pay(attempt)
+  for bill in @standing_bills(attempt) {
+    for _ in 0..bill.parts {
+      if bill.amount == 0 and lost > 0 { lost -= 1 } else { owed -= 1 }
+    }
+  }
+
+  max(owed, 0) * @terms_of(attempt).price
 }
 
 pub const line_fields: Str = "item reference parts amount disputed reason"
