@@ -3,7 +3,7 @@
 An HTTP service on Postgres for a provider of text campaigns. Operators upload attempts, delivery receipts and carrier invoices, in any order. It decides each message's outcome, applies each contract's rule, and produces customer credit notes, carrier disputes and each campaign's margin. NOTES.md has the decisions that SPEC.md left open.
 
 ## Running it
-`stet build` writes tmp/main, and a TLS helper that has to stay beside it. The program needs ADMIN_TOKEN, of 16 bytes or more, and the DATABASE_URL of Postgres 14 or later, whose tables it creates. It listens on HOST and PORT, or on 127.0.0.1:8080. To try it on a development database:
+`stet build` writes tmp/main, and a TLS helper that has to stay beside it. The program needs ADMIN_TOKEN, of 16 bytes or more, and the DATABASE_URL of Postgres 14 or later, whose tables it creates. It listens on HOST and PORT, or on 127.0.0.1:8080. When you upgrade, stop the older copies first, since a new build starts by working out again any figures whose rule has changed. To try it on a development database:
 
     export ADMIN_TOKEN=$(openssl rand -hex 16)
     kit/bin/with-database tmp/main &

@@ -168,6 +168,12 @@ Assessments is tables.Shared { name = "assessment" }
 pub fn assessments() -> Rows<Assessments> { Assessments.rows().read_only() }
 pub fn Turn.assessments(self) -> Writable<Assessments, Everyone> { Assessments.rows() }
 
+pub type StaleMessages {}
+StaleMessages is tables.Shared { name = "stale_message" }
+
+pub fn stale_messages() -> Rows<StaleMessages> { StaleMessages.rows().read_only() }
+pub fn Turn.stale_messages(self) -> Writable<StaleMessages, Everyone> { StaleMessages.rows() }
+
 pub type Lines {}
 
 Lines is tables.Shared {

@@ -227,5 +227,20 @@ pub Migrations is db.Schema {
         """,
     ),
     db_rules.on_update("credit_note_is_final", "credit_note", "false"),
+    // When a rule changes, a step lists the messages that it affects here, for
+    // `reconcile.catch_up`.
+    db.step(
+      "create_stale_message",
+      "create table stale_message (message_id bigint primary key references message)",
+    ),
+    db.step(
+      "reassess_free_lines",
+      """
+        insert into stale_message
+        select message_id from attempt join invoice_line using (carrier_id, reference)
+        where amount = 0
+        on conflict do nothing
+        """,
+    ),
   ]
 }

@@ -21,6 +21,7 @@ import ./invoices
 import ./margins
 import ./messages
 import ./receipts
+import ./reconcile
 
 fn add_routes(edit router: http.Router<Text>) {
   accounts.add_routes(edit router)
@@ -56,6 +57,7 @@ fn main() {
   // while it waited. A serializable transaction wouldn't, and a long upload would be run again.
   var opened = db.open_from_settings(db.all_read_committed())
   opened.migrate<database.Migrations>()
+  with Db = opened { reconcile.catch_up() }
 
   // Up to four cores serve requests. They share what's created above, and the database's
   // connections. Each has its own copy of anything that's created inside this call.

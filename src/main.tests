@@ -327,6 +327,28 @@ test "a delivered part is still owed when only the lost one has been listed, at 
   })
 }
 
+// As an older build left them, when a line at no charge used up a billable part.
+const older_rows: Sql = """
+  insert into customer values (1, 'Eko Bank');
+  insert into contract values (1, 1, '2027', 'delivered', 5);
+  insert into campaign values (1, 1, 'March');
+  insert into carrier values (1, 'MTN');
+  insert into route values (1, 1, 'by part', 'delivered_parts', 2);
+  insert into message values (1, 1, 'm1', 2);
+  insert into attempt values (1, 'a', 1, 1, now());
+  insert into receipt values (1, 'a', 1, 'failed', now()), (1, 'a', 2, 'delivered', now());
+  insert into assessment values (1, 1, 'failed', 10, 10, 0, 2, 0);
+  insert into invoice values (1, 1, 'N1');
+  insert into invoice_line values (1, 1, 1, 'a', 1, 0, 0, null), (1, 2, 1, 'a', 1, 2, 2, 'already_billed')
+  """
+
+test "figures from an older rule are put right before the server answers" {
+  test_db.run(main, database.Migrations.steps[..24], inserts: [older_rows], () => {
+    expect balance_of(admin(), 1) == "2.0000 2.0000 0.0000 0.0000"
+    expect margin_of(admin()) == "0.0000 2.0000 -2.0000 -2.0000"
+  })
+}
+
 test "invoice lines can be sent again, but not changed" {
   with_campaign(ada => {
     _ = send_attempts(ada, ["m1,1,mtn,a"])

@@ -25,6 +25,19 @@ pub fn reassess(edit tx: Tx, turn: Turn, message_ids: Set<Int>) {
   }
 }
 
+// Reassesses the messages whose figures a migration has found to be from an older rule.
+pub fn catch_up() {
+  loop {
+    ids = db.all<Int>("select message_id from {access.stale_messages()} limit {uploads.batch_size}")
+    if ids.is_empty() { return }
+    db.transaction(tx => {
+      turn = access.take_turn(edit tx)
+      reassess(edit tx, turn, Set.of(ids))
+      tx.execute("delete from {turn.stale_messages()} where message_id = any({ids})")
+    })
+  }
+}
+
 pub data AttemptKey is Row { carrier_id: Int, reference: Text }
 
 pub data Line is Row {
