@@ -9,7 +9,6 @@ import time
 from harness import PORTS, call, files, servers_on
 
 MESSAGES = 4000
-MOST_READ = 10 * MESSAGES
 WHEN = "2027-03-01T09:00:00Z"
 
 
@@ -33,34 +32,54 @@ def upload(path, header, rows):
         call("POST", *file)
 
 
+def send_attempts(n, messages):
+    rows = [f"m{i},1,{n},r{i},{WHEN}" for i in messages]
+    upload(f"/campaigns/{n}/attempts", "message,parts,route,reference,sent_at", rows)
+
+
+def send_receipts(n, messages):
+    rows = [f"r{i},1,{'failed' if i % 2 else 'delivered'},{WHEN}" for i in messages]
+    upload(f"/carriers/{n}/receipts", "reference,part,status,reported_at", rows)
+
+
+def send_lines(n, messages):
+    upload(f"/invoices/{n}/lines", "item,reference,parts,amount", [f"{i},r{i},1,2" for i in messages])
+
+
+UPLOADS = [send_attempts, send_receipts, send_lines]
+
+
 def settle(n):
     """Adds carrier, campaign, invoice, note and notice n. Every other message is lost, and all are billed."""
     call("POST", "/carriers", {"name": f"{n}"})
     call("POST", f"/carriers/{n}/routes", {"name": f"{n}", "rule": "delivered", "price_per_part": 2})
     call("POST", "/campaigns", {"name": f"{n}", "contract_id": 1})
     call("POST", f"/carriers/{n}/invoices", {"number": "N1"})
-    each = range(1, MESSAGES + 1)
-    upload(f"/campaigns/{n}/attempts", "message,parts,route,reference,sent_at", [f"m{i},1,{n},r{i},{WHEN}" for i in each])
-    upload(f"/carriers/{n}/receipts", "reference,part,status,reported_at",
-           [f"r{i},1,{'failed' if i % 2 else 'delivered'},{WHEN}" for i in each])
-    upload(f"/invoices/{n}/lines", "item,reference,parts,amount", [f"{i},r{i},1,2" for i in each])
+    for send in UPLOADS:
+        send(n, range(1, MESSAGES + 1))
     call("POST", f"/campaigns/{n}/credit-notes")
     call("POST", f"/invoices/{n}/disputes")
 
 
-def count_items(path):
+def read_list(path, items):
     count, after = 0, ""
     while after is not None:
         page = call("GET", f"{path}{'&' if '?' in path else '?'}limit=100&after={after}")
         count, after = count + len(page["items"]), page.get("next")
-    return count
+    assert count == items, (path, count)
 
 
-def rows_read_to_list(path, items):
+too_many = []
+
+
+def expect_to_read(most, action, *arguments):
     before = rows_read_so_far()
     with servers_on(PORTS[:1]):
-        assert count_items(path) == items, path
-    return rows_read_so_far() - before
+        action(*arguments)
+    read = rows_read_so_far() - before
+    print(f"{read:9} rows  {action.__name__}{arguments}")
+    if not 0 < read <= most:
+        too_many.append((action.__name__, arguments, read))
 
 
 with servers_on(PORTS[:1]):
@@ -70,12 +89,26 @@ with servers_on(PORTS[:1]):
     call("POST", "/customers/1/contracts", {"name": "2027", "rule": "delivered", "price_per_part": 5})
     settle(1)
     sql("analyze")
-    settle(2)
 
-lists = {
-    "/carriers/2/unmatched-receipts": 0,
-    "/credit-notes/2/lines": MESSAGES // 2,
-}
-read = {path: rows_read_to_list(path, items) for path, items in lists.items()}
-print(read)
-assert all(0 < count <= MOST_READ for count in read.values()), read
+expect_to_read(100 * MESSAGES, settle, 2)
+for path, items in [
+    ("/campaigns/2/messages", MESSAGES),
+    ("/campaigns/2/messages?outcome=failed", MESSAGES // 2),
+    ("/campaigns/2/messages?outcome=pending", 0),
+    ("/carriers/2/unmatched-receipts", 0),
+    ("/invoices/2/lines", MESSAGES),
+    ("/invoices/2/lines?disputed=true", MESSAGES // 2),
+    ("/credit-notes/2/lines", MESSAGES // 2),
+    ("/disputes/2/lines", MESSAGES // 2),
+]:
+    expect_to_read(10 * MESSAGES, read_list, path, items)
+for path in ["/campaigns/2/margin", "/margins", "/invoices/2"]:
+    expect_to_read(10 * MESSAGES, call, "GET", path)
+
+# What's about a few messages mustn't read the rest. Half of each file is sent for the second time.
+expect_to_read(MESSAGES // 2, call, "GET", "/campaigns/2/messages/m1")
+for send in UPLOADS:
+    expect_to_read(MESSAGES // 2, send, 2, range(MESSAGES - 9, MESSAGES + 11))
+
+expect_to_read(100 * MESSAGES, call, "POST", "/invoices/2/cancel")
+assert not too_many, too_many
