@@ -61,9 +61,11 @@ fn add_messages(
   })
 
   _ = tx.insert_all(turn.messages(), new, on_conflict: "(campaign_id, reference) do nothing")
+  references = new.map(message => copy message.reference)
   stored = tx.all<Message>("""
-    select id, reference, parts from {access.messages()}
-    where campaign_id = {campaign_id} and reference = any({new.map(message => copy message.reference)})
+    select found.* from unnest({references}::text[]) wanted (reference), lateral (
+      select id, reference, parts from {access.messages()}
+      where campaign_id = {campaign_id} and message.reference = wanted.reference offset 0) found
     """)
   Map.of(stored, message => (copy message.reference, copy message))
 }

@@ -97,7 +97,9 @@ fn list_lines(
   note = error.found(tx.find<CreditNote>(access.credit_notes(), id))
   lines: Rows<CreditLine> = """
     select reference as message, outcome, amount
-    from {access.messages()} join {access.credit_lines()} on message_id = message.id
+    from {access.messages()}, lateral (
+      select note_id, outcome, amount from {access.credit_lines()}
+      where credit_line.message_id = message.id offset 0) found
     where campaign_id = {note.campaign_id} and note_id = {id}
     """
   tx.page<CreditLine>(lines, "message", paging.page())

@@ -109,11 +109,15 @@ fn list_disputes(_: SignedIn<Text>, filter: Filter, paging: Paging) -> Page<Disp
 }
 
 // A line has no reason if it withdraws all that was raised.
-data DisputeLine { item: Int, reference: Text, billed: Naira, reason: Reason?, amount: Naira }
+data DisputeLine is Row {
+  item: Int,
+  reference: Text,
+  billed: Naira,
+  reason: Reason?,
+  amount: Naira,
+}
 
 DisputeLine is Json { writes_null = true }
-
-data Billed is Row { item: Int, reference: Text, amount: Naira }
 
 fn list_lines(
   _: SignedIn<Text>,
@@ -122,29 +126,13 @@ fn list_lines(
   paging: Paging,
 ) -> Page<DisputeLine> {
   dispute = error.found(tx.find<Dispute>(access.disputes(), id))
-
-  // These are two statements because Postgres may plan a join to read the whole invoice for every
-  // page.
-  page = tx.page<Difference>(
-    access.dispute_lines().where("invoice_id = {dispute.invoice_id} and dispute_id = {id}"),
-    "item",
-    paging.page(),
-  )
-  stored = tx.all<Billed>("""
-    select item, reference, amount from {access.lines()}
-    where invoice_id = {dispute.invoice_id} and item = any({page.items.map(line => line.item)})
-    """)
-  by_item = Map.of(stored, billed => (billed.item, copy billed))
-  items = page.items.map(line => {
-    billed = by_item.get(line.item) else panic("a foreign key keeps each disputed line")
-    DisputeLine {
-      item: line.item,
-      reference: billed.reference,
-      billed: billed.amount,
-      reason: line.reason,
-      amount: line.amount,
-    }
-  })
-
-  Page { items, next: page.next }
+  lines: Rows<DisputeLine> = """
+    select item, reference, billed, reason, amount
+    from {access.dispute_lines()}, lateral (
+      select reference, amount as billed from {access.lines()}
+      where invoice_line.invoice_id = dispute_line.invoice_id and invoice_line.item = dispute_line.item
+      offset 0) found
+    where invoice_id = {dispute.invoice_id} and dispute_id = {id}
+    """
+  tx.page<DisputeLine>(lines, "item", paging.page())
 }

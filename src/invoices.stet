@@ -138,8 +138,9 @@ fn add_lines(edit tx: Tx, turn: Turn, invoice: Invoice, batch: [Numbered<Billed>
   if added == lines.size { return added }
 
   stored = Set.of(tx.all<Billed>("""
-    select item, reference, parts, amount from {access.lines()}
-    where invoice_id = {invoice.id} and item = any({lines.map(line => line.item)})
+    select found.* from unnest({lines.map(line => line.item)}::bigint[]) wanted (item), lateral (
+      select item, reference, parts, amount from {access.lines()}
+      where invoice_id = {invoice.id} and invoice_line.item = wanted.item offset 0) found
     """))
   if batch.first_where(billed => not stored.has(billed.row)) is some(billed) {
     fail error.conflict(

@@ -61,7 +61,8 @@ fn list_unmatched(
     where carrier_id = {id} and not exists (
       select 1 from {access.attempts()} join {access.messages()} on message.id = attempt.message_id
       where attempt.carrier_id = receipt.carrier_id and attempt.reference = receipt.reference
-        and receipt.part <= message.parts)
+        and receipt.part <= message.parts
+      offset 0)
     """
   tx.page<Report>(unmatched, "reference, part, status, reported_at", paging.page())
 }

@@ -14,8 +14,9 @@ import ./uploads
 // Returns the ids of the messages whose attempts this carrier knows by these references.
 pub fn messages_of(edit tx: Tx, carrier_id: Id<Carriers>, references: [Text]) -> List<Int> {
   tx.all<Int>("""
-    select message_id from {access.attempts()}
-    where carrier_id = {carrier_id} and reference = any({references})
+    select message_id from unnest({references}::text[]) wanted (reference), lateral (
+      select message_id from {access.attempts()}
+      where carrier_id = {carrier_id} and attempt.reference = wanted.reference offset 0) found
     """)
 }
 
@@ -117,8 +118,6 @@ fn load_attempts(edit tx: Tx, ids: [Int]) -> List<AttemptRow> {
     """)
 }
 
-// This and `load_lines` look up each attempt by itself. As a join, Postgres may read all of a
-// carrier's rows for every batch.
 fn load_receipts(edit tx: Tx, ids: [Int]) -> List<ReceiptRow> {
   tx.all<ReceiptRow>("""
     select carrier_id, reference, part, status
@@ -129,8 +128,7 @@ fn load_receipts(edit tx: Tx, ids: [Int]) -> List<ReceiptRow> {
     """)
 }
 
-// In the order that they use up an attempt's billable parts. The offset keeps the subquery from
-// being planned as a join.
+// In the order that they use up an attempt's billable parts.
 fn load_lines(edit tx: Tx, ids: [Int]) -> List<Line> {
   tx.all<Line>("""
     select invoice_id, item, carrier_id, reference, parts, amount, disputed, reason
