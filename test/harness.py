@@ -1,5 +1,5 @@
 # Starts and calls the real server, for the scripts here and in slow/. They need PROGRAM, a free PORT
-# (and the next), and an empty DATABASE_URL.
+# (and the next), an empty DATABASE_URL, and psql.
 import http.client
 import json
 import os
@@ -52,6 +52,10 @@ def call(method, path, body=None, port=PORTS[0], expected=(200, 201)):
         print(f"{took:6.1f} s  {method} {path}  {text[:60].decode()}", flush=True)
     assert response.status in expected, (path, response.status, text)
     return json.loads(text, parse_float=Decimal)
+
+
+def sql(statement):
+    return subprocess.check_output(["psql", "-XAtc", statement, os.environ["DATABASE_URL"]], text=True).strip()
 
 
 def files(path, header, rows):

@@ -2,18 +2,12 @@
 # Until Postgres next analyzes a table, it takes a new campaign, carrier, invoice or note to have
 # one row, and may plan to read all of them again for each row or page. In a large table that can be
 # weeks. This counts the rows that the database reads, which unlike a time is the same on any machine.
-import os
-import subprocess
 import time
 
-from harness import PORTS, call, files, servers_on
+from harness import PORTS, call, files, servers_on, sql
 
 MESSAGES = 4000
 WHEN = "2027-03-01T09:00:00Z"
-
-
-def sql(statement):
-    return subprocess.check_output(["psql", "-XAtc", statement, os.environ["DATABASE_URL"]], text=True).strip()
 
 
 def rows_read_so_far():

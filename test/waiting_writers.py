@@ -1,0 +1,64 @@
+#!/usr/bin/env python3
+# Checks that a read doesn't wait, even if more writers are waiting for their turn than the server
+# has connections, and that each of those is then served.
+import os
+import subprocess
+import time
+from concurrent.futures import ThreadPoolExecutor
+from contextlib import contextmanager
+
+from harness import PORTS, call, servers_on, sql
+
+TURN_LOCK = 0x5E771E  # As in src/access.stet.
+WRITERS = 20
+LINES = "item,reference,parts,amount\n1,a,1,3"
+
+
+def wait_for_lock(is_granted):
+    deadline = time.monotonic() + 60
+    while not sql(f"""
+            select 1 from pg_locks join pg_database on pg_database.oid = database
+            where datname = current_database() and objid = {TURN_LOCK} and granted = {is_granted}"""):
+        assert time.monotonic() < deadline, "nobody asked for the turn"
+        time.sleep(0.05)
+
+
+@contextmanager
+def turn_held():
+    """Keeps the turn, as a long upload to another copy of the server would."""
+    with subprocess.Popen(["psql", "-Xq", os.environ["DATABASE_URL"]], stdin=subprocess.PIPE, text=True) as holder:
+        print(f"select pg_advisory_lock({TURN_LOCK}) \\gset", file=holder.stdin, flush=True)
+        wait_for_lock(is_granted=True)
+        yield
+
+
+def add_campaign_and_invoice(n):
+    call("POST", "/campaigns", {"name": f"{n}", "contract_id": 1})
+    call("POST", f"/campaigns/{n}/attempts", f"message,parts,route,reference,sent_at\nm,1,d,r{n},2027-03-01T09:00:00Z")
+    call("POST", "/carriers/1/invoices", {"number": f"{n}"})
+
+
+with servers_on(PORTS[:1]), ThreadPoolExecutor(WRITERS + 1) as callers:
+    call("POST", "/customers", {"name": "Eko Bank"})
+    call("POST", "/customers/1/contracts", {"name": "2027", "rule": "delivered", "price_per_part": 5})
+    call("POST", "/carriers", {"name": "MTN"})
+    call("POST", "/carriers/1/routes", {"name": "d", "rule": "sent", "price_per_part": 1})
+    ids = range(1, WRITERS + 1)
+    for n in ids:
+        add_campaign_and_invoice(n)
+
+    for path, body in [
+        ("/invoices/{}/lines", LINES),
+        ("/campaigns/{}/credit-notes", None),
+        ("/invoices/{}/disputes", None),
+        ("/invoices/{}/cancel", None),
+    ]:
+        with turn_held():
+            writes = [callers.submit(call, "POST", path.format(n), body) for n in ids]
+            wait_for_lock(is_granted=False)
+            time.sleep(1)  # For the rest to arrive.
+            read = callers.submit(call, "GET", "/campaigns/1/margin")
+            assert read.result(timeout=20)["cost"] == 1
+            assert not any(write.done() for write in writes)
+        for write in writes:
+            write.result()
