@@ -8,6 +8,7 @@ import system
 import server/config
 import server/db { Db }
 import server/http
+import server/slots
 import ./access { Role }
 import ./accounts
 import ./attempts
@@ -22,6 +23,10 @@ import ./margins
 import ./messages
 import ./receipts
 import ./reconcile
+
+// A writer holds a connection while it waits for its turn. So each queues for a slot first, or many
+// of them would leave no connection for reads.
+claim before access.take_turn(_) inside slots.run_when_free { true }
 
 fn add_routes(edit router: http.Router<Text>) {
   accounts.add_routes(edit router)
