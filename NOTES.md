@@ -31,6 +31,7 @@ SPEC.md is silent on these. Each says what the program does until someone decide
 - A line that matches no attempt is disputed in full and belongs to no campaign, until its attempt is uploaded. Lines can't be negative, so a carrier's correction is a canceled invoice and a new one.
 - When an invoice is canceled, its next notice withdraws all that was raised on it. A carrier's answer to a dispute isn't recorded.
 - Asking for a note or a notice when nothing has changed gets 409 `nothing_to_issue`.
+- An upload, note, notice or cancel that has been queued behind others for 5 minutes gets 503, and can be sent again.
 - A margin counts credits that are due but not issued, and what carriers are owed but haven't invoiced. It leaves out what's disputed, which `margin_if_disputes_fail` counts.
 - A message has at most 255 parts, a part costs at most ₦10,000, and an invoice line at most ₦10,000,000. A reference has up to 200 bytes, and a name up to 200 characters. Times need an offset.
 - A message's records are loaded together, within 1 GiB. That holds over a million invoice lines for one message, and an upload that needs more is refused whole.

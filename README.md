@@ -94,5 +94,6 @@ The proofs stop at the database. They don't cover finding the records that those
 - Each kind of upload, a note, a notice and a cancel are tried with a sample of crashes and lost replies, and then sent again.
 - Uploads, notes and notices each race their own kind. A cancel also races an upload of lines and a notice, and a note races an upload.
 - Files of more than one batch (2,000 rows) are saved whole, or refused whole for their last row.
-- test/new_rows.py limits how many rows the database reads for a campaign, carrier or invoice that it has no statistics for yet. It needs psql.
+- test/waiting_writers.py reads while more writers are waiting than there are connections.
+- test/new_rows.py limits how many rows the database reads for a campaign, carrier or invoice that it has no statistics for yet.
 - test/largest_files.py sends the largest files through two real copies, slow/million_messages.sh does so for a million messages, and slow/one_message.py sends files whose rows are all about one message.

@@ -9,17 +9,18 @@ import server/http { Created, SignedIn }
 import server/row
 import server/row_ids { Id }
 import server/verbs { Verbs }
-import ./access { Campaigns, CreditNotes, Customers }
+import ./access { Campaigns, CreditNotes, Customers, Turn }
 import ./campaigns
 import ./contracts { Naira }
 import ./fields { Paging }
 import ./outcome { Outcome }
+import ./turns
 import ./uploads
 
 pub fn add_routes(edit router: http.Router<Text>) {
   router.read("GET /credit-notes", list_notes)
   router.with(uploads.limits, group => {
-    group.change("POST /campaigns/:id/credit-notes", issue)
+    group.write("POST /campaigns/:id/credit-notes", post_note)
     group.query("GET /credit-notes/:id/lines", list_lines)
   })
 }
@@ -48,8 +49,15 @@ fn differences_in(campaign_id: Id<Campaigns>) -> Rows<Difference> {
 
 data Total is Row { lines: Int, amount: Naira }
 
-fn issue(operator: SignedIn<Text>, edit tx: Tx, id: Id<Campaigns>) -> Created<CreditNote> {
-  turn = access.take_turn(edit tx)
+fn post_note(
+  operator: SignedIn<Text>,
+  request: http.Request,
+  id: Id<Campaigns>,
+) -> Created<CreditNote> {
+  Created(turns.change(operator, request, (tx, turn) => issue(edit tx, turn, operator, id)))
+}
+
+fn issue(edit tx: Tx, turn: Turn, operator: SignedIn<Text>, id: Id<Campaigns>) -> CreditNote {
   campaign = campaigns.get(edit tx, id)
   differences = differences_in(id)
   total = row.required(
@@ -73,7 +81,7 @@ fn issue(operator: SignedIn<Text>, edit tx: Tx, id: Id<Campaigns>) -> Created<Cr
     insert into {turn.credit_lines()} (note_id, message_id, outcome, amount)
     select {note.id}, message_id, outcome, amount from {differences} difference
     """)
-  Created(note)
+  note
 }
 
 data Filter is http.Query { campaign_id: Int? = none, customer_id: Int? = none }

@@ -9,18 +9,19 @@ import server/http { Created, SignedIn }
 import server/row
 import server/row_ids { Id }
 import server/verbs { Verbs }
-import ./access { Carriers, Disputes, Invoices }
+import ./access { Carriers, Disputes, Invoices, Turn }
 import ./audit { Reason }
 import ./contracts { Naira }
 import ./fields { Paging }
 import ./invoices { Invoice }
+import ./turns
 import ./uploads
 
 pub fn add_routes(edit router: http.Router<Text>) {
   router.read("GET /disputes", list_disputes)
   router.with(uploads.limits, group => {
     group.query("GET /invoices/:id", show_balance)
-    group.change("POST /invoices/:id/disputes", issue)
+    group.write("POST /invoices/:id/disputes", post_dispute)
     group.query("GET /disputes/:id/lines", list_lines)
   })
 }
@@ -74,8 +75,15 @@ fn differences_in(invoice_id: Id<Invoices>) -> Rows<Difference> {
 
 data Total is Row { lines: Int, amount: Naira }
 
-fn issue(operator: SignedIn<Text>, edit tx: Tx, id: Id<Invoices>) -> Created<Dispute> {
-  turn = access.take_turn(edit tx)
+fn post_dispute(
+  operator: SignedIn<Text>,
+  request: http.Request,
+  id: Id<Invoices>,
+) -> Created<Dispute> {
+  Created(turns.change(operator, request, (tx, turn) => issue(edit tx, turn, operator, id)))
+}
+
+fn issue(edit tx: Tx, turn: Turn, operator: SignedIn<Text>, id: Id<Invoices>) -> Dispute {
   invoice = invoices.get(edit tx, id)
   differences = differences_in(id)
   total = row.required(
@@ -96,7 +104,7 @@ fn issue(operator: SignedIn<Text>, edit tx: Tx, id: Id<Invoices>) -> Created<Dis
     insert into {turn.dispute_lines()} (dispute_id, invoice_id, item, reason, amount)
     select {dispute.id}, {id}, item, reason, amount from {differences} difference
     """)
-  Created(dispute)
+  dispute
 }
 
 data Filter is http.Query { invoice_id: Int? = none, carrier_id: Int? = none }

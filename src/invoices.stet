@@ -14,6 +14,7 @@ import ./carriers
 import ./contracts { Naira }
 import ./fields { Paging, Reference }
 import ./reconcile { Line }
+import ./turns
 import ./uploads { Counts, Numbered }
 
 pub fn add_routes(edit router: http.Router<Text>) {
@@ -22,7 +23,7 @@ pub fn add_routes(edit router: http.Router<Text>) {
   router.with(uploads.limits, group => {
     group.write("POST /invoices/:id/lines", upload)
     group.query("GET /invoices/:id/lines", list_lines)
-    group.change("POST /invoices/:id/cancel", cancel)
+    group.write("POST /invoices/:id/cancel", post_cancel)
   })
 }
 
@@ -64,10 +65,13 @@ pub fn get(edit tx: Tx, id: Id<Invoices>) -> Invoice {
   error.found(tx.find<Invoice>(access.invoices(), id))
 }
 
+fn post_cancel(operator: SignedIn<Text>, request: http.Request, id: Id<Invoices>) -> Invoice {
+  turns.change(operator, request, (tx, turn) => cancel(edit tx, turn, id))
+}
+
 // For an invoice that was uploaded by mistake, or that the carrier has replaced. Its lines are
 // kept, but no longer count, so another invoice may bill those parts, and have its number.
-fn cancel(_: SignedIn<Text>, edit tx: Tx, id: Id<Invoices>) -> Invoice {
-  turn = access.take_turn(edit tx)
+fn cancel(edit tx: Tx, turn: Turn, id: Id<Invoices>) -> Invoice {
   invoice = get(edit tx, id)
   if invoice.is_canceled { return invoice }
   tx.execute("update {access.invoices()} set is_canceled = true where id = {id}")

@@ -446,6 +446,21 @@ test "a late delivery takes its refund back, even in a note that comes to zero" 
   })
 }
 
+test "an idempotency key belongs to one operator and one request" {
+  with_campaign(ada => {
+    keyed = ada.with_header("idempotency-key", "k")
+    _ = send_attempts(ada, ["m1,1,mtn,a"])
+    _ = add_invoice(ada, 1, "N1")
+    first = issue_credit(keyed)
+    _ = send_attempts(ada, ["m2,1,mtn,b"])
+    again = issue_credit(keyed)
+    expect again.status() == 201 and again.body == first.body
+    expect cancel_invoice(keyed, 1).text_at("code") == "key_reused"
+    expect issue_credit(admin().with_header("idempotency-key", "k")).int_at("id") == 2
+    expect issue_credit(ada.with_header("idempotency-key", " ")).text_at("code") == "odd_key"
+  })
+}
+
 // Sends a statement straight to the database, as a faulty route or another program might.
 fn is_allowed(statement: sql.Statement) -> Bool {
   with db.Pool = db.new_pool(), Db = test_db.of_scene() {

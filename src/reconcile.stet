@@ -9,6 +9,7 @@ import ./assessment { Attempt, Figures, Message }
 import ./audit { Charge, Verdict }
 import ./contracts { CarrierTerms, CustomerTerms }
 import ./outcome { Parts, Receipt }
+import ./turns
 import ./uploads
 
 // Returns the ids of the messages whose attempts this carrier knows by these references.
@@ -31,11 +32,11 @@ pub fn catch_up() {
   loop {
     ids = db.all<Int>("select message_id from {access.stale_messages()} limit {uploads.batch_size}")
     if ids.is_empty() { return }
-    db.transaction(tx => {
+    turns.queue_for(:others, () => db.transaction(tx => {
       turn = access.take_turn(edit tx)
       reassess(edit tx, turn, Set.of(ids))
       tx.execute("delete from {turn.stale_messages()} where message_id = any({ids})")
-    })
+    }))
   }
 }
 

@@ -6,8 +6,8 @@ import json { Json }
 import tasks
 import server/db { Tx }
 import server/http
-import server/slots
 import ./access { Turn }
+import ./turns
 
 // For routes that work through a whole file, campaign, invoice or message. The memory is for the
 // worst file, whose every line bills the same attempt, since a message's records are loaded
@@ -49,13 +49,13 @@ fn read<T: Csv + Owned>(body: http.TextBody) -> List<Numbered<T>> {
   rows
 }
 
-// Saves a file in one transaction, by calling `add`, which returns how many rows were new. Uploads
-// queue here first, so that those that are waiting for their turn hold no connection and no rows.
+// Saves a file in one transaction, by calling `add`, which returns how many rows were new. It's
+// only read once it has left the queue, so that those that are waiting hold no rows.
 pub inline fn save<T: Csv + Owned>(
   body: http.TextBody,
   add: fn(edit Tx, Turn, [Numbered<T>]) -> Int fails error.Error,
 ) -> Counts {
-  slots.run_when_free("uploads", () => 2, 5m, () => {
+  turns.queue_for(:uploads, () => {
     rows = read<T>(body)
     added = db.transaction(tx => {
       turn = access.take_turn(edit tx)
@@ -63,5 +63,5 @@ pub inline fn save<T: Csv + Owned>(
     })
 
     Counts { added, repeated: rows.size - added }
-  }) else fail error.unavailable("too many uploads are waiting")
+  })
 }

@@ -1,0 +1,41 @@
+// Where writers queue. One that waits for its turn in the database holds a connection, so only a
+// few may get that far at once, and the other connections are left for reads.
+import error
+import json { Json }
+import server/db { Tx }
+import server/http { SignedIn }
+import server/repeats
+import server/slots
+import ./access { Turn }
+
+// Uploads have a queue of their own, so that a backlog of files doesn't hold up a note.
+pub type Queue = uploads | others
+
+pub inline fn queue_for<R>(queue: Queue, f: fn() -> R fails error.Error) -> R {
+  slots.run_when_free(queue.name, () => 2, 5m, f)
+    else fail error.unavailable("too many writes are waiting")
+}
+
+// Stands in for `router.change`, which would take its connection before it could queue. A request
+// that repeats an idempotency key gets the first one's result.
+pub inline fn change<R: Json + Owned>(
+  caller: SignedIn<Text>,
+  request: http.Request,
+  f: fn(edit Tx, Turn) -> R fails error.Error,
+) -> R {
+  sent = request.header("idempotency-key")
+  error.check(sent is not some(""), "An idempotency key can't be empty.", code: "odd_key")
+  key = sent.map(text => repeats.key(request, caller.id, text, compared: ()))
+  queue_for(:others, () => db.transaction(tx => {
+    once = tx.once(key, same => {
+      turn = access.take_turn(edit same)
+      f(edit same, turn)
+    })
+
+    match take once {
+      :first(result) | :repeat(result) => result
+      :different => fail error.conflict("That key was for another request.", code: "key_reused")
+      :running => fail repeats.still_running()
+    }
+  }))
+}
