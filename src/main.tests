@@ -171,6 +171,16 @@ test "a file that has no header isn't taken for an empty one" {
   })
 }
 
+test "spaces around a column's name are trimmed, as they are around a cell" {
+  gap = each(", ", " ,", ",\t")
+  with_campaign(ada => {
+    header = "message,parts,route,reference,sent_at".replace(",", gap)
+    row = "m1,1,mtn,a,2027-03-01T09:00:00Z".replace(",", gap)
+    expect upload(ada, "/campaigns/1/attempts", header, [row]).body == counts(1, 0)
+    expect upload(ada, "/campaigns/1/attempts", "{header},parts", ["{row},2"]).status() == 400
+  })
+}
+
 // ## Receipts
 
 // Each row is "reference,part,status".
