@@ -29,7 +29,7 @@ fn read<T: Csv + Owned>(body: http.TextBody) -> List<Numbered<T>> {
   {
     var reader = csv.named_reader(body.text, ',', max_cells: 1000)
     error.check(
-      csv.column_names<T>().all(name => reader.names.any(header => header == name)),
+      csv.column_names<T>().all(name => reader.names.any(header => header.trim() == name)),
       "The first line has to name each of the columns.",
       code: "missing_column",
     )
