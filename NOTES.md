@@ -3,18 +3,19 @@
 ## Open questions for the owner
 SPEC.md is silent on these. Each says what the program does until someone decides otherwise.
 
-- **What if receipts for one part disagree?** A `delivered` receipt wins over any failure, whichever is dated or uploaded later. So a carrier can't take a delivery back.
+- **What if receipts for one part disagree?** A `delivered` receipt wins over any failure, whichever is dated or uploaded later. So a carrier can't take a delivery back, and one that's dated before its attempt counts too.
 - **Does a receipt ever come too late?** No. If one shows that a refunded message was delivered after all, the next credit note takes that refund back. Otherwise what a customer pays would depend on when the receipts were uploaded.
 - **Which rules do the real contracts have?** Customers pay for messages that were sent, that weren't reported failed, or that were delivered. Carriers are paid by the same three rules, or for each delivered part. There are no volume tiers, taxes or prices by network.
 - **Can a retry split a message into a different number of parts?** It's assumed not, and such an upload is refused, since the message would have two prices.
-- **How is a mistaken upload undone?** An invoice can be canceled. Attempts and receipts are evidence, and can't be changed or removed.
+- **How is a mistaken upload undone?** An invoice can be canceled. Attempts and receipts are evidence, and can't be changed or removed. So attempts that go to the wrong campaign stay there, and a retry that does is sold as a second message.
+- **Is a cheap line a discount, or a fee for a part that was lost?** A discount, unless it's free. It uses up the parts that it names, so a later line for them is disputed, even if the two together are within the contract's price.
 
 ## Rules that must always hold
 1. A customer pays at most once for a message, however many routes were tried.
 2. A long message counts as delivered only when all its parts arrived on one attempt.
 3. The order in which receipts are uploaded never changes the outcome, and nor does uploading one again.
 4. A customer is refunded for exactly the messages that their contract doesn't bill, and never gets back more than a message's price.
-5. We never accept more from a carrier than its contract allows for an attempt, however many lines or invoices bill it, and we dispute only a line's excess, so never an honest charge.
+5. We never accept more from a carrier than its contract allows for an attempt, however many lines or invoices bill it, and we dispute only a line's excess, so nothing where a carrier charges for just its billable parts, at no more than their price.
 6. Credits, disputes and margins always agree with the same records. An upload is saved whole, with all that follows from it, or not at all.
 7. A note or a notice is final, and its amount is the sum of its lines. What's been raised on an invoice line stays between nothing and what it billed.
 
@@ -33,6 +34,6 @@ SPEC.md is silent on these. Each says what the program does until someone decide
 - Asking for a note or a notice when nothing has changed gets 409 `nothing_to_issue`.
 - An upload, note, notice or cancel that has been queued behind others for 5 minutes gets 503, and can be sent again.
 - A margin counts credits that are due but not issued, and what carriers are owed but haven't invoiced. It leaves out what's disputed, which `margin_if_disputes_fail` counts.
-- A message has at most 255 parts, a part costs at most ₦10,000, and an invoice line at most ₦10,000,000. A reference has up to 200 bytes, and a name up to 200 characters. Times need an offset.
+- A message has at most 255 parts, a part costs at most ₦10,000, and an invoice line at most ₦10,000,000. A reference, a route's name or an invoice's number has up to 200 bytes, and any other name up to 200 characters. Times need an offset.
 - A message's records are loaded together, within 1 GiB. That holds over a million invoice lines for one message, and an upload that needs more is refused whole.
 - ADMIN_TOKEN always signs in as account 1, even after that account is given a token. It ends only when the setting is changed.

@@ -3,7 +3,7 @@
 ## 2027-01-07, of e86ccdd
 Tried through the built server: odd CSV (a byte-order mark, CR LF, stray quotes, repeated columns, thousands separators), odd references, amounts and times, paging one row at a time, a reused idempotency key, 2,000 messages of 255 parts, a campaign of 450,000 messages, a new carrier and campaign beside that one, and 40 notes at once during an upload. Each gap that README.md, NOTES.md or a claim names was tried too, but for the limit of 1 GiB on a message.
 
-### Bugs
+### Bugs, all since fixed
 1. **A line at no charge gets an honest one disputed, and hides a cost.** A route pays 2.00 for each delivered part, and a message loses the first of its two. The carrier lists one part at 0.00, and then one at 2.00. That's just what it's owed, so by rule 5 it should be accepted. All of it was disputed as `already_billed`, and the margin counted no cost. With the free line alone, the 2.00 that's still owed was missing from the margin too.
 2. **A list of new rows takes minutes.** With 750,000 receipts stored, add a carrier and upload 15,000 attempts and their receipts. Its unmatched receipts should be listed in under a second, and took 178 s. Likewise, reading the 40,000 lines of a new campaign's note took 57 s, and 0.2 s some minutes later.
 3. **Reads wait for writers.** While a notice of 450,000 lines is being issued, ask for 20 campaigns' notes at once, and then read. README.md says that reads don't wait. A margin took 39 s, and a list of one message got 504.
