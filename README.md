@@ -70,19 +70,21 @@ An upload is CSV of up to 8 MiB, with the columns shown above, and others are ig
 Uploads, notes and notices take turns, across all copies of the server, and reads don't wait for them. On four shared cores, uploads went in at 10,000 to 20,000 rows a second, and notes and notices, whose every line the database checks, were issued at about 5,000 lines a second.
 
 ## How it's checked
-**Proved,** of the function that assesses one message from its records, whenever it returns (a total too large for its type would fail the request):
-- The customer pays the message's price once or not at all, however many attempts it had, and is refunded just when the contract's rule says.
+**Proved,** for one message, given its records:
+- The customer pays its price once or not at all, however many attempts it had, and is due a refund just when the contract's rule says.
 - It's delivered just when all its parts arrived on one attempt. No later receipt or attempt undoes that.
 - Reordering or repeating its receipts changes no outcome, credit, cost or dispute.
-- What's accepted from carriers, with what they've yet to invoice, never exceeds what their contracts allow. All that they billed is either accepted or disputed.
-- Each billable part that no line has billed is counted as owed, at its route's price. So the message costs just what its contracts say, unless a carrier charged less.
-- Each line is disputed for exactly what it asks beyond the price of the billable parts that earlier lines left it, and with the reason that NOTES.md gives. So nothing is disputed for an attempt whose lines keep to its billable parts and its price.
+- Its cost, invoiced or not, never exceeds what the carriers' contracts allow. It's exactly that, unless a carrier gave a discount or waived a billable part.
+- All that a carrier billed is either accepted or disputed.
+- A line is disputed for just what it asks beyond the price of the billable parts that are left, and with the reason that NOTES.md gives. An earlier line uses up the parts that it names, however little it asks, unless it's free.
+- Nothing is disputed if a carrier charges for no more than an attempt's billable parts, at no more than their price. It may list other parts for free.
 
-Two smaller functions are proved too:
+Also proved:
 - A line that matches no attempt is disputed in full, as `unknown_attempt`.
-- Given a campaign's totals, its revenue is the price less the credit that's due, its cost is what's accepted or yet to be invoiced, and its margin is the difference. `margin_if_disputes_fail` also takes off what's disputed. Neither depends on what notes have credited.
+- Given a campaign's totals, revenue is the price less the refunds that are due, whether or not they've been issued. Cost is what's accepted or yet to be invoiced, and the margin is revenue less cost. `margin_if_disputes_fail` also takes off what's disputed.
+- Every upload, note, notice and cancel queues before it waits for its turn in the database. That this leaves reads free is only tested.
 
-The proofs stop at the database. They don't cover finding the records that those functions are given, the order of an attempt's lines, saving the answers, or adding them up.
+The proofs stop at the database. They don't cover finding a message's records, putting its invoice lines in order, saving the answers, or adding them up. A total of over ₦900 trillion fails the request.
 
 **Checked at run time,** by the database, at each commit:
 - A message's credits add up to nothing or to its price, whenever one is added.
