@@ -621,6 +621,132 @@ test "a message shows the records that it was decided from" {
   })
 }
 
+// ## Withdrawn attempts
+
+const march = 1
+const april = 2
+
+// Both campaigns are sold at 6.00 a part, and the one route, "bulk", costs 2.00. Each is billed on
+// delivery. Invoice 1 has no lines yet.
+fn with_two_campaigns(scene: fn(TestClient)) {
+  with_server(() => {
+    for (path, body) in [
+      ("/customers", named("Eko Bank")),
+      ("/customers/1/contracts", terms("2027", "delivered", "6")),
+      ("/carriers", named("MTN")),
+      ("/carriers/1/routes", terms("bulk", "delivered", "2")),
+      ("/campaigns", `{"name":"March","contract_id":1}`),
+      ("/campaigns", `{"name":"April","contract_id":1}`),
+      ("/carriers/1/invoices", `{"number":"N1"}`),
+    ] {
+      expect admin().post(path, body).status() == 201
+    }
+
+    scene(add_operator("ada"))
+  })
+}
+
+const attempt_columns: Str = "message,parts,route,reference,sent_at"
+
+// Each row is "message,parts,route,reference", at the time that `send_attempts` gives it.
+fn withdraw(client: TestClient, rows: [Str], campaign: Int = 1) -> Reply {
+  dated = rows.map(row => "{row},2027-03-01T09:00:00+01:00\n").join("")
+  client.post("/campaigns/{campaign}/withdrawn-attempts", "{attempt_columns}\n{dated}", :text)
+}
+
+fn withdrew(withdrawn: Int, skipped: Int) -> Text {
+  json.object().put("withdrawn", withdrawn).put("skipped", skipped).finish()
+}
+
+fn unmatched_receipts(client: TestClient) -> List<Text> {
+  rows_of(client.get("/carriers/1/unmatched-receipts"), "reference status")
+}
+
+fn verdicts(client: TestClient) -> List<Text> {
+  rows_of(client.get("/invoices/1/lines"), "disputed reason")
+}
+
+fn note_lines(client: TestClient, note: Int) -> List<Text> {
+  rows_of(client.get("/credit-notes/{note}/lines"), model.note_fields)
+}
+
+test "a retry that went to the wrong campaign is withdrawn, and the customer pays once" {
+  with_two_campaigns(ada => {
+    retry = ["m,1,bulk,A2"]
+    _ = send_attempts(ada, ["m,1,bulk,A1"], march)
+    _ = send_attempts(ada, retry, april)
+    _ = send_receipts(ada, 1, ["A1,1,failed", "A2,1,delivered"])
+    _ = send_lines(ada, 1, ["1,A2,1,2"])
+    expect send_attempts(ada, retry, march).text_at("code") == "reference_taken"
+
+    expect withdraw(ada, retry, april).status() == 403
+    first = withdraw(admin(), retry, april)
+    expect first.status() == 200 and first.body == withdrew(1, 0)
+    expect withdraw(admin(), retry, april).body == withdrew(0, 1)
+    expect ada.get("/campaigns/{april}/messages").json_at("items") == "[]"
+    expect margin_of(ada, april) == "0.0000 0.0000 0.0000 0.0000"
+    expect unmatched_receipts(ada) == ["A2 delivered"]
+    expect verdicts(ada) == ["2.0000 unknown_attempt"]
+
+    expect send_attempts(ada, retry, march).body == counts(1, 0)
+    expect outcomes(ada) == "delivered"
+    expect unmatched_receipts(ada).is_empty() and verdicts(ada) == ["0.0000 null"]
+    expect margin_of(ada, march) == "6.0000 2.0000 4.0000 4.0000"
+  })
+}
+
+// April's message "x" is refunded 18.00, and then its only attempt is withdrawn.
+fn refund_and_withdraw(ada: TestClient) {
+  _ = send_attempts(ada, ["x,3,bulk,B1"], april)
+  _ = send_receipts(ada, 1, ["B1,1,failed"])
+  expect issue_credit(ada, april).json_at("amount") == "18.0000"
+  expect withdraw(admin(), ["x,3,bulk,B1"], april).body == withdrew(1, 0)
+}
+
+test "the next note takes back the refund on a message that's gone" {
+  with_two_campaigns(ada => {
+    refund_and_withdraw(ada)
+    expect ada.get("/campaigns/{april}/messages/x").status() == 404
+    expect row_of(ada.get("/campaigns/{april}/margin"), "totals.credit_due credited")
+      == "0.0000 18.0000"
+    expect issue_credit(ada, april).json_at("amount") == "-18.0000"
+    expect note_lines(ada, 2) == ["x withdrawn -18.0000"]
+    expect note_lines(ada, 1) == ["x failed 18.0000"]
+    expect issue_credit(ada, april).status() == 409
+  })
+}
+
+test "the name of a message that's gone may be used again, with another number of parts" {
+  with_two_campaigns(ada => {
+    refund_and_withdraw(ada)
+    expect send_attempts(ada, ["x,2,bulk,B2"], april).body == counts(1, 0)
+    expect row_of(ada.get("/campaigns/{april}/messages/x"), "parts figures.outcome figures.price")
+      == "2 pending 12.0000"
+    expect issue_credit(ada, april).json_at("amount") == "-6.0000"
+    expect note_lines(ada, 2) == ["x pending -6.0000"]
+    expect ada.get("/campaigns/{april}/margin").json_at("credited") == "12.0000"
+  })
+}
+
+test "a message is judged by the attempts that it has left, and only exact rows withdraw any" {
+  with_two_campaigns(ada => {
+    _ = send_attempts(ada, ["m,1,bulk,A1", "m,1,bulk,A2"], march)
+    _ = send_attempts(ada, ["n,1,bulk,A3"], april)
+    _ = send_receipts(ada, 1, ["A1,1,failed", "A2,1,delivered"])
+    expect withdraw(admin(), ["m,1,bulk,A2", "m,many,bulk,A1"], march).status() == 400
+    expect outcomes(ada) == "delivered"
+
+    reply = upload(admin(), "/campaigns/{march}/withdrawn-attempts", attempt_columns, [
+      "m,2,bulk,A1,2027-03-01T09:00:00+01:00",
+      "n,1,bulk,A3,2027-03-01T09:00:00+01:00",
+      "m,1,bulk,A2,2027-03-01T08:00:00Z",
+    ])
+    expect reply.body == withdrew(1, 2)
+    expect figures_of(ada) == ["m failed 6.0000 6.0000 0.0000 0.0000 0.0000"]
+    expect column(ada.get("/campaigns/{april}/messages"), "message") == "n"
+  })
+}
+
 // ## The server against a plain model
 
 const campaign_ids = [1, 2]
