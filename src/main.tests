@@ -9,7 +9,7 @@ import server/db { Db, Schema }
 import server/scenarios { Reply, TestClient, anonymous, as_user }
 import server/test_db
 import ./contracts { CarrierRule, CustomerRule }
-import ./model { Bill, Document, Model, Report, Terms, carrier_of, naira, tries }
+import ./model { Bill, Document, Model, Report, Terms, Try, carrier_of, naira, tries }
 import ./outcome { Status }
 import ./uploads
 
@@ -788,7 +788,7 @@ fn set_up_model(seed: Int, edit rng: random.Rng) -> Model {
 fn customer_of(campaign: Int) -> Int { [3, 1][campaign - 1] }
 
 // Draws from one to `most` positions in `tries`, which may repeat.
-fn draw_attempts(edit rng: random.Rng, most: Int, fits: fn(model.Try) -> Bool) -> List<Int> {
+fn draw_attempts(edit rng: random.Rng, most: Int, fits: fn(Try) -> Bool) -> List<Int> {
   wanted = 1 + rng.below(most)
   var drawn = List<Int>()
   while drawn.size < wanted {
@@ -803,20 +803,58 @@ fn expect_added(reply: Reply, added: Int, rows: Int) {
   expect reply.body == counts(added, rows - added)
 }
 
+fn send_tries(client: TestClient, path: Str, rows: [Try]) -> Reply {
+  lines = rows.map(row => {
+    "{row.message},{row.parts},route {row.route},{row.reference},2027-03-01T09:00:00+01:00"
+  })
+
+  upload(client, path, attempt_columns, lines.map(line => line[..]))
+}
+
+fn add_tries(ada: TestClient, edit expected: Model, campaign: Int, rows: [(Int, Try)]) {
+  had = expected.sent.size
+  reply = send_tries(ada, "/campaigns/{campaign}/attempts", rows.map(((_, row)) => row))
+  if expected.add_attempts(rows) {
+    expect_added(reply, expected.sent.size - had, rows.size)
+  } else {
+    expect reply.status() == 409
+  }
+}
+
 fn send_random_attempts(ada: TestClient, edit expected: Model, edit rng: random.Rng) {
+  campaign = 1 + rng.below(2)
+  attempts = draw_attempts(edit rng, 3, sent => sent.campaign == campaign)
+  add_tries(ada, edit expected, campaign, attempts.map(attempt => (attempt, tries[attempt])))
+}
+
+// Uploads an attempt to any campaign, as any message, with any number of parts.
+fn misfile_random_attempt(ada: TestClient, edit expected: Model, edit rng: random.Rng) {
+  (attempt, campaign) = (rng.below(tries.size), 1 + rng.below(2))
+  message = model.message_names[rng.below(2)]
+  row = Try { ..tries[attempt], campaign, message, parts: 1 + rng.below(3) }
+  add_tries(ada, edit expected, campaign, [(attempt, row)])
+}
+
+// Some rows are for the other campaign, for an attempt that isn't stored, or wrong in one column.
+fn withdraw_random_attempts(edit expected: Model, edit rng: random.Rng) {
   (campaign, had) = (1 + rng.below(2), expected.sent.size)
-  var rows = List<Text>()
-  for attempt in draw_attempts(edit rng, 3, sent => sent.campaign == campaign) {
-    sent = tries[attempt]
-    rows.push("{sent.message},{sent.parts},route {sent.route},{sent.reference}")
-    expected.sent.add(attempt)
+  var rows = List<Try>()
+  for attempt in draw_attempts(edit rng, 8, _ => true) {
+    var row = expected.as_sent(attempt)
+    match rng.below(12) {
+      0 => row.message = model.message_names[rng.below(2)]
+      1 => row.parts = 1 + rng.below(3)
+      2 => row.route = 1 + rng.below(5)
+      else => {}
+    }
+
+    expected.withdraw(campaign, row)
+    rows.push(row)
   }
 
-  expect_added(
-    send_attempts(ada, rows.map(row => row[..]), campaign),
-    expected.sent.size - had,
-    rows.size,
-  )
+  withdrawn = had - expected.sent.size
+  expect send_tries(admin(), "/campaigns/{campaign}/withdrawn-attempts", rows).body
+    == withdrew(withdrawn, rows.size - withdrawn)
 }
 
 fn send_random_receipts(ada: TestClient, edit expected: Model, edit rng: random.Rng) {
@@ -917,18 +955,20 @@ fn settle(ada: TestClient, edit expected: Model, edit issued: Issued) {
   }
 }
 
-test "uploads in any order give the model's outcomes, credits, disputes and margins" {
+test "uploads and withdrawals in any order give the model's outcomes, credits, disputes and margins" {
   set_time_limit(5m)
   seed = each(0..24)
   var rng = random.new(u64(seed))
   with_server(() => {
     ada = add_operator("ada")
     var expected = set_up_model(seed, edit rng), issued = Issued {}
-    for step in 1..=32 {
-      match rng.below(16) {
-        0..=3 => send_random_attempts(ada, edit expected, edit rng)
-        4..=10 => send_random_receipts(ada, edit expected, edit rng)
-        11..=14 => send_random_lines(ada, edit expected, edit rng)
+    for step in 1..=48 {
+      match rng.below(24) {
+        0..=6 => send_random_attempts(ada, edit expected, edit rng)
+        7..=13 => send_random_receipts(ada, edit expected, edit rng)
+        14..=17 => send_random_lines(ada, edit expected, edit rng)
+        18..=19 => misfile_random_attempt(ada, edit expected, edit rng)
+        20..=22 => withdraw_random_attempts(edit expected, edit rng)
         else => {
           invoice = 1 + rng.below(4)
           expect cancel_invoice(ada, invoice).status() == 200

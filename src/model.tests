@@ -2,10 +2,10 @@
 // and NOTES.md, and calls none of the program's code. Its amounts are in ten-thousandths of a
 // naira, and it shows each row of a reply as its fields with spaces between them.
 
-pub data Try { campaign: Int, message: Str, parts: Int, route: Int, reference: Str }
+pub data Try { campaign: Int, message: Text, parts: Int, route: Int, reference: Text }
 
-// All the attempts that there may be. The carriers use the same references, and the campaigns the
-// same names for their messages.
+// All the attempts that there may be, as they should be uploaded. The carriers use the same
+// references, and the campaigns the same names for their messages.
 pub const tries: [Try; 7] = [
   Try { campaign: 1, message: "long", parts: 2, route: 1, reference: "a" },
   Try { campaign: 1, message: "long", parts: 2, route: 2, reference: "a" },
@@ -15,6 +15,8 @@ pub const tries: [Try; 7] = [
   Try { campaign: 2, message: "short", parts: 1, route: 1, reference: "A" },
   Try { campaign: 2, message: "short", parts: 1, route: 1, reference: "c" },
 ]
+
+pub const message_names: [Text; 2] = ["long", "short"]
 
 // An invoice or a route is the second carrier's if its id is odd, so a mix-up of ids shows.
 pub fn carrier_of(id: Int) -> Int { 1 + id % 2 }
@@ -28,7 +30,7 @@ pub data Bill { invoice: Int, item: Int, attempt: Int, parts: Int, amount: Int }
 pub data Model {
   campaigns: List<Terms>,
   routes: List<Terms>,
-  sent: Set<Int> = Set(),
+  sent: Map<Int, Try> = Map(),  // Each attempt as it was uploaded, which may be by mistake.
   reports: Set<Report> = Set(),
   bills: Set<Bill> = Set(),
   canceled: Set<Int> = Set(),
@@ -47,6 +49,30 @@ pub fn naira(amounts: [Int]) -> Text {
 
 // ## Attempts and invoices
 
+// Returns false if the file is refused.
+pub fn Model.add_attempts(edit self, rows: [(Int, Try)]) -> Bool {
+  var sent = copy @sent
+  for (attempt, row) in rows {
+    for at, other in sent {
+      is_same_message = other.campaign == row.campaign and other.message == row.message
+      if at == attempt and other != row { return false }
+      if is_same_message and other.parts != row.parts { return false }
+    }
+
+    sent[attempt] = row
+  }
+
+  @sent = sent
+  true
+}
+
+// Every figure is worked out from `sent`, so it's then as if the attempt had never been uploaded.
+pub fn Model.withdraw(edit self, campaign: Int, row: Try) {
+  @sent.retain((_, sent) => sent != Try { ..row, campaign })
+}
+
+pub fn Model.as_sent(self, attempt: Int) -> Try { @sent.get(attempt) else tries[attempt] }
+
 fn Model.state_of_part(self, attempt: Int, part: Int) -> Str {
   var state: Str = "pending"
   for report in @reports {
@@ -60,7 +86,7 @@ fn Model.state_of_part(self, attempt: Int, part: Int) -> Str {
 
 fn Model.count_parts(self, attempt: Int, state: Str) -> Int {
   var count = 0
-  for part in 1..=tries[attempt].parts {
+  for part in 1..=@as_sent(attempt).parts {
     if @state_of_part(attempt, part) == state { count += 1 }
   }
 
@@ -71,7 +97,7 @@ pub fn Model.terms_of(self, attempt: Int) -> Terms { @routes[tries[attempt].rout
 
 fn Model.parts_to_pay(self, attempt: Int) -> Int {
   if not @sent.has(attempt) { return 0 }
-  (parts, delivered) = (tries[attempt].parts, @count_parts(attempt, "delivered"))
+  (parts, delivered) = (@as_sent(attempt).parts, @count_parts(attempt, "delivered"))
   match @terms_of(attempt).rule {
     "delivered_parts" => delivered
     "delivered" => if delivered == parts { parts } else { 0 }
@@ -117,7 +143,7 @@ fn Model.reason_for(self, bill: Bill) -> Str {
 }
 
 fn Model.still_owed(self, attempt: Int) -> Int {
-  var owed = @parts_to_pay(attempt), lost = tries[attempt].parts - @parts_to_pay(attempt)
+  var owed = @parts_to_pay(attempt), lost = @as_sent(attempt).parts - @parts_to_pay(attempt)
   for bill in @standing_bills(attempt) {
     for _ in 0..bill.parts {
       if bill.amount == 0 and lost > 0 { lost -= 1 } else { owed -= 1 }
@@ -159,7 +185,7 @@ data Sold {
 }
 
 fn Model.outcome_of(self, attempts: [Int]) -> Text {
-  if attempts.any(attempt => @count_parts(attempt, "delivered") == tries[attempt].parts) {
+  if attempts.any(attempt => @count_parts(attempt, "delivered") == @as_sent(attempt).parts) {
     return "delivered"
   }
 
@@ -169,10 +195,12 @@ fn Model.outcome_of(self, attempts: [Int]) -> Text {
 fn Model.sold_in(self, campaign: Int) -> List<Sold> {
   terms = @campaigns[campaign - 1]
   var sold = List<Sold>()
-  for message in ["long", "short"] {
-    attempts =
-      @sent.keys().filter(at => tries[at].campaign == campaign and tries[at].message == message)
-    price = terms.price * tries[attempts.first() else continue].parts
+  for message in message_names {
+    attempts = @sent.keys().filter(at => {
+      @as_sent(at).campaign == campaign and @as_sent(at).message == message
+    })
+
+    price = terms.price * @as_sent(attempts.first() else continue).parts
     outcome = @outcome_of(attempts)
     pays = match terms.rule {
       "delivered" => outcome == "delivered"
@@ -224,7 +252,7 @@ pub fn Model.margin(self, campaign: Int) -> Text {
   sold = @sold_in(campaign)
   counts =
     ["delivered", "failed", "pending"].map(outcome => "{sold.count(one => one.outcome == outcome)}")
-  credited = sold.sum(one => @credited.get((campaign, one.message)) else 0)
+  credited = message_names.sum(message => @credited.get((campaign, message)) else 0)
   paid = sold.sum(one => one.price - one.refund)
   cost = sold.sum(one => one.accepted + one.owed)
   worst_cost = cost + sold.sum(one => one.disputed)
@@ -247,10 +275,13 @@ pub const note_fields: Str = "message outcome amount"
 
 pub fn Model.issue_note(edit self, campaign: Int) -> Document {
   var note = Document {}
-  for one in @sold_in(campaign) {
-    key = (campaign, copy one.message)
-    note.add("{one.message} {one.outcome}", one.refund - (@credited.get(key) else 0))
-    @credited[key] = one.refund
+  sold = @sold_in(campaign)
+  for message in message_names {
+    key = (campaign, copy message)
+    one = sold.first_where(each => each.message == message)
+    refund = one?.refund else 0
+    note.add("{message} {one?.outcome else "withdrawn"}", refund - (@credited.get(key) else 0))
+    @credited[key] = refund
   }
 
   note
