@@ -7,23 +7,27 @@ SPEC.md is silent on these. Each says what the program does until someone decide
 - **Does a receipt ever come too late?** No. If one shows that a refunded message was delivered after all, the next credit note takes that refund back. Otherwise what a customer pays would depend on when the receipts were uploaded.
 - **Which rules do the real contracts have?** Customers pay for messages that were sent, that weren't reported failed, or that were delivered. Carriers are paid by the same three rules, or for each delivered part. There are no volume tiers, taxes or prices by network.
 - **Can a retry split a message into a different number of parts?** It's assumed not, and such an upload is refused, since the message would have two prices.
-- **How is a mistaken upload undone?** An invoice can be canceled. Attempts and receipts are evidence, and can't be changed or removed. So attempts that go to the wrong campaign stay there, and a retry that does is sold as a second message.
 - **Is a cheap line a discount, or a fee for a part that was lost?** A discount, unless it's free. It uses up the parts that it names, so a later line for them is disputed, even if the two together are within the contract's price.
 
 ## Rules that must always hold
 1. A customer pays at most once for a message, however many routes were tried.
 2. A long message counts as delivered only when all its parts arrived on one attempt.
 3. The order in which receipts are uploaded never changes the outcome, and nor does uploading one again.
-4. A customer is refunded for exactly the messages that their contract doesn't bill, and never gets back more than a message's price.
+4. A customer is refunded for exactly the messages that their contract doesn't bill, and no note leaves them with more back than a message's price.
 5. We never accept more from a carrier than its contract allows for an attempt, however many lines or invoices bill it, and we dispute only a line's excess, so nothing where a carrier charges for just its billable parts, at no more than their price.
 6. Credits, disputes and margins always agree with the same records. An upload is saved whole, with all that follows from it, or not at all.
 7. A note or a notice is final, and its amount is the sum of its lines. What's been raised on an invoice line stays between nothing and what it billed.
+8. After a withdrawal, every outcome, refund due, cost, dispute and margin is what it would be had those attempts never been uploaded.
 
 ## Other rules
 - A message is taken to be sold at its parts times the contract's price. The service issues credits against that, and doesn't invoice customers or record payments.
 - A message that isn't billable is refunded in full, even if some of its parts arrived. Under the `delivered` rule that includes a pending one, so the operator chooses how long to wait before issuing a note.
 - A message is failed once every attempt has lost a part. A retry that's uploaded later makes it pending again.
 - All the parts of an attempt share one reference, which its carrier never uses for another attempt. References, messages and route names are matched exactly, case included, once spaces around them are trimmed.
+- A row of a withdrawal takes back the attempt of that campaign that it matches in all five columns, with times compared as instants. Any other row is skipped, even one that names an unknown route, and so is a repeat.
+- A withdrawn attempt's receipts and invoice lines are kept, and are unmatched until its reference is uploaded again, to any campaign. Receipts can't be changed or removed.
+- A message with no attempts left is gone. It isn't sold, listed or counted, its page is 404, and its name may be used again, with any number of parts.
+- What was credited for a message that's gone stays in `credited` until the next note takes it back, in a line whose outcome is `withdrawn`. If the name is in use again by then, the note brings that credit to what the new message is due.
 - Contracts and routes never change. A new price or rule is a new contract, or a route with a new name.
 - Each attempt is judged by its own route's terms, so two carriers may both be owed for one message.
 - Invoice lines use up an attempt's billable parts in the order that their invoices were added, and then by item. Only the excess is disputed, and a charge below the contract's price is accepted.

@@ -35,7 +35,7 @@ Once it's listening, this settles a campaign of two messages. The long one arriv
     api /campaigns/1/margin                 # revenue 12, cost 8, margin 4
 
 ## Routes
-Every route but `GET /healthz` needs a bearer token. Only an admin may use /accounts, or add customers, contracts, carriers and routes. An operator may do all the rest.
+Every route but `GET /healthz` needs a bearer token. Only an admin may use /accounts, add customers, contracts, carriers and routes, or withdraw attempts. An operator may do all the rest.
 
 | Route | What it does |
 |-|-|
@@ -45,6 +45,7 @@ Every route but `GET /healthz` needs a bearer token. Only an admin may use /acco
 | `POST`, `GET /carriers`, `/carriers/:id/routes` | Carriers, and the terms of each route |
 | `POST`, `GET /campaigns`, `/carriers/:id/invoices` | Campaigns and invoices |
 | `POST /campaigns/:id/attempts` | Uploads attempts. Rows with the same `message` are tries of one message |
+| `POST /campaigns/:id/withdrawn-attempts` | Takes back the attempts in a file of the same form, as if they had never been uploaded |
 | `POST /carriers/:id/receipts` | Uploads receipts: `delivered`, `failed`, `expired`, `rejected` or `enroute` |
 | `POST /invoices/:id/lines` | Uploads invoice lines. `item` is a line's number on its invoice |
 | `GET /campaigns/:id/messages?outcome=` | Each message's outcome (`delivered`, `failed` or `pending`) and money |

@@ -6,7 +6,7 @@ import keys
 import sql { Everyone, Row, Rows, Writable }
 import server/auth
 import server/db { Tx }
-import server/http { SignedIn, Staff }
+import server/http { Staff }
 import server/row_ids
 import server/tables
 
@@ -38,8 +38,8 @@ pub fn sign_in(request: http.SignInRequest, admin_token: keys.Key) -> auth.SignI
   })
 }
 
-pub fn account_of(caller: SignedIn<Text>) -> Int {
-  caller.id.to_int() else panic("sign_in gives an account's number as its id")
+pub fn account_of(caller_id: Str) -> Int {
+  caller_id.to_int() else panic("sign_in gives an account's number as its id")
 }
 
 // ## Tables that only an admin changes
@@ -155,6 +155,13 @@ Attempts is tables.Shared { name = "attempt" }
 
 pub fn attempts() -> Rows<Attempts> { Attempts.rows().read_only() }
 pub fn Turn.attempts(self) -> Writable<Attempts, Everyone> { Attempts.rows() }
+
+pub type WithdrawnAttempts {}
+WithdrawnAttempts is tables.Shared { name = "withdrawn_attempt" }
+
+pub fn Turn.withdrawn_attempts(self, _: Staff<Text>) -> Writable<WithdrawnAttempts, Everyone> {
+  WithdrawnAttempts.rows()
+}
 
 pub type Receipts {}
 Receipts is tables.Shared { name = "receipt" }

@@ -19,7 +19,7 @@ pub fn add_routes(edit router: http.Router<Text>) {
 }
 
 // Rows with the same `message` are tries of one message.
-data Sent is Csv {
+pub data Sent is Csv, Row {
   message: Reference,
   parts: Parts,
   route: Reference,
@@ -47,20 +47,22 @@ fn upload(_: SignedIn<Text>, id: Id<Campaigns>, body: http.TextBody) -> Counts {
 data NewMessage is Row { campaign_id: Id<Campaigns>, reference: Text, parts: Parts }
 data Message is Row { id: Int, reference: Text, parts: Parts }
 
-// Returns each of the batch's messages as it's stored, by its reference.
+// Returns each of the batch's messages as it's stored, by its reference. One that's new, or was
+// gone, has the number of parts that its first row gives.
 fn add_messages(
   edit tx: Tx,
   turn: Turn,
   campaign_id: Id<Campaigns>,
   batch: [Numbered<Sent>],
 ) -> Map<Text, Message> {
-  new = batch.map(sent => NewMessage {
-    campaign_id,
-    reference: sent.row.message,
-    parts: sent.row.parts,
-  })
+  var seen = Set<Text>()
+  new = batch
+    .filter(sent => seen.add(sent.row.message))
+    .map(sent => NewMessage { campaign_id, reference: sent.row.message, parts: sent.row.parts })
 
-  _ = tx.insert_all(turn.messages(), new, on_conflict: "(campaign_id, reference) do nothing")
+  _ = tx.insert_all(turn.messages(), new, on_conflict: """
+    (campaign_id, reference) do update set parts = excluded.parts, is_gone = false where message.is_gone
+    """)
   references = new.map(message => copy message.reference)
   stored = tx.all<Message>("""
     select found.* from unnest({references}::text[]) wanted (reference), lateral (

@@ -13,7 +13,6 @@ import ./access { Campaigns, CreditNotes, Customers, Turn }
 import ./campaigns
 import ./contracts { Naira }
 import ./fields { Paging }
-import ./outcome { Outcome }
 import ./turns
 import ./uploads
 
@@ -35,14 +34,22 @@ data CreditNote is Json, Row {
   issued_at: Moment,
 }
 
-data Difference is Row { message_id: Int, outcome: Outcome, amount: Naira }
+// A message's outcome, or `withdrawn` if it's gone.
+type LineOutcome = delivered | failed | pending | withdrawn
+LineOutcome is Json
+LineOutcome is Row
+
+data Difference is Row { message_id: Int, outcome: LineOutcome, amount: Naira }
 
 fn differences_in(campaign_id: Id<Campaigns>) -> Rows<Difference> {
   all: Rows<Difference> = """
     select message_id, outcome, credit_due - (
       select coalesce(sum(amount), 0) from {access.credit_lines()}
-      where credit_line.message_id = assessment.message_id) as amount
-    from {access.assessments()} where campaign_id = {campaign_id}
+      where credit_line.message_id = due.message_id) as amount
+    from (
+      select message_id, outcome, credit_due from {access.assessments()} where campaign_id = {campaign_id}
+      union all
+      select id, 'withdrawn', 0 from {access.messages()} where campaign_id = {campaign_id} and is_gone) due
     """
   all.where("amount <> 0")
 }
@@ -74,7 +81,7 @@ fn issue(edit tx: Tx, turn: Turn, operator: SignedIn<Text>, id: Id<Campaigns>) -
   )
   note = row.required(tx.execute_one<CreditNote>("""
     insert into {turn.credit_notes()} (campaign_id, customer_id, lines, amount, issued_by)
-    values ({id}, {customer_id}, {total.lines}, {total.amount}, {access.account_of(operator)})
+    values ({id}, {customer_id}, {total.lines}, {total.amount}, {access.account_of(operator.id)})
     returning *
     """))
   tx.execute("""
@@ -94,7 +101,7 @@ fn list_notes(_: SignedIn<Text>, filter: Filter, paging: Paging) -> Page<CreditN
 }
 
 // The outcome is as it was when the note was issued.
-data CreditLine is Json, Row { message: Text, outcome: Outcome, amount: Naira }
+data CreditLine is Json, Row { message: Text, outcome: LineOutcome, amount: Naira }
 
 fn list_lines(
   _: SignedIn<Text>,

@@ -242,5 +242,29 @@ pub Migrations is db.Schema {
         on conflict do nothing
         """,
     ),
+    // Ids and times are taken during a turn, so they're in the order of the withdrawals. `now()`
+    // would be from before the wait for it.
+    db.step(
+      "create_withdrawn_attempt",
+      """
+        create table withdrawn_attempt (
+          campaign_id bigint not null references campaign,
+          id bigserial,
+          message text not null,
+          parts smallint not null,
+          route text not null,
+          reference text not null,
+          sent_at timestamptz not null,
+          withdrawn_by bigint not null references account,
+          withdrawn_at timestamptz not null default statement_timestamp(),
+          primary key (campaign_id, id))
+        """,
+    ),
+    // A message is gone while all of its attempts are withdrawn.
+    db.step("mark_gone_messages", "alter table message add is_gone boolean not null default false"),
+    db.step(
+      "index_gone_messages",
+      "create index concurrently if not exists gone_message_by_campaign on message (campaign_id) where is_gone",
+    ),
   ]
 }

@@ -97,7 +97,7 @@ fn issue(edit tx: Tx, turn: Turn, operator: SignedIn<Text>, id: Id<Invoices>) ->
 
   dispute = row.required(tx.execute_one<Dispute>("""
     insert into {turn.disputes()} (invoice_id, carrier_id, lines, amount, issued_by)
-    values ({id}, {invoice.carrier_id}, {total.lines}, {total.amount}, {access.account_of(operator)})
+    values ({id}, {invoice.carrier_id}, {total.lines}, {total.amount}, {access.account_of(operator.id)})
     returning *
     """))
   tx.execute("""

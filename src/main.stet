@@ -23,6 +23,7 @@ import ./margins
 import ./messages
 import ./receipts
 import ./reconcile
+import ./withdrawals
 
 // A writer holds a connection while it waits for its turn. So each queues for a slot first, or many
 // of them would leave no connection for reads.
@@ -34,6 +35,7 @@ fn add_routes(edit router: http.Router<Text>) {
   carriers.add_routes(edit router)
   campaigns.add_routes(edit router)
   attempts.add_routes(edit router)
+  withdrawals.add_routes(edit router)
   receipts.add_routes(edit router)
   messages.add_routes(edit router)
   invoices.add_routes(edit router)

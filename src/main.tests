@@ -1288,8 +1288,13 @@ fn set_up_operator(name: Str) -> Customer {
   _ = issue_credit(operator)
   _ = issue_dispute(operator, invoice)
   _ = operator.get("/campaigns/1/messages/{name}")
+  _ = send_attempts(operator, ["{name},1,mtn,{name}"])
+  _ = withdraw(admin(), ["{name},1,mtn,{name}"])
   Customer {
     people: [copy operator, admin()],
-    refused: [(operator, "POST /accounts/* /customers/* /carriers /carriers/:id/routes")],
+    refused: [
+      (operator, "POST /accounts/* /customers/* /carriers /carriers/:id/routes"),
+      (operator, "POST /campaigns/:id/withdrawn-attempts"),
+    ],
   }
 }

@@ -60,9 +60,13 @@ fn reassess_batch(edit tx: Tx, turn: Turn, ids: [Int]) {
   receipts = load_receipts(edit tx, ids).group_by(row => copy row.key)
   lines = load_lines(edit tx, ids).group_by(line => copy line.key)
 
-  var assessments = List<AssessmentRow>(), changed_lines = List<Line>()
+  var assessments = List<AssessmentRow>(), changed_lines = List<Line>(), gone = List<Int>()
   for message in load_messages(edit tx, ids) {
-    tries = attempts.get(message.id) else panic("a message is only added with an attempt")
+    tries = attempts.get(message.id) else {
+      gone.push(message.id)
+      continue
+    }
+
     assessed = assessment.assess(Message {
       parts: message.parts,
       terms: message.terms,
@@ -87,13 +91,38 @@ fn reassess_batch(edit tx: Tx, turn: Turn, ids: [Int]) {
     }
   }
 
-  save(edit tx, turn, assessments, changed_lines)
+  save_verdicts(edit tx, turn, changed_lines)
+  save_figures(edit tx, turn, assessments)
+  if not gone.is_empty() { mark_gone(edit tx, turn, gone) }
 }
 
-fn save(edit tx: Tx, turn: Turn, assessments: [AssessmentRow], lines: [Line]) {
+// A message with no attempts isn't sold, so it has no figures. Its row is kept for its credit
+// lines.
+fn mark_gone(edit tx: Tx, turn: Turn, ids: [Int]) {
+  tx.execute("delete from {turn.assessments()} where message_id = any({ids})")
+  tx.execute("update {turn.messages()} set is_gone = true where id = any({ids})")
+}
+
+// For the lines of attempts that have been withdrawn, which `reassess` no longer finds.
+pub fn unmatch_lines(edit tx: Tx, turn: Turn, carrier_ids: [Int], references: [Text]) {
+  var lines = tx.all<Line>("""
+    select invoice_id, item, carrier_id, reference, parts, amount, disputed, reason
+    from unnest({carrier_ids}::bigint[], {references}::text[]) wanted (carrier_id, reference), lateral (
+      select invoice_id, item, parts, amount, disputed, reason from {access.lines_that_count()}
+      where invoice_line.carrier_id = wanted.carrier_id and invoice_line.reference = wanted.reference
+      offset 0) found
+    """)
+  for edit line in lines { line.verdict = audit.unmatched(line.charge) }
+  save_verdicts(edit tx, turn, lines)
+}
+
+fn save_verdicts(edit tx: Tx, turn: Turn, lines: [Line]) {
   _ = tx.insert_all(turn.lines(), lines, on_conflict: """
     (invoice_id, item) do update set disputed = excluded.disputed, reason = excluded.reason
     """)
+}
+
+fn save_figures(edit tx: Tx, turn: Turn, assessments: [AssessmentRow]) {
   _ = tx.insert_all(turn.assessments(), assessments, on_conflict: """
     (message_id) do update set
       outcome = excluded.outcome, price = excluded.price, credit_due = excluded.credit_due,

@@ -1,0 +1,87 @@
+// Takes back attempts that were uploaded by mistake. A withdrawn attempt is deleted, so nothing can
+// count it, and a copy is kept in a table that no figure is worked out from.
+import json { Json }
+import sql { Row }
+import server/db { Tx }
+import server/http { Staff }
+import server/row_ids { Id }
+import server/verbs { Verbs }
+import ./access { Campaigns, Turn }
+import ./attempts { Sent }
+import ./campaigns
+import ./reconcile
+import ./uploads { Numbered }
+
+pub fn add_routes(edit router: http.Router<Text>) {
+  router.with(uploads.limits, group => {
+    group.write("POST /campaigns/:id/withdrawn-attempts", upload)
+  })
+}
+
+data Counts is Json { withdrawn: Int, skipped: Int }
+
+fn upload(admin: Staff<Text>, id: Id<Campaigns>, body: http.TextBody) -> Counts {
+  counts = uploads.save<Sent>(body, (tx, turn, rows) => {
+    _ = campaigns.get(edit tx, id)
+    var withdrawn = 0, touched = Set<Int>()
+    for batch in rows.chunks(uploads.batch_size) {
+      matches = find_matches(edit tx, id, batch)
+      if matches.is_empty() { continue }
+      withdraw(edit tx, turn, admin, matches)
+      withdrawn += matches.size
+      touched.extend(matches.map(attempt => attempt.message_id))
+    }
+
+    reconcile.reassess(edit tx, turn, touched)
+    withdrawn
+  })
+
+  Counts { withdrawn: counts.added, skipped: counts.repeated }
+}
+
+data Stored is Row { campaign_id: Id<Campaigns>, message_id: Int, carrier_id: Int, sent: Sent }
+
+// Returns each of the campaign's attempts that a row matches in every column, once, and in the
+// rows' order.
+fn find_matches(edit tx: Tx, campaign_id: Id<Campaigns>, batch: [Numbered<Sent>]) -> List<Stored> {
+  routes = batch.map(sent => copy sent.row.route)
+  references = batch.map(sent => copy sent.row.reference)
+  stored = tx.all<Stored>("""
+    select found.* from unnest({routes}::text[], {references}::text[]) wanted (route, reference), lateral (
+      select campaign_id, message_id, attempt.carrier_id,
+        message.reference as message, parts, route.name as route, attempt.reference, sent_at
+      from {access.attempts()}
+      join {access.messages()} on message.id = message_id
+      join {access.routes()} on route.id = route_id
+      where attempt.carrier_id = (select carrier_id from {access.routes()} where name = wanted.route)
+        and attempt.reference = wanted.reference
+      offset 0) found
+    """)
+
+  var left = Map.of(
+    stored.filter(attempt => attempt.campaign_id == campaign_id),
+    attempt => (copy attempt.sent, copy attempt),
+  )
+  batch.filter_map(sent => left.swap_remove(sent.row))
+}
+
+data NewWithdrawal is Row { campaign_id: Id<Campaigns>, sent: Sent, withdrawn_by: Int }
+
+fn withdraw(edit tx: Tx, turn: Turn, admin: Staff<Text>, matches: [Stored]) {
+  _ = tx.insert_all(
+    turn.withdrawn_attempts(admin),
+    matches.map(attempt => NewWithdrawal {
+      campaign_id: attempt.campaign_id,
+      sent: attempt.sent,
+      withdrawn_by: access.account_of(admin.id),
+    }),
+  )
+
+  carrier_ids = matches.map(attempt => attempt.carrier_id)
+  references = matches.map(attempt => copy attempt.sent.reference)
+  tx.execute("""
+    delete from {turn.attempts()}
+    where (carrier_id, reference) in (select * from unnest({carrier_ids}::bigint[], {references}::text[]))
+    """)
+  reconcile.unmatch_lines(edit tx, turn, carrier_ids, references)
+}
