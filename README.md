@@ -46,6 +46,7 @@ Every route but `GET /healthz` needs a bearer token. Only an admin may use /acco
 | `POST`, `GET /campaigns`, `/carriers/:id/invoices` | Campaigns and invoices |
 | `POST /campaigns/:id/attempts` | Uploads attempts. Rows with the same `message` are tries of one message |
 | `POST /campaigns/:id/withdrawn-attempts` | Takes back the attempts in a file of the same form, as if they had never been uploaded |
+| `GET /campaigns/:id/withdrawn-attempts` | What was withdrawn, by whom and when, oldest withdrawal first |
 | `POST /carriers/:id/receipts` | Uploads receipts: `delivered`, `failed`, `expired`, `rejected` or `enroute` |
 | `POST /invoices/:id/lines` | Uploads invoice lines. `item` is a line's number on its invoice |
 | `GET /campaigns/:id/messages?outcome=` | Each message's outcome (`delivered`, `failed` or `pending`) and money |

@@ -159,6 +159,8 @@ pub fn Turn.attempts(self) -> Writable<Attempts, Everyone> { Attempts.rows() }
 pub type WithdrawnAttempts {}
 WithdrawnAttempts is tables.Shared { name = "withdrawn_attempt" }
 
+pub fn withdrawn_attempts() -> Rows<WithdrawnAttempts> { WithdrawnAttempts.rows().read_only() }
+
 pub fn Turn.withdrawn_attempts(self, _: Staff<Text>) -> Writable<WithdrawnAttempts, Everyone> {
   WithdrawnAttempts.rows()
 }

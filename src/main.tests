@@ -6,7 +6,7 @@ import sql
 import tasks
 import server/access_test { Customer }
 import server/db { Db, Schema }
-import server/scenarios { Reply, TestClient, anonymous, as_user }
+import server/scenarios { Reply, TestClient, anonymous, as_user, wait }
 import server/test_db
 import ./contracts { CarrierRule, CustomerRule }
 import ./model { Bill, Document, Model, Report, Terms, Try, carrier_of, naira, tries }
@@ -692,6 +692,8 @@ test "a retry that went to the wrong campaign is withdrawn, and the customer pay
     expect outcomes(ada) == "delivered"
     expect unmatched_receipts(ada).is_empty() and verdicts(ada) == ["0.0000 null"]
     expect margin_of(ada, march) == "6.0000 2.0000 4.0000 4.0000"
+    expect rows_of(ada.get("/campaigns/{april}/withdrawn-attempts"), "reference withdrawn_by")
+      == ["A2 1"]
   })
 }
 
@@ -744,6 +746,33 @@ test "a message is judged by the attempts that it has left, and only exact rows 
     expect reply.body == withdrew(1, 2)
     expect figures_of(ada) == ["m failed 6.0000 6.0000 0.0000 0.0000 0.0000"]
     expect column(ada.get("/campaigns/{april}/messages"), "message") == "n"
+  })
+}
+
+test "withdrawn attempts are listed as they were, oldest withdrawal first" {
+  with_two_campaigns(ada => {
+    path = "/campaigns/{march}/withdrawn-attempts"
+    _ = admin().post("/accounts", `{"name":"bola","role":"admin"}`)
+    bola = with_token("bola", admin().post("/accounts/3/token", "").text_at("token"))
+    _ = send_attempts(ada, ["m,2,bulk,A1", "m,2,bulk,A2", "n,1,bulk,A3"])
+    expect withdraw(bola, ["m,2,bulk,A2", "m,2,bulk,A1", "m,2,bulk,A2"]).body == withdrew(2, 1)
+    wait(1h)
+    _ = send_attempts(ada, ["m,3,bulk,A1"])
+    _ = withdraw(admin(), ["n,1,bulk,A3", "m,3,bulk,A1"])
+
+    list = ada.get(path)
+    expect rows_of(list, "message parts reference withdrawn_by")
+      == ["m 2 A2 3", "m 2 A1 3", "n 1 A3 1", "m 3 A1 1"]
+    expect list.json_at("items.0").starts_with(
+      `{"message":"m","parts":2,"route":"bulk","reference":"A2","sent_at":"2027-03-01T08:00:00.000Z",`
+    )
+    expect list.text_at("items.1.withdrawn_at").starts_with("2027-03-01T09:00:")
+    expect list.text_at("items.2.withdrawn_at").starts_with("2027-03-01T10:00:")
+
+    next = ada.get("{path}?limit=3").text_at("next")
+    expect column(ada.get("{path}?after={next}"), "parts") == "3"
+    expect ada.get("/campaigns/{april}/withdrawn-attempts").json_at("items") == "[]"
+    expect ada.get("/campaigns/3/withdrawn-attempts").status() == 404
   })
 }
 

@@ -2,17 +2,19 @@
 // count it, and a copy is kept in a table that no figure is worked out from.
 import json { Json }
 import sql { Row }
-import server/db { Tx }
-import server/http { Staff }
+import server/db { Page, Tx }
+import server/http { SignedIn, Staff }
 import server/row_ids { Id }
 import server/verbs { Verbs }
 import ./access { Campaigns, Turn }
 import ./attempts { Sent }
 import ./campaigns
+import ./fields { Paging }
 import ./reconcile
 import ./uploads { Numbered }
 
 pub fn add_routes(edit router: http.Router<Text>) {
+  router.query("GET /campaigns/:id/withdrawn-attempts", list_withdrawn)
   router.with(uploads.limits, group => {
     group.write("POST /campaigns/:id/withdrawn-attempts", upload)
   })
@@ -84,4 +86,27 @@ fn withdraw(edit tx: Tx, turn: Turn, admin: Staff<Text>, matches: [Stored]) {
     where (carrier_id, reference) in (select * from unnest({carrier_ids}::bigint[], {references}::text[]))
     """)
   reconcile.unmatch_lines(edit tx, turn, carrier_ids, references)
+}
+
+data Withdrawn is Row {
+  id: Int = 0,  // Only for the list's order.
+  message: Text,
+  parts: Int,
+  route: Text,
+  reference: Text,
+  sent_at: Moment,
+  withdrawn_by: Int,
+  withdrawn_at: Moment,
+}
+
+Withdrawn is Json { skip id }
+
+fn list_withdrawn(
+  _: SignedIn<Text>,
+  edit tx: Tx,
+  id: Id<Campaigns>,
+  paging: Paging,
+) -> Page<Withdrawn> {
+  _ = campaigns.get(edit tx, id)
+  tx.page<Withdrawn>(access.withdrawn_attempts().where("campaign_id = {id}"), "id", paging.page())
 }
