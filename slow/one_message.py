@@ -8,12 +8,17 @@ sys.path.insert(0, str(Path(__file__).resolve().parent.parent / "test"))
 from harness import PORTS, call, files, servers_on
 
 ATTEMPTS = "/campaigns/1/attempts", "message,parts,route,reference,sent_at"
+WITHDRAWALS = "/campaigns/1/withdrawn-attempts", ATTEMPTS[1]
 WHEN = "2027-03-01T09:00:00Z"
 
 
 def fill_one_file(path, header, rows):
     """Uploads as many of the rows as fit in a file, and returns how many that was."""
     return call("POST", *next(files(path, header, rows)))["added"]
+
+
+def withdraw(rows):
+    return call("POST", *next(files(*WITHDRAWALS, rows)))["withdrawn"]
 
 
 def set_up():
@@ -29,8 +34,10 @@ def attempts_shown_for(message):
 
 
 def retry_on_every_line():
-    count = fill_one_file(*ATTEMPTS, [f"retried,255,d,{n},{WHEN}" for n in range(300_000)])
+    attempts = [f"retried,255,d,{n},{WHEN}" for n in range(300_000)]
+    count = fill_one_file(*ATTEMPTS, list(attempts))
     assert len(attempts_shown_for("retried")) == count
+    assert withdraw(attempts) == count
 
 
 def report_one_attempt_on_every_line():
@@ -52,6 +59,9 @@ def bill_one_attempt_on_every_line():
 
     call("POST", "/invoices/1/cancel")
     assert call("POST", "/invoices/2/disputes")["amount"] == -255
+
+    assert withdraw([f"billed,255,d,a,{WHEN}"]) == 1
+    assert call("GET", "/invoices/2")["totals"]["disputed"] == count
 
 
 with servers_on(PORTS[:1]):

@@ -749,6 +749,31 @@ test "a message is judged by the attempts that it has left, and only exact rows 
   })
 }
 
+test "a withdrawal needs a campaign and each of the columns, and skips a row that differs in any" {
+  with_two_campaigns(ada => {
+    (path, row) = ("/campaigns/{march}/withdrawn-attempts", "m,1,bulk,A1,2027-03-01T08:00:00Z")
+    _ = admin().post("/carriers/1/routes", terms("direct", "sent", "4"))
+    _ = send_attempts(ada, ["m,1,bulk,A1"])
+    expect withdraw(admin(), ["m,1,bulk,A1"], campaign: 3).status() == 404
+    expect upload(admin(), path, "message,parts,route,reference", ["m,1,bulk,A1"]).text_at("code")
+      == "missing_column"
+    for (right, wrong) in [
+      ("m,", "M,"),
+      (",1,", ",2,"),
+      ("bulk", "direct"),
+      ("bulk", "nowhere"),
+      ("A1", "a1"),
+      ("00Z", "00.000001Z"),
+    ] {
+      expect upload(admin(), path, attempt_columns, [row.replace(right, wrong)]).body
+        == withdrew(0, 1)
+    }
+
+    expect upload(admin(), path, attempt_columns, [row]).body == withdrew(1, 0)
+    expect ada.get("/campaigns/{march}/messages?outcome=withdrawn").status() == 400
+  })
+}
+
 test "withdrawn attempts are listed as they were, oldest withdrawal first" {
   with_two_campaigns(ada => {
     path = "/campaigns/{march}/withdrawn-attempts"
@@ -1132,6 +1157,32 @@ test "a note that races an upload goes by all of that file or none of it" {
   })
 }
 
+test "a retry that races the withdrawal of its message's only attempt is sold, and is all it costs" {
+  set_time_limit(5m)
+  with_campaign(ada => {
+    _ = send_attempts(ada, ["m1,1,mtn,a"])
+    _ = issue_credit(ada)
+    (withdrawal, sent) = race(admin(), (client, i) => if i == 0 {
+      withdraw(client, ["m1,1,mtn,a"])
+    } else {
+      send_attempts(client, ["m1,1,mtn,b"])
+    })
+
+    expect withdrawal.status() == 200 and sent.status() == 200
+    expect figures_of(ada) == ["m1 pending 5.0000 5.0000 0.0000 0.0000 2.0000"]
+    expect issue_credit(ada).text_at("code") == "nothing_to_issue"
+  })
+}
+
+test "when several admins withdraw an attempt at once, it's withdrawn once" {
+  with_campaign(ada => {
+    _ = send_attempts(ada, ["m1,1,mtn,a"])
+    expect tasks.map_index(3, _ => withdraw(admin(), ["m1,1,mtn,a"]).int_at("withdrawn")).sorted()
+      == [0, 0, 1]
+    expect column(ada.get("/campaigns/1/withdrawn-attempts"), "reference") == "a"
+  })
+}
+
 test "whatever fails, a file is saved whole or not at all, and a retry refunds once" {
   set_time_limit(5m)
   with_campaign(ada => {
@@ -1153,7 +1204,8 @@ test "whatever fails, a file is saved whole or not at all, and a retry refunds o
 // The records, their figures and the notices. Ids are left out, since a rollback uses some up.
 fn saved_rows() -> List<List<Text?>> {
   test_db.rows("""
-    select (reference, parts)::text from message
+    select (reference, parts, is_gone)::text from message
+    union all select (message, route, reference)::text from withdrawn_attempt
     union all select (carrier_id, reference, route_id)::text from attempt
     union all select receipt::text from receipt
     union all select (outcome, price, credit_due, accepted, disputed, not_invoiced)::text from assessment
@@ -1222,6 +1274,21 @@ test "whatever fails, a cancel frees its parts for the next invoice, or changes 
     expect fail_and_retry(ada, client => cancel_invoice(client, 1)).status() == 200
     expect count_of("select 1 from invoice_line where disputed > 0") == 0
     expect margin_of(ada) == "0.0000 2.0000 -2.0000 -2.0000"
+  })
+}
+
+test "whatever fails, attempts are withdrawn with all that followed from them, or not at all" {
+  set_time_limit(5m)
+  with_campaign(ada => {
+    _ = send_attempts(ada, ["m1,1,mtn,a", "m1,1,mtn,b", "m2,1,mtn,c"])
+    _ = add_invoice(ada, 1, "N1")
+    _ = send_lines(ada, 1, ["1,a,1,2", "2,b,1,2"])
+    expect fail_and_retry(admin(), client => withdraw(client, ["m1,1,mtn,b", "m2,1,mtn,c"]))
+        .status()
+      == 200
+    expect figures_of(ada) == ["m1 pending 5.0000 5.0000 2.0000 0.0000 0.0000"]
+    expect reasons(ada, 1) == "null unknown_attempt"
+    expect column(ada.get("/campaigns/1/withdrawn-attempts"), "reference") == "b c"
   })
 }
 
@@ -1297,6 +1364,27 @@ test "a new row counts, even after a whole batch of repeats" {
     expect cancel_invoice(ada, 1).status() == 200
     expect row_of(ada.get("/campaigns/1/margin"), fields)
       == "{5 * total}.0000 0.0000 0.0000 {3 * total}.0000"
+  })
+}
+
+test "a withdrawal of more than one batch takes effect whole, or not at all" {
+  set_time_limit(5m)
+  size = uploads.batch_size
+  with_campaign(ada => {
+    // The first message's retry is in the second batch.
+    _ = send_long_file(ada, :attempts, "m1,1,mtn,retry")
+    good = List.filled_by(size, i => good_row(:attempts, i + 1))
+    rows = good.map(row => row[..])
+    before = saved_rows()
+    expect withdraw(admin(), rows + ["m1,0,mtn,retry"]).text_at("error").contains("ine {size + 2}")
+    expect saved_rows() == before
+
+    expect withdraw(admin(), rows + [rows[0], "m1,1,mtn,retry"]).body == withdrew(size + 1, 1)
+    expect figures_of(ada).is_empty()
+
+    // A name that's used again is still split only once.
+    expect send_attempts(ada, ["m1,2,mtn,a", "m1,1,mtn,b"]).text_at("code") == "parts_differ"
+    expect send_long_file(ada, :attempts, "m1,2,mtn,retry").text_at("code") == "parts_differ"
   })
 }
 

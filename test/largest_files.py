@@ -67,6 +67,12 @@ def settle():
     assert call("POST", "/invoices/1/disputes")["amount"] == -9 * fours
     assert call("GET", "/margins")["items"][0]["totals"]["not_invoiced"] == 15 * fours
 
+    withdrawals = files("/campaigns/1/withdrawn-attempts", "message,parts,route,reference,sent_at", attempts)
+    assert sum(call("POST", *file)["withdrawn"] for file in withdrawals) == len(attempts)
+    assert count_items("/campaigns/1/withdrawn-attempts") == len(attempts)
+    assert count_items("/campaigns/1/messages") == 0
+    assert call("POST", "/campaigns/1/credit-notes")["amount"] == -10 * fours
+
 
 with servers_on(PORTS):
     settle()

@@ -26,9 +26,13 @@ def upload(path, header, rows):
         call("POST", *file)
 
 
-def send_attempts(n, messages):
+def send_attempts(n, messages, to="attempts"):
     rows = [f"m{i},1,{n},r{i},{WHEN}" for i in messages]
-    upload(f"/campaigns/{n}/attempts", "message,parts,route,reference,sent_at", rows)
+    upload(f"/campaigns/{n}/{to}", "message,parts,route,reference,sent_at", rows)
+
+
+def withdraw(n, messages):
+    send_attempts(n, messages, to="withdrawn-attempts")
 
 
 def send_receipts(n, messages):
@@ -103,6 +107,12 @@ for path in ["/campaigns/2/margin", "/margins", "/invoices/2"]:
 expect_to_read(MESSAGES // 2, call, "GET", "/campaigns/2/messages/m1")
 for send in UPLOADS:
     expect_to_read(MESSAGES // 2, send, 2, range(MESSAGES - 9, MESSAGES + 11))
+expect_to_read(MESSAGES // 2, withdraw, 2, range(MESSAGES + 1, MESSAGES + 21))
 
 expect_to_read(100 * MESSAGES, call, "POST", "/invoices/2/cancel")
+
+expect_to_read(100 * MESSAGES, withdraw, 2, range(1, MESSAGES + 1))
+expect_to_read(10 * MESSAGES, read_list, "/campaigns/2/withdrawn-attempts", MESSAGES + 10)
+expect_to_read(10 * MESSAGES, read_list, "/campaigns/2/messages", 0)
+expect_to_read(100 * MESSAGES, call, "POST", "/campaigns/2/credit-notes")
 assert not too_many, too_many

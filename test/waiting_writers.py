@@ -52,6 +52,7 @@ with servers_on(PORTS[:1]), ThreadPoolExecutor(WRITERS + 1) as callers:
         ("/campaigns/{}/credit-notes", None),
         ("/invoices/{}/disputes", None),
         ("/invoices/{}/cancel", None),
+        ("/campaigns/{}/withdrawn-attempts", "message,parts,route,reference,sent_at"),
     ]:
         with turn_held():
             writes = [callers.submit(call, "POST", path.format(n), body) for n in ids]
