@@ -801,6 +801,73 @@ test "withdrawn attempts are listed as they were, oldest withdrawal first" {
   })
 }
 
+// ## Receipts from before their attempt
+
+const receipt_columns: Str = "reference,part,status,reported_at"
+
+// Message "s" has a delivery that's dated seven years before its attempt, and then a failure.
+fn expect_old_delivery_to_be_ignored(client: TestClient) {
+  expect figures_of(client) == ["s failed 6.0000 6.0000 0.0000 2.0000 0.0000"]
+  expect verdicts(client) == ["2.0000 not_billable"]
+  expect client.get("/campaigns/{march}/messages/s").json_at("attempts.0.receipts")
+    == `[{"part":1,"status":"failed","reported_at":"2027-03-01T08:00:00.000Z"}]`
+  expect unmatched_receipts(client) == ["S1 delivered"]
+}
+
+test "a delivery from years before its attempt doesn't make the customer pay" {
+  is_attempt_first = each(true, false)
+  with_two_campaigns(ada => {
+    if is_attempt_first { _ = send_attempts(ada, ["s,1,bulk,S1"]) }
+    _ = upload(ada, "/carriers/1/receipts", receipt_columns, [
+      "S1,1,delivered,2020-03-01T09:00:00+01:00",
+      "S1,1,failed,2027-03-01T09:00:00+01:00",
+    ])
+    if not is_attempt_first { _ = send_attempts(ada, ["s,1,bulk,S1"]) }
+    _ = send_lines(ada, 1, ["1,S1,1,2"])
+    expect_old_delivery_to_be_ignored(ada)
+  })
+}
+
+test "a receipt from exactly 24 hours before its attempt counts, and none from earlier" {
+  with_two_campaigns(ada => {
+    _ = send_attempts(ada, ["p,1,bulk,P1", "q,1,bulk,Q1", "r,1,bulk,R1"])
+    _ = upload(ada, "/carriers/1/receipts", receipt_columns, [
+      "P1,1,delivered,2027-02-28T08:00:00Z",
+      "Q1,1,delivered,2027-02-28T07:59:59Z",
+      "R1,1,failed,2027-02-28T07:59:59Z",
+    ])
+    expect outcomes(ada) == "delivered pending pending"
+    expect unmatched_receipts(ada) == ["Q1 delivered", "R1 failed"]
+    for (message, shown) in [("p", 1), ("q", 0), ("r", 0)] {
+      expect ada.get("/campaigns/{march}/messages/{message}").int_at("attempts.0.receipts.size")
+        == shown
+    }
+  })
+}
+
+// As an older build left them, when a receipt's date decided nothing.
+const rows_with_an_old_delivery: Sql = """
+  insert into customer values (1, 'Eko Bank');
+  insert into contract values (1, 1, '2027', 'delivered', 6);
+  insert into campaign values (1, 1, 'March');
+  insert into carrier values (1, 'MTN');
+  insert into route values (1, 1, 'bulk', 'delivered', 2);
+  insert into message values (1, 1, 's', 1);
+  insert into attempt values (1, 'S1', 1, 1, '2027-03-01T09:00:00+01:00');
+  insert into receipt values
+    (1, 'S1', 1, 'delivered', '2020-03-01T09:00:00+01:00'),
+    (1, 'S1', 1, 'failed', '2027-03-01T09:00:00+01:00');
+  insert into assessment values (1, 1, 'delivered', 6, 0, 2, 0, 0);
+  insert into invoice values (1, 1, 'N1');
+  insert into invoice_line values (1, 1, 1, 'S1', 1, 2, 0, null)
+  """
+
+test "a stored delivery from years before its attempt stops counting at an upgrade" {
+  test_db.run(main, database.Migrations.steps[..26], inserts: [rows_with_an_old_delivery], () => {
+    expect_old_delivery_to_be_ignored(admin())
+  })
+}
+
 // ## The server against a plain model
 
 const campaign_ids = [1, 2]
