@@ -6,7 +6,13 @@ import ./audit { Audit, Charge, Verdict }
 import ./contracts { CarrierTerms, CustomerTerms, Naira, parts_owed }
 import ./outcome { Outcome, Parts, Receipt, all_arrived, any_lost, are_among }
 
-pub data Attempt { terms: CarrierTerms, receipts: List<Receipt>, charges: List<Charge> }
+pub data Attempt {
+  terms: CarrierTerms,
+  sent_at: Moment,
+  receipts: List<Receipt>,
+  charges: List<Charge>,
+}
+
 pub data Message { parts: Parts, terms: CustomerTerms, attempts: List<Attempt> }
 
 pub data Figures is Json, Row {
@@ -21,12 +27,17 @@ pub data Figures is Json, Row {
 // `verdicts` has a list for each attempt, with a verdict for each of its charges.
 pub data Assessment { figures: Figures, verdicts: List<List<Verdict>> }
 
+// The receipts that aren't dated more than 24 hours before their attempt.
+spec fn timely(attempt: Attempt) -> [Receipt] {
+  attempt.receipts.filter(receipt => attempt.sent_at - receipt.reported_at <= 24h)
+}
+
 spec fn is_delivered(message: Message) -> Bool {
-  any attempt in message.attempts { all_arrived(message.parts, attempt.receipts) }
+  any attempt in message.attempts { all_arrived(message.parts, timely(attempt)) }
 }
 
 spec fn has_failed(message: Message) -> Bool {
-  every attempt in message.attempts { any_lost(message.parts, attempt.receipts) }
+  every attempt in message.attempts { any_lost(message.parts, timely(attempt)) }
 }
 
 spec fn customer_owes(message: Message) -> Bool {
@@ -38,18 +49,18 @@ spec fn customer_owes(message: Message) -> Bool {
 }
 
 spec fn is_billed_honestly(attempt: Attempt, parts: Int) -> Bool {
-  owed = parts_owed(attempt.terms.rule, parts, attempt.receipts)
+  owed = parts_owed(attempt.terms.rule, parts, timely(attempt))
   audit.is_honest(attempt.charges, owed, attempt.terms.price_per_part)
 }
 
 spec fn is_not_discounted(attempt: Attempt, parts: Int) -> Bool {
-  owed = parts_owed(attempt.terms.rule, parts, attempt.receipts)
+  owed = parts_owed(attempt.terms.rule, parts, timely(attempt))
   audit.has_no_discount(attempt.charges, parts - owed, attempt.terms.price_per_part)
 }
 
 spec fn contract_cost(message: Message) -> Naira {
   message.attempts.sum(attempt => {
-    attempt.terms.price_per_part * parts_owed(attempt.terms.rule, message.parts, attempt.receipts)
+    attempt.terms.price_per_part * parts_owed(attempt.terms.rule, message.parts, timely(attempt))
   })
 }
 
@@ -76,7 +87,7 @@ pub fn assess(message: Message) -> Assessment {
     audit.dispute_just_the_excess(
       result.verdicts[i],
       attempt.charges,
-      parts_owed(attempt.terms.rule, message.parts, attempt.receipts),
+      parts_owed(attempt.terms.rule, message.parts, timely(attempt)),
       attempt.terms.price_per_part,
     )
   }
@@ -98,7 +109,7 @@ pub fn assess(message: Message) -> Assessment {
 
   // Each billable part that no line has billed or waived is still owed, at its own route's price.
   claim result.figures.not_invoiced == message.attempts.sum(attempt => {
-    owed = parts_owed(attempt.terms.rule, message.parts, attempt.receipts)
+    owed = parts_owed(attempt.terms.rule, message.parts, timely(attempt))
     attempt.terms.price_per_part * audit.parts_to_come(attempt.charges, message.parts, owed)
   })
 
@@ -130,19 +141,19 @@ fn add_up(parts: Parts, terms: CustomerTerms, state: Outcome, audits: [Audit]) -
   Assessment { figures, verdicts: audits.map(each => copy each.verdicts) }
 }
 
-spec fn differ_only_in_receipt_order(a: Attempt, b: Attempt) -> Bool {
+spec fn have_the_same_evidence(a: Attempt, b: Attempt) -> Bool {
   a.terms == b.terms
+    and a.sent_at == b.sent_at
     and a.charges == b.charges
-    and are_among(a.receipts, b.receipts)
-    and are_among(b.receipts, a.receipts)
+    and are_among(timely(a), b.receipts)
+    and are_among(timely(b), a.receipts)
 }
 
-// Shuffling or repeating receipts changes no outcome, credit, cost or dispute.
-pub proof fn receipt_order_is_ignored(a: Message, b: Message) {
+// Shuffling or repeating receipts changes no outcome, credit, cost or dispute, and nor does adding
+// any that are dated more than 24 hours before their attempt.
+pub proof fn order_and_early_receipts_are_ignored(a: Message, b: Message) {
   require a.parts == b.parts and a.terms == b.terms and a.attempts.size == b.attempts.size
-  require every i in 0..a.attempts.size {
-    differ_only_in_receipt_order(a.attempts[i], b.attempts[i])
-  }
+  require every i in 0..a.attempts.size { have_the_same_evidence(a.attempts[i], b.attempts[i]) }
 
   claim assess(a) == assess(b)
 
@@ -157,9 +168,9 @@ pub proof fn receipt_order_is_ignored(a: Message, b: Message) {
 }
 
 proof fn same_review(parts: Parts, a: Attempt, b: Attempt) {
-  require differ_only_in_receipt_order(a, b)
+  require have_the_same_evidence(a, b)
 
   claim a.review(parts) == b.review(parts)
 
-  prove parts_owed(a.terms.rule, parts, a.receipts) == parts_owed(a.terms.rule, parts, b.receipts)
+  prove parts_owed(a.terms.rule, parts, timely(a)) == parts_owed(a.terms.rule, parts, timely(b))
 }

@@ -3,9 +3,14 @@ import ./outcome { Status }
 
 // A two-part attempt at 2.00 a part, which the carrier has billed in full.
 fn billed_attempt(rule: CarrierRule, first: Status, second: Status) -> Attempt {
+  now = Moment.epoch()
   Attempt {
     terms: CarrierTerms { rule, price_per_part: 2 },
-    receipts: [Receipt { part: 1, status: first }, Receipt { part: 2, status: second }],
+    sent_at: now,
+    receipts: [
+      Receipt { part: 1, status: first, reported_at: now },
+      Receipt { part: 2, status: second, reported_at: now },
+    ],
     charges: [Charge { parts: 2, amount: 4 }],
   }
 }

@@ -12,7 +12,10 @@ test "each customer rule refunds its own outcomes" {
 // The billable parts of a three-part attempt, under each of the carrier rules in turn.
 fn owed_for(statuses: [outcome.Status]) -> List<Int> {
   var receipts = List<Receipt>()
-  for index, status in statuses { receipts.push(Receipt { part: index + 1, status }) }
+  for index, status in statuses {
+    receipts.push(Receipt { part: index + 1, status, reported_at: Moment.epoch() })
+  }
+
   CarrierRule.all.map(rule => Int(rule.billable_parts(3, receipts)))
 }
 

@@ -924,9 +924,11 @@ fn expect_added(reply: Reply, added: Int, rows: Int) {
   expect reply.body == counts(added, rows - added)
 }
 
+fn time_at(hour: Int) -> Moment { Moment.from_seconds(1_803_888_000) + 1h * hour }
+
 fn send_tries(client: TestClient, path: Str, rows: [Try]) -> Reply {
   lines = rows.map(row => {
-    "{row.message},{row.parts},route {row.route},{row.reference},2027-03-01T09:00:00+01:00"
+    "{row.message},{row.parts},route {row.route},{row.reference},{time_at(row.hour)}"
   })
 
   upload(client, path, attempt_columns, lines.map(line => line[..]))
@@ -948,11 +950,11 @@ fn send_random_attempts(ada: TestClient, edit expected: Model, edit rng: random.
   add_tries(ada, edit expected, campaign, attempts.map(attempt => (attempt, tries[attempt])))
 }
 
-// Uploads an attempt to any campaign, as any message, with any number of parts.
+// Uploads an attempt to any campaign, as any message, with any number of parts and another time.
 fn misfile_random_attempt(ada: TestClient, edit expected: Model, edit rng: random.Rng) {
   (attempt, campaign) = (rng.below(tries.size), 1 + rng.below(2))
   message = model.message_names[rng.below(2)]
-  row = Try { ..tries[attempt], campaign, message, parts: 1 + rng.below(3) }
+  row = Try { ..tries[attempt], campaign, message, parts: 1 + rng.below(3), hour: rng.below(3) - 1 }
   add_tries(ada, edit expected, campaign, [(attempt, row)])
 }
 
@@ -966,6 +968,7 @@ fn withdraw_random_attempts(edit expected: Model, edit rng: random.Rng) {
       0 => row.message = model.message_names[rng.below(2)]
       1 => row.parts = 1 + rng.below(3)
       2 => row.route = 1 + rng.below(5)
+      3 => row.hour += 1
       else => {}
     }
 
@@ -984,17 +987,12 @@ fn send_random_receipts(ada: TestClient, edit expected: Model, edit rng: random.
   for attempt in draw_attempts(edit rng, 5, sent => carrier_of(sent.route) == carrier) {
     status = if rng.below(3) == 0 { Status.delivered } else { Status.all[rng.below(5)] }
     part = 1 + rng.below(if rng.below(5) == 0 { 4 } else { tries[attempt].parts })
-    hour = rng.below(3)
-    rows.push("{tries[attempt].reference},{part},{status.name},2027-03-01T1{hour}:00:00Z")
+    hour = [2, 3, 4, 2, 3, 4, 40_000, -23, -24, -25, -26, -60_000][rng.below(12)]
+    rows.push("{tries[attempt].reference},{part},{status.name},{time_at(hour)}")
     expected.reports.add(Report { attempt, part, status: status.name, hour })
   }
 
-  reply = upload(
-    ada,
-    "/carriers/{carrier}/receipts",
-    "reference,part,status,reported_at",
-    rows.map(row => row[..]),
-  )
+  reply = upload(ada, "/carriers/{carrier}/receipts", receipt_columns, rows.map(row => row[..]))
   expect_added(reply, expected.reports.size - had, rows.size)
 }
 
@@ -1043,6 +1041,13 @@ fn compare_figures(ada: TestClient, expected: Model) {
   for id in invoice_ids {
     expect rows_of(ada.get("/invoices/{id}/lines"), model.line_fields) == expected.lines(id)
     expect row_of(ada.get("/invoices/{id}"), model.balance_fields) == expected.balance(id)
+  }
+}
+
+fn compare_unmatched(ada: TestClient, expected: Model) {
+  for id in 1..=2 {
+    expect rows_of(ada.get("/carriers/{id}/unmatched-receipts?limit=1000"), model.unmatched_fields)
+      == expected.unmatched(id)
   }
 }
 
@@ -1098,6 +1103,7 @@ test "uploads and withdrawals in any order give the model's outcomes, credits, d
       }
 
       if step % 8 == 0 { settle(ada, edit expected, edit issued) }
+      if step % 8 == 4 { compare_unmatched(ada, expected) }
       compare_figures(ada, expected)
     }
 

@@ -1,8 +1,16 @@
 // A slow, plain model of the service, which main.tests compares it with. It's written from SPEC.md
 // and NOTES.md, and calls none of the program's code. Its amounts are in ten-thousandths of a
-// naira, and it shows each row of a reply as its fields with spaces between them.
+// naira, its times are in hours, and it shows each row of a reply as its fields with spaces between
+// them.
 
-pub data Try { campaign: Int, message: Text, parts: Int, route: Int, reference: Text }
+pub data Try {
+  campaign: Int,
+  message: Text,
+  parts: Int,
+  route: Int,
+  reference: Text,
+  hour: Int = 0,
+}
 
 // All the attempts that there may be, as they should be uploaded. The carriers use the same
 // references, and the campaigns the same names for their messages.
@@ -73,10 +81,29 @@ pub fn Model.withdraw(edit self, campaign: Int, row: Try) {
 
 pub fn Model.as_sent(self, attempt: Int) -> Try { @sent.get(attempt) else tries[attempt] }
 
+fn Model.is_too_old(self, report: Report) -> Bool {
+  report.hour + 24 < @as_sent(report.attempt).hour
+}
+
+pub const unmatched_fields: Str = "reference part status"
+
+pub fn Model.unmatched(self, carrier: Int) -> List<Text> {
+  var rows = List<Text>()
+  for report in @reports {
+    sent = @as_sent(report.attempt)
+    is_matched = @sent.has(report.attempt) and report.part <= sent.parts and not @is_too_old(report)
+    if carrier_of(sent.route) == carrier and not is_matched {
+      rows.push("{sent.reference} {report.part} {report.status}")
+    }
+  }
+
+  rows.sorted()
+}
+
 fn Model.state_of_part(self, attempt: Int, part: Int) -> Str {
   var state: Str = "pending"
   for report in @reports {
-    if report.attempt != attempt or report.part != part { continue }
+    if report.attempt != attempt or report.part != part or @is_too_old(report) { continue }
     if report.status == "delivered" { return "delivered" }
     if report.status != "enroute" { state = "failed" }
   }

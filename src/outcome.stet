@@ -12,7 +12,7 @@ pub Status is Csv
 pub Status is Json
 pub Status is Row
 
-pub data Receipt { part: Parts, status: Status }
+pub data Receipt { part: Parts, status: Status, reported_at: Moment }
 
 pub type Outcome = delivered | failed | pending
 pub Outcome is Json

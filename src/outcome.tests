@@ -1,15 +1,19 @@
-fn arrived(part: Parts) -> Receipt { Receipt { part, status: :delivered } }
-fn lost(part: Parts) -> Receipt { Receipt { part, status: :failed } }
+fn receipt(part: Parts, status: Status) -> Receipt {
+  Receipt { part, status, reported_at: Moment.epoch() }
+}
+
+fn arrived(part: Parts) -> Receipt { receipt(part, :delivered) }
+fn lost(part: Parts) -> Receipt { receipt(part, :failed) }
 
 test "a message is pending until a final receipt comes" {
   expect of_message(1, [[]]) == :pending
-  expect of_message(1, [[Receipt { part: 1, status: :enroute }]]) == :pending
+  expect of_message(1, [[receipt(1, :enroute)]]) == :pending
   expect of_message(2, [[arrived(1)]]) == :pending
 }
 
 test "one lost part fails the attempt" {
   status = each(Status.failed, Status.expired, Status.rejected)
-  expect of_message(3, [[arrived(1), Receipt { part: 2, status }]]) == :failed
+  expect of_message(3, [[arrived(1), receipt(2, status)]]) == :failed
 }
 
 test "a delivery wins over a failure, in either order" {

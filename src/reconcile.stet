@@ -51,7 +51,7 @@ pub data Line is Row {
 }
 
 data MessageRow is Row { id: Int, campaign_id: Int, parts: Parts, terms: CustomerTerms }
-data AttemptRow is Row { message_id: Int, key: AttemptKey, terms: CarrierTerms }
+data AttemptRow is Row { message_id: Int, key: AttemptKey, terms: CarrierTerms, sent_at: Moment }
 data ReceiptRow is Row { key: AttemptKey, receipt: Receipt }
 data AssessmentRow is Row { message_id: Int, campaign_id: Int, figures: Figures }
 
@@ -72,6 +72,7 @@ fn reassess_batch(edit tx: Tx, turn: Turn, ids: [Int]) {
       terms: message.terms,
       attempts: tries.map(attempt => Attempt {
         terms: attempt.terms,
+        sent_at: attempt.sent_at,
         receipts: (receipts.get(attempt.key) else []).map(row => row.receipt),
         charges: (lines.get(attempt.key) else []).map(line => line.charge),
       }),
@@ -142,18 +143,21 @@ fn load_messages(edit tx: Tx, ids: [Int]) -> List<MessageRow> {
 
 fn load_attempts(edit tx: Tx, ids: [Int]) -> List<AttemptRow> {
   tx.all<AttemptRow>("""
-    select message_id, attempt.carrier_id, reference, rule, price_per_part
+    select message_id, attempt.carrier_id, reference, rule, price_per_part, sent_at
     from {access.attempts()} join {access.routes()} on route.id = route_id
     where message_id = any({ids})
     """)
 }
 
+// Of those that differ only in their dates, the latest counts if any does, so it stands for them
+// all.
 fn load_receipts(edit tx: Tx, ids: [Int]) -> List<ReceiptRow> {
   tx.all<ReceiptRow>("""
-    select carrier_id, reference, part, status
+    select carrier_id, reference, part, status, reported_at
     from {access.attempts()}, lateral (
-      select distinct part, status from {access.receipts()}
-      where receipt.carrier_id = attempt.carrier_id and receipt.reference = attempt.reference) found
+      select part, status, max(reported_at) as reported_at from {access.receipts()}
+      where receipt.carrier_id = attempt.carrier_id and receipt.reference = attempt.reference
+      group by part, status) found
     where message_id = any({ids})
     """)
 }
