@@ -3,7 +3,7 @@
 ## Open questions for the owner
 SPEC.md is silent on these. Each says what the program does until someone decides otherwise.
 
-- **What if receipts for one part disagree?** A `delivered` receipt wins over any failure, whichever is dated or uploaded later. So a carrier can't take a delivery back, and one that's dated before its attempt counts too.
+- **What if receipts for one part disagree?** A `delivered` receipt wins over any failure, whichever is dated or uploaded later. So a carrier can't take a delivery back.
 - **Does a receipt ever come too late?** No. If one shows that a refunded message was delivered after all, the next credit note takes that refund back. Otherwise what a customer pays would depend on when the receipts were uploaded.
 - **Which rules do the real contracts have?** Customers pay for messages that were sent, that weren't reported failed, or that were delivered. Carriers are paid by the same three rules, or for each delivered part. There are no volume tiers, taxes or prices by network.
 - **Can a retry split a message into a different number of parts?** It's assumed not, and such an upload is refused, since the message would have two prices.
@@ -18,6 +18,7 @@ SPEC.md is silent on these. Each says what the program does until someone decide
 6. Credits, disputes and margins always agree with the same records. An upload is saved whole, with all that follows from it, or not at all.
 7. A note or a notice is final, and its amount is the sum of its lines. What's been raised on an invoice line stays between nothing and what it billed.
 8. After a withdrawal, every outcome, refund due, cost, dispute and margin is what it would be had those attempts never been uploaded.
+9. No receipt dated more than 24 hours before its attempt changes any figure, whichever was uploaded first.
 
 ## Other rules
 - A message is taken to be sold at its parts times the contract's price. The service issues credits against that, and doesn't invoice customers or record payments.

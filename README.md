@@ -51,7 +51,7 @@ Every route but `GET /healthz` needs a bearer token. Only an admin may use /acco
 | `POST /invoices/:id/lines` | Uploads invoice lines. `item` is a line's number on its invoice |
 | `GET /campaigns/:id/messages?outcome=` | Each message's outcome (`delivered`, `failed` or `pending`) and money |
 | `GET /campaigns/:id/messages/:message` | One message, with its attempts, receipts and invoice lines |
-| `GET /carriers/:id/unmatched-receipts` | Receipts that match no part of any attempt |
+| `GET /carriers/:id/unmatched-receipts` | Receipts that match no part of any attempt, or are dated too early |
 | `GET /invoices/:id`, `/invoices/:id/lines?disputed=` | What's accepted and disputed, and why |
 | `POST /invoices/:id/cancel` | Stops an invoice's lines from counting |
 | `POST /campaigns/:id/credit-notes` | Issues the difference between what's due and what has been credited |
@@ -61,6 +61,8 @@ Every route but `GET /healthz` needs a bearer token. Only an admin may use /acco
 | `GET /campaigns/:id/margin`, `/margins` | Revenue, cost and margin, for one campaign or for all |
 
 An upload is CSV of up to 8 MiB, with the columns shown above, and others are ignored. Send a larger one in several files. It's saved whole or not at all, and is safe to send again. Lists take `limit` and `after`, and return `items` and `next`. Amounts are in naira, to four places.
+
+A receipt that's dated more than 24 hours before its attempt's `sent_at` counts for nothing, for customer or carrier, whatever its status. Exactly 24 hours still counts, since clocks differ. One that's too early is kept, and is listed as unmatched instead of being shown with the message.
 
 | Rule | A customer pays for a message | A carrier is paid for an attempt's |
 |-|-|-|
@@ -75,7 +77,7 @@ Uploads, notes and notices take turns, across all copies of the server, and read
 **Proved,** for one message, given its records:
 - The customer pays its price once or not at all, however many attempts it had, and is due a refund just when the contract's rule says.
 - It's delivered just when all its parts arrived on one attempt. No later receipt or attempt undoes that.
-- Reordering or repeating its receipts changes no outcome, credit, cost or dispute.
+- Reordering or repeating its receipts changes no outcome, credit, cost or dispute. Nor does a receipt that's dated more than 24 hours before its attempt, and every other one counts. Which list shows it is only tested.
 - Its cost, invoiced or not, never exceeds what the carriers' contracts allow. It's exactly that, unless a carrier gave a discount or waived a billable part.
 - All that a carrier billed is either accepted or disputed.
 - A line is disputed for just what it asks beyond the price of the billable parts that are left, and with the reason that NOTES.md gives. An earlier line uses up the parts that it names, however little it asks, unless it's free.

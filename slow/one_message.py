@@ -44,7 +44,8 @@ def report_one_attempt_on_every_line():
     fill_one_file(*ATTEMPTS, [f"reported,255,d,b,{WHEN}"])
     receipts = [f"b,{n % 255 + 1},failed,{2000 + n // 255}{WHEN[4:]}" for n in range(300_000)]
     count = fill_one_file("/carriers/1/receipts", "reference,part,status,reported_at", receipts)
-    assert len(attempts_shown_for("reported")[0]["receipts"]) == count
+    timely = [row for row in receipts[:count] if row.split(",")[3] >= WHEN]
+    assert len(attempts_shown_for("reported")[0]["receipts"]) == len(timely)
 
 
 def bill_one_attempt_on_every_line():

@@ -64,8 +64,13 @@ spec fn contract_cost(message: Message) -> Naira {
   })
 }
 
+fn Attempt.receipts_that_count(self) -> List<Receipt> {
+  @receipts.filter(receipt => outcome.is_timely(receipt.reported_at, @sent_at))
+}
+
 fn Attempt.review(self, parts: Parts) -> Audit {
-  audit.review(@charges, parts, @terms.rule.billable_parts(parts, @receipts), @terms.price_per_part)
+  billable = @terms.rule.billable_parts(parts, @receipts_that_count())
+  audit.review(@charges, parts, billable, @terms.price_per_part)
 }
 
 pub fn assess(message: Message) -> Assessment {
@@ -123,7 +128,7 @@ pub fn assess(message: Message) -> Assessment {
 }
 
 fn Message.outcome(self) -> Outcome {
-  outcome.of_message(@parts, @attempts.map(attempt => copy attempt.receipts))
+  outcome.of_message(@parts, @attempts.map(attempt => attempt.receipts_that_count()))
 }
 
 fn Message.audits(self) -> List<Audit> { @attempts.map(attempt => attempt.review(@parts)) }
@@ -145,8 +150,8 @@ spec fn have_the_same_evidence(a: Attempt, b: Attempt) -> Bool {
   a.terms == b.terms
     and a.sent_at == b.sent_at
     and a.charges == b.charges
-    and are_among(timely(a), b.receipts)
-    and are_among(timely(b), a.receipts)
+    and are_among(timely(a), timely(b))
+    and are_among(timely(b), timely(a))
 }
 
 // Shuffling or repeating receipts changes no outcome, credit, cost or dispute, and nor does adding
@@ -157,7 +162,14 @@ pub proof fn order_and_early_receipts_are_ignored(a: Message, b: Message) {
 
   claim assess(a) == assess(b)
 
-  prove a.outcome() == b.outcome()
+  prove a.outcome() == b.outcome() by {
+    outcome.order_and_repeats_are_ignored(
+      a.parts,
+      a.attempts.map(attempt => attempt.receipts_that_count()),
+      b.attempts.map(attempt => attempt.receipts_that_count()),
+    )
+  }
+
   prove every i in 0..a.attempts.size {
     a.attempts[i].review(a.parts) == b.attempts[i].review(a.parts)
   } by {

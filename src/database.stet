@@ -266,5 +266,14 @@ pub Migrations is db.Schema {
       "index_gone_messages",
       "create index concurrently if not exists gone_message_by_campaign on message (campaign_id) where is_gone",
     ),
+    db.step(
+      "reassess_early_receipts",
+      """
+        insert into stale_message
+        select message_id from attempt join receipt using (carrier_id, reference)
+        where sent_at - reported_at > interval '24 hours'
+        on conflict do nothing
+        """,
+    ),
   ]
 }

@@ -114,7 +114,9 @@ fn load_evidence(edit tx: Tx, tries: Rows<Attempt>) -> List<Evidence> {
     key = AttemptKey { carrier_id: attempt.carrier_id, reference: attempt.reference }
     Evidence {
       attempt,
-      receipts: (receipts.get(key) else []).map(row => row.receipt),
+      receipts: (receipts.get(key) else [])
+        .map(row => row.receipt)
+        .filter(receipt => outcome.is_timely(receipt.reported_at, attempt.sent_at)),
       invoice_lines: (lines.get(key) else []).map(row => row.line),
     }
   })

@@ -1,5 +1,5 @@
 // What happened to a message, going by its delivery receipts. Only which receipts exist matters,
-// and never when they came or how often.
+// and never when they were uploaded or how often.
 import csv { Csv }
 import json { Json }
 import sql { Row }
@@ -13,6 +13,14 @@ pub Status is Json
 pub Status is Row
 
 pub data Receipt { part: Parts, status: Status, reported_at: Moment }
+
+// How far a carrier's clock may be behind ours.
+pub const clock_allowance = 24h
+
+// A receipt that's dated any earlier can't be about this attempt, so it counts for nothing.
+pub fn is_timely(reported_at: Moment, sent_at: Moment) -> Bool {
+  sent_at - reported_at <= clock_allowance
+}
 
 pub type Outcome = delivered | failed | pending
 pub Outcome is Json
@@ -42,8 +50,8 @@ pub spec fn any_lost(parts: Int, receipts: [Receipt]) -> Bool {
   any part in 1..=parts { is_lost(receipts, part) }
 }
 
-// `receipts` are those of one attempt. A delivery wins over a failure, since carriers go on trying
-// after they have reported one.
+// `receipts` are one attempt's timely ones. A delivery wins over a failure, since carriers go on
+// trying after they have reported one.
 pub fn of_part(receipts: [Receipt], part: Int) -> Outcome {
   claim (result is :delivered) == has_arrived(receipts, part)
   claim (result is :failed) == is_lost(receipts, part)

@@ -21,7 +21,6 @@ pub fn add_routes(edit router: http.Router<Text>) {
   })
 }
 
-// The time is kept as evidence, and decides nothing.
 data Report is Csv, Json, Row {
   reference: Reference,
   part: Parts,
@@ -48,7 +47,8 @@ fn upload(_: SignedIn<Text>, id: Id<Carriers>, body: http.TextBody) -> Counts {
   })
 }
 
-// These are for an attempt that we don't have, or for a part that its message doesn't.
+// These are for an attempt that we don't have, or for a part that its message doesn't, or are dated
+// too long before their attempt.
 fn list_unmatched(
   _: SignedIn<Text>,
   edit tx: Tx,
@@ -62,6 +62,7 @@ fn list_unmatched(
       select 1 from {access.attempts()} join {access.messages()} on message.id = attempt.message_id
       where attempt.carrier_id = receipt.carrier_id and attempt.reference = receipt.reference
         and receipt.part <= message.parts
+        and attempt.sent_at - receipt.reported_at <= {outcome.clock_allowance}
       offset 0)
     """
   tx.page<Report>(unmatched, "reference, part, status, reported_at", paging.page())
