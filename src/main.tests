@@ -550,6 +550,29 @@ test "a charge is disputed once, and withdrawn if a late receipt justifies it" {
   })
 }
 
+test "a carrier is told when only the reason for a dispute has changed" {
+  with_two_campaigns(ada => {
+    _ = send_lines(ada, 1, ["1,U1,1,2"])
+    expect issue_dispute(ada, 1).json_at("amount") == "2.0000"
+    _ = send_attempts(ada, ["u,1,bulk,U1"])
+    _ = send_receipts(ada, 1, ["U1,1,failed"])
+    notice = issue_dispute(ada, 1)
+    expect notice.status() == 201 and row_of(notice, "lines amount") == "1 0.0000"
+    expect ada.get("/invoices/1").json_at("raised") == "2.0000"
+    expect issue_dispute(ada, 1).status() == 409
+
+    _ = withdraw(admin(), ["u,1,bulk,U1"])
+    expect issue_dispute(ada, 1).status() == 201
+    for (id, line) in [
+      (1, "1 unknown_attempt 2.0000"),
+      (2, "1 not_billable 0.0000"),
+      (3, "1 unknown_attempt 0.0000"),
+    ] {
+      expect rows_of(ada.get("/disputes/{id}/lines"), "item reason amount") == [line]
+    }
+  })
+}
+
 // A notice with one line, which is for the first item of invoice 1.
 fn forged_notice(lines: Int, total: Int, amount: Int, invoice: Int = 1) -> sql.Statement {
   """
