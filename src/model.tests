@@ -35,6 +35,8 @@ pub data Terms { rule: Text, price: Int }
 pub data Report { attempt: Int, part: Int, status: Text, hour: Int }
 pub data Bill { invoice: Int, item: Int, attempt: Int, parts: Int, amount: Int }
 
+pub data Stance { disputed: Int = 0, reason: Text = "null" }
+
 pub data Model {
   campaigns: List<Terms>,
   routes: List<Terms>,
@@ -43,7 +45,7 @@ pub data Model {
   bills: Set<Bill> = Set(),
   canceled: Set<Int> = Set(),
   credited: Map<(Int, Text), Int> = Map(),  // By campaign and message.
-  raised: Map<Bill, Int> = Map(),
+  told: Map<Bill, Stance> = Map(),  // What the notices so far leave the carrier believing.
 }
 
 pub fn naira(amounts: [Int]) -> Text {
@@ -195,7 +197,7 @@ pub fn Model.balance(self, invoice: Int) -> Text {
   bills = @bills_on(invoice)
   (billed, disputed) = (bills.sum(bill => bill.amount), bills.sum(bill => @excess_of(bill)))
   accepted = if @canceled.has(invoice) { 0 } else { billed - disputed }
-  raised = bills.sum(bill => @raised.get(bill) else 0)
+  raised = bills.sum(bill => @told.get(bill)?.disputed else 0)
   "{bills.size} {naira([billed, accepted, disputed, raised])}"
 }
 
@@ -293,7 +295,6 @@ pub fn Model.margin(self, campaign: Int) -> Text {
 pub data Document { amount: Int = 0, lines: List<Text> = [] }
 
 fn Document.add(edit self, about: Str, amount: Int) {
-  if amount == 0 { return }
   @amount += amount
   @lines.push("{about} {naira([amount])}")
 }
@@ -307,7 +308,8 @@ pub fn Model.issue_note(edit self, campaign: Int) -> Document {
     key = (campaign, copy message)
     one = sold.first_where(each => each.message == message)
     refund = one?.refund else 0
-    note.add("{message} {one?.outcome else "withdrawn"}", refund - (@credited.get(key) else 0))
+    change = refund - (@credited.get(key) else 0)
+    if change != 0 { note.add("{message} {one?.outcome else "withdrawn"}", change) }
     @credited[key] = refund
   }
 
@@ -319,9 +321,12 @@ pub const notice_fields: Str = "item reference billed reason amount"
 pub fn Model.issue_notice(edit self, invoice: Int) -> Document {
   var notice = Document {}
   for bill in @bills_on(invoice) {
-    about = "{bill.item} {tries[bill.attempt].reference} {naira([bill.amount])} {@reason_for(bill)}"
-    notice.add(about, @excess_of(bill) - (@raised.get(bill) else 0))
-    @raised[bill] = @excess_of(bill)
+    told = @told.get(bill) else Stance {}
+    held = Stance { disputed: @excess_of(bill), reason: @reason_for(bill) }
+    if told == held { continue }
+    about = "{bill.item} {tries[bill.attempt].reference} {naira([bill.amount])} {held.reason}"
+    notice.add(about, held.disputed - told.disputed)
+    @told[bill] = held
   }
 
   notice
