@@ -19,6 +19,7 @@ SPEC.md is silent on these. Each says what the program does until someone decide
 7. A note or a notice is final, and its amount is the sum of its lines. What's been raised on an invoice line stays between nothing and what it billed.
 8. After a withdrawal, every outcome, refund due, cost, dispute and margin is what it would be had those attempts never been uploaded.
 9. No receipt dated more than 24 hours before its attempt changes any figure, whichever was uploaded first.
+10. After a note or a notice, the customer or carrier has been told just what now holds, and no earlier one has changed. That's each message's credit, and each invoice line's dispute and its reason.
 
 ## Other rules
 - A message is taken to be sold at its parts times the contract's price. The service issues credits against that, and doesn't invoice customers or record payments.
@@ -35,6 +36,7 @@ SPEC.md is silent on these. Each says what the program does until someone decide
 - A line at no charge uses up no parts. The margin takes it to be for parts that aren't billable, and any beyond those to be waived, though a later line may still bill them.
 - A dispute's reason is the first that fits of `unknown_attempt`, `not_billable`, `already_billed` or `too_many_parts`, and `wrong_price`.
 - A line that matches no attempt is disputed in full and belongs to no campaign, until its attempt is uploaded. Lines can't be negative, so a carrier's correction is a canceled invoice and a new one.
+- A line that's still disputed for just what's been raised, but not for the reason that its latest notice gave, is in the next notice with amount 0 and the new reason. A notice of only such lines is issued too.
 - When an invoice is canceled, its next notice withdraws all that was raised on it. A carrier's answer to a dispute isn't recorded.
 - Asking for a note or a notice when nothing has changed gets 409 `nothing_to_issue`.
 - An upload, note, notice or cancel that has been queued behind others for 5 minutes gets 503, and can be sent again.

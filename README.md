@@ -56,7 +56,7 @@ Every route but `GET /healthz` needs a bearer token. Only an admin may use /acco
 | `POST /invoices/:id/cancel` | Stops an invoice's lines from counting |
 | `POST /campaigns/:id/credit-notes` | Issues the difference between what's due and what has been credited |
 | `GET /credit-notes?customer_id=&campaign_id=`, `/credit-notes/:id/lines` | The notes that were issued |
-| `POST /invoices/:id/disputes` | Issues the difference between what's disputed and what has been raised |
+| `POST /invoices/:id/disputes` | Issues the difference between what's disputed and what has been raised, and any reason that has changed |
 | `GET /disputes?carrier_id=&invoice_id=`, `/disputes/:id/lines` | The notices that were issued |
 | `GET /campaigns/:id/margin`, `/margins` | Revenue, cost and margin, for one campaign or for all |
 

@@ -1,6 +1,6 @@
 // Dispute notices. Each has, for each of an invoice's lines, the difference between what's disputed
 // now and what earlier notices raised. A notice is final, so a late receipt that justifies a charge
-// is a negative line in the next one.
+// is a negative line in the next one, and a new reason for the same amount is a line of 0.
 import error
 import json { Json }
 import sql { Row, Rows }
@@ -63,14 +63,17 @@ data Dispute is Json, Row {
 data Difference is Row { item: Int, reason: Reason?, amount: Naira }
 
 fn differences_in(invoice_id: Id<Invoices>) -> Rows<Difference> {
-  all: Rows<Difference> = """
-    select item, reason, disputed - (
-      select coalesce(sum(dispute_line.amount), 0) from {access.dispute_lines()}
+  """
+    select item, reason, disputed - raised as amount
+    from {access.lines()}, lateral (
+      select
+        coalesce(sum(dispute_line.amount), 0) as raised,
+        (array_agg(dispute_line.reason order by dispute_id desc))[1] as latest_reason
+      from {access.dispute_lines()}
       where dispute_line.invoice_id = invoice_line.invoice_id
-        and dispute_line.item = invoice_line.item) as amount
-    from {access.lines()} where invoice_id = {invoice_id}
+        and dispute_line.item = invoice_line.item) told
+    where invoice_id = {invoice_id} and (disputed <> raised or reason is distinct from latest_reason)
     """
-  all.where("amount <> 0")
 }
 
 data Total is Row { lines: Int, amount: Naira }

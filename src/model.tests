@@ -45,7 +45,7 @@ pub data Model {
   bills: Set<Bill> = Set(),
   canceled: Set<Int> = Set(),
   credited: Map<(Int, Text), Int> = Map(),  // By campaign and message.
-  told: Map<Bill, Stance> = Map(),  // What the notices so far leave the carrier believing.
+  told: Map<Bill, Stance> = Map(),          // What the notices so far leave the carrier believing.
 }
 
 pub fn naira(amounts: [Int]) -> Text {
@@ -309,7 +309,10 @@ pub fn Model.issue_note(edit self, campaign: Int) -> Document {
     one = sold.first_where(each => each.message == message)
     refund = one?.refund else 0
     change = refund - (@credited.get(key) else 0)
-    if change != 0 { note.add("{message} {one?.outcome else "withdrawn"}", change) }
+    if change != 0 {
+      note.add("{message} {one?.outcome else "withdrawn"}", change)
+    }
+
     @credited[key] = refund
   }
 
