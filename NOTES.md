@@ -1,13 +1,9 @@
 # Notes
 
 ## Open questions for the owner
-SPEC.md is silent on these. Each says what the program does until someone decides otherwise.
+Each says what the program does until someone decides otherwise.
 
-- **What if receipts for one part disagree?** A `delivered` receipt wins over any failure, whichever is dated or uploaded later. So a carrier can't take a delivery back.
-- **Does a receipt ever come too late?** No. If one shows that a refunded message was delivered after all, the next credit note takes that refund back. Otherwise what a customer pays would depend on when the receipts were uploaded.
-- **Which rules do the real contracts have?** Customers pay for messages that were sent, that weren't reported failed, or that were delivered. Carriers are paid by the same three rules, or for each delivered part. There are no volume tiers, taxes or prices by network.
-- **Can a retry split a message into a different number of parts?** It's assumed not, and such an upload is refused, since the message would have two prices.
-- **Is a cheap line a discount, or a fee for a part that was lost?** A discount, unless it's free. It uses up the parts that it names, so a later line for them is disputed, even if the two together are within the contract's price.
+- **Should a note tell a customer that only a message's outcome has changed?** It doesn't, as when a refunded message goes from `pending` to `failed`, or one that was never refunded is withdrawn. A note only has a line where the credit changes.
 
 ## Rules that must always hold
 1. A customer pays at most once for a message, however many routes were tried.
@@ -24,22 +20,26 @@ SPEC.md is silent on these. Each says what the program does until someone decide
 ## Other rules
 - A message is taken to be sold at its parts times the contract's price. The service issues credits against that, and doesn't invoice customers or record payments.
 - A message that isn't billable is refunded in full, even if some of its parts arrived. Under the `delivered` rule that includes a pending one, so the operator chooses how long to wait before issuing a note.
+- Among the receipts that count, a delivery beats any failure, whichever is dated or uploaded later. None comes too late, so a refund can always be taken back.
+- A message is split once, so a retry with another number of parts is refused.
 - A message is failed once every attempt has lost a part. A retry that's uploaded later makes it pending again.
 - All the parts of an attempt share one reference, which its carrier never uses for another attempt. References, messages and route names are matched exactly, case included, once spaces around them are trimmed.
 - A row of a withdrawal takes back the attempt of that campaign that it matches in all five columns, with times compared as instants. Any other row is skipped, even one that names an unknown route, and so is a repeat.
 - A withdrawn attempt's receipts and invoice lines are kept, and are unmatched until its reference is uploaded again, to any campaign. Receipts can't be changed or removed.
 - A message with no attempts left is gone. It isn't sold, listed or counted, its page is 404, and its name may be used again, with any number of parts.
 - What was credited for a message that's gone stays in `credited` until the next note takes it back, in a line whose outcome is `withdrawn`. If the name is in use again by then, the note brings that credit to what the new message is due.
+- Contracts have just the rules that README.md lists. There are no volume tiers, taxes or prices by network.
 - Contracts and routes never change. A new price or rule is a new contract, or a route with a new name.
 - Each attempt is judged by its own route's terms, so two carriers may both be owed for one message.
 - Invoice lines use up an attempt's billable parts in the order that their invoices were added, and then by item. Only the excess is disputed, and a charge below the contract's price is accepted.
+- A cheap line is a discount, and uses up the parts that it names. So a later line for them is disputed, even if the two together are within the contract's price.
 - A line at no charge uses up no parts. The margin takes it to be for parts that aren't billable, and any beyond those to be waived, though a later line may still bill them.
 - A dispute's reason is the first that fits of `unknown_attempt`, `not_billable`, `already_billed` or `too_many_parts`, and `wrong_price`.
-- A line that matches no attempt is disputed in full and belongs to no campaign, until its attempt is uploaded. Lines can't be negative, so a carrier's correction is a canceled invoice and a new one.
+- A line that matches no attempt is disputed in full and stays out of every margin, until its attempt is uploaded. Lines can't be negative, so a carrier's correction is a canceled invoice and a new one.
 - A line that's still disputed for just what's been raised, but not for the reason that its latest notice gave, is in the next notice with amount 0 and the new reason. A notice of only such lines is issued too.
 - When an invoice is canceled, its next notice withdraws all that was raised on it. A carrier's answer to a dispute isn't recorded.
 - Asking for a note or a notice when nothing has changed gets 409 `nothing_to_issue`.
-- An upload, note, notice or cancel that has been queued behind others for 5 minutes gets 503, and can be sent again.
+- An upload, withdrawal, note, notice or cancel that has been queued behind others for 5 minutes gets 503, and can be sent again.
 - A margin counts credits that are due but not issued, and what carriers are owed but haven't invoiced. It leaves out what's disputed, which `margin_if_disputes_fail` counts.
 - A message has at most 255 parts, a part costs at most ₦10,000, and an invoice line at most ₦10,000,000. A reference, a route's name or an invoice's number has up to 200 bytes, and any other name up to 200 characters. Times need an offset.
 - A message's records are loaded together, within 1 GiB. That holds over a million invoice lines for one message, and an upload that needs more is refused whole.

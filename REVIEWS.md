@@ -9,8 +9,8 @@ Tried through the built server: odd CSV (a byte-order mark, CR LF, stray quotes,
 3. **Reads wait for writers.** While a notice of 450,000 lines is being issued, ask for 20 campaigns' notes at once, and then read. README.md says that reads don't wait. A margin took 39 s, and a list of one message got 504.
 4. **A file with a space after each comma is refused.** Its first line is `message, parts, route, reference, sent_at`. Spaces around cells are trimmed, so it should be saved. It got 400 `missing_column`, though it names every column.
 
-### For the owner to decide
-Each is as NOTES.md or README.md says, or is left open by them, but could cost someone money.
+### For the owner to decide, all since decided
+Each was as NOTES.md or README.md then said, or was left open by them, but could cost someone money. They have today's rules.
 - **Attempts that are uploaded to the wrong campaign stay there.** The right campaign then refuses them with 409, and the wrong customer is charged or credited for good. If only a retry goes to another of the customer's campaigns, it's a second message, and they pay twice. An admin could be allowed to withdraw an upload.
 - **A wrong `delivered` receipt can't be taken back.** One dated seven years before its attempt, and followed by `failed`, still made the customer pay. That could come from a carrier that reuses references, or a file that's sent to the wrong carrier. Receipts from before their attempt could be set aside.
 - **A cheap line uses up a part, as a full one does.** With one billable part at 2.00, lines of 1.00 and then 2.00 get 1.00 accepted, and the other way round 2.00. Lines don't say which part they bill, so a reduced fee for a lost part looks like a discount and a duplicate. The dearest lines could count first.
