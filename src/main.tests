@@ -797,6 +797,23 @@ test "a withdrawal needs a campaign and each of the columns, and skips a row tha
   })
 }
 
+test "a row that's malformed for an upload gets the same answer from a withdrawal" {
+  bad = each(
+    "m\u{0},1,bulk,A2",
+    "m,1,bulk\u{0},A2",
+    "m,1,bulk,A2\u{0}",
+    "m,256,bulk,A2",
+    "m,1,bulk,",
+    "m,1,bulk",
+  )
+  with_two_campaigns(ada => {
+    _ = send_attempts(ada, ["m,1,bulk,A1"])
+    refusal = withdraw(admin(), ["m,1,bulk,A1", bad])
+    expect refusal.status() == 400 and refusal.body == send_attempts(ada, ["m,1,bulk,A1", bad]).body
+    expect outcomes(ada) == "pending"
+  })
+}
+
 test "withdrawn attempts are listed as they were, oldest withdrawal first" {
   with_two_campaigns(ada => {
     path = "/campaigns/{march}/withdrawn-attempts"
