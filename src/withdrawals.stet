@@ -46,10 +46,15 @@ data Stored is Row { campaign_id: Id<Campaigns>, message_id: Int, carrier_id: In
 // Returns each of the campaign's attempts that a row matches in every column, once, and in the
 // rows' order.
 fn find_matches(edit tx: Tx, campaign_id: Id<Campaigns>, batch: [Numbered<Sent>]) -> List<Stored> {
-  routes = batch.map(sent => copy sent.row.route)
-  references = batch.map(sent => copy sent.row.reference)
-  stored = tx.all<Stored>("""
-    select found.* from unnest({routes}::text[], {references}::text[]) wanted (route, reference), lateral (
+  rows = Set.of(batch.map(sent => copy sent.row)).keys()
+  tx.all<Stored>("""
+    select found.* from unnest(
+      {rows.map(row => copy row.message)}::text[],
+      {rows.map(row => row.parts)}::bigint[],
+      {rows.map(row => copy row.route)}::text[],
+      {rows.map(row => copy row.reference)}::text[],
+      {rows.map(row => row.sent_at)}::timestamptz[]
+    ) with ordinality wanted (message, parts, route, reference, sent_at, position), lateral (
       select campaign_id, message_id, attempt.carrier_id,
         message.reference as message, parts, route.name as route, attempt.reference, sent_at
       from {access.attempts()}
@@ -58,13 +63,11 @@ fn find_matches(edit tx: Tx, campaign_id: Id<Campaigns>, batch: [Numbered<Sent>]
       where attempt.carrier_id = (select carrier_id from {access.routes()} where name = wanted.route)
         and attempt.reference = wanted.reference
       offset 0) found
+    where campaign_id = {campaign_id}
+      and (found.message, found.parts, found.route, found.sent_at)
+        = (wanted.message, wanted.parts, wanted.route, wanted.sent_at)
+    order by position
     """)
-
-  var left = Map.of(
-    stored.filter(attempt => attempt.campaign_id == campaign_id),
-    attempt => (copy attempt.sent, copy attempt),
-  )
-  batch.filter_map(sent => left.swap_remove(sent.row))
 }
 
 data NewWithdrawal is Row { campaign_id: Id<Campaigns>, sent: Sent, withdrawn_by: Int }
