@@ -885,6 +885,17 @@ test "a receipt from exactly 24 hours before its attempt counts, and none from e
   })
 }
 
+test "a receipt counts even if the same one was also sent with a date that's too early" {
+  with_two_campaigns(ada => {
+    _ = send_attempts(ada, ["s,1,bulk,S1"])
+    _ = upload(ada, "/carriers/1/receipts", receipt_columns, [
+      "S1,1,delivered,2020-03-01T09:00:00+01:00",
+      "S1,1,delivered,2027-03-01T09:00:00+01:00",
+    ])
+    expect outcomes(ada) == "delivered" and unmatched_receipts(ada) == ["S1 delivered"]
+  })
+}
+
 // As an older build left them, when a receipt's date decided nothing.
 const rows_with_an_old_delivery: Sql = """
   insert into customer values (1, 'Eko Bank');
