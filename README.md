@@ -60,7 +60,7 @@ Every route but `GET /healthz` needs a bearer token. Only an admin may use /acco
 | `GET /disputes?carrier_id=&invoice_id=`, `/disputes/:id/lines` | The notices that were issued |
 | `GET /campaigns/:id/margin`, `/margins` | Revenue, cost and margin, for one campaign or for all |
 
-An upload is CSV of up to 8 MiB, with the columns shown above, and others are ignored. Send a larger one in several files. It's saved whole or not at all, and is safe to send again. Lists take `limit` and `after`, and return `items` and `next`. Amounts are in naira, to four places.
+An upload is CSV of up to 8 MiB, with the columns shown above, and others are ignored. Send a larger one in several files. It's saved whole or not at all, and is safe to send again. A withdrawal is such a file too, and answers as in `{"withdrawn": 1, "skipped": 0}`. Lists take `limit` and `after`, and return `items` and `next`. Amounts are in naira, to four places.
 
 A receipt that's dated more than 24 hours before its attempt's `sent_at` counts for nothing, for customer or carrier, whatever its status. Exactly 24 hours still counts, since clocks differ. One that's too early is kept, and is listed as unmatched instead of being shown with the message.
 
@@ -71,12 +71,12 @@ A receipt that's dated more than 24 hours before its attempt's `sent_at` counts 
 | `delivered` | If all its parts arrived on one attempt | Parts, if they all arrived |
 | `delivered_parts` | (Not for customers) | Parts that arrived |
 
-Uploads, notes and notices take turns, across all copies of the server, and reads don't wait for them. On four shared cores, uploads went in at 10,000 to 20,000 rows a second, and notes and notices, whose every line the database checks, were issued at about 5,000 lines a second.
+Uploads, withdrawals, notes and notices take turns, across all copies of the server, and reads don't wait for them. On four shared cores, uploads went in at 10,000 to 20,000 rows a second, and notes and notices, whose every line the database checks, were issued at about 5,000 lines a second.
 
 ## How it's checked
-**Proved,** for one message, given its records:
+**Proved,** for one message, given its records, and going by the receipts that count:
 - The customer pays its price once or not at all, however many attempts it had, and is due a refund just when the contract's rule says.
-- It's delivered just when all its parts arrived on one attempt. No later receipt or attempt undoes that.
+- It's delivered just when all its parts arrived on one attempt. Adding a receipt or an attempt never undoes that.
 - Reordering or repeating its receipts changes no outcome, credit, cost or dispute. Nor does a receipt that's dated more than 24 hours before its attempt, and every other one counts. Which list shows it is only tested.
 - Its cost, invoiced or not, never exceeds what the carriers' contracts allow. It's exactly that, unless a carrier gave a discount or waived a billable part.
 - All that a carrier billed is either accepted or disputed.
@@ -86,7 +86,7 @@ Uploads, notes and notices take turns, across all copies of the server, and read
 Also proved:
 - A line that matches no attempt is disputed in full, as `unknown_attempt`.
 - Given a campaign's totals, revenue is the price less the refunds that are due, whether or not they've been issued. Cost is what's accepted or yet to be invoiced, and the margin is revenue less cost. `margin_if_disputes_fail` also takes off what's disputed.
-- Every upload, note, notice and cancel queues before it waits for its turn in the database. That this leaves reads free is only tested.
+- Every upload, withdrawal, note, notice and cancel queues before it waits for its turn in the database. That this leaves reads free is only tested.
 
 The proofs stop at the database. They don't cover finding a message's records, putting its invoice lines in order, saving the answers, or adding them up. A total of over ₦900 trillion fails the request.
 
@@ -95,10 +95,10 @@ The proofs stop at the database. They don't cover finding a message's records, p
 - No line is disputed for less than nothing, or for more than it billed. A notice brings what's been raised on each of its lines to just what's then disputed.
 - A note's or a notice's amount and count are those of its lines. Once it's issued, neither it nor its lines are changed or removed.
 
-**Only tested:** reading the files, finding a message's records, keeping the stored figures up to date, which lines go in a note or a notice, adding up a campaign's or an invoice's totals, and who may use each route.
-- The server is compared with a plain model on 24 random histories, with two campaigns, four routes, prices to four places and files of several rows. That compares each message's outcome and money, each invoice line's dispute and reason, the margins, and the lines of every note and notice.
-- Each kind of upload, a note, a notice and a cancel are tried with a sample of crashes and lost replies, and then sent again.
-- Uploads, notes and notices each race their own kind. A cancel also races an upload of lines and a notice, and a note races an upload.
+**Only tested:** reading the files, finding a message's records, withdrawing attempts, keeping the stored figures up to date, which lines go in a note or a notice, adding up a campaign's or an invoice's totals, and who may use each route.
+- The server is compared with a plain model on 24 random histories, with two campaigns, four routes, prices to four places and files of several rows. They have misfiled attempts, withdrawals, and receipts on both sides of the 24 hours. That compares each message's outcome and money, each invoice line's dispute and reason, the margins, the unmatched receipts, and the lines of every note and notice.
+- Each kind of upload, a withdrawal, a note, a notice and a cancel are tried with a sample of crashes and lost replies, and then sent again.
+- Uploads, withdrawals, notes and notices each race their own kind. A cancel also races an upload of lines and a notice, and a note and a withdrawal each race an upload.
 - Files of more than one batch (2,000 rows) are saved whole, or refused whole for their last row.
 - test/waiting_writers.py reads while more writers are waiting than there are connections.
 - test/new_rows.py limits how many rows the database reads for a campaign, carrier or invoice that it has no statistics for yet.
