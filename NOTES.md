@@ -3,7 +3,7 @@
 ## Open questions for the owner
 Each says what the program does until someone decides otherwise.
 
-- **Should a note tell a customer that only a message's outcome has changed?** It doesn't, as when a refunded message goes from `pending` to `failed`, or one that was never refunded is withdrawn. A note only has a line where the credit changes.
+- **Should a write-off lapse once its dispute has ended?** It doesn't. If a line that was written off is accepted, and later disputed again, the old write-off covers the new dispute, even one that has another reason or that no notice has raised. That's what the rule for `written_off` gives, and it raises `payable` with no admin's say.
 
 ## Rules that must always hold
 1. A customer pays at most once for a message, however many routes were tried.
@@ -13,12 +13,16 @@ Each says what the program does until someone decides otherwise.
 5. We never accept more from a carrier than its contract allows for an attempt, however many lines or invoices bill it, and we dispute only a line's excess, so nothing where a carrier charges for just its billable parts, at no more than their price.
 6. Credits, disputes and margins always agree with the same records. An upload is saved whole, with all that follows from it, or not at all.
 7. A note or a notice is final, and its amount is the sum of its lines. What's been raised on an invoice line stays between nothing and what it billed.
-8. After a withdrawal, every outcome, refund due, cost, dispute and margin is what it would be had those attempts never been uploaded.
+8. After a withdrawal, every outcome, refund due, cost, dispute and margin is what it would be had those attempts never been uploaded, given the same carriers' credits and write-offs.
 9. No receipt dated more than 24 hours before its attempt changes any figure, whichever was uploaded first.
 10. After a note or a notice, the customer or carrier has been told just what now holds, and no earlier one has changed. That's each message's credit, and each invoice line's dispute and its reason.
+11. Every disputed naira is just one of recovered, written off or open, on each line and in every total, whatever arrives later. None of the three is ever negative.
+12. Carriers' credits and write-offs change no outcome, refund, notice, `accepted`, `not_invoiced`, `disputed` or reason. Only a write-off takes a cost above what the carriers' contracts allow.
+13. A write-off is final, its amount is the sum of its lines, and it takes only what was both open and raised when it was issued.
 
 ## Other rules
 - A message is taken to be sold at its parts times the contract's price. The service issues credits against that, and doesn't invoice customers or record payments.
+- A note has no line when only a message's outcome has changed, as when a refunded one goes from `pending` to `failed`, or one that was never refunded is withdrawn.
 - A message that isn't billable is refunded in full, even if some of its parts arrived. Under the `delivered` rule that includes a pending one, so the operator chooses how long to wait before issuing a note.
 - Among the receipts that count, a delivery beats any failure, whichever is dated or uploaded later. None comes too late, so a refund can always be taken back.
 - A message is split once, so a retry with another number of parts is refused.
@@ -35,12 +39,15 @@ Each says what the program does until someone decides otherwise.
 - A cheap line is a discount, and uses up the parts that it names. So a later line for them is disputed, even if the two together are within the contract's price.
 - A line at no charge uses up no parts. The margin takes it to be for parts that aren't billable, and any beyond those to be waived, though a later line may still bill them.
 - A dispute's reason is the first that fits of `unknown_attempt`, `not_billable`, `already_billed` or `too_many_parts`, and `wrong_price`.
-- A line that matches no attempt is disputed in full and stays out of every margin, until its attempt is uploaded. Lines can't be negative, so a carrier's correction is a canceled invoice and a new one.
+- A line that matches no attempt is disputed in full and stays out of every margin, even once it's written off, until its attempt is uploaded. Lines can't be negative, so a carrier's correction is a credit, or a canceled invoice and a new one.
 - A line that's still disputed for just what's been raised, but not for the reason that its latest notice gave, is in the next notice with amount 0 and the new reason. A notice of only such lines is issued too.
-- When an invoice is canceled, its next notice withdraws all that was raised on it. A carrier's answer to a dispute isn't recorded.
-- Asking for a note or a notice when nothing has changed gets 409 `nothing_to_issue`.
-- An upload, withdrawal, note, notice or cancel that has been queued behind others for 5 minutes gets 503, and can be sent again.
-- A margin counts credits that are due but not issued, and what carriers are owed but haven't invoiced. It leaves out what's disputed, which `margin_if_disputes_fail` counts.
-- A message has at most 255 parts, a part costs at most ₦10,000, and an invoice line at most ₦10,000,000. A reference, a route's name or an invoice's number has up to 200 bytes, and any other name up to 200 characters. Times need an offset.
+- When an invoice is canceled, its next notice withdraws all that was raised on it. Its credits and write-offs are still listed, but count for nothing, and don't pass to an invoice that replaces it.
+- A carrier's credit needs no notice, and may be for a line that isn't disputed. One note may cover several lines and invoices, and its number is matched exactly, case included.
+- A row of credits may be for any amount, even 0 or less. The file gets 409 if it gives a note and item another amount (`credit_taken`), names a line that the invoice doesn't have (`unknown_item`), or is for a canceled invoice (`invoice_canceled`). So it does if, after all of it, a line's credits would add up to less than nothing or more than it billed (`credit_out_of_range`).
+- A write-off takes from each line what's open, less any of its dispute beyond what stands raised by notices. Its lines keep the reason that each then had. An empty `?reason=` gets 400, as an unknown one does, and isn't taken to mean every reason.
+- Asking for a note or a notice when nothing has changed, or a write-off when there's nothing to take, gets 409 `nothing_to_issue`.
+- An upload, withdrawal, note, notice, write-off or cancel that has been queued behind others for 5 minutes gets 503, and can be sent again.
+- A margin counts credits that are due but not issued, what carriers are owed but haven't invoiced, and what's written off. It leaves out what's open, which `margin_if_disputes_fail` counts. What's overcredited lowers no cost.
+- A message has at most 255 parts, a part costs at most ₦10,000, and an invoice line at most ₦10,000,000. A reference, a route's name, or the number of an invoice or of a carrier's credit note has up to 200 bytes, and any other name up to 200 characters. Times need an offset.
 - A message's records are loaded together, within 1 GiB. That holds over a million invoice lines for one message, and an upload that needs more is refused whole.
 - ADMIN_TOKEN always signs in as account 1, even after that account is given a token. It ends only when the setting is changed.
