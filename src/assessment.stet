@@ -22,6 +22,11 @@ pub data Figures is Json, Row {
   accepted: Naira,      // Invoiced by carriers, within their contracts.
   disputed: Naira,      // Invoiced beyond them.
   not_invoiced: Naira,  // Owed to carriers, who haven't billed it yet.
+
+  // These three add up to `disputed`.
+  recovered: Naira,
+  written_off: Naira,
+  open: Naira,
 }
 
 // `verdicts` has a list for each attempt, with a verdict for each of its charges.
@@ -107,6 +112,25 @@ pub fn assess(message: Message) -> Assessment {
   claim result.figures.disputed
     == result.verdicts.sum(verdicts => verdicts.sum(verdict => verdict.disputed))
 
+  // Each charge's dispute is split by its own credits and write-offs, so what's overcredited on one
+  // line settles no other.
+  claim every i, attempt in message.attempts {
+    every j, charge in attempt.charges { audit.is_settled_by(result.verdicts[i][j], charge) }
+  }
+
+  claim result.figures.recovered
+    == result.verdicts.sum(verdicts => verdicts.sum(verdict => verdict.shares.recovered))
+  claim result.figures.written_off
+    == result.verdicts.sum(verdicts => verdicts.sum(verdict => verdict.shares.written_off))
+  claim result.figures.open
+    == result.verdicts.sum(verdicts => verdicts.sum(verdict => verdict.shares.open))
+
+  // Every disputed naira is just one of the three.
+  claim result.figures.recovered + result.figures.written_off + result.figures.open
+    == result.figures.disputed
+  claim result.figures.recovered >= 0 and result.figures.written_off >= 0
+  claim result.figures.open >= 0
+
   // The carriers get no more than their contracts allow, and none of what they billed goes missing.
   claim result.figures.accepted + result.figures.not_invoiced <= contract_cost(message)
   claim result.figures.accepted + result.figures.disputed
@@ -141,6 +165,9 @@ fn add_up(parts: Parts, terms: CustomerTerms, state: Outcome, audits: [Audit]) -
     accepted: audits.sum(each => each.accepted),
     disputed: audits.sum(each => each.verdicts.sum(verdict => verdict.disputed)),
     not_invoiced: audits.sum(each => each.not_invoiced),
+    recovered: audits.sum(each => each.verdicts.sum(verdict => verdict.shares.recovered)),
+    written_off: audits.sum(each => each.verdicts.sum(verdict => verdict.shares.written_off)),
+    open: audits.sum(each => each.verdicts.sum(verdict => verdict.shares.open)),
   }
 
   Assessment { figures, verdicts: audits.map(each => copy each.verdicts) }

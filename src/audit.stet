@@ -3,19 +3,33 @@ import json { Json }
 import sql { Row }
 import ./contracts { Naira, PartCount, Price }
 import ./outcome { Parts }
+import ./settlement { Settlement }
 
 // These are wider than any honest line, since a wrong one has to be read to be disputed.
 pub type BilledParts = Int where 0 <= it
 pub type Amount = Naira where 0 <= it <= 10_000_000
 
-pub data Charge is Row { parts: BilledParts, amount: Amount }
+// `credits` and `write_offs` are the totals of all that have been recorded for its line.
+pub data Charge is Row { parts: BilledParts, amount: Amount, credits: Amount, write_offs: Amount }
+
+pub fn Charge.new(parts: BilledParts, amount: Amount) -> Charge {
+  Charge { parts, amount, credits: 0, write_offs: 0 }
+}
 
 pub type Reason = unknown_attempt | not_billable | already_billed | too_many_parts | wrong_price
 pub Reason is Json
 pub Reason is Row
 
 // There's a reason just when some of the charge is disputed.
-pub data Verdict is Row { disputed: Naira, reason: Reason? }
+pub data Verdict is Row { disputed: Naira, reason: Reason?, shares: Settlement }
+
+pub fn Charge.disputed_for(self, disputed: Naira, reason: Reason?) -> Verdict {
+  Verdict { disputed, reason, shares: settlement.split(disputed, @credits, @write_offs) }
+}
+
+pub spec fn is_settled_by(verdict: Verdict, charge: Charge) -> Bool {
+  settlement.is_split(verdict.shares, verdict.disputed, charge.credits, charge.write_offs)
+}
 
 pub data Audit {
   verdicts: List<Verdict>,  // One for each charge.
@@ -32,10 +46,9 @@ pub fn unmatched(charge: Charge) -> Verdict {
     result.reason is some(:unknown_attempt)
   }
 
-  Verdict {
-    disputed: charge.amount,
-    reason: if charge.amount > 0 { :unknown_attempt } else { none },
-  }
+  claim is_settled_by(result, charge)
+
+  charge.disputed_for(charge.amount, if charge.amount > 0 { :unknown_attempt } else { none })
 }
 
 // `left` is how many of the `billable` parts no earlier line has asked money for.
@@ -44,8 +57,8 @@ fn judge(charge: Charge, billable: PartCount, left: PartCount, price: Price) -> 
   claim (result.reason is none) == (result.disputed == 0)
 
   allowed: Naira = price * min(charge.parts, left)
-  if charge.amount <= allowed { return Verdict { disputed: 0, reason: none } }
-  Verdict { disputed: charge.amount - allowed, reason: reason_for(charge.parts, billable, left) }
+  if charge.amount <= allowed { return charge.disputed_for(0, none) }
+  charge.disputed_for(charge.amount - allowed, reason_for(charge.parts, billable, left))
 }
 
 fn reason_for(billed: BilledParts, billable: PartCount, left: PartCount) -> Reason {
@@ -133,6 +146,7 @@ pub fn review(charges: [Charge], parts: Parts, billable: PartCount, price: Price
   claim result.verdicts.size == charges.size
   claim every i, verdict in result.verdicts { 0 <= verdict.disputed <= charges[i].amount }
   claim dispute_just_the_excess(result.verdicts, charges, billable, price)
+  claim every i, verdict in result.verdicts { is_settled_by(verdict, charges[i]) }
 
   // All that was billed is either accepted or disputed.
   claim result.accepted + result.verdicts.sum(verdict => verdict.disputed)

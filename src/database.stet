@@ -275,5 +275,36 @@ pub Migrations is db.Schema {
         on conflict do nothing
         """,
     ),
+    // Nothing has been credited or written off yet, so all that's disputed is open. An older build
+    // would change a dispute without its shares, and leave write-offs out of its margins.
+    db.step(
+      "split_line_disputes",
+      """
+        alter table invoice_line
+          add credits numeric not null default 0,
+          add write_offs numeric not null default 0,
+          add recovered numeric not null default 0,
+          add written_off numeric not null default 0,
+          add open numeric not null default 0,
+          add overcredited numeric not null default 0;
+        update invoice_line set open = disputed where disputed > 0;
+        alter table invoice_line
+          add constraint credits_stay_within_line check (credits between 0 and amount),
+          add constraint line_shares_add_up check (
+            least(recovered, written_off, open) >= 0 and recovered + written_off + open = disputed)
+        """,
+    ).block_rollback(),
+    db.step(
+      "split_message_disputes",
+      """
+        alter table assessment
+          add recovered numeric not null default 0,
+          add written_off numeric not null default 0,
+          add open numeric not null default 0;
+        update assessment set open = disputed where disputed > 0;
+        alter table assessment add constraint message_shares_add_up check (
+          least(recovered, written_off, open) >= 0 and recovered + written_off + open = disputed)
+        """,
+    ),
   ]
 }

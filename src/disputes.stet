@@ -2,6 +2,7 @@
 // now and what earlier notices raised. A notice is final, so a late receipt that justifies a charge
 // is a negative line in the next one, and a new reason for the same amount is a line of 0.
 import error
+import format
 import json { Json }
 import sql { Row, Rows }
 import server/db { Page, Tx }
@@ -14,6 +15,7 @@ import ./audit { Reason }
 import ./contracts { Naira }
 import ./fields { Paging }
 import ./invoices { Invoice }
+import ./settlement { Settlement }
 import ./turns
 import ./uploads
 
@@ -27,7 +29,14 @@ pub fn add_routes(edit router: http.Router<Text>) {
 }
 
 // Nothing on a canceled invoice is either accepted or disputed.
-data Totals is Json, Row { lines: Int, billed: Naira, accepted: Naira, disputed: Naira }
+data Totals is Json, Row {
+  lines: Int,
+  billed: Naira,
+  accepted: Naira,
+  disputed: Naira,
+  shares: format.Flat<Settlement>,
+  payable: Naira,
+}
 
 // `raised` is what the notices so far have disputed.
 data Balance is Json { invoice: Invoice, totals: Totals, raised: Naira }
@@ -39,7 +48,12 @@ fn show_balance(_: SignedIn<Text>, edit tx: Tx, id: Id<Invoices>) -> Balance {
       count(*) as lines,
       coalesce(sum(amount), 0) as billed,
       coalesce(sum(amount - disputed) filter (where not {invoice.is_canceled}), 0) as accepted,
-      coalesce(sum(disputed), 0) as disputed
+      coalesce(sum(disputed), 0) as disputed,
+      coalesce(sum(recovered), 0) as recovered,
+      coalesce(sum(written_off), 0) as written_off,
+      coalesce(sum(open), 0) as open,
+      coalesce(sum(overcredited), 0) as overcredited,
+      coalesce(sum(amount - disputed + written_off) filter (where not {invoice.is_canceled}), 0) as payable
     from {access.lines()} where invoice_id = {id}
     """))
   raised = row.required(

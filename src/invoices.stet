@@ -2,6 +2,7 @@
 // its lines are uploaded in as many files as it takes.
 import csv { Csv }
 import error
+import format
 import json { Json }
 import sql { Row }
 import server/db { Page, Tx }
@@ -14,6 +15,7 @@ import ./carriers
 import ./contracts { Naira }
 import ./fields { Paging, Reference }
 import ./reconcile { Line }
+import ./settlement { Settlement }
 import ./turns
 import ./uploads { Counts, Numbered }
 
@@ -75,9 +77,11 @@ fn cancel(edit tx: Tx, turn: Turn, id: Id<Invoices>) -> Invoice {
   invoice = get(edit tx, id)
   if invoice.is_canceled { return invoice }
   tx.execute("update {access.invoices()} set is_canceled = true where id = {id}")
-  tx.execute(
-    "update {turn.lines()} set disputed = 0, reason = null where invoice_id = {id} and disputed > 0"
-  )
+  tx.execute("""
+    update {turn.lines()}
+    set disputed = 0, reason = null, recovered = 0, written_off = 0, open = 0, overcredited = 0
+    where invoice_id = {id} and (disputed > 0 or overcredited > 0)
+    """)
 
   touched = messages_billed_by(edit tx, invoice)
   reconcile.reassess(edit tx, turn, touched)
@@ -125,7 +129,7 @@ fn upload(_: SignedIn<Text>, id: Id<Invoices>, body: http.TextBody) -> Counts {
 // Returns how many were new. Each is disputed in full, until a reassessment finds its attempt.
 fn add_lines(edit tx: Tx, turn: Turn, invoice: Invoice, batch: [Numbered<Billed>]) -> Int {
   lines = batch.map(billed => {
-    charge = Charge { parts: billed.row.parts, amount: billed.row.amount }
+    charge = Charge(billed.row.parts, billed.row.amount)
     Line {
       invoice_id: invoice.id.value,
       item: billed.row.item,
@@ -163,11 +167,12 @@ data CheckedLine is Row {
   amount: Naira,
   disputed: Naira,
   reason: Reason?,
+  shares: format.Flat<Settlement>,
 }
 
 CheckedLine is Json { writes_null = true }
 
-data Filter is http.Query { disputed: Bool? = none }
+data Filter is http.Query { disputed: Bool? = none, open: Bool? = none }
 
 fn list_lines(
   _: SignedIn<Text>,
@@ -179,5 +184,6 @@ fn list_lines(
   _ = get(edit tx, id)
   var lines = access.lines().where("invoice_id = {id}")
   if filter.disputed is some(wanted) { lines = lines.where("(disputed > 0) = {wanted}") }
+  if filter.open is some(wanted) { lines = lines.where("(open > 0) = {wanted}") }
   tx.page<CheckedLine>(lines, "item", paging.page())
 }

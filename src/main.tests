@@ -638,7 +638,8 @@ test "a message shows the records that it was decided from" {
     expect shown.text_at("attempts.0.receipts.0.status") == "failed"
     expect fields_of(shown, ["attempts.0.invoice_lines", "attempts.1.receipts"]) == "[] []"
     expect shown.json_at("attempts.1.invoice_lines")
-      == `[{"invoice_id":1,"item":7,"parts":1,"amount":3.0000,"disputed":3.0000,"reason":"not_billable"}]`
+      == `[{"invoice_id":1,"item":7,"parts":1,"amount":3.0000,"disputed":3.0000,"reason":"not_billable",`
+        + `"recovered":0.0000,"written_off":0.0000,"open":3.0000,"overcredited":0.0000}]`
     expect ada.get("/campaigns/1/messages/a").status() == 404
     expect ada.get("/campaigns/2/messages/other").status() == 404
   })
@@ -916,6 +917,57 @@ const rows_with_an_old_delivery: Sql = """
 test "a stored delivery from years before its attempt stops counting at an upgrade" {
   test_db.run(main, database.Migrations.steps[..26], inserts: [rows_with_an_old_delivery], () => {
     expect_old_delivery_to_be_ignored(admin())
+  })
+}
+
+// ## Settling disputes
+
+// Shows some of a reply's amounts, without the zeros that end them.
+fn amounts(reply: Reply, fields: Str, prefix: Str = "") -> Text {
+  row_of(reply, fields, prefix).replace(".0000", "")
+}
+
+fn invoice_totals(client: TestClient, fields: Str) -> Text {
+  amounts(client.get("/invoices/1"), fields, "totals.")
+}
+
+fn march_report(client: TestClient, fields: Str) -> Text {
+  amounts(client.get("/campaigns/{march}/margin"), fields)
+}
+
+fn items_where(client: TestClient, filter: Str) -> Text {
+  column(client.get("/invoices/1/lines?{filter}"), "item")
+}
+
+const shares: Str = "recovered written_off open overcredited"
+const both_margins: Str = "margin margin_if_disputes_fail"
+
+// As an older build left them, when a dispute never ended.
+const rows_with_raised_disputes: Sql = """
+  insert into customer values (1, 'Eko Bank');
+  insert into contract values (1, 1, '2027', 'delivered', 6);
+  insert into campaign values (1, 1, 'March');
+  insert into carrier values (1, 'MTN');
+  insert into route values (1, 1, 'bulk', 'delivered', 2);
+  insert into message values (1, 1, 'a', 1), (2, 1, 'b', 2), (3, 1, 'c', 1);
+  insert into attempt values (1, 'A', 1, 1, now()), (1, 'B', 2, 1, now()), (1, 'C', 3, 1, now());
+  insert into receipt values (1, 'A', 1, 'delivered', now()), (1, 'B', 1, 'failed', now());
+  insert into assessment values
+    (1, 1, 'delivered', 6, 0, 2, 1, 0), (2, 1, 'failed', 12, 12, 0, 4, 0), (3, 1, 'pending', 6, 6, 0, 2, 0);
+  insert into invoice values (1, 1, 'N1');
+  insert into invoice_line values
+    (1, 1, 1, 'A', 1, 3, 1, 'wrong_price'), (1, 2, 1, 'B', 2, 4, 4, 'not_billable'),
+    (1, 3, 1, 'C', 1, 2, 2, 'not_billable'), (1, 4, 1, 'X', 1, 5, 5, 'unknown_attempt');
+  with notice as (insert into dispute values (default, 1, 1, 4, 12, 1))
+  insert into dispute_line select 1, item, 1, reason, disputed from invoice_line
+  """
+
+test "all that was disputed before an upgrade is open after it" {
+  test_db.run(main, database.Migrations.steps[..30], inserts: [rows_with_raised_disputes], () => {
+    expect invoice_totals(admin(), "{shares} payable") == "0 0 12 0 2"
+    expect amounts(admin().get("/campaigns/{march}/messages/b"), "figures.open") == "4"
+    expect march_report(admin(), "totals.open cost {both_margins}") == "7 2 4 -3"
+    expect items_where(admin(), "open=true") == "1 2 3 4"
   })
 }
 

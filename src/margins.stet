@@ -27,6 +27,9 @@ data Totals is Json, Row {
   accepted: Naira,
   disputed: Naira,
   not_invoiced: Naira,
+  recovered: Naira,
+  written_off: Naira,
+  open: Naira,
 }
 
 data Report is Json {
@@ -53,12 +56,12 @@ fn report_of(
 
   // All that the messages were sold for is refunded, owed to a carrier, or margin.
   claim totals.price == totals.credit_due + result.revenue
-  claim result.cost == totals.accepted + totals.not_invoiced
+  claim result.cost == totals.accepted + totals.not_invoiced + totals.written_off
   claim result.revenue == result.cost + result.margin
-  claim result.revenue == result.cost + totals.disputed + result.margin_if_disputes_fail
+  claim result.revenue == result.cost + totals.open + result.margin_if_disputes_fail
 
   revenue = totals.price - totals.credit_due
-  cost = totals.accepted + totals.not_invoiced
+  cost = totals.accepted + totals.not_invoiced + totals.written_off
   margin = revenue - cost
   Report {
     campaign,
@@ -68,7 +71,7 @@ fn report_of(
     revenue,
     cost,
     margin,
-    margin_if_disputes_fail: margin - totals.disputed,
+    margin_if_disputes_fail: margin - totals.open,
   }
 }
 
@@ -77,6 +80,7 @@ fn report_of(
 pub proof fn paperwork_leaves_the_margin_alone(before: Report, after: Report) {
   require before.totals.price == after.totals.price
   require before.totals.credit_due == after.totals.credit_due
+  require before.totals.written_off == after.totals.written_off
   require after.totals.accepted - before.totals.accepted
     == before.totals.not_invoiced - after.totals.not_invoiced
 
@@ -96,7 +100,10 @@ fn load_report(edit tx: Tx, campaign: Campaign) -> Report {
       coalesce(sum(credit_due), 0) as credit_due,
       coalesce(sum(accepted), 0) as accepted,
       coalesce(sum(disputed), 0) as disputed,
-      coalesce(sum(not_invoiced), 0) as not_invoiced
+      coalesce(sum(not_invoiced), 0) as not_invoiced,
+      coalesce(sum(recovered), 0) as recovered,
+      coalesce(sum(written_off), 0) as written_off,
+      coalesce(sum(open), 0) as open
     from {access.assessments()} where campaign_id = {campaign.id}
     """))
   credited = row.required(

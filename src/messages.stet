@@ -1,5 +1,6 @@
 // Shows what was decided about a campaign's messages, and the records that it was decided from.
 import error
+import format
 import json { Json }
 import sql { Row, Rows }
 import server/db { Page, Tx }
@@ -14,6 +15,7 @@ import ./contracts { Naira }
 import ./fields { Paging }
 import ./outcome { Outcome, Parts, Status }
 import ./reconcile { AttemptKey }
+import ./settlement { Settlement }
 import ./uploads
 
 pub fn add_routes(edit router: http.Router<Text>) {
@@ -27,7 +29,8 @@ data Assessed is Json, Row { message: Text, parts: Parts, figures: Figures }
 
 fn assessed_in(campaign_id: Id<Campaigns>) -> Rows<Assessed> {
   """
-    select reference as message, parts, outcome, price, credit_due, accepted, disputed, not_invoiced
+    select reference as message, parts, outcome, price, credit_due, accepted, disputed, not_invoiced,
+      recovered, written_off, open
     from {access.messages()} join {access.assessments()} on message_id = message.id
     where message.campaign_id = {campaign_id}
     """
@@ -58,6 +61,7 @@ data Line is Row {
   amount: Naira,
   disputed: Naira,
   reason: Reason?,
+  shares: format.Flat<Settlement>,
 }
 
 Line is Json { writes_null = true }
@@ -104,7 +108,8 @@ fn load_evidence(edit tx: Tx, tries: Rows<Attempt>) -> List<Evidence> {
     """)
     .group_by(row => copy row.key)
   lines = tx.all<LineRow>("""
-    select carrier_id, reference, invoice_id, item, parts, amount, disputed, reason
+    select carrier_id, reference, invoice_id, item, parts, amount, disputed, reason,
+      recovered, written_off, open, overcredited
     from {tries} tried join {access.lines_that_count()} using (carrier_id, reference)
     order by invoice_id, item
     """)

@@ -107,9 +107,9 @@ fn mark_gone(edit tx: Tx, turn: Turn, ids: [Int]) {
 // For the lines of attempts that have been withdrawn, which `reassess` no longer finds.
 pub fn unmatch_lines(edit tx: Tx, turn: Turn, carrier_ids: [Int], references: [Text]) {
   var lines = tx.all<Line>("""
-    select invoice_id, item, carrier_id, reference, parts, amount, disputed, reason
+    select found.*
     from unnest({carrier_ids}::bigint[], {references}::text[]) wanted (carrier_id, reference), lateral (
-      select invoice_id, item, parts, amount, disputed, reason from {access.lines_that_count()}
+      select * from {access.lines_that_count()}
       where invoice_line.carrier_id = wanted.carrier_id and invoice_line.reference = wanted.reference
       offset 0) found
     """)
@@ -119,7 +119,10 @@ pub fn unmatch_lines(edit tx: Tx, turn: Turn, carrier_ids: [Int], references: [T
 
 fn save_verdicts(edit tx: Tx, turn: Turn, lines: [Line]) {
   _ = tx.insert_all(turn.lines(), lines, on_conflict: """
-    (invoice_id, item) do update set disputed = excluded.disputed, reason = excluded.reason
+    (invoice_id, item) do update set
+      disputed = excluded.disputed, reason = excluded.reason,
+      recovered = excluded.recovered, written_off = excluded.written_off, open = excluded.open,
+      overcredited = excluded.overcredited
     """)
 }
 
@@ -127,7 +130,8 @@ fn save_figures(edit tx: Tx, turn: Turn, assessments: [AssessmentRow]) {
   _ = tx.insert_all(turn.assessments(), assessments, on_conflict: """
     (message_id) do update set
       outcome = excluded.outcome, price = excluded.price, credit_due = excluded.credit_due,
-      accepted = excluded.accepted, disputed = excluded.disputed, not_invoiced = excluded.not_invoiced
+      accepted = excluded.accepted, disputed = excluded.disputed, not_invoiced = excluded.not_invoiced,
+      recovered = excluded.recovered, written_off = excluded.written_off, open = excluded.open
     """)
 }
 
@@ -165,9 +169,9 @@ fn load_receipts(edit tx: Tx, ids: [Int]) -> List<ReceiptRow> {
 // In the order that they use up an attempt's billable parts.
 fn load_lines(edit tx: Tx, ids: [Int]) -> List<Line> {
   tx.all<Line>("""
-    select invoice_id, item, carrier_id, reference, parts, amount, disputed, reason
+    select found.*
     from {access.attempts()}, lateral (
-      select invoice_id, item, parts, amount, disputed, reason from {access.lines_that_count()}
+      select * from {access.lines_that_count()}
       where invoice_line.carrier_id = attempt.carrier_id
         and invoice_line.reference = attempt.reference
       offset 0) found
