@@ -230,3 +230,9 @@ DisputeLines is tables.Shared { name = "dispute_line" }
 
 pub fn dispute_lines() -> Rows<DisputeLines> { DisputeLines.rows().read_only() }
 pub fn Turn.dispute_lines(self) -> Writable<DisputeLines, Everyone> { DisputeLines.rows() }
+
+pub type CarrierCredits {}
+CarrierCredits is tables.Shared { name = "carrier_credit" }
+
+pub fn carrier_credits() -> Rows<CarrierCredits> { CarrierCredits.rows().read_only() }
+pub fn Turn.carrier_credits(self) -> Writable<CarrierCredits, Everyone> { CarrierCredits.rows() }

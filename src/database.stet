@@ -306,5 +306,17 @@ pub Migrations is db.Schema {
           least(recovered, written_off, open) >= 0 and recovered + written_off + open = disputed)
         """,
     ),
+    db.step(
+      "create_carrier_credit",
+      """
+        create table carrier_credit (
+          invoice_id bigint not null,
+          item bigint not null,
+          note text collate "C" not null,
+          amount numeric not null,
+          primary key (invoice_id, item, note),
+          foreign key (invoice_id, item) references invoice_line)
+        """,
+    ),
   ]
 }

@@ -67,6 +67,13 @@ pub fn get(edit tx: Tx, id: Id<Invoices>) -> Invoice {
   error.found(tx.find<Invoice>(access.invoices(), id))
 }
 
+// Also fails with 409 if it's canceled.
+pub fn get_standing(edit tx: Tx, id: Id<Invoices>) -> Invoice {
+  invoice = get(edit tx, id)
+  if invoice.is_canceled { fail error.conflict(code: "invoice_canceled") }
+  invoice
+}
+
 fn post_cancel(operator: SignedIn<Text>, request: http.Request, id: Id<Invoices>) -> Invoice {
   turns.change(operator, request, (tx, turn) => cancel(edit tx, turn, id))
 }
@@ -105,13 +112,12 @@ fn messages_billed_by(edit tx: Tx, invoice: Invoice) -> Set<Int> {
 
 // A line's number on its invoice. It's what tells a file that was sent twice from a carrier that
 // billed twice.
-type Item = Int where 1 <= it
+pub type Item = Int where 1 <= it
 data Billed is Csv, Row { item: Item, reference: Reference, parts: BilledParts, amount: Amount }
 
 fn upload(_: SignedIn<Text>, id: Id<Invoices>, body: http.TextBody) -> Counts {
   uploads.save<Billed>(body, (tx, turn, rows) => {
-    invoice = get(edit tx, id)
-    if invoice.is_canceled { fail error.conflict(code: "invoice_canceled") }
+    invoice = get_standing(edit tx, id)
     var added = 0, touched = Set<Int>()
     for batch in rows.chunks(uploads.batch_size) {
       new = add_lines(edit tx, turn, invoice, batch)

@@ -13,6 +13,7 @@ import ./access { Role }
 import ./accounts
 import ./attempts
 import ./campaigns
+import ./carrier_credits
 import ./carriers
 import ./credits
 import ./customers
@@ -42,6 +43,7 @@ fn add_routes(edit router: http.Router<Text>) {
   margins.add_routes(edit router)
   credits.add_routes(edit router)
   disputes.add_routes(edit router)
+  carrier_credits.add_routes(edit router)
   router.health("/healthz", () => true)
 }
 

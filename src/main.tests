@@ -971,6 +971,117 @@ test "all that was disputed before an upgrade is open after it" {
   })
 }
 
+// Invoice 1 has four lines, which are disputed for 1, 4, 2 and 5, and a notice has raised them all.
+// The last matches no attempt.
+fn with_raised_disputes(scene: fn(TestClient)) {
+  with_two_campaigns(ada => {
+    _ = send_attempts(ada, ["a,1,bulk,A", "b,2,bulk,B", "c,1,bulk,C"])
+    _ = send_receipts(ada, 1, ["A,1,delivered", "B,1,failed"])
+    _ = send_lines(ada, 1, ["1,A,1,3", "2,B,2,4", "3,C,1,2", "4,X,1,5"])
+    expect amounts(issue_dispute(ada, 1), "amount") == "12"
+    scene(ada)
+  })
+}
+
+// Each row is "note,item,amount".
+fn send_credits(client: TestClient, rows: [Str], invoice: Int = 1) -> Reply {
+  upload(client, "/invoices/{invoice}/carrier-credits", "note,item,amount", rows)
+}
+
+fn item_shows(client: TestClient, item: Int, fields: Str) -> Text {
+  amounts(client.get("/invoices/1/lines"), fields, "items.{item - 1}.")
+}
+
+// Ada uploads a credit note for part of item 2, and for all of item 4.
+fn record_credit_note(ada: TestClient) {
+  expect send_credits(ada, ["CN1,2,3", "CN1,4,5"]).body == counts(2, 0)
+  expect send_credits(ada, ["CN1,2,3", "CN1,4,5"]).body == counts(0, 2)
+  expect invoice_totals(ada, "recovered open payable") == "8 4 2"
+  expect items_where(ada, "open=true") == "1 2 3"
+  expect march_report(ada, "totals.recovered totals.open {both_margins}") == "3 4 4 0"
+  expect issue_dispute(ada, 1).status() == 409
+}
+
+test "a credit shows on its line and its message, and the lines can be listed by what's open" {
+  with_raised_disputes(ada => {
+    _ = send_lines(ada, 1, ["5,A,0,0"])
+    record_credit_note(ada)
+    page = ada.get("/campaigns/{march}/messages/b")
+    expect amounts(page, shares, "attempts.0.invoice_lines.0.") == "3 0 1 0"
+    expect amounts(page, "recovered written_off open", "figures.") == "3 0 1"
+    for (filter, items) in [
+      ("open=false", "4 5"),
+      ("open=false&disputed=true", "4"),
+      ("open=false&disputed=false", "5"),
+      ("open=true&disputed=false", ""),
+    ] {
+      expect items_where(ada, filter) == items
+    }
+  })
+}
+
+test "a delivery after a credit leaves it overcredited, which lowers no cost" {
+  with_raised_disputes(ada => {
+    _ = send_credits(ada, ["CN1,3,2"])
+    _ = send_receipts(ada, 1, ["C,1,delivered"])
+    expect item_shows(ada, 3, "recovered overcredited") == "0 2"
+    expect march_report(ada, "revenue cost {both_margins}") == "12 4 8 3"
+
+    _ = send_credits(ada, ["DN1,3,-2"])
+    expect item_shows(ada, 3, "overcredited") == "0"
+    expect march_report(ada, "revenue cost {both_margins}") == "12 4 8 3"
+    expect ada.get("/invoices/1/carrier-credits").json_at("items")
+      == `[{"note":"CN1","item":3,"amount":2.0000},{"note":"DN1","item":3,"amount":-2.0000}]`
+  })
+}
+
+test "a file with one bad credit is refused whole, and only its totals have to be in range" {
+  with_raised_disputes(ada => {
+    _ = send_credits(ada, ["CN1,2,3"])
+    for (bad, code) in [
+      ("CN1,2,4", "credit_taken"),
+      ("CN2,3,2", "credit_taken"),  // The line above has another amount.
+      ("CN2,9,1", "unknown_item"),
+      ("CN2,2,1.0001", "credit_out_of_range"),
+      ("CN2,1,-1", "credit_out_of_range"),
+      ("CN2,2,922337203685477", "credit_out_of_range"),  // The total doesn't fit in a Naira.
+    ] {
+      refusal = send_credits(ada, ["CN2,3,1", bad])
+      expect refusal.status() == 409 and refusal.text_at("code") == code
+    }
+
+    for bad in [
+      ",2,1",
+      "{"n".repeat(201)},2,1",
+      "C\u{0},2,1",
+      "CN2,0,1",
+      "CN2,2,0.00001",
+      "CN2,2",
+    ] {
+      expect send_credits(ada, ["CN2,3,1", bad]).status() == 400
+    }
+
+    expect send_credits(ada, ["CN2,3,1"], invoice: 2).status() == 404
+    expect invoice_totals(ada, "recovered") == "3" and count_of("select 1 from carrier_credit") == 1
+
+    expect send_credits(ada, ["CN3,2,-4", "CN4,2,5"]).body == counts(2, 0)
+    expect item_shows(ada, 2, "recovered open") == "4 0"
+    expect send_credits(ada, ["CN5,2,900000000000000", "CN6,2,-900000000000001"]).status() == 200
+    expect item_shows(ada, 2, "recovered open") == "3 1"
+  })
+}
+
+test "credits are listed by item and then note, a page at a time" {
+  with_raised_disputes(ada => {
+    path = "/invoices/1/carrier-credits"
+    expect send_credits(ada, ["a,2,1", "b,1,0", "B,2,1", " a ,2,1.00"]).body == counts(3, 1)
+    first = ada.get("{path}?limit=2")
+    expect rows_of(first, "item note") == ["1 b", "2 B"]
+    expect rows_of(ada.get("{path}?after={first.text_at("next")}"), "item note") == ["2 a"]
+    expect ada.get("/invoices/2/carrier-credits").status() == 404
+  })
+}
+
 // ## The server against a plain model
 
 const campaign_ids = [1, 2]

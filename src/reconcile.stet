@@ -8,6 +8,7 @@ import ./access { Carriers, Turn }
 import ./assessment { Attempt, Figures, Message }
 import ./audit { Charge, Verdict }
 import ./contracts { CarrierTerms, CustomerTerms }
+import ./invoices { Invoice }
 import ./outcome { Parts, Receipt }
 import ./turns
 import ./uploads
@@ -92,7 +93,7 @@ fn reassess_batch(edit tx: Tx, turn: Turn, ids: [Int]) {
     }
   }
 
-  save_verdicts(edit tx, turn, changed_lines)
+  save_lines(edit tx, turn, changed_lines)
   save_figures(edit tx, turn, assessments)
   if not gone.is_empty() { mark_gone(edit tx, turn, gone) }
 }
@@ -114,13 +115,44 @@ pub fn unmatch_lines(edit tx: Tx, turn: Turn, carrier_ids: [Int], references: [T
       offset 0) found
     """)
   for edit line in lines { line.verdict = audit.unmatched(line.charge) }
-  save_verdicts(edit tx, turn, lines)
+  save_lines(edit tx, turn, lines)
 }
 
-fn save_verdicts(edit tx: Tx, turn: Turn, lines: [Line]) {
+// For lines that have new credits. Each is saved here, since `reassess` only finds those that match
+// an attempt.
+pub fn resettle(edit tx: Tx, turn: Turn, invoice: Invoice, items: [Int]) {
+  var touched = Set<Int>()
+  for batch in items.chunks(uploads.batch_size) {
+    var lines = load_with_new_totals(edit tx, invoice, batch)
+    for edit line in lines {
+      line.verdict = line.charge.disputed_for(line.verdict.disputed, line.verdict.reason)
+    }
+
+    save_lines(edit tx, turn, lines)
+    references = lines.map(line => copy line.key.reference)
+    touched.extend(messages_of(edit tx, invoice.carrier_id, references))
+  }
+
+  reassess(edit tx, turn, touched)
+}
+
+fn load_with_new_totals(edit tx: Tx, invoice: Invoice, items: [Int]) -> List<Line> {
+  tx.all<Line>("""
+    select found.*, (
+      select coalesce(sum(amount), 0) from {access.carrier_credits()}
+      where invoice_id = {invoice.id} and carrier_credit.item = wanted.item) as credits
+    from unnest({items}::bigint[]) wanted (item), lateral (
+      select invoice_id, item, carrier_id, reference, parts, amount, write_offs, disputed, reason,
+        recovered, written_off, open, overcredited
+      from {access.lines()}
+      where invoice_id = {invoice.id} and invoice_line.item = wanted.item offset 0) found
+    """)
+}
+
+fn save_lines(edit tx: Tx, turn: Turn, lines: [Line]) {
   _ = tx.insert_all(turn.lines(), lines, on_conflict: """
     (invoice_id, item) do update set
-      disputed = excluded.disputed, reason = excluded.reason,
+      credits = excluded.credits, disputed = excluded.disputed, reason = excluded.reason,
       recovered = excluded.recovered, written_off = excluded.written_off, open = excluded.open,
       overcredited = excluded.overcredited
     """)
