@@ -236,3 +236,23 @@ CarrierCredits is tables.Shared { name = "carrier_credit" }
 
 pub fn carrier_credits() -> Rows<CarrierCredits> { CarrierCredits.rows().read_only() }
 pub fn Turn.carrier_credits(self) -> Writable<CarrierCredits, Everyone> { CarrierCredits.rows() }
+
+pub type WriteOffs {}
+WriteOffs is tables.Shared { name = "write_off" }
+
+pub WriteOffs is row_ids.Table {
+  Key = Int
+  fn column() -> row_ids.Column { WriteOffs.whole().ids_in("id") }
+}
+
+pub fn write_offs() -> Rows<WriteOffs> { WriteOffs.rows().read_only() }
+pub fn Turn.write_offs(self, _: Staff<Text>) -> Writable<WriteOffs, Everyone> { WriteOffs.rows() }
+
+pub type WriteOffLines {}
+WriteOffLines is tables.Shared { name = "write_off_line" }
+
+pub fn write_off_lines() -> Rows<WriteOffLines> { WriteOffLines.rows().read_only() }
+
+pub fn Turn.write_off_lines(self, _: Staff<Text>) -> Writable<WriteOffLines, Everyone> {
+  WriteOffLines.rows()
+}

@@ -61,7 +61,7 @@ fn post_note(
   request: http.Request,
   id: Id<Campaigns>,
 ) -> Created<CreditNote> {
-  Created(turns.change(operator, request, (tx, turn) => issue(edit tx, turn, operator, id)))
+  Created(turns.change(operator.id, request, (), (tx, turn) => issue(edit tx, turn, operator, id)))
 }
 
 fn issue(edit tx: Tx, turn: Turn, operator: SignedIn<Text>, id: Id<Campaigns>) -> CreditNote {

@@ -318,5 +318,28 @@ pub Migrations is db.Schema {
           foreign key (invoice_id, item) references invoice_line)
         """,
     ),
+    // As for a withdrawal, the time is taken during the turn.
+    db.step(
+      "create_write_offs",
+      """
+        create table write_off (
+          id bigserial primary key,
+          invoice_id bigint not null references invoice,
+          lines bigint not null,
+          amount numeric not null,
+          issued_by bigint not null references account,
+          issued_at timestamptz not null default statement_timestamp(),
+          unique (invoice_id, id));
+        create table write_off_line (
+          invoice_id bigint not null,
+          item bigint not null,
+          write_off_id bigint not null,
+          reason text not null,
+          amount numeric not null check (amount > 0),
+          primary key (invoice_id, item, write_off_id),
+          foreign key (invoice_id, item) references invoice_line,
+          foreign key (invoice_id, write_off_id) references write_off (invoice_id, id))
+        """,
+    ),
   ]
 }

@@ -97,7 +97,7 @@ fn post_dispute(
   request: http.Request,
   id: Id<Invoices>,
 ) -> Created<Dispute> {
-  Created(turns.change(operator, request, (tx, turn) => issue(edit tx, turn, operator, id)))
+  Created(turns.change(operator.id, request, (), (tx, turn) => issue(edit tx, turn, operator, id)))
 }
 
 fn issue(edit tx: Tx, turn: Turn, operator: SignedIn<Text>, id: Id<Invoices>) -> Dispute {

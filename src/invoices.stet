@@ -75,7 +75,7 @@ pub fn get_standing(edit tx: Tx, id: Id<Invoices>) -> Invoice {
 }
 
 fn post_cancel(operator: SignedIn<Text>, request: http.Request, id: Id<Invoices>) -> Invoice {
-  turns.change(operator, request, (tx, turn) => cancel(edit tx, turn, id))
+  turns.change(operator.id, request, (), (tx, turn) => cancel(edit tx, turn, id))
 }
 
 // For an invoice that was uploaded by mistake, or that the carrier has replaced. Its lines are

@@ -25,6 +25,7 @@ import ./messages
 import ./receipts
 import ./reconcile
 import ./withdrawals
+import ./write_offs
 
 // A writer holds a connection while it waits for its turn. So each queues for a slot first, or many
 // of them would leave no connection for reads.
@@ -44,6 +45,7 @@ fn add_routes(edit router: http.Router<Text>) {
   credits.add_routes(edit router)
   disputes.add_routes(edit router)
   carrier_credits.add_routes(edit router)
+  write_offs.add_routes(edit router)
   router.health("/healthz", () => true)
 }
 

@@ -1082,6 +1082,119 @@ test "credits are listed by item and then note, a page at a time" {
   })
 }
 
+fn write_off(client: TestClient, query: Str = "", invoice: Int = 1) -> Reply {
+  client.post("/invoices/{invoice}/write-offs{query}", "")
+}
+
+fn written_off_lines(client: TestClient, id: Int) -> List<Text> {
+  rows_of(client.get("/write-offs/{id}/lines"), "item reference reason amount")
+}
+
+// The carrier credits 8 of the 12 that were raised, and two write-offs give up the rest.
+fn with_settled_disputes(scene: fn(TestClient)) {
+  with_raised_disputes(ada => {
+    record_credit_note(ada)
+    expect write_off(ada).status() == 403
+    first = write_off(admin(), "?reason=wrong_price")
+    expect first.status() == 201
+    expect amounts(first, "id invoice_id lines amount issued_by") == "1 1 1 1 1"
+    expect amounts(write_off(admin()), "id lines amount") == "2 2 3"
+    expect write_off(admin()).text_at("code") == "nothing_to_issue"
+    scene(ada)
+  })
+}
+
+const second_write_off: List<Text> = ["2 B not_billable 1.0000", "3 C not_billable 2.0000"]
+
+test "credits and write-offs take a dispute from its notice to what's payable" {
+  with_settled_disputes(ada => {
+    expect written_off_lines(ada, 2) == second_write_off
+    expect invoice_totals(ada, "accepted disputed {shares} payable") == "2 12 8 4 0 0 6"
+    expect march_report(ada, "cost {both_margins}") == "6 0 0"
+  })
+}
+
+test "a delivery after a write-off isn't paid for twice, and leaves the write-off as it was" {
+  with_settled_disputes(ada => {
+    _ = send_receipts(ada, 1, ["C,1,delivered"])
+    expect item_shows(ada, 3, "disputed written_off") == "0 0"
+    expect invoice_totals(ada, "accepted written_off payable") == "4 2 6"
+    expect march_report(ada, "revenue cost margin") == "12 6 6"
+    expect written_off_lines(ada, 2) == second_write_off
+    expect issue_dispute(ada, 1).status() == 201
+    expect rows_of(ada.get("/disputes/2/lines"), "item amount") == ["3 -2.0000"]
+
+    // The write-off counts again if the line is disputed again.
+    _ = withdraw(admin(), ["c,1,bulk,C"])
+    expect item_shows(ada, 3, "reason {shares}") == "unknown_attempt 0 2 0 0"
+  })
+}
+
+test "a credit takes the place of a write-off, and an unmatched line's is in no margin" {
+  with_raised_disputes(ada => {
+    expect amounts(write_off(admin()), "lines amount") == "4 12"
+    expect invoice_totals(ada, "payable") == "14" and march_report(ada, "cost margin") == "9 -3"
+
+    _ = send_credits(ada, ["CN1,2,3"])
+    expect item_shows(ada, 2, "recovered written_off") == "3 1"
+    expect invoice_totals(ada, "payable") == "11" and march_report(ada, "margin") == "0"
+
+    _ = send_attempts(ada, ["x,1,bulk,X"])
+    _ = send_receipts(ada, 1, ["X,1,failed"])
+    expect march_report(ada, "cost margin") == "11 -5"
+    _ = withdraw(admin(), ["x,1,bulk,X"])
+    expect march_report(ada, "margin") == "0"
+  })
+}
+
+test "a dispute that grows after its write-off has to be raised before the rest is written off" {
+  with_raised_disputes(ada => {
+    _ = write_off(admin())
+    _ = withdraw(admin(), ["a,1,bulk,A"])
+    expect item_shows(ada, 1, "disputed written_off open") == "3 1 2"
+    expect write_off(admin()).status() == 409
+    expect amounts(issue_dispute(ada, 1), "amount") == "2"
+    expect write_off(admin()).status() == 201
+    expect written_off_lines(ada, 2) == ["1 A unknown_attempt 2.0000"]
+  })
+}
+
+test "nothing on a canceled invoice is settled or payable, but what was recorded is still listed" {
+  with_settled_disputes(ada => {
+    _ = cancel_invoice(ada, 1)
+    expect invoice_totals(ada, "{shares} payable") == "0 0 0 0 0"
+    expect march_report(ada, "totals.not_invoiced cost margin") == "2 2 4"
+    refusal = send_credits(ada, ["CN2,3,1"])
+    expect refusal.status() == 409 and refusal.text_at("code") == "invoice_canceled"
+    expect write_off(admin()).text_at("code") == "nothing_to_issue"
+    expect column(ada.get("/invoices/1/carrier-credits"), "item") == "2 4"
+    expect column(ada.get("/invoices/1/write-offs"), "amount") == "1.0000 3.0000"
+    expect amounts(issue_dispute(ada, 1), "amount") == "-12"
+  })
+}
+
+test "a write-off needs an invoice and a known reason, and its key is for that reason alone" {
+  with_raised_disputes(ada => {
+    for query in [
+      "?reason=tired", "?reason=", "?reason", "?reason=wrong_price&reason=not_billable",
+    ] {
+      expect write_off(admin(), query).status() == 400
+    }
+
+    expect write_off(admin(), "?reason=already_billed").text_at("code") == "nothing_to_issue"
+    expect write_off(admin(), invoice: 2).status() == 404
+    for path in ["/invoices/2/write-offs", "/write-offs/1/lines"] {
+      expect ada.get(path).status() == 404
+    }
+
+    keyed = admin().with_header("idempotency-key", "k")
+    first = write_off(keyed, "?reason=wrong_price")
+    expect write_off(keyed, "?reason=wrong_price").body == first.body
+    expect write_off(keyed).text_at("code") == "key_reused"
+    expect ada.get("/invoices/1/write-offs").json_at("items") == "[{first.body}]"
+  })
+}
+
 // ## The server against a plain model
 
 const campaign_ids = [1, 2]
@@ -1691,6 +1804,8 @@ fn set_up_operator(name: Str) -> Customer {
   _ = send_lines(operator, invoice, ["1,{name},1,3"])
   _ = issue_credit(operator)
   _ = issue_dispute(operator, invoice)
+  _ = send_credits(operator, ["{name},1,1"], invoice)
+  _ = write_off(admin(), "", invoice)
   _ = operator.get("/campaigns/1/messages/{name}")
   _ = send_attempts(operator, ["{name},1,mtn,{name}"])
   _ = withdraw(admin(), ["{name},1,mtn,{name}"])
@@ -1698,7 +1813,7 @@ fn set_up_operator(name: Str) -> Customer {
     people: [copy operator, admin()],
     refused: [
       (operator, "POST /accounts/* /customers/* /carriers /carriers/:id/routes"),
-      (operator, "POST /campaigns/:id/withdrawn-attempts"),
+      (operator, "POST /campaigns/:id/withdrawn-attempts /invoices/:id/write-offs"),
     ],
   }
 }

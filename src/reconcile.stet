@@ -118,8 +118,8 @@ pub fn unmatch_lines(edit tx: Tx, turn: Turn, carrier_ids: [Int], references: [T
   save_lines(edit tx, turn, lines)
 }
 
-// For lines that have new credits. Each is saved here, since `reassess` only finds those that match
-// an attempt.
+// For lines that have new credits or write-offs. Each is saved here, since `reassess` only finds
+// those that match an attempt.
 pub fn resettle(edit tx: Tx, turn: Turn, invoice: Invoice, items: [Int]) {
   var touched = Set<Int>()
   for batch in items.chunks(uploads.batch_size) {
@@ -138,11 +138,13 @@ pub fn resettle(edit tx: Tx, turn: Turn, invoice: Invoice, items: [Int]) {
 
 fn load_with_new_totals(edit tx: Tx, invoice: Invoice, items: [Int]) -> List<Line> {
   tx.all<Line>("""
-    select found.*, (
-      select coalesce(sum(amount), 0) from {access.carrier_credits()}
-      where invoice_id = {invoice.id} and carrier_credit.item = wanted.item) as credits
+    select found.*,
+      (select coalesce(sum(amount), 0) from {access.carrier_credits()}
+        where invoice_id = {invoice.id} and carrier_credit.item = wanted.item) as credits,
+      (select coalesce(sum(amount), 0) from {access.write_off_lines()}
+        where invoice_id = {invoice.id} and write_off_line.item = wanted.item) as write_offs
     from unnest({items}::bigint[]) wanted (item), lateral (
-      select invoice_id, item, carrier_id, reference, parts, amount, write_offs, disputed, reason,
+      select invoice_id, item, carrier_id, reference, parts, amount, disputed, reason,
         recovered, written_off, open, overcredited
       from {access.lines()}
       where invoice_id = {invoice.id} and invoice_line.item = wanted.item offset 0) found
@@ -152,7 +154,8 @@ fn load_with_new_totals(edit tx: Tx, invoice: Invoice, items: [Int]) -> List<Lin
 fn save_lines(edit tx: Tx, turn: Turn, lines: [Line]) {
   _ = tx.insert_all(turn.lines(), lines, on_conflict: """
     (invoice_id, item) do update set
-      credits = excluded.credits, disputed = excluded.disputed, reason = excluded.reason,
+      credits = excluded.credits, write_offs = excluded.write_offs,
+      disputed = excluded.disputed, reason = excluded.reason,
       recovered = excluded.recovered, written_off = excluded.written_off, open = excluded.open,
       overcredited = excluded.overcredited
     """)

@@ -3,7 +3,7 @@
 import error
 import json { Json }
 import server/db { Tx }
-import server/http { SignedIn }
+import server/http
 import server/repeats
 import server/slots
 import ./access { Turn }
@@ -17,15 +17,17 @@ pub inline fn queue_for<R>(queue: Queue, f: fn() -> R fails error.Error) -> R {
 }
 
 // Stands in for `router.change`, which would take its connection before it could queue. A request
-// that repeats an idempotency key gets the first one's result.
-pub inline fn change<R: Json + Owned>(
-  caller: SignedIn<Text>,
+// that repeats an idempotency key gets the first one's result, so long as it has the same path and
+// `options`.
+pub inline fn change<O: Json, R: Json + Owned>(
+  caller_id: Text,
   request: http.Request,
+  options: O,
   f: fn(edit Tx, Turn) -> R fails error.Error,
 ) -> R {
   sent = request.header("idempotency-key")
   error.check(sent is not some(""), "An idempotency key can't be empty.", code: "odd_key")
-  key = sent.map(text => repeats.key(request, caller.id, text, compared: ()))
+  key = sent.map(text => repeats.key(request, caller_id, text, compared: options))
   queue_for(:others, () => db.transaction(tx => {
     once = tx.once(key, same => {
       turn = access.take_turn(edit same)

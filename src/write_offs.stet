@@ -1,0 +1,132 @@
+// Write-offs, which give up what a carrier won't credit. Each takes only what the carrier has been
+// asked for by a notice. It's final, though how much of it counts follows each line's dispute.
+import error
+import json { Json }
+import sql { Row, Rows }
+import server/db { Page, Tx }
+import server/http { Created, SignedIn, Staff }
+import server/row
+import server/row_ids { Id }
+import server/verbs { Verbs }
+import ./access { Invoices, Turn, WriteOffs }
+import ./audit { Reason }
+import ./contracts { Naira }
+import ./fields { Paging }
+import ./invoices
+import ./reconcile
+import ./turns
+import ./uploads
+
+pub fn add_routes(edit router: http.Router<Text>) {
+  router.query("GET /invoices/:id/write-offs", list_write_offs)
+  router.with(uploads.limits, group => {
+    group.write("POST /invoices/:id/write-offs", post_write_off)
+    group.query("GET /write-offs/:id/lines", list_lines)
+  })
+}
+
+data WriteOff is Json, Row {
+  id: Id<WriteOffs>,
+  invoice_id: Id<Invoices>,
+  lines: Int,
+  amount: Naira,
+  issued_by: Int,
+  issued_at: Moment,
+}
+
+data Filter { reason: Reason? = none }
+
+// A write-off is final, so an empty reason mustn't be taken to mean all of them.
+Filter is http.Query { null_is_none = false }
+
+data Taken is Row { item: Int, reason: Reason, amount: Naira }
+
+fn takeable_in(invoice_id: Id<Invoices>, filter: Filter) -> Rows<Taken> {
+  var lines = access.lines().where("invoice_id = {invoice_id} and open > 0")
+  if filter.reason is some(wanted) { lines = lines.where("reason = {wanted}") }
+  """
+    select item, reason, open - unraised as amount
+    from {lines}, lateral (
+      select greatest(invoice_line.disputed - coalesce(sum(dispute_line.amount), 0), 0) as unraised
+      from {access.dispute_lines()}
+      where dispute_line.invoice_id = invoice_line.invoice_id
+        and dispute_line.item = invoice_line.item) told
+    where open > unraised
+    """
+}
+
+data Total is Row { lines: Int, amount: Naira }
+
+fn post_write_off(
+  admin: Staff<Text>,
+  request: http.Request,
+  id: Id<Invoices>,
+  filter: Filter,
+) -> Created<WriteOff> {
+  Created(turns.change(admin.id, request, filter.reason, (tx, turn) => {
+    issue(edit tx, turn, admin, id, filter)
+  }))
+}
+
+fn issue(
+  edit tx: Tx,
+  turn: Turn,
+  admin: Staff<Text>,
+  id: Id<Invoices>,
+  filter: Filter,
+) -> WriteOff {
+  invoice = invoices.get(edit tx, id)
+  takeable = takeable_in(id, filter)
+  total = row.required(
+    tx.one<Total>(
+      "select count(*) as lines, coalesce(sum(amount), 0) as amount from {takeable} taken"
+    )
+  )
+  if total.lines == 0 {
+    fail error.conflict("Nothing is both open and raised by a notice.", code: "nothing_to_issue")
+  }
+
+  write_off = row.required(tx.execute_one<WriteOff>("""
+    insert into {turn.write_offs(admin)} (invoice_id, lines, amount, issued_by)
+    values ({id}, {total.lines}, {total.amount}, {access.account_of(admin.id)})
+    returning *
+    """))
+  items = tx.execute_all<Int>("""
+    insert into {turn.write_off_lines(admin)} (write_off_id, invoice_id, item, reason, amount)
+    select {write_off.id}, {id}, item, reason, amount from {takeable} taken
+    returning item
+    """)
+  reconcile.resettle(edit tx, turn, invoice, items)
+  write_off
+}
+
+fn list_write_offs(
+  _: SignedIn<Text>,
+  edit tx: Tx,
+  id: Id<Invoices>,
+  paging: Paging,
+) -> Page<WriteOff> {
+  _ = invoices.get(edit tx, id)
+  tx.page<WriteOff>(access.write_offs().where("invoice_id = {id}"), "id", paging.page())
+}
+
+// The reason is as it was when the write-off was issued.
+data WriteOffLine is Json, Row { item: Int, reference: Text, reason: Reason, amount: Naira }
+
+fn list_lines(
+  _: SignedIn<Text>,
+  edit tx: Tx,
+  id: Id<WriteOffs>,
+  paging: Paging,
+) -> Page<WriteOffLine> {
+  write_off = error.found(tx.find<WriteOff>(access.write_offs(), id))
+  lines: Rows<WriteOffLine> = """
+    select item, reference, reason, amount
+    from {access.write_off_lines()}, lateral (
+      select reference from {access.lines()}
+      where invoice_line.invoice_id = write_off_line.invoice_id and invoice_line.item = write_off_line.item
+      offset 0) found
+    where invoice_id = {write_off.invoice_id} and write_off_id = {id}
+    """
+  tx.page<WriteOffLine>(lines, "item", paging.page())
+}
