@@ -341,5 +341,32 @@ pub Migrations is db.Schema {
           foreign key (invoice_id, write_off_id) references write_off (invoice_id, id))
         """,
     ),
+    // A write-off settles a line up to what's both disputed and raised, and no further.
+    db_rules.on_insert(
+      "write_offs_take_what_is_open_and_raised",
+      "write_off_line",
+      """
+        (select sum(amount) from write_off_line where invoice_id = new.invoice_id and item = new.item)
+          + (select recovered from invoice_line where invoice_id = new.invoice_id and item = new.item)
+          = least(
+            (select disputed from invoice_line where invoice_id = new.invoice_id and item = new.item),
+            (select coalesce(sum(amount), 0) from dispute_line where invoice_id = new.invoice_id and item = new.item))
+        """,
+    ),
+    db_rules.on_update("write_off_line_is_final", "write_off_line", "false"),
+    db_rules.on_delete("write_off_line_is_kept", "write_off_line", "false"),
+    db_rules.always(
+      "write_off_adds_up",
+      "write_off",
+      """
+        lines = (
+          select count(*) from write_off_line
+          where invoice_id = write_off.invoice_id and write_off_id = write_off.id)
+        and amount = (
+          select sum(amount) from write_off_line
+          where invoice_id = write_off.invoice_id and write_off_id = write_off.id)
+        """,
+    ),
+    db_rules.on_update("write_off_is_final", "write_off", "false"),
   ]
 }

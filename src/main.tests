@@ -1195,6 +1195,50 @@ test "a write-off needs an invoice and a known reason, and its key is for that r
   })
 }
 
+// A write-off with one line, which is on invoice 1.
+fn forged_write_off(item: Int, amount: Int, total: Int, lines: Int = 1) -> sql.Statement {
+  """
+    with forged as (
+      insert into write_off (invoice_id, lines, amount, issued_by) values (1, {lines}, {total}, 1) returning id)
+    insert into write_off_line select 1, {item}, id, 'not_billable', {amount} from forged
+    """
+}
+
+test "the database itself refuses a write-off that takes too much, changes or doesn't add up" {
+  with_raised_disputes(ada => {
+    // Item 1 is written off, 3 of item 2 is open, item 3 is no longer disputed, and no notice has
+    // raised item 5.
+    _ = write_off(admin(), "?reason=wrong_price")
+    _ = send_credits(ada, ["CN1,2,1"])
+    _ = send_receipts(ada, 1, ["C,1,delivered"])
+    _ = send_lines(ada, 1, ["5,Y,1,1"])
+    for (item, amount) in [(1, 1), (1, 0), (1, -1), (2, 4), (3, 2), (5, 1)] {
+      expect not is_allowed(forged_write_off(item, amount, total: amount))
+    }
+
+    expect not is_allowed(forged_write_off(2, 3, total: 2))
+    expect not is_allowed(forged_write_off(2, 3, total: 3, lines: 2))
+    expect not is_allowed("insert into write_off_line values (1, 2, 1, 'not_billable', 3)")
+    expect not is_allowed("update write_off_line set reason = 'not_billable'")
+    expect not is_allowed("update write_off set issued_by = 2")
+    expect not is_allowed("with gone as (delete from write_off_line) delete from write_off")
+    expect not is_allowed("insert into write_off values (99, 1, 0, 0, 1)")
+    expect is_allowed(forged_write_off(2, 3, total: 3))
+  })
+}
+
+test "the database itself refuses shares that are negative or don't add up to their dispute" {
+  with_raised_disputes(_ => {
+    expect not is_allowed("update invoice_line set recovered = 1")
+    expect not is_allowed("update invoice_line set written_off = -1, open = open + 1")
+    expect not is_allowed("update invoice_line set credits = amount + 1")
+    expect not is_allowed("update assessment set open = 0")
+    expect not is_allowed("update assessment set recovered = disputed + 1, open = -1")
+    expect is_allowed("update invoice_line set recovered = 1, open = open - 1")
+    expect is_allowed("update assessment set recovered = 1, open = open - 1")
+  })
+}
+
 // ## The server against a plain model
 
 const campaign_ids = [1, 2]
