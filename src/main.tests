@@ -8,8 +8,9 @@ import server/access_test { Customer }
 import server/db { Db, Schema }
 import server/scenarios { Reply, TestClient, anonymous, as_user, wait }
 import server/test_db
+import ./audit { Reason }
 import ./contracts { CarrierRule, CustomerRule }
-import ./model { Bill, Document, Model, Report, Terms, Try, carrier_of, naira, tries }
+import ./model { Bill, Credit, Document, Model, Report, Terms, Try, carrier_of, naira, tries }
 import ./outcome { Status }
 import ./uploads
 
@@ -1393,6 +1394,42 @@ fn send_random_lines(ada: TestClient, edit expected: Model, edit rng: random.Rng
   }
 }
 
+// Mostly one that has lines, since little can be settled on the others.
+fn draw_invoice(expected: Model, edit rng: random.Rng) -> Int {
+  if rng.below(8) > 0 and rng.choice(expected.bills.keys()) is some(bill) { return bill.invoice }
+  1 + rng.below(4)
+}
+
+// Some rows are repeats, take an earlier credit back, or have the file refused.
+fn send_random_credits(ada: TestClient, edit expected: Model, edit rng: random.Rng) {
+  (invoice, had) = (draw_invoice(expected, edit rng), expected.carrier_credits.size)
+  var credits = List<Credit>()
+  for _ in 0..=rng.below(3) {
+    note = "CN{rng.below(12)}"
+    earlier = rng.choice(
+      expected.carrier_credits.keys().filter(credit => credit.invoice == invoice) + credits
+    )
+    credits.push(match (rng.below(12), earlier, rng.choice(expected.bills_on(invoice))) {
+      (0, some(credit), _) => credit
+      (1..=2, some(credit), _) => Credit { ..credit, note, amount: -credit.amount }
+      (3, _, some(bill)) => Credit { invoice, item: bill.item, note, amount: bill.amount }
+      (4..=10, _, some(bill)) => {
+        Credit { invoice, item: bill.item, note, amount: rng.below(bill.amount / 2 + 1) }
+      }
+      else => Credit { invoice, item: 1 + rng.below(12), note, amount: rng.below(3) - 1 }
+    })
+  }
+
+  rows = credits.map(credit => "{credit.note},{credit.item},{naira([credit.amount])}")
+  reply = send_credits(ada, rows.map(row => row[..]), invoice)
+  refusals = expected.add_credits(invoice, credits)
+  if refusals.is_empty() {
+    expect_added(reply, expected.carrier_credits.size - had, rows.size)
+  } else {
+    expect reply.status() == 409 and refusals.has(reply.text_at("code"))
+  }
+}
+
 // Shows some fields of a reply as the model does.
 fn row_of(reply: Reply, fields: Str, prefix: Str = "") -> Text {
   fields.words().map(field => reply.json_at("{prefix}{field}").replace(`"`, "")).join(" ")
@@ -1433,8 +1470,20 @@ fn compare_issued(reply: Reply, document: Document) -> Bool {
   true
 }
 
-// The notes and the notices so far, by their ids.
-data Issued { notes: Map<Int, Document> = Map(), notices: Map<Int, Document> = Map() }
+// The documents so far, by their ids.
+data Issued {
+  notes: Map<Int, Document> = Map(),
+  notices: Map<Int, Document> = Map(),
+  write_offs: Map<Int, Document> = Map(),
+}
+
+fn write_off_at_random(edit expected: Model, edit issued: Issued, edit rng: random.Rng) {
+  invoice = draw_invoice(expected, edit rng)
+  reason = Reason.all.get(rng.below(2 * Reason.all.size))?.name
+  reply = write_off(admin(), reason.map(name => "?reason={name}") else "", invoice)
+  document = expected.write_off(invoice, reason)
+  if compare_issued(reply, document) { issued.write_offs[reply.int_at("id")] = document }
+}
 
 fn settle(ada: TestClient, edit expected: Model, edit issued: Issued) {
   for id in campaign_ids {
@@ -1459,13 +1508,15 @@ test "uploads and withdrawals in any order give the model's outcomes, credits, d
   with_server(() => {
     ada = add_operator("ada")
     var expected = set_up_model(seed, edit rng), issued = Issued {}
-    for step in 1..=48 {
-      match rng.below(24) {
+    for step in 1..=72 {
+      match rng.below(36) {
         0..=6 => send_random_attempts(ada, edit expected, edit rng)
         7..=13 => send_random_receipts(ada, edit expected, edit rng)
         14..=17 => send_random_lines(ada, edit expected, edit rng)
         18..=19 => misfile_random_attempt(ada, edit expected, edit rng)
         20..=22 => withdraw_random_attempts(edit expected, edit rng)
+        23..=28 => send_random_credits(ada, edit expected, edit rng)
+        29..=34 => write_off_at_random(edit expected, edit issued, edit rng)
         else => {
           invoice = 1 + rng.below(4)
           expect cancel_invoice(ada, invoice).status() == 200
@@ -1485,6 +1536,17 @@ test "uploads and withdrawals in any order give the model's outcomes, credits, d
 
     for id, notice in issued.notices {
       expect rows_of(ada.get("/disputes/{id}/lines"), model.notice_fields) == notice.lines
+    }
+
+    for id, document in issued.write_offs {
+      expect rows_of(ada.get("/write-offs/{id}/lines"), model.write_off_fields) == document.lines
+    }
+
+    for id in invoice_ids {
+      expect rows_of(ada.get("/invoices/{id}/carrier-credits"), model.credit_fields)
+        == expected.credits(id)
+      expect rows_of(ada.get("/invoices/{id}/lines?open=true"), "item")
+        == expected.bills_on(id).filter(bill => expected.open(bill) > 0).map(bill => "{bill.item}")
     }
   })
 }
@@ -1557,7 +1619,10 @@ test "lines that race a cancel never count, whether or not they're saved" {
 }
 
 fn figures_of(client: TestClient) -> List<Text> {
-  rows_of(client.get("/campaigns/1/messages"), model.message_fields)
+  rows_of(client.get("/campaigns/1/messages"), """
+    message figures.outcome
+    figures.price figures.credit_due figures.accepted figures.disputed figures.not_invoiced
+    """)
 }
 
 test "a notice that races a cancel is either refused, or withdrawn whole by the next" {

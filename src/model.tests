@@ -36,6 +36,7 @@ pub data Report { attempt: Int, part: Int, status: Text, hour: Int }
 pub data Bill { invoice: Int, item: Int, attempt: Int, parts: Int, amount: Int }
 
 pub data Stance { disputed: Int = 0, reason: Text = "null" }
+pub data Credit { invoice: Int, item: Int, note: Text, amount: Int }
 
 pub data Model {
   campaigns: List<Terms>,
@@ -46,6 +47,8 @@ pub data Model {
   canceled: Set<Int> = Set(),
   credited: Map<(Int, Text), Int> = Map(),  // By campaign and message.
   told: Map<Bill, Stance> = Map(),          // What the notices so far leave the carrier believing.
+  carrier_credits: Set<Credit> = Set(),
+  given_up: Map<Bill, Int> = Map(),  // By all the write-offs so far.
 }
 
 pub fn naira(amounts: [Int]) -> Text {
@@ -182,23 +185,58 @@ fn Model.still_owed(self, attempt: Int) -> Int {
   max(owed, 0) * @terms_of(attempt).price
 }
 
-pub const line_fields: Str = "item reference parts amount disputed reason"
+fn Model.credits_on(self, bill: Bill) -> Int {
+  @carrier_credits.keys()
+    .filter(credit => credit.invoice == bill.invoice and credit.item == bill.item)
+    .sum(credit => credit.amount)
+}
+
+fn Model.recovered(self, bill: Bill) -> Int { min(@credits_on(bill), @excess_of(bill)) }
+
+fn Model.written_off(self, bill: Bill) -> Int {
+  min(@given_up.get(bill) else 0, @excess_of(bill) - @recovered(bill))
+}
+
+pub fn Model.open(self, bill: Bill) -> Int {
+  @excess_of(bill) - @recovered(bill) - @written_off(bill)
+}
+
+fn Model.overcredited(self, bill: Bill) -> Int {
+  if @canceled.has(bill.invoice) { 0 } else { max(@credits_on(bill) - @excess_of(bill), 0) }
+}
+
+fn Model.shares_of(self, bills: [Bill]) -> Text {
+  naira([
+    bills.sum(bill => @recovered(bill)),
+    bills.sum(bill => @written_off(bill)),
+    bills.sum(bill => @open(bill)),
+    bills.sum(bill => @overcredited(bill)),
+  ])
+}
+
+pub const line_fields: Str =
+  "item reference parts amount disputed reason recovered written_off open overcredited"
 
 pub fn Model.lines(self, invoice: Int) -> List<Text> {
   @bills_on(invoice).map(bill => {
     amounts = naira([bill.amount, @excess_of(bill)])
-    "{bill.item} {tries[bill.attempt].reference} {bill.parts} {amounts} {@reason_for(bill)}"
+    about = "{bill.item} {tries[bill.attempt].reference} {bill.parts}"
+    "{about} {amounts} {@reason_for(bill)} {@shares_of([bill])}"
   })
 }
 
-pub const balance_fields: Str = "totals.lines totals.billed totals.accepted totals.disputed raised"
+pub const balance_fields: Str = """
+  totals.lines totals.billed totals.accepted totals.disputed raised totals.payable
+  totals.recovered totals.written_off totals.open totals.overcredited
+  """
 
 pub fn Model.balance(self, invoice: Int) -> Text {
   bills = @bills_on(invoice)
   (billed, disputed) = (bills.sum(bill => bill.amount), bills.sum(bill => @excess_of(bill)))
   accepted = if @canceled.has(invoice) { 0 } else { billed - disputed }
   raised = bills.sum(bill => @told.get(bill)?.disputed else 0)
-  "{bills.size} {naira([billed, accepted, disputed, raised])}"
+  payable = accepted + bills.sum(bill => @written_off(bill))
+  "{bills.size} {naira([billed, accepted, disputed, raised, payable])} {@shares_of(bills)}"
 }
 
 // ## Messages and campaigns
@@ -211,6 +249,9 @@ data Sold {
   accepted: Int,
   disputed: Int,
   owed: Int,
+  recovered: Int,
+  written_off: Int,
+  open: Int,
 }
 
 fn Model.outcome_of(self, attempts: [Int]) -> Text {
@@ -246,6 +287,9 @@ fn Model.sold_in(self, campaign: Int) -> List<Sold> {
       accepted: bills.sum(bill => bill.amount - @excess_of(bill)),
       disputed: bills.sum(bill => @excess_of(bill)),
       owed: attempts.sum(attempt => @still_owed(attempt)),
+      recovered: bills.sum(bill => @recovered(bill)),
+      written_off: bills.sum(bill => @written_off(bill)),
+      open: bills.sum(bill => @open(bill)),
     })
   }
 
@@ -259,12 +303,16 @@ fn totals_of(sold: [Sold]) -> Text {
     sold.sum(one => one.accepted),
     sold.sum(one => one.disputed),
     sold.sum(one => one.owed),
+    sold.sum(one => one.recovered),
+    sold.sum(one => one.written_off),
+    sold.sum(one => one.open),
   ])
 }
 
 pub const message_fields: Str = """
   message figures.outcome
   figures.price figures.credit_due figures.accepted figures.disputed figures.not_invoiced
+  figures.recovered figures.written_off figures.open
   """
 
 pub fn Model.messages(self, campaign: Int) -> List<Text> {
@@ -274,6 +322,7 @@ pub fn Model.messages(self, campaign: Int) -> List<Text> {
 pub const margin_fields: Str = """
   messages.delivered messages.failed messages.pending
   totals.price totals.credit_due totals.accepted totals.disputed totals.not_invoiced
+  totals.recovered totals.written_off totals.open
   credited revenue cost margin margin_if_disputes_fail
   """
 
@@ -283,8 +332,8 @@ pub fn Model.margin(self, campaign: Int) -> Text {
     ["delivered", "failed", "pending"].map(outcome => "{sold.count(one => one.outcome == outcome)}")
   credited = message_names.sum(message => @credited.get((campaign, message)) else 0)
   paid = sold.sum(one => one.price - one.refund)
-  cost = sold.sum(one => one.accepted + one.owed)
-  worst_cost = cost + sold.sum(one => one.disputed)
+  cost = sold.sum(one => one.accepted + one.owed + one.written_off)
+  worst_cost = cost + sold.sum(one => one.open)
   results = naira([credited, paid, cost, paid - cost, paid - worst_cost])
   "{counts.join(" ")} {totals_of(sold)} {results}"
 }
@@ -333,4 +382,52 @@ pub fn Model.issue_notice(edit self, invoice: Int) -> Document {
   }
 
   notice
+}
+
+// ## Carriers' credits and write-offs
+
+// Returns each code that the file may be refused with. It's saved if there are none.
+pub fn Model.add_credits(edit self, invoice: Int, rows: [Credit]) -> Set<Text> {
+  if @canceled.has(invoice) { return Set.of(["invoice_canceled"]) }
+  var after = copy self, codes = Set<Text>()
+  after.carrier_credits.extend(rows)
+  for row in rows {
+    if after.carrier_credits.count(other => Credit { ..other, amount: row.amount } == row) > 1 {
+      codes.add("credit_taken")
+    }
+
+    if not @bills_on(invoice).any(bill => bill.item == row.item) { codes.add("unknown_item") }
+  }
+
+  if @bills_on(invoice).any(bill => not (0 <= after.credits_on(bill) <= bill.amount)) {
+    codes.add("credit_out_of_range")
+  }
+
+  if codes.is_empty() { @carrier_credits = after.carrier_credits }
+  codes
+}
+
+pub const credit_fields: Str = "item note amount"
+
+pub fn Model.credits(self, invoice: Int) -> List<Text> {
+  @carrier_credits.keys()
+    .filter(credit => credit.invoice == invoice)
+    .sorted_by(credit => (credit.item, copy credit.note))
+    .map(credit => "{credit.item} {credit.note} {naira([credit.amount])}")
+}
+
+pub const write_off_fields: Str = "item reference reason amount"
+
+pub fn Model.write_off(edit self, invoice: Int, reason: Str?) -> Document {
+  var write_off = Document {}
+  for bill in @bills_on(invoice) {
+    if reason is some(wanted) and wanted != @reason_for(bill) { continue }
+    beyond_raised = max(@excess_of(bill) - (@told.get(bill)?.disputed else 0), 0)
+    amount = @open(bill) - beyond_raised
+    if amount <= 0 { continue }
+    write_off.add("{bill.item} {tries[bill.attempt].reference} {@reason_for(bill)}", amount)
+    @given_up.get_or_insert(bill, 0) += amount
+  }
+
+  write_off
 }
