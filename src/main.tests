@@ -1160,6 +1160,20 @@ test "a dispute that grows after its write-off has to be raised before the rest 
   })
 }
 
+test "a write-off takes only the raised part of a dispute that has grown, less its credits" {
+  with_raised_disputes(ada => {
+    // Item 1 is now disputed for 3, of which 1 was raised. Item 4 is disputed for 3 of its 5.
+    _ = withdraw(admin(), ["a,1,bulk,A"])
+    _ = send_attempts(ada, ["x,1,bulk,X"])
+    _ = send_receipts(ada, 1, ["X,1,delivered"])
+    _ = send_credits(ada, ["CN1,1,0.25"])
+    for reason in ["unknown_attempt", "wrong_price"] { _ = write_off(admin(), "?reason={reason}") }
+    expect written_off_lines(ada, 1) == ["1 A unknown_attempt 0.7500"]
+    expect written_off_lines(ada, 2) == ["4 X wrong_price 3.0000"]
+    expect item_shows(ada, 1, shares) == "0.2500 0.7500 2 0"
+  })
+}
+
 test "nothing on a canceled invoice is settled or payable, but what was recorded is still listed" {
   with_settled_disputes(ada => {
     _ = cancel_invoice(ada, 1)
