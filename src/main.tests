@@ -1706,6 +1706,51 @@ test "when several admins withdraw an attempt at once, it's withdrawn once" {
   })
 }
 
+test "when several admins write off at once, each naira is written off once" {
+  with_raised_disputes(ada => {
+    expect tasks.map_index(3, _ => write_off(admin()).status()).sorted() == [201, 409, 409]
+    expect invoice_totals(ada, shares) == "0 12 0 0"
+  })
+}
+
+test "credits that race can't add up to more than their line billed" {
+  with_raised_disputes(ada => {
+    expect tasks.map_index(3, i => send_credits(ada, ["CN{i},2,1.5"]).status()).sorted()
+      == [200, 200, 409]
+    expect item_shows(ada, 2, shares) == "3 0 1 0"
+  })
+}
+
+test "a write-off that races a credit goes by all of that file or none of it" {
+  set_time_limit(5m)
+  with_raised_disputes(ada => {
+    (issued, sent) = race(admin(), (client, i) => if i == 0 {
+      write_off(client)
+    } else {
+      send_credits(client, ["CN1,2,3", "CN1,4,5"])
+    })
+
+    expect sent.status() == 200 and amounts(issued, "lines amount") is "4 12" | "3 4"
+    expect invoice_totals(ada, "{shares} payable") == "8 4 0 0 6"
+    expect march_report(ada, "cost {both_margins}") == "6 0 0"
+  })
+}
+
+test "credits that race a cancel never count, whether or not they're saved" {
+  set_time_limit(5m)
+  with_raised_disputes(ada => {
+    (canceled, sent) = race(ada, (client, i) => if i == 0 {
+      cancel_invoice(client, 1)
+    } else {
+      send_credits(client, ["CN1,1,3"])
+    })
+
+    expect canceled.status() == 200
+    expect (sent.status(), count_of("select 1 from carrier_credit")) is (200, 1) | (409, 0)
+    expect invoice_totals(ada, "{shares} payable") == "0 0 0 0 0"
+  })
+}
+
 test "whatever fails, a file is saved whole or not at all, and a retry refunds once" {
   set_time_limit(5m)
   with_campaign(ada => {
@@ -1724,7 +1769,8 @@ test "whatever fails, a file is saved whole or not at all, and a retry refunds o
   })
 }
 
-// The records, their figures and the notices. Ids are left out, since a rollback uses some up.
+// The records, their figures, the notices and the write-offs. Ids are left out, since a rollback
+// uses some up.
 fn saved_rows() -> List<List<Text?>> {
   test_db.rows("""
     select (reference, parts, is_gone)::text from message
@@ -1732,10 +1778,14 @@ fn saved_rows() -> List<List<Text?>> {
     union all select (carrier_id, reference, route_id)::text from attempt
     union all select receipt::text from receipt
     union all select (outcome, price, credit_due, accepted, disputed, not_invoiced)::text from assessment
+    union all select (recovered, written_off, open)::text from assessment
     union all select invoice::text from invoice
     union all select invoice_line::text from invoice_line
     union all select (invoice_id, lines, amount)::text from dispute
     union all select (invoice_id, item, reason, amount)::text from dispute_line
+    union all select carrier_credit::text from carrier_credit
+    union all select (invoice_id, lines, amount)::text from write_off
+    union all select (invoice_id, item, reason, amount)::text from write_off_line
     order by 1
     """)
 }
@@ -1812,6 +1862,25 @@ test "whatever fails, attempts are withdrawn with all that followed from them, o
     expect figures_of(ada) == ["m1 pending 5.0000 5.0000 2.0000 0.0000 0.0000"]
     expect reasons(ada, 1) == "null unknown_attempt"
     expect column(ada.get("/campaigns/1/withdrawn-attempts"), "reference") == "b c"
+  })
+}
+
+test "whatever fails, credits are saved with all that they recover, or not at all" {
+  set_time_limit(5m)
+  with_raised_disputes(ada => {
+    expect fail_and_retry(ada, client => send_credits(client, ["CN1,2,3", "CN1,4,5"])).status()
+      == 200
+    expect invoice_totals(ada, shares) == "8 0 4 0" and march_report(ada, both_margins) == "4 0"
+  })
+}
+
+test "whatever fails, a write-off is issued with its costs, and once" {
+  set_time_limit(5m)
+  with_raised_disputes(ada => {
+    expect amounts(fail_and_retry(admin(), client => write_off(client)), "lines amount") == "4 12"
+    expect count_of("select 1 from write_off") == 1
+      and count_of("select 1 from write_off_line") == 4
+    expect invoice_totals(ada, shares) == "0 12 0 0" and march_report(ada, "cost") == "9"
   })
 }
 
@@ -1908,6 +1977,41 @@ test "a withdrawal of more than one batch takes effect whole, or not at all" {
     // A name that's used again is still split only once.
     expect send_attempts(ada, ["m1,2,mtn,a", "m1,1,mtn,b"]).text_at("code") == "parts_differ"
     expect send_long_file(ada, :attempts, "m1,2,mtn,retry").text_at("code") == "parts_differ"
+  })
+}
+
+test "credits and a write-off of more than one batch take effect whole, or not at all" {
+  set_time_limit(5m)
+  size = uploads.batch_size + 1
+  with_campaign(ada => {
+    // Each line is disputed for 4.00.
+    _ = add_invoice(ada, 2, "G1")
+    for kind in [FileKind.attempts, :lines] { _ = send_long_file(ada, kind, good_row(kind, size)) }
+    _ = issue_dispute(ada, 1)
+
+    good = List.filled_by(size, i => "CN1,{i + 1},1")
+    (rows, before) = (good.map(row => row[..]), saved_rows())
+    for (bad, code, place) in [
+      ("CN1,1,2", "credit_taken", "line {size + 2} "),
+      ("CN1,{size + 1},1", "unknown_item", "line {size + 2} "),
+      ("CN2,1,4", "credit_out_of_range", "item 1 "),
+      ("CN2,{size},4", "credit_out_of_range", "item {size} "),
+    ] {
+      refusal = send_credits(ada, rows + [bad])
+      expect refusal.text_at("code") == code and refusal.text_at("error").contains(place)
+    }
+
+    expect saved_rows() == before
+
+    // Item 1 is out of range until the second batch.
+    expect send_credits(ada, ["CN0,1,-9"] + rows + ["CN2,1,9"]).body == counts(size + 2, 0)
+    expect march_report(ada, "totals.recovered totals.open") == "{size} {3 * size}"
+    expect amounts(write_off(admin()), "lines amount") == "{size} {3 * size}"
+    expect march_report(ada, "cost totals.open") == "{3 * size} 0"
+
+    // A new row counts, even after a whole batch of repeats.
+    expect send_credits(ada, rows + ["CN3,{size},3"]).body == counts(1, size)
+    expect invoice_totals(ada, shares) == "{size + 3} {3 * size - 3} 0 0"
   })
 }
 
