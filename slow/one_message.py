@@ -48,6 +48,15 @@ def report_one_attempt_on_every_line():
     assert len(attempts_shown_for("reported")[0]["receipts"]) == len(timely)
 
 
+def settle_every_line(items):
+    """Each of these lines of invoice 2 is disputed for 1.00."""
+    path = "/invoices/2/carrier-credits", "note,item,amount"
+    fill_one_file(*path, [f"{note},{items[0]},0" for note in range(700_000)])
+    credited = fill_one_file(*path, [f"N,{item},0.5" for item in items])
+    assert call("POST", "/invoices/2/write-offs")["amount"] * 2 == 2 * len(items) - credited
+    assert call("GET", "/campaigns/1/margin")["totals"]["recovered"] * 2 == credited
+
+
 def bill_one_attempt_on_every_line():
     fill_one_file(*ATTEMPTS, [f"billed,255,d,a,{WHEN}"])
     total, lines = 0, [f"{item},a,1,1" for item in range(1, 700_000)]
@@ -57,6 +66,7 @@ def bill_one_attempt_on_every_line():
         total += count
     assert len(attempts_shown_for("billed")[0]["invoice_lines"]) == total
     assert call("POST", "/invoices/2/disputes")["amount"] == count
+    settle_every_line([line.split(",")[0] for line in lines[:count]])
 
     call("POST", "/invoices/1/cancel")
     assert call("POST", "/invoices/2/disputes")["amount"] == -255

@@ -63,6 +63,18 @@ def settle():
     assert [len(each["receipts"]) for each in call("GET", "/campaigns/1/messages/m2")["attempts"]] == [2, 2]
     assert count_items("/carriers/1/unmatched-receipts") == 0
 
+    # The carrier credits 1.00 on every line, disputed or not, and the rest is written off.
+    credits = [f"{'CN'.ljust(REFERENCE_SIZE, 'x')},{n + 1},1" for n in range(MESSAGES)]
+    credit_files = files("/invoices/1/carrier-credits", "note,item,amount", credits)
+    assert sum(call("POST", *file)["added"] for file in credit_files) == MESSAGES
+    assert count_items("/invoices/1/carrier-credits") == MESSAGES
+    assert call("POST", "/invoices/1/write-offs")["amount"] == 7 * fours
+    assert count_items("/write-offs/1/lines") == 2 * fours
+    totals = call("GET", "/invoices/1")["totals"]
+    assert (totals["recovered"], totals["overcredited"], totals["open"]) == (2 * fours, 2 * fours, 0), totals
+    assert totals["payable"] == 16 * fours, totals
+    assert call("GET", "/campaigns/1/margin")["cost"] == 22 * fours
+
     call("POST", "/invoices/1/cancel")
     assert call("POST", "/invoices/1/disputes")["amount"] == -9 * fours
     assert call("GET", "/margins")["items"][0]["totals"]["not_invoiced"] == 15 * fours

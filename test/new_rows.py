@@ -44,6 +44,10 @@ def send_lines(n, messages):
     upload(f"/invoices/{n}/lines", "item,reference,parts,amount", [f"{i},r{i},1,2" for i in messages])
 
 
+def send_credits(n, messages):
+    upload(f"/invoices/{n}/carrier-credits", "note,item,amount", [f"CN1,{i},1" for i in messages])
+
+
 UPLOADS = [send_attempts, send_receipts, send_lines]
 
 
@@ -86,9 +90,13 @@ with servers_on(PORTS[:1]):
     call("POST", "/customers", {"name": "Eko Bank"})
     call("POST", "/customers/1/contracts", {"name": "2027", "rule": "delivered", "price_per_part": 5})
     settle(1)
+    send_credits(1, range(1, MESSAGES + 1))
+    call("POST", "/invoices/1/write-offs")
     sql("analyze")
 
 expect_to_read(100 * MESSAGES, settle, 2)
+expect_to_read(50 * MESSAGES, send_credits, 2, range(1, MESSAGES + 1))
+expect_to_read(50 * MESSAGES, call, "POST", "/invoices/2/write-offs")
 for path, items in [
     ("/campaigns/2/messages", MESSAGES),
     ("/campaigns/2/messages?outcome=failed", MESSAGES // 2),
@@ -98,6 +106,11 @@ for path, items in [
     ("/invoices/2/lines?disputed=true", MESSAGES // 2),
     ("/credit-notes/2/lines", MESSAGES // 2),
     ("/disputes/2/lines", MESSAGES // 2),
+    ("/invoices/2/lines?open=false", MESSAGES),
+    ("/invoices/2/lines?open=true", 0),
+    ("/invoices/2/carrier-credits", MESSAGES),
+    ("/invoices/2/write-offs", 1),
+    ("/write-offs/2/lines", MESSAGES // 2),
 ]:
     expect_to_read(10 * MESSAGES, read_list, path, items)
 for path in ["/campaigns/2/margin", "/margins", "/invoices/2"]:
@@ -105,7 +118,7 @@ for path in ["/campaigns/2/margin", "/margins", "/invoices/2"]:
 
 # What's about a few messages mustn't read the rest. Half of each file is sent for the second time.
 expect_to_read(MESSAGES // 2, call, "GET", "/campaigns/2/messages/m1")
-for send in UPLOADS:
+for send in [*UPLOADS, send_credits]:
     expect_to_read(MESSAGES // 2, send, 2, range(MESSAGES - 9, MESSAGES + 11))
 expect_to_read(MESSAGES // 2, withdraw, 2, range(MESSAGES + 1, MESSAGES + 21))
 

@@ -51,6 +51,8 @@ with servers_on(PORTS[:1]), ThreadPoolExecutor(WRITERS + 1) as callers:
         ("/invoices/{}/lines", LINES),
         ("/campaigns/{}/credit-notes", None),
         ("/invoices/{}/disputes", None),
+        ("/invoices/{}/write-offs", None),
+        ("/invoices/{}/carrier-credits", "note,item,amount\nCN1,1,1"),
         ("/invoices/{}/cancel", None),
         ("/campaigns/{}/withdrawn-attempts", "message,parts,route,reference,sent_at"),
     ]:
