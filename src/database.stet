@@ -341,16 +341,28 @@ pub Migrations is db.Schema {
           foreign key (invoice_id, write_off_id) references write_off (invoice_id, id))
         """,
     ),
-    // A write-off settles a line up to what's both disputed and raised, and no further.
-    db_rules.on_insert(
+    // A write-off settles a line up to what's both disputed and raised, and no further. As one of
+    // db_rules, this would slow every write to invoice_line, to order writers who take turns
+    // anyway.
+    db.step(
       "write_offs_take_what_is_open_and_raised",
-      "write_off_line",
       """
-        (select sum(amount) from write_off_line where invoice_id = new.invoice_id and item = new.item)
-          + (select recovered from invoice_line where invoice_id = new.invoice_id and item = new.item)
-          = least(
-            (select disputed from invoice_line where invoice_id = new.invoice_id and item = new.item),
-            (select coalesce(sum(amount), 0) from dispute_line where invoice_id = new.invoice_id and item = new.item))
+        create function check_write_off_line() returns trigger language plpgsql as $$
+        begin
+          if (select sum(amount) from write_off_line where invoice_id = new.invoice_id and item = new.item)
+            is distinct from (
+              select least(disputed, raised) - recovered
+              from invoice_line, (
+                select coalesce(sum(amount), 0) as raised from dispute_line
+                where invoice_id = new.invoice_id and item = new.item) told
+              where invoice_id = new.invoice_id and item = new.item)
+          then
+            raise 'a write-off has to take just what is both open and raised';
+          end if;
+          return null;
+        end $$;
+        create trigger write_offs_take_what_is_open_and_raised after insert on write_off_line
+          for each row execute function check_write_off_line()
         """,
     ),
     db_rules.on_update("write_off_line_is_final", "write_off_line", "false"),
