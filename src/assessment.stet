@@ -131,6 +131,10 @@ pub fn assess(message: Message) -> Assessment {
   claim result.figures.recovered >= 0 and result.figures.written_off >= 0
   claim result.figures.open >= 0
 
+  // Nothing is written off that an admin didn't give up.
+  claim result.figures.written_off
+    <= message.attempts.sum(attempt => attempt.charges.sum(charge => charge.write_offs))
+
   // The carriers get no more than their contracts allow, and none of what they billed goes missing.
   claim result.figures.accepted + result.figures.not_invoiced <= contract_cost(message)
   claim result.figures.accepted + result.figures.disputed
@@ -146,6 +150,10 @@ pub fn assess(message: Message) -> Assessment {
   // that's missing, repeated or too high doesn't, and nor does a lost part at no charge.
   claim if message.attempts.all(attempt => is_not_discounted(attempt, message.parts)) {
     result.figures.accepted + result.figures.not_invoiced == contract_cost(message)
+  }
+
+  prove every attempt in message.attempts {
+    audit.shares_add_up(attempt.review(message.parts).verdicts, attempt.charges)
   }
 
   add_up(message.parts, message.terms, message.outcome(), message.audits())
@@ -212,4 +220,50 @@ proof fn same_review(parts: Parts, a: Attempt, b: Attempt) {
   claim a.review(parts) == b.review(parts)
 
   prove parts_owed(a.terms.rule, parts, timely(a)) == parts_owed(a.terms.rule, parts, timely(b))
+}
+
+spec fn differ_only_in_settlement(a: Attempt, b: Attempt) -> Bool {
+  a.terms == b.terms
+    and a.sent_at == b.sent_at
+    and a.receipts == b.receipts
+    and audit.bill_the_same(a.charges, b.charges)
+}
+
+spec fn without_shares(figures: Figures) -> Figures {
+  Figures { ..figures, recovered: 0, written_off: 0, open: 0 }
+}
+
+// Credits and write-offs change no outcome, refund, accepted charge, dispute or reason.
+pub proof fn settling_changes_only_the_shares(a: Message, b: Message) {
+  require a.parts == b.parts and a.terms == b.terms and a.attempts.size == b.attempts.size
+  require every i in 0..a.attempts.size { differ_only_in_settlement(a.attempts[i], b.attempts[i]) }
+
+  claim without_shares(assess(a).figures) == without_shares(assess(b).figures)
+  claim every i in 0..a.attempts.size {
+    audit.dispute_the_same(assess(a).verdicts[i], assess(b).verdicts[i])
+  }
+
+  prove a.outcome() == b.outcome()
+  prove every i in 0..a.attempts.size {
+    audit.find_the_same(a.attempts[i].review(a.parts), b.attempts[i].review(a.parts))
+  } by {
+    attempt = a.attempts[i]
+    billable = attempt.terms.rule.billable_parts(a.parts, attempt.receipts_that_count())
+    audit.review_ignores_settlement(
+      attempt.charges,
+      b.attempts[i].charges,
+      a.parts,
+      billable,
+      attempt.terms.price_per_part,
+    )
+  }
+
+  same_sums(a.parts, a.terms, a.outcome(), a.audits(), b.audits())
+}
+
+proof fn same_sums(parts: Parts, terms: CustomerTerms, state: Outcome, a: [Audit], b: [Audit]) {
+  require a.size == b.size and every i in 0..a.size { audit.find_the_same(a[i], b[i]) }
+
+  claim without_shares(add_up(parts, terms, state, a).figures)
+    == without_shares(add_up(parts, terms, state, b).figures)
 }

@@ -139,6 +139,16 @@ pub spec fn dispute_just_the_excess(
   }
 }
 
+pub spec fn shares_add_up(verdicts: [Verdict], charges: [Charge]) -> Bool {
+  recovered = verdicts.sum(verdict => verdict.shares.recovered)
+  written_off = verdicts.sum(verdict => verdict.shares.written_off)
+  open = verdicts.sum(verdict => verdict.shares.open)
+  recovered + written_off + open == verdicts.sum(verdict => verdict.disputed)
+    and recovered >= 0
+    and open >= 0
+    and 0 <= written_off <= charges.sum(charge => charge.write_offs)
+}
+
 // A carrier may bill a long message on one line or on several. The charges use up the billable
 // parts in the order given, so it's the later of two duplicates that's disputed. A free line uses
 // up none, since it may be for a part that was lost.
@@ -147,6 +157,7 @@ pub fn review(charges: [Charge], parts: Parts, billable: PartCount, price: Price
   claim every i, verdict in result.verdicts { 0 <= verdict.disputed <= charges[i].amount }
   claim dispute_just_the_excess(result.verdicts, charges, billable, price)
   claim every i, verdict in result.verdicts { is_settled_by(verdict, charges[i]) }
+  claim shares_add_up(result.verdicts, charges)
 
   // All that was billed is either accepted or disputed.
   claim result.accepted + result.verdicts.sum(verdict => verdict.disputed)
@@ -175,6 +186,7 @@ pub fn review(charges: [Charge], parts: Parts, billable: PartCount, price: Price
       is_fair(verdicts[i], charges[i], parts_charged_for(charges[..i]), billable, price)
     }
 
+    invariant shares_add_up(verdicts, charges[..at])
     invariant accepted + price * left <= price * billable
     invariant if has_no_discount(charges, parts - billable, price) {
       accepted + price * left == price * billable
@@ -191,4 +203,40 @@ pub fn review(charges: [Charge], parts: Parts, billable: PartCount, price: Price
   }
 
   Audit { verdicts, accepted, not_invoiced: price * min(left, unlisted) }
+}
+
+pub spec fn bill_the_same(a: [Charge], b: [Charge]) -> Bool {
+  a.size == b.size
+    and every i in 0..a.size { a[i].parts == b[i].parts and a[i].amount == b[i].amount }
+}
+
+pub spec fn dispute_the_same(a: [Verdict], b: [Verdict]) -> Bool {
+  a.size == b.size and every i in 0..a.size {
+    a[i].disputed == b[i].disputed and a[i].reason == b[i].reason
+  }
+}
+
+pub spec fn find_the_same(a: Audit, b: Audit) -> Bool {
+  a.accepted == b.accepted
+    and a.not_invoiced == b.not_invoiced
+    and dispute_the_same(a.verdicts, b.verdicts)
+    and a.verdicts.sum(verdict => verdict.disputed) == b.verdicts.sum(verdict => verdict.disputed)
+}
+
+pub proof fn review_ignores_settlement(
+  a: [Charge],
+  b: [Charge],
+  parts: Parts,
+  billable: PartCount,
+  price: Price,
+) {
+  require bill_the_same(a, b)
+
+  claim find_the_same(review(a, parts, billable, price), review(b, parts, billable, price))
+
+  prove every i in 0..=a.size { parts_charged_for(a[..i]) == parts_charged_for(b[..i]) }
+  prove dispute_the_same(
+    review(a, parts, billable, price).verdicts,
+    review(b, parts, billable, price).verdicts,
+  )
 }
