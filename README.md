@@ -1,9 +1,9 @@
 # Bulk message settlement
 
-An HTTP service on Postgres for a provider of text campaigns. Operators upload attempts, delivery receipts and carrier invoices, in any order. It decides each message's outcome, applies each contract's rule, and produces customer credit notes, carrier disputes and each campaign's margin. NOTES.md has the decisions that SPEC.md left open.
+An HTTP service on Postgres for a provider of text campaigns. Operators upload attempts, delivery receipts and carrier invoices, in any order. It decides each message's outcome, applies each contract's rule, and produces customer credit notes, carrier disputes and each campaign's margin. Carriers' credits and write-offs settle the disputes, and leave what's payable on each invoice. NOTES.md has the decisions that SPEC.md left open.
 
 ## Running it
-`stet build` writes tmp/main, and a TLS helper that has to stay beside it. The program needs ADMIN_TOKEN, of 16 bytes or more, and the DATABASE_URL of Postgres 14 or later, whose tables it creates. It listens on HOST and PORT, or on 127.0.0.1:8080. When you upgrade, stop the older copies first, since a new build starts by working out again any figures whose rule has changed. To try it on a development database:
+`stet build` writes tmp/main, and a TLS helper that has to stay beside it. The program needs ADMIN_TOKEN, of 16 bytes or more, and the DATABASE_URL of Postgres 14 or later, whose tables it creates. It listens on HOST and PORT, or on 127.0.0.1:8080. When you upgrade, stop the older copies first, since a new build starts by working out again any figures whose rule has changed. A build from before write-offs won't start on an upgraded database. To try it on a development database:
 
     export ADMIN_TOKEN=$(openssl rand -hex 16)
     kit/bin/with-database tmp/main &
@@ -34,8 +34,16 @@ Once it's listening, this settles a campaign of two messages. The long one arriv
     api /invoices/1/disputes -X POST        # disputes 5, for the attempt that half arrived
     api /campaigns/1/margin                 # revenue 12, cost 8, margin 4
 
+The carrier then credits 3 of the 5 that's disputed, and an admin gives up the rest.
+
+    api /invoices/1/carrier-credits --data-binary 'note,item,amount
+    CN-0401,1,3.00'
+    api /invoices/1/write-offs -X POST      # writes off 2
+    api /invoices/1                         # recovered 3, written_off 2, open 0, payable 10
+    api /campaigns/1/margin                 # revenue 12, cost 10, margin 2
+
 ## Routes
-Every route but `GET /healthz` needs a bearer token. Only an admin may use /accounts, add customers, contracts, carriers and routes, or withdraw attempts. An operator may do all the rest.
+Every route but `GET /healthz` needs a bearer token. Only an admin may use /accounts, add customers, contracts, carriers and routes, withdraw attempts, or issue write-offs. An operator may do all the rest.
 
 | Route | What it does |
 |-|-|
@@ -52,12 +60,15 @@ Every route but `GET /healthz` needs a bearer token. Only an admin may use /acco
 | `GET /campaigns/:id/messages?outcome=` | Each message's outcome (`delivered`, `failed` or `pending`) and money |
 | `GET /campaigns/:id/messages/:message` | One message, with its attempts, receipts and invoice lines |
 | `GET /carriers/:id/unmatched-receipts` | Receipts that match no part of any attempt, or are dated too early |
-| `GET /invoices/:id`, `/invoices/:id/lines?disputed=` | What's accepted and disputed, and why |
+| `GET /invoices/:id`, `/invoices/:id/lines?disputed=&open=` | What's accepted and disputed, and why, how much is settled, and what's payable |
 | `POST /invoices/:id/cancel` | Stops an invoice's lines from counting |
 | `POST /campaigns/:id/credit-notes` | Issues the difference between what's due and what has been credited |
 | `GET /credit-notes?customer_id=&campaign_id=`, `/credit-notes/:id/lines` | The notes that were issued |
 | `POST /invoices/:id/disputes` | Issues the difference between what's disputed and what has been raised, and any reason that has changed |
 | `GET /disputes?carrier_id=&invoice_id=`, `/disputes/:id/lines` | The notices that were issued |
+| `POST`, `GET /invoices/:id/carrier-credits` | Uploads what a carrier credits, or lists it by item and then note. `note` is its credit note's number, and a negative amount takes credit back |
+| `POST /invoices/:id/write-offs?reason=` | Gives up what's both open and raised by a notice, on every line or on those disputed for one reason. It's final |
+| `GET /invoices/:id/write-offs`, `/write-offs/:id/lines` | The write-offs that were issued |
 | `GET /campaigns/:id/margin`, `/margins` | Revenue, cost and margin, for one campaign or for all |
 
 An upload is CSV of up to 8 MiB, with the columns shown above, and others are ignored. Send a larger one in several files. It's saved whole or not at all, and is safe to send again. A withdrawal is such a file too, and answers as in `{"withdrawn": 1, "skipped": 0}`. Lists take `limit` and `after`, and return `items` and `next`. Amounts are in naira, to four places.
@@ -71,34 +82,49 @@ A receipt that's dated more than 24 hours before its attempt's `sent_at` counts 
 | `delivered` | If all its parts arrived on one attempt | Parts, if they all arrived |
 | `delivered_parts` | (Not for customers) | Parts that arrived |
 
-Uploads, withdrawals, notes and notices take turns, across all copies of the server, and reads don't wait for them. On four shared cores, uploads went in at 10,000 to 20,000 rows a second, and notes and notices, whose every line the database checks, were issued at about 5,000 lines a second.
+Receipts, attempts and withdrawals go on changing a dispute after it's settled, so these always follow from what a line is disputed for now. All four are 0 on a canceled invoice.
+
+| Figure | What it is |
+|-|-|
+| `recovered` | The line's credits, up to `disputed` |
+| `written_off` | Its write-offs, up to what `recovered` leaves of `disputed` |
+| `open` | The rest of `disputed` |
+| `overcredited` | Its credits beyond `disputed`. The carrier may ask for this back, so it lowers no cost |
+
+An invoice's totals have all four, and `payable`, which is `accepted` plus `written_off`. A message's figures and a margin's totals have the first three.
+
+Uploads, withdrawals, notes, notices and write-offs take turns, across all copies of the server, and reads don't wait for them. On four shared cores, uploads went in at 10,000 to 20,000 rows a second, and notes and notices, whose every line the database checks, were issued at about 5,000 lines a second. Carriers' credits and write-offs took about as long as notices.
 
 ## How it's checked
 **Proved,** for one message, given its records, and going by the receipts that count:
 - The customer pays its price once or not at all, however many attempts it had, and is due a refund just when the contract's rule says.
 - It's delivered just when all its parts arrived on one attempt. Adding a receipt or an attempt never undoes that.
 - Reordering or repeating its receipts changes no outcome, credit, cost or dispute. Nor does a receipt that's dated more than 24 hours before its attempt, and every other one counts. Which list shows it is only tested.
-- Its cost, invoiced or not, never exceeds what the carriers' contracts allow. It's exactly that, unless a carrier gave a discount or waived a billable part.
+- What's accepted for it, or yet to be invoiced, never exceeds what the carriers' contracts allow. It's exactly that, unless a carrier gave a discount or waived a billable part.
 - All that a carrier billed is either accepted or disputed.
 - A line is disputed for just what it asks beyond the price of the billable parts that are left, and with the reason that NOTES.md gives. An earlier line uses up the parts that it names, however little it asks, unless it's free.
 - Nothing is disputed if a carrier charges for no more than an attempt's billable parts, at no more than their price. It may list other parts for free.
+- Given each line's total credits and write-offs, its four figures are as the table above says, and the message's three are their sums. Every disputed naira is just one of recovered, written off or open, and none of those is negative. No more is written off than the write-offs gave up.
+- Those totals change no outcome, refund, `accepted`, `not_invoiced`, `disputed` or reason.
 
 Also proved:
-- A line that matches no attempt is disputed in full, as `unknown_attempt`.
-- Given a campaign's totals, revenue is the price less the refunds that are due, whether or not they've been issued. Cost is what's accepted or yet to be invoiced, and the margin is revenue less cost. `margin_if_disputes_fail` also takes off what's disputed.
-- Every upload, withdrawal, note, notice and cancel queues before it waits for its turn in the database. That this leaves reads free is only tested.
+- A line that matches no attempt is disputed in full, as `unknown_attempt`, and its four figures follow the same table.
+- Given a campaign's totals, revenue is the price less the refunds that are due, whether or not they've been issued. Cost is what's accepted, yet to be invoiced or written off, and the margin is revenue less cost. `margin_if_disputes_fail` also takes off what's open.
+- Every upload, withdrawal, note, notice, write-off and cancel queues before it waits for its turn in the database. That this leaves reads free is only tested.
 
-The proofs stop at the database. They don't cover finding a message's records, putting its invoice lines in order, saving the answers, or adding them up. A total of over ₦900 trillion fails the request.
+The proofs stop at the database. They don't cover finding a message's records, putting its invoice lines in order, totaling a line's credits and write-offs, saving the answers, or adding them up. A total of over ₦900 trillion fails the request.
 
 **Checked at run time,** by the database, at each commit:
 - A message's credits add up to nothing or to its price, whenever one is added.
 - No line is disputed for less than nothing, or for more than it billed. A notice brings what's been raised on each of its lines to just what's then disputed.
-- A note's or a notice's amount and count are those of its lines. Once it's issued, neither it nor its lines are changed or removed.
+- On each line and each message, `recovered`, `written_off` and `open` add up to `disputed`, and none is negative. The total that's kept of a line's credits is between nothing and what it billed.
+- A write-off's line is for more than nothing, and takes just what's then both open and raised.
+- The amount and count of a note, a notice or a write-off are those of its lines. Once it's issued, neither it nor its lines are changed or removed.
 
-**Only tested:** reading the files, finding a message's records, withdrawing attempts, keeping the stored figures up to date, which lines go in a note or a notice, adding up a campaign's or an invoice's totals, and who may use each route.
-- The server is compared with a plain model on 24 random histories, with two campaigns, four routes, prices to four places and files of several rows. They have misfiled attempts, withdrawals, and receipts on both sides of the 24 hours. That compares each message's outcome and money, each invoice line's dispute and reason, the margins, the unmatched receipts, and the lines of every note and notice.
-- Each kind of upload, a withdrawal, a note, a notice and a cancel are tried with a sample of crashes and lost replies, and then sent again.
-- Uploads, withdrawals, notes and notices each race their own kind. A cancel also races an upload of lines and a notice, and a note and a withdrawal each race an upload.
+**Only tested:** reading the files, finding a message's records, withdrawing attempts, which credits are refused, keeping the stored figures up to date, clearing those of a canceled invoice, which lines go in a note, a notice or a write-off, adding up a campaign's or an invoice's totals, `payable`, and who may use each route.
+- The server is compared with a plain model on 24 random histories, with two campaigns, four routes, prices to four places and files of several rows. They have misfiled attempts, withdrawals, carriers' credits, write-offs, and receipts on both sides of the 24 hours. That compares each message's outcome and money, each invoice line's dispute, reason and four figures, the invoices' totals, the margins, the unmatched receipts, and the lines of every note, notice and write-off.
+- Each kind of upload, a withdrawal, a note, a notice, a write-off and a cancel are tried with a sample of crashes and lost replies, and then sent again.
+- Uploads, withdrawals, notes, notices and write-offs each race their own kind. A cancel also races an upload of lines, one of credits and a notice. A note, a withdrawal and a write-off each race an upload.
 - Files of more than one batch (2,000 rows) are saved whole, or refused whole for their last row.
 - test/waiting_writers.py reads while more writers are waiting than there are connections.
 - test/new_rows.py limits how many rows the database reads for a campaign, carrier or invoice that it has no statistics for yet.

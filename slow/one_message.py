@@ -1,6 +1,6 @@
 #!/usr/bin/env python3
 # Sends the largest files whose rows are all about one message, as a faulty export's might be. It
-# takes a few minutes, and needs what test/harness.py does.
+# takes some seven minutes, and needs what test/harness.py does.
 import sys
 from pathlib import Path
 
