@@ -3,7 +3,8 @@
 ## Open questions for the owner
 Each says what the program does until someone decides otherwise.
 
-- **Should a write-off lapse once its dispute has ended?** It doesn't. If a line that was written off is accepted, and later disputed again, the old write-off covers the new dispute, even one that has another reason or that no notice has raised. That's what the rule for `written_off` gives, and it raises `payable` with no admin's say.
+- **Is it right that a reversal goes by the receipts' dates?** The ticket has it take back every delivery "that we've had so far". Read as the order of uploads, that breaks rule 3, so "so far" and "after" go by `reported_at`. A reversal doesn't take back a delivery that's dated later, even one that was uploaded first, and it does take back an earlier one that's uploaded afterward. So a delivery that's wrongly dated years ahead is only undone by a reversal that's dated as late, and such a reversal outlasts every real delivery.
+- **Which wins when a delivery and a reversal have the same date?** The reversal does, since that delivery doesn't come after it. So a carrier may date a reversal as the delivery that it takes back, but a new delivery at that same instant doesn't count.
 
 ## Rules that must always hold
 1. A customer pays at most once for a message, however many routes were tried.
@@ -19,12 +20,14 @@ Each says what the program does until someone decides otherwise.
 11. Every disputed naira is just one of recovered, written off or open, on each line and in every total, whatever arrives later. None of the three is ever negative.
 12. Carriers' credits and write-offs change no outcome, refund, notice, `accepted`, `not_invoiced`, `disputed` or reason. Only a write-off takes a cost above what the carriers' contracts allow.
 13. A write-off is final, its amount is the sum of its lines, and it takes only what was both open and raised when it was issued.
+14. A part whose delivery has been taken back is lost, for customer and carrier alike, until it's delivered again. Only a `reversed` receipt takes a delivery back.
+15. A reversal touches no other part and no other attempt. A message that arrived whole on another attempt is still delivered.
 
 ## Other rules
 - A message is taken to be sold at its parts times the contract's price. The service issues credits against that, and doesn't invoice customers or record payments.
 - A note has no line when only a message's outcome has changed, as when a refunded one goes from `pending` to `failed`, or one that was never refunded is withdrawn.
 - A message that isn't billable is refunded in full, even if some of its parts arrived. Under the `delivered` rule that includes a pending one, so the operator chooses how long to wait before issuing a note.
-- Among the receipts that count, a delivery beats any failure, whichever is dated or uploaded later. None comes too late, so a refund can always be taken back.
+- Among the receipts that count, a delivery beats `failed`, `expired` and `rejected`, whichever is dated or uploaded later. No receipt comes too late, so a refund can be taken back, or fall due, at any time.
 - A message is split once, so a retry with another number of parts is refused.
 - A message is failed once every attempt has lost a part. A retry that's uploaded later makes it pending again.
 - All the parts of an attempt share one reference, which its carrier never uses for another attempt. References, messages and route names are matched exactly, case included, once spaces around them are trimmed.
@@ -45,6 +48,7 @@ Each says what the program does until someone decides otherwise.
 - A carrier's credit needs no notice, and may be for a line that isn't disputed. One note may cover several lines and invoices, and its number is matched exactly, case included.
 - A row of credits may be for any amount, even 0 or less. The file gets 409 if it gives a note and item another amount (`credit_taken`), names a line that the invoice doesn't have (`unknown_item`), or is for a canceled invoice (`invoice_canceled`). So it does if, after all of it, a line's credits would add up to less than nothing or more than it billed (`credit_out_of_range`).
 - A write-off takes from each line what's open, less any of its dispute beyond what stands raised by notices. Its lines keep the reason that each then had. An empty `?reason=` gets 400, as an unknown one does, and isn't taken to mean every reason.
+- A write-off never lapses. It's what an admin gave up on that line, whatever the line is disputed for later, even for another reason or before a notice has raised it.
 - Asking for a note or a notice when nothing has changed, or a write-off when there's nothing to take, gets 409 `nothing_to_issue`.
 - An upload, withdrawal, note, notice, write-off or cancel that has been queued behind others for 5 minutes gets 503, and can be sent again.
 - A margin counts credits that are due but not issued, what carriers are owed but haven't invoiced, and what's written off. It leaves out what's open, which `margin_if_disputes_fail` counts. What's overcredited lowers no cost.
