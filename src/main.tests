@@ -1254,6 +1254,130 @@ test "the database itself refuses shares that are negative or don't add up to th
   })
 }
 
+// ## Deliveries that are taken back
+
+// Uploads one receipt, which is "reference,part,status", for a time on the day of the attempts.
+fn report_at(client: TestClient, row: Str, time: Str) -> Reply {
+  upload(client, "/carriers/1/receipts", receipt_columns, ["{row},2027-03-01T{time}:00+01:00"])
+}
+
+fn outcome_and_credit(client: TestClient, message: Str, campaign: Int = march) -> Text {
+  amounts(client.get("/campaigns/{campaign}/messages/{message}"), "outcome credit_due", "figures.")
+}
+
+// Message "a" is delivered and billed, and then reversed at 11:00.
+fn with_reversed_delivery(scene: fn(TestClient)) {
+  with_two_campaigns(ada => {
+    _ = send_attempts(ada, ["a,1,bulk,A"])
+    _ = report_at(ada, "A,1,delivered", "09:01")
+    _ = send_lines(ada, 1, ["1,A,1,2"])
+    expect march_report(ada, "margin") == "4"
+    expect report_at(ada, "A,1,reversed", "11:00").body == counts(1, 0)
+    scene(ada)
+  })
+}
+
+test "a delivery that's taken back is refunded and disputed, and is still shown" {
+  with_reversed_delivery(ada => {
+    expect outcome_and_credit(ada, "a") == "failed 6"
+    expect ada.get("/campaigns/{march}/messages/a").json_at("attempts.0.receipts")
+      == `[{"part":1,"status":"delivered","reported_at":"2027-03-01T08:01:00.000Z"},`
+        + `{"part":1,"status":"reversed","reported_at":"2027-03-01T10:00:00.000Z"}]`
+    expect verdicts(ada) == ["2.0000 not_billable"]
+    expect march_report(ada, "revenue cost {both_margins}") == "0 0 0 -2"
+    expect issue_credit(ada).status() == 201 and note_lines(ada, 1) == ["a failed 6.0000"]
+    expect amounts(issue_dispute(ada, 1), "amount") == "2"
+  })
+}
+
+test "a delivery after a reversal counts, until another reversal takes it back" {
+  with_reversed_delivery(ada => {
+    expect issue_credit(ada).status() == 201 and issue_dispute(ada, 1).status() == 201
+    _ = report_at(ada, "A,1,delivered", "12:00")
+    expect outcomes(ada) == "delivered" and march_report(ada, "margin") == "4"
+    expect amounts(issue_credit(ada), "amount") == "-6"
+    expect amounts(issue_dispute(ada, 1), "amount") == "-2"
+
+    before = march_report(ada, model.margin_fields)
+    expect report_at(ada, "A,1,failed", "13:00").body == counts(1, 0)
+    expect march_report(ada, model.margin_fields) == before and verdicts(ada) == ["0.0000 null"]
+
+    _ = report_at(ada, "A,1,reversed", "14:00")
+    expect outcomes(ada) == "failed" and amounts(issue_credit(ada), "amount") == "6"
+  })
+}
+
+test "a reversal of one part fails a long message, and leaves the other part delivered" {
+  (rule, verdict, margin) = each(
+    ("delivered", "4.0000 not_billable", "0"),
+    ("delivered_parts", "2.0000 too_many_parts", "-2"),
+  )
+  with_two_campaigns(ada => {
+    _ = admin().post("/carriers/1/routes", terms("long", rule, "2"))
+    _ = send_attempts(ada, ["b,2,long,B"])
+    for part in 1..=2 { _ = report_at(ada, "B,{part},delivered", "09:01") }
+    _ = send_lines(ada, 1, ["1,B,2,4"])
+    _ = report_at(ada, "B,2,reversed", "11:00")
+    expect outcome_and_credit(ada, "b") == "failed 12"
+    expect verdicts(ada) == [verdict] and march_report(ada, "margin") == margin
+  })
+}
+
+test "a message that arrived on another attempt is still delivered after a reversal" {
+  with_two_campaigns(ada => {
+    _ = send_attempts(ada, ["c,1,bulk,C1", "c,1,bulk,C2"])
+    for reference in ["C1", "C2"] { _ = report_at(ada, "{reference},1,delivered", "09:01") }
+    _ = send_lines(ada, 1, ["1,C1,1,2", "2,C2,1,2"])
+    _ = report_at(ada, "C1,1,reversed", "11:00")
+    expect outcomes(ada) == "delivered" and issue_credit(ada).status() == 409
+    expect verdicts(ada) == ["2.0000 not_billable", "0.0000 null"]
+    expect march_report(ada, "revenue cost margin") == "6 2 4"
+  })
+}
+
+test "a reversal with no delivery to take back is a plain failure" {
+  (rule, credit) = each(("delivered", 6), ("not_failed", 6), ("sent", 0))
+  with_two_campaigns(ada => {
+    _ = admin().post("/customers/1/contracts", terms("other", rule, "6"))
+    campaign = ada.post("/campaigns", `{"name":"March","contract_id":2}`).int_at("id")
+    _ = send_attempts(ada, ["d,1,bulk,D"], campaign)
+    _ = report_at(ada, "D,1,reversed", "11:00")
+    expect outcome_and_credit(ada, "d", campaign) == "failed {credit}"
+  })
+}
+
+test "a reversal is unmatched until it has an attempt, or if it's dated too early" {
+  with_two_campaigns(ada => {
+    _ = report_at(ada, "E,1,delivered", "09:01")
+    _ = report_at(ada, "E,1,reversed", "11:00")
+    expect unmatched_receipts(ada) == ["E delivered", "E reversed"]
+    _ = send_attempts(ada, ["e,1,bulk,E"])
+    expect outcomes(ada) == "failed" and unmatched_receipts(ada).is_empty()
+
+    _ = send_attempts(ada, ["f,1,bulk,F"])
+    _ = upload(ada, "/carriers/1/receipts", receipt_columns, [
+      "F,1,reversed,2027-02-27T09:00:00+01:00",
+    ])
+    expect outcomes(ada) == "failed pending" and unmatched_receipts(ada) == ["F reversed"]
+  })
+}
+
+test "a line keeps its write-off when a reversal has it disputed for more, and for another reason" {
+  with_two_campaigns(ada => {
+    _ = send_attempts(ada, ["g,1,bulk,G"])
+    _ = report_at(ada, "G,1,delivered", "09:01")
+    _ = send_lines(ada, 1, ["1,G,1,3"])
+    expect amounts(issue_dispute(ada, 1), "amount") == "1"
+    expect amounts(write_off(admin()), "amount") == "1" and invoice_totals(ada, "payable") == "3"
+
+    _ = report_at(ada, "G,1,reversed", "11:00")
+    expect item_shows(ada, 1, "disputed reason written_off open") == "3 not_billable 1 2"
+    expect invoice_totals(ada, "payable") == "1" and march_report(ada, "cost margin") == "1 -1"
+    expect write_off(admin()).status() == 409
+    expect amounts(issue_dispute(ada, 1), "amount") == "2"
+  })
+}
+
 // ## The server against a plain model
 
 const campaign_ids = [1, 2]

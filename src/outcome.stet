@@ -7,7 +7,7 @@ import sql { Row }
 // How many parts a message has, or which one is meant. A concatenated text counts them in a byte.
 pub type Parts = Int where 1 <= it <= 255
 
-pub type Status = delivered | failed | expired | rejected | enroute
+pub type Status = delivered | failed | expired | rejected | enroute | reversed
 pub Status is Csv
 pub Status is Json
 pub Status is Row
@@ -27,18 +27,25 @@ pub Outcome is Json
 pub Outcome is Row
 
 pub table reported_by(status: Status) -> Outcome {
-  :delivered                       => :delivered
-  :failed or :expired or :rejected => :failed
-  :enroute                         => :pending
+  :delivered                                    => :delivered
+  :failed or :expired or :rejected or :reversed => :failed
+  :enroute                                      => :pending
 }
 
+// A part has arrived if it has a delivery that's dated after all of its reversals.
 pub spec fn has_arrived(receipts: [Receipt], part: Int) -> Bool {
-  receipts.any(receipt => receipt.part == part and receipt.status is :delivered)
+  any delivery in receipts {
+    delivery.part == part and delivery.status is :delivered and every other in receipts {
+      if other.part == part and other.status is :reversed {
+        other.reported_at < delivery.reported_at
+      }
+    }
+  }
 }
 
 pub spec fn is_lost(receipts: [Receipt], part: Int) -> Bool {
   not has_arrived(receipts, part) and receipts.any(receipt => {
-    receipt.part == part and receipt.status is :failed | :expired | :rejected
+    receipt.part == part and receipt.status is :failed | :expired | :rejected | :reversed
   })
 }
 
@@ -51,17 +58,27 @@ pub spec fn any_lost(parts: Int, receipts: [Receipt]) -> Bool {
 }
 
 // `receipts` are one attempt's timely ones. A delivery wins over a failure, since carriers go on
-// trying after they have reported one.
+// trying after they have reported one. Only a reversal takes it back.
 pub fn of_part(receipts: [Receipt], part: Int) -> Outcome {
   claim (result is :delivered) == has_arrived(receipts, part)
   claim (result is :failed) == is_lost(receipts, part)
 
-  if reports(receipts, part, :delivered) { return :delivered }
-  if reports(receipts, part, :failed) { :failed } else { :pending }
+  if receipts.any(each => each.reports(part, :delivered) and not each.is_reversed(receipts)) {
+    return :delivered
+  }
+
+  if receipts.any(each => each.reports(part, :failed)) { :failed } else { :pending }
 }
 
-fn reports(receipts: [Receipt], part: Int, outcome: Outcome) -> Bool {
-  receipts.any(receipt => receipt.part == part and reported_by(receipt.status) == outcome)
+fn Receipt.reports(self, part: Int, outcome: Outcome) -> Bool {
+  @part == part and reported_by(@status) == outcome
+}
+
+// This goes by dates, since the order of uploads mustn't matter. A reversal wins a tie.
+fn Receipt.is_reversed(self, receipts: [Receipt]) -> Bool {
+  receipts.any(other => {
+    other.part == @part and other.status is :reversed and other.reported_at >= @reported_at
+  })
 }
 
 // A receipt for a part that the message doesn't have counts for nothing.
@@ -106,10 +123,19 @@ pub proof fn order_and_repeats_are_ignored(parts: Parts, a: [List<Receipt>], b: 
   claim of_message(parts, a) == of_message(parts, b)
 }
 
-// Neither a late receipt nor another attempt undoes a delivery.
-pub proof fn delivery_is_final(parts: Parts, before: [List<Receipt>], after: [List<Receipt>]) {
+// No other late receipt undoes a delivery, and nor does another attempt.
+pub proof fn only_a_reversal_undoes_a_delivery(
+  parts: Parts,
+  before: [List<Receipt>],
+  after: [List<Receipt>],
+) {
   require before.size <= after.size
   require every i in 0..before.size { are_among(before[i], after[i]) }
+  require every i in 0..before.size {
+    every receipt in after[i] {
+      if receipt.status is :reversed { before[i].has(receipt) }
+    }
+  }
 
   claim if of_message(parts, before) is :delivered { of_message(parts, after) is :delivered }
 }

@@ -188,8 +188,8 @@ fn load_attempts(edit tx: Tx, ids: [Int]) -> List<AttemptRow> {
     """)
 }
 
-// Of those that differ only in their dates, the latest counts if any does, so it stands for them
-// all.
+// Of those that differ only in their dates, the latest stands for them all. It counts if any does,
+// and a part's latest delivery and latest reversal decide whether it has arrived.
 fn load_receipts(edit tx: Tx, ids: [Int]) -> List<ReceiptRow> {
   tx.all<ReceiptRow>("""
     select carrier_id, reference, part, status, reported_at
