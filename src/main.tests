@@ -1378,6 +1378,55 @@ test "a line keeps its write-off when a reversal has it disputed for more, and f
   })
 }
 
+test "deliveries and reversals go by their dates, in whatever order they're uploaded or repeated" {
+  // A part was delivered, reversed and delivered again, and then reversed or reported as failed.
+  (last, time, expected) = each(
+    ("failed", "13:00", "delivered 0"),
+    ("reversed", "11:59", "delivered 0"),
+    ("reversed", "12:00", "failed 6"),
+    ("reversed", "13:00", "failed 6"),
+  )
+  reports: List<(Str, Str)> = [
+    ("delivered", "09:01"),
+    ("reversed", "11:00"),
+    ("delivered", "12:00"),
+    (last, time),
+  ]
+  with_two_campaigns(ada => {
+    for n, order in orders_of(reports.size) {
+      _ = send_attempts(ada, ["m{n},1,bulk,A{n}"])
+      for at in order { _ = report_at(ada, "A{n},1,{reports[at].0}", reports[at].1) }
+      expect outcome_and_credit(ada, "m{n}") == expected
+
+      first = reports[order[0]]
+      expect report_at(ada, "A{n},1,{first.0}", first.1).body == counts(0, 1)
+      expect outcome_and_credit(ada, "m{n}") == expected
+    }
+  })
+}
+
+// Every order of the numbers below `size`.
+fn orders_of(size: Int) -> List<List<Int>> {
+  if size == 0 { return [[]] }
+  orders_of(size - 1).flat_map(order => List.filled_by(size, at => {
+    var longer = copy order
+    longer.insert(at, size - 1)
+    longer
+  }))
+}
+
+test "a reversal that's dated too early takes back no delivery, and nor does another carrier's" {
+  with_two_campaigns(ada => {
+    _ = admin().post("/carriers", named("Glo"))
+    _ = send_attempts(ada, ["a,1,bulk,A"])
+    _ = report_at(ada, "A,1,delivered", "09:01")
+    _ = upload(ada, "/carriers/1/receipts", receipt_columns, ["A,1,reversed,2027-02-28T07:59:59Z"])
+    _ = upload(ada, "/carriers/2/receipts", receipt_columns, ["A,1,reversed,2027-03-01T10:00:00Z"])
+    _ = report_at(ada, "A,2,reversed", "11:00")
+    expect outcomes(ada) == "delivered" and unmatched_receipts(ada) == ["A reversed", "A reversed"]
+  })
+}
+
 // ## The server against a plain model
 
 const campaign_ids = [1, 2]
@@ -1495,7 +1544,12 @@ fn send_random_receipts(ada: TestClient, edit expected: Model, edit rng: random.
   (carrier, had) = (1 + rng.below(2), expected.reports.size)
   var rows = List<Text>()
   for attempt in draw_attempts(edit rng, 5, sent => carrier_of(sent.route) == carrier) {
-    status = if rng.below(3) == 0 { Status.delivered } else { Status.all[rng.below(5)] }
+    status = match rng.below(8) {
+      0..=2 => Status.delivered
+      3 => Status.reversed
+      else => Status.all[rng.below(Status.all.size)]
+    }
+
     part = 1 + rng.below(if rng.below(5) == 0 { 4 } else { tries[attempt].parts })
     hour = [2, 3, 4, 2, 3, 4, 40_000, -23, -24, -25, -26, -60_000][rng.below(12)]
     rows.push("{tries[attempt].reference},{part},{status.name},{time_at(hour)}")
@@ -1707,6 +1761,25 @@ test "uploads that race all count" {
     expect statuses.all(status => status == 200)
     expect outcomes(ada) == "delivered delivered"
     expect margin_of(ada) == "15.0000 7.0000 8.0000 8.0000"
+  })
+}
+
+test "a reversal that races a delivery goes by their dates" {
+  set_time_limit(5m)
+  (time, figures) = each(
+    ("09:01", "m1 failed 5.0000 5.0000 0.0000 0.0000 2.0000"),
+    ("12:00", "m1 delivered 5.0000 0.0000 0.0000 0.0000 2.0000"),
+  )
+  with_campaign(ada => {
+    _ = send_attempts(ada, ["m1,1,mtn,a"])
+    (reversal, delivery) = race(ada, (client, i) => if i == 0 {
+      report_at(client, "a,1,reversed", "11:00")
+    } else {
+      report_at(client, "a,1,delivered", time)
+    })
+
+    expect reversal.status() == 200 and delivery.status() == 200
+    expect figures_of(ada) == [figures]
   })
 }
 

@@ -105,12 +105,17 @@ pub fn Model.unmatched(self, carrier: Int) -> List<Text> {
   rows.sorted()
 }
 
+// Plays the part's reports in the order of their dates. Of those with one date, a reversal is last.
 fn Model.state_of_part(self, attempt: Int, part: Int) -> Str {
   var state: Str = "pending"
-  for report in @reports {
+  for report in @reports.keys().sorted_by(each => (each.hour, each.status == "reversed")) {
     if report.attempt != attempt or report.part != part or @is_too_old(report) { continue }
-    if report.status == "delivered" { return "delivered" }
-    if report.status != "enroute" { state = "failed" }
+    match report.status {
+      "delivered" => state = "delivered"
+      "reversed" => state = "failed"
+      "enroute" => {}
+      else => if state != "delivered" { state = "failed" }
+    }
   }
 
   state
