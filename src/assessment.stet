@@ -222,6 +222,36 @@ proof fn same_review(parts: Parts, a: Attempt, b: Attempt) {
   prove parts_owed(a.terms.rule, parts, timely(a)) == parts_owed(a.terms.rule, parts, timely(b))
 }
 
+spec fn has_part_taken_back(attempt: Attempt, parts: Int) -> Bool {
+  any part in 1..=parts { outcome.is_taken_back(timely(attempt), part) }
+}
+
+// A message that has had a part taken back on every attempt is refunded, unless its contract bills
+// whatever is sent.
+pub proof fn what_is_taken_back_is_refunded(message: Message) {
+  require every attempt in message.attempts { has_part_taken_back(attempt, message.parts) }
+
+  claim assess(message).figures.outcome is :failed
+  claim message.terms.rule is :sent
+    or assess(message).figures.credit_due == assess(message).figures.price
+
+  prove every attempt in message.attempts {
+    any_lost(message.parts, timely(attempt)) and not all_arrived(message.parts, timely(attempt))
+  }
+}
+
+// Whatever is reported about its other attempts, this one's lines keep their verdicts. If it
+// arrived whole, the message is still delivered, and isn't refunded.
+pub proof fn other_attempts_are_untouched(a: Message, b: Message, at: Size) {
+  require a.parts == b.parts and at < a.attempts.size and at < b.attempts.size
+  require a.attempts[at] == b.attempts[at]
+
+  claim assess(b).verdicts[at] == assess(a).verdicts[at]
+  claim if all_arrived(a.parts, timely(a.attempts[at])) {
+    assess(b).figures.outcome is :delivered and assess(b).figures.credit_due == 0
+  }
+}
+
 spec fn differ_only_in_settlement(a: Attempt, b: Attempt) -> Bool {
   a.terms == b.terms
     and a.sent_at == b.sent_at

@@ -1,7 +1,7 @@
 // What a contract makes billable, to a customer or by a carrier.
 import json { Json }
 import sql { Row }
-import ./outcome { Outcome, Parts, Receipt, all_arrived, any_lost, has_arrived }
+import ./outcome { Outcome, Parts, Receipt, all_arrived, any_lost, has_arrived, is_taken_back }
 
 // A part can cost a fraction of a kobo. Nothing is ever divided, so nothing is rounded.
 pub type Naira = Decimal(4)
@@ -55,6 +55,11 @@ pub spec fn parts_owed(rule: CarrierRule, parts: Int, receipts: [Receipt]) -> In
 pub fn CarrierRule.billable_parts(self, parts: Parts, receipts: [Receipt]) -> PartCount {
   claim result == parts_owed(self, parts, receipts)
   claim result <= parts
+
+  // A part that was taken back is only paid for by a contract that pays for whatever is sent.
+  claim if self is not :sent and any part in 1..=parts { is_taken_back(receipts, part) } {
+    if self is :delivered_parts { result < parts } else { result == 0 }
+  }
 
   match self {
     :sent => parts

@@ -49,6 +49,15 @@ pub spec fn is_lost(receipts: [Receipt], part: Int) -> Bool {
   })
 }
 
+// The carrier has reversed this part, and hasn't delivered it again since.
+pub spec fn is_taken_back(receipts: [Receipt], part: Int) -> Bool {
+  any reversal in receipts {
+    reversal.part == part and reversal.status is :reversed and not any other in receipts {
+      other.part == part and other.status is :delivered and other.reported_at > reversal.reported_at
+    }
+  }
+}
+
 pub spec fn all_arrived(parts: Int, receipts: [Receipt]) -> Bool {
   every part in 1..=parts { has_arrived(receipts, part) }
 }
@@ -62,6 +71,7 @@ pub spec fn any_lost(parts: Int, receipts: [Receipt]) -> Bool {
 pub fn of_part(receipts: [Receipt], part: Int) -> Outcome {
   claim (result is :delivered) == has_arrived(receipts, part)
   claim (result is :failed) == is_lost(receipts, part)
+  claim if is_taken_back(receipts, part) { result is :failed }
 
   if receipts.any(each => each.reports(part, :delivered) and not each.is_reversed(receipts)) {
     return :delivered
@@ -121,6 +131,17 @@ pub proof fn order_and_repeats_are_ignored(parts: Parts, a: [List<Receipt>], b: 
   require every i in 0..a.size { are_among(a[i], b[i]) and are_among(b[i], a[i]) }
 
   claim of_message(parts, a) == of_message(parts, b)
+
+  prove every i in 0..a.size { of_attempt(parts, a[i]) == of_attempt(parts, b[i]) } by {
+    same_parts(a[i], b[i])
+  }
+}
+
+proof fn same_parts(a: [Receipt], b: [Receipt]) {
+  require are_among(a, b) and are_among(b, a)
+
+  claim every part: Int { has_arrived(a, part) == has_arrived(b, part) }
+  claim every part: Int { is_lost(a, part) == is_lost(b, part) }
 }
 
 // No other late receipt undoes a delivery, and nor does another attempt.
@@ -138,4 +159,11 @@ pub proof fn only_a_reversal_undoes_a_delivery(
   }
 
   claim if of_message(parts, before) is :delivered { of_message(parts, after) is :delivered }
+}
+
+pub proof fn other_parts_are_untouched(part: Int, before: [Receipt], after: [Receipt]) {
+  require are_among(before, after)
+  require every receipt in after { receipt.part != part or before.has(receipt) }
+
+  claim of_part(after, part) == of_part(before, part)
 }
