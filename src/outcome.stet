@@ -132,16 +132,7 @@ pub proof fn order_and_repeats_are_ignored(parts: Parts, a: [List<Receipt>], b: 
 
   claim of_message(parts, a) == of_message(parts, b)
 
-  prove every i in 0..a.size { of_attempt(parts, a[i]) == of_attempt(parts, b[i]) } by {
-    same_parts(a[i], b[i])
-  }
-}
-
-proof fn same_parts(a: [Receipt], b: [Receipt]) {
-  require are_among(a, b) and are_among(b, a)
-
-  claim every part: Int { has_arrived(a, part) == has_arrived(b, part) }
-  claim every part: Int { is_lost(a, part) == is_lost(b, part) }
+  prove every i in 0..a.size { of_attempt(parts, a[i]) == of_attempt(parts, b[i]) }
 }
 
 // No other late receipt undoes a delivery, and nor does another attempt.
