@@ -3,7 +3,7 @@
 An HTTP service on Postgres for a provider of text campaigns. Operators upload attempts, delivery receipts and carrier invoices, in any order. It decides each message's outcome, applies each contract's rule, and produces customer credit notes, carrier disputes and each campaign's margin. Carriers' credits and write-offs settle the disputes, and leave what's payable on each invoice. NOTES.md has the decisions that SPEC.md left open.
 
 ## Running it
-`stet build` writes tmp/main, and a TLS helper that has to stay beside it. The program needs ADMIN_TOKEN, of 16 bytes or more, and the DATABASE_URL of Postgres 14 or later, whose tables it creates. It listens on HOST and PORT, or on 127.0.0.1:8080. When you upgrade, stop the older copies first, since a new build starts by working out again any figures whose rule has changed. A build from before write-offs won't start on an upgraded database. To try it on a development database:
+`stet build` writes tmp/main, and a TLS helper that has to stay beside it. The program needs ADMIN_TOKEN, of 16 bytes or more, and the DATABASE_URL of Postgres 14 or later, whose tables it creates. It listens on HOST and PORT, or on 127.0.0.1:8080. When you upgrade, stop the older copies first, since a new build starts by working out again any figures whose rule has changed. A build from before write-offs won't start on an upgraded database, and one from before reversals fails any request that reads a `reversed` receipt. To try it on a development database:
 
     export ADMIN_TOKEN=$(openssl rand -hex 16)
     kit/bin/with-database tmp/main &
@@ -55,7 +55,7 @@ Every route but `GET /healthz` needs a bearer token. Only an admin may use /acco
 | `POST /campaigns/:id/attempts` | Uploads attempts. Rows with the same `message` are tries of one message |
 | `POST /campaigns/:id/withdrawn-attempts` | Takes back the attempts in a file of the same form, as if they had never been uploaded |
 | `GET /campaigns/:id/withdrawn-attempts` | What was withdrawn, by whom and when, oldest withdrawal first |
-| `POST /carriers/:id/receipts` | Uploads receipts: `delivered`, `failed`, `expired`, `rejected` or `enroute` |
+| `POST /carriers/:id/receipts` | Uploads receipts: `delivered`, `failed`, `expired`, `rejected`, `enroute` or `reversed` |
 | `POST /invoices/:id/lines` | Uploads invoice lines. `item` is a line's number on its invoice |
 | `GET /campaigns/:id/messages?outcome=` | Each message's outcome (`delivered`, `failed` or `pending`) and money |
 | `GET /campaigns/:id/messages/:message` | One message, with its attempts, receipts and invoice lines |
@@ -74,6 +74,8 @@ Every route but `GET /healthz` needs a bearer token. Only an admin may use /acco
 An upload is CSV of up to 8 MiB, with the columns shown above, and others are ignored. Send a larger one in several files. It's saved whole or not at all, and is safe to send again. A withdrawal is such a file too, and answers as in `{"withdrawn": 1, "skipped": 0}`. Lists take `limit` and `after`, and return `items` and `next`. Amounts are in naira, to four places.
 
 A receipt that's dated more than 24 hours before its attempt's `sent_at` counts for nothing, for customer or carrier, whatever its status. Exactly 24 hours still counts, since clocks differ. One that's too early is kept, and is listed as unmatched instead of being shown with the message.
+
+A `reversed` receipt takes back every delivery of that part of that attempt that's dated no later than it, whichever was uploaded first. The part is then lost, as if it had failed, until it has a `delivered` receipt with a later date. With nothing to take back, it's a plain failure. No other status undoes a delivery, and the message's page still shows one that was taken back.
 
 | Rule | A customer pays for a message | A carrier is paid for an attempt's |
 |-|-|-|
@@ -98,7 +100,9 @@ Uploads, withdrawals, notes, notices and write-offs take turns, across all copie
 ## How it's checked
 **Proved,** for one message, given its records, and going by the receipts that count:
 - The customer pays its price once or not at all, however many attempts it had, and is due a refund just when the contract's rule says.
-- It's delivered just when all its parts arrived on one attempt. Adding a receipt or an attempt never undoes that.
+- It's delivered just when all its parts arrived on one attempt, where a part has arrived if it has a delivery that's dated after all of its reversals. Adding an attempt, or any receipt but a reversal, never undoes that.
+- A part that's reversed, and has no later delivery, is lost. A message with such a part on every attempt has failed, and is due a refund unless its rule is `sent`. The part isn't billable by its carrier either, unless the route's rule is `sent`.
+- A receipt changes what became of no other part, and the dispute on no other attempt's lines. A message that arrived whole on another attempt is still delivered, and isn't due a refund.
 - Reordering or repeating its receipts changes no outcome, credit, cost or dispute. Nor does a receipt that's dated more than 24 hours before its attempt, and every other one counts. Which list shows it is only tested.
 - What's accepted for it, or yet to be invoiced, never exceeds what the carriers' contracts allow. It's exactly that, unless a carrier gave a discount or waived a billable part.
 - All that a carrier billed is either accepted or disputed.
@@ -112,7 +116,7 @@ Also proved:
 - Given a campaign's totals, revenue is the price less the refunds that are due, whether or not they've been issued. Cost is what's accepted, yet to be invoiced or written off, and the margin is revenue less cost. `margin_if_disputes_fail` also takes off what's open.
 - Every upload, withdrawal, note, notice, write-off and cancel queues before it waits for its turn in the database. That this leaves reads free is only tested.
 
-The proofs stop at the database. They don't cover finding a message's records, putting its invoice lines in order, totaling a line's credits and write-offs, saving the answers, or adding them up. A total of over ₦900 trillion fails the request.
+The proofs stop at the database. They don't cover finding a message's records, picking each part's latest receipt of each status, putting its invoice lines in order, totaling a line's credits and write-offs, saving the answers, or adding them up. A total of over ₦900 trillion fails the request.
 
 **Checked at run time,** by the database, at each commit:
 - A message's credits add up to nothing or to its price, whenever one is added.
@@ -122,10 +126,11 @@ The proofs stop at the database. They don't cover finding a message's records, p
 - The amount and count of a note, a notice or a write-off are those of its lines. Once it's issued, neither it nor its lines are changed or removed.
 
 **Only tested:** reading the files, finding a message's records, withdrawing attempts, which credits are refused, keeping the stored figures up to date, clearing those of a canceled invoice, which lines go in a note, a notice or a write-off, adding up a campaign's or an invoice's totals, `payable`, and who may use each route.
-- The server is compared with a plain model on 24 random histories, with two campaigns, four routes, prices to four places and files of several rows. They have misfiled attempts, withdrawals, carriers' credits, write-offs, and receipts on both sides of the 24 hours. That compares each message's outcome and money, each invoice line's dispute, reason and four figures, the invoices' totals, the margins, the unmatched receipts, and the lines of every note, notice and write-off.
+- The server is compared with a plain model on 24 random histories, with two campaigns, four routes, prices to four places and files of several rows. They have misfiled attempts, withdrawals, carriers' credits, write-offs, reversals, and receipts on both sides of the 24 hours. That compares each message's outcome and money, each invoice line's dispute, reason and four figures, the invoices' totals, the margins, the unmatched receipts, and the lines of every note, notice and write-off.
 - Each kind of upload, a withdrawal, a note, a notice, a write-off and a cancel are tried with a sample of crashes and lost replies, and then sent again.
-- Uploads, withdrawals, notes, notices and write-offs each race their own kind. A cancel also races an upload of lines, one of credits and a notice. A note, a withdrawal and a write-off each race an upload.
+- Uploads, withdrawals, notes, notices and write-offs each race their own kind. A cancel also races an upload of lines, one of credits and a notice. A note, a withdrawal and a write-off each race an upload, and a reversal races a delivery.
+- A part's deliveries and reversals are uploaded in every order, with a tie and a repeat.
 - Files of more than one batch (2,000 rows) are saved whole, or refused whole for their last row.
 - test/waiting_writers.py reads while more writers are waiting than there are connections.
 - test/new_rows.py limits how many rows the database reads for a campaign, carrier or invoice that it has no statistics for yet.
-- test/largest_files.py sends the largest files through two real copies, slow/million_messages.sh does so for a million messages, and slow/one_message.py sends files whose rows are all about one message.
+- test/largest_files.py sends the largest files through two real copies, slow/million_messages.sh does so for a million messages, slow/one_message.py sends files whose rows are all about one message, and slow/reversals.py sends the largest files of reversals.
