@@ -18,3 +18,20 @@ Each was as NOTES.md or README.md then said, or was left open by them, but could
 - **One retry with another number of parts has its whole file refused.** If it's left out, its delivery never counts and its invoice line is disputed.
 - **A line that matches no attempt is in no margin,** not even `margin_if_disputes_fail`. One of 1,000.00 showed only on its invoice.
 - **A carrier isn't told when only a dispute's reason changes.** A line that was raised as `unknown_attempt` became `not_billable`, and there was nothing to issue.
+
+## 2027-01-07, of 3d0f291
+Tried through the built server: 150 random histories against a model of my own, sent six requests at a time to two copies, with reversals, ties, both sides of the 24 hours, credits, write-offs, withdrawals and cancels. All agreed. Also odd CSV, references, amounts and times, paging one row at a time, strangers and operators on admins' routes, a repeated key, a body cut short, and a kill during an upload and during a note. For size: every kind of write and long list with 100,000 messages, on stale and on fresh statistics, 2,000 messages of 255 parts with reversals, and the limit of 1 GiB. Nothing was slow. Not tried: an upgrade from an older build, and the 503 after 5 minutes in the queue.
+
+### Bugs
+1. **A write-off whose filter isn't understood gives up the whole invoice, for good.** An invoice has 1.00 disputed as `wrong_price` and 1,000.00 as `unknown_attempt`, both raised. An admin sends `POST /invoices/:id/write-offs` with the body `{"reason": "wrong_price"}`, as other routes take their options. It should take 1.00 or get 400, as an unknown name in other JSON does: a write-off is final, and NOTES.md refuses even an empty `?reason=` so that it isn't taken for every reason. It got 201 and wrote off 1,001.00. So did `?Reason=wrong_price`, `?reasons=wrong_price`, `?item=1`, and `reason=wrong_price` as a form, which is what `curl -d` sends.
+2. **An attempt with a placeholder date can be uploaded, but never withdrawn.** Upload `x,1,d,X,9999-12-31T23:59:59-05:00` and an ordinary row, which gets 200, and then send the same file as a withdrawal. Both rows match in all five columns, so both should be withdrawn. It got 400 `a value is invalid`, with no line named, and withdrew neither. The time as the message's page shows it gets 400 too, and the attempt with its right date gets 409 `reference_taken`. So the message stays sold, and no real receipt can count for it. `9999-12-31T23:59:59-01:00` and `0000-01-01T00:00:00+01:00` can't be withdrawn either, though `9999-12-31T23:59:59.9999999Z` can.
+
+### For the owner to decide
+Each is as NOTES.md or README.md says, or is left open by them, but could cost someone money.
+- **A reversal that's dated before its delivery does nothing, and nobody is told.** With a delivery at 09:01:30.250 and a reversal at 09:01:30, as from a report that drops fractions, the customer still paid. So they did with a delivery misdated 2072. The reversal counts as `added`, and isn't listed as unmatched. Such reversals could be listed.
+- **One misdated reversal outlasts every real delivery.** With one dated 2072, a delivered message stayed `failed` and was due a refund. The only cure is to upload a made-up delivery with a later date. Receipts from the future could be refused, or an admin could withdraw receipts.
+- **A credit on the other of two duplicate lines leaves both payable.** Items 1 and 2 each bill the same part for 2.00, so item 2 is disputed. The carrier credits item 1. Item 2 stays open, and after a write-off `payable` was 4.00, though the carrier now asks only 2.00. Only `overcredited` shows it. A credit could count for any line of its attempt.
+- **An honest carrier is disputed if a free part shares a line with a paid one.** A route pays 2.00 for each delivered part, and a message loses one of three. The lines are 2 parts for 2.00 and 1 part for 2.00, just the 4.00 that's owed. The second was disputed as `already_billed`, and the cost was 2.00. That follows the rule on cheap lines, but rule 5 reads as if nothing should be disputed.
+- **Any operator can void an admin's write-off, by canceling its invoice.** `payable` went from 4.00 to 0. A cancel can't be undone, and the invoice doesn't show who did it.
+- **A write-off of a line that matches no attempt is in no margin.** One of 1,000.00 is to be paid, but changed no campaign's cost, so the margins add up to more than was earned.
+- **The 1 GiB is shared by the messages that a file touches.** NOTES.md reads as if each had its own. Messages with 2,000,000 and 1,000,000 invoice lines each loaded alone, but three rows of receipts that named both got 500. So did a fourth try of 2,000 messages of 255 parts, with three receipts for each part. Splitting the file gets round it, but the error doesn't say so. Only a faulty export is likely to get there.
