@@ -98,34 +98,34 @@ An invoice's totals have all four, and `payable`, which is `accepted` plus `writ
 Uploads, withdrawals, notes, notices and write-offs take turns, across all copies of the server, and reads don't wait for them. On four shared cores, uploads went in at 10,000 to 20,000 rows a second, and notes and notices, whose every line the database checks, were issued at about 5,000 lines a second. Carriers' credits and write-offs took about as long as notices.
 
 ## How it's checked
-**Proved,** for one message, given its records, and going by the receipts that count:
+The proofs cover the rules, and stop at the database. Finding a message's records, picking each part's latest receipt of each status, putting invoice lines in order, totaling a line's credits and write-offs, and saving, updating and adding up the answers are only tested.
+
+**Proved,** for one message, given its records:
 - The customer pays its price once or not at all, however many attempts it had, and is due a refund just when the contract's rule says.
-- It's delivered just when all its parts arrived on one attempt, where a part has arrived if it has a delivery that's dated after all of its reversals. Adding an attempt, or any receipt but a reversal, never undoes that.
-- A part that's reversed, and has no later delivery, is lost. A message with such a part on every attempt has failed, and is due a refund unless its rule is `sent`. The part isn't billable by its carrier either, unless the route's rule is `sent`.
-- A receipt changes what became of no other part, and the dispute on no other attempt's lines. A message that arrived whole on another attempt is still delivered, and isn't due a refund.
-- Reordering or repeating its receipts changes no outcome, credit, cost or dispute. Nor does a receipt that's dated more than 24 hours before its attempt, and every other one counts. Which list shows it is only tested.
-- What's accepted for it, or yet to be invoiced, never exceeds what the carriers' contracts allow. It's exactly that, unless a carrier gave a discount or waived a billable part.
+- A receipt counts unless it's dated more than 24 hours before its attempt, or is for a part that the message doesn't have. Reordering or repeating receipts changes no outcome, refund, cost or dispute.
+- A part has arrived if it has a delivery that's dated after all of its reversals. The message is delivered just when all its parts arrived on one attempt. No further attempt undoes that, and no receipt but a reversal.
+- A part that's reversed, and has no later delivery, is lost, and its carrier isn't owed for it unless the route's rule is `sent`. If every attempt has such a part, the message has failed, and is due a refund unless the customer's rule is `sent`.
+- A receipt changes what became of no other part, and no dispute on another attempt's lines. A message that arrived whole on another attempt stays delivered, with no refund due.
 - All that a carrier billed is either accepted or disputed.
-- A line is disputed for just what it asks beyond the price of the billable parts that are left, and with the reason that NOTES.md gives. An earlier line uses up the parts that it names, however little it asks, unless it's free.
-- Nothing is disputed if a carrier charges for no more than an attempt's billable parts, at no more than their price. It may list other parts for free.
-- Given each line's total credits and write-offs, its four figures are as the table above says, and the message's three are their sums. Every disputed naira is just one of recovered, written off or open, and none of those is negative. No more is written off than the write-offs gave up.
-- Those totals change no outcome, refund, `accepted`, `not_invoiced`, `disputed` or reason.
+- `accepted` plus `not_invoiced` never exceeds what the carriers' contracts allow. It's exactly that, unless a line asks less than the price of the parts that it names. A free line for parts that aren't billable doesn't lower it.
+- A line is disputed for just what it asks beyond the price of the billable parts that are left, and with the reason that NOTES.md gives. An earlier line uses up all the parts that it names, however little it asks, unless it's free.
+- Nothing is disputed if the lines that ask for money name no more parts than are billable, at no more than their price. A carrier may list other parts for free, but only on lines of their own.
+- A line's `recovered`, `written_off`, `open` and `overcredited` are as the table above says. The first three are never negative, and add up to `disputed`, for each line and for the message. No more is written off than an admin gave up.
+- Carriers' credits and write-offs change no outcome, refund, `accepted`, `not_invoiced`, `disputed` or reason.
 
 Also proved:
-- A line that matches no attempt is disputed in full, as `unknown_attempt`, and its four figures follow the same table.
-- Given a campaign's totals, revenue is the price less the refunds that are due, whether or not they've been issued. Cost is what's accepted, yet to be invoiced or written off, and the margin is revenue less cost. `margin_if_disputes_fail` also takes off what's open.
-- Every upload, withdrawal, note, notice, write-off and cancel queues before it waits for its turn in the database. That this leaves reads free is only tested.
-
-The proofs stop at the database. They don't cover finding a message's records, picking each part's latest receipt of each status, putting its invoice lines in order, totaling a line's credits and write-offs, saving the answers, or adding them up. A total of over ₦900 trillion fails the request.
+- A line that matches no attempt is disputed in full, as `unknown_attempt`. How later credits and write-offs settle such a line is only tested.
+- Given a campaign's totals, revenue is the price less the refunds that are due, whether or not they've been issued. Cost is `accepted` plus `not_invoiced` plus `written_off`, and the margin is revenue less cost. `margin_if_disputes_fail` also takes off what's open. A total of over ₦900 trillion fails the request.
+- Every upload, withdrawal, note, notice, write-off and cancel queues in the server before it waits for its turn in the database. That reads then don't wait is only tested.
 
 **Checked at run time,** by the database, at each commit:
-- A message's credits add up to nothing or to its price, whenever one is added.
+- A message's refunds add up to nothing or to its price, whenever a note adds one.
 - No line is disputed for less than nothing, or for more than it billed. A notice brings what's been raised on each of its lines to just what's then disputed.
 - On each line and each message, `recovered`, `written_off` and `open` add up to `disputed`, and none is negative. The total that's kept of a line's credits is between nothing and what it billed.
 - A write-off's line is for more than nothing, and takes just what's then both open and raised.
 - The amount and count of a note, a notice or a write-off are those of its lines. Once it's issued, neither it nor its lines are changed or removed.
 
-**Only tested:** reading the files, finding a message's records, withdrawing attempts, which credits are refused, keeping the stored figures up to date, clearing those of a canceled invoice, which lines go in a note, a notice or a write-off, adding up a campaign's or an invoice's totals, `payable`, and who may use each route.
+**Only tested,** besides the database work named above: reading the files, withdrawing attempts, which receipts are listed as unmatched, which credits are refused, clearing a canceled invoice's figures, which lines go in a note, a notice or a write-off, `payable`, and who may use each route.
 - The server is compared with a plain model on 24 random histories, with two campaigns, four routes, prices to four places and files of several rows. They have misfiled attempts, withdrawals, carriers' credits, write-offs, reversals, and receipts on both sides of the 24 hours. That compares each message's outcome and money, each invoice line's dispute, reason and four figures, the invoices' totals, the margins, the unmatched receipts, and the lines of every note, notice and write-off.
 - Each kind of upload, a withdrawal, a note, a notice, a write-off and a cancel are tried with a sample of crashes and lost replies, and then sent again.
 - Uploads, withdrawals, notes, notices and write-offs each race their own kind. A cancel also races an upload of lines, one of credits and a notice. A note, a withdrawal and a write-off each race an upload, and a reversal races a delivery.
