@@ -35,3 +35,26 @@ Each is as NOTES.md or README.md says, or is left open by them, but could cost s
 - **Any operator can void an admin's write-off, by canceling its invoice.** `payable` went from 4.00 to 0. A cancel can't be undone, and the invoice doesn't show who did it.
 - **A write-off of a line that matches no attempt is in no margin.** One of 1,000.00 is to be paid, but changed no campaign's cost, so the margins add up to more than was earned.
 - **The 1 GiB is shared by the messages that a file touches.** NOTES.md reads as if each had its own. Messages with 2,000,000 and 1,000,000 invoice lines each loaded alone, but three rows of receipts that named both got 500. So did a fourth try of 2,000 messages of 255 parts, with three receipts for each part. Splitting the file gets round it, but the error doesn't say so. Only a faulty export is likely to get there.
+
+## 2027-01-07, of d5b793c
+The code is as it was at 3d0f291, so that review's two bugs still stand. This one looked where it didn't, through the built server. All of these were right, but for the bugs below:
+- **Upgrades** from e86ccdd, 0744a4b and ee71ffc, with 5,000 messages, three kills during startup, and then two copies starting at once. Every figure matched a fresh database's.
+- **Faults:** the turn held for 400 s with both queues full, a copy frozen or stopped during an upload, a lost database connection, a client that left, and a token that was replaced while its request was being sent.
+- **Load:** a message's page read during 500 deliveries and reversals, 30 files of 8 MB at once, a large campaign after twelve tiny ones, and 10,000 canceled invoices.
+- **Odd input:** 34 odd message names, paging over odd dates, the largest items and credits, and files in other encodings.
+- **Size:** a note, a notice, a write-off and a cancel of 5,000,000 lines each, and a note, a notice and a cancel of 10,000,000.
+
+Not tried: a write-off of more than 5,000,000 lines, Postgres other than 15, a collation other than C, and a pooler.
+
+### Bugs
+1. **An invoice with 10,000,000 disputed lines can't be given a notice.** A route on `sent` costs 2.00 a part, and ten campaigns have 1,000,000 one-part messages each. One invoice bills each at 2.05, as after a price rise that we didn't agree to. Every file gets 200, and the invoice shows 500,000.00 disputed. `POST /invoices/1/disputes` should raise that: neither README.md nor NOTES.md limits an invoice, and a notice can't be asked for in pieces. It held the turn for 8 minutes, well within the route's 15, and got 503 `it may have been done, so check before you try again`. Nothing was issued, and a second try ended the same way. The log says that the database rejected the commit with 54000. With nothing raised, a write-off gets 409 too. A notice of 4,999,999 lines was issued in 291 s, and I tried no size in between.
+2. **A note or a notice is dated before it was issued, and before the records that it goes by.** During a long upload, withdraw a message that has been refunded and invoiced, and then ask for a note and a notice. They report the withdrawal, as `withdrawn` and `unknown_attempt`, so they should be dated after it. Both had `issued_at` 13:30:10, and the withdrawal had `withdrawn_at` 13:30:17. Behind a turn that was held for 400 s, a note was dated that much too early. Both are final, so one that's issued just after midnight can stay in the wrong day or month. No amount is wrong.
+3. **Some writers don't get their 503 after 5 minutes.** Hold the turn for 400 s, and send 13 uploads and 12 notes. NOTES.md says that one that's been queued for 5 minutes gets 503, so all 25 should. 21 did, but two uploads and two notes waited 399 s and were then saved. No figure was wrong, so it may be NOTES.md that should change.
+
+### For the owner to decide
+Each is as NOTES.md or README.md says, or is left open by them, but could cost someone money.
+- **Sending a file again undoes an admin's withdrawal.** README.md says that an upload is safe to send again. An admin withdrew one of a file's two attempts, and an operator then sent the file again. The customer was charged for it once more, and it's still listed as withdrawn. Only `added` being 1 shows it. A row that matches a withdrawal from the same campaign could need an admin.
+- **A credit note with two equal rows for one line counts just one.** A line bills two lost parts for 4.00, and the carrier credits 2.00 for each, on one note. The second row was counted as `repeated`, and after a write-off `payable` was 2.00, though the carrier asks for nothing. Such a file could be refused.
+- **A carrier that credits a whole line and bills it again is disputed.** It bills 3.00 where 2.00 is owed, credits all 3.00, and bills 2.00 on its next invoice. That line was disputed as `already_billed`, and the 2.00 stayed payable on the line that it had credited.
+- **One wrong invoice line can only be mended by canceling the invoice.** A file that was cut short in its last amount saved 12.50 as 1.00, and the whole file then got 409 `item_taken`. A cancel also drops the invoice's credits and write-offs. An admin could be allowed to withdraw lines.
+- **The largest writes shut out the others, and come near their own limit.** A write-off of 5,000,000 lines held the turn for 442 s, which is longer than most writers will queue. A note of 10,000,000 lines took 802 s of the route's 900, on a busy machine, and can't be asked for in pieces. README.md could give the largest campaign and invoice that are supported.
