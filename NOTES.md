@@ -1,10 +1,7 @@
 # Notes
 
 ## Open questions for the owner
-Each says what the program does until someone decides otherwise.
-
-- **Is it right that a reversal goes by the receipts' dates?** The ticket has it take back every delivery "that we've had so far". Read as the order of uploads, that breaks rule 3, so "so far" and "after" go by `reported_at`. A reversal doesn't take back a delivery that's dated later, even one that was uploaded first, and it does take back an earlier one that's uploaded afterward. So a delivery that's wrongly dated years ahead is only undone by a reversal that's dated as late, and such a reversal outlasts every real delivery.
-- **Which wins when a delivery and a reversal have the same date?** The reversal does, since that delivery doesn't come after it. So a carrier may date a reversal as the delivery that it takes back, but a new delivery at that same instant doesn't count.
+None.
 
 ## Rules that must always hold
 1. A customer pays at most once for a message, however many routes were tried.
@@ -28,6 +25,7 @@ Each says what the program does until someone decides otherwise.
 - A note has no line when only a message's outcome has changed, as when a refunded one goes from `pending` to `failed`, or one that was never refunded is withdrawn.
 - A message that isn't billable is refunded in full, even if some of its parts arrived. Under the `delivered` rule that includes a pending one, so the operator chooses how long to wait before issuing a note.
 - Among the receipts that count, a delivery beats `failed`, `expired` and `rejected`, whichever is dated or uploaded later. No receipt comes too late, so a refund can be taken back, or fall due, at any time.
+- A reversal goes by the receipts' dates, and wins a tie. So a delivery that's wrongly dated years ahead is only undone by a reversal that's dated as late, and such a reversal outlasts every real delivery.
 - A message is split once, so a retry with another number of parts is refused.
 - A message is failed once every attempt has lost a part. A retry that's uploaded later makes it pending again.
 - All the parts of an attempt share one reference, which its carrier never uses for another attempt. References, messages and route names are matched exactly, case included, once spaces around them are trimmed.
