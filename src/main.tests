@@ -1427,6 +1427,54 @@ test "a reversal that's dated too early takes back no delivery, and nor does ano
   })
 }
 
+// ## Options
+
+test "a write-off with an option that it doesn't take gives up nothing" {
+  with_two_campaigns(ada => {
+    path = "/invoices/1/write-offs"
+    _ = send_attempts(ada, ["a,1,bulk,A"])
+    _ = send_receipts(ada, 1, ["A,1,delivered"])
+    _ = send_lines(ada, 1, ["1,A,1,3", "2,X,1,1000"])
+    expect amounts(issue_dispute(ada, 1), "amount") == "1001"
+    for query in [
+      "?Reason=wrong_price",
+      "?reasons=wrong_price",
+      "?item=1",
+      "?wrong_price",
+      "?reason=wrong_price&item=2",
+    ] {
+      expect write_off(admin(), query).status() == 400
+    }
+
+    expect admin().post(path, `{"reason": "wrong_price"}`).status() == 400
+    expect admin().post(path, "reason=wrong_price", :form).status() == 400
+    expect ada.get(path).json_at("items") == "[]" and invoice_totals(ada, "open") == "1001"
+
+    expect amounts(write_off(admin(), "?reason=wrong_price"), "amount") == "1"
+    expect amounts(admin().post(path, `{}`), "amount") == "1000"
+  })
+}
+
+test "a note, a notice or a cancel with any option does nothing" {
+  with_two_campaigns(ada => {
+    _ = send_attempts(ada, ["a,1,bulk,A", "b,1,bulk,B"])
+    _ = send_lines(ada, 1, ["1,A,1,2"])
+    for (path, body) in [
+      ("/campaigns/{march}/credit-notes?message=a", ""),
+      ("/campaigns/{march}/credit-notes?dry_run=true", ""),
+      ("/invoices/1/disputes", `{"item": 1}`),
+      ("/invoices/1/cancel?item=1", ""),
+    ] {
+      expect ada.post(path, body).status() == 400
+    }
+
+    for path in ["/credit-notes", "/disputes"] { expect ada.get(path).json_at("items") == "[]" }
+    expect ada.get("/invoices/1").json_at("invoice.is_canceled") == "false"
+    expect amounts(issue_credit(ada), "amount") == "12"
+    expect amounts(issue_dispute(ada, 1), "amount") == "2"
+  })
+}
+
 // ## The server against a plain model
 
 const campaign_ids = [1, 2]
