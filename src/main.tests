@@ -6,7 +6,7 @@ import sql
 import tasks
 import server/access_test { Customer }
 import server/db { Db, Schema }
-import server/scenarios { Reply, TestClient, anonymous, as_user, wait }
+import server/scenarios { BodyType, Reply, TestClient, anonymous, as_user, wait }
 import server/test_db
 import ./audit { Reason }
 import ./contracts { CarrierRule, CustomerRule }
@@ -1475,6 +1475,59 @@ test "a note, a notice or a cancel with any option does nothing" {
   })
 }
 
+// Draws a name and value for a query or a form. It's never just a write-off's `reason`.
+fn draw_option(edit rng: random.Rng) -> Text {
+  names = ["item", "limit", "after", "id", "restore", "REASON", "reason+", "reason[]", "%ff", ""]
+  values = ["=wrong_price", "=1", "=true", "=", ";reason=wrong_price", "%3Dwrong_price"]
+  "{names[rng.below(names.size)]}{values[rng.below(values.size)]}"
+}
+
+test "a final request changes nothing unless all of it is understood, wherever the rest is put" {
+  (path, understood) = each(
+    ("/campaigns/1/credit-notes", ""),
+    ("/invoices/1/disputes", ""),
+    ("/invoices/1/cancel", ""),
+    ("/invoices/1/write-offs", ""),
+    ("/invoices/1/write-offs", "reason=wrong_price"),
+  )
+  var rng = random.new(1)
+  with_raised_disputes(ada => {
+    _ = send_lines(ada, 1, ["5,Y,1,1"])  // Now each of them has something to do.
+    (client, before) = (admin().with_header("idempotency-key", "k"), saved_rows())
+    var requests = List<(Text, Text)>()
+    for _ in 0..20 {
+      option = draw_option(edit rng)
+      requests.push(("{understood}&{option}", ""))
+      requests.push(("{option}&{understood}", `{}`))
+      requests.push((understood, option))
+      requests.push((understood, json.object().text(option, "wrong_price").finish()))
+    }
+
+    for body in [`{"reason":null}`, `{}{"item":1}`, `""`, "[]", "null", "1", " ", `{`] {
+      requests.push((understood, body))
+    }
+
+    if not path.ends_with("write-offs") { requests.push(("reason=wrong_price", "")) }
+    for (query, body) in requests {
+      body_type = BodyType.all[rng.below(BodyType.all.size)]
+      expect client.post("{path}?{query}", body, body_type).status() == 400
+    }
+
+    expect saved_rows() == before
+
+    // No refusal has used up the key, and a repeat is checked as the first request was.
+    expect client.post("{path}?{understood}", `{ }`).status() is 200 | 201
+    expect saved_rows() != before
+    expect client.post("{path}?{understood}&item=1", "").status() == 400
+  })
+}
+
+test "a write-off's reason is heeded however it's escaped" {
+  with_raised_disputes(_ => {
+    expect amounts(write_off(admin(), "?%72eason=wrong%5Fprice"), "amount") == "1"
+  })
+}
+
 // ## The server against a plain model
 
 const campaign_ids = [1, 2]
@@ -2014,8 +2067,8 @@ test "whatever fails, a file is saved whole or not at all, and a retry refunds o
   })
 }
 
-// The records, their figures, the notices and the write-offs. Ids are left out, since a rollback
-// uses some up.
+// The records, their figures, the notes, the notices and the write-offs. Ids are left out, since a
+// rollback uses some up.
 fn saved_rows() -> List<List<Text?>> {
   test_db.rows("""
     select (reference, parts, is_gone)::text from message
@@ -2026,6 +2079,7 @@ fn saved_rows() -> List<List<Text?>> {
     union all select (recovered, written_off, open)::text from assessment
     union all select invoice::text from invoice
     union all select invoice_line::text from invoice_line
+    union all select (campaign_id, lines, amount)::text from credit_note
     union all select (invoice_id, lines, amount)::text from dispute
     union all select (invoice_id, item, reason, amount)::text from dispute_line
     union all select carrier_credit::text from carrier_credit
