@@ -73,6 +73,8 @@ Every route but `GET /healthz` needs a bearer token. Only an admin may use /acco
 
 An upload is CSV of up to 8 MiB, with the columns shown above, and others are ignored. Send a larger one in several files. It's saved whole or not at all, and is safe to send again. A withdrawal is such a file too, and answers as in `{"withdrawn": 1, "skipped": 0}`. Lists take `limit` and `after`, and return `items` and `next`. Amounts are in naira, to four places.
 
+A write-off takes only `?reason=`, and a note, a notice and a cancel take no options. Any other name in the query gets 400 `unknown_option`, and so does any body but an empty one or `{}`.
+
 A receipt that's dated more than 24 hours before its attempt's `sent_at` counts for nothing, for customer or carrier, whatever its status. Exactly 24 hours still counts, since clocks differ. One that's too early is kept, and is listed as unmatched instead of being shown with the message.
 
 A `reversed` receipt takes back every delivery of that part of that attempt that's dated no later than it, whichever was uploaded first. The part is then lost, as if it had failed, until it has a `delivered` receipt with a later date. With nothing to take back, it's a plain failure. No other status undoes a delivery, and the message's page still shows one that was taken back.

@@ -59,9 +59,12 @@ data Total is Row { lines: Int, amount: Naira }
 fn post_note(
   operator: SignedIn<Text>,
   request: http.Request,
+  body: http.Body,
   id: Id<Campaigns>,
 ) -> Created<CreditNote> {
-  Created(turns.change(operator.id, request, (), (tx, turn) => issue(edit tx, turn, operator, id)))
+  Created(turns.change(operator.id, request, body, (), (tx, turn) => {
+    issue(edit tx, turn, operator, id)
+  }))
 }
 
 fn issue(edit tx: Tx, turn: Turn, operator: SignedIn<Text>, id: Id<Campaigns>) -> CreditNote {

@@ -95,9 +95,12 @@ data Total is Row { lines: Int, amount: Naira }
 fn post_dispute(
   operator: SignedIn<Text>,
   request: http.Request,
+  body: http.Body,
   id: Id<Invoices>,
 ) -> Created<Dispute> {
-  Created(turns.change(operator.id, request, (), (tx, turn) => issue(edit tx, turn, operator, id)))
+  Created(turns.change(operator.id, request, body, (), (tx, turn) => {
+    issue(edit tx, turn, operator, id)
+  }))
 }
 
 fn issue(edit tx: Tx, turn: Turn, operator: SignedIn<Text>, id: Id<Invoices>) -> Dispute {

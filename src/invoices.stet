@@ -74,8 +74,13 @@ pub fn get_standing(edit tx: Tx, id: Id<Invoices>) -> Invoice {
   invoice
 }
 
-fn post_cancel(operator: SignedIn<Text>, request: http.Request, id: Id<Invoices>) -> Invoice {
-  turns.change(operator.id, request, (), (tx, turn) => cancel(edit tx, turn, id))
+fn post_cancel(
+  operator: SignedIn<Text>,
+  request: http.Request,
+  body: http.Body,
+  id: Id<Invoices>,
+) -> Invoice {
+  turns.change(operator.id, request, body, (), (tx, turn) => cancel(edit tx, turn, id))
 }
 
 // For an invoice that was uploaded by mistake, or that the carrier has replaced. Its lines are

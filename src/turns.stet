@@ -2,6 +2,7 @@
 // few may get that far at once, and the other connections are left for reads.
 import error
 import json { Json }
+import url
 import server/db { Tx }
 import server/http
 import server/repeats
@@ -18,13 +19,16 @@ pub inline fn queue_for<R>(queue: Queue, f: fn() -> R fails error.Error) -> R {
 
 // Stands in for `router.change`, which would take its connection before it could queue. A request
 // that repeats an idempotency key gets the first one's result, so long as it has the same path and
-// `options`.
+// `options`. Those were read from the query's `option_names`, and it may have no others.
 pub inline fn change<O: Json, R: Json + Owned>(
   caller_id: Text,
   request: http.Request,
+  body: http.Body,
   options: O,
+  option_names: [Str] = [],
   f: fn(edit Tx, Turn) -> R fails error.Error,
 ) -> R {
+  check_understood(request, body, option_names)
   sent = request.header("idempotency-key")
   error.check(sent is not some(""), "An idempotency key can't be empty.", code: "odd_key")
   key = sent.map(text => repeats.key(request, caller_id, text, compared: options))
@@ -40,4 +44,20 @@ pub inline fn change<O: Json, R: Json + Owned>(
       :running => fail repeats.still_running()
     }
   }))
+}
+
+// The library would ignore the rest of a request. But these changes are final, and it may have been
+// meant to narrow one.
+fn check_understood(request: http.Request, body: http.Body, option_names: [Str]) {
+  (_, query) = request.target().cut('?')
+  error.check(
+    url.parse_query(query else "").all(option => option_names.has(option.name)),
+    "The query has an option that this request doesn't take.",
+    code: "unknown_option",
+  )
+  error.check(
+    body.bytes.is_empty() or json.equals(body.bytes, `{}`),
+    "This request takes no options in its body.",
+    code: "unknown_option",
+  )
 }

@@ -60,10 +60,11 @@ data Total is Row { lines: Int, amount: Naira }
 fn post_write_off(
   admin: Staff<Text>,
   request: http.Request,
+  body: http.Body,
   id: Id<Invoices>,
   filter: Filter,
 ) -> Created<WriteOff> {
-  Created(turns.change(admin.id, request, filter.reason, (tx, turn) => {
+  Created(turns.change(admin.id, request, body, filter.reason, ["reason"], (tx, turn) => {
     issue(edit tx, turn, admin, id, filter)
   }))
 }
