@@ -843,6 +843,52 @@ test "withdrawn attempts are listed as they were, oldest withdrawal first" {
   })
 }
 
+const placeholder_dates: [Str; 3] = [
+  "9999-12-31T23:59:59-05:00", "9999-12-31T23:59:59-01:00", "0000-01-01T00:00:00+01:00",
+]
+
+// Sends March a file in which "x" is sent at this time, and "y" at the usual one.
+fn send_placeholder(client: TestClient, to: Str, sent_at: Str) -> Reply {
+  upload(client, "/campaigns/{march}/{to}", attempt_columns, [
+    "x,1,bulk,X,{sent_at}",
+    "y,1,bulk,Y,2027-03-01T09:00:00+01:00",
+  ])
+}
+
+fn withdraw_placeholder(sent_at: Str) {
+  expect send_placeholder(admin(), "withdrawn-attempts", sent_at).body == withdrew(2, 0)
+  expect admin().get("/campaigns/{march}/messages").json_at("items") == "[]"
+  expect column(admin().get("/campaigns/{march}/withdrawn-attempts"), "reference") == "X Y"
+  expect send_attempts(admin(), ["x,1,bulk,X"]).body == counts(1, 0)
+}
+
+test "an attempt with a placeholder date is withdrawn by the file that uploaded it" {
+  sent_at = each(placeholder_dates)
+  with_two_campaigns(ada => {
+    expect send_placeholder(ada, "attempts", sent_at).body == counts(2, 0)
+    withdraw_placeholder(sent_at)
+  })
+}
+
+// As an older build left them, when it couldn't withdraw "x".
+const rows_with_a_placeholder: Sql = """
+  insert into customer values (1, 'Eko Bank');
+  insert into contract values (1, 1, '2027', 'delivered', 6);
+  insert into campaign values (1, 1, 'March');
+  insert into carrier values (1, 'MTN');
+  insert into route values (1, 1, 'bulk', 'delivered', 2);
+  insert into message values (default, 1, 'x', 1), (default, 1, 'y', 1);
+  insert into attempt values
+    (1, 'X', 1, 1, '9999-12-31T23:59:59-05:00'), (1, 'Y', 2, 1, '2027-03-01T09:00:00+01:00');
+  insert into assessment values (1, 1, 'pending', 6, 6, 0, 0, 0), (2, 1, 'pending', 6, 6, 0, 0, 0)
+  """
+
+test "a placeholder date that was stored before an upgrade is withdrawn after it" {
+  test_db.run(main, database.Migrations.steps[..39], inserts: [rows_with_a_placeholder], () => {
+    withdraw_placeholder(placeholder_dates[0])
+  })
+}
+
 // ## Receipts from before their attempt
 
 const receipt_columns: Str = "reference,part,status,reported_at"
