@@ -889,6 +889,43 @@ test "a placeholder date that was stored before an upgrade is withdrawn after it
   })
 }
 
+fn draw_from(edit rng: random.Rng, choices: [Str]) -> Text { choices[rng.below(choices.size)] }
+
+// A cell of a file, with text that means something in CSV, in SQL or in one of its arrays.
+fn draw_cell(edit rng: random.Rng) -> Text {
+  pieces: List<Str> = ["NULL", `""`, ",", `\`, "'", `{`, `}`, "a b", "a\nb", "%", "ẹ́", "📨"]
+  `"` + List.filled_by(1 + rng.below(3), _ => draw_from(edit rng, pieces)).join("") + `"`
+}
+
+// Returns two times that are a microsecond apart, near an end of some calendar or range.
+fn draw_times(edit rng: random.Rng) -> (Text, Text) {
+  day = draw_from(edit rng, [
+    "-004713-11-25", "-000001-12-31", "0000-01-01", "0000-02-29", "0001-01-01", "1582-10-10",
+    "1969-12-31", "2027-03-01", "9999-12-31", "+010000-01-01", "+020236-12-31",
+  ])
+  time = draw_from(edit rng, ["00:00:00.00000", "23:59:59.99999", "12:34:56.78901"])
+  offset = draw_from(edit rng, ["Z", "+01:00", "-05:00", "+23:59", "-23:59"])
+  digit = rng.below(9)
+  ("{day}T{time}{digit}{offset}", "{day}T{time}{digit + 1}{offset}")
+}
+
+test "whatever row an upload accepts is withdrawn by that row, and not by one a moment later" {
+  var rng = random.new(1)
+  with_two_campaigns(ada => {
+    (uploads_to, withdrawals_to) = ("/campaigns/1/attempts", "/campaigns/1/withdrawn-attempts")
+    for _ in 0..100 {
+      start = "{draw_cell(edit rng)},{1 + rng.below(255)},bulk,{draw_cell(edit rng)}"
+      (time, later) = draw_times(edit rng)
+      (row, other) = ("{start},{time}", "{start},{later}")
+      expect upload(ada, uploads_to, attempt_columns, [row]).body == counts(1, 0)
+      expect upload(admin(), withdrawals_to, attempt_columns, [other]).body == withdrew(0, 1)
+      expect upload(admin(), withdrawals_to, attempt_columns, [row]).body == withdrew(1, 0)
+    }
+
+    expect figures_of(ada).is_empty() and ada.get(withdrawals_to).int_at("items.size") == 100
+  })
+}
+
 // ## Receipts from before their attempt
 
 const receipt_columns: Str = "reference,part,status,reported_at"
@@ -1525,7 +1562,7 @@ test "a note, a notice or a cancel with any option does nothing" {
 fn draw_option(edit rng: random.Rng) -> Text {
   names = ["item", "limit", "after", "id", "restore", "REASON", "reason+", "reason[]", "%ff", ""]
   values = ["=wrong_price", "=1", "=true", "=", ";reason=wrong_price", "%3Dwrong_price"]
-  "{names[rng.below(names.size)]}{values[rng.below(values.size)]}"
+  draw_from(edit rng, names) + draw_from(edit rng, values)
 }
 
 test "a final request changes nothing unless all of it is understood, wherever the rest is put" {
