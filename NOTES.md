@@ -20,6 +20,7 @@ None.
 14. A part whose delivery has been taken back is lost, for customer and carrier alike, until it's delivered again. Only a `reversed` receipt takes a delivery back.
 15. A reversal touches no other part and no other attempt. A message that arrived whole on another attempt is still delivered.
 16. A write-off, note, notice or cancel with an option that we don't understand changes nothing.
+17. Every attempt that an upload accepts, or has accepted, can be withdrawn by the row that uploaded it.
 
 ## Other rules
 - A message is taken to be sold at its parts times the contract's price. The service issues credits against that, and doesn't invoice customers or record payments.

@@ -44,7 +44,8 @@ fn upload(admin: Staff<Text>, id: Id<Campaigns>, body: http.TextBody) -> Counts 
 data Stored is Row { campaign_id: Id<Campaigns>, message_id: Int, carrier_id: Int, sent: Sent }
 
 // Returns each of the campaign's attempts that a row matches in every column, once, and in the
-// rows' order.
+// rows' order. Times are sent as numbers, since a list of Moments is refused outside the years 0 to
+// 9999, and an upload isn't.
 fn find_matches(edit tx: Tx, campaign_id: Id<Campaigns>, batch: [Numbered<Sent>]) -> List<Stored> {
   rows = Set.of(batch.map(sent => copy sent.row)).keys()
   tx.all<Stored>("""
@@ -53,8 +54,8 @@ fn find_matches(edit tx: Tx, campaign_id: Id<Campaigns>, batch: [Numbered<Sent>]
       {rows.map(row => row.parts)}::bigint[],
       {rows.map(row => copy row.route)}::text[],
       {rows.map(row => copy row.reference)}::text[],
-      {rows.map(row => row.sent_at)}::timestamptz[]
-    ) with ordinality wanted (message, parts, route, reference, sent_at, position), lateral (
+      {rows.map(row => row.sent_at.micros())}::bigint[]
+    ) with ordinality wanted (message, parts, route, reference, micros, position), lateral (
       select campaign_id, message_id, attempt.carrier_id,
         message.reference as message, parts, route.name as route, attempt.reference, sent_at
       from {access.attempts()}
@@ -64,8 +65,8 @@ fn find_matches(edit tx: Tx, campaign_id: Id<Campaigns>, batch: [Numbered<Sent>]
         and attempt.reference = wanted.reference
       offset 0) found
     where campaign_id = {campaign_id}
-      and (found.message, found.parts, found.route, found.sent_at)
-        = (wanted.message, wanted.parts, wanted.route, wanted.sent_at)
+      and (found.message, found.parts, found.route, extract(epoch from found.sent_at) * 1000000)
+        = (wanted.message, wanted.parts, wanted.route, wanted.micros)
     order by position
     """)
 }
