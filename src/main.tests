@@ -859,6 +859,7 @@ fn withdraw_placeholder(sent_at: Str) {
   expect send_placeholder(admin(), "withdrawn-attempts", sent_at).body == withdrew(2, 0)
   expect admin().get("/campaigns/{march}/messages").json_at("items") == "[]"
   expect column(admin().get("/campaigns/{march}/withdrawn-attempts"), "reference") == "X Y"
+  expect_withdrawn(send_placeholder(admin(), "attempts", sent_at), line: 2)
   expect send_attempts(admin(), ["x,1,bulk,X"]).body == counts(1, 0)
 }
 
@@ -923,6 +924,90 @@ test "whatever row an upload accepts is withdrawn by that row, and not by one a 
     }
 
     expect figures_of(ada).is_empty() and ada.get(withdrawals_to).int_at("items.size") == 100
+  })
+}
+
+// ## Files that are sent again after a withdrawal
+
+fn expect_withdrawn(refusal: Reply, line: Int) {
+  expect refusal.status() == 409 and refusal.text_at("code") == "attempt_withdrawn"
+  expect refusal.text_at("error").contains("line {line} ")
+}
+
+// Each row is "message,parts,route,reference", as for `send_attempts`.
+fn restore(client: TestClient, rows: [Str], campaign: Int = 1) -> Reply {
+  dated = rows.map(row => "{row},2027-03-01T09:00:00+01:00\n").join("")
+  client.post("/campaigns/{campaign}/attempts?restore=true", "{attempt_columns}\n{dated}", :text)
+}
+
+const aprils_file: [Str; 2] = ["a,1,bulk,A", "b,1,bulk,B"]
+
+fn aprils_revenue(client: TestClient) -> Text {
+  amounts(client.get("/campaigns/{april}/margin"), "revenue")
+}
+
+// Both of April's messages are delivered, and then "a" is withdrawn.
+fn with_a_withdrawal(scene: fn(TestClient)) {
+  with_two_campaigns(ada => {
+    _ = send_attempts(ada, aprils_file, april)
+    _ = send_receipts(ada, 1, ["A,1,delivered", "B,1,delivered"])
+    expect withdraw(admin(), ["a,1,bulk,A"], april).body == withdrew(1, 0)
+    expect aprils_revenue(ada) == "6"
+    scene(ada)
+  })
+}
+
+fn expect_withdrawal_to_stand(ada: TestClient) {
+  for client in [copy ada, admin()] {
+    expect_withdrawn(
+      send_attempts(client, ["a,1,bulk,A", "b,1,bulk,B", "c,1,bulk,C"], april),
+      line: 2,
+    )
+  }
+
+  in_utc: Str = "a,1,bulk,A,2027-03-01T08:00:00Z"
+  expect_withdrawn(upload(ada, "/campaigns/{april}/attempts", attempt_columns, [in_utc]), line: 2)
+  expect column(ada.get("/campaigns/{april}/messages"), "message") == "b"
+  expect send_attempts(ada, ["a,1,bulk,A"], march).body == counts(1, 0)
+}
+
+test "a file that's sent again doesn't undo a withdrawal" {
+  with_a_withdrawal(ada => expect_withdrawal_to_stand(ada))
+}
+
+// As an older build left them, when an upload took no notice of withdrawals.
+const rows_with_a_withdrawal: Sql = """
+  insert into customer values (1, 'Eko Bank');
+  insert into contract values (1, 1, '2027', 'delivered', 6);
+  insert into campaign values (1, 1, 'March'), (2, 1, 'April');
+  insert into carrier values (1, 'MTN');
+  insert into route values (1, 1, 'bulk', 'delivered', 2);
+  insert into message values (default, 2, 'a', 1, true), (default, 2, 'b', 1, false);
+  insert into attempt values (1, 'B', 2, 1, '2027-03-01T09:00:00+01:00');
+  insert into assessment values (2, 2, 'pending', 6, 6, 0, 0, 0);
+  insert into withdrawn_attempt values (2, default, 'a', 1, 'bulk', 'A', '2027-03-01T09:00:00+01:00', 1)
+  """
+
+test "a withdrawal from before an upgrade isn't undone after it" {
+  test_db.run(main, database.Migrations.steps[..39], inserts: [rows_with_a_withdrawal], () => {
+    expect_withdrawal_to_stand(add_operator("ada"))
+  })
+}
+
+test "only an admin restores a withdrawn attempt, and a corrected one needs no restoring" {
+  with_a_withdrawal(ada => {
+    withdrawals = "/campaigns/{april}/withdrawn-attempts"
+    expect restore(ada, aprils_file, april).status() == 403 and aprils_revenue(ada) == "6"
+    expect restore(admin(), aprils_file, april).body == counts(1, 1)
+    expect aprils_revenue(ada) == "12" and column(ada.get(withdrawals), "message") == "a"
+    expect send_attempts(ada, aprils_file, april).body == counts(0, 2)
+
+    expect withdraw(admin(), ["a,1,bulk,A"], april).body == withdrew(1, 0)
+    expect column(ada.get(withdrawals), "message") == "a a"
+    expect_withdrawn(send_attempts(ada, aprils_file, april), line: 2)
+    corrected: Str = "a,1,bulk,A,2027-03-01T09:05:00+01:00"
+    expect upload(ada, "/campaigns/{april}/attempts", attempt_columns, [corrected]).body
+      == counts(1, 0)
   })
 }
 
