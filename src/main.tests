@@ -921,6 +921,7 @@ test "whatever row an upload accepts is withdrawn by that row, and not by one a 
       expect upload(ada, uploads_to, attempt_columns, [row]).body == counts(1, 0)
       expect upload(admin(), withdrawals_to, attempt_columns, [other]).body == withdrew(0, 1)
       expect upload(admin(), withdrawals_to, attempt_columns, [row]).body == withdrew(1, 0)
+      expect_withdrawn(upload(ada, uploads_to, attempt_columns, [row]), line: 2)
     }
 
     expect figures_of(ada).is_empty() and ada.get(withdrawals_to).int_at("items.size") == 100
@@ -1008,6 +1009,43 @@ test "only an admin restores a withdrawn attempt, and a corrected one needs no r
     corrected: Str = "a,1,bulk,A,2027-03-01T09:05:00+01:00"
     expect upload(ada, "/campaigns/{april}/attempts", attempt_columns, [corrected]).body
       == counts(1, 0)
+  })
+}
+
+test "a row needs restoring only if it matches a withdrawal in every column" {
+  (right, other) =
+    each(("m,", "M,"), (",1,", ",2,"), ("bulk", "direct"), ("A1", "a1"), ("00Z", "00.000001Z"))
+  with_two_campaigns(ada => {
+    (path, row) = ("/campaigns/{march}/attempts", "m,1,bulk,A1,2027-03-01T08:00:00Z")
+    _ = admin().post("/carriers/1/routes", terms("direct", "sent", "4"))
+    _ = send_attempts(ada, ["m,1,bulk,A1"])
+    _ = withdraw(admin(), ["m,1,bulk,A1"])
+    expect_withdrawn(upload(ada, path, attempt_columns, [row]), line: 2)
+    expect upload(ada, path, attempt_columns, [row.replace(right, other)]).body == counts(1, 0)
+  })
+}
+
+test "nothing but an admin's `restore=true` restores, and that overrides no other refusal" {
+  with_a_withdrawal(ada => {
+    file = "{attempt_columns}\na,1,bulk,A,2027-03-01T08:00:00Z"
+    for (query, status) in [("restore=false", 409), ("Restore=true", 409), ("restore=", 400)] {
+      for client in [copy ada, admin()] {
+        expect client.post("/campaigns/{april}/attempts?{query}", file, :text).status() == status
+      }
+    }
+
+    expect restore(ada, ["c,1,bulk,C"], april).status() == 403
+
+    // Another carrier's attempt isn't the one that was withdrawn, though it has its reference.
+    _ = admin().post("/carriers", named("Glo"))
+    _ = admin().post("/carriers/2/routes", terms("glo", "sent", "3"))
+    expect send_attempts(ada, ["c,1,glo,A"], april).body == counts(1, 0)
+    expect_withdrawn(send_attempts(ada, aprils_file, april), line: 2)
+
+    _ = send_attempts(ada, ["a,1,bulk,A"], march)
+    expect send_attempts(ada, aprils_file, april).text_at("code") == "reference_taken"
+    expect restore(admin(), aprils_file, april).text_at("code") == "reference_taken"
+    expect aprils_revenue(ada) == "6"
   })
 }
 
@@ -1762,9 +1800,30 @@ fn send_tries(client: TestClient, path: Str, rows: [Try]) -> Reply {
   upload(client, path, attempt_columns, lines.map(line => line[..]))
 }
 
+// The stored attempts that have ever been withdrawn from their campaign.
+fn restored_attempts() -> List<List<Text?>> {
+  test_db.rows("""
+    select (campaign_id, message.reference, parts, route.name, attempt.reference, sent_at)::text
+    from attempt join message on message.id = message_id join route on route.id = route_id
+    intersect select (campaign_id, message, parts, route, reference, sent_at)::text from withdrawn_attempt
+    order by 1
+    """)
+}
+
+// A file that would put back a withdrawn attempt is then sent by an admin, who asks for that.
 fn add_tries(ada: TestClient, edit expected: Model, campaign: Int, rows: [(Int, Try)]) {
-  had = expected.sent.size
-  reply = send_tries(ada, "/campaigns/{campaign}/attempts", rows.map(((_, row)) => row))
+  (path, file) = ("/campaigns/{campaign}/attempts", rows.map(((_, row)) => row))
+  (had, restored) = (expected.sent.size, restored_attempts())
+  var reply = send_tries(ada, path, file)
+  expect restored_attempts() == restored
+
+  if expected.first_to_restore(rows) is some(position) {
+    expect reply.status() == 409
+    compare_figures(ada, expected)
+    refusal = replace(edit reply, send_tries(admin(), "{path}?restore=true", file))
+    if reply.status() == 200 { expect_withdrawn(refusal, line: position + 2) }
+  }
+
   if expected.add_attempts(rows) {
     expect_added(reply, expected.sent.size - had, rows.size)
   } else {
@@ -2163,6 +2222,21 @@ test "a retry that races the withdrawal of its message's only attempt is sold, a
   })
 }
 
+test "a file that's sent again while its attempt is being withdrawn leaves that withdrawn" {
+  set_time_limit(5m)
+  with_campaign(ada => {
+    _ = send_attempts(ada, ["m1,1,mtn,a"])
+    (withdrawal, sent) = race(admin(), (client, i) => if i == 0 {
+      withdraw(client, ["m1,1,mtn,a"])
+    } else {
+      send_attempts(client, ["m1,1,mtn,a"])
+    })
+
+    expect withdrawal.status() == 200 and figures_of(ada).is_empty()
+    if sent.body != counts(0, 1) { expect_withdrawn(sent, line: 2) }
+  })
+}
+
 test "when several admins withdraw an attempt at once, it's withdrawn once" {
   with_campaign(ada => {
     _ = send_attempts(ada, ["m1,1,mtn,a"])
@@ -2444,6 +2518,21 @@ test "a withdrawal of more than one batch takes effect whole, or not at all" {
     // A name that's used again is still split only once.
     expect send_attempts(ada, ["m1,2,mtn,a", "m1,1,mtn,b"]).text_at("code") == "parts_differ"
     expect send_long_file(ada, :attempts, "m1,2,mtn,retry").text_at("code") == "parts_differ"
+  })
+}
+
+test "the first withdrawn row is named even past the first batch, and nothing is saved" {
+  set_time_limit(5m)
+  size = uploads.batch_size
+  with_campaign(ada => {
+    withdrawn: List<Str> = ["y,1,glo,y", "x,1,glo,x"]
+    _ = send_attempts(ada, withdrawn)
+    _ = withdraw(admin(), withdrawn.reversed())
+    good = List.filled_by(size + 1, i => good_row(:attempts, i + 1))
+    (rows, before) = (good.map(row => row[..]) + withdrawn, saved_rows())
+    expect_withdrawn(send_attempts(ada, rows), line: size + 3)
+    expect saved_rows() == before
+    expect restore(admin(), rows).body == counts(size + 3, 0)
   })
 }
 

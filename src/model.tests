@@ -42,6 +42,7 @@ pub data Model {
   campaigns: List<Terms>,
   routes: List<Terms>,
   sent: Map<Int, Try> = Map(),  // Each attempt as it was uploaded, which may be by mistake.
+  withdrawn: Set<Try> = Set(),
   reports: Set<Report> = Set(),
   bills: Set<Bill> = Set(),
   canceled: Set<Int> = Set(),
@@ -62,7 +63,12 @@ pub fn naira(amounts: [Int]) -> Text {
 
 // ## Attempts and invoices
 
-// Returns false if the file is refused.
+// Returns the position of the first row that would put back a withdrawn attempt.
+pub fn Model.first_to_restore(self, rows: [(Int, Try)]) -> Int? {
+  rows.find_where(((attempt, row)) => @withdrawn.has(row) and not @sent.has(attempt))
+}
+
+// Returns false if the file is refused, even from an admin who asks to restore.
 pub fn Model.add_attempts(edit self, rows: [(Int, Try)]) -> Bool {
   var sent = copy @sent
   for (attempt, row) in rows {
@@ -81,7 +87,9 @@ pub fn Model.add_attempts(edit self, rows: [(Int, Try)]) -> Bool {
 
 // Every figure is worked out from `sent`, so it's then as if the attempt had never been uploaded.
 pub fn Model.withdraw(edit self, campaign: Int, row: Try) {
-  @sent.retain((_, sent) => sent != Try { ..row, campaign })
+  wanted = Try { ..row, campaign }
+  if @sent.any((_, sent) => sent == wanted) { @withdrawn.add(wanted) }
+  @sent.retain((_, sent) => sent != wanted)
 }
 
 pub fn Model.as_sent(self, attempt: Int) -> Try { @sent.get(attempt) else tries[attempt] }
