@@ -21,6 +21,7 @@ None.
 15. A reversal touches no other part and no other attempt. A message that arrived whole on another attempt is still delivered.
 16. A write-off, note, notice or cancel with an option that we don't understand changes nothing.
 17. Every attempt that an upload accepts, or has accepted, can be withdrawn by the row that uploaded it.
+18. No upload puts a withdrawn attempt back in its campaign unless an admin asks for that.
 
 ## Other rules
 - A message is taken to be sold at its parts times the contract's price. The service issues credits against that, and doesn't invoice customers or record payments.
@@ -32,6 +33,7 @@ None.
 - A message is failed once every attempt has lost a part. A retry that's uploaded later makes it pending again.
 - All the parts of an attempt share one reference, which its carrier never uses for another attempt. References, messages and route names are matched exactly, case included, once spaces around them are trimmed.
 - A row of a withdrawal takes back the attempt of that campaign that it matches in all five columns, with times compared as instants. Any other row is skipped, even one that names an unknown route, and so is a repeat.
+- A withdrawn attempt can't be put back while another attempt has its reference. Its row then gets 409 `reference_taken`, with or without `restore`. An operator gets 403 for `?restore=true` even if the file has nothing to restore.
 - A withdrawn attempt's receipts and invoice lines are kept, and are unmatched until its reference is uploaded again, to any campaign. Receipts can't be changed or removed.
 - A message with no attempts left is gone. It isn't sold, listed or counted, its page is 404, and its name may be used again, with any number of parts.
 - What was credited for a message that's gone stays in `credited` until the next note takes it back, in a line whose outcome is `withdrawn`. If the name is in use again by then, the note brings that credit to what the new message is due.

@@ -43,7 +43,7 @@ The carrier then credits 3 of the 5 that's disputed, and an admin gives up the r
     api /campaigns/1/margin                 # revenue 12, cost 10, margin 2
 
 ## Routes
-Every route but `GET /healthz` needs a bearer token. Only an admin may use /accounts, add customers, contracts, carriers and routes, withdraw attempts, or issue write-offs. An operator may do all the rest.
+Every route but `GET /healthz` needs a bearer token. Only an admin may use /accounts, add customers, contracts, carriers and routes, withdraw or restore attempts, or issue write-offs. An operator may do all the rest.
 
 | Route | What it does |
 |-|-|
@@ -52,7 +52,7 @@ Every route but `GET /healthz` needs a bearer token. Only an admin may use /acco
 | `POST`, `GET /customers`, `/customers/:id/contracts` | Customers, and the terms that they buy on |
 | `POST`, `GET /carriers`, `/carriers/:id/routes` | Carriers, and the terms of each route |
 | `POST`, `GET /campaigns`, `/carriers/:id/invoices` | Campaigns and invoices |
-| `POST /campaigns/:id/attempts` | Uploads attempts. Rows with the same `message` are tries of one message |
+| `POST /campaigns/:id/attempts?restore=` | Uploads attempts. Rows with the same `message` are tries of one message |
 | `POST /campaigns/:id/withdrawn-attempts` | Takes back the attempts in a file of the same form, as if they had never been uploaded |
 | `GET /campaigns/:id/withdrawn-attempts` | What was withdrawn, by whom and when, oldest withdrawal first |
 | `POST /carriers/:id/receipts` | Uploads receipts: `delivered`, `failed`, `expired`, `rejected`, `enroute` or `reversed` |
@@ -72,6 +72,8 @@ Every route but `GET /healthz` needs a bearer token. Only an admin may use /acco
 | `GET /campaigns/:id/margin`, `/margins` | Revenue, cost and margin, for one campaign or for all |
 
 An upload is CSV of up to 8 MiB, with the columns shown above, and others are ignored. Send a larger one in several files. It's saved whole or not at all, and is safe to send again. A withdrawal is such a file too, and answers as in `{"withdrawn": 1, "skipped": 0}`. Lists take `limit` and `after`, and return `items` and `next`. Amounts are in naira, to four places.
+
+A file that would put back an attempt that was withdrawn from that campaign, matching it in all five columns, gets 409 `attempt_withdrawn`, which names the first such line. An admin may send it with `?restore=true`, and the withdrawal is still listed afterward. A corrected row, one for another campaign, or a repeat of an attempt that's now stored needs no `restore`. A withdrawal file that's sent again does withdraw what has since been restored.
 
 A write-off takes only `?reason=`, and a note, a notice and a cancel take no options. Any other name in the query gets 400 `unknown_option`, and so does any body but an empty one or `{}`.
 

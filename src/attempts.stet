@@ -4,7 +4,7 @@ import csv { Csv }
 import error
 import sql { Row }
 import server/db { Tx }
-import server/http { SignedIn }
+import server/http { MaybeStaff }
 import server/row_ids { Id }
 import server/verbs { Verbs }
 import ./access { Campaigns, Turn }
@@ -27,11 +27,23 @@ pub data Sent is Csv, Row {
   sent_at: Moment,
 }
 
-fn upload(_: SignedIn<Text>, id: Id<Campaigns>, body: http.TextBody) -> Counts {
+data Options is http.Query { restore: Bool = false }
+
+fn upload(
+  caller: MaybeStaff<Text>,
+  id: Id<Campaigns>,
+  options: Options,
+  body: http.TextBody,
+) -> Counts {
+  if options.restore and caller.staff is none {
+    fail error.forbidden("Only an admin may restore withdrawn attempts.")
+  }
+
   uploads.save<Sent>(body, (tx, turn, rows) => {
     _ = campaigns.get(edit tx, id)
     var added = 0, touched = Set<Int>()
     for batch in rows.chunks(uploads.batch_size) {
+      if not options.restore { check_none_withdrawn(edit tx, id, batch) }
       messages = add_messages(edit tx, turn, id, batch)
       new = add_attempts(edit tx, turn, messages, batch)
       if new == 0 { continue }
@@ -42,6 +54,28 @@ fn upload(_: SignedIn<Text>, id: Id<Campaigns>, body: http.TextBody) -> Counts {
     reconcile.reassess(edit tx, turn, touched)
     added
   })
+}
+
+// Refuses a row that would put back an attempt that was withdrawn from this campaign. None would
+// while its reference is in use, since it's then a repeat, or is refused as another attempt's.
+fn check_none_withdrawn(edit tx: Tx, campaign_id: Id<Campaigns>, batch: [Numbered<Sent>]) {
+  references = Set.of(batch.map(sent => copy sent.row.reference)).keys()
+  withdrawn = Set.of(tx.all<Sent>("""
+    select found.* from unnest({references}::text[]) wanted (reference), lateral (
+      select campaign_id, message, parts, route, reference, sent_at from {access.withdrawn_attempts()}
+      where withdrawn_attempt.reference = wanted.reference offset 0) found
+    where campaign_id = {campaign_id} and not exists (
+      select 1 from {access.attempts()}
+      where attempt.carrier_id = (select carrier_id from {access.routes()} where name = found.route)
+        and attempt.reference = found.reference
+      offset 0)
+    """))
+  if batch.first_where(sent => withdrawn.has(sent.row)) is some(sent) {
+    fail error.conflict(
+      "The attempt on line {sent.line} was withdrawn, and only an admin can restore it.",
+      code: "attempt_withdrawn",
+    )
+  }
 }
 
 data NewMessage is Row { campaign_id: Id<Campaigns>, reference: Text, parts: Parts }

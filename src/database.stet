@@ -380,5 +380,9 @@ pub Migrations is db.Schema {
         """,
     ),
     db_rules.on_update("write_off_is_final", "write_off", "false"),
+    db.step(
+      "index_withdrawn_attempts",
+      "create index concurrently if not exists withdrawn_attempt_by_reference on withdrawn_attempt (reference)",
+    ),
   ]
 }

@@ -2517,7 +2517,7 @@ test "a withdrawal of more than one batch takes effect whole, or not at all" {
 
     // A name that's used again is still split only once.
     expect send_attempts(ada, ["m1,2,mtn,a", "m1,1,mtn,b"]).text_at("code") == "parts_differ"
-    expect send_long_file(ada, :attempts, "m1,2,mtn,retry").text_at("code") == "parts_differ"
+    expect restore(admin(), rows + ["m1,2,mtn,retry"]).text_at("code") == "parts_differ"
   })
 }
 

@@ -1,5 +1,6 @@
 // Takes back attempts that were uploaded by mistake. A withdrawn attempt is deleted, so nothing can
-// count it, and a copy is kept in a table that no figure is worked out from.
+// count it, and a copy is kept in a table that no figure is worked out from. Uploads look there, so
+// that they don't put it back by accident.
 import json { Json }
 import sql { Row }
 import server/db { Page, Tx }

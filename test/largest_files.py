@@ -85,6 +85,11 @@ def settle():
     assert count_items("/campaigns/1/messages") == 0
     assert call("POST", "/campaigns/1/credit-notes")["amount"] == -10 * fours
 
+    path, file = uploads[0]
+    assert call("POST", path, file, expected=(409,))["code"] == "attempt_withdrawn"
+    restored = call("POST", f"{path}?restore=true", file)["added"]
+    assert call("POST", path, file) == {"added": 0, "repeated": restored}
+
 
 with servers_on(PORTS):
     settle()

@@ -128,4 +128,9 @@ expect_to_read(100 * MESSAGES, withdraw, 2, range(1, MESSAGES + 1))
 expect_to_read(10 * MESSAGES, read_list, "/campaigns/2/withdrawn-attempts", MESSAGES + 10)
 expect_to_read(10 * MESSAGES, read_list, "/campaigns/2/messages", 0)
 expect_to_read(100 * MESSAGES, call, "POST", "/campaigns/2/credit-notes")
+
+# An upload looks for its rows among the withdrawals, and mustn't read the rest.
+expect_to_read(MESSAGES // 2, send_attempts, 2, range(MESSAGES + 11, MESSAGES + 31))
+expect_to_read(100 * MESSAGES, send_attempts, 2, range(1, MESSAGES + 1), "attempts?restore=true")
+expect_to_read(20 * MESSAGES, send_attempts, 2, range(1, MESSAGES + 1))
 assert not too_many, too_many
