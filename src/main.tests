@@ -4,9 +4,10 @@ import keys { FakeKeys }
 import random
 import sql
 import tasks
+import time
 import server/access_test { Customer }
 import server/db { Db, Schema }
-import server/scenarios { BodyType, Reply, TestClient, anonymous, as_user, wait }
+import server/scenarios { BodyType, Reply, TestClient, anonymous, as_user, set_peer, wait }
 import server/test_db
 import ./audit { Reason }
 import ./contracts { CarrierRule, CustomerRule }
@@ -2243,6 +2244,46 @@ test "when several admins withdraw an attempt at once, it's withdrawn once" {
     expect tasks.map_index(3, _ => withdraw(admin(), ["m1,1,mtn,a"]).int_at("withdrawn")).sorted()
       == [0, 0, 1]
     expect column(ada.get("/campaigns/1/withdrawn-attempts"), "reference") == "a"
+  })
+}
+
+// Makes the calls one after another, without waiting, while an upload to April is being saved to a
+// slow database. Returns when that was answered, and their replies.
+fn calls_during_an_upload(count: Int, call: concurrent fn(Int) -> Reply) -> (Moment, List<Reply>) {
+  set_peer("sql", :slow(400ms))
+  ended = tasks.all(
+    () => {
+      expect send_attempts(admin(), ["other,1,bulk,O"], april).status() == 200
+      Clock.now()
+    },
+    () => tasks.map_index(count, i => {
+      _ = tasks.sleep(2s + 200ms * i)
+      call(i)
+    }),
+  )
+  set_peer("sql", :ok)
+  ended
+}
+
+fn time_of(reply: Reply, field: Str) -> Moment {
+  time.parse(reply.text_at(field)) else panic("{field} isn't a time")
+}
+
+test "a note or a notice isn't dated before a withdrawal that it waited for, and reports" {
+  with_two_campaigns(ada => {
+    _ = send_attempts(ada, ["m,1,bulk,A"])
+    _ = send_lines(ada, 1, ["1,A,1,2"])
+    expect amounts(issue_credit(ada), "amount") == "6"
+    (_, replies) = calls_during_an_upload(3, i => match i {
+      0 => withdraw(admin(), ["m,1,bulk,A"])
+      1 => issue_credit(ada)
+      else => issue_dispute(ada, 1)
+    })
+
+    expect note_lines(ada, 2) == ["m withdrawn -6.0000"]
+    expect rows_of(ada.get("/disputes/1/lines"), "reason amount") == ["unknown_attempt 2.0000"]
+    withdrawn_at = time_of(ada.get("/campaigns/1/withdrawn-attempts"), "items.0.withdrawn_at")
+    for issued in replies[1..] { expect time_of(issued, "issued_at") >= withdrawn_at }
   })
 }
 
