@@ -2287,6 +2287,39 @@ test "a note or a notice isn't dated before a withdrawal that it waited for, and
   })
 }
 
+test "whatever we date is dated after the upload that it waited for, and before it's answered" {
+  kind = each(0..4)
+  with_raised_disputes(ada => {
+    _ = send_lines(ada, 1, ["5,Y,1,1"])
+    (uploaded, replies) = calls_during_an_upload(1, _ => match kind {
+      0 => issue_credit(ada)
+      1 => issue_dispute(ada, 1)
+      2 => write_off(admin())
+      else => withdraw(admin(), ["a,1,bulk,A"])
+    })
+
+    answered = Clock.now()
+    dated = if kind < 3 {
+      time_of(replies[0], "issued_at")
+    } else {
+      time_of(ada.get("/campaigns/1/withdrawn-attempts"), "items.0.withdrawn_at")
+    }
+
+    expect uploaded <= dated <= answered
+  })
+}
+
+test "no column of ours takes its time from the start of a transaction, before the wait for a turn" {
+  with_server(() => {
+    expect test_db.rows("""
+      select table_name::text from information_schema.columns
+      where table_schema = 'public' and table_name not in ('st_step', 'acted_once')
+        and column_default ~* 'now|transaction_timestamp|current_(timestamp|date)|localtimestamp'
+      """)
+      .is_empty()
+  })
+}
+
 test "when several admins write off at once, each naira is written off once" {
   with_raised_disputes(ada => {
     expect tasks.map_index(3, _ => write_off(admin()).status()).sorted() == [201, 409, 409]
