@@ -22,6 +22,7 @@ None.
 16. A write-off, note, notice or cancel with an option that we don't understand changes nothing.
 17. Every attempt that an upload accepts, or has accepted, can be withdrawn by the row that uploaded it.
 18. No upload puts a withdrawn attempt back in its campaign unless an admin asks for that.
+19. A note, a notice or a write-off is dated when it's issued, after any wait, so never before a withdrawal that it reports. Notes and notices from older builds keep their dates.
 
 ## Other rules
 - A message is taken to be sold at its parts times the contract's price. The service issues credits against that, and doesn't invoice customers or record payments.

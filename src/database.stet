@@ -384,5 +384,14 @@ pub Migrations is db.Schema {
       "index_withdrawn_attempts",
       "create index concurrently if not exists withdrawn_attempt_by_reference on withdrawn_attempt (reference)",
     ),
+    // As for a write-off, the time is taken during the turn.
+    db.step(
+      "date_notes_when_issued",
+      "alter table credit_note alter issued_at set default statement_timestamp()",
+    ),
+    db.step(
+      "date_notices_when_issued",
+      "alter table dispute alter issued_at set default statement_timestamp()",
+    ),
   ]
 }
