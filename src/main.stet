@@ -19,6 +19,7 @@ import ./credits
 import ./customers
 import ./database
 import ./disputes
+import ./documents
 import ./invoices
 import ./margins
 import ./messages
@@ -49,8 +50,10 @@ fn add_routes(edit router: http.Router<Text>) {
   router.health("/healthz", () => true)
 }
 
+fn main() { serve(documents.Limit {}) }
+
 // HOSTS lists the names that the server answers to, and DATABASE_URL names the database.
-fn main() {
+fn serve(limit: documents.Limit) {
   system.private_file_modes()  // so that this machine's other users can't read what it saves
   host = settings.host("HOST") else "127.0.0.1"
   port = settings.port("PORT") else 8080
@@ -73,7 +76,7 @@ fn main() {
   // Up to four cores serve requests. They share what's created above, and the database's
   // connections. Each has its own copy of anything that's created inside this call.
   cores.each(config.core_count(port), _ => {
-    with Db = opened {
+    with Db = opened, settings.Given = settings.give(limit) {
       http.serve(
         host,
         port,

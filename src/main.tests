@@ -23,7 +23,16 @@ const admin_token: Str = "the admin's token for tests"
 with Keys, KeyChecks =
   FakeKeys.with_keys([("DATABASE_URL", "".bytes), ("ADMIN_TOKEN", admin_token.bytes)])
 
-fn with_server(scene: fn()) { test_db.run(main, database.Migrations.steps, scene) }
+fn main_with_limit(lines: Int) -> u8 {
+  serve(documents.Limit { lines }) catch e { panic("the server failed: {e}") }
+  0
+}
+
+// `most_lines` stands in for the limit on a note, a notice or a write-off.
+fn with_server(most_lines: Int? = none, scene: fn()) {
+  lines = most_lines else return test_db.run(main, database.Migrations.steps, scene)
+  test_db.run(() => main_with_limit(lines), database.Migrations.steps, scene)
+}
 
 fn with_token(name: Str, token: Str) -> TestClient {
   as_user(name).with_header("authorization", "Bearer {token}")
@@ -654,8 +663,8 @@ const april = 2
 
 // Both campaigns are sold at 6.00 a part, and the one route, "bulk", costs 2.00. Each is billed on
 // delivery. Invoice 1 has no lines yet.
-fn with_two_campaigns(scene: fn(TestClient)) {
-  with_server(() => {
+fn with_two_campaigns(most_lines: Int? = none, scene: fn(TestClient)) {
+  with_server(most_lines, () => {
     for (path, body) in [
       ("/customers", named("Eko Bank")),
       ("/customers/1/contracts", terms("2027", "delivered", "6")),
@@ -1657,7 +1666,7 @@ test "a write-off with an option that it doesn't take gives up nothing" {
     expect admin().post(path, "reason=wrong_price", :form).status() == 400
     expect ada.get(path).json_at("items") == "[]" and invoice_totals(ada, "open") == "1001"
 
-    expect amounts(write_off(admin(), "?reason=wrong_price"), "amount") == "1"
+    expect amounts(write_off(admin(), "?reason=wrong_price"), "amount remaining") == "1 0"
     expect amounts(admin().post(path, `{}`), "amount") == "1000"
   })
 }
@@ -1677,8 +1686,8 @@ test "a note, a notice or a cancel with any option does nothing" {
 
     for path in ["/credit-notes", "/disputes"] { expect ada.get(path).json_at("items") == "[]" }
     expect ada.get("/invoices/1").json_at("invoice.is_canceled") == "false"
-    expect amounts(issue_credit(ada), "amount") == "12"
-    expect amounts(issue_dispute(ada, 1), "amount") == "2"
+    expect amounts(issue_credit(ada), "amount remaining") == "12 0"
+    expect amounts(issue_dispute(ada, 1), "amount remaining") == "2 0"
   })
 }
 
@@ -1735,6 +1744,72 @@ test "a write-off's reason is heeded however it's escaped" {
   })
 }
 
+// ## More lines than a document may have
+// These allow two. slow/huge_documents.py tries the real limit.
+
+const size_fields: Str = "lines amount remaining"
+
+fn items_in(client: TestClient, kind: Str, id: Int) -> Text {
+  column(client.get("/{kind}/{id}/lines"), "item")
+}
+
+test "notices and write-offs take the lowest items first, until none remain" {
+  with_two_campaigns(most_lines: 2, ada => {
+    _ = send_lines(ada, 1, ["10,E,1,16", "2,B,1,2", "9,D,1,8", "1,A,1,1", "3,C,1,4"])
+    for kind in ["disputes", "write-offs"] {
+      for i, (size, items) in [("2 3 3", "1 2"), ("2 12 1", "3 9"), ("1 16 0", "10")] {
+        expect amounts(admin().post("/invoices/1/{kind}", ""), size_fields) == size
+        expect items_in(ada, kind, i + 1) == items
+      }
+
+      expect admin().post("/invoices/1/{kind}", "").text_at("code") == "nothing_to_issue"
+    }
+
+    expect invoice_totals(ada, "payable open") == "31 0"
+
+    _ = cancel_invoice(ada, 1)
+    for size in ["2 -3 3", "2 -12 1", "1 -16 0"] {
+      expect amounts(issue_dispute(ada, 1), size_fields) == size
+    }
+
+    expect_all_to_be_told()
+  })
+}
+
+test "notes take any messages, even those that are gone, until none remain" {
+  with_two_campaigns(most_lines: 2, ada => {
+    rows: List<Str> = ["a,1,bulk,A", "b,1,bulk,B", "c,1,bulk,C"]
+    _ = send_attempts(ada, rows)
+    for size in ["2 12 1", "1 6 0"] { expect amounts(issue_credit(ada), size_fields) == size }
+    expect issue_credit(ada).status() == 409 and march_report(ada, "credited") == "18"
+
+    _ = withdraw(admin(), rows[1..])
+    _ = send_receipts(ada, 1, ["A,1,delivered"])
+    for size in ["2 -12 1", "1 -6 0"] { expect amounts(issue_credit(ada), size_fields) == size }
+    expect_all_to_be_told()
+  })
+}
+
+test "the next document goes by the records as they then are, and a repeated key issues none" {
+  with_two_campaigns(most_lines: 2, ada => {
+    keyed = ada.with_header("idempotency-key", "k")
+    _ = send_lines(ada, 1, ["1,A,1,2", "2,B,1,2", "3,C,1,2", "4,D,1,2", "5,E,1,2"])
+    for _ in 0..2 {
+      expect amounts(issue_dispute(keyed, 1), "id {size_fields}") == "1 2 4 3"
+    }
+
+    // Item 1 has a new reason, and item 3 is no longer disputed.
+    _ = send_attempts(ada, ["a,1,bulk,A", "c,1,bulk,C"])
+    _ = send_receipts(ada, 1, ["C,1,delivered"])
+    expect amounts(issue_dispute(ada, 1), size_fields) == "2 2 1"
+    expect items_in(ada, "disputes", 2) == "1 4"
+
+    // Neither item 1, which has another reason, nor item 5, which isn't raised, is left out.
+    expect amounts(write_off(admin(), "?reason=unknown_attempt"), size_fields) == "2 4 0"
+    expect items_in(ada, "write-offs", 1) == "2 4"
+  })
+}
+
 // ## The server against a plain model
 
 const campaign_ids = [1, 2]
@@ -1742,8 +1817,8 @@ const invoice_ids = [1, 2, 3, 4]
 
 // Gives the server and the model the same terms. Any twelve seeds in a row pair each customer's
 // rule with each carrier's.
-fn set_up_model(seed: Int, edit rng: random.Rng) -> Model {
-  var expected = Model { campaigns: [], routes: [] }
+fn set_up_model(seed: Int, most_lines: Int, edit rng: random.Rng) -> Model {
+  var expected = Model { campaigns: [], routes: [], most_lines }
   for path in ["/customers", "/carriers"] {
     for id in 1..=3 { expect admin().post(path, named("{id}")).int_at("id") == id }
   }
@@ -1981,13 +2056,15 @@ fn compare_unmatched(ada: TestClient, expected: Model) {
 }
 
 // Returns whether the document was issued.
-fn compare_issued(reply: Reply, document: Document) -> Bool {
+fn compare_issued(reply: Reply, document: Document, most_lines: Int) -> Bool {
+  expect document.lines.size == min(document.lines.size + document.remaining, most_lines)
   if document.lines.is_empty() {
     expect reply.text_at("code") == "nothing_to_issue"
     return false
   }
 
   expect row_of(reply, "lines amount") == "{document.lines.size} {naira([document.amount])}"
+  expect reply.int_at("remaining") == document.remaining
   true
 }
 
@@ -2003,32 +2080,63 @@ fn write_off_at_random(edit expected: Model, edit issued: Issued, edit rng: rand
   reason = Reason.all.get(rng.below(2 * Reason.all.size))?.name
   reply = write_off(admin(), reason.map(name => "?reason={name}") else "", invoice)
   document = expected.write_off(invoice, reason)
-  if compare_issued(reply, document) { issued.write_offs[reply.int_at("id")] = document }
+  if compare_issued(reply, document, expected.most_lines) {
+    issued.write_offs[reply.int_at("id")] = document
+  }
 }
 
-fn settle(ada: TestClient, edit expected: Model, edit issued: Issued) {
+fn messages_in_note(ada: TestClient, reply: Reply) -> List<Text> {
+  if reply.status() != 201 { return [] }
+  rows_of(ada.get("/credit-notes/{reply.int_at("id")}/lines"), "message")
+}
+
+// Asks once for each note and notice. Returns how many lines they left out.
+fn settle(ada: TestClient, edit expected: Model, edit issued: Issued) -> Int {
+  var remaining = 0
   for id in campaign_ids {
-    (reply, note) = (issue_credit(ada, id), expected.issue_note(id))
-    if not compare_issued(reply, note) { continue }
+    reply = issue_credit(ada, id)
+    note = expected.issue_note(id, messages_in_note(ada, reply))
+    if not compare_issued(reply, note, expected.most_lines) { continue }
     expect row_of(reply, "campaign_id customer_id") == "{id} {customer_of(id)}"
     issued.notes[reply.int_at("id")] = note
+    remaining += reply.int_at("remaining")
   }
 
   for id in invoice_ids {
     (reply, notice) = (issue_dispute(ada, id), expected.issue_notice(id))
-    if not compare_issued(reply, notice) { continue }
+    if not compare_issued(reply, notice, expected.most_lines) { continue }
     expect row_of(reply, "invoice_id carrier_id") == "{id} {carrier_of(id)}"
     issued.notices[reply.int_at("id")] = notice
+    remaining += reply.int_at("remaining")
   }
+
+  remaining
+}
+
+// Goes by the stored lines, and not by the model.
+fn expect_all_to_be_told() {
+  expect test_db.rows("""
+    select reference from message left join assessment on message_id = id
+    where coalesce(credit_due, 0) <> (select coalesce(sum(amount), 0) from credit_line where message_id = id)
+    union all
+    select reference from invoice_line line, lateral (
+      select coalesce(sum(amount), 0) as raised, (array_agg(reason order by dispute_id desc))[1] as given
+      from dispute_line where invoice_id = line.invoice_id and item = line.item) told
+    where (disputed, reason) is distinct from (raised, given)
+    """)
+    .is_empty()
 }
 
 test "uploads and withdrawals in any order give the model's outcomes, credits, disputes and margins" {
   set_time_limit(5m)
-  seed = each(0..24)
+  seed = each(0..32)
   var rng = random.new(u64(seed))
-  with_server(() => {
+
+  // In the last histories, a document may have so few lines that records change before the next.
+  most_lines: Int? = if seed < 24 { none } else { 1 + seed % 2 }
+  with_server(most_lines, () => {
     ada = add_operator("ada")
-    var expected = set_up_model(seed, edit rng), issued = Issued {}
+    var expected = set_up_model(seed, most_lines else 2_000_000, edit rng), issued = Issued {}
     for step in 1..=72 {
       match rng.below(36) {
         0..=6 => send_random_attempts(ada, edit expected, edit rng)
@@ -2045,10 +2153,13 @@ test "uploads and withdrawals in any order give the model's outcomes, credits, d
         }
       }
 
-      if step % 8 == 0 { settle(ada, edit expected, edit issued) }
+      if step % 8 == 0 { _ = settle(ada, edit expected, edit issued) }
       if step % 8 == 4 { compare_unmatched(ada, expected) }
       compare_figures(ada, expected)
     }
+
+    while settle(ada, edit expected, edit issued) > 0 {}
+    expect_all_to_be_told()
 
     // Each document still says what it did when it was issued.
     for id, note in issued.notes {
@@ -2119,6 +2230,20 @@ test "when several operators settle at once, only one note and one notice are is
     _ = send_lines(ada, 1, ["1,a,1,3"])
     expect tasks.map_index(3, _ => issue_credit(ada).status()).sorted() == [201, 409, 409]
     expect tasks.map_index(3, _ => issue_dispute(ada, 1).status()).sorted() == [201, 409, 409]
+  })
+}
+
+test "when several operators ask at once for more lines than fit, each line is issued once" {
+  with_two_campaigns(most_lines: 2, ada => {
+    _ = send_attempts(ada, ["a,1,bulk,A", "b,1,bulk,B", "c,1,bulk,C", "d,1,bulk,D", "e,1,bulk,E"])
+    _ = send_lines(ada, 1, ["1,A,1,2", "2,B,1,2", "3,C,1,2", "4,D,1,2", "5,E,1,2"])
+    for path in ["/campaigns/1/credit-notes", "/invoices/1/disputes", "/invoices/1/write-offs"] {
+      expect tasks.map_index(3, _ => admin().post(path, "").int_at("remaining")).sorted()
+        == [0, 1, 3]
+    }
+
+    expect_all_to_be_told()
+    expect invoice_totals(ada, shares) == "0 10 0 0"
   })
 }
 

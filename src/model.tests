@@ -41,6 +41,7 @@ pub data Credit { invoice: Int, item: Int, note: Text, amount: Int }
 pub data Model {
   campaigns: List<Terms>,
   routes: List<Terms>,
+  most_lines: Int,              // Of a note, a notice or a write-off.
   sent: Map<Int, Try> = Map(),  // Each attempt as it was uploaded, which may be by mistake.
   withdrawn: Set<Try> = Set(),
   reports: Set<Report> = Set(),
@@ -354,7 +355,7 @@ pub fn Model.margin(self, campaign: Int) -> Text {
 // ## Notes and notices
 
 // There's nothing to issue if it has no lines.
-pub data Document { amount: Int = 0, lines: List<Text> = [] }
+pub data Document { amount: Int = 0, lines: List<Text> = [], remaining: Int = 0 }
 
 fn Document.add(edit self, about: Str, amount: Int) {
   @amount += amount
@@ -363,7 +364,8 @@ fn Document.add(edit self, about: Str, amount: Int) {
 
 pub const note_fields: Str = "message outcome amount"
 
-pub fn Model.issue_note(edit self, campaign: Int) -> Document {
+// A note may take any of the messages that are due, so this is told which.
+pub fn Model.issue_note(edit self, campaign: Int, taken: [Text]) -> Document {
   var note = Document {}
   sold = @sold_in(campaign)
   for message in message_names {
@@ -371,10 +373,13 @@ pub fn Model.issue_note(edit self, campaign: Int) -> Document {
     one = sold.first_where(each => each.message == message)
     refund = one?.refund else 0
     change = refund - (@credited.get(key) else 0)
-    if change != 0 {
-      note.add("{message} {one?.outcome else "withdrawn"}", change)
+    if change == 0 { continue }
+    if not taken.has(message) {
+      note.remaining += 1
+      continue
     }
 
+    note.add("{message} {one?.outcome else "withdrawn"}", change)
     @credited[key] = refund
   }
 
@@ -389,6 +394,11 @@ pub fn Model.issue_notice(edit self, invoice: Int) -> Document {
     told = @told.get(bill) else Stance {}
     held = Stance { disputed: @excess_of(bill), reason: @reason_for(bill) }
     if told == held { continue }
+    if notice.lines.size == @most_lines {
+      notice.remaining += 1
+      continue
+    }
+
     about = "{bill.item} {tries[bill.attempt].reference} {naira([bill.amount])} {held.reason}"
     notice.add(about, held.disputed - told.disputed)
     @told[bill] = held
@@ -438,6 +448,11 @@ pub fn Model.write_off(edit self, invoice: Int, reason: Str?) -> Document {
     beyond_raised = max(@excess_of(bill) - (@told.get(bill)?.disputed else 0), 0)
     amount = @open(bill) - beyond_raised
     if amount <= 0 { continue }
+    if write_off.lines.size == @most_lines {
+      write_off.remaining += 1
+      continue
+    }
+
     write_off.add("{bill.item} {tries[bill.attempt].reference} {@reason_for(bill)}", amount)
     @given_up.get_or_insert(bill, 0) += amount
   }
