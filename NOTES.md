@@ -13,7 +13,7 @@ None.
 7. A note or a notice is final, and its amount is the sum of its lines. What's been raised on an invoice line stays between nothing and what it billed.
 8. After a withdrawal, every outcome, refund due, cost, dispute and margin is what it would be had those attempts never been uploaded, given the same carriers' credits and write-offs.
 9. No receipt dated more than 24 hours before its attempt changes any figure, whichever was uploaded first.
-10. After a note or a notice, the customer or carrier has been told just what now holds, and no earlier one has changed. That's each message's credit, and each invoice line's dispute and its reason.
+10. However many lines are due, asking for notes or notices until `remaining` is 0 tells the customer or carrier just what now holds, with nothing left out or counted twice. That's each message's credit, and each invoice line's dispute and its reason. No earlier one changes.
 11. Every disputed naira is just one of recovered, written off or open, on each line and in every total, whatever arrives later. None of the three is ever negative.
 12. Carriers' credits and write-offs change no outcome, refund, notice, `accepted`, `not_invoiced`, `disputed` or reason. Only a write-off takes a cost above what the carriers' contracts allow.
 13. A write-off is final, its amount is the sum of its lines, and it takes only what was both open and raised when it was issued.
@@ -37,7 +37,7 @@ None.
 - A withdrawn attempt can't be put back while another attempt has its reference. Its row then gets 409 `reference_taken`, with or without `restore`. An operator gets 403 for `?restore=true` even if the file has nothing to restore.
 - A withdrawn attempt's receipts and invoice lines are kept, and are unmatched until its reference is uploaded again, to any campaign. Receipts can't be changed or removed.
 - A message with no attempts left is gone. It isn't sold, listed or counted, its page is 404, and its name may be used again, with any number of parts.
-- What was credited for a message that's gone stays in `credited` until the next note takes it back, in a line whose outcome is `withdrawn`. If the name is in use again by then, the note brings that credit to what the new message is due.
+- What was credited for a message that's gone stays in `credited` until a note takes it back, in a line whose outcome is `withdrawn`. If the name is in use again by then, the note brings that credit to what the new message is due.
 - Contracts have just the rules that README.md lists. There are no volume tiers, taxes or prices by network.
 - Contracts and routes never change. A new price or rule is a new contract, or a route with a new name.
 - Each attempt is judged by its own route's terms, so two carriers may both be owed for one message.
@@ -47,11 +47,12 @@ None.
 - A dispute's reason is the first that fits of `unknown_attempt`, `not_billable`, `already_billed` or `too_many_parts`, and `wrong_price`.
 - A line that matches no attempt is disputed in full and stays out of every margin, even once it's written off, until its attempt is uploaded. Lines can't be negative, so a carrier's correction is a credit, or a canceled invoice and a new one.
 - A line that's still disputed for just what's been raised, but not for the reason that its latest notice gave, is in the next notice with amount 0 and the new reason. A notice of only such lines is issued too.
-- When an invoice is canceled, its next notice withdraws all that was raised on it. Its credits and write-offs are still listed, but count for nothing, and don't pass to an invoice that replaces it.
+- When an invoice is canceled, its next notices withdraw all that was raised on it. Its credits and write-offs are still listed, but count for nothing, and don't pass to an invoice that replaces it.
 - A carrier's credit needs no notice, and may be for a line that isn't disputed. One note may cover several lines and invoices, and its number is matched exactly, case included.
 - A row of credits may be for any amount, even 0 or less. The file gets 409 if it gives a note and item another amount (`credit_taken`), names a line that the invoice doesn't have (`unknown_item`), or is for a canceled invoice (`invoice_canceled`). So it does if, after all of it, a line's credits would add up to less than nothing or more than it billed (`credit_out_of_range`).
 - A write-off takes from each line what's open, less any of its dispute beyond what stands raised by notices. Its lines keep the reason that each then had. An empty `?reason=` gets 400, as an unknown one does, and isn't taken to mean every reason.
 - A write-off never lapses. It's what an admin gave up on that line, whatever the line is disputed for later, even for another reason or before a notice has raised it.
+- A write-off's `remaining` counts only the lines that it could have taken, so none that has another reason or isn't raised yet. A repeated idempotency key gets the first answer, so asking for the next note, notice or write-off needs a new key.
 - Asking for a note or a notice when nothing has changed, or a write-off when there's nothing to take, gets 409 `nothing_to_issue`.
 - An upload, withdrawal, note, notice, write-off or cancel that has been queued behind others for 5 minutes gets 503, and can be sent again.
 - A margin counts credits that are due but not issued, what carriers are owed but haven't invoiced, and what's written off. It leaves out what's open, which `margin_if_disputes_fail` counts. What's overcredited lowers no cost.

@@ -77,6 +77,8 @@ A file that would put back an attempt that was withdrawn from that campaign, mat
 
 A write-off takes only `?reason=`, and a note, a notice and a cancel take no options. Any other name in the query gets 400 `unknown_option`, and so does any body but an empty one or `{}`.
 
+A note, a notice or a write-off has at most 2,000,000 lines. Its answer also gives `remaining`, the number of lines that were due and that it left out. Ask again until that's 0, and each is issued from the records as they then are. Notices and write-offs take the lowest items first, and a note may take any messages. Larger ones from older builds stay as they are.
+
 A receipt that's dated more than 24 hours before its attempt's `sent_at` counts for nothing, for customer or carrier, whatever its status. Exactly 24 hours still counts, since clocks differ. One that's too early is kept, and is listed as unmatched instead of being shown with the message.
 
 A `reversed` receipt takes back every delivery of that part of that attempt that's dated no later than it, whichever was uploaded first. The part is then lost, as if it had failed, until it has a `delivered` receipt with a later date. With nothing to take back, it's a plain failure. No other status undoes a delivery, and the message's page still shows one that was taken back.

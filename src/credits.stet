@@ -2,6 +2,7 @@
 // that's due and what earlier notes gave. A note is final, so a late delivery is a negative line in
 // the next one.
 import error
+import format
 import json { Json }
 import sql { Row, Rows }
 import server/db { Page, Tx }
@@ -12,6 +13,7 @@ import server/verbs { Verbs }
 import ./access { Campaigns, CreditNotes, Customers, Turn }
 import ./campaigns
 import ./contracts { Naira }
+import ./documents
 import ./fields { Paging }
 import ./turns
 import ./uploads
@@ -41,6 +43,7 @@ LineOutcome is Row
 
 data Difference is Row { message_id: Int, outcome: LineOutcome, amount: Naira }
 
+// Without `offset 0`, Postgres may read every campaign's messages to get these in order.
 fn differences_in(campaign_id: Id<Campaigns>) -> Rows<Difference> {
   all: Rows<Difference> = """
     select message_id, outcome, credit_due - (
@@ -50,31 +53,30 @@ fn differences_in(campaign_id: Id<Campaigns>) -> Rows<Difference> {
       select message_id, outcome, credit_due from {access.assessments()} where campaign_id = {campaign_id}
       union all
       select id, 'withdrawn', 0 from {access.messages()} where campaign_id = {campaign_id} and is_gone) due
+    offset 0
     """
   all.where("amount <> 0")
 }
 
-data Total is Row { lines: Int, amount: Naira }
+// The default is for an answer that an older build kept for an idempotency key.
+data Issued is Json { note: format.Flat<CreditNote>, remaining: Int = 0 }
 
 fn post_note(
   operator: SignedIn<Text>,
   request: http.Request,
   body: http.Body,
   id: Id<Campaigns>,
-) -> Created<CreditNote> {
+) -> Created<Issued> {
   Created(turns.change(operator.id, request, body, (), (tx, turn) => {
     issue(edit tx, turn, operator, id)
   }))
 }
 
-fn issue(edit tx: Tx, turn: Turn, operator: SignedIn<Text>, id: Id<Campaigns>) -> CreditNote {
+fn issue(edit tx: Tx, turn: Turn, operator: SignedIn<Text>, id: Id<Campaigns>) -> Issued {
   campaign = campaigns.get(edit tx, id)
   differences = differences_in(id)
-  total = row.required(
-    tx.one<Total>(
-      "select count(*) as lines, coalesce(sum(amount), 0) as amount from {differences} difference"
-    )
-  )
+  total =
+    documents.total_of(edit tx, "select message_id as key, amount from {differences} difference")
   if total.lines == 0 {
     fail error.conflict("Earlier notes have credited just what's due.", code: "nothing_to_issue")
   }
@@ -90,8 +92,9 @@ fn issue(edit tx: Tx, turn: Turn, operator: SignedIn<Text>, id: Id<Campaigns>) -
   tx.execute("""
     insert into {turn.credit_lines()} (note_id, message_id, outcome, amount)
     select {note.id}, message_id, outcome, amount from {differences} difference
+    order by message_id limit {total.lines}
     """)
-  note
+  Issued { note: format.Flat(note), remaining: total.remaining }
 }
 
 data Filter is http.Query { campaign_id: Int? = none, customer_id: Int? = none }

@@ -13,6 +13,7 @@ import server/verbs { Verbs }
 import ./access { Carriers, Disputes, Invoices, Turn }
 import ./audit { Reason }
 import ./contracts { Naira }
+import ./documents
 import ./fields { Paging }
 import ./invoices { Invoice }
 import ./settlement { Settlement }
@@ -90,27 +91,24 @@ fn differences_in(invoice_id: Id<Invoices>) -> Rows<Difference> {
     """
 }
 
-data Total is Row { lines: Int, amount: Naira }
+// The default is for an answer that an older build kept for an idempotency key.
+data Issued is Json { dispute: format.Flat<Dispute>, remaining: Int = 0 }
 
 fn post_dispute(
   operator: SignedIn<Text>,
   request: http.Request,
   body: http.Body,
   id: Id<Invoices>,
-) -> Created<Dispute> {
+) -> Created<Issued> {
   Created(turns.change(operator.id, request, body, (), (tx, turn) => {
     issue(edit tx, turn, operator, id)
   }))
 }
 
-fn issue(edit tx: Tx, turn: Turn, operator: SignedIn<Text>, id: Id<Invoices>) -> Dispute {
+fn issue(edit tx: Tx, turn: Turn, operator: SignedIn<Text>, id: Id<Invoices>) -> Issued {
   invoice = invoices.get(edit tx, id)
   differences = differences_in(id)
-  total = row.required(
-    tx.one<Total>(
-      "select count(*) as lines, coalesce(sum(amount), 0) as amount from {differences} difference"
-    )
-  )
+  total = documents.total_of(edit tx, "select item as key, amount from {differences} difference")
   if total.lines == 0 {
     fail error.conflict("Nothing is left to raise or to withdraw.", code: "nothing_to_issue")
   }
@@ -123,8 +121,9 @@ fn issue(edit tx: Tx, turn: Turn, operator: SignedIn<Text>, id: Id<Invoices>) ->
   tx.execute("""
     insert into {turn.dispute_lines()} (dispute_id, invoice_id, item, reason, amount)
     select {dispute.id}, {id}, item, reason, amount from {differences} difference
+    order by item limit {total.lines}
     """)
-  dispute
+  Issued { dispute: format.Flat(dispute), remaining: total.remaining }
 }
 
 data Filter is http.Query { invoice_id: Int? = none, carrier_id: Int? = none }

@@ -1422,7 +1422,8 @@ test "a write-off needs an invoice and a known reason, and its key is for that r
     first = write_off(keyed, "?reason=wrong_price")
     expect write_off(keyed, "?reason=wrong_price").body == first.body
     expect write_off(keyed).text_at("code") == "key_reused"
-    expect ada.get("/invoices/1/write-offs").json_at("items") == "[{first.body}]"
+    expect ada.get("/invoices/1/write-offs").json_at("items")
+      == "[{first.body.replace(`,"remaining":0`, "")}]"
   })
 }
 

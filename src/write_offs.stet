@@ -1,6 +1,7 @@
 // Write-offs, which give up what a carrier won't credit. Each takes only what the carrier has been
 // asked for by a notice. It's final, though how much of it counts follows each line's dispute.
 import error
+import format
 import json { Json }
 import sql { Row, Rows }
 import server/db { Page, Tx }
@@ -11,6 +12,7 @@ import server/verbs { Verbs }
 import ./access { Invoices, Turn, WriteOffs }
 import ./audit { Reason }
 import ./contracts { Naira }
+import ./documents
 import ./fields { Paging }
 import ./invoices
 import ./reconcile
@@ -55,7 +57,8 @@ fn takeable_in(invoice_id: Id<Invoices>, filter: Filter) -> Rows<Taken> {
     """
 }
 
-data Total is Row { lines: Int, amount: Naira }
+// The default is for an answer that an older build kept for an idempotency key.
+data Issued is Json { write_off: format.Flat<WriteOff>, remaining: Int = 0 }
 
 fn post_write_off(
   admin: Staff<Text>,
@@ -63,26 +66,16 @@ fn post_write_off(
   body: http.Body,
   id: Id<Invoices>,
   filter: Filter,
-) -> Created<WriteOff> {
+) -> Created<Issued> {
   Created(turns.change(admin.id, request, body, filter.reason, ["reason"], (tx, turn) => {
     issue(edit tx, turn, admin, id, filter)
   }))
 }
 
-fn issue(
-  edit tx: Tx,
-  turn: Turn,
-  admin: Staff<Text>,
-  id: Id<Invoices>,
-  filter: Filter,
-) -> WriteOff {
+fn issue(edit tx: Tx, turn: Turn, admin: Staff<Text>, id: Id<Invoices>, filter: Filter) -> Issued {
   invoice = invoices.get(edit tx, id)
   takeable = takeable_in(id, filter)
-  total = row.required(
-    tx.one<Total>(
-      "select count(*) as lines, coalesce(sum(amount), 0) as amount from {takeable} taken"
-    )
-  )
+  total = documents.total_of(edit tx, "select item as key, amount from {takeable} taken")
   if total.lines == 0 {
     fail error.conflict("Nothing is both open and raised by a notice.", code: "nothing_to_issue")
   }
@@ -95,10 +88,11 @@ fn issue(
   items = tx.execute_all<Int>("""
     insert into {turn.write_off_lines(admin)} (write_off_id, invoice_id, item, reason, amount)
     select {write_off.id}, {id}, item, reason, amount from {takeable} taken
+    order by item limit {total.lines}
     returning item
     """)
   reconcile.resettle(edit tx, turn, invoice, items)
-  write_off
+  Issued { write_off: format.Flat(write_off), remaining: total.remaining }
 }
 
 fn list_write_offs(
