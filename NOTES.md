@@ -54,7 +54,7 @@ None.
 - A write-off never lapses. It's what an admin gave up on that line, whatever the line is disputed for later, even for another reason or before a notice has raised it.
 - A write-off's `remaining` counts only the lines that it could have taken, so none that has another reason or isn't raised yet. A repeated idempotency key gets the first answer, so asking for the next note, notice or write-off needs a new key.
 - Asking for a note or a notice when nothing has changed, or a write-off when there's nothing to take, gets 409 `nothing_to_issue`.
-- An upload, withdrawal, note, notice, write-off or cancel that has been queued behind others for 5 minutes gets 503, and can be sent again.
+- An upload, withdrawal, note, notice, write-off or cancel that has been queued behind others for 5 minutes gets 503, and can be sent again. In each copy of the server, the first two uploads or withdrawals and the first two of the rest have left the queue, and wait for as long as a request may take, which is 15 minutes.
 - A margin counts credits that are due but not issued, what carriers are owed but haven't invoiced, and what's written off. It leaves out what's open, which `margin_if_disputes_fail` counts. What's overcredited lowers no cost.
 - A message has at most 255 parts, a part costs at most ₦10,000, and an invoice line at most ₦10,000,000. A reference, a route's name, or the number of an invoice or of a carrier's credit note has up to 200 bytes, and any other name up to 200 characters. Times need an offset.
 - A message's records are loaded together, within 1 GiB. That holds over a million invoice lines for one message, and an upload that needs more is refused whole.

@@ -131,12 +131,15 @@ Also proved:
 - A write-off's line is for more than nothing, and takes just what's then both open and raised.
 - The amount and count of a note, a notice or a write-off are those of its lines. Once it's issued, neither it nor its lines are changed or removed.
 
-**Only tested,** besides the database work named above: reading the files, withdrawing attempts, which receipts are listed as unmatched, which credits are refused, clearing a canceled invoice's figures, which lines go in a note, a notice or a write-off, `payable`, and who may use each route.
-- The server is compared with a plain model on 24 random histories, with two campaigns, four routes, prices to four places and files of several rows. They have misfiled attempts, withdrawals, carriers' credits, write-offs, reversals, and receipts on both sides of the 24 hours. That compares each message's outcome and money, each invoice line's dispute, reason and four figures, the invoices' totals, the margins, the unmatched receipts, and the lines of every note, notice and write-off.
+**Only tested,** besides the database work named above: reading the files, withdrawing and restoring attempts, refusing unknown options, which receipts are listed as unmatched, which credits are refused, clearing a canceled invoice's figures, which lines go in a note, a notice or a write-off, how many remain, when it's dated, `payable`, and who may use each route.
+- The server is compared with a plain model on 32 random histories, with two campaigns, four routes, prices to four places and files of several rows. They have misfiled attempts, withdrawals, restores, carriers' credits, write-offs, reversals, and receipts on both sides of the 24 hours. That compares each message's outcome and money, each invoice line's dispute, reason and four figures, the invoices' totals, the margins, the unmatched receipts, and the lines of every note, notice and write-off. In eight histories those may have only one or two lines. Each history ends by asking until none remain, and then all that's due has to have been told.
 - Each kind of upload, a withdrawal, a note, a notice, a write-off and a cancel are tried with a sample of crashes and lost replies, and then sent again.
-- Uploads, withdrawals, notes, notices and write-offs each race their own kind. A cancel also races an upload of lines, one of credits and a notice. A note, a withdrawal and a write-off each race an upload, and a reversal races a delivery.
+- Uploads, withdrawals, notes, notices and write-offs each race their own kind. A cancel also races an upload of lines, one of credits and a notice. A note, a withdrawal and a write-off each race an upload, and a reversal races a delivery. A withdrawal also races its own file being sent again.
 - A part's deliveries and reversals are uploaded in every order, with a tie and a repeat.
+- Notes, notices, write-offs and cancels are sent drawn options, in the query and in the body, and have to change nothing.
+- A hundred drawn rows, with odd names and dates from 4714 BC to AD 20236, are each uploaded, withdrawn and then refused.
+- A note, a notice, a write-off and a withdrawal each wait behind a slow upload, and have to be dated after it.
 - Files of more than one batch (2,000 rows) are saved whole, or refused whole for their last row.
 - test/waiting_writers.py reads while more writers are waiting than there are connections.
 - test/new_rows.py limits how many rows the database reads for a campaign, carrier or invoice that it has no statistics for yet.
-- test/largest_files.py sends the largest files through two real copies, slow/million_messages.sh does so for a million messages, slow/one_message.py sends files whose rows are all about one message, and slow/reversals.py sends the largest files of reversals.
+- test/largest_files.py sends the largest files through two real copies, slow/million_messages.sh does so for a million messages, slow/one_message.py sends files whose rows are all about one message, slow/reversals.py sends the largest files of reversals, and slow/huge_documents.py issues notes, notices and write-offs of 2,000,000 lines.

@@ -22,7 +22,7 @@ Each was as NOTES.md or README.md then said, or was left open by them, but could
 ## 2027-01-07, of 3d0f291
 Tried through the built server: 150 random histories against a model of my own, sent six requests at a time to two copies, with reversals, ties, both sides of the 24 hours, credits, write-offs, withdrawals and cancels. All agreed. Also odd CSV, references, amounts and times, paging one row at a time, strangers and operators on admins' routes, a repeated key, a body cut short, and a kill during an upload and during a note. For size: every kind of write and long list with 100,000 messages, on stale and on fresh statistics, 2,000 messages of 255 parts with reversals, and the limit of 1 GiB. Nothing was slow. Not tried: an upgrade from an older build, and the 503 after 5 minutes in the queue.
 
-### Bugs
+### Bugs, both since fixed
 1. **A write-off whose filter isn't understood gives up the whole invoice, for good.** An invoice has 1.00 disputed as `wrong_price` and 1,000.00 as `unknown_attempt`, both raised. An admin sends `POST /invoices/:id/write-offs` with the body `{"reason": "wrong_price"}`, as other routes take their options. It should take 1.00 or get 400, as an unknown name in other JSON does: a write-off is final, and NOTES.md refuses even an empty `?reason=` so that it isn't taken for every reason. It got 201 and wrote off 1,001.00. So did `?Reason=wrong_price`, `?reasons=wrong_price`, `?item=1`, and `reason=wrong_price` as a form, which is what `curl -d` sends.
 2. **An attempt with a placeholder date can be uploaded, but never withdrawn.** Upload `x,1,d,X,9999-12-31T23:59:59-05:00` and an ordinary row, which gets 200, and then send the same file as a withdrawal. Both rows match in all five columns, so both should be withdrawn. It got 400 `a value is invalid`, with no line named, and withdrew neither. The time as the message's page shows it gets 400 too, and the attempt with its right date gets 409 `reference_taken`. So the message stays sold, and no real receipt can count for it. `9999-12-31T23:59:59-01:00` and `0000-01-01T00:00:00+01:00` can't be withdrawn either, though `9999-12-31T23:59:59.9999999Z` can.
 
@@ -47,14 +47,15 @@ The code is as it was at 3d0f291, so that review's two bugs still stand. This on
 Not tried: a write-off of more than 5,000,000 lines, Postgres other than 15, a collation other than C, and a pooler.
 
 ### Bugs
+The first two have since been fixed. NOTES.md now gives the third as the rule.
 1. **An invoice with 10,000,000 disputed lines can't be given a notice.** A route on `sent` costs 2.00 a part, and ten campaigns have 1,000,000 one-part messages each. One invoice bills each at 2.05, as after a price rise that we didn't agree to. Every file gets 200, and the invoice shows 500,000.00 disputed. `POST /invoices/1/disputes` should raise that: neither README.md nor NOTES.md limits an invoice, and a notice can't be asked for in pieces. It held the turn for 8 minutes, well within the route's 15, and got 503 `it may have been done, so check before you try again`. Nothing was issued, and a second try ended the same way. The log says that the database rejected the commit with 54000. With nothing raised, a write-off gets 409 too. A notice of 4,999,999 lines was issued in 291 s, and I tried no size in between.
 2. **A note or a notice is dated before it was issued, and before the records that it goes by.** During a long upload, withdraw a message that has been refunded and invoiced, and then ask for a note and a notice. They report the withdrawal, as `withdrawn` and `unknown_attempt`, so they should be dated after it. Both had `issued_at` 13:30:10, and the withdrawal had `withdrawn_at` 13:30:17. Behind a turn that was held for 400 s, a note was dated that much too early. Both are final, so one that's issued just after midnight can stay in the wrong day or month. No amount is wrong.
 3. **Some writers don't get their 503 after 5 minutes.** Hold the turn for 400 s, and send 13 uploads and 12 notes. NOTES.md says that one that's been queued for 5 minutes gets 503, so all 25 should. 21 did, but two uploads and two notes waited 399 s and were then saved. No figure was wrong, so it may be NOTES.md that should change.
 
 ### For the owner to decide
 Each is as NOTES.md or README.md says, or is left open by them, but could cost someone money.
-- **Sending a file again undoes an admin's withdrawal.** README.md says that an upload is safe to send again. An admin withdrew one of a file's two attempts, and an operator then sent the file again. The customer was charged for it once more, and it's still listed as withdrawn. Only `added` being 1 shows it. A row that matches a withdrawal from the same campaign could need an admin.
+- **Sending a file again undoes an admin's withdrawal.** README.md says that an upload is safe to send again. An admin withdrew one of a file's two attempts, and an operator then sent the file again. The customer was charged for it once more, and it's still listed as withdrawn. Only `added` being 1 shows it. A row that matches a withdrawal from the same campaign could need an admin, and now does.
 - **A credit note with two equal rows for one line counts just one.** A line bills two lost parts for 4.00, and the carrier credits 2.00 for each, on one note. The second row was counted as `repeated`, and after a write-off `payable` was 2.00, though the carrier asks for nothing. Such a file could be refused.
 - **A carrier that credits a whole line and bills it again is disputed.** It bills 3.00 where 2.00 is owed, credits all 3.00, and bills 2.00 on its next invoice. That line was disputed as `already_billed`, and the 2.00 stayed payable on the line that it had credited.
 - **One wrong invoice line can only be mended by canceling the invoice.** A file that was cut short in its last amount saved 12.50 as 1.00, and the whole file then got 409 `item_taken`. A cancel also drops the invoice's credits and write-offs. An admin could be allowed to withdraw lines.
-- **The largest writes shut out the others, and come near their own limit.** A write-off of 5,000,000 lines held the turn for 442 s, which is longer than most writers will queue. A note of 10,000,000 lines took 802 s of the route's 900, on a busy machine, and can't be asked for in pieces. README.md could give the largest campaign and invoice that are supported.
+- **The largest writes shut out the others, and come near their own limit.** A write-off of 5,000,000 lines held the turn for 442 s, which is longer than most writers will queue. A note of 10,000,000 lines took 802 s of the route's 900, on a busy machine, and can't be asked for in pieces. README.md could give the largest campaign and invoice that are supported. Notes, notices and write-offs now come in pieces of 2,000,000 lines.
