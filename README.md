@@ -101,7 +101,7 @@ Receipts, attempts and withdrawals go on changing a dispute after it's settled, 
 
 An invoice's totals have all four, and `payable`, which is `accepted` plus `written_off`. A message's figures and a margin's totals have the first three.
 
-Uploads, withdrawals, notes, notices and write-offs take turns, across all copies of the server, and reads don't wait for them. On four shared cores, uploads went in at 10,000 to 20,000 rows a second, and notes and notices, whose every line the database checks, were issued at about 5,000 lines a second. Carriers' credits and write-offs took about as long as notices.
+Uploads, withdrawals, notes, notices and write-offs take turns, across all copies of the server, and reads don't wait for them. On four shared cores, uploads went in at 10,000 to 20,000 rows a second, and notes and notices, whose every line the database checks, were issued at about 5,000 lines a second. Carriers' credits and write-offs took about as long as notices. On an invoice of 10,000,000 lines, each notice or write-off of 2,000,000 took about five minutes, so other writers may get 503 meanwhile.
 
 ## How it's checked
 The proofs cover the rules, and stop at the database. Finding a message's records, picking each part's latest receipt of each status, putting invoice lines in order, totaling a line's credits and write-offs, and saving, updating and adding up the answers are only tested.
