@@ -28,7 +28,6 @@ None.
 - A message is failed once every attempt has lost a part. A retry that's uploaded later makes it pending again.
 - All the parts of an attempt share one reference, which its carrier never uses for another attempt.
 - Among the receipts that count, a delivery beats `failed`, `expired` and `rejected`, whichever is dated or uploaded later. No receipt comes too late, so a refund can be taken back, or fall due, at any time. Receipts can't be changed or removed.
-- A reversal goes by the receipts' dates, and wins a tie. So a delivery that's wrongly dated years ahead is only undone by a reversal that's dated as late, and such a reversal outlasts every real delivery.
 
 ### Withdrawals
 - A row of a withdrawal takes back the attempt of that campaign that it matches in all five columns, with times compared as instants. Any other row is skipped, even one that names an unknown route, and so is a repeat.
@@ -61,6 +60,5 @@ None.
 ### Requests
 - References, messages, route names and the numbers of carriers' credit notes are matched exactly, case included, once spaces around them are trimmed.
 - A message has at most 255 parts, a part costs at most ₦10,000, and an invoice line at most ₦10,000,000. A reference, a route's name, or the number of an invoice or of a carrier's credit note has up to 200 bytes, and any other name up to 200 characters. Times need an offset.
-- A message's records are loaded together, within 1 GiB. That holds over a million invoice lines for one message, and an upload that needs more is refused whole.
 - An upload, withdrawal, note, notice, write-off or cancel that has been queued behind others for 5 minutes gets 503, and can be sent again. In each copy of the server, the first two uploads or withdrawals and the first two of the rest have left the queue, and wait for as long as a request may take, which is 15 minutes.
 - ADMIN_TOKEN always signs in as account 1, even after that account is given a token. It ends only when the setting is changed.

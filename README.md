@@ -103,6 +103,15 @@ An invoice's totals have all four, and `payable`, which is `accepted` plus `writ
 
 Uploads, withdrawals, notes, notices and write-offs take turns, across all copies of the server, and reads don't wait for them. On four shared cores, uploads went in at 10,000 to 20,000 rows a second, and notes and notices, whose every line the database checks, were issued at about 5,000 lines a second. Carriers' credits and write-offs took about as long as notices. On an invoice of 10,000,000 lines, each notice or write-off of 2,000,000 took about five minutes, so other writers may get 503 meanwhile.
 
+## Known limits
+- **Two equal rows on one carrier's credit note count once,** since the second looks like a repeat. Add them up in one row, or send the second under another number, such as `CN1b`.
+- **A carrier's credit counts only for the line that it names.** One on the other of two duplicate lines, or on a line that the carrier then bills again, is `overcredited` while the later line's dispute stays open. Move it before you write anything off, with a negative row for the first line and a positive one for the second, under a new number such as `FIX1`.
+- **A free part has to be on its own line.** A line that asks for any money uses up all the parts that it names, so if one of them was meant to be free, a later line for a billable part is disputed as `already_billed`. Upload the free part as a line of 0, or write that dispute off.
+- **A reversal that's dated before its delivery does nothing,** even by a fraction of a second, and it isn't listed as unmatched unless it's over 24 hours before the attempt. The message's page shows both dates. Upload the reversal again, dated no earlier than the delivery. Likewise, a reversal that's wrongly dated years ahead outlasts every real delivery, and only a delivery with a still later date undoes it.
+- **Only a cancel mends a wrong invoice line.** Cancel the invoice, add it again, and upload its lines and credits again. Any operator may cancel, even after a write-off, which then counts for nothing. A cancel can't be undone, and the invoice doesn't show who did it.
+- **A request has 1 GiB of memory, which is shared by the messages that its file touches.** Their records are loaded together, and one message can have over a million invoice lines. A file that needs more gets 500, and nothing is saved. Split it, so that each file touches fewer of the large messages.
+- **With millions of rows, two lists take seconds.** They are a carrier's unmatched receipts, and the messages of a campaign whose messages are gone, since each reads past every row that it leaves out. They hold up no other request. To look at one message, ask for its own page.
+
 ## How it's checked
 The proofs cover the rules, and stop at the database. Finding a message's records, picking each part's latest receipt of each status, putting invoice lines in order, totaling a line's credits and write-offs, and saving, updating and adding up the answers are only tested.
 
