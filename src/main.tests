@@ -13,6 +13,11 @@ import ./audit { Reason }
 import ./contracts { CarrierRule, CustomerRule }
 import ./model { Bill, Credit, Document, Model, Report, Terms, Try, carrier_of, naira, tries }
 import ./outcome { Status }
+import ./scenes/replies {
+  balance_of, both_margins, column, counts, expect_added, expect_withdrawn, fields_of, figures_of,
+  invoice_totals, item_shows, items_where, margin_of, note_lines, outcomes, reasons, rows_of,
+  shares, unmatched_receipts, verdicts, withdrew,
+}
 import ./uploads
 
 with scenarios
@@ -133,8 +138,6 @@ fn send_attempts(client: TestClient, rows: [Str], campaign: Int = 1) -> Reply {
   )
 }
 
-fn counts(added: Int, repeated: Int) -> Text { json.encode(uploads.Counts { added, repeated }) }
-
 fn count_of(query: Sql) -> Int { test_db.rows(query).size }
 
 test "a campaign needs a contract, and a name of its own" {
@@ -200,20 +203,6 @@ fn send_receipts(client: TestClient, carrier: Int, rows: [Str]) -> Reply {
   client.post("/carriers/{carrier}/receipts", "reference,part,status,reported_at\n{dated}", :text)
 }
 
-// Returns one field of each item in a list, with spaces between them.
-fn column(list: Reply, field: Str) -> Text {
-  var cells = List<Text>()
-  for i in 0..list.int_at("items.size") {
-    cells.push(list.json_at("items.{i}.{field}").replace(`"`, ""))
-  }
-
-  cells.join(" ")
-}
-
-fn outcomes(client: TestClient) -> Text {
-  column(client.get("/campaigns/1/messages"), "figures.outcome")
-}
-
 test "outcomes follow late and repeated receipts" {
   with_campaign(ada => {
     _ = send_attempts(ada, ["m1,2,mtn,a", "m2,1,mtn,b", "m3,1,mtn,c"])
@@ -271,10 +260,6 @@ fn send_lines(client: TestClient, invoice: Int, rows: [Str]) -> Reply {
   upload(client, "/invoices/{invoice}/lines", "item,reference,parts,amount", rows)
 }
 
-fn reasons(client: TestClient, invoice: Int) -> Text {
-  column(client.get("/invoices/{invoice}/lines"), "reason")
-}
-
 test "an invoice's number is its carrier's own" {
   with_campaign(ada => {
     expect add_invoice(ada, 1, "N1").status() == 201 and add_invoice(ada, 2, "N1").status() == 201
@@ -293,8 +278,7 @@ test "each invoice line is checked against its attempt" {
     expect send_lines(ada, 1, lines).body == counts(6, 0)
     expect reasons(ada, 1)
       == "null not_billable too_many_parts wrong_price unknown_attempt already_billed"
-    expect column(ada.get("/invoices/1/lines?disputed=true"), "disputed")
-      == "6.0000 3.0000 0.2500 3.0000 3.0000"
+    expect column(ada.get("/invoices/1/lines?disputed=true"), "disputed") == "6 3 0.2500 3 3"
     expect column(ada.get("/invoices/1/lines?disputed=false"), "item") == "1"
   })
 }
@@ -328,8 +312,8 @@ test "a lost part that's listed at no charge doesn't put the delivered one in di
     _ = send_receipts(ada, 1, ["a,1,failed", "a,2,delivered"])
     _ = add_invoice(ada, 1, "N1")
     _ = send_lines(ada, 1, lines.map(line => line[..]))
-    expect balance_of(ada, 1) == "2.0000 2.0000 0.0000 0.0000"
-    expect margin_of(ada) == "0.0000 2.0000 -2.0000 -2.0000"
+    expect balance_of(ada) == "2 2 0 0"
+    expect margin_of(ada) == "0 2 -2 -2"
   })
 }
 
@@ -340,11 +324,11 @@ test "a delivered part is still owed when only the lost one has been listed, at 
     _ = send_receipts(ada, 1, ["a,1,failed", "a,2,delivered"])
     _ = add_invoice(ada, 1, "N1")
     _ = send_lines(ada, 1, ["1,a,1,0"])
-    expect margin_of(ada) == "0.0000 2.0000 -2.0000 -2.0000"
+    expect margin_of(ada) == "0 2 -2 -2"
 
     // The carrier waives the delivered part too.
     _ = send_lines(ada, 1, ["2,a,1,0"])
-    expect margin_of(ada) == "0.0000 0.0000 0.0000 0.0000"
+    expect margin_of(ada) == "0 0 0 0"
   })
 }
 
@@ -365,8 +349,8 @@ const older_rows: Sql = """
 
 test "figures from an older rule are put right before the server answers" {
   test_db.run(main, database.Migrations.steps[..24], inserts: [older_rows], () => {
-    expect balance_of(admin(), 1) == "2.0000 2.0000 0.0000 0.0000"
-    expect margin_of(admin()) == "0.0000 2.0000 -2.0000 -2.0000"
+    expect balance_of(admin()) == "2 2 0 0"
+    expect margin_of(admin()) == "0 2 -2 -2"
   })
 }
 
@@ -385,32 +369,22 @@ test "invoice lines can be sent again, but not changed" {
 
 // ## Margins
 
-// Returns some of a reply's fields, with spaces between them.
-fn fields_of(reply: Reply, paths: [Str]) -> Text {
-  paths.map(path => reply.json_at(path)).join(" ")
-}
-
-fn margin_of(client: TestClient, campaign: Int = 1) -> Text {
-  report = client.get("/campaigns/{campaign}/margin")
-  fields_of(report, ["revenue", "cost", "margin", "margin_if_disputes_fail"])
-}
-
 test "a retried message earns once, and costs what each route's contract says" {
   with_campaign(ada => {
-    expect margin_of(ada) == "0.0000 0.0000 0.0000 0.0000"
+    expect margin_of(ada) == "0 0 0 0"
     _ = send_attempts(ada, ["m1,2,mtn,a", "m1,2,glo,b", "m2,1,glo,c", "m3,1,mtn,d"])
     _ = send_receipts(ada, 1, ["a,1,delivered", "a,2,failed"])
     _ = send_receipts(ada, 2, ["b,1,delivered", "b,2,delivered", "c,1,failed"])
 
     // Only m1 earns. MTN is owed for three parts at 2.00, and Glo for two at 3.00.
-    expect margin_of(ada) == "10.0000 12.0000 -2.0000 -2.0000"
+    expect margin_of(ada) == "10 12 -2 -2"
     expect ada.get("/campaigns/1/margin").json_at("messages")
       == `{"delivered":1,"failed":1,"pending":1}`
 
     // Glo takes 1.00 off m1, and bills m2, which it didn't deliver.
     _ = add_invoice(ada, 2, "G1")
     _ = send_lines(ada, 1, ["1,b,2,5", "2,c,1,3"])
-    expect margin_of(ada) == "10.0000 11.0000 -1.0000 -4.0000"
+    expect margin_of(ada) == "10 11 -1 -4"
   })
 }
 
@@ -422,7 +396,7 @@ test "one invoice is shared out among the campaigns that it bills" {
     _ = send_receipts(ada, 1, ["a,1,delivered"])
     _ = add_invoice(ada, 1, "N1")
     _ = send_lines(ada, 1, ["1,a,1,2", "2,b,3,7", "3,nobody,1,2"])
-    expect column(ada.get("/margins"), "margin_if_disputes_fail") == "3.0000 -7.0000"
+    expect column(ada.get("/margins"), "margin_if_disputes_fail") == "3 -7"
     next = ada.get("/margins?limit=1").text_at("next")
     expect column(ada.get("/margins?after={next}"), "campaign.name") == "April"
     expect ada.get("/campaigns/3/margin").status() == 404
@@ -440,14 +414,13 @@ test "a message is refunded once, however many routes failed" {
     _ = send_attempts(ada, ["m1,2,mtn,a", "m1,2,glo,a", "m2,1,mtn,b", "m3,1,mtn,c"])
     _ = send_receipts(ada, 1, ["a,1,failed", "b,1,delivered"])
     _ = send_receipts(ada, 2, ["a,2,failed"])
-    expect fields_of(issue_credit(ada), ["customer_id", "lines", "amount", "issued_by"])
-      == "1 2 15.0000 2"
+    expect fields_of(issue_credit(ada), "customer_id lines amount issued_by") == "1 2 15 2"
     expect ada.get("/credit-notes/1/lines").json_at("items.0")
       == `{"message":"m1","outcome":"failed","amount":10.0000}`
 
     _ = send_attempts(ada, ["m1,2,mtn,again"])
     expect issue_credit(ada).text_at("code") == "nothing_to_issue"
-    expect ada.get("/campaigns/1/margin").json_at("credited") == "15.0000"
+    expect margin_of(ada, "credited") == "15"
     expect issue_credit(ada, 2).status() == 404 and ada.get("/credit-notes/2/lines").status() == 404
   })
 }
@@ -459,8 +432,8 @@ test "a late delivery takes its refund back, even in a note that comes to zero" 
     _ = send_receipts(ada, 1, ["a,1,delivered"])
     _ = send_attempts(ada, ["m2,1,mtn,b"])
     expect issue_credit(ada).status() == 201
-    expect column(ada.get("/credit-notes/2/lines"), "amount") == "-5.0000 5.0000"
-    expect column(ada.get("/credit-notes?customer_id=1&campaign_id=1"), "amount") == "5.0000 0.0000"
+    expect column(ada.get("/credit-notes/2/lines"), "amount") == "-5 5"
+    expect column(ada.get("/credit-notes?customer_id=1&campaign_id=1"), "amount") == "5 0"
     for filter in ["customer_id=2", "campaign_id=2"] {
       expect ada.get("/credit-notes?{filter}").int_at("items.size") == 0
     }
@@ -529,11 +502,6 @@ fn issue_dispute(client: TestClient, invoice: Int) -> Reply {
   client.post("/invoices/{invoice}/disputes", "")
 }
 
-fn balance_of(client: TestClient, invoice: Int) -> Text {
-  balance = client.get("/invoices/{invoice}")
-  fields_of(balance, ["totals.billed", "totals.accepted", "totals.disputed", "raised"])
-}
-
 test "a charge is disputed once, and withdrawn if a late receipt justifies it" {
   with_campaign(ada => {
     _ = send_attempts(ada, ["m1,1,glo,a", "m2,1,glo,b"])
@@ -541,8 +509,8 @@ test "a charge is disputed once, and withdrawn if a late receipt justifies it" {
     _ = add_invoice(ada, 2, "G1")
     expect issue_dispute(ada, 1).text_at("code") == "nothing_to_issue"
     _ = send_lines(ada, 1, ["1,a,1,3", "2,b,1,3", "3,nobody,1,4"])
-    expect balance_of(ada, 1) == "10.0000 3.0000 7.0000 0.0000"
-    expect fields_of(issue_dispute(ada, 1), ["carrier_id", "lines", "amount"]) == "2 2 7.0000"
+    expect balance_of(ada) == "10 3 7 0"
+    expect fields_of(issue_dispute(ada, 1), "carrier_id lines amount") == "2 2 7"
     expect issue_dispute(ada, 1).text_at("code") == "nothing_to_issue"
 
     _ = send_receipts(ada, 2, ["b,1,delivered"])
@@ -550,9 +518,9 @@ test "a charge is disputed once, and withdrawn if a late receipt justifies it" {
     expect column(ada.get("/disputes/1/lines"), "reason") == "not_billable unknown_attempt"
     expect ada.get("/disputes/2/lines").json_at("items")
       == `[{"item":2,"reference":"b","billed":3.0000,"reason":null,"amount":-3.0000}]`
-    expect balance_of(ada, 1) == "10.0000 6.0000 4.0000 4.0000"
+    expect balance_of(ada) == "10 6 4 4"
 
-    expect column(ada.get("/disputes?carrier_id=2&invoice_id=1"), "amount") == "7.0000 -3.0000"
+    expect column(ada.get("/disputes?carrier_id=2&invoice_id=1"), "amount") == "7 -3"
     for filter in ["carrier_id=1", "invoice_id=2"] {
       expect ada.get("/disputes?{filter}").int_at("items.size") == 0
     }
@@ -564,20 +532,20 @@ test "a charge is disputed once, and withdrawn if a late receipt justifies it" {
 test "a carrier is told when only the reason for a dispute has changed" {
   with_two_campaigns(ada => {
     _ = send_lines(ada, 1, ["1,U1,1,2"])
-    expect issue_dispute(ada, 1).json_at("amount") == "2.0000"
+    expect fields_of(issue_dispute(ada, 1), "amount") == "2"
     _ = send_attempts(ada, ["u,1,bulk,U1"])
     _ = send_receipts(ada, 1, ["U1,1,failed"])
     notice = issue_dispute(ada, 1)
-    expect notice.status() == 201 and row_of(notice, "lines amount") == "1 0.0000"
-    expect ada.get("/invoices/1").json_at("raised") == "2.0000"
+    expect notice.status() == 201 and fields_of(notice, "lines amount") == "1 0"
+    expect fields_of(ada.get("/invoices/1"), "raised") == "2"
     expect issue_dispute(ada, 1).status() == 409
 
     _ = withdraw(admin(), ["u,1,bulk,U1"])
     expect issue_dispute(ada, 1).status() == 201
     for (id, line) in [
-      (1, "1 unknown_attempt 2.0000"),
-      (2, "1 not_billable 0.0000"),
-      (3, "1 unknown_attempt 0.0000"),
+      (1, "1 unknown_attempt 2"),
+      (2, "1 not_billable 0"),
+      (3, "1 unknown_attempt 0"),
     ] {
       expect rows_of(ada.get("/disputes/{id}/lines"), "item reason amount") == [line]
     }
@@ -622,16 +590,15 @@ test "a canceled invoice gives way to the one that replaces it" {
     _ = send_lines(ada, 1, ["1,a,1,9", "2,nobody,1,1"])
     _ = send_lines(ada, 2, ["1,a,1,2"])
     _ = issue_dispute(ada, 1)
-    expect reasons(ada, 2) == "already_billed"
-      and margin_of(ada) == "0.0000 2.0000 -2.0000 -11.0000"
+    expect reasons(ada, 2) == "already_billed" and margin_of(ada) == "0 2 -2 -11"
 
     for _ in 0..2 {
       expect ada.post("/invoices/1/cancel", "").json_at("is_canceled") == "true"
     }
 
-    expect reasons(ada, 2) == "null" and margin_of(ada) == "0.0000 2.0000 -2.0000 -2.0000"
-    expect balance_of(ada, 1) == "10.0000 0.0000 0.0000 8.0000"
-    expect issue_dispute(ada, 1).json_at("amount") == "-8.0000"
+    expect reasons(ada, 2) == "null" and margin_of(ada) == "0 2 -2 -2"
+    expect balance_of(ada) == "10 0 0 8"
+    expect fields_of(issue_dispute(ada, 1), "amount") == "-8"
     expect send_lines(ada, 1, ["3,a,1,2"]).text_at("code") == "invoice_canceled"
     expect add_invoice(ada, 1, "N1").status() == 201 and add_invoice(ada, 1, "N1").status() == 409
   })
@@ -647,7 +614,7 @@ test "a message shows the records that it was decided from" {
     expect shown.text_at("figures.outcome") == "pending" and shown.int_at("attempts.size") == 2
     expect shown.text_at("attempts.0.attempt.sent_at") == "2027-03-01T08:00:00.000Z"
     expect shown.text_at("attempts.0.receipts.0.status") == "failed"
-    expect fields_of(shown, ["attempts.0.invoice_lines", "attempts.1.receipts"]) == "[] []"
+    expect fields_of(shown, "attempts.0.invoice_lines attempts.1.receipts") == "[] []"
     expect shown.json_at("attempts.1.invoice_lines")
       == `[{"invoice_id":1,"item":7,"parts":1,"amount":3.0000,"disputed":3.0000,"reason":"not_billable",`
         + `"recovered":0.0000,"written_off":0.0000,"open":3.0000,"overcredited":0.0000}]`
@@ -689,22 +656,6 @@ fn withdraw(client: TestClient, rows: [Str], campaign: Int = 1) -> Reply {
   client.post("/campaigns/{campaign}/withdrawn-attempts", "{attempt_columns}\n{dated}", :text)
 }
 
-fn withdrew(withdrawn: Int, skipped: Int) -> Text {
-  json.object().put("withdrawn", withdrawn).put("skipped", skipped).finish()
-}
-
-fn unmatched_receipts(client: TestClient) -> List<Text> {
-  rows_of(client.get("/carriers/1/unmatched-receipts"), "reference status")
-}
-
-fn verdicts(client: TestClient) -> List<Text> {
-  rows_of(client.get("/invoices/1/lines"), "disputed reason")
-}
-
-fn note_lines(client: TestClient, note: Int) -> List<Text> {
-  rows_of(client.get("/credit-notes/{note}/lines"), model.note_fields)
-}
-
 test "a retry that went to the wrong campaign is withdrawn, and the customer pays once" {
   with_two_campaigns(ada => {
     retry = ["m,1,bulk,A2"]
@@ -719,14 +670,14 @@ test "a retry that went to the wrong campaign is withdrawn, and the customer pay
     expect first.status() == 200 and first.body == withdrew(1, 0)
     expect withdraw(admin(), retry, april).body == withdrew(0, 1)
     expect ada.get("/campaigns/{april}/messages").json_at("items") == "[]"
-    expect margin_of(ada, april) == "0.0000 0.0000 0.0000 0.0000"
+    expect margin_of(ada, campaign: april) == "0 0 0 0"
     expect unmatched_receipts(ada) == ["A2 delivered"]
-    expect verdicts(ada) == ["2.0000 unknown_attempt"]
+    expect verdicts(ada) == ["2 unknown_attempt"]
 
     expect send_attempts(ada, retry, march).body == counts(1, 0)
     expect outcomes(ada) == "delivered"
-    expect unmatched_receipts(ada).is_empty() and verdicts(ada) == ["0.0000 null"]
-    expect margin_of(ada, march) == "6.0000 2.0000 4.0000 4.0000"
+    expect unmatched_receipts(ada).is_empty() and verdicts(ada) == ["0 null"]
+    expect margin_of(ada) == "6 2 4 4"
     expect rows_of(ada.get("/campaigns/{april}/withdrawn-attempts"), "reference withdrawn_by")
       == ["A2 1"]
   })
@@ -736,7 +687,7 @@ test "a retry that went to the wrong campaign is withdrawn, and the customer pay
 fn refund_and_withdraw(ada: TestClient) {
   _ = send_attempts(ada, ["x,3,bulk,B1"], april)
   _ = send_receipts(ada, 1, ["B1,1,failed"])
-  expect issue_credit(ada, april).json_at("amount") == "18.0000"
+  expect fields_of(issue_credit(ada, april), "amount") == "18"
   expect withdraw(admin(), ["x,3,bulk,B1"], april).body == withdrew(1, 0)
 }
 
@@ -744,11 +695,10 @@ test "the next note takes back the refund on a message that's gone" {
   with_two_campaigns(ada => {
     refund_and_withdraw(ada)
     expect ada.get("/campaigns/{april}/messages/x").status() == 404
-    expect row_of(ada.get("/campaigns/{april}/margin"), "totals.credit_due credited")
-      == "0.0000 18.0000"
-    expect issue_credit(ada, april).json_at("amount") == "-18.0000"
-    expect note_lines(ada, 2) == ["x withdrawn -18.0000"]
-    expect note_lines(ada, 1) == ["x failed 18.0000"]
+    expect margin_of(ada, "totals.credit_due credited", april) == "0 18"
+    expect fields_of(issue_credit(ada, april), "amount") == "-18"
+    expect note_lines(ada, 2) == ["x withdrawn -18"]
+    expect note_lines(ada, 1) == ["x failed 18"]
     expect issue_credit(ada, april).status() == 409
   })
 }
@@ -757,11 +707,13 @@ test "the name of a message that's gone may be used again, with another number o
   with_two_campaigns(ada => {
     refund_and_withdraw(ada)
     expect send_attempts(ada, ["x,2,bulk,B2"], april).body == counts(1, 0)
-    expect row_of(ada.get("/campaigns/{april}/messages/x"), "parts figures.outcome figures.price")
-      == "2 pending 12.0000"
-    expect issue_credit(ada, april).json_at("amount") == "-6.0000"
-    expect note_lines(ada, 2) == ["x pending -6.0000"]
-    expect ada.get("/campaigns/{april}/margin").json_at("credited") == "12.0000"
+    expect fields_of(
+      ada.get("/campaigns/{april}/messages/x"),
+      "parts figures.outcome figures.price",
+    ) == "2 pending 12"
+    expect fields_of(issue_credit(ada, april), "amount") == "-6"
+    expect note_lines(ada, 2) == ["x pending -6"]
+    expect margin_of(ada, "credited", april) == "12"
   })
 }
 
@@ -779,7 +731,7 @@ test "a message is judged by the attempts that it has left, and only exact rows 
       "m,1,bulk,A2,2027-03-01T08:00:00Z",
     ])
     expect reply.body == withdrew(1, 2)
-    expect figures_of(ada) == ["m failed 6.0000 6.0000 0.0000 0.0000 0.0000"]
+    expect figures_of(ada) == ["m failed 6 6 0 0 0"]
     expect column(ada.get("/campaigns/{april}/messages"), "message") == "n"
   })
 }
@@ -940,11 +892,6 @@ test "whatever row an upload accepts is withdrawn by that row, and not by one a 
 
 // ## Files that are sent again after a withdrawal
 
-fn expect_withdrawn(refusal: Reply, line: Int) {
-  expect refusal.status() == 409 and refusal.text_at("code") == "attempt_withdrawn"
-  expect refusal.text_at("error").contains("line {line} ")
-}
-
 // Each row is "message,parts,route,reference", as for `send_attempts`.
 fn restore(client: TestClient, rows: [Str], campaign: Int = 1) -> Reply {
   dated = rows.map(row => "{row},2027-03-01T09:00:00+01:00\n").join("")
@@ -953,17 +900,13 @@ fn restore(client: TestClient, rows: [Str], campaign: Int = 1) -> Reply {
 
 const aprils_file: [Str; 2] = ["a,1,bulk,A", "b,1,bulk,B"]
 
-fn aprils_revenue(client: TestClient) -> Text {
-  amounts(client.get("/campaigns/{april}/margin"), "revenue")
-}
-
 // Both of April's messages are delivered, and then "a" is withdrawn.
 fn with_a_withdrawal(scene: fn(TestClient)) {
   with_two_campaigns(ada => {
     _ = send_attempts(ada, aprils_file, april)
     _ = send_receipts(ada, 1, ["A,1,delivered", "B,1,delivered"])
     expect withdraw(admin(), ["a,1,bulk,A"], april).body == withdrew(1, 0)
-    expect aprils_revenue(ada) == "6"
+    expect margin_of(ada, "revenue", april) == "6"
     scene(ada)
   })
 }
@@ -1008,9 +951,11 @@ test "a withdrawal from before an upgrade isn't undone after it" {
 test "only an admin restores a withdrawn attempt, and a corrected one needs no restoring" {
   with_a_withdrawal(ada => {
     withdrawals = "/campaigns/{april}/withdrawn-attempts"
-    expect restore(ada, aprils_file, april).status() == 403 and aprils_revenue(ada) == "6"
+    expect restore(ada, aprils_file, april).status() == 403
+      and margin_of(ada, "revenue", april) == "6"
     expect restore(admin(), aprils_file, april).body == counts(1, 1)
-    expect aprils_revenue(ada) == "12" and column(ada.get(withdrawals), "message") == "a"
+    expect margin_of(ada, "revenue", april) == "12"
+      and column(ada.get(withdrawals), "message") == "a"
     expect send_attempts(ada, aprils_file, april).body == counts(0, 2)
 
     expect withdraw(admin(), ["a,1,bulk,A"], april).body == withdrew(1, 0)
@@ -1055,7 +1000,7 @@ test "nothing but an admin's `restore=true` restores, and that overrides no othe
     _ = send_attempts(ada, ["a,1,bulk,A"], march)
     expect send_attempts(ada, aprils_file, april).text_at("code") == "reference_taken"
     expect restore(admin(), aprils_file, april).text_at("code") == "reference_taken"
-    expect aprils_revenue(ada) == "6"
+    expect margin_of(ada, "revenue", april) == "6"
   })
 }
 
@@ -1065,8 +1010,8 @@ const receipt_columns: Str = "reference,part,status,reported_at"
 
 // Message "s" has a delivery that's dated seven years before its attempt, and then a failure.
 fn expect_old_delivery_to_be_ignored(client: TestClient) {
-  expect figures_of(client) == ["s failed 6.0000 6.0000 0.0000 2.0000 0.0000"]
-  expect verdicts(client) == ["2.0000 not_billable"]
+  expect figures_of(client) == ["s failed 6 6 0 2 0"]
+  expect verdicts(client) == ["2 not_billable"]
   expect client.get("/campaigns/{march}/messages/s").json_at("attempts.0.receipts")
     == `[{"part":1,"status":"failed","reported_at":"2027-03-01T08:00:00.000Z"}]`
   expect unmatched_receipts(client) == ["S1 delivered"]
@@ -1139,26 +1084,6 @@ test "a stored delivery from years before its attempt stops counting at an upgra
 
 // ## Settling disputes
 
-// Shows some of a reply's amounts, without the zeros that end them.
-fn amounts(reply: Reply, fields: Str, prefix: Str = "") -> Text {
-  row_of(reply, fields, prefix).replace(".0000", "")
-}
-
-fn invoice_totals(client: TestClient, fields: Str) -> Text {
-  amounts(client.get("/invoices/1"), fields, "totals.")
-}
-
-fn march_report(client: TestClient, fields: Str) -> Text {
-  amounts(client.get("/campaigns/{march}/margin"), fields)
-}
-
-fn items_where(client: TestClient, filter: Str) -> Text {
-  column(client.get("/invoices/1/lines?{filter}"), "item")
-}
-
-const shares: Str = "recovered written_off open overcredited"
-const both_margins: Str = "margin margin_if_disputes_fail"
-
 // As an older build left them, when a dispute never ended.
 const rows_with_raised_disputes: Sql = """
   insert into customer values (1, 'Eko Bank');
@@ -1182,8 +1107,8 @@ const rows_with_raised_disputes: Sql = """
 test "all that was disputed before an upgrade is open after it" {
   test_db.run(main, database.Migrations.steps[..30], inserts: [rows_with_raised_disputes], () => {
     expect invoice_totals(admin(), "{shares} payable") == "0 0 12 0 2"
-    expect amounts(admin().get("/campaigns/{march}/messages/b"), "figures.open") == "4"
-    expect march_report(admin(), "totals.open cost {both_margins}") == "7 2 4 -3"
+    expect fields_of(admin().get("/campaigns/{march}/messages/b"), "figures.open") == "4"
+    expect margin_of(admin(), "totals.open cost {both_margins}") == "7 2 4 -3"
     expect items_where(admin(), "open=true") == "1 2 3 4"
   })
 }
@@ -1195,7 +1120,7 @@ fn with_raised_disputes(scene: fn(TestClient)) {
     _ = send_attempts(ada, ["a,1,bulk,A", "b,2,bulk,B", "c,1,bulk,C"])
     _ = send_receipts(ada, 1, ["A,1,delivered", "B,1,failed"])
     _ = send_lines(ada, 1, ["1,A,1,3", "2,B,2,4", "3,C,1,2", "4,X,1,5"])
-    expect amounts(issue_dispute(ada, 1), "amount") == "12"
+    expect fields_of(issue_dispute(ada, 1), "amount") == "12"
     scene(ada)
   })
 }
@@ -1205,17 +1130,13 @@ fn send_credits(client: TestClient, rows: [Str], invoice: Int = 1) -> Reply {
   upload(client, "/invoices/{invoice}/carrier-credits", "note,item,amount", rows)
 }
 
-fn item_shows(client: TestClient, item: Int, fields: Str) -> Text {
-  amounts(client.get("/invoices/1/lines"), fields, "items.{item - 1}.")
-}
-
 // Ada uploads a credit note for part of item 2, and for all of item 4.
 fn record_credit_note(ada: TestClient) {
   expect send_credits(ada, ["CN1,2,3", "CN1,4,5"]).body == counts(2, 0)
   expect send_credits(ada, ["CN1,2,3", "CN1,4,5"]).body == counts(0, 2)
   expect invoice_totals(ada, "recovered open payable") == "8 4 2"
   expect items_where(ada, "open=true") == "1 2 3"
-  expect march_report(ada, "totals.recovered totals.open {both_margins}") == "3 4 4 0"
+  expect margin_of(ada, "totals.recovered totals.open {both_margins}") == "3 4 4 0"
   expect issue_dispute(ada, 1).status() == 409
 }
 
@@ -1224,8 +1145,8 @@ test "a credit shows on its line and its message, and the lines can be listed by
     _ = send_lines(ada, 1, ["5,A,0,0"])
     record_credit_note(ada)
     page = ada.get("/campaigns/{march}/messages/b")
-    expect amounts(page, shares, "attempts.0.invoice_lines.0.") == "3 0 1 0"
-    expect amounts(page, "recovered written_off open", "figures.") == "3 0 1"
+    expect fields_of(page, shares, "attempts.0.invoice_lines.0.") == "3 0 1 0"
+    expect fields_of(page, "recovered written_off open", "figures.") == "3 0 1"
     for (filter, items) in [
       ("open=false", "4 5"),
       ("open=false&disputed=true", "4"),
@@ -1242,11 +1163,11 @@ test "a delivery after a credit leaves it overcredited, which lowers no cost" {
     _ = send_credits(ada, ["CN1,3,2"])
     _ = send_receipts(ada, 1, ["C,1,delivered"])
     expect item_shows(ada, 3, "recovered overcredited") == "0 2"
-    expect march_report(ada, "revenue cost {both_margins}") == "12 4 8 3"
+    expect margin_of(ada) == "12 4 8 3"
 
     _ = send_credits(ada, ["DN1,3,-2"])
     expect item_shows(ada, 3, "overcredited") == "0"
-    expect march_report(ada, "revenue cost {both_margins}") == "12 4 8 3"
+    expect margin_of(ada) == "12 4 8 3"
     expect ada.get("/invoices/1/carrier-credits").json_at("items")
       == `[{"note":"CN1","item":3,"amount":2.0000},{"note":"DN1","item":3,"amount":-2.0000}]`
   })
@@ -1314,20 +1235,20 @@ fn with_settled_disputes(scene: fn(TestClient)) {
     expect write_off(ada).status() == 403
     first = write_off(admin(), "?reason=wrong_price")
     expect first.status() == 201
-    expect amounts(first, "id invoice_id lines amount issued_by") == "1 1 1 1 1"
-    expect amounts(write_off(admin()), "id lines amount") == "2 2 3"
+    expect fields_of(first, "id invoice_id lines amount issued_by") == "1 1 1 1 1"
+    expect fields_of(write_off(admin()), "id lines amount") == "2 2 3"
     expect write_off(admin()).text_at("code") == "nothing_to_issue"
     scene(ada)
   })
 }
 
-const second_write_off: List<Text> = ["2 B not_billable 1.0000", "3 C not_billable 2.0000"]
+const second_write_off: List<Text> = ["2 B not_billable 1", "3 C not_billable 2"]
 
 test "credits and write-offs take a dispute from its notice to what's payable" {
   with_settled_disputes(ada => {
     expect written_off_lines(ada, 2) == second_write_off
     expect invoice_totals(ada, "accepted disputed {shares} payable") == "2 12 8 4 0 0 6"
-    expect march_report(ada, "cost {both_margins}") == "6 0 0"
+    expect margin_of(ada, "cost {both_margins}") == "6 0 0"
   })
 }
 
@@ -1336,10 +1257,10 @@ test "a delivery after a write-off isn't paid for twice, and leaves the write-of
     _ = send_receipts(ada, 1, ["C,1,delivered"])
     expect item_shows(ada, 3, "disputed written_off") == "0 0"
     expect invoice_totals(ada, "accepted written_off payable") == "4 2 6"
-    expect march_report(ada, "revenue cost margin") == "12 6 6"
+    expect margin_of(ada, "revenue cost margin") == "12 6 6"
     expect written_off_lines(ada, 2) == second_write_off
     expect issue_dispute(ada, 1).status() == 201
-    expect rows_of(ada.get("/disputes/2/lines"), "item amount") == ["3 -2.0000"]
+    expect rows_of(ada.get("/disputes/2/lines"), "item amount") == ["3 -2"]
 
     // The write-off counts again if the line is disputed again.
     _ = withdraw(admin(), ["c,1,bulk,C"])
@@ -1349,18 +1270,18 @@ test "a delivery after a write-off isn't paid for twice, and leaves the write-of
 
 test "a credit takes the place of a write-off, and an unmatched line's is in no margin" {
   with_raised_disputes(ada => {
-    expect amounts(write_off(admin()), "lines amount") == "4 12"
-    expect invoice_totals(ada, "payable") == "14" and march_report(ada, "cost margin") == "9 -3"
+    expect fields_of(write_off(admin()), "lines amount") == "4 12"
+    expect invoice_totals(ada, "payable") == "14" and margin_of(ada, "cost margin") == "9 -3"
 
     _ = send_credits(ada, ["CN1,2,3"])
     expect item_shows(ada, 2, "recovered written_off") == "3 1"
-    expect invoice_totals(ada, "payable") == "11" and march_report(ada, "margin") == "0"
+    expect invoice_totals(ada, "payable") == "11" and margin_of(ada, "margin") == "0"
 
     _ = send_attempts(ada, ["x,1,bulk,X"])
     _ = send_receipts(ada, 1, ["X,1,failed"])
-    expect march_report(ada, "cost margin") == "11 -5"
+    expect margin_of(ada, "cost margin") == "11 -5"
     _ = withdraw(admin(), ["x,1,bulk,X"])
-    expect march_report(ada, "margin") == "0"
+    expect margin_of(ada, "margin") == "0"
   })
 }
 
@@ -1370,9 +1291,9 @@ test "a dispute that grows after its write-off has to be raised before the rest 
     _ = withdraw(admin(), ["a,1,bulk,A"])
     expect item_shows(ada, 1, "disputed written_off open") == "3 1 2"
     expect write_off(admin()).status() == 409
-    expect amounts(issue_dispute(ada, 1), "amount") == "2"
+    expect fields_of(issue_dispute(ada, 1), "amount") == "2"
     expect write_off(admin()).status() == 201
-    expect written_off_lines(ada, 2) == ["1 A unknown_attempt 2.0000"]
+    expect written_off_lines(ada, 2) == ["1 A unknown_attempt 2"]
   })
 }
 
@@ -1385,7 +1306,7 @@ test "a write-off takes only the raised part of a dispute that has grown, less i
     _ = send_credits(ada, ["CN1,1,0.25"])
     for reason in ["unknown_attempt", "wrong_price"] { _ = write_off(admin(), "?reason={reason}") }
     expect written_off_lines(ada, 1) == ["1 A unknown_attempt 0.7500"]
-    expect written_off_lines(ada, 2) == ["4 X wrong_price 3.0000"]
+    expect written_off_lines(ada, 2) == ["4 X wrong_price 3"]
     expect item_shows(ada, 1, shares) == "0.2500 0.7500 2 0"
   })
 }
@@ -1394,13 +1315,13 @@ test "nothing on a canceled invoice is settled or payable, but what was recorded
   with_settled_disputes(ada => {
     _ = cancel_invoice(ada, 1)
     expect invoice_totals(ada, "{shares} payable") == "0 0 0 0 0"
-    expect march_report(ada, "totals.not_invoiced cost margin") == "2 2 4"
+    expect margin_of(ada, "totals.not_invoiced cost margin") == "2 2 4"
     refusal = send_credits(ada, ["CN2,3,1"])
     expect refusal.status() == 409 and refusal.text_at("code") == "invoice_canceled"
     expect write_off(admin()).text_at("code") == "nothing_to_issue"
     expect column(ada.get("/invoices/1/carrier-credits"), "item") == "2 4"
-    expect column(ada.get("/invoices/1/write-offs"), "amount") == "1.0000 3.0000"
-    expect amounts(issue_dispute(ada, 1), "amount") == "-12"
+    expect column(ada.get("/invoices/1/write-offs"), "amount") == "1 3"
+    expect fields_of(issue_dispute(ada, 1), "amount") == "-12"
   })
 }
 
@@ -1479,7 +1400,11 @@ fn report_at(client: TestClient, row: Str, time: Str) -> Reply {
 }
 
 fn outcome_and_credit(client: TestClient, message: Str, campaign: Int = march) -> Text {
-  amounts(client.get("/campaigns/{campaign}/messages/{message}"), "outcome credit_due", "figures.")
+  fields_of(
+    client.get("/campaigns/{campaign}/messages/{message}"),
+    "outcome credit_due",
+    "figures.",
+  )
 }
 
 // Message "a" is delivered and billed, and then reversed at 11:00.
@@ -1488,7 +1413,7 @@ fn with_reversed_delivery(scene: fn(TestClient)) {
     _ = send_attempts(ada, ["a,1,bulk,A"])
     _ = report_at(ada, "A,1,delivered", "09:01")
     _ = send_lines(ada, 1, ["1,A,1,2"])
-    expect march_report(ada, "margin") == "4"
+    expect margin_of(ada, "margin") == "4"
     expect report_at(ada, "A,1,reversed", "11:00").body == counts(1, 0)
     scene(ada)
   })
@@ -1500,10 +1425,10 @@ test "a delivery that's taken back is refunded and disputed, and is still shown"
     expect ada.get("/campaigns/{march}/messages/a").json_at("attempts.0.receipts")
       == `[{"part":1,"status":"delivered","reported_at":"2027-03-01T08:01:00.000Z"},`
         + `{"part":1,"status":"reversed","reported_at":"2027-03-01T10:00:00.000Z"}]`
-    expect verdicts(ada) == ["2.0000 not_billable"]
-    expect march_report(ada, "revenue cost {both_margins}") == "0 0 0 -2"
-    expect issue_credit(ada).status() == 201 and note_lines(ada, 1) == ["a failed 6.0000"]
-    expect amounts(issue_dispute(ada, 1), "amount") == "2"
+    expect verdicts(ada) == ["2 not_billable"]
+    expect margin_of(ada) == "0 0 0 -2"
+    expect issue_credit(ada).status() == 201 and note_lines(ada, 1) == ["a failed 6"]
+    expect fields_of(issue_dispute(ada, 1), "amount") == "2"
   })
 }
 
@@ -1511,24 +1436,22 @@ test "a delivery after a reversal counts, until another reversal takes it back" 
   with_reversed_delivery(ada => {
     expect issue_credit(ada).status() == 201 and issue_dispute(ada, 1).status() == 201
     _ = report_at(ada, "A,1,delivered", "12:00")
-    expect outcomes(ada) == "delivered" and march_report(ada, "margin") == "4"
-    expect amounts(issue_credit(ada), "amount") == "-6"
-    expect amounts(issue_dispute(ada, 1), "amount") == "-2"
+    expect outcomes(ada) == "delivered" and margin_of(ada, "margin") == "4"
+    expect fields_of(issue_credit(ada), "amount") == "-6"
+    expect fields_of(issue_dispute(ada, 1), "amount") == "-2"
 
-    before = march_report(ada, model.margin_fields)
+    before = margin_of(ada, model.margin_fields)
     expect report_at(ada, "A,1,failed", "13:00").body == counts(1, 0)
-    expect march_report(ada, model.margin_fields) == before and verdicts(ada) == ["0.0000 null"]
+    expect margin_of(ada, model.margin_fields) == before and verdicts(ada) == ["0 null"]
 
     _ = report_at(ada, "A,1,reversed", "14:00")
-    expect outcomes(ada) == "failed" and amounts(issue_credit(ada), "amount") == "6"
+    expect outcomes(ada) == "failed" and fields_of(issue_credit(ada), "amount") == "6"
   })
 }
 
 test "a reversal of one part fails a long message, and leaves the other part delivered" {
-  (rule, verdict, margin) = each(
-    ("delivered", "4.0000 not_billable", "0"),
-    ("delivered_parts", "2.0000 too_many_parts", "-2"),
-  )
+  (rule, verdict, margin) =
+    each(("delivered", "4 not_billable", "0"), ("delivered_parts", "2 too_many_parts", "-2"))
   with_two_campaigns(ada => {
     _ = admin().post("/carriers/1/routes", terms("long", rule, "2"))
     _ = send_attempts(ada, ["b,2,long,B"])
@@ -1536,7 +1459,7 @@ test "a reversal of one part fails a long message, and leaves the other part del
     _ = send_lines(ada, 1, ["1,B,2,4"])
     _ = report_at(ada, "B,2,reversed", "11:00")
     expect outcome_and_credit(ada, "b") == "failed 12"
-    expect verdicts(ada) == [verdict] and march_report(ada, "margin") == margin
+    expect verdicts(ada) == [verdict] and margin_of(ada, "margin") == margin
   })
 }
 
@@ -1547,8 +1470,8 @@ test "a message that arrived on another attempt is still delivered after a rever
     _ = send_lines(ada, 1, ["1,C1,1,2", "2,C2,1,2"])
     _ = report_at(ada, "C1,1,reversed", "11:00")
     expect outcomes(ada) == "delivered" and issue_credit(ada).status() == 409
-    expect verdicts(ada) == ["2.0000 not_billable", "0.0000 null"]
-    expect march_report(ada, "revenue cost margin") == "6 2 4"
+    expect verdicts(ada) == ["2 not_billable", "0 null"]
+    expect margin_of(ada, "revenue cost margin") == "6 2 4"
   })
 }
 
@@ -1584,14 +1507,14 @@ test "a line keeps its write-off when a reversal has it disputed for more, and f
     _ = send_attempts(ada, ["g,1,bulk,G"])
     _ = report_at(ada, "G,1,delivered", "09:01")
     _ = send_lines(ada, 1, ["1,G,1,3"])
-    expect amounts(issue_dispute(ada, 1), "amount") == "1"
-    expect amounts(write_off(admin()), "amount") == "1" and invoice_totals(ada, "payable") == "3"
+    expect fields_of(issue_dispute(ada, 1), "amount") == "1"
+    expect fields_of(write_off(admin()), "amount") == "1" and invoice_totals(ada, "payable") == "3"
 
     _ = report_at(ada, "G,1,reversed", "11:00")
     expect item_shows(ada, 1, "disputed reason written_off open") == "3 not_billable 1 2"
-    expect invoice_totals(ada, "payable") == "1" and march_report(ada, "cost margin") == "1 -1"
+    expect invoice_totals(ada, "payable") == "1" and margin_of(ada, "cost margin") == "1 -1"
     expect write_off(admin()).status() == 409
-    expect amounts(issue_dispute(ada, 1), "amount") == "2"
+    expect fields_of(issue_dispute(ada, 1), "amount") == "2"
   })
 }
 
@@ -1652,7 +1575,7 @@ test "a write-off with an option that it doesn't take gives up nothing" {
     _ = send_attempts(ada, ["a,1,bulk,A"])
     _ = send_receipts(ada, 1, ["A,1,delivered"])
     _ = send_lines(ada, 1, ["1,A,1,3", "2,X,1,1000"])
-    expect amounts(issue_dispute(ada, 1), "amount") == "1001"
+    expect fields_of(issue_dispute(ada, 1), "amount") == "1001"
     for query in [
       "?Reason=wrong_price",
       "?reasons=wrong_price",
@@ -1667,8 +1590,8 @@ test "a write-off with an option that it doesn't take gives up nothing" {
     expect admin().post(path, "reason=wrong_price", :form).status() == 400
     expect ada.get(path).json_at("items") == "[]" and invoice_totals(ada, "open") == "1001"
 
-    expect amounts(write_off(admin(), "?reason=wrong_price"), "amount remaining") == "1 0"
-    expect amounts(admin().post(path, `{}`), "amount") == "1000"
+    expect fields_of(write_off(admin(), "?reason=wrong_price"), "amount remaining") == "1 0"
+    expect fields_of(admin().post(path, `{}`), "amount") == "1000"
   })
 }
 
@@ -1687,8 +1610,8 @@ test "a note, a notice or a cancel with any option does nothing" {
 
     for path in ["/credit-notes", "/disputes"] { expect ada.get(path).json_at("items") == "[]" }
     expect ada.get("/invoices/1").json_at("invoice.is_canceled") == "false"
-    expect amounts(issue_credit(ada), "amount remaining") == "12 0"
-    expect amounts(issue_dispute(ada, 1), "amount remaining") == "2 0"
+    expect fields_of(issue_credit(ada), "amount remaining") == "12 0"
+    expect fields_of(issue_dispute(ada, 1), "amount remaining") == "2 0"
   })
 }
 
@@ -1741,7 +1664,7 @@ test "a final request changes nothing unless all of it is understood, wherever t
 
 test "a write-off's reason is heeded however it's escaped" {
   with_raised_disputes(_ => {
-    expect amounts(write_off(admin(), "?%72eason=wrong%5Fprice"), "amount") == "1"
+    expect fields_of(write_off(admin(), "?%72eason=wrong%5Fprice"), "amount") == "1"
   })
 }
 
@@ -1759,7 +1682,7 @@ test "notices and write-offs take the lowest items first, until none remain" {
     _ = send_lines(ada, 1, ["10,E,1,16", "2,B,1,2", "9,D,1,8", "1,A,1,1", "3,C,1,4"])
     for kind in ["disputes", "write-offs"] {
       for i, (size, items) in [("2 3 3", "1 2"), ("2 12 1", "3 9"), ("1 16 0", "10")] {
-        expect amounts(admin().post("/invoices/1/{kind}", ""), size_fields) == size
+        expect fields_of(admin().post("/invoices/1/{kind}", ""), size_fields) == size
         expect items_in(ada, kind, i + 1) == items
       }
 
@@ -1770,7 +1693,7 @@ test "notices and write-offs take the lowest items first, until none remain" {
 
     _ = cancel_invoice(ada, 1)
     for size in ["2 -3 3", "2 -12 1", "1 -16 0"] {
-      expect amounts(issue_dispute(ada, 1), size_fields) == size
+      expect fields_of(issue_dispute(ada, 1), size_fields) == size
     }
 
     expect_all_to_be_told()
@@ -1781,12 +1704,12 @@ test "notes take any messages, even those that are gone, until none remain" {
   with_two_campaigns(most_lines: 2, ada => {
     rows: List<Str> = ["a,1,bulk,A", "b,1,bulk,B", "c,1,bulk,C"]
     _ = send_attempts(ada, rows)
-    for size in ["2 12 1", "1 6 0"] { expect amounts(issue_credit(ada), size_fields) == size }
-    expect issue_credit(ada).status() == 409 and march_report(ada, "credited") == "18"
+    for size in ["2 12 1", "1 6 0"] { expect fields_of(issue_credit(ada), size_fields) == size }
+    expect issue_credit(ada).status() == 409 and margin_of(ada, "credited") == "18"
 
     _ = withdraw(admin(), rows[1..])
     _ = send_receipts(ada, 1, ["A,1,delivered"])
-    for size in ["2 -12 1", "1 -6 0"] { expect amounts(issue_credit(ada), size_fields) == size }
+    for size in ["2 -12 1", "1 -6 0"] { expect fields_of(issue_credit(ada), size_fields) == size }
     expect_all_to_be_told()
   })
 }
@@ -1796,17 +1719,17 @@ test "the next document goes by the records as they then are, and a repeated key
     keyed = ada.with_header("idempotency-key", "k")
     _ = send_lines(ada, 1, ["1,A,1,2", "2,B,1,2", "3,C,1,2", "4,D,1,2", "5,E,1,2"])
     for _ in 0..2 {
-      expect amounts(issue_dispute(keyed, 1), "id {size_fields}") == "1 2 4 3"
+      expect fields_of(issue_dispute(keyed, 1), "id {size_fields}") == "1 2 4 3"
     }
 
     // Item 1 has a new reason, and item 3 is no longer disputed.
     _ = send_attempts(ada, ["a,1,bulk,A", "c,1,bulk,C"])
     _ = send_receipts(ada, 1, ["C,1,delivered"])
-    expect amounts(issue_dispute(ada, 1), size_fields) == "2 2 1"
+    expect fields_of(issue_dispute(ada, 1), size_fields) == "2 2 1"
     expect items_in(ada, "disputes", 2) == "1 4"
 
     // Neither item 1, which has another reason, nor item 5, which isn't raised, is left out.
-    expect amounts(write_off(admin(), "?reason=unknown_attempt"), size_fields) == "2 4 0"
+    expect fields_of(write_off(admin(), "?reason=unknown_attempt"), size_fields) == "2 4 0"
     expect items_in(ada, "write-offs", 1) == "2 4"
   })
 }
@@ -1861,10 +1784,6 @@ fn draw_attempts(edit rng: random.Rng, most: Int, fits: fn(Try) -> Bool) -> List
   }
 
   drawn
-}
-
-fn expect_added(reply: Reply, added: Int, rows: Int) {
-  expect reply.body == counts(added, rows - added)
 }
 
 fn time_at(hour: Int) -> Moment { Moment.from_seconds(1_803_888_000) + 1h * hour }
@@ -2027,25 +1946,16 @@ fn send_random_credits(ada: TestClient, edit expected: Model, edit rng: random.R
   }
 }
 
-// Shows some fields of a reply as the model does.
-fn row_of(reply: Reply, fields: Str, prefix: Str = "") -> Text {
-  fields.words().map(field => reply.json_at("{prefix}{field}").replace(`"`, "")).join(" ")
-}
-
-fn rows_of(list: Reply, fields: Str) -> List<Text> {
-  List.filled_by(list.int_at("items.size"), i => row_of(list, fields, "items.{i}."))
-}
-
 fn compare_figures(ada: TestClient, expected: Model) {
   for id in campaign_ids {
     expect rows_of(ada.get("/campaigns/{id}/messages"), model.message_fields)
       == expected.messages(id)
-    expect row_of(ada.get("/campaigns/{id}/margin"), model.margin_fields) == expected.margin(id)
+    expect margin_of(ada, model.margin_fields, id) == expected.margin(id)
   }
 
   for id in invoice_ids {
     expect rows_of(ada.get("/invoices/{id}/lines"), model.line_fields) == expected.lines(id)
-    expect row_of(ada.get("/invoices/{id}"), model.balance_fields) == expected.balance(id)
+    expect fields_of(ada.get("/invoices/{id}"), model.balance_fields) == expected.balance(id)
   }
 }
 
@@ -2064,7 +1974,7 @@ fn compare_issued(reply: Reply, document: Document, most_lines: Int) -> Bool {
     return false
   }
 
-  expect row_of(reply, "lines amount") == "{document.lines.size} {naira([document.amount])}"
+  expect fields_of(reply, "lines amount") == "{document.lines.size} {naira([document.amount])}"
   expect reply.int_at("remaining") == document.remaining
   true
 }
@@ -2098,7 +2008,7 @@ fn settle(ada: TestClient, edit expected: Model, edit issued: Issued) -> Int {
     reply = issue_credit(ada, id)
     note = expected.issue_note(id, messages_in_note(ada, reply))
     if not compare_issued(reply, note, expected.most_lines) { continue }
-    expect row_of(reply, "campaign_id customer_id") == "{id} {customer_of(id)}"
+    expect fields_of(reply, "campaign_id customer_id") == "{id} {customer_of(id)}"
     issued.notes[reply.int_at("id")] = note
     remaining += reply.int_at("remaining")
   }
@@ -2106,7 +2016,7 @@ fn settle(ada: TestClient, edit expected: Model, edit issued: Issued) -> Int {
   for id in invoice_ids {
     (reply, notice) = (issue_dispute(ada, id), expected.issue_notice(id))
     if not compare_issued(reply, notice, expected.most_lines) { continue }
-    expect row_of(reply, "invoice_id carrier_id") == "{id} {carrier_of(id)}"
+    expect fields_of(reply, "invoice_id carrier_id") == "{id} {carrier_of(id)}"
     issued.notices[reply.int_at("id")] = notice
     remaining += reply.int_at("remaining")
   }
@@ -2201,16 +2111,13 @@ test "uploads that race all count" {
       .map(reply => reply.status())
     expect statuses.all(status => status == 200)
     expect outcomes(ada) == "delivered delivered"
-    expect margin_of(ada) == "15.0000 7.0000 8.0000 8.0000"
+    expect margin_of(ada) == "15 7 8 8"
   })
 }
 
 test "a reversal that races a delivery goes by their dates" {
   set_time_limit(5m)
-  (time, figures) = each(
-    ("09:01", "m1 failed 5.0000 5.0000 0.0000 0.0000 2.0000"),
-    ("12:00", "m1 delivered 5.0000 0.0000 0.0000 0.0000 2.0000"),
-  )
+  (time, figures) = each(("09:01", "m1 failed 5 5 0 0 2"), ("12:00", "m1 delivered 5 0 0 0 2"))
   with_campaign(ada => {
     _ = send_attempts(ada, ["m1,1,mtn,a"])
     (reversal, delivery) = race(ada, (client, i) => if i == 0 {
@@ -2278,17 +2185,9 @@ test "lines that race a cancel never count, whether or not they're saved" {
     })
 
     expect canceled.status() == 200
-    expect (sent.status(), balance_of(ada, 1)) is (200, "10.0000 0.0000 0.0000 0.0000")
-      | (409, "0.0000 0.0000 0.0000 0.0000")
-    expect figures_of(ada) == ["m1 pending 5.0000 5.0000 0.0000 0.0000 2.0000"]
+    expect (sent.status(), balance_of(ada)) is (200, "10 0 0 0") | (409, "0 0 0 0")
+    expect figures_of(ada) == ["m1 pending 5 5 0 0 2"]
   })
-}
-
-fn figures_of(client: TestClient) -> List<Text> {
-  rows_of(client.get("/campaigns/1/messages"), """
-    message figures.outcome
-    figures.price figures.credit_due figures.accepted figures.disputed figures.not_invoiced
-    """)
 }
 
 test "a notice that races a cancel is either refused, or withdrawn whole by the next" {
@@ -2304,9 +2203,8 @@ test "a notice that races a cancel is either refused, or withdrawn whole by the 
     })
 
     expect canceled.status() == 200 and issue_dispute(ada, 1).status() == notice.status()
-    expect (notice.status(), column(ada.get("/disputes"), "amount")) is (201, "8.0000 -8.0000")
-      | (409, "")
-    expect balance_of(ada, 1) == "10.0000 0.0000 0.0000 0.0000"
+    expect (notice.status(), column(ada.get("/disputes"), "amount")) is (201, "8 -8") | (409, "")
+    expect balance_of(ada) == "10 0 0 0"
   })
 }
 
@@ -2323,12 +2221,12 @@ test "a note that races an upload goes by all of that file or none of it" {
 
     expect note.status() == 201 and sent.status() == 200
     credited = column(ada.get("/credit-notes/{note.int_at("id")}/lines"), "outcome")
-    expect (note.json_at("amount"), credited, issue_credit(ada).status()) is (
-      "15.0000",
+    expect (fields_of(note, "amount"), credited, issue_credit(ada).status()) is (
+      "15",
       "pending pending pending",
       201,
-    ) | ("5.0000", "failed", 409)
-    expect ada.get("/campaigns/1/margin").json_at("credited") == "5.0000"
+    ) | ("5", "failed", 409)
+    expect margin_of(ada, "credited") == "5"
   })
 }
 
@@ -2344,7 +2242,7 @@ test "a retry that races the withdrawal of its message's only attempt is sold, a
     })
 
     expect withdrawal.status() == 200 and sent.status() == 200
-    expect figures_of(ada) == ["m1 pending 5.0000 5.0000 0.0000 0.0000 2.0000"]
+    expect figures_of(ada) == ["m1 pending 5 5 0 0 2"]
     expect issue_credit(ada).text_at("code") == "nothing_to_issue"
   })
 }
@@ -2399,15 +2297,15 @@ test "a note or a notice isn't dated before a withdrawal that it waited for, and
   with_two_campaigns(ada => {
     _ = send_attempts(ada, ["m,1,bulk,A"])
     _ = send_lines(ada, 1, ["1,A,1,2"])
-    expect amounts(issue_credit(ada), "amount") == "6"
+    expect fields_of(issue_credit(ada), "amount") == "6"
     (_, replies) = calls_during_an_upload(3, i => match i {
       0 => withdraw(admin(), ["m,1,bulk,A"])
       1 => issue_credit(ada)
       else => issue_dispute(ada, 1)
     })
 
-    expect note_lines(ada, 2) == ["m withdrawn -6.0000"]
-    expect rows_of(ada.get("/disputes/1/lines"), "reason amount") == ["unknown_attempt 2.0000"]
+    expect note_lines(ada, 2) == ["m withdrawn -6"]
+    expect rows_of(ada.get("/disputes/1/lines"), "reason amount") == ["unknown_attempt 2"]
     withdrawn_at = time_of(ada.get("/campaigns/1/withdrawn-attempts"), "items.0.withdrawn_at")
     for issued in replies[1..] { expect time_of(issued, "issued_at") >= withdrawn_at }
   })
@@ -2470,9 +2368,9 @@ test "a write-off that races a credit goes by all of that file or none of it" {
       send_credits(client, ["CN1,2,3", "CN1,4,5"])
     })
 
-    expect sent.status() == 200 and amounts(issued, "lines amount") is "4 12" | "3 4"
+    expect sent.status() == 200 and fields_of(issued, "lines amount") is "4 12" | "3 4"
     expect invoice_totals(ada, "{shares} payable") == "8 4 0 0 6"
-    expect march_report(ada, "cost {both_margins}") == "6 0 0"
+    expect margin_of(ada, "cost {both_margins}") == "6 0 0"
   })
 }
 
@@ -2504,7 +2402,7 @@ test "whatever fails, a file is saved whole or not at all, and a retry refunds o
     saved = count_of("select 1 from receipt")
     expect (saved, outcomes(ada)) is (0, "pending pending") | (2, "delivered failed")
     expect send_receipts(ada, 1, receipts).body == counts(2 - saved, saved)
-    expect fields_of(issue_credit(retrying), ["lines", "amount"]) == "1 5.0000"
+    expect fields_of(issue_credit(retrying), "lines amount") == "1 5"
     expect count_of("select 1 from credit_note") == 1 and count_of("select 1 from credit_line") == 1
   })
 }
@@ -2551,7 +2449,7 @@ test "whatever fails, attempts are saved with their messages and verdicts, or no
     expect fail_and_retry(ada, client => send_attempts(client, ["m1,1,mtn,a", "m2,2,mtn,b"]))
         .status()
       == 200
-    expect reasons(ada, 1) == "wrong_price" and margin_of(ada) == "0.0000 6.0000 -6.0000 -7.0000"
+    expect reasons(ada, 1) == "wrong_price" and margin_of(ada) == "0 6 -6 -7"
   })
 }
 
@@ -2563,7 +2461,7 @@ test "whatever fails, invoice lines are saved with their verdicts and costs, or 
     expect fail_and_retry(ada, client => send_lines(client, 1, ["1,a,1,1", "2,a,1,2"])).status()
       == 200
     expect reasons(ada, 1) == "null already_billed"
-    expect margin_of(ada) == "0.0000 1.0000 -1.0000 -3.0000"
+    expect margin_of(ada) == "0 1 -1 -3"
   })
 }
 
@@ -2573,7 +2471,7 @@ test "whatever fails, a notice is issued whole, and once" {
     _ = add_invoice(ada, 1, "N1")
     _ = send_lines(ada, 1, ["1,a,1,1", "2,b,1,2"])
     notice = fail_and_retry(ada, client => issue_dispute(client, 1))
-    expect row_of(notice, "lines amount") == "2 3.0000"
+    expect fields_of(notice, "lines amount") == "2 3"
     expect count_of("select 1 from dispute") == 1 and count_of("select 1 from dispute_line") == 2
   })
 }
@@ -2587,7 +2485,7 @@ test "whatever fails, a cancel frees its parts for the next invoice, or changes 
     _ = send_lines(ada, 2, ["1,a,1,2"])
     expect fail_and_retry(ada, client => cancel_invoice(client, 1)).status() == 200
     expect count_of("select 1 from invoice_line where disputed > 0") == 0
-    expect margin_of(ada) == "0.0000 2.0000 -2.0000 -2.0000"
+    expect margin_of(ada) == "0 2 -2 -2"
   })
 }
 
@@ -2600,7 +2498,7 @@ test "whatever fails, attempts are withdrawn with all that followed from them, o
     expect fail_and_retry(admin(), client => withdraw(client, ["m1,1,mtn,b", "m2,1,mtn,c"]))
         .status()
       == 200
-    expect figures_of(ada) == ["m1 pending 5.0000 5.0000 2.0000 0.0000 0.0000"]
+    expect figures_of(ada) == ["m1 pending 5 5 2 0 0"]
     expect reasons(ada, 1) == "null unknown_attempt"
     expect column(ada.get("/campaigns/1/withdrawn-attempts"), "reference") == "b c"
   })
@@ -2611,17 +2509,17 @@ test "whatever fails, credits are saved with all that they recover, or not at al
   with_raised_disputes(ada => {
     expect fail_and_retry(ada, client => send_credits(client, ["CN1,2,3", "CN1,4,5"])).status()
       == 200
-    expect invoice_totals(ada, shares) == "8 0 4 0" and march_report(ada, both_margins) == "4 0"
+    expect invoice_totals(ada, shares) == "8 0 4 0" and margin_of(ada, both_margins) == "4 0"
   })
 }
 
 test "whatever fails, a write-off is issued with its costs, and once" {
   set_time_limit(5m)
   with_raised_disputes(ada => {
-    expect amounts(fail_and_retry(admin(), client => write_off(client)), "lines amount") == "4 12"
+    expect fields_of(fail_and_retry(admin(), client => write_off(client)), "lines amount") == "4 12"
     expect count_of("select 1 from write_off") == 1
       and count_of("select 1 from write_off_line") == 4
-    expect invoice_totals(ada, shares) == "0 12 0 0" and march_report(ada, "cost") == "9"
+    expect invoice_totals(ada, shares) == "0 12 0 0" and margin_of(ada, "cost") == "9"
   })
 }
 
@@ -2685,18 +2583,16 @@ test "a new row counts, even after a whole batch of repeats" {
         match kind {
           :attempts => expect report.int_at("messages.pending") == n
           :receipts => expect report.int_at("messages.delivered") == n
-          :lines => expect report.json_at("totals.disputed") == "{n}.0000"
+          :lines => expect fields_of(report, "totals.disputed") == "{n}"
         }
       }
     }
 
     // Each message earns 5.00, and is billed at 4.00 on a route that costs 3.00.
     (total, fields) = (size + 2, "revenue totals.accepted totals.disputed totals.not_invoiced")
-    expect row_of(ada.get("/campaigns/1/margin"), fields)
-      == "{5 * total}.0000 {3 * total}.0000 {total}.0000 0.0000"
+    expect margin_of(ada, fields) == "{5 * total} {3 * total} {total} 0"
     expect cancel_invoice(ada, 1).status() == 200
-    expect row_of(ada.get("/campaigns/1/margin"), fields)
-      == "{5 * total}.0000 0.0000 0.0000 {3 * total}.0000"
+    expect margin_of(ada, fields) == "{5 * total} 0 0 {3 * total}"
   })
 }
 
@@ -2761,9 +2657,9 @@ test "credits and a write-off of more than one batch take effect whole, or not a
 
     // Item 1 is out of range until the second batch.
     expect send_credits(ada, ["CN0,1,-9"] + rows + ["CN2,1,9"]).body == counts(size + 2, 0)
-    expect march_report(ada, "totals.recovered totals.open") == "{size} {3 * size}"
-    expect amounts(write_off(admin()), "lines amount") == "{size} {3 * size}"
-    expect march_report(ada, "cost totals.open") == "{3 * size} 0"
+    expect margin_of(ada, "totals.recovered totals.open") == "{size} {3 * size}"
+    expect fields_of(write_off(admin()), "lines amount") == "{size} {3 * size}"
+    expect margin_of(ada, "cost totals.open") == "{3 * size} 0"
 
     // A new row counts, even after a whole batch of repeats.
     expect send_credits(ada, rows + ["CN3,{size},3"]).body == counts(1, size)

@@ -57,7 +57,8 @@ pub fn naira(amounts: [Int]) -> Text {
   amounts
     .map(amount => {
       sign = if amount < 0 { "-" } else { "" }
-      "{sign}{amount.abs() / 10_000}.{(amount.abs() % 10_000).zero_pad(4)}"
+      (whole, fraction) = (amount.abs() / 10_000, amount.abs() % 10_000)
+      if fraction == 0 { "{sign}{whole}" } else { "{sign}{whole}.{fraction.zero_pad(4)}" }
     })
     .join(" ")
 }
