@@ -18,6 +18,11 @@ import ./scenes/replies {
   invoice_totals, item_shows, items_where, margin_of, note_lines, outcomes, reasons, rows_of,
   shares, unmatched_receipts, verdicts, withdrew,
 }
+import ./scenes/requests {
+  add_invoice, attempt_columns, cancel_invoice, issue_note, issue_notice, named, receipt_columns,
+  restore, send_attempts, send_credits, send_lines, send_receipts, terms, upload, withdraw,
+  write_off,
+}
 import ./uploads
 
 with scenarios
@@ -51,8 +56,6 @@ fn add_operator(name: Str) -> TestClient {
   with_token(name, admin().post("/accounts/{id}/token", "").text_at("token"))
 }
 
-fn named(name: Str) -> Text { json.object().text("name", name).finish() }
-
 // ## Accounts, customers and carriers
 
 test "only admins hand out tokens, and a new token ends the last one" {
@@ -75,10 +78,6 @@ test "an admin adds a customer, once" {
     expect admin().post("/customers", named("Eko Bank")).text_at("code") == "name_taken"
     expect ada.get("/customers").json_at("items") == `[{"id":1,"name":"Eko Bank"}]`
   })
-}
-
-fn terms(name: Str, rule: Str, price: Str) -> Text {
-  `{"name":"` + name + `","rule":"` + rule + `","price_per_part":` + price + "}"
 }
 
 test "an admin records contracts and routes" {
@@ -123,19 +122,6 @@ fn with_campaign(scene: fn(TestClient)) {
     expect ada.post("/campaigns", `{"name":"March","contract_id":1}`).status() == 201
     scene(ada)
   })
-}
-
-fn upload(client: TestClient, path: Str, header: Str, rows: [Str]) -> Reply {
-  client.post(path, "{header}\n{rows.join("\n")}\n", :text)
-}
-
-// Each row is "message,parts,route,reference".
-fn send_attempts(client: TestClient, rows: [Str], campaign: Int = 1) -> Reply {
-  client.post(
-    "/campaigns/{campaign}/attempts",
-    "message,parts,route,reference,sent_at\n{rows.map(row => "{row},2027-03-01T09:00:00+01:00\n").join("")}",
-    :text,
-  )
 }
 
 fn count_of(query: Sql) -> Int { test_db.rows(query).size }
@@ -188,7 +174,7 @@ test "a file that has no header isn't taken for an empty one" {
 test "spaces around a column's name are trimmed, as they are around a cell" {
   gap = each(", ", " ,", ",\t")
   with_campaign(ada => {
-    header = "message,parts,route,reference,sent_at".replace(",", gap)
+    header = attempt_columns.replace(",", gap)
     row = "m1,1,mtn,a,2027-03-01T09:00:00Z".replace(",", gap)
     expect upload(ada, "/campaigns/1/attempts", header, [row]).body == counts(1, 0)
     expect upload(ada, "/campaigns/1/attempts", "{header},parts", ["{row},2"]).status() == 400
@@ -196,12 +182,6 @@ test "spaces around a column's name are trimmed, as they are around a cell" {
 }
 
 // ## Receipts
-
-// Each row is "reference,part,status".
-fn send_receipts(client: TestClient, carrier: Int, rows: [Str]) -> Reply {
-  dated = rows.map(row => "{row},2027-03-01T08:05:00Z\n").join("")
-  client.post("/carriers/{carrier}/receipts", "reference,part,status,reported_at\n{dated}", :text)
-}
 
 test "outcomes follow late and repeated receipts" {
   with_campaign(ada => {
@@ -251,15 +231,6 @@ test "a file with one bad receipt is refused whole" {
 
 // ## Invoices
 
-fn add_invoice(client: TestClient, carrier: Int, number: Str) -> Reply {
-  client.post("/carriers/{carrier}/invoices", json.object().text("number", number).finish())
-}
-
-// Each row is "item,reference,parts,amount".
-fn send_lines(client: TestClient, invoice: Int, rows: [Str]) -> Reply {
-  upload(client, "/invoices/{invoice}/lines", "item,reference,parts,amount", rows)
-}
-
 test "an invoice's number is its carrier's own" {
   with_campaign(ada => {
     expect add_invoice(ada, 1, "N1").status() == 201 and add_invoice(ada, 2, "N1").status() == 201
@@ -275,7 +246,7 @@ test "each invoice line is checked against its attempt" {
     _ = send_receipts(ada, 2, ["c,1,delivered", "d,1,delivered"])
     _ = add_invoice(ada, 2, "G1")
     lines = ["1,a,2,6", "2,b,2,6", "3,c,2,6", "4,d,1,3.25", "5,e,1,3", "6,a,1,3"]
-    expect send_lines(ada, 1, lines).body == counts(6, 0)
+    expect send_lines(ada, lines).body == counts(6, 0)
     expect reasons(ada, 1)
       == "null not_billable too_many_parts wrong_price unknown_attempt already_billed"
     expect column(ada.get("/invoices/1/lines?disputed=true"), "disputed") == "6 3 0.2500 3 3"
@@ -286,7 +257,7 @@ test "each invoice line is checked against its attempt" {
 test "a line is checked again when its attempt or its receipt comes late" {
   with_campaign(ada => {
     _ = add_invoice(ada, 2, "G1")
-    _ = send_lines(ada, 1, ["1,a,1,3"])
+    _ = send_lines(ada, ["1,a,1,3"])
     expect reasons(ada, 1) == "unknown_attempt"
     _ = send_attempts(ada, ["m1,1,glo,a"])
     expect reasons(ada, 1) == "not_billable"
@@ -299,7 +270,7 @@ test "of two invoices for one attempt the later is disputed, whichever lines cam
   with_campaign(ada => {
     _ = send_attempts(ada, ["m1,1,mtn,a"])
     for number in ["March", "April"] { _ = add_invoice(ada, 1, number) }
-    for invoice in each([1, 2], [2, 1]) { _ = send_lines(ada, invoice, ["1,a,1,2"]) }
+    for invoice in each([1, 2], [2, 1]) { _ = send_lines(ada, ["1,a,1,2"], invoice) }
     expect reasons(ada, 1) == "null" and reasons(ada, 2) == "already_billed"
   })
 }
@@ -311,7 +282,7 @@ test "a lost part that's listed at no charge doesn't put the delivered one in di
     _ = send_attempts(ada, ["m1,2,by part,a"])
     _ = send_receipts(ada, 1, ["a,1,failed", "a,2,delivered"])
     _ = add_invoice(ada, 1, "N1")
-    _ = send_lines(ada, 1, lines.map(line => line[..]))
+    _ = send_lines(ada, lines.map(line => line[..]))
     expect balance_of(ada) == "2 2 0 0"
     expect margin_of(ada) == "0 2 -2 -2"
   })
@@ -323,11 +294,11 @@ test "a delivered part is still owed when only the lost one has been listed, at 
     _ = send_attempts(ada, ["m1,2,by part,a"])
     _ = send_receipts(ada, 1, ["a,1,failed", "a,2,delivered"])
     _ = add_invoice(ada, 1, "N1")
-    _ = send_lines(ada, 1, ["1,a,1,0"])
+    _ = send_lines(ada, ["1,a,1,0"])
     expect margin_of(ada) == "0 2 -2 -2"
 
     // The carrier waives the delivered part too.
-    _ = send_lines(ada, 1, ["2,a,1,0"])
+    _ = send_lines(ada, ["2,a,1,0"])
     expect margin_of(ada) == "0 0 0 0"
   })
 }
@@ -358,11 +329,11 @@ test "invoice lines can be sent again, but not changed" {
   with_campaign(ada => {
     _ = send_attempts(ada, ["m1,1,mtn,a"])
     _ = add_invoice(ada, 1, "N1")
-    expect send_lines(ada, 1, ["1,a,1,2"]).body == counts(1, 0)
-    expect send_lines(ada, 1, ["1,a,1,2.00"]).body == counts(0, 1)
-    expect send_lines(ada, 1, ["2,b,1,2", "1,a,1,3"]).text_at("code") == "item_taken"
-    expect send_lines(ada, 1, ["2,b,1,-2"]).status() == 400
-    expect send_lines(ada, 2, ["2,b,1,2"]).status() == 404
+    expect send_lines(ada, ["1,a,1,2"]).body == counts(1, 0)
+    expect send_lines(ada, ["1,a,1,2.00"]).body == counts(0, 1)
+    expect send_lines(ada, ["2,b,1,2", "1,a,1,3"]).text_at("code") == "item_taken"
+    expect send_lines(ada, ["2,b,1,-2"]).status() == 400
+    expect send_lines(ada, ["2,b,1,2"], invoice: 2).status() == 404
     expect reasons(ada, 1) == "null"
   })
 }
@@ -383,7 +354,7 @@ test "a retried message earns once, and costs what each route's contract says" {
 
     // Glo takes 1.00 off m1, and bills m2, which it didn't deliver.
     _ = add_invoice(ada, 2, "G1")
-    _ = send_lines(ada, 1, ["1,b,2,5", "2,c,1,3"])
+    _ = send_lines(ada, ["1,b,2,5", "2,c,1,3"])
     expect margin_of(ada) == "10 11 -1 -4"
   })
 }
@@ -395,7 +366,7 @@ test "one invoice is shared out among the campaigns that it bills" {
     _ = send_attempts(ada, ["m1,3,mtn,b"], campaign: 2)
     _ = send_receipts(ada, 1, ["a,1,delivered"])
     _ = add_invoice(ada, 1, "N1")
-    _ = send_lines(ada, 1, ["1,a,1,2", "2,b,3,7", "3,nobody,1,2"])
+    _ = send_lines(ada, ["1,a,1,2", "2,b,3,7", "3,nobody,1,2"])
     expect column(ada.get("/margins"), "margin_if_disputes_fail") == "3 -7"
     next = ada.get("/margins?limit=1").text_at("next")
     expect column(ada.get("/margins?after={next}"), "campaign.name") == "April"
@@ -405,33 +376,29 @@ test "one invoice is shared out among the campaigns that it bills" {
 
 // ## Credit notes
 
-fn issue_credit(client: TestClient, campaign: Int = 1) -> Reply {
-  client.post("/campaigns/{campaign}/credit-notes", "")
-}
-
 test "a message is refunded once, however many routes failed" {
   with_campaign(ada => {
     _ = send_attempts(ada, ["m1,2,mtn,a", "m1,2,glo,a", "m2,1,mtn,b", "m3,1,mtn,c"])
     _ = send_receipts(ada, 1, ["a,1,failed", "b,1,delivered"])
     _ = send_receipts(ada, 2, ["a,2,failed"])
-    expect fields_of(issue_credit(ada), "customer_id lines amount issued_by") == "1 2 15 2"
+    expect fields_of(issue_note(ada), "customer_id lines amount issued_by") == "1 2 15 2"
     expect ada.get("/credit-notes/1/lines").json_at("items.0")
       == `{"message":"m1","outcome":"failed","amount":10.0000}`
 
     _ = send_attempts(ada, ["m1,2,mtn,again"])
-    expect issue_credit(ada).text_at("code") == "nothing_to_issue"
+    expect issue_note(ada).text_at("code") == "nothing_to_issue"
     expect margin_of(ada, "credited") == "15"
-    expect issue_credit(ada, 2).status() == 404 and ada.get("/credit-notes/2/lines").status() == 404
+    expect issue_note(ada, 2).status() == 404 and ada.get("/credit-notes/2/lines").status() == 404
   })
 }
 
 test "a late delivery takes its refund back, even in a note that comes to zero" {
   with_campaign(ada => {
     _ = send_attempts(ada, ["m1,1,mtn,a"])
-    _ = issue_credit(ada)
+    _ = issue_note(ada)
     _ = send_receipts(ada, 1, ["a,1,delivered"])
     _ = send_attempts(ada, ["m2,1,mtn,b"])
-    expect issue_credit(ada).status() == 201
+    expect issue_note(ada).status() == 201
     expect column(ada.get("/credit-notes/2/lines"), "amount") == "-5 5"
     expect column(ada.get("/credit-notes?customer_id=1&campaign_id=1"), "amount") == "5 0"
     for filter in ["customer_id=2", "campaign_id=2"] {
@@ -445,13 +412,13 @@ test "an idempotency key belongs to one operator and one request" {
     keyed = ada.with_header("idempotency-key", "k")
     _ = send_attempts(ada, ["m1,1,mtn,a"])
     _ = add_invoice(ada, 1, "N1")
-    first = issue_credit(keyed)
+    first = issue_note(keyed)
     _ = send_attempts(ada, ["m2,1,mtn,b"])
-    again = issue_credit(keyed)
+    again = issue_note(keyed)
     expect again.status() == 201 and again.body == first.body
-    expect cancel_invoice(keyed, 1).text_at("code") == "key_reused"
-    expect issue_credit(admin().with_header("idempotency-key", "k")).int_at("id") == 2
-    expect issue_credit(ada.with_header("idempotency-key", " ")).text_at("code") == "odd_key"
+    expect cancel_invoice(keyed).text_at("code") == "key_reused"
+    expect issue_note(admin().with_header("idempotency-key", "k")).int_at("id") == 2
+    expect issue_note(ada.with_header("idempotency-key", " ")).text_at("code") == "odd_key"
   })
 }
 
@@ -477,9 +444,9 @@ fn forged_note(lines: Int, total: Int, amount: Int) -> sql.Statement {
 test "the database itself refuses a second refund, and a note that changes or doesn't add up" {
   with_campaign(ada => {
     _ = send_attempts(ada, ["m1,1,mtn,a"])
-    _ = issue_credit(ada)
+    _ = issue_note(ada)
     _ = send_attempts(ada, ["m2,1,mtn,b"])
-    _ = issue_credit(ada)
+    _ = issue_note(ada)
     expect not is_allowed("insert into credit_line values (1, 2, 'failed', 5)")
     expect not is_allowed("insert into credit_line values (1, 2, 'delivered', -5)")
     expect not is_allowed("update credit_line set amount = 10")
@@ -498,23 +465,19 @@ test "the database itself refuses a second refund, and a note that changes or do
 
 // ## Disputes
 
-fn issue_dispute(client: TestClient, invoice: Int) -> Reply {
-  client.post("/invoices/{invoice}/disputes", "")
-}
-
 test "a charge is disputed once, and withdrawn if a late receipt justifies it" {
   with_campaign(ada => {
     _ = send_attempts(ada, ["m1,1,glo,a", "m2,1,glo,b"])
     _ = send_receipts(ada, 2, ["a,1,delivered"])
     _ = add_invoice(ada, 2, "G1")
-    expect issue_dispute(ada, 1).text_at("code") == "nothing_to_issue"
-    _ = send_lines(ada, 1, ["1,a,1,3", "2,b,1,3", "3,nobody,1,4"])
+    expect issue_notice(ada).text_at("code") == "nothing_to_issue"
+    _ = send_lines(ada, ["1,a,1,3", "2,b,1,3", "3,nobody,1,4"])
     expect balance_of(ada) == "10 3 7 0"
-    expect fields_of(issue_dispute(ada, 1), "carrier_id lines amount") == "2 2 7"
-    expect issue_dispute(ada, 1).text_at("code") == "nothing_to_issue"
+    expect fields_of(issue_notice(ada), "carrier_id lines amount") == "2 2 7"
+    expect issue_notice(ada).text_at("code") == "nothing_to_issue"
 
     _ = send_receipts(ada, 2, ["b,1,delivered"])
-    expect issue_dispute(ada, 1).status() == 201
+    expect issue_notice(ada).status() == 201
     expect column(ada.get("/disputes/1/lines"), "reason") == "not_billable unknown_attempt"
     expect ada.get("/disputes/2/lines").json_at("items")
       == `[{"item":2,"reference":"b","billed":3.0000,"reason":null,"amount":-3.0000}]`
@@ -525,23 +488,23 @@ test "a charge is disputed once, and withdrawn if a late receipt justifies it" {
       expect ada.get("/disputes?{filter}").int_at("items.size") == 0
     }
 
-    expect issue_dispute(ada, 2).status() == 404 and ada.get("/disputes/3/lines").status() == 404
+    expect issue_notice(ada, 2).status() == 404 and ada.get("/disputes/3/lines").status() == 404
   })
 }
 
 test "a carrier is told when only the reason for a dispute has changed" {
   with_two_campaigns(ada => {
-    _ = send_lines(ada, 1, ["1,U1,1,2"])
-    expect fields_of(issue_dispute(ada, 1), "amount") == "2"
+    _ = send_lines(ada, ["1,U1,1,2"])
+    expect fields_of(issue_notice(ada), "amount") == "2"
     _ = send_attempts(ada, ["u,1,bulk,U1"])
     _ = send_receipts(ada, 1, ["U1,1,failed"])
-    notice = issue_dispute(ada, 1)
+    notice = issue_notice(ada)
     expect notice.status() == 201 and fields_of(notice, "lines amount") == "1 0"
     expect fields_of(ada.get("/invoices/1"), "raised") == "2"
-    expect issue_dispute(ada, 1).status() == 409
+    expect issue_notice(ada).status() == 409
 
     _ = withdraw(admin(), ["u,1,bulk,U1"])
-    expect issue_dispute(ada, 1).status() == 201
+    expect issue_notice(ada).status() == 201
     for (id, line) in [
       (1, "1 unknown_attempt 2"),
       (2, "1 not_billable 0"),
@@ -565,12 +528,12 @@ fn forged_notice(lines: Int, total: Int, amount: Int, invoice: Int = 1) -> sql.S
 test "the database itself refuses a notice that raises the wrong amount, changes or doesn't add up" {
   with_campaign(ada => {
     for number in ["N1", "N2"] { _ = add_invoice(ada, 1, number) }
-    _ = send_lines(ada, 1, ["1,a,1,5"])
-    _ = issue_dispute(ada, 1)
+    _ = send_lines(ada, ["1,a,1,5"])
+    _ = issue_notice(ada)
 
     // Of the 5.00 that was raised, 3.00 is still disputed. Nothing has been raised on item 2.
     _ = send_attempts(ada, ["m1,1,mtn,a"])
-    _ = send_lines(ada, 1, ["2,nobody,1,4"])
+    _ = send_lines(ada, ["2,nobody,1,4"])
     expect not is_allowed("insert into dispute_line values (1, 2, 1, 'unknown_attempt', 4)")
     expect not is_allowed("update dispute_line set reason = 'wrong_price'")
     expect not is_allowed("update dispute set issued_by = 1")
@@ -587,9 +550,9 @@ test "a canceled invoice gives way to the one that replaces it" {
   with_campaign(ada => {
     _ = send_attempts(ada, ["m1,1,mtn,a"])
     for number in ["N1", "N1 corrected"] { _ = add_invoice(ada, 1, number) }
-    _ = send_lines(ada, 1, ["1,a,1,9", "2,nobody,1,1"])
-    _ = send_lines(ada, 2, ["1,a,1,2"])
-    _ = issue_dispute(ada, 1)
+    _ = send_lines(ada, ["1,a,1,9", "2,nobody,1,1"])
+    _ = send_lines(ada, ["1,a,1,2"], invoice: 2)
+    _ = issue_notice(ada)
     expect reasons(ada, 2) == "already_billed" and margin_of(ada) == "0 2 -2 -11"
 
     for _ in 0..2 {
@@ -598,8 +561,8 @@ test "a canceled invoice gives way to the one that replaces it" {
 
     expect reasons(ada, 2) == "null" and margin_of(ada) == "0 2 -2 -2"
     expect balance_of(ada) == "10 0 0 8"
-    expect fields_of(issue_dispute(ada, 1), "amount") == "-8"
-    expect send_lines(ada, 1, ["3,a,1,2"]).text_at("code") == "invoice_canceled"
+    expect fields_of(issue_notice(ada), "amount") == "-8"
+    expect send_lines(ada, ["3,a,1,2"]).text_at("code") == "invoice_canceled"
     expect add_invoice(ada, 1, "N1").status() == 201 and add_invoice(ada, 1, "N1").status() == 409
   })
 }
@@ -609,7 +572,7 @@ test "a message shows the records that it was decided from" {
     _ = send_attempts(ada, ["a/1,1,mtn,a", "a/1,1,glo,a", "other,1,glo,b"])
     _ = send_receipts(ada, 1, ["a,1,failed"])
     _ = add_invoice(ada, 2, "G1")
-    _ = send_lines(ada, 1, ["7,a,1,3", "8,b,1,3"])
+    _ = send_lines(ada, ["7,a,1,3", "8,b,1,3"])
     shown = ada.get("/campaigns/1/messages/a%2F1")
     expect shown.text_at("figures.outcome") == "pending" and shown.int_at("attempts.size") == 2
     expect shown.text_at("attempts.0.attempt.sent_at") == "2027-03-01T08:00:00.000Z"
@@ -648,21 +611,13 @@ fn with_two_campaigns(most_lines: Int? = none, scene: fn(TestClient)) {
   })
 }
 
-const attempt_columns: Str = "message,parts,route,reference,sent_at"
-
-// Each row is "message,parts,route,reference", at the time that `send_attempts` gives it.
-fn withdraw(client: TestClient, rows: [Str], campaign: Int = 1) -> Reply {
-  dated = rows.map(row => "{row},2027-03-01T09:00:00+01:00\n").join("")
-  client.post("/campaigns/{campaign}/withdrawn-attempts", "{attempt_columns}\n{dated}", :text)
-}
-
 test "a retry that went to the wrong campaign is withdrawn, and the customer pays once" {
   with_two_campaigns(ada => {
     retry = ["m,1,bulk,A2"]
     _ = send_attempts(ada, ["m,1,bulk,A1"], march)
     _ = send_attempts(ada, retry, april)
     _ = send_receipts(ada, 1, ["A1,1,failed", "A2,1,delivered"])
-    _ = send_lines(ada, 1, ["1,A2,1,2"])
+    _ = send_lines(ada, ["1,A2,1,2"])
     expect send_attempts(ada, retry, march).text_at("code") == "reference_taken"
 
     expect withdraw(ada, retry, april).status() == 403
@@ -687,7 +642,7 @@ test "a retry that went to the wrong campaign is withdrawn, and the customer pay
 fn refund_and_withdraw(ada: TestClient) {
   _ = send_attempts(ada, ["x,3,bulk,B1"], april)
   _ = send_receipts(ada, 1, ["B1,1,failed"])
-  expect fields_of(issue_credit(ada, april), "amount") == "18"
+  expect fields_of(issue_note(ada, april), "amount") == "18"
   expect withdraw(admin(), ["x,3,bulk,B1"], april).body == withdrew(1, 0)
 }
 
@@ -696,10 +651,10 @@ test "the next note takes back the refund on a message that's gone" {
     refund_and_withdraw(ada)
     expect ada.get("/campaigns/{april}/messages/x").status() == 404
     expect margin_of(ada, "totals.credit_due credited", april) == "0 18"
-    expect fields_of(issue_credit(ada, april), "amount") == "-18"
+    expect fields_of(issue_note(ada, april), "amount") == "-18"
     expect note_lines(ada, 2) == ["x withdrawn -18"]
     expect note_lines(ada, 1) == ["x failed 18"]
-    expect issue_credit(ada, april).status() == 409
+    expect issue_note(ada, april).status() == 409
   })
 }
 
@@ -711,7 +666,7 @@ test "the name of a message that's gone may be used again, with another number o
       ada.get("/campaigns/{april}/messages/x"),
       "parts figures.outcome figures.price",
     ) == "2 pending 12"
-    expect fields_of(issue_credit(ada, april), "amount") == "-6"
+    expect fields_of(issue_note(ada, april), "amount") == "-6"
     expect note_lines(ada, 2) == ["x pending -6"]
     expect margin_of(ada, "credited", april) == "12"
   })
@@ -892,12 +847,6 @@ test "whatever row an upload accepts is withdrawn by that row, and not by one a 
 
 // ## Files that are sent again after a withdrawal
 
-// Each row is "message,parts,route,reference", as for `send_attempts`.
-fn restore(client: TestClient, rows: [Str], campaign: Int = 1) -> Reply {
-  dated = rows.map(row => "{row},2027-03-01T09:00:00+01:00\n").join("")
-  client.post("/campaigns/{campaign}/attempts?restore=true", "{attempt_columns}\n{dated}", :text)
-}
-
 const aprils_file: [Str; 2] = ["a,1,bulk,A", "b,1,bulk,B"]
 
 // Both of April's messages are delivered, and then "a" is withdrawn.
@@ -1006,8 +955,6 @@ test "nothing but an admin's `restore=true` restores, and that overrides no othe
 
 // ## Receipts from before their attempt
 
-const receipt_columns: Str = "reference,part,status,reported_at"
-
 // Message "s" has a delivery that's dated seven years before its attempt, and then a failure.
 fn expect_old_delivery_to_be_ignored(client: TestClient) {
   expect figures_of(client) == ["s failed 6 6 0 2 0"]
@@ -1026,7 +973,7 @@ test "a delivery from years before its attempt doesn't make the customer pay" {
       "S1,1,failed,2027-03-01T09:00:00+01:00",
     ])
     if not is_attempt_first { _ = send_attempts(ada, ["s,1,bulk,S1"]) }
-    _ = send_lines(ada, 1, ["1,S1,1,2"])
+    _ = send_lines(ada, ["1,S1,1,2"])
     expect_old_delivery_to_be_ignored(ada)
   })
 }
@@ -1119,15 +1066,10 @@ fn with_raised_disputes(scene: fn(TestClient)) {
   with_two_campaigns(ada => {
     _ = send_attempts(ada, ["a,1,bulk,A", "b,2,bulk,B", "c,1,bulk,C"])
     _ = send_receipts(ada, 1, ["A,1,delivered", "B,1,failed"])
-    _ = send_lines(ada, 1, ["1,A,1,3", "2,B,2,4", "3,C,1,2", "4,X,1,5"])
-    expect fields_of(issue_dispute(ada, 1), "amount") == "12"
+    _ = send_lines(ada, ["1,A,1,3", "2,B,2,4", "3,C,1,2", "4,X,1,5"])
+    expect fields_of(issue_notice(ada), "amount") == "12"
     scene(ada)
   })
-}
-
-// Each row is "note,item,amount".
-fn send_credits(client: TestClient, rows: [Str], invoice: Int = 1) -> Reply {
-  upload(client, "/invoices/{invoice}/carrier-credits", "note,item,amount", rows)
 }
 
 // Ada uploads a credit note for part of item 2, and for all of item 4.
@@ -1137,12 +1079,12 @@ fn record_credit_note(ada: TestClient) {
   expect invoice_totals(ada, "recovered open payable") == "8 4 2"
   expect items_where(ada, "open=true") == "1 2 3"
   expect margin_of(ada, "totals.recovered totals.open {both_margins}") == "3 4 4 0"
-  expect issue_dispute(ada, 1).status() == 409
+  expect issue_notice(ada).status() == 409
 }
 
 test "a credit shows on its line and its message, and the lines can be listed by what's open" {
   with_raised_disputes(ada => {
-    _ = send_lines(ada, 1, ["5,A,0,0"])
+    _ = send_lines(ada, ["5,A,0,0"])
     record_credit_note(ada)
     page = ada.get("/campaigns/{march}/messages/b")
     expect fields_of(page, shares, "attempts.0.invoice_lines.0.") == "3 0 1 0"
@@ -1220,10 +1162,6 @@ test "credits are listed by item and then note, a page at a time" {
   })
 }
 
-fn write_off(client: TestClient, query: Str = "", invoice: Int = 1) -> Reply {
-  client.post("/invoices/{invoice}/write-offs{query}", "")
-}
-
 fn written_off_lines(client: TestClient, id: Int) -> List<Text> {
   rows_of(client.get("/write-offs/{id}/lines"), "item reference reason amount")
 }
@@ -1259,7 +1197,7 @@ test "a delivery after a write-off isn't paid for twice, and leaves the write-of
     expect invoice_totals(ada, "accepted written_off payable") == "4 2 6"
     expect margin_of(ada, "revenue cost margin") == "12 6 6"
     expect written_off_lines(ada, 2) == second_write_off
-    expect issue_dispute(ada, 1).status() == 201
+    expect issue_notice(ada).status() == 201
     expect rows_of(ada.get("/disputes/2/lines"), "item amount") == ["3 -2"]
 
     // The write-off counts again if the line is disputed again.
@@ -1291,7 +1229,7 @@ test "a dispute that grows after its write-off has to be raised before the rest 
     _ = withdraw(admin(), ["a,1,bulk,A"])
     expect item_shows(ada, 1, "disputed written_off open") == "3 1 2"
     expect write_off(admin()).status() == 409
-    expect fields_of(issue_dispute(ada, 1), "amount") == "2"
+    expect fields_of(issue_notice(ada), "amount") == "2"
     expect write_off(admin()).status() == 201
     expect written_off_lines(ada, 2) == ["1 A unknown_attempt 2"]
   })
@@ -1313,7 +1251,7 @@ test "a write-off takes only the raised part of a dispute that has grown, less i
 
 test "nothing on a canceled invoice is settled or payable, but what was recorded is still listed" {
   with_settled_disputes(ada => {
-    _ = cancel_invoice(ada, 1)
+    _ = cancel_invoice(ada)
     expect invoice_totals(ada, "{shares} payable") == "0 0 0 0 0"
     expect margin_of(ada, "totals.not_invoiced cost margin") == "2 2 4"
     refusal = send_credits(ada, ["CN2,3,1"])
@@ -1321,7 +1259,7 @@ test "nothing on a canceled invoice is settled or payable, but what was recorded
     expect write_off(admin()).text_at("code") == "nothing_to_issue"
     expect column(ada.get("/invoices/1/carrier-credits"), "item") == "2 4"
     expect column(ada.get("/invoices/1/write-offs"), "amount") == "1 3"
-    expect fields_of(issue_dispute(ada, 1), "amount") == "-12"
+    expect fields_of(issue_notice(ada), "amount") == "-12"
   })
 }
 
@@ -1364,7 +1302,7 @@ test "the database itself refuses a write-off that takes too much, changes or do
     _ = write_off(admin(), "?reason=wrong_price")
     _ = send_credits(ada, ["CN1,2,1"])
     _ = send_receipts(ada, 1, ["C,1,delivered"])
-    _ = send_lines(ada, 1, ["5,Y,1,1"])
+    _ = send_lines(ada, ["5,Y,1,1"])
     for (item, amount) in [(1, 1), (1, 0), (1, -1), (2, 4), (3, 2), (5, 1)] {
       expect not is_allowed(forged_write_off(item, amount, total: amount))
     }
@@ -1394,11 +1332,6 @@ test "the database itself refuses shares that are negative or don't add up to th
 
 // ## Deliveries that are taken back
 
-// Uploads one receipt, which is "reference,part,status", for a time on the day of the attempts.
-fn report_at(client: TestClient, row: Str, time: Str) -> Reply {
-  upload(client, "/carriers/1/receipts", receipt_columns, ["{row},2027-03-01T{time}:00+01:00"])
-}
-
 fn outcome_and_credit(client: TestClient, message: Str, campaign: Int = march) -> Text {
   fields_of(
     client.get("/campaigns/{campaign}/messages/{message}"),
@@ -1411,10 +1344,10 @@ fn outcome_and_credit(client: TestClient, message: Str, campaign: Int = march) -
 fn with_reversed_delivery(scene: fn(TestClient)) {
   with_two_campaigns(ada => {
     _ = send_attempts(ada, ["a,1,bulk,A"])
-    _ = report_at(ada, "A,1,delivered", "09:01")
-    _ = send_lines(ada, 1, ["1,A,1,2"])
+    _ = send_receipts(ada, 1, ["A,1,delivered"], at: "09:01")
+    _ = send_lines(ada, ["1,A,1,2"])
     expect margin_of(ada, "margin") == "4"
-    expect report_at(ada, "A,1,reversed", "11:00").body == counts(1, 0)
+    expect send_receipts(ada, 1, ["A,1,reversed"], at: "11:00").body == counts(1, 0)
     scene(ada)
   })
 }
@@ -1427,25 +1360,25 @@ test "a delivery that's taken back is refunded and disputed, and is still shown"
         + `{"part":1,"status":"reversed","reported_at":"2027-03-01T10:00:00.000Z"}]`
     expect verdicts(ada) == ["2 not_billable"]
     expect margin_of(ada) == "0 0 0 -2"
-    expect issue_credit(ada).status() == 201 and note_lines(ada, 1) == ["a failed 6"]
-    expect fields_of(issue_dispute(ada, 1), "amount") == "2"
+    expect issue_note(ada).status() == 201 and note_lines(ada, 1) == ["a failed 6"]
+    expect fields_of(issue_notice(ada), "amount") == "2"
   })
 }
 
 test "a delivery after a reversal counts, until another reversal takes it back" {
   with_reversed_delivery(ada => {
-    expect issue_credit(ada).status() == 201 and issue_dispute(ada, 1).status() == 201
-    _ = report_at(ada, "A,1,delivered", "12:00")
+    expect issue_note(ada).status() == 201 and issue_notice(ada).status() == 201
+    _ = send_receipts(ada, 1, ["A,1,delivered"], at: "12:00")
     expect outcomes(ada) == "delivered" and margin_of(ada, "margin") == "4"
-    expect fields_of(issue_credit(ada), "amount") == "-6"
-    expect fields_of(issue_dispute(ada, 1), "amount") == "-2"
+    expect fields_of(issue_note(ada), "amount") == "-6"
+    expect fields_of(issue_notice(ada), "amount") == "-2"
 
     before = margin_of(ada, model.margin_fields)
-    expect report_at(ada, "A,1,failed", "13:00").body == counts(1, 0)
+    expect send_receipts(ada, 1, ["A,1,failed"], at: "13:00").body == counts(1, 0)
     expect margin_of(ada, model.margin_fields) == before and verdicts(ada) == ["0 null"]
 
-    _ = report_at(ada, "A,1,reversed", "14:00")
-    expect outcomes(ada) == "failed" and fields_of(issue_credit(ada), "amount") == "6"
+    _ = send_receipts(ada, 1, ["A,1,reversed"], at: "14:00")
+    expect outcomes(ada) == "failed" and fields_of(issue_note(ada), "amount") == "6"
   })
 }
 
@@ -1455,9 +1388,12 @@ test "a reversal of one part fails a long message, and leaves the other part del
   with_two_campaigns(ada => {
     _ = admin().post("/carriers/1/routes", terms("long", rule, "2"))
     _ = send_attempts(ada, ["b,2,long,B"])
-    for part in 1..=2 { _ = report_at(ada, "B,{part},delivered", "09:01") }
-    _ = send_lines(ada, 1, ["1,B,2,4"])
-    _ = report_at(ada, "B,2,reversed", "11:00")
+    for part in 1..=2 {
+      _ = send_receipts(ada, 1, ["B,{part},delivered"], at: "09:01")
+    }
+
+    _ = send_lines(ada, ["1,B,2,4"])
+    _ = send_receipts(ada, 1, ["B,2,reversed"], at: "11:00")
     expect outcome_and_credit(ada, "b") == "failed 12"
     expect verdicts(ada) == [verdict] and margin_of(ada, "margin") == margin
   })
@@ -1466,10 +1402,13 @@ test "a reversal of one part fails a long message, and leaves the other part del
 test "a message that arrived on another attempt is still delivered after a reversal" {
   with_two_campaigns(ada => {
     _ = send_attempts(ada, ["c,1,bulk,C1", "c,1,bulk,C2"])
-    for reference in ["C1", "C2"] { _ = report_at(ada, "{reference},1,delivered", "09:01") }
-    _ = send_lines(ada, 1, ["1,C1,1,2", "2,C2,1,2"])
-    _ = report_at(ada, "C1,1,reversed", "11:00")
-    expect outcomes(ada) == "delivered" and issue_credit(ada).status() == 409
+    for reference in ["C1", "C2"] {
+      _ = send_receipts(ada, 1, ["{reference},1,delivered"], at: "09:01")
+    }
+
+    _ = send_lines(ada, ["1,C1,1,2", "2,C2,1,2"])
+    _ = send_receipts(ada, 1, ["C1,1,reversed"], at: "11:00")
+    expect outcomes(ada) == "delivered" and issue_note(ada).status() == 409
     expect verdicts(ada) == ["2 not_billable", "0 null"]
     expect margin_of(ada, "revenue cost margin") == "6 2 4"
   })
@@ -1481,15 +1420,15 @@ test "a reversal with no delivery to take back is a plain failure" {
     _ = admin().post("/customers/1/contracts", terms("other", rule, "6"))
     campaign = ada.post("/campaigns", `{"name":"March","contract_id":2}`).int_at("id")
     _ = send_attempts(ada, ["d,1,bulk,D"], campaign)
-    _ = report_at(ada, "D,1,reversed", "11:00")
+    _ = send_receipts(ada, 1, ["D,1,reversed"], at: "11:00")
     expect outcome_and_credit(ada, "d", campaign) == "failed {credit}"
   })
 }
 
 test "a reversal is unmatched until it has an attempt, or if it's dated too early" {
   with_two_campaigns(ada => {
-    _ = report_at(ada, "E,1,delivered", "09:01")
-    _ = report_at(ada, "E,1,reversed", "11:00")
+    _ = send_receipts(ada, 1, ["E,1,delivered"], at: "09:01")
+    _ = send_receipts(ada, 1, ["E,1,reversed"], at: "11:00")
     expect unmatched_receipts(ada) == ["E delivered", "E reversed"]
     _ = send_attempts(ada, ["e,1,bulk,E"])
     expect outcomes(ada) == "failed" and unmatched_receipts(ada).is_empty()
@@ -1505,16 +1444,16 @@ test "a reversal is unmatched until it has an attempt, or if it's dated too earl
 test "a line keeps its write-off when a reversal has it disputed for more, and for another reason" {
   with_two_campaigns(ada => {
     _ = send_attempts(ada, ["g,1,bulk,G"])
-    _ = report_at(ada, "G,1,delivered", "09:01")
-    _ = send_lines(ada, 1, ["1,G,1,3"])
-    expect fields_of(issue_dispute(ada, 1), "amount") == "1"
+    _ = send_receipts(ada, 1, ["G,1,delivered"], at: "09:01")
+    _ = send_lines(ada, ["1,G,1,3"])
+    expect fields_of(issue_notice(ada), "amount") == "1"
     expect fields_of(write_off(admin()), "amount") == "1" and invoice_totals(ada, "payable") == "3"
 
-    _ = report_at(ada, "G,1,reversed", "11:00")
+    _ = send_receipts(ada, 1, ["G,1,reversed"], at: "11:00")
     expect item_shows(ada, 1, "disputed reason written_off open") == "3 not_billable 1 2"
     expect invoice_totals(ada, "payable") == "1" and margin_of(ada, "cost margin") == "1 -1"
     expect write_off(admin()).status() == 409
-    expect fields_of(issue_dispute(ada, 1), "amount") == "2"
+    expect fields_of(issue_notice(ada), "amount") == "2"
   })
 }
 
@@ -1535,11 +1474,14 @@ test "deliveries and reversals go by their dates, in whatever order they're uplo
   with_two_campaigns(ada => {
     for n, order in orders_of(reports.size) {
       _ = send_attempts(ada, ["m{n},1,bulk,A{n}"])
-      for at in order { _ = report_at(ada, "A{n},1,{reports[at].0}", reports[at].1) }
+      for at in order {
+        _ = send_receipts(ada, 1, ["A{n},1,{reports[at].0}"], at: reports[at].1)
+      }
+
       expect outcome_and_credit(ada, "m{n}") == expected
 
       first = reports[order[0]]
-      expect report_at(ada, "A{n},1,{first.0}", first.1).body == counts(0, 1)
+      expect send_receipts(ada, 1, ["A{n},1,{first.0}"], at: first.1).body == counts(0, 1)
       expect outcome_and_credit(ada, "m{n}") == expected
     }
   })
@@ -1559,10 +1501,10 @@ test "a reversal that's dated too early takes back no delivery, and nor does ano
   with_two_campaigns(ada => {
     _ = admin().post("/carriers", named("Glo"))
     _ = send_attempts(ada, ["a,1,bulk,A"])
-    _ = report_at(ada, "A,1,delivered", "09:01")
+    _ = send_receipts(ada, 1, ["A,1,delivered"], at: "09:01")
     _ = upload(ada, "/carriers/1/receipts", receipt_columns, ["A,1,reversed,2027-02-28T07:59:59Z"])
     _ = upload(ada, "/carriers/2/receipts", receipt_columns, ["A,1,reversed,2027-03-01T10:00:00Z"])
-    _ = report_at(ada, "A,2,reversed", "11:00")
+    _ = send_receipts(ada, 1, ["A,2,reversed"], at: "11:00")
     expect outcomes(ada) == "delivered" and unmatched_receipts(ada) == ["A reversed", "A reversed"]
   })
 }
@@ -1574,8 +1516,8 @@ test "a write-off with an option that it doesn't take gives up nothing" {
     path = "/invoices/1/write-offs"
     _ = send_attempts(ada, ["a,1,bulk,A"])
     _ = send_receipts(ada, 1, ["A,1,delivered"])
-    _ = send_lines(ada, 1, ["1,A,1,3", "2,X,1,1000"])
-    expect fields_of(issue_dispute(ada, 1), "amount") == "1001"
+    _ = send_lines(ada, ["1,A,1,3", "2,X,1,1000"])
+    expect fields_of(issue_notice(ada), "amount") == "1001"
     for query in [
       "?Reason=wrong_price",
       "?reasons=wrong_price",
@@ -1598,7 +1540,7 @@ test "a write-off with an option that it doesn't take gives up nothing" {
 test "a note, a notice or a cancel with any option does nothing" {
   with_two_campaigns(ada => {
     _ = send_attempts(ada, ["a,1,bulk,A", "b,1,bulk,B"])
-    _ = send_lines(ada, 1, ["1,A,1,2"])
+    _ = send_lines(ada, ["1,A,1,2"])
     for (path, body) in [
       ("/campaigns/{march}/credit-notes?message=a", ""),
       ("/campaigns/{march}/credit-notes?dry_run=true", ""),
@@ -1610,8 +1552,8 @@ test "a note, a notice or a cancel with any option does nothing" {
 
     for path in ["/credit-notes", "/disputes"] { expect ada.get(path).json_at("items") == "[]" }
     expect ada.get("/invoices/1").json_at("invoice.is_canceled") == "false"
-    expect fields_of(issue_credit(ada), "amount remaining") == "12 0"
-    expect fields_of(issue_dispute(ada, 1), "amount remaining") == "2 0"
+    expect fields_of(issue_note(ada), "amount remaining") == "12 0"
+    expect fields_of(issue_notice(ada), "amount remaining") == "2 0"
   })
 }
 
@@ -1632,7 +1574,7 @@ test "a final request changes nothing unless all of it is understood, wherever t
   )
   var rng = random.new(1)
   with_raised_disputes(ada => {
-    _ = send_lines(ada, 1, ["5,Y,1,1"])  // Now each of them has something to do.
+    _ = send_lines(ada, ["5,Y,1,1"])  // Now each of them has something to do.
     (client, before) = (admin().with_header("idempotency-key", "k"), saved_rows())
     var requests = List<(Text, Text)>()
     for _ in 0..20 {
@@ -1679,7 +1621,7 @@ fn items_in(client: TestClient, kind: Str, id: Int) -> Text {
 
 test "notices and write-offs take the lowest items first, until none remain" {
   with_two_campaigns(most_lines: 2, ada => {
-    _ = send_lines(ada, 1, ["10,E,1,16", "2,B,1,2", "9,D,1,8", "1,A,1,1", "3,C,1,4"])
+    _ = send_lines(ada, ["10,E,1,16", "2,B,1,2", "9,D,1,8", "1,A,1,1", "3,C,1,4"])
     for kind in ["disputes", "write-offs"] {
       for i, (size, items) in [("2 3 3", "1 2"), ("2 12 1", "3 9"), ("1 16 0", "10")] {
         expect fields_of(admin().post("/invoices/1/{kind}", ""), size_fields) == size
@@ -1691,9 +1633,9 @@ test "notices and write-offs take the lowest items first, until none remain" {
 
     expect invoice_totals(ada, "payable open") == "31 0"
 
-    _ = cancel_invoice(ada, 1)
+    _ = cancel_invoice(ada)
     for size in ["2 -3 3", "2 -12 1", "1 -16 0"] {
-      expect fields_of(issue_dispute(ada, 1), size_fields) == size
+      expect fields_of(issue_notice(ada), size_fields) == size
     }
 
     expect_all_to_be_told()
@@ -1704,12 +1646,12 @@ test "notes take any messages, even those that are gone, until none remain" {
   with_two_campaigns(most_lines: 2, ada => {
     rows: List<Str> = ["a,1,bulk,A", "b,1,bulk,B", "c,1,bulk,C"]
     _ = send_attempts(ada, rows)
-    for size in ["2 12 1", "1 6 0"] { expect fields_of(issue_credit(ada), size_fields) == size }
-    expect issue_credit(ada).status() == 409 and margin_of(ada, "credited") == "18"
+    for size in ["2 12 1", "1 6 0"] { expect fields_of(issue_note(ada), size_fields) == size }
+    expect issue_note(ada).status() == 409 and margin_of(ada, "credited") == "18"
 
     _ = withdraw(admin(), rows[1..])
     _ = send_receipts(ada, 1, ["A,1,delivered"])
-    for size in ["2 -12 1", "1 -6 0"] { expect fields_of(issue_credit(ada), size_fields) == size }
+    for size in ["2 -12 1", "1 -6 0"] { expect fields_of(issue_note(ada), size_fields) == size }
     expect_all_to_be_told()
   })
 }
@@ -1717,15 +1659,15 @@ test "notes take any messages, even those that are gone, until none remain" {
 test "the next document goes by the records as they then are, and a repeated key issues none" {
   with_two_campaigns(most_lines: 2, ada => {
     keyed = ada.with_header("idempotency-key", "k")
-    _ = send_lines(ada, 1, ["1,A,1,2", "2,B,1,2", "3,C,1,2", "4,D,1,2", "5,E,1,2"])
+    _ = send_lines(ada, ["1,A,1,2", "2,B,1,2", "3,C,1,2", "4,D,1,2", "5,E,1,2"])
     for _ in 0..2 {
-      expect fields_of(issue_dispute(keyed, 1), "id {size_fields}") == "1 2 4 3"
+      expect fields_of(issue_notice(keyed), "id {size_fields}") == "1 2 4 3"
     }
 
     // Item 1 has a new reason, and item 3 is no longer disputed.
     _ = send_attempts(ada, ["a,1,bulk,A", "c,1,bulk,C"])
     _ = send_receipts(ada, 1, ["C,1,delivered"])
-    expect fields_of(issue_dispute(ada, 1), size_fields) == "2 2 1"
+    expect fields_of(issue_notice(ada), size_fields) == "2 2 1"
     expect items_in(ada, "disputes", 2) == "1 4"
 
     // Neither item 1, which has another reason, nor item 5, which isn't raised, is left out.
@@ -1901,7 +1843,7 @@ fn send_random_lines(ada: TestClient, edit expected: Model, edit rng: random.Rng
     "{bill.item},{tries[bill.attempt].reference},{bill.parts},{naira([bill.amount])}"
   })
 
-  reply = send_lines(ada, invoice, rows.map(row => row[..]))
+  reply = send_lines(ada, rows.map(row => row[..]), invoice)
   if expected.canceled.has(invoice) {
     expect reply.status() == 409
   } else {
@@ -2005,7 +1947,7 @@ fn messages_in_note(ada: TestClient, reply: Reply) -> List<Text> {
 fn settle(ada: TestClient, edit expected: Model, edit issued: Issued) -> Int {
   var remaining = 0
   for id in campaign_ids {
-    reply = issue_credit(ada, id)
+    reply = issue_note(ada, id)
     note = expected.issue_note(id, messages_in_note(ada, reply))
     if not compare_issued(reply, note, expected.most_lines) { continue }
     expect fields_of(reply, "campaign_id customer_id") == "{id} {customer_of(id)}"
@@ -2014,7 +1956,7 @@ fn settle(ada: TestClient, edit expected: Model, edit issued: Issued) -> Int {
   }
 
   for id in invoice_ids {
-    (reply, notice) = (issue_dispute(ada, id), expected.issue_notice(id))
+    (reply, notice) = (issue_notice(ada, id), expected.issue_notice(id))
     if not compare_issued(reply, notice, expected.most_lines) { continue }
     expect fields_of(reply, "invoice_id carrier_id") == "{id} {carrier_of(id)}"
     issued.notices[reply.int_at("id")] = notice
@@ -2106,7 +2048,7 @@ test "uploads that race all count" {
         1 => send_receipts(ada, 2, ["a,2,delivered"])
         2 => send_attempts(ada, ["m2,1,mtn,b"])
         3 => send_receipts(ada, 1, ["b,1,delivered"])
-        else => send_lines(ada, 1, ["1,a,2,5"])
+        else => send_lines(ada, ["1,a,2,5"])
       })
       .map(reply => reply.status())
     expect statuses.all(status => status == 200)
@@ -2121,9 +2063,9 @@ test "a reversal that races a delivery goes by their dates" {
   with_campaign(ada => {
     _ = send_attempts(ada, ["m1,1,mtn,a"])
     (reversal, delivery) = race(ada, (client, i) => if i == 0 {
-      report_at(client, "a,1,reversed", "11:00")
+      send_receipts(client, 1, ["a,1,reversed"], at: "11:00")
     } else {
-      report_at(client, "a,1,delivered", time)
+      send_receipts(client, 1, ["a,1,delivered"], at: time)
     })
 
     expect reversal.status() == 200 and delivery.status() == 200
@@ -2135,16 +2077,16 @@ test "when several operators settle at once, only one note and one notice are is
   with_campaign(ada => {
     _ = send_attempts(ada, ["m1,1,glo,a"])
     _ = add_invoice(ada, 2, "G1")
-    _ = send_lines(ada, 1, ["1,a,1,3"])
-    expect tasks.map_index(3, _ => issue_credit(ada).status()).sorted() == [201, 409, 409]
-    expect tasks.map_index(3, _ => issue_dispute(ada, 1).status()).sorted() == [201, 409, 409]
+    _ = send_lines(ada, ["1,a,1,3"])
+    expect tasks.map_index(3, _ => issue_note(ada).status()).sorted() == [201, 409, 409]
+    expect tasks.map_index(3, _ => issue_notice(ada).status()).sorted() == [201, 409, 409]
   })
 }
 
 test "when several operators ask at once for more lines than fit, each line is issued once" {
   with_two_campaigns(most_lines: 2, ada => {
     _ = send_attempts(ada, ["a,1,bulk,A", "b,1,bulk,B", "c,1,bulk,C", "d,1,bulk,D", "e,1,bulk,E"])
-    _ = send_lines(ada, 1, ["1,A,1,2", "2,B,1,2", "3,C,1,2", "4,D,1,2", "5,E,1,2"])
+    _ = send_lines(ada, ["1,A,1,2", "2,B,1,2", "3,C,1,2", "4,D,1,2", "5,E,1,2"])
     for path in ["/campaigns/1/credit-notes", "/invoices/1/disputes", "/invoices/1/write-offs"] {
       expect tasks.map_index(3, _ => admin().post(path, "").int_at("remaining")).sorted()
         == [0, 1, 3]
@@ -2167,21 +2109,13 @@ fn race(ada: TestClient, call: concurrent fn(TestClient, Int) -> Reply) -> (Repl
   (replies[0], replies[1])
 }
 
-fn cancel_invoice(client: TestClient, invoice: Int) -> Reply {
-  client.post("/invoices/{invoice}/cancel", "")
-}
-
 test "lines that race a cancel never count, whether or not they're saved" {
   set_time_limit(5m)
   with_campaign(ada => {
     _ = send_attempts(ada, ["m1,1,mtn,a"])
     _ = add_invoice(ada, 1, "N1")
     (canceled, sent) = race(ada, (client, i) => {
-      if i == 0 {
-        cancel_invoice(client, 1)
-      } else {
-        send_lines(client, 1, ["1,a,1,9", "2,nobody,1,1"])
-      }
+      if i == 0 { cancel_invoice(client) } else { send_lines(client, ["1,a,1,9", "2,nobody,1,1"]) }
     })
 
     expect canceled.status() == 200
@@ -2195,14 +2129,11 @@ test "a notice that races a cancel is either refused, or withdrawn whole by the 
   with_campaign(ada => {
     _ = send_attempts(ada, ["m1,1,mtn,a"])
     _ = add_invoice(ada, 1, "N1")
-    _ = send_lines(ada, 1, ["1,a,1,9", "2,nobody,1,1"])
-    (canceled, notice) = race(ada, (client, i) => if i == 0 {
-      cancel_invoice(client, 1)
-    } else {
-      issue_dispute(client, 1)
-    })
+    _ = send_lines(ada, ["1,a,1,9", "2,nobody,1,1"])
+    (canceled, notice) =
+      race(ada, (client, i) => if i == 0 { cancel_invoice(client) } else { issue_notice(client) })
 
-    expect canceled.status() == 200 and issue_dispute(ada, 1).status() == notice.status()
+    expect canceled.status() == 200 and issue_notice(ada).status() == notice.status()
     expect (notice.status(), column(ada.get("/disputes"), "amount")) is (201, "8 -8") | (409, "")
     expect balance_of(ada) == "10 0 0 0"
   })
@@ -2214,14 +2145,14 @@ test "a note that races an upload goes by all of that file or none of it" {
     _ = send_attempts(ada, ["m1,1,mtn,a", "m2,1,mtn,b", "m3,1,mtn,c"])
     receipts = ["a,1,delivered", "b,1,delivered", "c,1,failed"]
     (note, sent) = race(ada, (client, i) => if i == 0 {
-      issue_credit(client)
+      issue_note(client)
     } else {
       send_receipts(client, 1, receipts)
     })
 
     expect note.status() == 201 and sent.status() == 200
     credited = column(ada.get("/credit-notes/{note.int_at("id")}/lines"), "outcome")
-    expect (fields_of(note, "amount"), credited, issue_credit(ada).status()) is (
+    expect (fields_of(note, "amount"), credited, issue_note(ada).status()) is (
       "15",
       "pending pending pending",
       201,
@@ -2234,7 +2165,7 @@ test "a retry that races the withdrawal of its message's only attempt is sold, a
   set_time_limit(5m)
   with_campaign(ada => {
     _ = send_attempts(ada, ["m1,1,mtn,a"])
-    _ = issue_credit(ada)
+    _ = issue_note(ada)
     (withdrawal, sent) = race(admin(), (client, i) => if i == 0 {
       withdraw(client, ["m1,1,mtn,a"])
     } else {
@@ -2243,7 +2174,7 @@ test "a retry that races the withdrawal of its message's only attempt is sold, a
 
     expect withdrawal.status() == 200 and sent.status() == 200
     expect figures_of(ada) == ["m1 pending 5 5 0 0 2"]
-    expect issue_credit(ada).text_at("code") == "nothing_to_issue"
+    expect issue_note(ada).text_at("code") == "nothing_to_issue"
   })
 }
 
@@ -2296,12 +2227,12 @@ fn time_of(reply: Reply, field: Str) -> Moment {
 test "a note or a notice isn't dated before a withdrawal that it waited for, and reports" {
   with_two_campaigns(ada => {
     _ = send_attempts(ada, ["m,1,bulk,A"])
-    _ = send_lines(ada, 1, ["1,A,1,2"])
-    expect fields_of(issue_credit(ada), "amount") == "6"
+    _ = send_lines(ada, ["1,A,1,2"])
+    expect fields_of(issue_note(ada), "amount") == "6"
     (_, replies) = calls_during_an_upload(3, i => match i {
       0 => withdraw(admin(), ["m,1,bulk,A"])
-      1 => issue_credit(ada)
-      else => issue_dispute(ada, 1)
+      1 => issue_note(ada)
+      else => issue_notice(ada)
     })
 
     expect note_lines(ada, 2) == ["m withdrawn -6"]
@@ -2314,10 +2245,10 @@ test "a note or a notice isn't dated before a withdrawal that it waited for, and
 test "whatever we date is dated after the upload that it waited for, and before it's answered" {
   kind = each(0..4)
   with_raised_disputes(ada => {
-    _ = send_lines(ada, 1, ["5,Y,1,1"])
+    _ = send_lines(ada, ["5,Y,1,1"])
     (uploaded, replies) = calls_during_an_upload(1, _ => match kind {
-      0 => issue_credit(ada)
-      1 => issue_dispute(ada, 1)
+      0 => issue_note(ada)
+      1 => issue_notice(ada)
       2 => write_off(admin())
       else => withdraw(admin(), ["a,1,bulk,A"])
     })
@@ -2378,7 +2309,7 @@ test "credits that race a cancel never count, whether or not they're saved" {
   set_time_limit(5m)
   with_raised_disputes(ada => {
     (canceled, sent) = race(ada, (client, i) => if i == 0 {
-      cancel_invoice(client, 1)
+      cancel_invoice(client)
     } else {
       send_credits(client, ["CN1,1,3"])
     })
@@ -2396,13 +2327,13 @@ test "whatever fails, a file is saved whole or not at all, and a retry refunds o
     receipts = ["a,1,delivered", "b,1,failed"]
     retrying = ada.with_header("idempotency-key", "k")
     simulate(() => {
-      if send_receipts(ada, 1, receipts).end is :status(200) { _ = issue_credit(retrying) }
+      if send_receipts(ada, 1, receipts).end is :status(200) { _ = issue_note(retrying) }
     })
 
     saved = count_of("select 1 from receipt")
     expect (saved, outcomes(ada)) is (0, "pending pending") | (2, "delivered failed")
     expect send_receipts(ada, 1, receipts).body == counts(2 - saved, saved)
-    expect fields_of(issue_credit(retrying), "lines amount") == "1 5"
+    expect fields_of(issue_note(retrying), "lines amount") == "1 5"
     expect count_of("select 1 from credit_note") == 1 and count_of("select 1 from credit_line") == 1
   })
 }
@@ -2445,7 +2376,7 @@ test "whatever fails, attempts are saved with their messages and verdicts, or no
   set_time_limit(5m)
   with_campaign(ada => {
     _ = add_invoice(ada, 1, "N1")
-    _ = send_lines(ada, 1, ["1,a,1,3"])
+    _ = send_lines(ada, ["1,a,1,3"])
     expect fail_and_retry(ada, client => send_attempts(client, ["m1,1,mtn,a", "m2,2,mtn,b"]))
         .status()
       == 200
@@ -2458,8 +2389,7 @@ test "whatever fails, invoice lines are saved with their verdicts and costs, or 
   with_campaign(ada => {
     _ = send_attempts(ada, ["m1,1,mtn,a"])
     _ = add_invoice(ada, 1, "N1")
-    expect fail_and_retry(ada, client => send_lines(client, 1, ["1,a,1,1", "2,a,1,2"])).status()
-      == 200
+    expect fail_and_retry(ada, client => send_lines(client, ["1,a,1,1", "2,a,1,2"])).status() == 200
     expect reasons(ada, 1) == "null already_billed"
     expect margin_of(ada) == "0 1 -1 -3"
   })
@@ -2469,8 +2399,8 @@ test "whatever fails, a notice is issued whole, and once" {
   set_time_limit(5m)
   with_campaign(ada => {
     _ = add_invoice(ada, 1, "N1")
-    _ = send_lines(ada, 1, ["1,a,1,1", "2,b,1,2"])
-    notice = fail_and_retry(ada, client => issue_dispute(client, 1))
+    _ = send_lines(ada, ["1,a,1,1", "2,b,1,2"])
+    notice = fail_and_retry(ada, client => issue_notice(client))
     expect fields_of(notice, "lines amount") == "2 3"
     expect count_of("select 1 from dispute") == 1 and count_of("select 1 from dispute_line") == 2
   })
@@ -2481,9 +2411,9 @@ test "whatever fails, a cancel frees its parts for the next invoice, or changes 
   with_campaign(ada => {
     _ = send_attempts(ada, ["m1,1,mtn,a"])
     for number in ["N1", "N2"] { _ = add_invoice(ada, 1, number) }
-    _ = send_lines(ada, 1, ["1,a,1,9"])
-    _ = send_lines(ada, 2, ["1,a,1,2"])
-    expect fail_and_retry(ada, client => cancel_invoice(client, 1)).status() == 200
+    _ = send_lines(ada, ["1,a,1,9"])
+    _ = send_lines(ada, ["1,a,1,2"], invoice: 2)
+    expect fail_and_retry(ada, client => cancel_invoice(client)).status() == 200
     expect count_of("select 1 from invoice_line where disputed > 0") == 0
     expect margin_of(ada) == "0 2 -2 -2"
   })
@@ -2494,7 +2424,7 @@ test "whatever fails, attempts are withdrawn with all that followed from them, o
   with_campaign(ada => {
     _ = send_attempts(ada, ["m1,1,mtn,a", "m1,1,mtn,b", "m2,1,mtn,c"])
     _ = add_invoice(ada, 1, "N1")
-    _ = send_lines(ada, 1, ["1,a,1,2", "2,b,1,2"])
+    _ = send_lines(ada, ["1,a,1,2", "2,b,1,2"])
     expect fail_and_retry(admin(), client => withdraw(client, ["m1,1,mtn,b", "m2,1,mtn,c"]))
         .status()
       == 200
@@ -2543,7 +2473,7 @@ fn send_long_file(client: TestClient, kind: FileKind, last: Str) -> Reply {
   match kind {
     :attempts => send_attempts(client, rows)
     :receipts => send_receipts(client, 2, rows)
-    :lines => send_lines(client, 1, rows)
+    :lines => send_lines(client, rows)
   }
 }
 
@@ -2591,7 +2521,7 @@ test "a new row counts, even after a whole batch of repeats" {
     // Each message earns 5.00, and is billed at 4.00 on a route that costs 3.00.
     (total, fields) = (size + 2, "revenue totals.accepted totals.disputed totals.not_invoiced")
     expect margin_of(ada, fields) == "{5 * total} {3 * total} {total} 0"
-    expect cancel_invoice(ada, 1).status() == 200
+    expect cancel_invoice(ada).status() == 200
     expect margin_of(ada, fields) == "{5 * total} 0 0 {3 * total}"
   })
 }
@@ -2639,7 +2569,7 @@ test "credits and a write-off of more than one batch take effect whole, or not a
     // Each line is disputed for 4.00.
     _ = add_invoice(ada, 2, "G1")
     for kind in [FileKind.attempts, :lines] { _ = send_long_file(ada, kind, good_row(kind, size)) }
-    _ = issue_dispute(ada, 1)
+    _ = issue_notice(ada)
 
     good = List.filled_by(size, i => "CN1,{i + 1},1")
     (rows, before) = (good.map(row => row[..]), saved_rows())
@@ -2680,9 +2610,9 @@ fn set_up_operator(name: Str) -> Customer {
   _ = send_attempts(operator, ["{name},1,glo,{name}"])
   _ = send_receipts(operator, 2, ["{name},1,failed", "{name},2,failed"])
   invoice = add_invoice(operator, 2, name).int_at("id")
-  _ = send_lines(operator, invoice, ["1,{name},1,3"])
-  _ = issue_credit(operator)
-  _ = issue_dispute(operator, invoice)
+  _ = send_lines(operator, ["1,{name},1,3"], invoice)
+  _ = issue_note(operator)
+  _ = issue_notice(operator, invoice)
   _ = send_credits(operator, ["{name},1,1"], invoice)
   _ = write_off(admin(), "", invoice)
   _ = operator.get("/campaigns/1/messages/{name}")
