@@ -23,11 +23,14 @@ import ./scenes/requests {
   restore, send_attempts, send_credits, send_lines, send_receipts, terms, upload, withdraw,
   write_off,
 }
+import ./scenes/set_up {
+  add_operator, admin, april, glo, march, mtn, with_campaigns, with_raised_disputes, with_token,
+}
 import ./uploads
 
 with scenarios
 
-const admin_token: Str = "the admin's token for tests"
+pub const admin_token: Str = "the admin's token for tests"
 
 // The test database accepts any client, so its password is empty.
 with Keys, KeyChecks =
@@ -39,21 +42,9 @@ fn main_with_limit(lines: Int) -> u8 {
 }
 
 // `most_lines` stands in for the limit on a note, a notice or a write-off.
-fn with_server(most_lines: Int? = none, scene: fn()) {
+pub fn with_server(most_lines: Int? = none, scene: fn()) {
   lines = most_lines else return test_db.run(main, database.Migrations.steps, scene)
   test_db.run(() => main_with_limit(lines), database.Migrations.steps, scene)
-}
-
-fn with_token(name: Str, token: Str) -> TestClient {
-  as_user(name).with_header("authorization", "Bearer {token}")
-}
-
-fn admin() -> TestClient { with_token("admin", admin_token) }
-
-fn add_operator(name: Str) -> TestClient {
-  body = json.object().text("name", name).text("role", "operator").finish()
-  id = admin().post("/accounts", body).int_at("id")
-  with_token(name, admin().post("/accounts/{id}/token", "").text_at("token"))
 }
 
 // ## Accounts, customers and carriers
@@ -103,40 +94,19 @@ test "an admin records contracts and routes" {
 
 // ## Attempts
 
-// Campaign 1 is sold at 5.00 a part, and billed on delivery. Carrier 1 has the route "mtn", at 2.00
-// for each part that's sent, and carrier 2 has "glo", at 3.00 a part for whole deliveries.
-fn with_campaign(scene: fn(TestClient)) {
-  with_server(() => {
-    for (path, body) in [
-      ("/customers", named("Eko Bank")),
-      ("/customers/1/contracts", terms("2027", "delivered", "5")),
-      ("/carriers", named("MTN")),
-      ("/carriers/1/routes", terms("mtn", "sent", "2")),
-      ("/carriers", named("Glo")),
-      ("/carriers/2/routes", terms("glo", "delivered", "3")),
-    ] {
-      expect admin().post(path, body).status() == 201
-    }
-
-    ada = add_operator("ada")
-    expect ada.post("/campaigns", `{"name":"March","contract_id":1}`).status() == 201
-    scene(ada)
-  })
-}
-
 fn count_of(query: Sql) -> Int { test_db.rows(query).size }
 
 test "a campaign needs a contract, and a name of its own" {
-  with_campaign(ada => {
-    expect ada.post("/campaigns", `{"name":"April","contract_id":2}`).status() == 400
+  with_campaigns(ada => {
+    expect ada.post("/campaigns", `{"name":"May","contract_id":2}`).status() == 400
     expect ada.post("/campaigns", `{"name":"March","contract_id":1}`).status() == 409
-    expect ada.get("/campaigns").int_at("items.size") == 1
-    expect send_attempts(ada, ["m1,1,mtn,a"], campaign: 2).status() == 404
+    expect ada.get("/campaigns").int_at("items.size") == 2
+    expect send_attempts(ada, ["m1,1,mtn,a"], campaign: 3).status() == 404
   })
 }
 
 test "attempts can be sent again, and a retry isn't a new message" {
-  with_campaign(ada => {
+  with_campaigns(ada => {
     expect send_attempts(ada, ["m1,2,mtn,a", "m1,2,mtn,a", "m2,1,mtn,b"]).body == counts(2, 1)
     expect send_attempts(ada, [" m1 ,2,mtn,a", "m1,2,glo,a"]).body == counts(1, 1)
     expect send_attempts(ada, []).body == counts(0, 0)
@@ -155,7 +125,7 @@ test "a file with one bad attempt is refused whole, and the line is named" {
     ("m3,1,mtn,", 400),
     ("m3,1,mtn", 400),
   )
-  with_campaign(ada => {
+  with_campaigns(ada => {
     expect send_attempts(ada, ["m1,2,mtn,a"]).status() == 200
     refusal = send_attempts(ada, ["m2,1,mtn,b", bad])
     expect refusal.status() == status and refusal.text_at("error").contains("ine 3")
@@ -164,7 +134,7 @@ test "a file with one bad attempt is refused whole, and the line is named" {
 }
 
 test "a file that has no header isn't taken for an empty one" {
-  with_campaign(ada => {
+  with_campaigns(ada => {
     refusal = upload(ada, "/campaigns/1/attempts", "m1,1,mtn,a,2027-03-01T09:00:00Z", [])
     expect refusal.text_at("code") == "missing_column"
     expect ada.post("/campaigns/1/attempts", "", :text).status() == 400
@@ -173,7 +143,7 @@ test "a file that has no header isn't taken for an empty one" {
 
 test "spaces around a column's name are trimmed, as they are around a cell" {
   gap = each(", ", " ,", ",\t")
-  with_campaign(ada => {
+  with_campaigns(ada => {
     header = attempt_columns.replace(",", gap)
     row = "m1,1,mtn,a,2027-03-01T09:00:00Z".replace(",", gap)
     expect upload(ada, "/campaigns/1/attempts", header, [row]).body == counts(1, 0)
@@ -184,33 +154,33 @@ test "spaces around a column's name are trimmed, as they are around a cell" {
 // ## Receipts
 
 test "outcomes follow late and repeated receipts" {
-  with_campaign(ada => {
+  with_campaigns(ada => {
     _ = send_attempts(ada, ["m1,2,mtn,a", "m2,1,mtn,b", "m3,1,mtn,c"])
     first = ["a,1,delivered", "a,2,expired", "b,1,delivered", "b,1,delivered", "c,1,enroute"]
-    expect send_receipts(ada, 1, first).body == counts(4, 1)
+    expect send_receipts(ada, mtn, first).body == counts(4, 1)
     expect outcomes(ada) == "failed delivered pending"
 
-    expect send_receipts(ada, 1, ["a,2,delivered", "b,1,failed", "c,1,rejected"]).status() == 200
-    expect send_receipts(ada, 1, first).body == counts(0, 5)
+    expect send_receipts(ada, mtn, ["a,2,delivered", "b,1,failed", "c,1,rejected"]).status() == 200
+    expect send_receipts(ada, mtn, first).body == counts(0, 5)
     expect outcomes(ada) == "delivered delivered failed"
     expect column(ada.get("/campaigns/1/messages?outcome=failed"), "message") == "m3"
   })
 }
 
 test "two carriers may use one reference, and their parts don't add up" {
-  with_campaign(ada => {
+  with_campaigns(ada => {
     _ = send_attempts(ada, ["m1,2,mtn,a", "m1,2,glo,a"])
-    _ = send_receipts(ada, 1, ["a,1,delivered", "a,2,failed"])
-    _ = send_receipts(ada, 2, ["a,2,delivered"])
+    _ = send_receipts(ada, mtn, ["a,1,delivered", "a,2,failed"])
+    _ = send_receipts(ada, glo, ["a,2,delivered"])
     expect outcomes(ada) == "pending"
-    _ = send_receipts(ada, 2, ["a,1,delivered"])
+    _ = send_receipts(ada, glo, ["a,1,delivered"])
     expect outcomes(ada) == "delivered"
   })
 }
 
 test "a receipt that comes before its attempt waits for it" {
-  with_campaign(ada => {
-    _ = send_receipts(ada, 1, ["a,1,delivered", "a,2,failed"])
+  with_campaigns(ada => {
+    _ = send_receipts(ada, mtn, ["a,1,delivered", "a,2,failed"])
     expect column(ada.get("/carriers/1/unmatched-receipts"), "part") == "1 2"
     _ = send_attempts(ada, ["m1,1,mtn,a"])
     expect outcomes(ada) == "delivered"
@@ -219,9 +189,9 @@ test "a receipt that comes before its attempt waits for it" {
 }
 
 test "a file with one bad receipt is refused whole" {
-  with_campaign(ada => {
+  with_campaigns(ada => {
     for bad in ["a,1,arrived", "a,0,failed", "a\u{0},1,failed", `"a,1,failed`] {
-      expect send_receipts(ada, 1, ["a,1,delivered", bad]).status() == 400
+      expect send_receipts(ada, mtn, ["a,1,delivered", bad]).status() == 400
     }
 
     expect send_receipts(ada, 3, ["a,1,delivered"]).status() == 404
@@ -232,19 +202,19 @@ test "a file with one bad receipt is refused whole" {
 // ## Invoices
 
 test "an invoice's number is its carrier's own" {
-  with_campaign(ada => {
-    expect add_invoice(ada, 1, "N1").status() == 201 and add_invoice(ada, 2, "N1").status() == 201
-    expect add_invoice(ada, 1, "N1").status() == 409 and add_invoice(ada, 3, "N1").status() == 404
-    expect column(ada.get("/carriers/2/invoices"), "id") == "2"
+  with_campaigns(ada => {
+    expect add_invoice(ada, mtn, "N2").status() == 201
+      and add_invoice(ada, glo, "N2").status() == 201
+    expect add_invoice(ada, mtn, "N2").status() == 409 and add_invoice(ada, 3, "N2").status() == 404
+    expect column(ada.get("/carriers/2/invoices"), "id") == "3"
   })
 }
 
 test "each invoice line is checked against its attempt" {
-  with_campaign(ada => {
+  with_campaigns(invoiced_by: glo, ada => {
     _ = send_attempts(ada, ["m1,2,glo,a", "m2,2,glo,b", "m3,1,glo,c", "m4,1,glo,d", "m5,1,mtn,e"])
-    _ = send_receipts(ada, 2, ["a,1,delivered", "a,2,delivered", "b,1,delivered"])
-    _ = send_receipts(ada, 2, ["c,1,delivered", "d,1,delivered"])
-    _ = add_invoice(ada, 2, "G1")
+    _ = send_receipts(ada, glo, ["a,1,delivered", "a,2,delivered", "b,1,delivered"])
+    _ = send_receipts(ada, glo, ["c,1,delivered", "d,1,delivered"])
     lines = ["1,a,2,6", "2,b,2,6", "3,c,2,6", "4,d,1,3.25", "5,e,1,3", "6,a,1,3"]
     expect send_lines(ada, lines).body == counts(6, 0)
     expect reasons(ada, 1)
@@ -255,21 +225,20 @@ test "each invoice line is checked against its attempt" {
 }
 
 test "a line is checked again when its attempt or its receipt comes late" {
-  with_campaign(ada => {
-    _ = add_invoice(ada, 2, "G1")
+  with_campaigns(invoiced_by: glo, ada => {
     _ = send_lines(ada, ["1,a,1,3"])
     expect reasons(ada, 1) == "unknown_attempt"
     _ = send_attempts(ada, ["m1,1,glo,a"])
     expect reasons(ada, 1) == "not_billable"
-    _ = send_receipts(ada, 2, ["a,1,delivered"])
+    _ = send_receipts(ada, glo, ["a,1,delivered"])
     expect reasons(ada, 1) == "null"
   })
 }
 
 test "of two invoices for one attempt the later is disputed, whichever lines came first" {
-  with_campaign(ada => {
+  with_campaigns(ada => {
     _ = send_attempts(ada, ["m1,1,mtn,a"])
-    for number in ["March", "April"] { _ = add_invoice(ada, 1, number) }
+    _ = add_invoice(ada, mtn, "N2")
     for invoice in each([1, 2], [2, 1]) { _ = send_lines(ada, ["1,a,1,2"], invoice) }
     expect reasons(ada, 1) == "null" and reasons(ada, 2) == "already_billed"
   })
@@ -277,11 +246,9 @@ test "of two invoices for one attempt the later is disputed, whichever lines cam
 
 test "a lost part that's listed at no charge doesn't put the delivered one in dispute" {
   lines = each(["1,a,1,2", "2,a,1,0"], ["1,a,1,0", "2,a,1,2"])
-  with_campaign(ada => {
-    _ = admin().post("/carriers/1/routes", terms("by part", "delivered_parts", "2"))
+  with_campaigns(ada => {
     _ = send_attempts(ada, ["m1,2,by part,a"])
-    _ = send_receipts(ada, 1, ["a,1,failed", "a,2,delivered"])
-    _ = add_invoice(ada, 1, "N1")
+    _ = send_receipts(ada, mtn, ["a,1,failed", "a,2,delivered"])
     _ = send_lines(ada, lines.map(line => line[..]))
     expect balance_of(ada) == "2 2 0 0"
     expect margin_of(ada) == "0 2 -2 -2"
@@ -289,11 +256,9 @@ test "a lost part that's listed at no charge doesn't put the delivered one in di
 }
 
 test "a delivered part is still owed when only the lost one has been listed, at no charge" {
-  with_campaign(ada => {
-    _ = admin().post("/carriers/1/routes", terms("by part", "delivered_parts", "2"))
+  with_campaigns(ada => {
     _ = send_attempts(ada, ["m1,2,by part,a"])
-    _ = send_receipts(ada, 1, ["a,1,failed", "a,2,delivered"])
-    _ = add_invoice(ada, 1, "N1")
+    _ = send_receipts(ada, mtn, ["a,1,failed", "a,2,delivered"])
     _ = send_lines(ada, ["1,a,1,0"])
     expect margin_of(ada) == "0 2 -2 -2"
 
@@ -326,9 +291,8 @@ test "figures from an older rule are put right before the server answers" {
 }
 
 test "invoice lines can be sent again, but not changed" {
-  with_campaign(ada => {
+  with_campaigns(ada => {
     _ = send_attempts(ada, ["m1,1,mtn,a"])
-    _ = add_invoice(ada, 1, "N1")
     expect send_lines(ada, ["1,a,1,2"]).body == counts(1, 0)
     expect send_lines(ada, ["1,a,1,2.00"]).body == counts(0, 1)
     expect send_lines(ada, ["2,b,1,2", "1,a,1,3"]).text_at("code") == "item_taken"
@@ -341,33 +305,30 @@ test "invoice lines can be sent again, but not changed" {
 // ## Margins
 
 test "a retried message earns once, and costs what each route's contract says" {
-  with_campaign(ada => {
+  with_campaigns(invoiced_by: glo, ada => {
     expect margin_of(ada) == "0 0 0 0"
     _ = send_attempts(ada, ["m1,2,mtn,a", "m1,2,glo,b", "m2,1,glo,c", "m3,1,mtn,d"])
-    _ = send_receipts(ada, 1, ["a,1,delivered", "a,2,failed"])
-    _ = send_receipts(ada, 2, ["b,1,delivered", "b,2,delivered", "c,1,failed"])
+    _ = send_receipts(ada, mtn, ["a,1,delivered", "a,2,failed"])
+    _ = send_receipts(ada, glo, ["b,1,delivered", "b,2,delivered", "c,1,failed"])
 
     // Only m1 earns. MTN is owed for three parts at 2.00, and Glo for two at 3.00.
-    expect margin_of(ada) == "10 12 -2 -2"
+    expect margin_of(ada) == "12 12 0 0"
     expect ada.get("/campaigns/1/margin").json_at("messages")
       == `{"delivered":1,"failed":1,"pending":1}`
 
     // Glo takes 1.00 off m1, and bills m2, which it didn't deliver.
-    _ = add_invoice(ada, 2, "G1")
     _ = send_lines(ada, ["1,b,2,5", "2,c,1,3"])
-    expect margin_of(ada) == "10 11 -1 -4"
+    expect margin_of(ada) == "12 11 1 -2"
   })
 }
 
 test "one invoice is shared out among the campaigns that it bills" {
-  with_campaign(ada => {
-    _ = ada.post("/campaigns", `{"name":"April","contract_id":1}`)
+  with_campaigns(ada => {
     _ = send_attempts(ada, ["m1,1,mtn,a"])
-    _ = send_attempts(ada, ["m1,3,mtn,b"], campaign: 2)
-    _ = send_receipts(ada, 1, ["a,1,delivered"])
-    _ = add_invoice(ada, 1, "N1")
+    _ = send_attempts(ada, ["m1,3,mtn,b"], april)
+    _ = send_receipts(ada, mtn, ["a,1,delivered"])
     _ = send_lines(ada, ["1,a,1,2", "2,b,3,7", "3,nobody,1,2"])
-    expect column(ada.get("/margins"), "margin_if_disputes_fail") == "3 -7"
+    expect column(ada.get("/margins"), "margin_if_disputes_fail") == "4 -7"
     next = ada.get("/margins?limit=1").text_at("next")
     expect column(ada.get("/margins?after={next}"), "campaign.name") == "April"
     expect ada.get("/campaigns/3/margin").status() == 404
@@ -377,30 +338,30 @@ test "one invoice is shared out among the campaigns that it bills" {
 // ## Credit notes
 
 test "a message is refunded once, however many routes failed" {
-  with_campaign(ada => {
+  with_campaigns(ada => {
     _ = send_attempts(ada, ["m1,2,mtn,a", "m1,2,glo,a", "m2,1,mtn,b", "m3,1,mtn,c"])
-    _ = send_receipts(ada, 1, ["a,1,failed", "b,1,delivered"])
-    _ = send_receipts(ada, 2, ["a,2,failed"])
-    expect fields_of(issue_note(ada), "customer_id lines amount issued_by") == "1 2 15 2"
+    _ = send_receipts(ada, mtn, ["a,1,failed", "b,1,delivered"])
+    _ = send_receipts(ada, glo, ["a,2,failed"])
+    expect fields_of(issue_note(ada), "customer_id lines amount issued_by") == "1 2 18 2"
     expect ada.get("/credit-notes/1/lines").json_at("items.0")
-      == `{"message":"m1","outcome":"failed","amount":10.0000}`
+      == `{"message":"m1","outcome":"failed","amount":12.0000}`
 
     _ = send_attempts(ada, ["m1,2,mtn,again"])
     expect issue_note(ada).text_at("code") == "nothing_to_issue"
-    expect margin_of(ada, "credited") == "15"
-    expect issue_note(ada, 2).status() == 404 and ada.get("/credit-notes/2/lines").status() == 404
+    expect margin_of(ada, "credited") == "18"
+    expect issue_note(ada, 3).status() == 404 and ada.get("/credit-notes/2/lines").status() == 404
   })
 }
 
 test "a late delivery takes its refund back, even in a note that comes to zero" {
-  with_campaign(ada => {
+  with_campaigns(ada => {
     _ = send_attempts(ada, ["m1,1,mtn,a"])
     _ = issue_note(ada)
-    _ = send_receipts(ada, 1, ["a,1,delivered"])
+    _ = send_receipts(ada, mtn, ["a,1,delivered"])
     _ = send_attempts(ada, ["m2,1,mtn,b"])
     expect issue_note(ada).status() == 201
-    expect column(ada.get("/credit-notes/2/lines"), "amount") == "-5 5"
-    expect column(ada.get("/credit-notes?customer_id=1&campaign_id=1"), "amount") == "5 0"
+    expect column(ada.get("/credit-notes/2/lines"), "amount") == "-6 6"
+    expect column(ada.get("/credit-notes?customer_id=1&campaign_id=1"), "amount") == "6 0"
     for filter in ["customer_id=2", "campaign_id=2"] {
       expect ada.get("/credit-notes?{filter}").int_at("items.size") == 0
     }
@@ -408,10 +369,9 @@ test "a late delivery takes its refund back, even in a note that comes to zero" 
 }
 
 test "an idempotency key belongs to one operator and one request" {
-  with_campaign(ada => {
+  with_campaigns(ada => {
     keyed = ada.with_header("idempotency-key", "k")
     _ = send_attempts(ada, ["m1,1,mtn,a"])
-    _ = add_invoice(ada, 1, "N1")
     first = issue_note(keyed)
     _ = send_attempts(ada, ["m2,1,mtn,b"])
     again = issue_note(keyed)
@@ -442,41 +402,40 @@ fn forged_note(lines: Int, total: Int, amount: Int) -> sql.Statement {
 }
 
 test "the database itself refuses a second refund, and a note that changes or doesn't add up" {
-  with_campaign(ada => {
+  with_campaigns(ada => {
     _ = send_attempts(ada, ["m1,1,mtn,a"])
     _ = issue_note(ada)
     _ = send_attempts(ada, ["m2,1,mtn,b"])
     _ = issue_note(ada)
-    expect not is_allowed("insert into credit_line values (1, 2, 'failed', 5)")
-    expect not is_allowed("insert into credit_line values (1, 2, 'delivered', -5)")
-    expect not is_allowed("update credit_line set amount = 10")
+    expect not is_allowed("insert into credit_line values (1, 2, 'failed', 6)")
+    expect not is_allowed("insert into credit_line values (1, 2, 'delivered', -6)")
+    expect not is_allowed("update credit_line set amount = 12")
     expect not is_allowed("update credit_line set outcome = 'failed'")
     expect not is_allowed("update credit_note set issued_by = 1")
     expect not is_allowed("delete from credit_line")
     expect not is_allowed("with gone as (delete from credit_line) delete from credit_note")
     expect not is_allowed("insert into credit_note values (9, 1, 1, 0, 0, 1)")
-    for amount in [5, -1, -10] { expect not is_allowed(forged_note(1, amount, amount)) }
-    expect not is_allowed(forged_note(1, -4, -5)) and not is_allowed(forged_note(2, -5, -5))
+    for amount in [6, -1, -12] { expect not is_allowed(forged_note(1, amount, amount)) }
+    expect not is_allowed(forged_note(1, -5, -6)) and not is_allowed(forged_note(2, -6, -6))
 
     // Taking the refund back is allowed.
-    expect is_allowed(forged_note(1, -5, -5))
+    expect is_allowed(forged_note(1, -6, -6))
   })
 }
 
 // ## Disputes
 
 test "a charge is disputed once, and withdrawn if a late receipt justifies it" {
-  with_campaign(ada => {
+  with_campaigns(invoiced_by: glo, ada => {
     _ = send_attempts(ada, ["m1,1,glo,a", "m2,1,glo,b"])
-    _ = send_receipts(ada, 2, ["a,1,delivered"])
-    _ = add_invoice(ada, 2, "G1")
+    _ = send_receipts(ada, glo, ["a,1,delivered"])
     expect issue_notice(ada).text_at("code") == "nothing_to_issue"
     _ = send_lines(ada, ["1,a,1,3", "2,b,1,3", "3,nobody,1,4"])
     expect balance_of(ada) == "10 3 7 0"
     expect fields_of(issue_notice(ada), "carrier_id lines amount") == "2 2 7"
     expect issue_notice(ada).text_at("code") == "nothing_to_issue"
 
-    _ = send_receipts(ada, 2, ["b,1,delivered"])
+    _ = send_receipts(ada, glo, ["b,1,delivered"])
     expect issue_notice(ada).status() == 201
     expect column(ada.get("/disputes/1/lines"), "reason") == "not_billable unknown_attempt"
     expect ada.get("/disputes/2/lines").json_at("items")
@@ -493,11 +452,11 @@ test "a charge is disputed once, and withdrawn if a late receipt justifies it" {
 }
 
 test "a carrier is told when only the reason for a dispute has changed" {
-  with_two_campaigns(ada => {
+  with_campaigns(ada => {
     _ = send_lines(ada, ["1,U1,1,2"])
     expect fields_of(issue_notice(ada), "amount") == "2"
     _ = send_attempts(ada, ["u,1,bulk,U1"])
-    _ = send_receipts(ada, 1, ["U1,1,failed"])
+    _ = send_receipts(ada, mtn, ["U1,1,failed"])
     notice = issue_notice(ada)
     expect notice.status() == 201 and fields_of(notice, "lines amount") == "1 0"
     expect fields_of(ada.get("/invoices/1"), "raised") == "2"
@@ -526,8 +485,8 @@ fn forged_notice(lines: Int, total: Int, amount: Int, invoice: Int = 1) -> sql.S
 }
 
 test "the database itself refuses a notice that raises the wrong amount, changes or doesn't add up" {
-  with_campaign(ada => {
-    for number in ["N1", "N2"] { _ = add_invoice(ada, 1, number) }
+  with_campaigns(ada => {
+    _ = add_invoice(ada, mtn, "N2")
     _ = send_lines(ada, ["1,a,1,5"])
     _ = issue_notice(ada)
 
@@ -547,9 +506,9 @@ test "the database itself refuses a notice that raises the wrong amount, changes
 }
 
 test "a canceled invoice gives way to the one that replaces it" {
-  with_campaign(ada => {
+  with_campaigns(ada => {
     _ = send_attempts(ada, ["m1,1,mtn,a"])
-    for number in ["N1", "N1 corrected"] { _ = add_invoice(ada, 1, number) }
+    _ = add_invoice(ada, mtn, "N1 corrected")
     _ = send_lines(ada, ["1,a,1,9", "2,nobody,1,1"])
     _ = send_lines(ada, ["1,a,1,2"], invoice: 2)
     _ = issue_notice(ada)
@@ -563,15 +522,15 @@ test "a canceled invoice gives way to the one that replaces it" {
     expect balance_of(ada) == "10 0 0 8"
     expect fields_of(issue_notice(ada), "amount") == "-8"
     expect send_lines(ada, ["3,a,1,2"]).text_at("code") == "invoice_canceled"
-    expect add_invoice(ada, 1, "N1").status() == 201 and add_invoice(ada, 1, "N1").status() == 409
+    expect add_invoice(ada, mtn, "N1").status() == 201
+      and add_invoice(ada, mtn, "N1").status() == 409
   })
 }
 
 test "a message shows the records that it was decided from" {
-  with_campaign(ada => {
+  with_campaigns(invoiced_by: glo, ada => {
     _ = send_attempts(ada, ["a/1,1,mtn,a", "a/1,1,glo,a", "other,1,glo,b"])
-    _ = send_receipts(ada, 1, ["a,1,failed"])
-    _ = add_invoice(ada, 2, "G1")
+    _ = send_receipts(ada, mtn, ["a,1,failed"])
     _ = send_lines(ada, ["7,a,1,3", "8,b,1,3"])
     shown = ada.get("/campaigns/1/messages/a%2F1")
     expect shown.text_at("figures.outcome") == "pending" and shown.int_at("attempts.size") == 2
@@ -582,41 +541,20 @@ test "a message shows the records that it was decided from" {
       == `[{"invoice_id":1,"item":7,"parts":1,"amount":3.0000,"disputed":3.0000,"reason":"not_billable",`
         + `"recovered":0.0000,"written_off":0.0000,"open":3.0000,"overcredited":0.0000}]`
     expect ada.get("/campaigns/1/messages/a").status() == 404
-    expect ada.get("/campaigns/2/messages/other").status() == 404
+    for id in [april, 3] {
+      expect ada.get("/campaigns/{id}/messages/other").status() == 404
+    }
   })
 }
 
 // ## Withdrawn attempts
 
-const march = 1
-const april = 2
-
-// Both campaigns are sold at 6.00 a part, and the one route, "bulk", costs 2.00. Each is billed on
-// delivery. Invoice 1 has no lines yet.
-fn with_two_campaigns(most_lines: Int? = none, scene: fn(TestClient)) {
-  with_server(most_lines, () => {
-    for (path, body) in [
-      ("/customers", named("Eko Bank")),
-      ("/customers/1/contracts", terms("2027", "delivered", "6")),
-      ("/carriers", named("MTN")),
-      ("/carriers/1/routes", terms("bulk", "delivered", "2")),
-      ("/campaigns", `{"name":"March","contract_id":1}`),
-      ("/campaigns", `{"name":"April","contract_id":1}`),
-      ("/carriers/1/invoices", `{"number":"N1"}`),
-    ] {
-      expect admin().post(path, body).status() == 201
-    }
-
-    scene(add_operator("ada"))
-  })
-}
-
 test "a retry that went to the wrong campaign is withdrawn, and the customer pays once" {
-  with_two_campaigns(ada => {
+  with_campaigns(ada => {
     retry = ["m,1,bulk,A2"]
     _ = send_attempts(ada, ["m,1,bulk,A1"], march)
     _ = send_attempts(ada, retry, april)
-    _ = send_receipts(ada, 1, ["A1,1,failed", "A2,1,delivered"])
+    _ = send_receipts(ada, mtn, ["A1,1,failed", "A2,1,delivered"])
     _ = send_lines(ada, ["1,A2,1,2"])
     expect send_attempts(ada, retry, march).text_at("code") == "reference_taken"
 
@@ -641,13 +579,13 @@ test "a retry that went to the wrong campaign is withdrawn, and the customer pay
 // April's message "x" is refunded 18.00, and then its only attempt is withdrawn.
 fn refund_and_withdraw(ada: TestClient) {
   _ = send_attempts(ada, ["x,3,bulk,B1"], april)
-  _ = send_receipts(ada, 1, ["B1,1,failed"])
+  _ = send_receipts(ada, mtn, ["B1,1,failed"])
   expect fields_of(issue_note(ada, april), "amount") == "18"
   expect withdraw(admin(), ["x,3,bulk,B1"], april).body == withdrew(1, 0)
 }
 
 test "the next note takes back the refund on a message that's gone" {
-  with_two_campaigns(ada => {
+  with_campaigns(ada => {
     refund_and_withdraw(ada)
     expect ada.get("/campaigns/{april}/messages/x").status() == 404
     expect margin_of(ada, "totals.credit_due credited", april) == "0 18"
@@ -659,7 +597,7 @@ test "the next note takes back the refund on a message that's gone" {
 }
 
 test "the name of a message that's gone may be used again, with another number of parts" {
-  with_two_campaigns(ada => {
+  with_campaigns(ada => {
     refund_and_withdraw(ada)
     expect send_attempts(ada, ["x,2,bulk,B2"], april).body == counts(1, 0)
     expect fields_of(
@@ -673,10 +611,10 @@ test "the name of a message that's gone may be used again, with another number o
 }
 
 test "a message is judged by the attempts that it has left, and only exact rows withdraw any" {
-  with_two_campaigns(ada => {
+  with_campaigns(ada => {
     _ = send_attempts(ada, ["m,1,bulk,A1", "m,1,bulk,A2"], march)
     _ = send_attempts(ada, ["n,1,bulk,A3"], april)
-    _ = send_receipts(ada, 1, ["A1,1,failed", "A2,1,delivered"])
+    _ = send_receipts(ada, mtn, ["A1,1,failed", "A2,1,delivered"])
     expect withdraw(admin(), ["m,1,bulk,A2", "m,many,bulk,A1"], march).status() == 400
     expect outcomes(ada) == "delivered"
 
@@ -692,9 +630,8 @@ test "a message is judged by the attempts that it has left, and only exact rows 
 }
 
 test "a withdrawal needs a campaign and each of the columns, and skips a row that differs in any" {
-  with_two_campaigns(ada => {
+  with_campaigns(ada => {
     (path, row) = ("/campaigns/{march}/withdrawn-attempts", "m,1,bulk,A1,2027-03-01T08:00:00Z")
-    _ = admin().post("/carriers/1/routes", terms("direct", "sent", "4"))
     _ = send_attempts(ada, ["m,1,bulk,A1"])
     expect withdraw(admin(), ["m,1,bulk,A1"], campaign: 3).status() == 404
     expect upload(admin(), path, "message,parts,route,reference", ["m,1,bulk,A1"]).text_at("code")
@@ -702,7 +639,7 @@ test "a withdrawal needs a campaign and each of the columns, and skips a row tha
     for (right, wrong) in [
       ("m,", "M,"),
       (",1,", ",2,"),
-      ("bulk", "direct"),
+      ("bulk", "mtn"),
       ("bulk", "nowhere"),
       ("A1", "a1"),
       ("00Z", "00.000001Z"),
@@ -725,7 +662,7 @@ test "a row that's malformed for an upload gets the same answer from a withdrawa
     "m,1,bulk,",
     "m,1,bulk",
   )
-  with_two_campaigns(ada => {
+  with_campaigns(ada => {
     _ = send_attempts(ada, ["m,1,bulk,A1"])
     refusal = withdraw(admin(), ["m,1,bulk,A1", bad])
     expect refusal.status() == 400 and refusal.body == send_attempts(ada, ["m,1,bulk,A1", bad]).body
@@ -734,7 +671,7 @@ test "a row that's malformed for an upload gets the same answer from a withdrawa
 }
 
 test "withdrawn attempts are listed as they were, oldest withdrawal first" {
-  with_two_campaigns(ada => {
+  with_campaigns(ada => {
     path = "/campaigns/{march}/withdrawn-attempts"
     _ = admin().post("/accounts", `{"name":"bola","role":"admin"}`)
     bola = with_token("bola", admin().post("/accounts/3/token", "").text_at("token"))
@@ -782,7 +719,7 @@ fn withdraw_placeholder(sent_at: Str) {
 
 test "an attempt with a placeholder date is withdrawn by the file that uploaded it" {
   sent_at = each(placeholder_dates)
-  with_two_campaigns(ada => {
+  with_campaigns(ada => {
     expect send_placeholder(ada, "attempts", sent_at).body == counts(2, 0)
     withdraw_placeholder(sent_at)
   })
@@ -829,7 +766,7 @@ fn draw_times(edit rng: random.Rng) -> (Text, Text) {
 
 test "whatever row an upload accepts is withdrawn by that row, and not by one a moment later" {
   var rng = random.new(1)
-  with_two_campaigns(ada => {
+  with_campaigns(ada => {
     (uploads_to, withdrawals_to) = ("/campaigns/1/attempts", "/campaigns/1/withdrawn-attempts")
     for _ in 0..100 {
       start = "{draw_cell(edit rng)},{1 + rng.below(255)},bulk,{draw_cell(edit rng)}"
@@ -851,9 +788,9 @@ const aprils_file: [Str; 2] = ["a,1,bulk,A", "b,1,bulk,B"]
 
 // Both of April's messages are delivered, and then "a" is withdrawn.
 fn with_a_withdrawal(scene: fn(TestClient)) {
-  with_two_campaigns(ada => {
+  with_campaigns(ada => {
     _ = send_attempts(ada, aprils_file, april)
-    _ = send_receipts(ada, 1, ["A,1,delivered", "B,1,delivered"])
+    _ = send_receipts(ada, mtn, ["A,1,delivered", "B,1,delivered"])
     expect withdraw(admin(), ["a,1,bulk,A"], april).body == withdrew(1, 0)
     expect margin_of(ada, "revenue", april) == "6"
     scene(ada)
@@ -918,10 +855,9 @@ test "only an admin restores a withdrawn attempt, and a corrected one needs no r
 
 test "a row needs restoring only if it matches a withdrawal in every column" {
   (right, other) =
-    each(("m,", "M,"), (",1,", ",2,"), ("bulk", "direct"), ("A1", "a1"), ("00Z", "00.000001Z"))
-  with_two_campaigns(ada => {
+    each(("m,", "M,"), (",1,", ",2,"), ("bulk", "mtn"), ("A1", "a1"), ("00Z", "00.000001Z"))
+  with_campaigns(ada => {
     (path, row) = ("/campaigns/{march}/attempts", "m,1,bulk,A1,2027-03-01T08:00:00Z")
-    _ = admin().post("/carriers/1/routes", terms("direct", "sent", "4"))
     _ = send_attempts(ada, ["m,1,bulk,A1"])
     _ = withdraw(admin(), ["m,1,bulk,A1"])
     expect_withdrawn(upload(ada, path, attempt_columns, [row]), line: 2)
@@ -941,8 +877,6 @@ test "nothing but an admin's `restore=true` restores, and that overrides no othe
     expect restore(ada, ["c,1,bulk,C"], april).status() == 403
 
     // Another carrier's attempt isn't the one that was withdrawn, though it has its reference.
-    _ = admin().post("/carriers", named("Glo"))
-    _ = admin().post("/carriers/2/routes", terms("glo", "sent", "3"))
     expect send_attempts(ada, ["c,1,glo,A"], april).body == counts(1, 0)
     expect_withdrawn(send_attempts(ada, aprils_file, april), line: 2)
 
@@ -966,7 +900,7 @@ fn expect_old_delivery_to_be_ignored(client: TestClient) {
 
 test "a delivery from years before its attempt doesn't make the customer pay" {
   is_attempt_first = each(true, false)
-  with_two_campaigns(ada => {
+  with_campaigns(ada => {
     if is_attempt_first { _ = send_attempts(ada, ["s,1,bulk,S1"]) }
     _ = upload(ada, "/carriers/1/receipts", receipt_columns, [
       "S1,1,delivered,2020-03-01T09:00:00+01:00",
@@ -979,7 +913,7 @@ test "a delivery from years before its attempt doesn't make the customer pay" {
 }
 
 test "a receipt from exactly 24 hours before its attempt counts, and none from earlier" {
-  with_two_campaigns(ada => {
+  with_campaigns(ada => {
     _ = send_attempts(ada, ["p,1,bulk,P1", "q,1,bulk,Q1", "r,1,bulk,R1"])
     _ = upload(ada, "/carriers/1/receipts", receipt_columns, [
       "P1,1,delivered,2027-02-28T08:00:00Z",
@@ -996,7 +930,7 @@ test "a receipt from exactly 24 hours before its attempt counts, and none from e
 }
 
 test "a receipt counts even if the same one was also sent with a date that's too early" {
-  with_two_campaigns(ada => {
+  with_campaigns(ada => {
     _ = send_attempts(ada, ["s,1,bulk,S1"])
     _ = upload(ada, "/carriers/1/receipts", receipt_columns, [
       "S1,1,delivered,2020-03-01T09:00:00+01:00",
@@ -1060,18 +994,6 @@ test "all that was disputed before an upgrade is open after it" {
   })
 }
 
-// Invoice 1 has four lines, which are disputed for 1, 4, 2 and 5, and a notice has raised them all.
-// The last matches no attempt.
-fn with_raised_disputes(scene: fn(TestClient)) {
-  with_two_campaigns(ada => {
-    _ = send_attempts(ada, ["a,1,bulk,A", "b,2,bulk,B", "c,1,bulk,C"])
-    _ = send_receipts(ada, 1, ["A,1,delivered", "B,1,failed"])
-    _ = send_lines(ada, ["1,A,1,3", "2,B,2,4", "3,C,1,2", "4,X,1,5"])
-    expect fields_of(issue_notice(ada), "amount") == "12"
-    scene(ada)
-  })
-}
-
 // Ada uploads a credit note for part of item 2, and for all of item 4.
 fn record_credit_note(ada: TestClient) {
   expect send_credits(ada, ["CN1,2,3", "CN1,4,5"]).body == counts(2, 0)
@@ -1103,7 +1025,7 @@ test "a credit shows on its line and its message, and the lines can be listed by
 test "a delivery after a credit leaves it overcredited, which lowers no cost" {
   with_raised_disputes(ada => {
     _ = send_credits(ada, ["CN1,3,2"])
-    _ = send_receipts(ada, 1, ["C,1,delivered"])
+    _ = send_receipts(ada, mtn, ["C,1,delivered"])
     expect item_shows(ada, 3, "recovered overcredited") == "0 2"
     expect margin_of(ada) == "12 4 8 3"
 
@@ -1192,7 +1114,7 @@ test "credits and write-offs take a dispute from its notice to what's payable" {
 
 test "a delivery after a write-off isn't paid for twice, and leaves the write-off as it was" {
   with_settled_disputes(ada => {
-    _ = send_receipts(ada, 1, ["C,1,delivered"])
+    _ = send_receipts(ada, mtn, ["C,1,delivered"])
     expect item_shows(ada, 3, "disputed written_off") == "0 0"
     expect invoice_totals(ada, "accepted written_off payable") == "4 2 6"
     expect margin_of(ada, "revenue cost margin") == "12 6 6"
@@ -1216,7 +1138,7 @@ test "a credit takes the place of a write-off, and an unmatched line's is in no 
     expect invoice_totals(ada, "payable") == "11" and margin_of(ada, "margin") == "0"
 
     _ = send_attempts(ada, ["x,1,bulk,X"])
-    _ = send_receipts(ada, 1, ["X,1,failed"])
+    _ = send_receipts(ada, mtn, ["X,1,failed"])
     expect margin_of(ada, "cost margin") == "11 -5"
     _ = withdraw(admin(), ["x,1,bulk,X"])
     expect margin_of(ada, "margin") == "0"
@@ -1240,7 +1162,7 @@ test "a write-off takes only the raised part of a dispute that has grown, less i
     // Item 1 is now disputed for 3, of which 1 was raised. Item 4 is disputed for 3 of its 5.
     _ = withdraw(admin(), ["a,1,bulk,A"])
     _ = send_attempts(ada, ["x,1,bulk,X"])
-    _ = send_receipts(ada, 1, ["X,1,delivered"])
+    _ = send_receipts(ada, mtn, ["X,1,delivered"])
     _ = send_credits(ada, ["CN1,1,0.25"])
     for reason in ["unknown_attempt", "wrong_price"] { _ = write_off(admin(), "?reason={reason}") }
     expect written_off_lines(ada, 1) == ["1 A unknown_attempt 0.7500"]
@@ -1301,7 +1223,7 @@ test "the database itself refuses a write-off that takes too much, changes or do
     // raised item 5.
     _ = write_off(admin(), "?reason=wrong_price")
     _ = send_credits(ada, ["CN1,2,1"])
-    _ = send_receipts(ada, 1, ["C,1,delivered"])
+    _ = send_receipts(ada, mtn, ["C,1,delivered"])
     _ = send_lines(ada, ["5,Y,1,1"])
     for (item, amount) in [(1, 1), (1, 0), (1, -1), (2, 4), (3, 2), (5, 1)] {
       expect not is_allowed(forged_write_off(item, amount, total: amount))
@@ -1342,12 +1264,12 @@ fn outcome_and_credit(client: TestClient, message: Str, campaign: Int = march) -
 
 // Message "a" is delivered and billed, and then reversed at 11:00.
 fn with_reversed_delivery(scene: fn(TestClient)) {
-  with_two_campaigns(ada => {
+  with_campaigns(ada => {
     _ = send_attempts(ada, ["a,1,bulk,A"])
-    _ = send_receipts(ada, 1, ["A,1,delivered"], at: "09:01")
+    _ = send_receipts(ada, mtn, ["A,1,delivered"], at: "09:01")
     _ = send_lines(ada, ["1,A,1,2"])
     expect margin_of(ada, "margin") == "4"
-    expect send_receipts(ada, 1, ["A,1,reversed"], at: "11:00").body == counts(1, 0)
+    expect send_receipts(ada, mtn, ["A,1,reversed"], at: "11:00").body == counts(1, 0)
     scene(ada)
   })
 }
@@ -1368,16 +1290,16 @@ test "a delivery that's taken back is refunded and disputed, and is still shown"
 test "a delivery after a reversal counts, until another reversal takes it back" {
   with_reversed_delivery(ada => {
     expect issue_note(ada).status() == 201 and issue_notice(ada).status() == 201
-    _ = send_receipts(ada, 1, ["A,1,delivered"], at: "12:00")
+    _ = send_receipts(ada, mtn, ["A,1,delivered"], at: "12:00")
     expect outcomes(ada) == "delivered" and margin_of(ada, "margin") == "4"
     expect fields_of(issue_note(ada), "amount") == "-6"
     expect fields_of(issue_notice(ada), "amount") == "-2"
 
     before = margin_of(ada, model.margin_fields)
-    expect send_receipts(ada, 1, ["A,1,failed"], at: "13:00").body == counts(1, 0)
+    expect send_receipts(ada, mtn, ["A,1,failed"], at: "13:00").body == counts(1, 0)
     expect margin_of(ada, model.margin_fields) == before and verdicts(ada) == ["0 null"]
 
-    _ = send_receipts(ada, 1, ["A,1,reversed"], at: "14:00")
+    _ = send_receipts(ada, mtn, ["A,1,reversed"], at: "14:00")
     expect outcomes(ada) == "failed" and fields_of(issue_note(ada), "amount") == "6"
   })
 }
@@ -1385,29 +1307,29 @@ test "a delivery after a reversal counts, until another reversal takes it back" 
 test "a reversal of one part fails a long message, and leaves the other part delivered" {
   (rule, verdict, margin) =
     each(("delivered", "4 not_billable", "0"), ("delivered_parts", "2 too_many_parts", "-2"))
-  with_two_campaigns(ada => {
+  with_campaigns(ada => {
     _ = admin().post("/carriers/1/routes", terms("long", rule, "2"))
     _ = send_attempts(ada, ["b,2,long,B"])
     for part in 1..=2 {
-      _ = send_receipts(ada, 1, ["B,{part},delivered"], at: "09:01")
+      _ = send_receipts(ada, mtn, ["B,{part},delivered"], at: "09:01")
     }
 
     _ = send_lines(ada, ["1,B,2,4"])
-    _ = send_receipts(ada, 1, ["B,2,reversed"], at: "11:00")
+    _ = send_receipts(ada, mtn, ["B,2,reversed"], at: "11:00")
     expect outcome_and_credit(ada, "b") == "failed 12"
     expect verdicts(ada) == [verdict] and margin_of(ada, "margin") == margin
   })
 }
 
 test "a message that arrived on another attempt is still delivered after a reversal" {
-  with_two_campaigns(ada => {
+  with_campaigns(ada => {
     _ = send_attempts(ada, ["c,1,bulk,C1", "c,1,bulk,C2"])
     for reference in ["C1", "C2"] {
-      _ = send_receipts(ada, 1, ["{reference},1,delivered"], at: "09:01")
+      _ = send_receipts(ada, mtn, ["{reference},1,delivered"], at: "09:01")
     }
 
     _ = send_lines(ada, ["1,C1,1,2", "2,C2,1,2"])
-    _ = send_receipts(ada, 1, ["C1,1,reversed"], at: "11:00")
+    _ = send_receipts(ada, mtn, ["C1,1,reversed"], at: "11:00")
     expect outcomes(ada) == "delivered" and issue_note(ada).status() == 409
     expect verdicts(ada) == ["2 not_billable", "0 null"]
     expect margin_of(ada, "revenue cost margin") == "6 2 4"
@@ -1416,19 +1338,19 @@ test "a message that arrived on another attempt is still delivered after a rever
 
 test "a reversal with no delivery to take back is a plain failure" {
   (rule, credit) = each(("delivered", 6), ("not_failed", 6), ("sent", 0))
-  with_two_campaigns(ada => {
+  with_campaigns(ada => {
     _ = admin().post("/customers/1/contracts", terms("other", rule, "6"))
     campaign = ada.post("/campaigns", `{"name":"March","contract_id":2}`).int_at("id")
     _ = send_attempts(ada, ["d,1,bulk,D"], campaign)
-    _ = send_receipts(ada, 1, ["D,1,reversed"], at: "11:00")
+    _ = send_receipts(ada, mtn, ["D,1,reversed"], at: "11:00")
     expect outcome_and_credit(ada, "d", campaign) == "failed {credit}"
   })
 }
 
 test "a reversal is unmatched until it has an attempt, or if it's dated too early" {
-  with_two_campaigns(ada => {
-    _ = send_receipts(ada, 1, ["E,1,delivered"], at: "09:01")
-    _ = send_receipts(ada, 1, ["E,1,reversed"], at: "11:00")
+  with_campaigns(ada => {
+    _ = send_receipts(ada, mtn, ["E,1,delivered"], at: "09:01")
+    _ = send_receipts(ada, mtn, ["E,1,reversed"], at: "11:00")
     expect unmatched_receipts(ada) == ["E delivered", "E reversed"]
     _ = send_attempts(ada, ["e,1,bulk,E"])
     expect outcomes(ada) == "failed" and unmatched_receipts(ada).is_empty()
@@ -1442,14 +1364,14 @@ test "a reversal is unmatched until it has an attempt, or if it's dated too earl
 }
 
 test "a line keeps its write-off when a reversal has it disputed for more, and for another reason" {
-  with_two_campaigns(ada => {
+  with_campaigns(ada => {
     _ = send_attempts(ada, ["g,1,bulk,G"])
-    _ = send_receipts(ada, 1, ["G,1,delivered"], at: "09:01")
+    _ = send_receipts(ada, mtn, ["G,1,delivered"], at: "09:01")
     _ = send_lines(ada, ["1,G,1,3"])
     expect fields_of(issue_notice(ada), "amount") == "1"
     expect fields_of(write_off(admin()), "amount") == "1" and invoice_totals(ada, "payable") == "3"
 
-    _ = send_receipts(ada, 1, ["G,1,reversed"], at: "11:00")
+    _ = send_receipts(ada, mtn, ["G,1,reversed"], at: "11:00")
     expect item_shows(ada, 1, "disputed reason written_off open") == "3 not_billable 1 2"
     expect invoice_totals(ada, "payable") == "1" and margin_of(ada, "cost margin") == "1 -1"
     expect write_off(admin()).status() == 409
@@ -1471,17 +1393,17 @@ test "deliveries and reversals go by their dates, in whatever order they're uplo
     ("delivered", "12:00"),
     (last, time),
   ]
-  with_two_campaigns(ada => {
+  with_campaigns(ada => {
     for n, order in orders_of(reports.size) {
       _ = send_attempts(ada, ["m{n},1,bulk,A{n}"])
       for at in order {
-        _ = send_receipts(ada, 1, ["A{n},1,{reports[at].0}"], at: reports[at].1)
+        _ = send_receipts(ada, mtn, ["A{n},1,{reports[at].0}"], at: reports[at].1)
       }
 
       expect outcome_and_credit(ada, "m{n}") == expected
 
       first = reports[order[0]]
-      expect send_receipts(ada, 1, ["A{n},1,{first.0}"], at: first.1).body == counts(0, 1)
+      expect send_receipts(ada, mtn, ["A{n},1,{first.0}"], at: first.1).body == counts(0, 1)
       expect outcome_and_credit(ada, "m{n}") == expected
     }
   })
@@ -1498,13 +1420,12 @@ fn orders_of(size: Int) -> List<List<Int>> {
 }
 
 test "a reversal that's dated too early takes back no delivery, and nor does another carrier's" {
-  with_two_campaigns(ada => {
-    _ = admin().post("/carriers", named("Glo"))
+  with_campaigns(ada => {
     _ = send_attempts(ada, ["a,1,bulk,A"])
-    _ = send_receipts(ada, 1, ["A,1,delivered"], at: "09:01")
+    _ = send_receipts(ada, mtn, ["A,1,delivered"], at: "09:01")
     _ = upload(ada, "/carriers/1/receipts", receipt_columns, ["A,1,reversed,2027-02-28T07:59:59Z"])
     _ = upload(ada, "/carriers/2/receipts", receipt_columns, ["A,1,reversed,2027-03-01T10:00:00Z"])
-    _ = send_receipts(ada, 1, ["A,2,reversed"], at: "11:00")
+    _ = send_receipts(ada, mtn, ["A,2,reversed"], at: "11:00")
     expect outcomes(ada) == "delivered" and unmatched_receipts(ada) == ["A reversed", "A reversed"]
   })
 }
@@ -1512,10 +1433,10 @@ test "a reversal that's dated too early takes back no delivery, and nor does ano
 // ## Options
 
 test "a write-off with an option that it doesn't take gives up nothing" {
-  with_two_campaigns(ada => {
+  with_campaigns(ada => {
     path = "/invoices/1/write-offs"
     _ = send_attempts(ada, ["a,1,bulk,A"])
-    _ = send_receipts(ada, 1, ["A,1,delivered"])
+    _ = send_receipts(ada, mtn, ["A,1,delivered"])
     _ = send_lines(ada, ["1,A,1,3", "2,X,1,1000"])
     expect fields_of(issue_notice(ada), "amount") == "1001"
     for query in [
@@ -1538,7 +1459,7 @@ test "a write-off with an option that it doesn't take gives up nothing" {
 }
 
 test "a note, a notice or a cancel with any option does nothing" {
-  with_two_campaigns(ada => {
+  with_campaigns(ada => {
     _ = send_attempts(ada, ["a,1,bulk,A", "b,1,bulk,B"])
     _ = send_lines(ada, ["1,A,1,2"])
     for (path, body) in [
@@ -1620,7 +1541,7 @@ fn items_in(client: TestClient, kind: Str, id: Int) -> Text {
 }
 
 test "notices and write-offs take the lowest items first, until none remain" {
-  with_two_campaigns(most_lines: 2, ada => {
+  with_campaigns(most_lines: 2, ada => {
     _ = send_lines(ada, ["10,E,1,16", "2,B,1,2", "9,D,1,8", "1,A,1,1", "3,C,1,4"])
     for kind in ["disputes", "write-offs"] {
       for i, (size, items) in [("2 3 3", "1 2"), ("2 12 1", "3 9"), ("1 16 0", "10")] {
@@ -1643,21 +1564,21 @@ test "notices and write-offs take the lowest items first, until none remain" {
 }
 
 test "notes take any messages, even those that are gone, until none remain" {
-  with_two_campaigns(most_lines: 2, ada => {
+  with_campaigns(most_lines: 2, ada => {
     rows: List<Str> = ["a,1,bulk,A", "b,1,bulk,B", "c,1,bulk,C"]
     _ = send_attempts(ada, rows)
     for size in ["2 12 1", "1 6 0"] { expect fields_of(issue_note(ada), size_fields) == size }
     expect issue_note(ada).status() == 409 and margin_of(ada, "credited") == "18"
 
     _ = withdraw(admin(), rows[1..])
-    _ = send_receipts(ada, 1, ["A,1,delivered"])
+    _ = send_receipts(ada, mtn, ["A,1,delivered"])
     for size in ["2 -12 1", "1 -6 0"] { expect fields_of(issue_note(ada), size_fields) == size }
     expect_all_to_be_told()
   })
 }
 
 test "the next document goes by the records as they then are, and a repeated key issues none" {
-  with_two_campaigns(most_lines: 2, ada => {
+  with_campaigns(most_lines: 2, ada => {
     keyed = ada.with_header("idempotency-key", "k")
     _ = send_lines(ada, ["1,A,1,2", "2,B,1,2", "3,C,1,2", "4,D,1,2", "5,E,1,2"])
     for _ in 0..2 {
@@ -1666,7 +1587,7 @@ test "the next document goes by the records as they then are, and a repeated key
 
     // Item 1 has a new reason, and item 3 is no longer disputed.
     _ = send_attempts(ada, ["a,1,bulk,A", "c,1,bulk,C"])
-    _ = send_receipts(ada, 1, ["C,1,delivered"])
+    _ = send_receipts(ada, mtn, ["C,1,delivered"])
     expect fields_of(issue_notice(ada), size_fields) == "2 2 1"
     expect items_in(ada, "disputes", 2) == "1 4"
 
@@ -2039,33 +1960,32 @@ test "uploads and withdrawals in any order give the model's outcomes, credits, d
 // ## Races and failures
 
 test "uploads that race all count" {
-  with_campaign(ada => {
+  with_campaigns(invoiced_by: glo, ada => {
     _ = send_attempts(ada, ["m1,2,glo,a"])
-    _ = add_invoice(ada, 2, "G1")
     statuses = tasks
       .map_index(5, i => match i {
-        0 => send_receipts(ada, 2, ["a,1,delivered"])
-        1 => send_receipts(ada, 2, ["a,2,delivered"])
+        0 => send_receipts(ada, glo, ["a,1,delivered"])
+        1 => send_receipts(ada, glo, ["a,2,delivered"])
         2 => send_attempts(ada, ["m2,1,mtn,b"])
-        3 => send_receipts(ada, 1, ["b,1,delivered"])
+        3 => send_receipts(ada, mtn, ["b,1,delivered"])
         else => send_lines(ada, ["1,a,2,5"])
       })
       .map(reply => reply.status())
     expect statuses.all(status => status == 200)
     expect outcomes(ada) == "delivered delivered"
-    expect margin_of(ada) == "15 7 8 8"
+    expect margin_of(ada) == "18 7 11 11"
   })
 }
 
 test "a reversal that races a delivery goes by their dates" {
   set_time_limit(5m)
-  (time, figures) = each(("09:01", "m1 failed 5 5 0 0 2"), ("12:00", "m1 delivered 5 0 0 0 2"))
-  with_campaign(ada => {
+  (time, figures) = each(("09:01", "m1 failed 6 6 0 0 2"), ("12:00", "m1 delivered 6 0 0 0 2"))
+  with_campaigns(ada => {
     _ = send_attempts(ada, ["m1,1,mtn,a"])
     (reversal, delivery) = race(ada, (client, i) => if i == 0 {
-      send_receipts(client, 1, ["a,1,reversed"], at: "11:00")
+      send_receipts(client, mtn, ["a,1,reversed"], at: "11:00")
     } else {
-      send_receipts(client, 1, ["a,1,delivered"], at: time)
+      send_receipts(client, mtn, ["a,1,delivered"], at: time)
     })
 
     expect reversal.status() == 200 and delivery.status() == 200
@@ -2074,9 +1994,8 @@ test "a reversal that races a delivery goes by their dates" {
 }
 
 test "when several operators settle at once, only one note and one notice are issued" {
-  with_campaign(ada => {
+  with_campaigns(invoiced_by: glo, ada => {
     _ = send_attempts(ada, ["m1,1,glo,a"])
-    _ = add_invoice(ada, 2, "G1")
     _ = send_lines(ada, ["1,a,1,3"])
     expect tasks.map_index(3, _ => issue_note(ada).status()).sorted() == [201, 409, 409]
     expect tasks.map_index(3, _ => issue_notice(ada).status()).sorted() == [201, 409, 409]
@@ -2084,7 +2003,7 @@ test "when several operators settle at once, only one note and one notice are is
 }
 
 test "when several operators ask at once for more lines than fit, each line is issued once" {
-  with_two_campaigns(most_lines: 2, ada => {
+  with_campaigns(most_lines: 2, ada => {
     _ = send_attempts(ada, ["a,1,bulk,A", "b,1,bulk,B", "c,1,bulk,C", "d,1,bulk,D", "e,1,bulk,E"])
     _ = send_lines(ada, ["1,A,1,2", "2,B,1,2", "3,C,1,2", "4,D,1,2", "5,E,1,2"])
     for path in ["/campaigns/1/credit-notes", "/invoices/1/disputes", "/invoices/1/write-offs"] {
@@ -2111,24 +2030,22 @@ fn race(ada: TestClient, call: concurrent fn(TestClient, Int) -> Reply) -> (Repl
 
 test "lines that race a cancel never count, whether or not they're saved" {
   set_time_limit(5m)
-  with_campaign(ada => {
+  with_campaigns(ada => {
     _ = send_attempts(ada, ["m1,1,mtn,a"])
-    _ = add_invoice(ada, 1, "N1")
     (canceled, sent) = race(ada, (client, i) => {
       if i == 0 { cancel_invoice(client) } else { send_lines(client, ["1,a,1,9", "2,nobody,1,1"]) }
     })
 
     expect canceled.status() == 200
     expect (sent.status(), balance_of(ada)) is (200, "10 0 0 0") | (409, "0 0 0 0")
-    expect figures_of(ada) == ["m1 pending 5 5 0 0 2"]
+    expect figures_of(ada) == ["m1 pending 6 6 0 0 2"]
   })
 }
 
 test "a notice that races a cancel is either refused, or withdrawn whole by the next" {
   set_time_limit(5m)
-  with_campaign(ada => {
+  with_campaigns(ada => {
     _ = send_attempts(ada, ["m1,1,mtn,a"])
-    _ = add_invoice(ada, 1, "N1")
     _ = send_lines(ada, ["1,a,1,9", "2,nobody,1,1"])
     (canceled, notice) =
       race(ada, (client, i) => if i == 0 { cancel_invoice(client) } else { issue_notice(client) })
@@ -2141,29 +2058,29 @@ test "a notice that races a cancel is either refused, or withdrawn whole by the 
 
 test "a note that races an upload goes by all of that file or none of it" {
   set_time_limit(5m)
-  with_campaign(ada => {
+  with_campaigns(ada => {
     _ = send_attempts(ada, ["m1,1,mtn,a", "m2,1,mtn,b", "m3,1,mtn,c"])
     receipts = ["a,1,delivered", "b,1,delivered", "c,1,failed"]
     (note, sent) = race(ada, (client, i) => if i == 0 {
       issue_note(client)
     } else {
-      send_receipts(client, 1, receipts)
+      send_receipts(client, mtn, receipts)
     })
 
     expect note.status() == 201 and sent.status() == 200
     credited = column(ada.get("/credit-notes/{note.int_at("id")}/lines"), "outcome")
     expect (fields_of(note, "amount"), credited, issue_note(ada).status()) is (
-      "15",
+      "18",
       "pending pending pending",
       201,
-    ) | ("5", "failed", 409)
-    expect margin_of(ada, "credited") == "5"
+    ) | ("6", "failed", 409)
+    expect margin_of(ada, "credited") == "6"
   })
 }
 
 test "a retry that races the withdrawal of its message's only attempt is sold, and is all it costs" {
   set_time_limit(5m)
-  with_campaign(ada => {
+  with_campaigns(ada => {
     _ = send_attempts(ada, ["m1,1,mtn,a"])
     _ = issue_note(ada)
     (withdrawal, sent) = race(admin(), (client, i) => if i == 0 {
@@ -2173,14 +2090,14 @@ test "a retry that races the withdrawal of its message's only attempt is sold, a
     })
 
     expect withdrawal.status() == 200 and sent.status() == 200
-    expect figures_of(ada) == ["m1 pending 5 5 0 0 2"]
+    expect figures_of(ada) == ["m1 pending 6 6 0 0 2"]
     expect issue_note(ada).text_at("code") == "nothing_to_issue"
   })
 }
 
 test "a file that's sent again while its attempt is being withdrawn leaves that withdrawn" {
   set_time_limit(5m)
-  with_campaign(ada => {
+  with_campaigns(ada => {
     _ = send_attempts(ada, ["m1,1,mtn,a"])
     (withdrawal, sent) = race(admin(), (client, i) => if i == 0 {
       withdraw(client, ["m1,1,mtn,a"])
@@ -2194,7 +2111,7 @@ test "a file that's sent again while its attempt is being withdrawn leaves that 
 }
 
 test "when several admins withdraw an attempt at once, it's withdrawn once" {
-  with_campaign(ada => {
+  with_campaigns(ada => {
     _ = send_attempts(ada, ["m1,1,mtn,a"])
     expect tasks.map_index(3, _ => withdraw(admin(), ["m1,1,mtn,a"]).int_at("withdrawn")).sorted()
       == [0, 0, 1]
@@ -2225,7 +2142,7 @@ fn time_of(reply: Reply, field: Str) -> Moment {
 }
 
 test "a note or a notice isn't dated before a withdrawal that it waited for, and reports" {
-  with_two_campaigns(ada => {
+  with_campaigns(ada => {
     _ = send_attempts(ada, ["m,1,bulk,A"])
     _ = send_lines(ada, ["1,A,1,2"])
     expect fields_of(issue_note(ada), "amount") == "6"
@@ -2322,18 +2239,18 @@ test "credits that race a cancel never count, whether or not they're saved" {
 
 test "whatever fails, a file is saved whole or not at all, and a retry refunds once" {
   set_time_limit(5m)
-  with_campaign(ada => {
+  with_campaigns(ada => {
     _ = send_attempts(ada, ["m1,1,mtn,a", "m2,1,mtn,b"])
     receipts = ["a,1,delivered", "b,1,failed"]
     retrying = ada.with_header("idempotency-key", "k")
     simulate(() => {
-      if send_receipts(ada, 1, receipts).end is :status(200) { _ = issue_note(retrying) }
+      if send_receipts(ada, mtn, receipts).end is :status(200) { _ = issue_note(retrying) }
     })
 
     saved = count_of("select 1 from receipt")
     expect (saved, outcomes(ada)) is (0, "pending pending") | (2, "delivered failed")
-    expect send_receipts(ada, 1, receipts).body == counts(2 - saved, saved)
-    expect fields_of(issue_note(retrying), "lines amount") == "1 5"
+    expect send_receipts(ada, mtn, receipts).body == counts(2 - saved, saved)
+    expect fields_of(issue_note(retrying), "lines amount") == "1 6"
     expect count_of("select 1 from credit_note") == 1 and count_of("select 1 from credit_line") == 1
   })
 }
@@ -2374,8 +2291,7 @@ fn fail_and_retry(ada: TestClient, call: concurrent fn(TestClient) -> Reply) -> 
 
 test "whatever fails, attempts are saved with their messages and verdicts, or not at all" {
   set_time_limit(5m)
-  with_campaign(ada => {
-    _ = add_invoice(ada, 1, "N1")
+  with_campaigns(ada => {
     _ = send_lines(ada, ["1,a,1,3"])
     expect fail_and_retry(ada, client => send_attempts(client, ["m1,1,mtn,a", "m2,2,mtn,b"]))
         .status()
@@ -2386,9 +2302,8 @@ test "whatever fails, attempts are saved with their messages and verdicts, or no
 
 test "whatever fails, invoice lines are saved with their verdicts and costs, or not at all" {
   set_time_limit(5m)
-  with_campaign(ada => {
+  with_campaigns(ada => {
     _ = send_attempts(ada, ["m1,1,mtn,a"])
-    _ = add_invoice(ada, 1, "N1")
     expect fail_and_retry(ada, client => send_lines(client, ["1,a,1,1", "2,a,1,2"])).status() == 200
     expect reasons(ada, 1) == "null already_billed"
     expect margin_of(ada) == "0 1 -1 -3"
@@ -2397,8 +2312,7 @@ test "whatever fails, invoice lines are saved with their verdicts and costs, or 
 
 test "whatever fails, a notice is issued whole, and once" {
   set_time_limit(5m)
-  with_campaign(ada => {
-    _ = add_invoice(ada, 1, "N1")
+  with_campaigns(ada => {
     _ = send_lines(ada, ["1,a,1,1", "2,b,1,2"])
     notice = fail_and_retry(ada, client => issue_notice(client))
     expect fields_of(notice, "lines amount") == "2 3"
@@ -2408,9 +2322,9 @@ test "whatever fails, a notice is issued whole, and once" {
 
 test "whatever fails, a cancel frees its parts for the next invoice, or changes nothing" {
   set_time_limit(5m)
-  with_campaign(ada => {
+  with_campaigns(ada => {
     _ = send_attempts(ada, ["m1,1,mtn,a"])
-    for number in ["N1", "N2"] { _ = add_invoice(ada, 1, number) }
+    _ = add_invoice(ada, mtn, "N2")
     _ = send_lines(ada, ["1,a,1,9"])
     _ = send_lines(ada, ["1,a,1,2"], invoice: 2)
     expect fail_and_retry(ada, client => cancel_invoice(client)).status() == 200
@@ -2421,14 +2335,13 @@ test "whatever fails, a cancel frees its parts for the next invoice, or changes 
 
 test "whatever fails, attempts are withdrawn with all that followed from them, or not at all" {
   set_time_limit(5m)
-  with_campaign(ada => {
+  with_campaigns(ada => {
     _ = send_attempts(ada, ["m1,1,mtn,a", "m1,1,mtn,b", "m2,1,mtn,c"])
-    _ = add_invoice(ada, 1, "N1")
     _ = send_lines(ada, ["1,a,1,2", "2,b,1,2"])
     expect fail_and_retry(admin(), client => withdraw(client, ["m1,1,mtn,b", "m2,1,mtn,c"]))
         .status()
       == 200
-    expect figures_of(ada) == ["m1 pending 5 5 2 0 0"]
+    expect figures_of(ada) == ["m1 pending 6 6 2 0 0"]
     expect reasons(ada, 1) == "null unknown_attempt"
     expect column(ada.get("/campaigns/1/withdrawn-attempts"), "reference") == "b c"
   })
@@ -2472,7 +2385,7 @@ fn send_long_file(client: TestClient, kind: FileKind, last: Str) -> Reply {
   rows = good.map(row => row[..]) + [last]
   match kind {
     :attempts => send_attempts(client, rows)
-    :receipts => send_receipts(client, 2, rows)
+    :receipts => send_receipts(client, glo, rows)
     :lines => send_lines(client, rows)
   }
 }
@@ -2487,9 +2400,8 @@ test "a file that's refused for a row past its first batch saves nothing" {
     (FileKind.lines, "1,r1,1,5", 409),  // The first batch gave the item another amount.
     (FileKind.lines, "0,last,1,4", 400),
   )
-  with_campaign(ada => {
+  with_campaigns(invoiced_by: glo, ada => {
     _ = send_attempts(ada, ["m2,1,glo,r2"])
-    _ = add_invoice(ada, 2, "G1")
     before = saved_rows()
     refusal = send_long_file(ada, kind, bad)
     expect refusal.status() == status
@@ -2501,8 +2413,7 @@ test "a file that's refused for a row past its first batch saves nothing" {
 test "a new row counts, even after a whole batch of repeats" {
   set_time_limit(5m)
   size = uploads.batch_size
-  with_campaign(ada => {
-    _ = add_invoice(ada, 2, "G1")
+  with_campaigns(invoiced_by: glo, ada => {
     for kind in FileKind.all {
       for n in [size + 1, size + 2] {
         reply = send_long_file(ada, kind, good_row(kind, n))
@@ -2518,18 +2429,18 @@ test "a new row counts, even after a whole batch of repeats" {
       }
     }
 
-    // Each message earns 5.00, and is billed at 4.00 on a route that costs 3.00.
+    // Each message earns 6.00, and is billed at 4.00 on a route that costs 3.00.
     (total, fields) = (size + 2, "revenue totals.accepted totals.disputed totals.not_invoiced")
-    expect margin_of(ada, fields) == "{5 * total} {3 * total} {total} 0"
+    expect margin_of(ada, fields) == "{6 * total} {3 * total} {total} 0"
     expect cancel_invoice(ada).status() == 200
-    expect margin_of(ada, fields) == "{5 * total} 0 0 {3 * total}"
+    expect margin_of(ada, fields) == "{6 * total} 0 0 {3 * total}"
   })
 }
 
 test "a withdrawal of more than one batch takes effect whole, or not at all" {
   set_time_limit(5m)
   size = uploads.batch_size
-  with_campaign(ada => {
+  with_campaigns(ada => {
     // The first message's retry is in the second batch.
     _ = send_long_file(ada, :attempts, "m1,1,mtn,retry")
     good = List.filled_by(size, i => good_row(:attempts, i + 1))
@@ -2550,7 +2461,7 @@ test "a withdrawal of more than one batch takes effect whole, or not at all" {
 test "the first withdrawn row is named even past the first batch, and nothing is saved" {
   set_time_limit(5m)
   size = uploads.batch_size
-  with_campaign(ada => {
+  with_campaigns(ada => {
     withdrawn: List<Str> = ["y,1,glo,y", "x,1,glo,x"]
     _ = send_attempts(ada, withdrawn)
     _ = withdraw(admin(), withdrawn.reversed())
@@ -2565,9 +2476,8 @@ test "the first withdrawn row is named even past the first batch, and nothing is
 test "credits and a write-off of more than one batch take effect whole, or not at all" {
   set_time_limit(5m)
   size = uploads.batch_size + 1
-  with_campaign(ada => {
+  with_campaigns(invoiced_by: glo, ada => {
     // Each line is disputed for 4.00.
-    _ = add_invoice(ada, 2, "G1")
     for kind in [FileKind.attempts, :lines] { _ = send_long_file(ada, kind, good_row(kind, size)) }
     _ = issue_notice(ada)
 
@@ -2601,15 +2511,15 @@ test "credits and a write-off of more than one batch take effect whole, or not a
 
 test "a stranger can use no route, and an operator none of an admin's" {
   set_time_limit(5m)
-  access_test.run(scene => with_campaign(_ => scene()), set_up_operator, [:shared("/*")])
+  access_test.run(scene => with_campaigns(_ => scene()), set_up_operator, [:shared("/*")])
 }
 
 // The test copies these requests, so the set-up uses each route that it can't guess.
 fn set_up_operator(name: Str) -> Customer {
   operator = add_operator(name)
   _ = send_attempts(operator, ["{name},1,glo,{name}"])
-  _ = send_receipts(operator, 2, ["{name},1,failed", "{name},2,failed"])
-  invoice = add_invoice(operator, 2, name).int_at("id")
+  _ = send_receipts(operator, glo, ["{name},1,failed", "{name},2,failed"])
+  invoice = add_invoice(operator, glo, name).int_at("id")
   _ = send_lines(operator, ["1,{name},1,3"], invoice)
   _ = issue_note(operator)
   _ = issue_notice(operator, invoice)

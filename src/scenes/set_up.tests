@@ -1,0 +1,70 @@
+// Where scenes start from. Each runs the real server beside a database of its own, on a simulated
+// network and clock.
+import json
+import server/scenarios { TestClient, as_user }
+import ../main { admin_token, with_server }
+import ./replies { fields_of }
+import ./requests {
+  add_invoice, issue_notice, named, send_attempts, send_lines, send_receipts, terms,
+}
+
+// ## Callers
+
+pub fn with_token(name: Str, token: Str) -> TestClient {
+  as_user(name).with_header("authorization", "Bearer {token}")
+}
+
+pub fn admin() -> TestClient { with_token("admin", admin_token) }
+
+pub fn add_operator(name: Str) -> TestClient {
+  body = json.object().text("name", name).text("role", "operator").finish()
+  id = admin().post("/accounts", body).int_at("id")
+  with_token(name, admin().post("/accounts/{id}/token", "").text_at("token"))
+}
+
+// ## Records
+
+// The ids of the campaigns and the carriers.
+pub const march = 1
+pub const april = 2
+pub const mtn = 1
+pub const glo = 2
+
+// Both campaigns are sold at 6 a part, and billed on delivery. Invoice 1 has no lines yet. The
+// scene is given an operator.
+pub fn with_campaigns(invoiced_by: Int = mtn, most_lines: Int? = none, scene: fn(TestClient)) {
+  with_server(most_lines, () => {
+    for (path, body) in [
+      ("/customers", named("Eko Bank")),
+      ("/customers/1/contracts", terms("2027", "delivered", "6")),
+      ("/carriers", named("MTN")),
+      ("/carriers/1/routes", terms("bulk", "delivered", "2")),
+      ("/carriers/1/routes", terms("mtn", "sent", "2")),
+      ("/carriers/1/routes", terms("by part", "delivered_parts", "2")),
+      ("/carriers", named("Glo")),
+      ("/carriers/2/routes", terms("glo", "delivered", "3")),
+    ] {
+      expect admin().post(path, body).status() == 201
+    }
+
+    ada = add_operator("ada")
+    for body in [`{"name":"March","contract_id":1}`, `{"name":"April","contract_id":1}`] {
+      expect ada.post("/campaigns", body).status() == 201
+    }
+
+    expect add_invoice(ada, invoiced_by, "N1").status() == 201
+    scene(ada)
+  })
+}
+
+// Invoice 1 has four lines, which are disputed for 1, 4, 2 and 5, and a notice has raised them all.
+// The last matches no attempt.
+pub fn with_raised_disputes(scene: fn(TestClient)) {
+  with_campaigns(ada => {
+    _ = send_attempts(ada, ["a,1,bulk,A", "b,2,bulk,B", "c,1,bulk,C"])
+    _ = send_receipts(ada, mtn, ["A,1,delivered", "B,1,failed"])
+    _ = send_lines(ada, ["1,A,1,3", "2,B,2,4", "3,C,1,2", "4,X,1,5"])
+    expect fields_of(issue_notice(ada), "amount") == "12"
+    scene(ada)
+  })
+}
