@@ -25,6 +25,7 @@ import ./scenes/requests {
 }
 import ./scenes/set_up {
   add_operator, admin, april, glo, march, mtn, with_campaigns, with_raised_disputes, with_token,
+  with_upgrade,
 }
 import ./uploads
 
@@ -45,6 +46,11 @@ fn main_with_limit(lines: Int) -> u8 {
 pub fn with_server(most_lines: Int? = none, scene: fn()) {
   lines = most_lines else return test_db.run(main, database.Migrations.steps, scene)
   test_db.run(() => main_with_limit(lines), database.Migrations.steps, scene)
+}
+
+// Starts the server on a database that has had just these migrations, and has these rows.
+pub fn with_server_on(migrations: [db.Step], inserts: [Sql], scene: fn()) {
+  test_db.run(main, migrations, inserts: inserts, scene)
 }
 
 // ## Accounts, customers and carriers
@@ -269,22 +275,16 @@ test "a delivered part is still owed when only the lost one has been listed, at 
 }
 
 // As an older build left them, when a line at no charge used up a billable part.
-const older_rows: Sql = """
-  insert into customer values (1, 'Eko Bank');
-  insert into contract values (1, 1, '2027', 'delivered', 5);
-  insert into campaign values (1, 1, 'March');
-  insert into carrier values (1, 'MTN');
-  insert into route values (1, 1, 'by part', 'delivered_parts', 2);
+const rows_with_a_free_line: Sql = """
   insert into message values (1, 1, 'm1', 2);
-  insert into attempt values (1, 'a', 1, 1, now());
+  insert into attempt values (1, 'a', 1, 2, now());
   insert into receipt values (1, 'a', 1, 'failed', now()), (1, 'a', 2, 'delivered', now());
-  insert into assessment values (1, 1, 'failed', 10, 10, 0, 2, 0);
-  insert into invoice values (1, 1, 'N1');
+  insert into assessment values (1, 1, 'failed', 12, 12, 0, 2, 0);
   insert into invoice_line values (1, 1, 1, 'a', 1, 0, 0, null), (1, 2, 1, 'a', 1, 2, 2, 'already_billed')
   """
 
 test "figures from an older rule are put right before the server answers" {
-  test_db.run(main, database.Migrations.steps[..24], inserts: [older_rows], () => {
+  with_upgrade(:before_free_lines, rows_with_a_free_line, () => {
     expect balance_of(admin()) == "2 2 0 0"
     expect margin_of(admin()) == "0 2 -2 -2"
   })
@@ -727,11 +727,6 @@ test "an attempt with a placeholder date is withdrawn by the file that uploaded 
 
 // As an older build left them, when it couldn't withdraw "x".
 const rows_with_a_placeholder: Sql = """
-  insert into customer values (1, 'Eko Bank');
-  insert into contract values (1, 1, '2027', 'delivered', 6);
-  insert into campaign values (1, 1, 'March');
-  insert into carrier values (1, 'MTN');
-  insert into route values (1, 1, 'bulk', 'delivered', 2);
   insert into message values (default, 1, 'x', 1), (default, 1, 'y', 1);
   insert into attempt values
     (1, 'X', 1, 1, '9999-12-31T23:59:59-05:00'), (1, 'Y', 2, 1, '2027-03-01T09:00:00+01:00');
@@ -739,7 +734,7 @@ const rows_with_a_placeholder: Sql = """
   """
 
 test "a placeholder date that was stored before an upgrade is withdrawn after it" {
-  test_db.run(main, database.Migrations.steps[..39], inserts: [rows_with_a_placeholder], () => {
+  with_upgrade(:before_restores, rows_with_a_placeholder, () => {
     withdraw_placeholder(placeholder_dates[0])
   })
 }
@@ -817,11 +812,6 @@ test "a file that's sent again doesn't undo a withdrawal" {
 
 // As an older build left them, when an upload took no notice of withdrawals.
 const rows_with_a_withdrawal: Sql = """
-  insert into customer values (1, 'Eko Bank');
-  insert into contract values (1, 1, '2027', 'delivered', 6);
-  insert into campaign values (1, 1, 'March'), (2, 1, 'April');
-  insert into carrier values (1, 'MTN');
-  insert into route values (1, 1, 'bulk', 'delivered', 2);
   insert into message values (default, 2, 'a', 1, true), (default, 2, 'b', 1, false);
   insert into attempt values (1, 'B', 2, 1, '2027-03-01T09:00:00+01:00');
   insert into assessment values (2, 2, 'pending', 6, 6, 0, 0, 0);
@@ -829,7 +819,7 @@ const rows_with_a_withdrawal: Sql = """
   """
 
 test "a withdrawal from before an upgrade isn't undone after it" {
-  test_db.run(main, database.Migrations.steps[..39], inserts: [rows_with_a_withdrawal], () => {
+  with_upgrade(:before_restores, rows_with_a_withdrawal, () => {
     expect_withdrawal_to_stand(add_operator("ada"))
   })
 }
@@ -942,23 +932,17 @@ test "a receipt counts even if the same one was also sent with a date that's too
 
 // As an older build left them, when a receipt's date decided nothing.
 const rows_with_an_old_delivery: Sql = """
-  insert into customer values (1, 'Eko Bank');
-  insert into contract values (1, 1, '2027', 'delivered', 6);
-  insert into campaign values (1, 1, 'March');
-  insert into carrier values (1, 'MTN');
-  insert into route values (1, 1, 'bulk', 'delivered', 2);
   insert into message values (1, 1, 's', 1);
   insert into attempt values (1, 'S1', 1, 1, '2027-03-01T09:00:00+01:00');
   insert into receipt values
     (1, 'S1', 1, 'delivered', '2020-03-01T09:00:00+01:00'),
     (1, 'S1', 1, 'failed', '2027-03-01T09:00:00+01:00');
   insert into assessment values (1, 1, 'delivered', 6, 0, 2, 0, 0);
-  insert into invoice values (1, 1, 'N1');
   insert into invoice_line values (1, 1, 1, 'S1', 1, 2, 0, null)
   """
 
 test "a stored delivery from years before its attempt stops counting at an upgrade" {
-  test_db.run(main, database.Migrations.steps[..26], inserts: [rows_with_an_old_delivery], () => {
+  with_upgrade(:before_withdrawals, rows_with_an_old_delivery, () => {
     expect_old_delivery_to_be_ignored(admin())
   })
 }
@@ -967,17 +951,11 @@ test "a stored delivery from years before its attempt stops counting at an upgra
 
 // As an older build left them, when a dispute never ended.
 const rows_with_raised_disputes: Sql = """
-  insert into customer values (1, 'Eko Bank');
-  insert into contract values (1, 1, '2027', 'delivered', 6);
-  insert into campaign values (1, 1, 'March');
-  insert into carrier values (1, 'MTN');
-  insert into route values (1, 1, 'bulk', 'delivered', 2);
   insert into message values (1, 1, 'a', 1), (2, 1, 'b', 2), (3, 1, 'c', 1);
   insert into attempt values (1, 'A', 1, 1, now()), (1, 'B', 2, 1, now()), (1, 'C', 3, 1, now());
   insert into receipt values (1, 'A', 1, 'delivered', now()), (1, 'B', 1, 'failed', now());
   insert into assessment values
     (1, 1, 'delivered', 6, 0, 2, 1, 0), (2, 1, 'failed', 12, 12, 0, 4, 0), (3, 1, 'pending', 6, 6, 0, 2, 0);
-  insert into invoice values (1, 1, 'N1');
   insert into invoice_line values
     (1, 1, 1, 'A', 1, 3, 1, 'wrong_price'), (1, 2, 1, 'B', 2, 4, 4, 'not_billable'),
     (1, 3, 1, 'C', 1, 2, 2, 'not_billable'), (1, 4, 1, 'X', 1, 5, 5, 'unknown_attempt');
@@ -986,7 +964,7 @@ const rows_with_raised_disputes: Sql = """
   """
 
 test "all that was disputed before an upgrade is open after it" {
-  test_db.run(main, database.Migrations.steps[..30], inserts: [rows_with_raised_disputes], () => {
+  with_upgrade(:before_write_offs, rows_with_raised_disputes, () => {
     expect invoice_totals(admin(), "{shares} payable") == "0 0 12 0 2"
     expect fields_of(admin().get("/campaigns/{march}/messages/b"), "figures.open") == "4"
     expect margin_of(admin(), "totals.open cost {both_margins}") == "7 2 4 -3"

@@ -1,8 +1,11 @@
 // Where scenes start from. Each runs the real server beside a database of its own, on a simulated
 // network and clock.
 import json
+import sql
+import server/db { Schema }
 import server/scenarios { TestClient, as_user }
-import ../main { admin_token, with_server }
+import ../database { Migrations }
+import ../main { admin_token, with_server, with_server_on }
 import ./replies { fields_of }
 import ./requests {
   add_invoice, issue_notice, named, send_attempts, send_lines, send_receipts, terms,
@@ -67,4 +70,30 @@ pub fn with_raised_disputes(scene: fn(TestClient)) {
     expect fields_of(issue_notice(ada), "amount") == "12"
     scene(ada)
   })
+}
+
+// ## Upgrades
+
+// Each is named for what it lacked. A build had only the first so many migrations, and the comment
+// names the one that came next.
+pub table OlderBuild | migrations: Size {
+  before_free_lines  | 24  // create_stale_message
+  before_withdrawals | 26  // create_withdrawn_attempt
+  before_write_offs  | 30  // split_line_disputes
+  before_restores    | 39  // index_withdrawn_attempts
+}
+
+// Every older build could store these. Route 1 is "bulk", and route 2 is "by part".
+const older_set_up: Sql = """
+  insert into customer values (1, 'Eko Bank');
+  insert into contract values (1, 1, '2027', 'delivered', 6);
+  insert into campaign values (1, 1, 'March'), (2, 1, 'April');
+  insert into carrier values (1, 'MTN');
+  insert into route values (1, 1, 'bulk', 'delivered', 2), (2, 1, 'by part', 'delivered_parts', 2);
+  insert into invoice values (1, 1, 'N1')
+  """
+
+// Starts the server on what that build left, which is the set-up above and these rows.
+pub fn with_upgrade(build: OlderBuild, rows: Sql, scene: fn()) {
+  with_server_on(Migrations.steps[..build.migrations], [older_set_up, rows], scene)
 }
