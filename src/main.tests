@@ -1,41 +1,36 @@
 // These tests run the real server beside an empty database, on a simulated network and clock.
 import json
-import keys { FakeKeys }
 import random
 import sql
 import tasks
 import time
-import server/access_test { Customer }
-import server/db { Db, Schema }
-import server/scenarios { BodyType, Reply, TestClient, anonymous, as_user, set_peer, wait }
+import server/db { Schema }
+import server/scenarios { BodyType, Reply, TestClient, set_peer, wait }
 import server/test_db
 import ./audit { Reason }
 import ./contracts { CarrierRule, CustomerRule }
 import ./model { Bill, Credit, Document, Model, Report, Terms, Try, carrier_of, naira, tries }
 import ./outcome { Status }
-import ./scenes/replies {
+import ./uploads
+import ./scenes/helpers/draws { draw_from }
+import ./scenes/helpers/faults { fail_and_retry, race }
+import ./scenes/helpers/replies {
   balance_of, both_margins, column, counts, expect_added, expect_withdrawn, fields_of, figures_of,
   invoice_totals, item_shows, items_where, margin_of, note_lines, outcomes, reasons, rows_of,
   shares, unmatched_receipts, verdicts, withdrew,
 }
-import ./scenes/requests {
+import ./scenes/helpers/requests {
   add_invoice, attempt_columns, cancel_invoice, issue_note, issue_notice, named, receipt_columns,
   restore, send_attempts, send_credits, send_lines, send_receipts, terms, upload, withdraw,
   write_off,
 }
-import ./scenes/set_up {
+import ./scenes/helpers/set_up {
   add_operator, admin, april, glo, march, mtn, with_campaigns, with_raised_disputes, with_token,
   with_upgrade,
 }
-import ./uploads
+import ./scenes/helpers/stored { count_of, expect_all_to_be_told, is_allowed, saved_rows }
 
-with scenarios
-
-pub const admin_token: Str = "the admin's token for tests"
-
-// The test database accepts any client, so its password is empty.
-with Keys, KeyChecks =
-  FakeKeys.with_keys([("DATABASE_URL", "".bytes), ("ADMIN_TOKEN", admin_token.bytes)])
+with main
 
 fn main_with_limit(lines: Int) -> u8 {
   serve(documents.Limit { lines }) catch e { panic("the server failed: {e}") }
@@ -53,63 +48,7 @@ pub fn with_server_on(migrations: [db.Step], inserts: [Sql], scene: fn()) {
   test_db.run(main, migrations, inserts: inserts, scene)
 }
 
-// ## Accounts, customers and carriers
-
-test "only admins hand out tokens, and a new token ends the last one" {
-  with_server(() => {
-    ada = add_operator("ada")
-    expect ada.get("/customers").status() == 200 and anonymous().get("/customers").status() == 401
-    expect ada.post("/accounts/2/token", "").status() == 403
-    expect ada.get("/accounts").status() == 403
-    expect admin().get("/accounts").json_at("items.1") == `{"id":2,"name":"ada","role":"operator"}`
-    expect admin().post("/accounts/2/token", "").status() == 201
-    expect ada.get("/customers").status() == 401
-  })
-}
-
-test "an admin adds a customer, once" {
-  with_server(() => {
-    ada = add_operator("ada")
-    expect ada.post("/customers", named("Eko Bank")).status() == 403
-    expect admin().post("/customers", named("Eko Bank")).status() == 201
-    expect admin().post("/customers", named("Eko Bank")).text_at("code") == "name_taken"
-    expect ada.get("/customers").json_at("items") == `[{"id":1,"name":"Eko Bank"}]`
-  })
-}
-
-test "an admin records contracts and routes" {
-  (party, terms_path) =
-    each(("/customers", "/customers/1/contracts"), ("/carriers", "/carriers/1/routes"))
-  with_server(() => {
-    (ada, good) = (add_operator("ada"), terms("standard", "delivered", "2.3456"))
-    expect admin().post(terms_path, good).status() == 404 and ada.get(terms_path).status() == 404
-    expect ada.post(party, named("Eko")).status() == 403
-    expect admin().post(party, named("Eko")).status() == 201
-    expect ada.post(terms_path, good).status() == 403
-    for price in ["-1", "2.34567", "10000.01"] {
-      expect admin().post(terms_path, terms("standard", "delivered", price)).status() == 400
-    }
-
-    expect admin().post(terms_path, terms("standard", "always", "1")).status() == 400
-    expect admin().post(terms_path, good).status() == 201
-    expect admin().post(terms_path, terms("standard", "sent", "1")).status() == 409
-    expect ada.get(party).text_at("items.0.name") == "Eko"
-    expect ada.get(terms_path).json_at("items.0.price_per_part") == "2.3456"
-  })
-}
-
 // ## Attempts
-
-fn count_of(query: Sql) -> Int { test_db.rows(query).size }
-
-test "a campaign needs a contract, and a name of its own" {
-  with_campaigns(ada => {
-    expect ada.post("/campaigns", `{"name":"May","contract_id":2}`).status() == 400
-    expect ada.post("/campaigns", `{"name":"March","contract_id":1}`).status() == 409
-    expect ada.get("/campaigns").int_at("items.size") == 2
-    expect send_attempts(ada, ["m1,1,mtn,a"], campaign: 3).status() == 404
-  })
-}
 
 test "attempts can be sent again, and a retry isn't a new message" {
   with_campaigns(ada => {
@@ -380,15 +319,6 @@ test "an idempotency key belongs to one operator and one request" {
     expect issue_note(admin().with_header("idempotency-key", "k")).int_at("id") == 2
     expect issue_note(ada.with_header("idempotency-key", " ")).text_at("code") == "odd_key"
   })
-}
-
-// Sends a statement straight to the database, as a faulty route or another program might.
-fn is_allowed(statement: sql.Statement) -> Bool {
-  with db.Pool = db.new_pool(), Db = test_db.of_scene() {
-    _ = db.execute(statement) catch _ { return false }
-  }
-
-  true
 }
 
 // A note with one line, which is for message 1.
@@ -738,8 +668,6 @@ test "a placeholder date that was stored before an upgrade is withdrawn after it
     withdraw_placeholder(placeholder_dates[0])
   })
 }
-
-fn draw_from(edit rng: random.Rng, choices: [Str]) -> Text { choices[rng.below(choices.size)] }
 
 // A cell of a file, with text that means something in CSV, in SQL or in one of its arrays.
 fn draw_cell(edit rng: random.Rng) -> Text {
@@ -1865,20 +1793,6 @@ fn settle(ada: TestClient, edit expected: Model, edit issued: Issued) -> Int {
   remaining
 }
 
-// Goes by the stored lines, and not by the model.
-fn expect_all_to_be_told() {
-  expect test_db.rows("""
-    select reference from message left join assessment on message_id = id
-    where coalesce(credit_due, 0) <> (select coalesce(sum(amount), 0) from credit_line where message_id = id)
-    union all
-    select reference from invoice_line line, lateral (
-      select coalesce(sum(amount), 0) as raised, (array_agg(reason order by dispute_id desc))[1] as given
-      from dispute_line where invoice_id = line.invoice_id and item = line.item) told
-    where (disputed, reason) is distinct from (raised, given)
-    """)
-    .is_empty()
-}
-
 test "uploads and withdrawals in any order give the model's outcomes, credits, disputes and margins" {
   set_time_limit(5m)
   seed = each(0..32)
@@ -1992,18 +1906,6 @@ test "when several operators ask at once for more lines than fit, each line is i
     expect_all_to_be_told()
     expect invoice_totals(ada, shares) == "0 10 0 0"
   })
-}
-
-// Makes calls 0 and 1 at once. The test is run for many orders of their steps, and with each step
-// held up in turn. A transaction that's held up for seconds gets 503, and the operator tries again.
-fn race(ada: TestClient, call: concurrent fn(TestClient, Int) -> Reply) -> (Reply, Reply) {
-  clients = List.filled_by(2, i => ada.with_header("idempotency-key", "{i}"))
-  var replies = simulate(only: [:slow], () => tasks.map_index(2, i => call(clients[i], i)))
-  for i in 0..2 {
-    if replies[i].status() == 503 { replies[i] = call(clients[i], i) }
-  }
-
-  (replies[0], replies[1])
 }
 
 test "lines that race a cancel never count, whether or not they're saved" {
@@ -2233,40 +2135,6 @@ test "whatever fails, a file is saved whole or not at all, and a retry refunds o
   })
 }
 
-// The records, their figures, the notes, the notices and the write-offs. Ids are left out, since a
-// rollback uses some up.
-fn saved_rows() -> List<List<Text?>> {
-  test_db.rows("""
-    select (reference, parts, is_gone)::text from message
-    union all select (message, route, reference)::text from withdrawn_attempt
-    union all select (carrier_id, reference, route_id)::text from attempt
-    union all select receipt::text from receipt
-    union all select (outcome, price, credit_due, accepted, disputed, not_invoiced)::text from assessment
-    union all select (recovered, written_off, open)::text from assessment
-    union all select invoice::text from invoice
-    union all select invoice_line::text from invoice_line
-    union all select (campaign_id, lines, amount)::text from credit_note
-    union all select (invoice_id, lines, amount)::text from dispute
-    union all select (invoice_id, item, reason, amount)::text from dispute_line
-    union all select carrier_credit::text from carrier_credit
-    union all select (invoice_id, lines, amount)::text from write_off
-    union all select (invoice_id, item, reason, amount)::text from write_off_line
-    order by 1
-    """)
-}
-
-// Makes a call while things fail, and then again. The first has to save all that the call should or
-// nothing, and all if it said that it had. Returns the second reply.
-fn fail_and_retry(ada: TestClient, call: concurrent fn(TestClient) -> Reply) -> Reply {
-  retrying = ada.with_header("idempotency-key", "k")
-  before = saved_rows()
-  first = simulate(() => call(retrying))
-  meanwhile = saved_rows()
-  second = call(retrying)
-  if first.end is :status(200 | 201) or meanwhile != before { expect meanwhile == saved_rows() }
-  second
-}
-
 test "whatever fails, attempts are saved with their messages and verdicts, or not at all" {
   set_time_limit(5m)
   with_campaigns(ada => {
@@ -2483,34 +2351,4 @@ test "credits and a write-off of more than one batch take effect whole, or not a
     expect send_credits(ada, rows + ["CN3,{size},3"]).body == counts(1, size)
     expect invoice_totals(ada, shares) == "{size + 3} {3 * size - 3} 0 0"
   })
-}
-
-// ## Access
-
-test "a stranger can use no route, and an operator none of an admin's" {
-  set_time_limit(5m)
-  access_test.run(scene => with_campaigns(_ => scene()), set_up_operator, [:shared("/*")])
-}
-
-// The test copies these requests, so the set-up uses each route that it can't guess.
-fn set_up_operator(name: Str) -> Customer {
-  operator = add_operator(name)
-  _ = send_attempts(operator, ["{name},1,glo,{name}"])
-  _ = send_receipts(operator, glo, ["{name},1,failed", "{name},2,failed"])
-  invoice = add_invoice(operator, glo, name).int_at("id")
-  _ = send_lines(operator, ["1,{name},1,3"], invoice)
-  _ = issue_note(operator)
-  _ = issue_notice(operator, invoice)
-  _ = send_credits(operator, ["{name},1,1"], invoice)
-  _ = write_off(admin(), "", invoice)
-  _ = operator.get("/campaigns/1/messages/{name}")
-  _ = send_attempts(operator, ["{name},1,mtn,{name}"])
-  _ = withdraw(admin(), ["{name},1,mtn,{name}"])
-  Customer {
-    people: [copy operator, admin()],
-    refused: [
-      (operator, "POST /accounts/* /customers/* /carriers /carriers/:id/routes"),
-      (operator, "POST /campaigns/:id/withdrawn-attempts /invoices/:id/write-offs"),
-    ],
-  }
 }

@@ -4,8 +4,8 @@ import json
 import sql
 import server/db { Schema }
 import server/scenarios { TestClient, as_user }
-import ../database { Migrations }
-import ../main { admin_token, with_server, with_server_on }
+import ../../database { Migrations }
+import ../../main { admin_token, with_server, with_server_on }
 import ./replies { fields_of }
 import ./requests {
   add_invoice, issue_notice, named, send_attempts, send_lines, send_receipts, terms,

@@ -3,7 +3,7 @@
 import json
 import server/scenarios { Reply, TestClient }
 
-import ../model
+import ../../model
 
 // ## Any reply
 
