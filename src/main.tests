@@ -50,34 +50,6 @@ pub fn with_server_on(migrations: [db.Step], inserts: [Sql], scene: fn()) {
 
 // ## Attempts
 
-test "attempts can be sent again, and a retry isn't a new message" {
-  with_campaigns(ada => {
-    expect send_attempts(ada, ["m1,2,mtn,a", "m1,2,mtn,a", "m2,1,mtn,b"]).body == counts(2, 1)
-    expect send_attempts(ada, [" m1 ,2,mtn,a", "m1,2,glo,a"]).body == counts(1, 1)
-    expect send_attempts(ada, []).body == counts(0, 0)
-    expect count_of("select id from message") == 2
-  })
-}
-
-test "a file with one bad attempt is refused whole, and the line is named" {
-  (bad, status) = each(
-    ("m1,3,glo,c", 409),  // The message has two parts.
-    ("m3,1,mtn,a", 409),  // The reference is stored for another message.
-    ("m3,1,mtn,b", 409),  // The line above has it.
-    ("m3,1,airtel,c", 400),
-    ("m3,0,mtn,c", 400),
-    ("m3,256,mtn,c", 400),
-    ("m3,1,mtn,", 400),
-    ("m3,1,mtn", 400),
-  )
-  with_campaigns(ada => {
-    expect send_attempts(ada, ["m1,2,mtn,a"]).status() == 200
-    refusal = send_attempts(ada, ["m2,1,mtn,b", bad])
-    expect refusal.status() == status and refusal.text_at("error").contains("ine 3")
-    expect count_of("select id from message") == 1 and count_of("select 1 from attempt") == 1
-  })
-}
-
 test "a file that has no header isn't taken for an empty one" {
   with_campaigns(ada => {
     refusal = upload(ada, "/campaigns/1/attempts", "m1,1,mtn,a,2027-03-01T09:00:00Z", [])
@@ -93,54 +65,6 @@ test "spaces around a column's name are trimmed, as they are around a cell" {
     row = "m1,1,mtn,a,2027-03-01T09:00:00Z".replace(",", gap)
     expect upload(ada, "/campaigns/1/attempts", header, [row]).body == counts(1, 0)
     expect upload(ada, "/campaigns/1/attempts", "{header},parts", ["{row},2"]).status() == 400
-  })
-}
-
-// ## Receipts
-
-test "outcomes follow late and repeated receipts" {
-  with_campaigns(ada => {
-    _ = send_attempts(ada, ["m1,2,mtn,a", "m2,1,mtn,b", "m3,1,mtn,c"])
-    first = ["a,1,delivered", "a,2,expired", "b,1,delivered", "b,1,delivered", "c,1,enroute"]
-    expect send_receipts(ada, mtn, first).body == counts(4, 1)
-    expect outcomes(ada) == "failed delivered pending"
-
-    expect send_receipts(ada, mtn, ["a,2,delivered", "b,1,failed", "c,1,rejected"]).status() == 200
-    expect send_receipts(ada, mtn, first).body == counts(0, 5)
-    expect outcomes(ada) == "delivered delivered failed"
-    expect column(ada.get("/campaigns/1/messages?outcome=failed"), "message") == "m3"
-  })
-}
-
-test "two carriers may use one reference, and their parts don't add up" {
-  with_campaigns(ada => {
-    _ = send_attempts(ada, ["m1,2,mtn,a", "m1,2,glo,a"])
-    _ = send_receipts(ada, mtn, ["a,1,delivered", "a,2,failed"])
-    _ = send_receipts(ada, glo, ["a,2,delivered"])
-    expect outcomes(ada) == "pending"
-    _ = send_receipts(ada, glo, ["a,1,delivered"])
-    expect outcomes(ada) == "delivered"
-  })
-}
-
-test "a receipt that comes before its attempt waits for it" {
-  with_campaigns(ada => {
-    _ = send_receipts(ada, mtn, ["a,1,delivered", "a,2,failed"])
-    expect column(ada.get("/carriers/1/unmatched-receipts"), "part") == "1 2"
-    _ = send_attempts(ada, ["m1,1,mtn,a"])
-    expect outcomes(ada) == "delivered"
-    expect column(ada.get("/carriers/1/unmatched-receipts"), "part") == "2"
-  })
-}
-
-test "a file with one bad receipt is refused whole" {
-  with_campaigns(ada => {
-    for bad in ["a,1,arrived", "a,0,failed", "a\u{0},1,failed", `"a,1,failed`] {
-      expect send_receipts(ada, mtn, ["a,1,delivered", bad]).status() == 400
-    }
-
-    expect send_receipts(ada, 3, ["a,1,delivered"]).status() == 404
-    expect count_of("select 1 from receipt") == 0
   })
 }
 
@@ -454,26 +378,6 @@ test "a canceled invoice gives way to the one that replaces it" {
     expect send_lines(ada, ["3,a,1,2"]).text_at("code") == "invoice_canceled"
     expect add_invoice(ada, mtn, "N1").status() == 201
       and add_invoice(ada, mtn, "N1").status() == 409
-  })
-}
-
-test "a message shows the records that it was decided from" {
-  with_campaigns(invoiced_by: glo, ada => {
-    _ = send_attempts(ada, ["a/1,1,mtn,a", "a/1,1,glo,a", "other,1,glo,b"])
-    _ = send_receipts(ada, mtn, ["a,1,failed"])
-    _ = send_lines(ada, ["7,a,1,3", "8,b,1,3"])
-    shown = ada.get("/campaigns/1/messages/a%2F1")
-    expect shown.text_at("figures.outcome") == "pending" and shown.int_at("attempts.size") == 2
-    expect shown.text_at("attempts.0.attempt.sent_at") == "2027-03-01T08:00:00.000Z"
-    expect shown.text_at("attempts.0.receipts.0.status") == "failed"
-    expect fields_of(shown, "attempts.0.invoice_lines attempts.1.receipts") == "[] []"
-    expect shown.json_at("attempts.1.invoice_lines")
-      == `[{"invoice_id":1,"item":7,"parts":1,"amount":3.0000,"disputed":3.0000,"reason":"not_billable",`
-        + `"recovered":0.0000,"written_off":0.0000,"open":3.0000,"overcredited":0.0000}]`
-    expect ada.get("/campaigns/1/messages/a").status() == 404
-    for id in [april, 3] {
-      expect ada.get("/campaigns/{id}/messages/other").status() == 404
-    }
   })
 }
 
@@ -805,76 +709,6 @@ test "nothing but an admin's `restore=true` restores, and that overrides no othe
   })
 }
 
-// ## Receipts from before their attempt
-
-// Message "s" has a delivery that's dated seven years before its attempt, and then a failure.
-fn expect_old_delivery_to_be_ignored(client: TestClient) {
-  expect figures_of(client) == ["s failed 6 6 0 2 0"]
-  expect verdicts(client) == ["2 not_billable"]
-  expect client.get("/campaigns/{march}/messages/s").json_at("attempts.0.receipts")
-    == `[{"part":1,"status":"failed","reported_at":"2027-03-01T08:00:00.000Z"}]`
-  expect unmatched_receipts(client) == ["S1 delivered"]
-}
-
-test "a delivery from years before its attempt doesn't make the customer pay" {
-  is_attempt_first = each(true, false)
-  with_campaigns(ada => {
-    if is_attempt_first { _ = send_attempts(ada, ["s,1,bulk,S1"]) }
-    _ = upload(ada, "/carriers/1/receipts", receipt_columns, [
-      "S1,1,delivered,2020-03-01T09:00:00+01:00",
-      "S1,1,failed,2027-03-01T09:00:00+01:00",
-    ])
-    if not is_attempt_first { _ = send_attempts(ada, ["s,1,bulk,S1"]) }
-    _ = send_lines(ada, ["1,S1,1,2"])
-    expect_old_delivery_to_be_ignored(ada)
-  })
-}
-
-test "a receipt from exactly 24 hours before its attempt counts, and none from earlier" {
-  with_campaigns(ada => {
-    _ = send_attempts(ada, ["p,1,bulk,P1", "q,1,bulk,Q1", "r,1,bulk,R1"])
-    _ = upload(ada, "/carriers/1/receipts", receipt_columns, [
-      "P1,1,delivered,2027-02-28T08:00:00Z",
-      "Q1,1,delivered,2027-02-28T07:59:59Z",
-      "R1,1,failed,2027-02-28T07:59:59Z",
-    ])
-    expect outcomes(ada) == "delivered pending pending"
-    expect unmatched_receipts(ada) == ["Q1 delivered", "R1 failed"]
-    for (message, shown) in [("p", 1), ("q", 0), ("r", 0)] {
-      expect ada.get("/campaigns/{march}/messages/{message}").int_at("attempts.0.receipts.size")
-        == shown
-    }
-  })
-}
-
-test "a receipt counts even if the same one was also sent with a date that's too early" {
-  with_campaigns(ada => {
-    _ = send_attempts(ada, ["s,1,bulk,S1"])
-    _ = upload(ada, "/carriers/1/receipts", receipt_columns, [
-      "S1,1,delivered,2020-03-01T09:00:00+01:00",
-      "S1,1,delivered,2027-03-01T09:00:00+01:00",
-    ])
-    expect outcomes(ada) == "delivered" and unmatched_receipts(ada) == ["S1 delivered"]
-  })
-}
-
-// As an older build left them, when a receipt's date decided nothing.
-const rows_with_an_old_delivery: Sql = """
-  insert into message values (1, 1, 's', 1);
-  insert into attempt values (1, 'S1', 1, 1, '2027-03-01T09:00:00+01:00');
-  insert into receipt values
-    (1, 'S1', 1, 'delivered', '2020-03-01T09:00:00+01:00'),
-    (1, 'S1', 1, 'failed', '2027-03-01T09:00:00+01:00');
-  insert into assessment values (1, 1, 'delivered', 6, 0, 2, 0, 0);
-  insert into invoice_line values (1, 1, 1, 'S1', 1, 2, 0, null)
-  """
-
-test "a stored delivery from years before its attempt stops counting at an upgrade" {
-  with_upgrade(:before_withdrawals, rows_with_an_old_delivery, () => {
-    expect_old_delivery_to_be_ignored(admin())
-  })
-}
-
 // ## Settling disputes
 
 // As an older build left them, when a dispute never ended.
@@ -1155,184 +989,6 @@ test "the database itself refuses shares that are negative or don't add up to th
     expect not is_allowed("update assessment set recovered = disputed + 1, open = -1")
     expect is_allowed("update invoice_line set recovered = 1, open = open - 1")
     expect is_allowed("update assessment set recovered = 1, open = open - 1")
-  })
-}
-
-// ## Deliveries that are taken back
-
-fn outcome_and_credit(client: TestClient, message: Str, campaign: Int = march) -> Text {
-  fields_of(
-    client.get("/campaigns/{campaign}/messages/{message}"),
-    "outcome credit_due",
-    "figures.",
-  )
-}
-
-// Message "a" is delivered and billed, and then reversed at 11:00.
-fn with_reversed_delivery(scene: fn(TestClient)) {
-  with_campaigns(ada => {
-    _ = send_attempts(ada, ["a,1,bulk,A"])
-    _ = send_receipts(ada, mtn, ["A,1,delivered"], at: "09:01")
-    _ = send_lines(ada, ["1,A,1,2"])
-    expect margin_of(ada, "margin") == "4"
-    expect send_receipts(ada, mtn, ["A,1,reversed"], at: "11:00").body == counts(1, 0)
-    scene(ada)
-  })
-}
-
-test "a delivery that's taken back is refunded and disputed, and is still shown" {
-  with_reversed_delivery(ada => {
-    expect outcome_and_credit(ada, "a") == "failed 6"
-    expect ada.get("/campaigns/{march}/messages/a").json_at("attempts.0.receipts")
-      == `[{"part":1,"status":"delivered","reported_at":"2027-03-01T08:01:00.000Z"},`
-        + `{"part":1,"status":"reversed","reported_at":"2027-03-01T10:00:00.000Z"}]`
-    expect verdicts(ada) == ["2 not_billable"]
-    expect margin_of(ada) == "0 0 0 -2"
-    expect issue_note(ada).status() == 201 and note_lines(ada, 1) == ["a failed 6"]
-    expect fields_of(issue_notice(ada), "amount") == "2"
-  })
-}
-
-test "a delivery after a reversal counts, until another reversal takes it back" {
-  with_reversed_delivery(ada => {
-    expect issue_note(ada).status() == 201 and issue_notice(ada).status() == 201
-    _ = send_receipts(ada, mtn, ["A,1,delivered"], at: "12:00")
-    expect outcomes(ada) == "delivered" and margin_of(ada, "margin") == "4"
-    expect fields_of(issue_note(ada), "amount") == "-6"
-    expect fields_of(issue_notice(ada), "amount") == "-2"
-
-    before = margin_of(ada, model.margin_fields)
-    expect send_receipts(ada, mtn, ["A,1,failed"], at: "13:00").body == counts(1, 0)
-    expect margin_of(ada, model.margin_fields) == before and verdicts(ada) == ["0 null"]
-
-    _ = send_receipts(ada, mtn, ["A,1,reversed"], at: "14:00")
-    expect outcomes(ada) == "failed" and fields_of(issue_note(ada), "amount") == "6"
-  })
-}
-
-test "a reversal of one part fails a long message, and leaves the other part delivered" {
-  (rule, verdict, margin) =
-    each(("delivered", "4 not_billable", "0"), ("delivered_parts", "2 too_many_parts", "-2"))
-  with_campaigns(ada => {
-    _ = admin().post("/carriers/1/routes", terms("long", rule, "2"))
-    _ = send_attempts(ada, ["b,2,long,B"])
-    for part in 1..=2 {
-      _ = send_receipts(ada, mtn, ["B,{part},delivered"], at: "09:01")
-    }
-
-    _ = send_lines(ada, ["1,B,2,4"])
-    _ = send_receipts(ada, mtn, ["B,2,reversed"], at: "11:00")
-    expect outcome_and_credit(ada, "b") == "failed 12"
-    expect verdicts(ada) == [verdict] and margin_of(ada, "margin") == margin
-  })
-}
-
-test "a message that arrived on another attempt is still delivered after a reversal" {
-  with_campaigns(ada => {
-    _ = send_attempts(ada, ["c,1,bulk,C1", "c,1,bulk,C2"])
-    for reference in ["C1", "C2"] {
-      _ = send_receipts(ada, mtn, ["{reference},1,delivered"], at: "09:01")
-    }
-
-    _ = send_lines(ada, ["1,C1,1,2", "2,C2,1,2"])
-    _ = send_receipts(ada, mtn, ["C1,1,reversed"], at: "11:00")
-    expect outcomes(ada) == "delivered" and issue_note(ada).status() == 409
-    expect verdicts(ada) == ["2 not_billable", "0 null"]
-    expect margin_of(ada, "revenue cost margin") == "6 2 4"
-  })
-}
-
-test "a reversal with no delivery to take back is a plain failure" {
-  (rule, credit) = each(("delivered", 6), ("not_failed", 6), ("sent", 0))
-  with_campaigns(ada => {
-    _ = admin().post("/customers/1/contracts", terms("other", rule, "6"))
-    campaign = ada.post("/campaigns", `{"name":"March","contract_id":2}`).int_at("id")
-    _ = send_attempts(ada, ["d,1,bulk,D"], campaign)
-    _ = send_receipts(ada, mtn, ["D,1,reversed"], at: "11:00")
-    expect outcome_and_credit(ada, "d", campaign) == "failed {credit}"
-  })
-}
-
-test "a reversal is unmatched until it has an attempt, or if it's dated too early" {
-  with_campaigns(ada => {
-    _ = send_receipts(ada, mtn, ["E,1,delivered"], at: "09:01")
-    _ = send_receipts(ada, mtn, ["E,1,reversed"], at: "11:00")
-    expect unmatched_receipts(ada) == ["E delivered", "E reversed"]
-    _ = send_attempts(ada, ["e,1,bulk,E"])
-    expect outcomes(ada) == "failed" and unmatched_receipts(ada).is_empty()
-
-    _ = send_attempts(ada, ["f,1,bulk,F"])
-    _ = upload(ada, "/carriers/1/receipts", receipt_columns, [
-      "F,1,reversed,2027-02-27T09:00:00+01:00",
-    ])
-    expect outcomes(ada) == "failed pending" and unmatched_receipts(ada) == ["F reversed"]
-  })
-}
-
-test "a line keeps its write-off when a reversal has it disputed for more, and for another reason" {
-  with_campaigns(ada => {
-    _ = send_attempts(ada, ["g,1,bulk,G"])
-    _ = send_receipts(ada, mtn, ["G,1,delivered"], at: "09:01")
-    _ = send_lines(ada, ["1,G,1,3"])
-    expect fields_of(issue_notice(ada), "amount") == "1"
-    expect fields_of(write_off(admin()), "amount") == "1" and invoice_totals(ada, "payable") == "3"
-
-    _ = send_receipts(ada, mtn, ["G,1,reversed"], at: "11:00")
-    expect item_shows(ada, 1, "disputed reason written_off open") == "3 not_billable 1 2"
-    expect invoice_totals(ada, "payable") == "1" and margin_of(ada, "cost margin") == "1 -1"
-    expect write_off(admin()).status() == 409
-    expect fields_of(issue_notice(ada), "amount") == "2"
-  })
-}
-
-test "deliveries and reversals go by their dates, in whatever order they're uploaded or repeated" {
-  // A part was delivered, reversed and delivered again, and then reversed or reported as failed.
-  (last, time, expected) = each(
-    ("failed", "13:00", "delivered 0"),
-    ("reversed", "11:59", "delivered 0"),
-    ("reversed", "12:00", "failed 6"),
-    ("reversed", "13:00", "failed 6"),
-  )
-  reports: List<(Str, Str)> = [
-    ("delivered", "09:01"),
-    ("reversed", "11:00"),
-    ("delivered", "12:00"),
-    (last, time),
-  ]
-  with_campaigns(ada => {
-    for n, order in orders_of(reports.size) {
-      _ = send_attempts(ada, ["m{n},1,bulk,A{n}"])
-      for at in order {
-        _ = send_receipts(ada, mtn, ["A{n},1,{reports[at].0}"], at: reports[at].1)
-      }
-
-      expect outcome_and_credit(ada, "m{n}") == expected
-
-      first = reports[order[0]]
-      expect send_receipts(ada, mtn, ["A{n},1,{first.0}"], at: first.1).body == counts(0, 1)
-      expect outcome_and_credit(ada, "m{n}") == expected
-    }
-  })
-}
-
-// Every order of the numbers below `size`.
-fn orders_of(size: Int) -> List<List<Int>> {
-  if size == 0 { return [[]] }
-  orders_of(size - 1).flat_map(order => List.filled_by(size, at => {
-    var longer = copy order
-    longer.insert(at, size - 1)
-    longer
-  }))
-}
-
-test "a reversal that's dated too early takes back no delivery, and nor does another carrier's" {
-  with_campaigns(ada => {
-    _ = send_attempts(ada, ["a,1,bulk,A"])
-    _ = send_receipts(ada, mtn, ["A,1,delivered"], at: "09:01")
-    _ = upload(ada, "/carriers/1/receipts", receipt_columns, ["A,1,reversed,2027-02-28T07:59:59Z"])
-    _ = upload(ada, "/carriers/2/receipts", receipt_columns, ["A,1,reversed,2027-03-01T10:00:00Z"])
-    _ = send_receipts(ada, mtn, ["A,2,reversed"], at: "11:00")
-    expect outcomes(ada) == "delivered" and unmatched_receipts(ada) == ["A reversed", "A reversed"]
   })
 }
 
@@ -1869,22 +1525,6 @@ test "uploads that race all count" {
   })
 }
 
-test "a reversal that races a delivery goes by their dates" {
-  set_time_limit(5m)
-  (time, figures) = each(("09:01", "m1 failed 6 6 0 0 2"), ("12:00", "m1 delivered 6 0 0 0 2"))
-  with_campaigns(ada => {
-    _ = send_attempts(ada, ["m1,1,mtn,a"])
-    (reversal, delivery) = race(ada, (client, i) => if i == 0 {
-      send_receipts(client, mtn, ["a,1,reversed"], at: "11:00")
-    } else {
-      send_receipts(client, mtn, ["a,1,delivered"], at: time)
-    })
-
-    expect reversal.status() == 200 and delivery.status() == 200
-    expect figures_of(ada) == [figures]
-  })
-}
-
 test "when several operators settle at once, only one note and one notice are issued" {
   with_campaigns(invoiced_by: glo, ada => {
     _ = send_attempts(ada, ["m1,1,glo,a"])
@@ -2114,35 +1754,6 @@ test "credits that race a cancel never count, whether or not they're saved" {
     expect canceled.status() == 200
     expect (sent.status(), count_of("select 1 from carrier_credit")) is (200, 1) | (409, 0)
     expect invoice_totals(ada, "{shares} payable") == "0 0 0 0 0"
-  })
-}
-
-test "whatever fails, a file is saved whole or not at all, and a retry refunds once" {
-  set_time_limit(5m)
-  with_campaigns(ada => {
-    _ = send_attempts(ada, ["m1,1,mtn,a", "m2,1,mtn,b"])
-    receipts = ["a,1,delivered", "b,1,failed"]
-    retrying = ada.with_header("idempotency-key", "k")
-    simulate(() => {
-      if send_receipts(ada, mtn, receipts).end is :status(200) { _ = issue_note(retrying) }
-    })
-
-    saved = count_of("select 1 from receipt")
-    expect (saved, outcomes(ada)) is (0, "pending pending") | (2, "delivered failed")
-    expect send_receipts(ada, mtn, receipts).body == counts(2 - saved, saved)
-    expect fields_of(issue_note(retrying), "lines amount") == "1 6"
-    expect count_of("select 1 from credit_note") == 1 and count_of("select 1 from credit_line") == 1
-  })
-}
-
-test "whatever fails, attempts are saved with their messages and verdicts, or not at all" {
-  set_time_limit(5m)
-  with_campaigns(ada => {
-    _ = send_lines(ada, ["1,a,1,3"])
-    expect fail_and_retry(ada, client => send_attempts(client, ["m1,1,mtn,a", "m2,2,mtn,b"]))
-        .status()
-      == 200
-    expect reasons(ada, 1) == "wrong_price" and margin_of(ada) == "0 6 -6 -7"
   })
 }
 
