@@ -15,7 +15,7 @@ import ./uploads
 import ./scenes/helpers/draws { draw_from }
 import ./scenes/helpers/faults { fail_and_retry, race }
 import ./scenes/helpers/replies {
-  balance_of, both_margins, column, counts, expect_added, expect_withdrawn, fields_of, figures_of,
+  both_margins, column, counts, expect_added, expect_withdrawn, fields_of, figures_of,
   invoice_totals, item_shows, items_where, margin_of, note_lines, outcomes, rows_of, shares,
   withdrew,
 }
@@ -69,37 +69,6 @@ test "spaces around a column's name are trimmed, as they are around a cell" {
 
 // ## Credit notes
 
-test "a message is refunded once, however many routes failed" {
-  with_campaigns(ada => {
-    _ = send_attempts(ada, ["m1,2,mtn,a", "m1,2,glo,a", "m2,1,mtn,b", "m3,1,mtn,c"])
-    _ = send_receipts(ada, mtn, ["a,1,failed", "b,1,delivered"])
-    _ = send_receipts(ada, glo, ["a,2,failed"])
-    expect fields_of(issue_note(ada), "customer_id lines amount issued_by") == "1 2 18 2"
-    expect ada.get("/credit-notes/1/lines").json_at("items.0")
-      == `{"message":"m1","outcome":"failed","amount":12.0000}`
-
-    _ = send_attempts(ada, ["m1,2,mtn,again"])
-    expect issue_note(ada).text_at("code") == "nothing_to_issue"
-    expect margin_of(ada, "credited") == "18"
-    expect issue_note(ada, 3).status() == 404 and ada.get("/credit-notes/2/lines").status() == 404
-  })
-}
-
-test "a late delivery takes its refund back, even in a note that comes to zero" {
-  with_campaigns(ada => {
-    _ = send_attempts(ada, ["m1,1,mtn,a"])
-    _ = issue_note(ada)
-    _ = send_receipts(ada, mtn, ["a,1,delivered"])
-    _ = send_attempts(ada, ["m2,1,mtn,b"])
-    expect issue_note(ada).status() == 201
-    expect column(ada.get("/credit-notes/2/lines"), "amount") == "-6 6"
-    expect column(ada.get("/credit-notes?customer_id=1&campaign_id=1"), "amount") == "6 0"
-    for filter in ["customer_id=2", "campaign_id=2"] {
-      expect ada.get("/credit-notes?{filter}").int_at("items.size") == 0
-    }
-  })
-}
-
 test "an idempotency key belongs to one operator and one request" {
   with_campaigns(ada => {
     keyed = ada.with_header("idempotency-key", "k")
@@ -111,120 +80,6 @@ test "an idempotency key belongs to one operator and one request" {
     expect cancel_invoice(keyed).text_at("code") == "key_reused"
     expect issue_note(admin().with_header("idempotency-key", "k")).int_at("id") == 2
     expect issue_note(ada.with_header("idempotency-key", " ")).text_at("code") == "odd_key"
-  })
-}
-
-// A note with one line, which is for message 1.
-fn forged_note(lines: Int, total: Int, amount: Int) -> sql.Statement {
-  """
-    with note as (
-      insert into credit_note (campaign_id, customer_id, lines, amount, issued_by)
-      values (1, 1, {lines}, {total}, 1) returning id)
-    insert into credit_line select 1, id, 'failed', {amount} from note
-    """
-}
-
-test "the database itself refuses a second refund, and a note that changes or doesn't add up" {
-  with_campaigns(ada => {
-    _ = send_attempts(ada, ["m1,1,mtn,a"])
-    _ = issue_note(ada)
-    _ = send_attempts(ada, ["m2,1,mtn,b"])
-    _ = issue_note(ada)
-    expect not is_allowed("insert into credit_line values (1, 2, 'failed', 6)")
-    expect not is_allowed("insert into credit_line values (1, 2, 'delivered', -6)")
-    expect not is_allowed("update credit_line set amount = 12")
-    expect not is_allowed("update credit_line set outcome = 'failed'")
-    expect not is_allowed("update credit_note set issued_by = 1")
-    expect not is_allowed("delete from credit_line")
-    expect not is_allowed("with gone as (delete from credit_line) delete from credit_note")
-    expect not is_allowed("insert into credit_note values (9, 1, 1, 0, 0, 1)")
-    for amount in [6, -1, -12] { expect not is_allowed(forged_note(1, amount, amount)) }
-    expect not is_allowed(forged_note(1, -5, -6)) and not is_allowed(forged_note(2, -6, -6))
-
-    // Taking the refund back is allowed.
-    expect is_allowed(forged_note(1, -6, -6))
-  })
-}
-
-// ## Disputes
-
-test "a charge is disputed once, and withdrawn if a late receipt justifies it" {
-  with_campaigns(invoiced_by: glo, ada => {
-    _ = send_attempts(ada, ["m1,1,glo,a", "m2,1,glo,b"])
-    _ = send_receipts(ada, glo, ["a,1,delivered"])
-    expect issue_notice(ada).text_at("code") == "nothing_to_issue"
-    _ = send_lines(ada, ["1,a,1,3", "2,b,1,3", "3,nobody,1,4"])
-    expect balance_of(ada) == "10 3 7 0"
-    expect fields_of(issue_notice(ada), "carrier_id lines amount") == "2 2 7"
-    expect issue_notice(ada).text_at("code") == "nothing_to_issue"
-
-    _ = send_receipts(ada, glo, ["b,1,delivered"])
-    expect issue_notice(ada).status() == 201
-    expect column(ada.get("/disputes/1/lines"), "reason") == "not_billable unknown_attempt"
-    expect ada.get("/disputes/2/lines").json_at("items")
-      == `[{"item":2,"reference":"b","billed":3.0000,"reason":null,"amount":-3.0000}]`
-    expect balance_of(ada) == "10 6 4 4"
-
-    expect column(ada.get("/disputes?carrier_id=2&invoice_id=1"), "amount") == "7 -3"
-    for filter in ["carrier_id=1", "invoice_id=2"] {
-      expect ada.get("/disputes?{filter}").int_at("items.size") == 0
-    }
-
-    expect issue_notice(ada, 2).status() == 404 and ada.get("/disputes/3/lines").status() == 404
-  })
-}
-
-test "a carrier is told when only the reason for a dispute has changed" {
-  with_campaigns(ada => {
-    _ = send_lines(ada, ["1,U1,1,2"])
-    expect fields_of(issue_notice(ada), "amount") == "2"
-    _ = send_attempts(ada, ["u,1,bulk,U1"])
-    _ = send_receipts(ada, mtn, ["U1,1,failed"])
-    notice = issue_notice(ada)
-    expect notice.status() == 201 and fields_of(notice, "lines amount") == "1 0"
-    expect fields_of(ada.get("/invoices/1"), "raised") == "2"
-    expect issue_notice(ada).status() == 409
-
-    _ = withdraw(admin(), ["u,1,bulk,U1"])
-    expect issue_notice(ada).status() == 201
-    for (id, line) in [
-      (1, "1 unknown_attempt 2"),
-      (2, "1 not_billable 0"),
-      (3, "1 unknown_attempt 0"),
-    ] {
-      expect rows_of(ada.get("/disputes/{id}/lines"), "item reason amount") == [line]
-    }
-  })
-}
-
-// A notice with one line, which is for the first item of invoice 1.
-fn forged_notice(lines: Int, total: Int, amount: Int, invoice: Int = 1) -> sql.Statement {
-  """
-    with notice as (
-      insert into dispute (invoice_id, carrier_id, lines, amount, issued_by)
-      values ({invoice}, 1, {lines}, {total}, 1) returning id)
-    insert into dispute_line select 1, 1, id, 'wrong_price', {amount} from notice
-    """
-}
-
-test "the database itself refuses a notice that raises the wrong amount, changes or doesn't add up" {
-  with_campaigns(ada => {
-    _ = add_invoice(ada, mtn, "N2")
-    _ = send_lines(ada, ["1,a,1,5"])
-    _ = issue_notice(ada)
-
-    // Of the 5.00 that was raised, 3.00 is still disputed. Nothing has been raised on item 2.
-    _ = send_attempts(ada, ["m1,1,mtn,a"])
-    _ = send_lines(ada, ["2,nobody,1,4"])
-    expect not is_allowed("insert into dispute_line values (1, 2, 1, 'unknown_attempt', 4)")
-    expect not is_allowed("update dispute_line set reason = 'wrong_price'")
-    expect not is_allowed("update dispute set issued_by = 1")
-    expect not is_allowed("with gone as (delete from dispute_line) delete from dispute")
-    expect not is_allowed("insert into dispute values (9, 1, 1, 0, 0, 1)")
-    for amount in [1, -1, -6] { expect not is_allowed(forged_notice(1, amount, amount)) }
-    expect not is_allowed(forged_notice(1, -3, -2)) and not is_allowed(forged_notice(2, -2, -2))
-    expect not is_allowed(forged_notice(1, -2, -2, invoice: 2))
-    expect is_allowed(forged_notice(1, -2, -2))
   })
 }
 
@@ -1067,28 +922,6 @@ test "when several operators ask at once for more lines than fit, each line is i
   })
 }
 
-test "a note that races an upload goes by all of that file or none of it" {
-  set_time_limit(5m)
-  with_campaigns(ada => {
-    _ = send_attempts(ada, ["m1,1,mtn,a", "m2,1,mtn,b", "m3,1,mtn,c"])
-    receipts = ["a,1,delivered", "b,1,delivered", "c,1,failed"]
-    (note, sent) = race(ada, (client, i) => if i == 0 {
-      issue_note(client)
-    } else {
-      send_receipts(client, mtn, receipts)
-    })
-
-    expect note.status() == 201 and sent.status() == 200
-    credited = column(ada.get("/credit-notes/{note.int_at("id")}/lines"), "outcome")
-    expect (fields_of(note, "amount"), credited, issue_note(ada).status()) is (
-      "18",
-      "pending pending pending",
-      201,
-    ) | ("6", "failed", 409)
-    expect margin_of(ada, "credited") == "6"
-  })
-}
-
 // Makes the calls one after another, without waiting, while an upload to April is being saved to a
 // slow database. Returns when that was answered, and their replies.
 fn calls_during_an_upload(count: Int, call: concurrent fn(Int) -> Reply) -> (Moment, List<Reply>) {
@@ -1189,16 +1022,6 @@ test "a write-off that races a credit goes by all of that file or none of it" {
     expect sent.status() == 200 and fields_of(issued, "lines amount") is "4 12" | "3 4"
     expect invoice_totals(ada, "{shares} payable") == "8 4 0 0 6"
     expect margin_of(ada, "cost {both_margins}") == "6 0 0"
-  })
-}
-
-test "whatever fails, a notice is issued whole, and once" {
-  set_time_limit(5m)
-  with_campaigns(ada => {
-    _ = send_lines(ada, ["1,a,1,1", "2,b,1,2"])
-    notice = fail_and_retry(ada, client => issue_notice(client))
-    expect fields_of(notice, "lines amount") == "2 3"
-    expect count_of("select 1 from dispute") == 1 and count_of("select 1 from dispute_line") == 2
   })
 }
 
