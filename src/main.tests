@@ -13,11 +13,9 @@ import ./model { Bill, Credit, Document, Model, Report, Terms, Try, carrier_of, 
 import ./outcome { Status }
 import ./uploads
 import ./scenes/helpers/draws { draw_from }
-import ./scenes/helpers/faults { fail_and_retry, race }
 import ./scenes/helpers/replies {
-  both_margins, column, counts, expect_added, expect_withdrawn, fields_of, figures_of,
-  invoice_totals, item_shows, items_where, margin_of, note_lines, outcomes, rows_of, shares,
-  withdrew,
+  column, counts, expect_added, expect_withdrawn, fields_of, figures_of, invoice_totals, margin_of,
+  note_lines, outcomes, rows_of, shares, withdrew,
 }
 import ./scenes/helpers/requests {
   add_invoice, attempt_columns, cancel_invoice, issue_note, issue_notice, named, receipt_columns,
@@ -25,9 +23,9 @@ import ./scenes/helpers/requests {
   write_off,
 }
 import ./scenes/helpers/set_up {
-  add_operator, admin, april, glo, march, mtn, with_campaigns, with_raised_disputes, with_upgrade,
+  add_operator, admin, april, glo, march, mtn, with_campaigns, with_raised_disputes,
 }
-import ./scenes/helpers/stored { count_of, expect_all_to_be_told, is_allowed, saved_rows }
+import ./scenes/helpers/stored { expect_all_to_be_told, saved_rows }
 
 with main
 
@@ -83,316 +81,7 @@ test "an idempotency key belongs to one operator and one request" {
   })
 }
 
-// ## Settling disputes
-
-// As an older build left them, when a dispute never ended.
-const rows_with_raised_disputes: Sql = """
-  insert into message values (1, 1, 'a', 1), (2, 1, 'b', 2), (3, 1, 'c', 1);
-  insert into attempt values (1, 'A', 1, 1, now()), (1, 'B', 2, 1, now()), (1, 'C', 3, 1, now());
-  insert into receipt values (1, 'A', 1, 'delivered', now()), (1, 'B', 1, 'failed', now());
-  insert into assessment values
-    (1, 1, 'delivered', 6, 0, 2, 1, 0), (2, 1, 'failed', 12, 12, 0, 4, 0), (3, 1, 'pending', 6, 6, 0, 2, 0);
-  insert into invoice_line values
-    (1, 1, 1, 'A', 1, 3, 1, 'wrong_price'), (1, 2, 1, 'B', 2, 4, 4, 'not_billable'),
-    (1, 3, 1, 'C', 1, 2, 2, 'not_billable'), (1, 4, 1, 'X', 1, 5, 5, 'unknown_attempt');
-  with notice as (insert into dispute values (default, 1, 1, 4, 12, 1))
-  insert into dispute_line select 1, item, 1, reason, disputed from invoice_line
-  """
-
-test "all that was disputed before an upgrade is open after it" {
-  with_upgrade(:before_write_offs, rows_with_raised_disputes, () => {
-    expect invoice_totals(admin(), "{shares} payable") == "0 0 12 0 2"
-    expect fields_of(admin().get("/campaigns/{march}/messages/b"), "figures.open") == "4"
-    expect margin_of(admin(), "totals.open cost {both_margins}") == "7 2 4 -3"
-    expect items_where(admin(), "open=true") == "1 2 3 4"
-  })
-}
-
-// Ada uploads a credit note for part of item 2, and for all of item 4.
-fn record_credit_note(ada: TestClient) {
-  expect send_credits(ada, ["CN1,2,3", "CN1,4,5"]).body == counts(2, 0)
-  expect send_credits(ada, ["CN1,2,3", "CN1,4,5"]).body == counts(0, 2)
-  expect invoice_totals(ada, "recovered open payable") == "8 4 2"
-  expect items_where(ada, "open=true") == "1 2 3"
-  expect margin_of(ada, "totals.recovered totals.open {both_margins}") == "3 4 4 0"
-  expect issue_notice(ada).status() == 409
-}
-
-test "a credit shows on its line and its message, and the lines can be listed by what's open" {
-  with_raised_disputes(ada => {
-    _ = send_lines(ada, ["5,A,0,0"])
-    record_credit_note(ada)
-    page = ada.get("/campaigns/{march}/messages/b")
-    expect fields_of(page, shares, "attempts.0.invoice_lines.0.") == "3 0 1 0"
-    expect fields_of(page, "recovered written_off open", "figures.") == "3 0 1"
-    for (filter, items) in [
-      ("open=false", "4 5"),
-      ("open=false&disputed=true", "4"),
-      ("open=false&disputed=false", "5"),
-      ("open=true&disputed=false", ""),
-    ] {
-      expect items_where(ada, filter) == items
-    }
-  })
-}
-
-test "a delivery after a credit leaves it overcredited, which lowers no cost" {
-  with_raised_disputes(ada => {
-    _ = send_credits(ada, ["CN1,3,2"])
-    _ = send_receipts(ada, mtn, ["C,1,delivered"])
-    expect item_shows(ada, 3, "recovered overcredited") == "0 2"
-    expect margin_of(ada) == "12 4 8 3"
-
-    _ = send_credits(ada, ["DN1,3,-2"])
-    expect item_shows(ada, 3, "overcredited") == "0"
-    expect margin_of(ada) == "12 4 8 3"
-    expect ada.get("/invoices/1/carrier-credits").json_at("items")
-      == `[{"note":"CN1","item":3,"amount":2.0000},{"note":"DN1","item":3,"amount":-2.0000}]`
-  })
-}
-
-test "a file with one bad credit is refused whole, and only its totals have to be in range" {
-  with_raised_disputes(ada => {
-    _ = send_credits(ada, ["CN1,2,3"])
-    for (bad, code) in [
-      ("CN1,2,4", "credit_taken"),
-      ("CN2,3,2", "credit_taken"),  // The line above has another amount.
-      ("CN2,9,1", "unknown_item"),
-      ("CN2,2,1.0001", "credit_out_of_range"),
-      ("CN2,1,-1", "credit_out_of_range"),
-      ("CN2,2,922337203685477", "credit_out_of_range"),  // The total doesn't fit in a Naira.
-    ] {
-      refusal = send_credits(ada, ["CN2,3,1", bad])
-      expect refusal.status() == 409 and refusal.text_at("code") == code
-    }
-
-    for bad in [
-      ",2,1",
-      "{"n".repeat(201)},2,1",
-      "C\u{0},2,1",
-      "CN2,0,1",
-      "CN2,2,0.00001",
-      "CN2,2",
-    ] {
-      expect send_credits(ada, ["CN2,3,1", bad]).status() == 400
-    }
-
-    expect send_credits(ada, ["CN2,3,1"], invoice: 2).status() == 404
-    expect invoice_totals(ada, "recovered") == "3" and count_of("select 1 from carrier_credit") == 1
-
-    expect send_credits(ada, ["CN3,2,-4", "CN4,2,5"]).body == counts(2, 0)
-    expect item_shows(ada, 2, "recovered open") == "4 0"
-    expect send_credits(ada, ["CN5,2,900000000000000", "CN6,2,-900000000000001"]).status() == 200
-    expect item_shows(ada, 2, "recovered open") == "3 1"
-  })
-}
-
-test "credits are listed by item and then note, a page at a time" {
-  with_raised_disputes(ada => {
-    path = "/invoices/1/carrier-credits"
-    expect send_credits(ada, ["a,2,1", "b,1,0", "B,2,1", " a ,2,1.00"]).body == counts(3, 1)
-    first = ada.get("{path}?limit=2")
-    expect rows_of(first, "item note") == ["1 b", "2 B"]
-    expect rows_of(ada.get("{path}?after={first.text_at("next")}"), "item note") == ["2 a"]
-    expect ada.get("/invoices/2/carrier-credits").status() == 404
-  })
-}
-
-fn written_off_lines(client: TestClient, id: Int) -> List<Text> {
-  rows_of(client.get("/write-offs/{id}/lines"), "item reference reason amount")
-}
-
-// The carrier credits 8 of the 12 that were raised, and two write-offs give up the rest.
-fn with_settled_disputes(scene: fn(TestClient)) {
-  with_raised_disputes(ada => {
-    record_credit_note(ada)
-    expect write_off(ada).status() == 403
-    first = write_off(admin(), "?reason=wrong_price")
-    expect first.status() == 201
-    expect fields_of(first, "id invoice_id lines amount issued_by") == "1 1 1 1 1"
-    expect fields_of(write_off(admin()), "id lines amount") == "2 2 3"
-    expect write_off(admin()).text_at("code") == "nothing_to_issue"
-    scene(ada)
-  })
-}
-
-const second_write_off: List<Text> = ["2 B not_billable 1", "3 C not_billable 2"]
-
-test "credits and write-offs take a dispute from its notice to what's payable" {
-  with_settled_disputes(ada => {
-    expect written_off_lines(ada, 2) == second_write_off
-    expect invoice_totals(ada, "accepted disputed {shares} payable") == "2 12 8 4 0 0 6"
-    expect margin_of(ada, "cost {both_margins}") == "6 0 0"
-  })
-}
-
-test "a delivery after a write-off isn't paid for twice, and leaves the write-off as it was" {
-  with_settled_disputes(ada => {
-    _ = send_receipts(ada, mtn, ["C,1,delivered"])
-    expect item_shows(ada, 3, "disputed written_off") == "0 0"
-    expect invoice_totals(ada, "accepted written_off payable") == "4 2 6"
-    expect margin_of(ada, "revenue cost margin") == "12 6 6"
-    expect written_off_lines(ada, 2) == second_write_off
-    expect issue_notice(ada).status() == 201
-    expect rows_of(ada.get("/disputes/2/lines"), "item amount") == ["3 -2"]
-
-    // The write-off counts again if the line is disputed again.
-    _ = withdraw(admin(), ["c,1,bulk,C"])
-    expect item_shows(ada, 3, "reason {shares}") == "unknown_attempt 0 2 0 0"
-  })
-}
-
-test "a credit takes the place of a write-off, and an unmatched line's is in no margin" {
-  with_raised_disputes(ada => {
-    expect fields_of(write_off(admin()), "lines amount") == "4 12"
-    expect invoice_totals(ada, "payable") == "14" and margin_of(ada, "cost margin") == "9 -3"
-
-    _ = send_credits(ada, ["CN1,2,3"])
-    expect item_shows(ada, 2, "recovered written_off") == "3 1"
-    expect invoice_totals(ada, "payable") == "11" and margin_of(ada, "margin") == "0"
-
-    _ = send_attempts(ada, ["x,1,bulk,X"])
-    _ = send_receipts(ada, mtn, ["X,1,failed"])
-    expect margin_of(ada, "cost margin") == "11 -5"
-    _ = withdraw(admin(), ["x,1,bulk,X"])
-    expect margin_of(ada, "margin") == "0"
-  })
-}
-
-test "a dispute that grows after its write-off has to be raised before the rest is written off" {
-  with_raised_disputes(ada => {
-    _ = write_off(admin())
-    _ = withdraw(admin(), ["a,1,bulk,A"])
-    expect item_shows(ada, 1, "disputed written_off open") == "3 1 2"
-    expect write_off(admin()).status() == 409
-    expect fields_of(issue_notice(ada), "amount") == "2"
-    expect write_off(admin()).status() == 201
-    expect written_off_lines(ada, 2) == ["1 A unknown_attempt 2"]
-  })
-}
-
-test "a write-off takes only the raised part of a dispute that has grown, less its credits" {
-  with_raised_disputes(ada => {
-    // Item 1 is now disputed for 3, of which 1 was raised. Item 4 is disputed for 3 of its 5.
-    _ = withdraw(admin(), ["a,1,bulk,A"])
-    _ = send_attempts(ada, ["x,1,bulk,X"])
-    _ = send_receipts(ada, mtn, ["X,1,delivered"])
-    _ = send_credits(ada, ["CN1,1,0.25"])
-    for reason in ["unknown_attempt", "wrong_price"] { _ = write_off(admin(), "?reason={reason}") }
-    expect written_off_lines(ada, 1) == ["1 A unknown_attempt 0.7500"]
-    expect written_off_lines(ada, 2) == ["4 X wrong_price 3"]
-    expect item_shows(ada, 1, shares) == "0.2500 0.7500 2 0"
-  })
-}
-
-test "nothing on a canceled invoice is settled or payable, but what was recorded is still listed" {
-  with_settled_disputes(ada => {
-    _ = cancel_invoice(ada)
-    expect invoice_totals(ada, "{shares} payable") == "0 0 0 0 0"
-    expect margin_of(ada, "totals.not_invoiced cost margin") == "2 2 4"
-    refusal = send_credits(ada, ["CN2,3,1"])
-    expect refusal.status() == 409 and refusal.text_at("code") == "invoice_canceled"
-    expect write_off(admin()).text_at("code") == "nothing_to_issue"
-    expect column(ada.get("/invoices/1/carrier-credits"), "item") == "2 4"
-    expect column(ada.get("/invoices/1/write-offs"), "amount") == "1 3"
-    expect fields_of(issue_notice(ada), "amount") == "-12"
-  })
-}
-
-test "a write-off needs an invoice and a known reason, and its key is for that reason alone" {
-  with_raised_disputes(ada => {
-    for query in [
-      "?reason=tired", "?reason=", "?reason", "?reason=wrong_price&reason=not_billable",
-    ] {
-      expect write_off(admin(), query).status() == 400
-    }
-
-    expect write_off(admin(), "?reason=already_billed").text_at("code") == "nothing_to_issue"
-    expect write_off(admin(), invoice: 2).status() == 404
-    for path in ["/invoices/2/write-offs", "/write-offs/1/lines"] {
-      expect ada.get(path).status() == 404
-    }
-
-    keyed = admin().with_header("idempotency-key", "k")
-    first = write_off(keyed, "?reason=wrong_price")
-    expect write_off(keyed, "?reason=wrong_price").body == first.body
-    expect write_off(keyed).text_at("code") == "key_reused"
-    expect ada.get("/invoices/1/write-offs").json_at("items")
-      == "[{first.body.replace(`,"remaining":0`, "")}]"
-  })
-}
-
-// A write-off with one line, which is on invoice 1.
-fn forged_write_off(item: Int, amount: Int, total: Int, lines: Int = 1) -> sql.Statement {
-  """
-    with forged as (
-      insert into write_off (invoice_id, lines, amount, issued_by) values (1, {lines}, {total}, 1) returning id)
-    insert into write_off_line select 1, {item}, id, 'not_billable', {amount} from forged
-    """
-}
-
-test "the database itself refuses a write-off that takes too much, changes or doesn't add up" {
-  with_raised_disputes(ada => {
-    // Item 1 is written off, 3 of item 2 is open, item 3 is no longer disputed, and no notice has
-    // raised item 5.
-    _ = write_off(admin(), "?reason=wrong_price")
-    _ = send_credits(ada, ["CN1,2,1"])
-    _ = send_receipts(ada, mtn, ["C,1,delivered"])
-    _ = send_lines(ada, ["5,Y,1,1"])
-    for (item, amount) in [(1, 1), (1, 0), (1, -1), (2, 4), (3, 2), (5, 1)] {
-      expect not is_allowed(forged_write_off(item, amount, total: amount))
-    }
-
-    expect not is_allowed(forged_write_off(2, 3, total: 2))
-    expect not is_allowed(forged_write_off(2, 3, total: 3, lines: 2))
-    expect not is_allowed("insert into write_off_line values (1, 2, 1, 'not_billable', 3)")
-    expect not is_allowed("update write_off_line set reason = 'not_billable'")
-    expect not is_allowed("update write_off set issued_by = 2")
-    expect not is_allowed("with gone as (delete from write_off_line) delete from write_off")
-    expect not is_allowed("insert into write_off values (99, 1, 0, 0, 1)")
-    expect is_allowed(forged_write_off(2, 3, total: 3))
-  })
-}
-
-test "the database itself refuses shares that are negative or don't add up to their dispute" {
-  with_raised_disputes(_ => {
-    expect not is_allowed("update invoice_line set recovered = 1")
-    expect not is_allowed("update invoice_line set written_off = -1, open = open + 1")
-    expect not is_allowed("update invoice_line set credits = amount + 1")
-    expect not is_allowed("update assessment set open = 0")
-    expect not is_allowed("update assessment set recovered = disputed + 1, open = -1")
-    expect is_allowed("update invoice_line set recovered = 1, open = open - 1")
-    expect is_allowed("update assessment set recovered = 1, open = open - 1")
-  })
-}
-
 // ## Options
-
-test "a write-off with an option that it doesn't take gives up nothing" {
-  with_campaigns(ada => {
-    path = "/invoices/1/write-offs"
-    _ = send_attempts(ada, ["a,1,bulk,A"])
-    _ = send_receipts(ada, mtn, ["A,1,delivered"])
-    _ = send_lines(ada, ["1,A,1,3", "2,X,1,1000"])
-    expect fields_of(issue_notice(ada), "amount") == "1001"
-    for query in [
-      "?Reason=wrong_price",
-      "?reasons=wrong_price",
-      "?item=1",
-      "?wrong_price",
-      "?reason=wrong_price&item=2",
-    ] {
-      expect write_off(admin(), query).status() == 400
-    }
-
-    expect admin().post(path, `{"reason": "wrong_price"}`).status() == 400
-    expect admin().post(path, "reason=wrong_price", :form).status() == 400
-    expect ada.get(path).json_at("items") == "[]" and invoice_totals(ada, "open") == "1001"
-
-    expect fields_of(write_off(admin(), "?reason=wrong_price"), "amount remaining") == "1 0"
-    expect fields_of(admin().post(path, `{}`), "amount") == "1000"
-  })
-}
 
 test "a note, a notice or a cancel with any option does nothing" {
   with_campaigns(ada => {
@@ -458,12 +147,6 @@ test "a final request changes nothing unless all of it is understood, wherever t
     expect client.post("{path}?{understood}", `{ }`).status() is 200 | 201
     expect saved_rows() != before
     expect client.post("{path}?{understood}&item=1", "").status() == 400
-  })
-}
-
-test "a write-off's reason is heeded however it's escaped" {
-  with_raised_disputes(_ => {
-    expect fields_of(write_off(admin(), "?%72eason=wrong%5Fprice"), "amount") == "1"
   })
 }
 
@@ -992,55 +675,6 @@ test "no column of ours takes its time from the start of a transaction, before t
         and column_default ~* 'now|transaction_timestamp|current_(timestamp|date)|localtimestamp'
       """)
       .is_empty()
-  })
-}
-
-test "when several admins write off at once, each naira is written off once" {
-  with_raised_disputes(ada => {
-    expect tasks.map_index(3, _ => write_off(admin()).status()).sorted() == [201, 409, 409]
-    expect invoice_totals(ada, shares) == "0 12 0 0"
-  })
-}
-
-test "credits that race can't add up to more than their line billed" {
-  with_raised_disputes(ada => {
-    expect tasks.map_index(3, i => send_credits(ada, ["CN{i},2,1.5"]).status()).sorted()
-      == [200, 200, 409]
-    expect item_shows(ada, 2, shares) == "3 0 1 0"
-  })
-}
-
-test "a write-off that races a credit goes by all of that file or none of it" {
-  set_time_limit(5m)
-  with_raised_disputes(ada => {
-    (issued, sent) = race(admin(), (client, i) => if i == 0 {
-      write_off(client)
-    } else {
-      send_credits(client, ["CN1,2,3", "CN1,4,5"])
-    })
-
-    expect sent.status() == 200 and fields_of(issued, "lines amount") is "4 12" | "3 4"
-    expect invoice_totals(ada, "{shares} payable") == "8 4 0 0 6"
-    expect margin_of(ada, "cost {both_margins}") == "6 0 0"
-  })
-}
-
-test "whatever fails, credits are saved with all that they recover, or not at all" {
-  set_time_limit(5m)
-  with_raised_disputes(ada => {
-    expect fail_and_retry(ada, client => send_credits(client, ["CN1,2,3", "CN1,4,5"])).status()
-      == 200
-    expect invoice_totals(ada, shares) == "8 0 4 0" and margin_of(ada, both_margins) == "4 0"
-  })
-}
-
-test "whatever fails, a write-off is issued with its costs, and once" {
-  set_time_limit(5m)
-  with_raised_disputes(ada => {
-    expect fields_of(fail_and_retry(admin(), client => write_off(client)), "lines amount") == "4 12"
-    expect count_of("select 1 from write_off") == 1
-      and count_of("select 1 from write_off_line") == 4
-    expect invoice_totals(ada, shares) == "0 12 0 0" and margin_of(ada, "cost") == "9"
   })
 }
 

@@ -6,9 +6,9 @@ import server/db { Schema }
 import server/scenarios { TestClient, as_user }
 import ../../database { Migrations }
 import ../../main { admin_token, with_server, with_server_on }
-import ./replies { fields_of }
+import ./replies { both_margins, counts, fields_of, invoice_totals, items_where, margin_of }
 import ./requests {
-  add_invoice, issue_notice, named, send_attempts, send_lines, send_receipts, terms,
+  add_invoice, issue_notice, named, send_attempts, send_credits, send_lines, send_receipts, terms,
 }
 
 // ## Callers
@@ -70,6 +70,16 @@ pub fn with_raised_disputes(scene: fn(TestClient)) {
     expect fields_of(issue_notice(ada), "amount") == "12"
     scene(ada)
   })
+}
+
+// After `with_raised_disputes`, the carrier credits part of item 2, and all of item 4.
+pub fn record_credit_note(ada: TestClient) {
+  expect send_credits(ada, ["CN1,2,3", "CN1,4,5"]).body == counts(2, 0)
+  expect send_credits(ada, ["CN1,2,3", "CN1,4,5"]).body == counts(0, 2)
+  expect invoice_totals(ada, "recovered open payable") == "8 4 2"
+  expect items_where(ada, "open=true") == "1 2 3"
+  expect margin_of(ada, "totals.recovered totals.open {both_margins}") == "3 4 4 0"
+  expect issue_notice(ada).status() == 409
 }
 
 // ## Upgrades
