@@ -7,9 +7,9 @@ import ./helpers/replies {
   both_margins, counts, fields_of, invoice_totals, item_shows, items_where, margin_of, rows_of,
   shares,
 }
-import ./helpers/requests { send_credits, send_lines, send_receipts }
+import ./helpers/requests { send_attempts, send_credits, send_lines, send_receipts }
 import ./helpers/set_up {
-  admin, march, mtn, record_credit_note, with_raised_disputes, with_upgrade,
+  admin, march, mtn, record_credit_note, with_campaigns, with_raised_disputes, with_upgrade,
 }
 import ./helpers/stored { count_of, is_allowed }
 
@@ -45,6 +45,31 @@ test "a delivery after a credit leaves it overcredited, which lowers no cost" {
     expect margin_of(ada) == "12 4 8 3"
     expect ada.get("/invoices/1/carrier-credits").json_at("items")
       == `[{"note":"CN1","item":3,"amount":2.0000},{"note":"DN1","item":3,"amount":-2.0000}]`
+  })
+}
+
+test "two equal rows on one credit note count once, unless one has another number" {
+  with_campaigns(ada => {
+    _ = send_attempts(ada, ["b,2,bulk,B"])
+    _ = send_receipts(ada, mtn, ["B,1,failed"], at: "09:00")
+    _ = send_lines(ada, ["1,B,2,4"])
+    expect send_credits(ada, ["CN1,1,2", "CN1,1,2"]).body == counts(1, 1)
+    expect invoice_totals(ada, "recovered open") == "2 2"
+    _ = send_credits(ada, ["CN1b,1,2"])
+    expect invoice_totals(ada, "recovered open") == "4 0"
+  })
+}
+
+test "a credit on the other of two duplicates settles nothing, until it's moved" {
+  with_campaigns(ada => {
+    _ = send_attempts(ada, ["a,1,bulk,A"])
+    _ = send_receipts(ada, mtn, ["A,1,delivered"], at: "09:00")
+    _ = send_lines(ada, ["1,A,1,2", "2,A,1,2"])
+    _ = send_credits(ada, ["CN1,1,2"])
+    expect item_shows(ada, 1, "overcredited") == "2" and invoice_totals(ada, "payable") == "2"
+    expect item_shows(ada, 2, "open reason") == "2 already_billed"
+    _ = send_credits(ada, ["FIX1,1,-2", "FIX1,2,2"])
+    expect invoice_totals(ada, "overcredited open recovered payable") == "0 0 2 2"
   })
 }
 

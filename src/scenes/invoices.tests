@@ -4,6 +4,7 @@ import ../main
 import ./helpers/faults { fail_and_retry, race }
 import ./helpers/replies {
   balance_of, column, counts, fields_of, figures_of, invoice_totals, margin_of, reasons, shares,
+  verdicts,
 }
 import ./helpers/requests {
   add_invoice, cancel_invoice, issue_notice, send_attempts, send_credits, send_lines, send_receipts,
@@ -101,6 +102,15 @@ test "a delivered part is still owed when only the lost one has been listed, at 
     // The carrier waives the delivered part too.
     _ = send_lines(ada, ["2,a,1,0"])
     expect margin_of(ada) == "0 0 0 0"
+  })
+}
+
+test "a free part that shares a line with a paid one still uses up a billable part" {
+  with_campaigns(ada => {
+    _ = send_attempts(ada, ["c,3,by part,C"])
+    _ = send_receipts(ada, mtn, ["C,1,failed", "C,2,delivered", "C,3,delivered"], at: "09:00")
+    _ = send_lines(ada, ["1,C,2,2", "2,C,1,2"])
+    expect verdicts(ada) == ["0 null", "2 already_billed"] and margin_of(ada, "cost") == "2"
   })
 }
 

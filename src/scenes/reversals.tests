@@ -135,6 +135,20 @@ test "a reversal that's dated too early takes back no delivery, and nor does ano
   })
 }
 
+test "a misdated reversal goes by its date, and isn't listed as unmatched" {
+  with_campaigns(ada => {
+    _ = send_attempts(ada, ["d,1,bulk,D", "e,1,bulk,E"])
+    reply = upload(ada, "/carriers/1/receipts", receipt_columns, [
+      "D,1,delivered,2027-03-01T09:01:30.250+01:00",
+      "D,1,reversed,2027-03-01T09:01:30+01:00",
+      "E,1,delivered,2027-03-01T09:01:00+01:00",
+      "E,1,reversed,2072-03-01T09:00:00+01:00",
+    ])
+    expect reply.body == counts(4, 0)
+    expect outcomes(ada) == "delivered failed" and unmatched_receipts(ada).is_empty()
+  })
+}
+
 test "a line keeps its write-off when a reversal has it disputed for more, and for another reason" {
   with_campaigns(ada => {
     _ = send_attempts(ada, ["g,1,bulk,G"])
