@@ -1,6 +1,7 @@
 // What notes, notices and write-offs share. A cancel takes its options and its key as they do.
 import json
 import random
+import sql
 import tasks
 import time
 import server/scenarios { BodyType, Reply, TestClient, set_peer }
@@ -8,16 +9,58 @@ import server/test_db
 import ../main { with_server }
 import ./helpers/draws { draw_from }
 import ./helpers/replies {
-  column, fields_of, invoice_totals, margin_of, note_lines, rows_of, shares,
+  both_margins, column, expect_refusal, fields_of, invoice_totals, margin_of, note_lines, rows_of,
+  shares,
 }
 import ./helpers/requests {
   cancel_invoice, issue_note, issue_notice, send_attempts, send_lines, send_receipts, withdraw,
   write_off,
 }
-import ./helpers/set_up { admin, april, glo, march, mtn, with_campaigns, with_raised_disputes }
+import ./helpers/set_up {
+  admin, april, glo, march, mtn, with_campaigns, with_raised_disputes, with_upgrade,
+}
 import ./helpers/stored { expect_all_to_be_told, saved_rows }
 
 with main
+
+// Where a note, a notice and a write-off are asked for, in an order that gives each something to
+// do.
+const document_paths: [Str; 3] = [
+  "/campaigns/1/credit-notes", "/invoices/1/disputes", "/invoices/1/write-offs",
+]
+
+test "a document is answered as it's listed, with how many lines remain, and isn't issued twice" {
+  with_campaigns(ada => {
+    _ = send_attempts(ada, ["a,1,bulk,A"])
+    _ = send_lines(ada, ["1,A,1,2"])
+    for i, (list, start, refusal) in [
+      (
+        "/credit-notes",
+        `{"id":1,"campaign_id":1,"customer_id":1,"lines":1,"amount":6.0000`,
+        "Earlier notes have credited just what's due.",
+      ),
+      (
+        "/disputes",
+        `{"id":1,"invoice_id":1,"carrier_id":1,"lines":1,"amount":2.0000`,
+        "Nothing is left to raise or to withdraw.",
+      ),
+      (
+        "/invoices/1/write-offs",
+        `{"id":1,"invoice_id":1,"lines":1,"amount":2.0000`,
+        "Nothing is both open and raised by a notice.",
+      ),
+    ] {
+      issued = admin().post(document_paths[i], "")
+      fields = start + `,"issued_by":1,"issued_at":` + issued.json_at("issued_at")
+      expect issued.status() == 201 and issued.body == fields + `,"remaining":0}`
+      expect ada.get(list).json_at("items") == "[" + fields + "}]"
+
+      again = admin().post(document_paths[i], "")
+      expect_refusal(again, 409, "nothing_to_issue")
+      expect again.text_at("error") == refusal
+    }
+  })
+}
 
 test "when several operators settle at once, only one note and one notice are issued" {
   with_campaigns(invoiced_by: glo, ada => {
@@ -47,6 +90,20 @@ test "a note, a notice or a cancel with any option does nothing" {
     expect ada.get("/invoices/1").json_at("invoice.is_canceled") == "false"
     expect fields_of(issue_note(ada), "amount remaining") == "12 0"
     expect fields_of(issue_notice(ada), "amount remaining") == "2 0"
+  })
+}
+
+test "a caller's role is checked first, then the options, and then the id" {
+  with_campaigns(ada => {
+    for path in [
+      "/campaigns/9/credit-notes", "/invoices/9/disputes", "/invoices/9/write-offs",
+      "/invoices/9/cancel",
+    ] {
+      expect admin().post(path, "").status() == 404
+      expect_refusal(admin().post("{path}?item=1", ""), 400, "unknown_option")
+    }
+
+    expect write_off(ada, "?item=1", invoice: 9).status() == 403
   })
 }
 
@@ -108,6 +165,31 @@ test "an idempotency key belongs to one operator and one request" {
     expect cancel_invoice(keyed).text_at("code") == "key_reused"
     expect issue_note(admin().with_header("idempotency-key", "k")).int_at("id") == 2
     expect issue_note(ada.with_header("idempotency-key", " ")).text_at("code") == "odd_key"
+  })
+}
+
+const keyed_documents: Sql = embed "keyed_documents.sql"
+
+test "a key from before an upgrade gets its first answer after it, and issues nothing" {
+  with_upgrade(:before_tidying, keyed_documents, () => {
+    expect margin_of(admin(), "credited revenue cost {both_margins}") == "6 0 2 -2 -2"
+    _ = send_attempts(admin(), ["b,1,bulk,B"])
+    _ = send_lines(admin(), ["2,B,1,2"])
+    before = saved_rows()
+    for i, (key, list) in [
+      ("k1", "/credit-notes"),
+      ("k2", "/disputes"),
+      ("k4", "/invoices/1/write-offs"),
+    ] {
+      repeat = admin().with_header("idempotency-key", key).post(document_paths[i], "")
+      first = admin().get(list).json_at("items.0").trim_suffix("}") + `,"remaining":0}`
+      expect repeat.status() == 201 and repeat.body == first
+    }
+
+    expect saved_rows() == before
+    for i, amount in ["6", "2", "2"] {
+      expect fields_of(admin().post(document_paths[i], ""), "id amount") == "2 {amount}"
+    }
   })
 }
 
@@ -181,7 +263,7 @@ test "when several operators ask at once for more lines than fit, each line is i
   with_campaigns(most_lines: 2, ada => {
     _ = send_attempts(ada, ["a,1,bulk,A", "b,1,bulk,B", "c,1,bulk,C", "d,1,bulk,D", "e,1,bulk,E"])
     _ = send_lines(ada, ["1,A,1,2", "2,B,1,2", "3,C,1,2", "4,D,1,2", "5,E,1,2"])
-    for path in ["/campaigns/1/credit-notes", "/invoices/1/disputes", "/invoices/1/write-offs"] {
+    for path in document_paths {
       expect tasks.map_index(3, _ => admin().post(path, "").int_at("remaining")).sorted()
         == [0, 1, 3]
     }

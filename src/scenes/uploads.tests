@@ -4,12 +4,12 @@ import server/scenarios { Reply, TestClient }
 import ../main
 import ../uploads
 import ./helpers/replies {
-  counts, expect_added, expect_withdrawn, fields_of, figures_of, invoice_totals, margin_of,
-  outcomes, shares, withdrew,
+  counts, expect_added, expect_refusal, expect_withdrawn, fields_of, figures_of, invoice_totals,
+  margin_of, outcomes, shares, withdrew,
 }
 import ./helpers/requests {
-  attempt_columns, cancel_invoice, issue_notice, restore, send_attempts, send_credits, send_lines,
-  send_receipts, upload, withdraw, write_off,
+  attempt_columns, cancel_invoice, credit_columns, issue_notice, line_columns, receipt_columns,
+  restore, send_attempts, send_credits, send_lines, send_receipts, upload, withdraw, write_off,
 }
 import ./helpers/set_up { admin, glo, mtn, with_campaigns }
 import ./helpers/stored { saved_rows }
@@ -31,6 +31,39 @@ test "spaces around a column's name are trimmed, as they are around a cell" {
     row = "m1,1,mtn,a,2027-03-01T09:00:00Z".replace(",", gap)
     expect upload(ada, "/campaigns/1/attempts", header, [row]).body == counts(1, 0)
     expect upload(ada, "/campaigns/1/attempts", "{header},parts", ["{row},2"]).status() == 400
+  })
+}
+
+test "a file is read before its id is looked up, and may have no rows" {
+  (path, header, nothing) = each(
+    ("/campaigns/:id/attempts", attempt_columns, counts(0, 0)),
+    ("/campaigns/:id/withdrawn-attempts", attempt_columns, withdrew(0, 0)),
+    ("/carriers/:id/receipts", receipt_columns, counts(0, 0)),
+    ("/invoices/:id/lines", line_columns, counts(0, 0)),
+    ("/invoices/:id/carrier-credits", credit_columns, counts(0, 0)),
+  )
+  with_campaigns(_ => {
+    (known, unknown) = (path.replace(":id", "1"), path.replace(":id", "9"))
+    expect upload(admin(), unknown, header, []).status() == 404
+    reply = upload(admin(), known, header, [])
+    expect reply.status() == 200 and reply.body == nothing
+    for target in [known, unknown] {
+      expect_refusal(admin().post(target, "x", :text), 400, "missing_column")
+    }
+  })
+}
+
+test "a canceled invoice refuses even a file with no rows" {
+  with_campaigns(ada => {
+    _ = cancel_invoice(ada)
+    expect_refusal(send_lines(ada, []), 409, "invoice_canceled")
+    expect_refusal(send_credits(ada, []), 409, "invoice_canceled")
+  })
+}
+
+test "an operator who asks to restore is refused before the file or the campaign is looked at" {
+  with_campaigns(ada => {
+    expect ada.post("/campaigns/9/attempts?restore=true", "x", :text).status() == 403
   })
 }
 

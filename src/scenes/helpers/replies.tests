@@ -21,6 +21,10 @@ pub fn rows_of(list: Reply, fields: Str) -> List<Text> {
 
 pub fn column(list: Reply, field: Str) -> Text { rows_of(list, field).join(" ") }
 
+pub fn expect_refusal(reply: Reply, status: Int, code: Str) {
+  expect reply.status() == status and reply.text_at("code") == code
+}
+
 // ## Uploads
 
 pub fn counts(added: Int, repeated: Int) -> Text {
@@ -36,7 +40,7 @@ pub fn expect_added(reply: Reply, added: Int, rows: Int) {
 }
 
 pub fn expect_withdrawn(refusal: Reply, line: Int) {
-  expect refusal.status() == 409 and refusal.text_at("code") == "attempt_withdrawn"
+  expect_refusal(refusal, 409, "attempt_withdrawn")
   expect refusal.text_at("error").contains("line {line} ")
 }
 

@@ -85,12 +85,13 @@ pub fn record_credit_note(ada: TestClient) {
 // ## Upgrades
 
 // Each is named for what it lacked. A build had only the first so many migrations, and the comment
-// names the one that came next.
+// names any that came next.
 pub table OlderBuild | migrations: Size {
   before_free_lines  | 24  // create_stale_message
   before_withdrawals | 26  // create_withdrawn_attempt
   before_write_offs  | 30  // split_line_disputes
   before_restores    | 39  // index_withdrawn_attempts
+  before_tidying     | 42
 }
 
 // Every older build could store these. Route 1 is "bulk", and route 2 is "by part".
