@@ -8,3 +8,7 @@ limits src/main.stet
   // One file says which rows a statement can reach. Plain SQL can reach any.
   only src/access may use server/tables
   nobody may use db.unchecked
+
+  // The figures of an invoice line, and those of a message, are each written in one file.
+  only src/line_figures may use src/access.Turn.lines
+  only src/reconcile may use src/access.Turn.assessments

@@ -51,6 +51,9 @@ pub fn unmatched(charge: Charge) -> Verdict {
   charge.disputed_for(charge.amount, if charge.amount > 0 { :unknown_attempt } else { none })
 }
 
+// The verdict on each charge of a canceled invoice, whatever was credited or written off.
+pub const canceled = Verdict { disputed: 0, reason: none, shares: settlement.split(0, 0, 0) }
+
 // `left` is how many of the `billable` parts no earlier line has asked money for.
 fn judge(charge: Charge, billable: PartCount, left: PartCount, price: Price) -> Verdict {
   claim charge.amount - result.disputed == min(charge.amount, price * min(charge.parts, left))

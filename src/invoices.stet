@@ -10,11 +10,12 @@ import server/http { Created, SignedIn }
 import server/row_ids { Id }
 import server/verbs { Verbs }
 import ./access { Carriers, Invoices, Turn }
-import ./audit { Amount, BilledParts, Charge, Reason }
+import ./audit { Amount, BilledParts, Reason }
 import ./carriers
 import ./contracts { Naira }
 import ./fields { Paging, Reference }
-import ./reconcile { Line }
+import ./line_figures
+import ./reconcile
 import ./settlement { Settlement }
 import ./turns
 import ./uploads { Counts, Numbered }
@@ -89,12 +90,7 @@ fn cancel(edit tx: Tx, turn: Turn, id: Id<Invoices>) -> Invoice {
   invoice = get(edit tx, id)
   if invoice.is_canceled { return invoice }
   tx.execute("update {access.invoices()} set is_canceled = true where id = {id}")
-  tx.execute("""
-    update {turn.lines()}
-    set disputed = 0, reason = null, recovered = 0, written_off = 0, open = 0, overcredited = 0
-    where invoice_id = {id} and (disputed > 0 or overcredited > 0)
-    """)
-
+  line_figures.cancel(edit tx, turn, invoice)
   touched = messages_billed_by(edit tx, invoice)
   reconcile.reassess(edit tx, turn, touched)
   Invoice { ..invoice, is_canceled: true }
@@ -118,7 +114,7 @@ fn messages_billed_by(edit tx: Tx, invoice: Invoice) -> Set<Int> {
 // A line's number on its invoice. It's what tells a file that was sent twice from a carrier that
 // billed twice.
 pub type Item = Int where 1 <= it
-data Billed is Csv, Row { item: Item, reference: Reference, parts: BilledParts, amount: Amount }
+pub data Billed is Csv, Row { item: Item, reference: Reference, parts: BilledParts, amount: Amount }
 
 fn upload(_: SignedIn<Text>, id: Id<Invoices>, body: http.TextBody) -> Counts {
   uploads.save<Billed>(body, (tx, turn, rows) => {
@@ -137,27 +133,15 @@ fn upload(_: SignedIn<Text>, id: Id<Invoices>, body: http.TextBody) -> Counts {
   })
 }
 
-// Returns how many were new. Each is disputed in full, until a reassessment finds its attempt.
+// Returns how many were new. A row may repeat what's stored or an earlier row, but not contradict
+// it.
 fn add_lines(edit tx: Tx, turn: Turn, invoice: Invoice, batch: [Numbered<Billed>]) -> Int {
-  lines = batch.map(billed => {
-    charge = Charge(billed.row.parts, billed.row.amount)
-    Line {
-      invoice_id: invoice.id.value,
-      item: billed.row.item,
-      key: reconcile.AttemptKey {
-        carrier_id: invoice.carrier_id.value,
-        reference: billed.row.reference,
-      },
-      charge,
-      verdict: audit.unmatched(charge),
-    }
-  })
-
-  added = tx.insert_all(turn.lines(), lines, on_conflict: "(invoice_id, item) do nothing")
-  if added == lines.size { return added }
+  rows = batch.map(billed => copy billed.row)
+  added = line_figures.add(edit tx, turn, invoice, rows)
+  if added == rows.size { return added }
 
   stored = Set.of(tx.all<Billed>("""
-    select found.* from unnest({lines.map(line => line.item)}::bigint[]) wanted (item), lateral (
+    select found.* from unnest({rows.map(row => row.item)}::bigint[]) wanted (item), lateral (
       select item, reference, parts, amount from {access.lines()}
       where invoice_id = {invoice.id} and invoice_line.item = wanted.item offset 0) found
     """))

@@ -13,8 +13,8 @@ import ./campaigns
 import ./audit { Reason }
 import ./contracts { Naira }
 import ./fields { Paging }
+import ./line_figures { AttemptKey }
 import ./outcome { Outcome, Parts, Status }
-import ./reconcile { AttemptKey }
 import ./settlement { Settlement }
 import ./uploads
 

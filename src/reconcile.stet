@@ -9,6 +9,7 @@ import ./assessment { Attempt, Figures, Message }
 import ./audit { Charge, Verdict }
 import ./contracts { CarrierTerms, CustomerTerms }
 import ./invoices { Invoice }
+import ./line_figures { AttemptKey, Line }
 import ./outcome { Parts, Receipt }
 import ./turns
 import ./uploads
@@ -28,6 +29,18 @@ pub fn reassess(edit tx: Tx, turn: Turn, message_ids: Set<Int>) {
   }
 }
 
+// For lines that have new credits or write-offs. Each is saved here, since `reassess` only finds
+// those that match an attempt.
+pub fn resettle(edit tx: Tx, turn: Turn, invoice: Invoice, items: [Int]) {
+  var touched = Set<Int>()
+  for batch in items.chunks(uploads.batch_size) {
+    references = line_figures.resettle(edit tx, turn, invoice, batch)
+    touched.extend(messages_of(edit tx, invoice.carrier_id, references))
+  }
+
+  reassess(edit tx, turn, touched)
+}
+
 // Reassesses the messages whose figures a migration has found to be from an older rule.
 pub fn catch_up() {
   loop {
@@ -39,16 +52,6 @@ pub fn catch_up() {
       tx.execute("delete from {turn.stale_messages()} where message_id = any({ids})")
     }))
   }
-}
-
-pub data AttemptKey is Row { carrier_id: Int, reference: Text }
-
-pub data Line is Row {
-  invoice_id: Int,
-  item: Int,
-  key: AttemptKey,
-  charge: Charge,
-  verdict: Verdict,
 }
 
 data MessageRow is Row { id: Int, campaign_id: Int, parts: Parts, terms: CustomerTerms }
@@ -93,7 +96,7 @@ fn reassess_batch(edit tx: Tx, turn: Turn, ids: [Int]) {
     }
   }
 
-  save_lines(edit tx, turn, changed_lines)
+  line_figures.save(edit tx, turn, changed_lines)
   save_figures(edit tx, turn, assessments)
   if not gone.is_empty() { mark_gone(edit tx, turn, gone) }
 }
@@ -103,62 +106,6 @@ fn reassess_batch(edit tx: Tx, turn: Turn, ids: [Int]) {
 fn mark_gone(edit tx: Tx, turn: Turn, ids: [Int]) {
   tx.execute("delete from {turn.assessments()} where message_id = any({ids})")
   tx.execute("update {turn.messages()} set is_gone = true where id = any({ids})")
-}
-
-// For the lines of attempts that have been withdrawn, which `reassess` no longer finds.
-pub fn unmatch_lines(edit tx: Tx, turn: Turn, carrier_ids: [Int], references: [Text]) {
-  var lines = tx.all<Line>("""
-    select found.*
-    from unnest({carrier_ids}::bigint[], {references}::text[]) wanted (carrier_id, reference), lateral (
-      select * from {access.lines_that_count()}
-      where invoice_line.carrier_id = wanted.carrier_id and invoice_line.reference = wanted.reference
-      offset 0) found
-    """)
-  for edit line in lines { line.verdict = audit.unmatched(line.charge) }
-  save_lines(edit tx, turn, lines)
-}
-
-// For lines that have new credits or write-offs. Each is saved here, since `reassess` only finds
-// those that match an attempt.
-pub fn resettle(edit tx: Tx, turn: Turn, invoice: Invoice, items: [Int]) {
-  var touched = Set<Int>()
-  for batch in items.chunks(uploads.batch_size) {
-    var lines = load_with_new_totals(edit tx, invoice, batch)
-    for edit line in lines {
-      line.verdict = line.charge.disputed_for(line.verdict.disputed, line.verdict.reason)
-    }
-
-    save_lines(edit tx, turn, lines)
-    references = lines.map(line => copy line.key.reference)
-    touched.extend(messages_of(edit tx, invoice.carrier_id, references))
-  }
-
-  reassess(edit tx, turn, touched)
-}
-
-fn load_with_new_totals(edit tx: Tx, invoice: Invoice, items: [Int]) -> List<Line> {
-  tx.all<Line>("""
-    select found.*,
-      (select coalesce(sum(amount), 0) from {access.carrier_credits()}
-        where invoice_id = {invoice.id} and carrier_credit.item = wanted.item) as credits,
-      (select coalesce(sum(amount), 0) from {access.write_off_lines()}
-        where invoice_id = {invoice.id} and write_off_line.item = wanted.item) as write_offs
-    from unnest({items}::bigint[]) wanted (item), lateral (
-      select invoice_id, item, carrier_id, reference, parts, amount, disputed, reason,
-        recovered, written_off, open, overcredited
-      from {access.lines()}
-      where invoice_id = {invoice.id} and invoice_line.item = wanted.item offset 0) found
-    """)
-}
-
-fn save_lines(edit tx: Tx, turn: Turn, lines: [Line]) {
-  _ = tx.insert_all(turn.lines(), lines, on_conflict: """
-    (invoice_id, item) do update set
-      credits = excluded.credits, write_offs = excluded.write_offs,
-      disputed = excluded.disputed, reason = excluded.reason,
-      recovered = excluded.recovered, written_off = excluded.written_off, open = excluded.open,
-      overcredited = excluded.overcredited
-    """)
 }
 
 fn save_figures(edit tx: Tx, turn: Turn, assessments: [AssessmentRow]) {

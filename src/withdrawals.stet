@@ -11,6 +11,7 @@ import ./access { Campaigns, Turn }
 import ./attempts { Sent }
 import ./campaigns
 import ./fields { Paging }
+import ./line_figures { AttemptKey }
 import ./reconcile
 import ./uploads { Numbered }
 
@@ -90,7 +91,11 @@ fn withdraw(edit tx: Tx, turn: Turn, admin: Staff<Text>, matches: [Stored]) {
     delete from {turn.attempts()}
     where (carrier_id, reference) in (select * from unnest({carrier_ids}::bigint[], {references}::text[]))
     """)
-  reconcile.unmatch_lines(edit tx, turn, carrier_ids, references)
+  keys = matches.map(attempt => {
+    AttemptKey { carrier_id: attempt.carrier_id, reference: attempt.sent.reference }
+  })
+
+  line_figures.unmatch(edit tx, turn, keys)
 }
 
 data Withdrawn is Row {
