@@ -51,7 +51,7 @@ fn upload(
       touched.extend(messages.map((_, message) => message.id))
     }
 
-    reconcile.reassess(edit tx, turn, touched)
+    reconcile.follow(edit tx, turn, :attempts_added(touched.keys()))
     added
   })
 }

@@ -37,7 +37,7 @@ fn upload(_: SignedIn<Text>, id: Id<Invoices>, body: http.TextBody) -> Counts {
     // A later row may bring a line back in range, so this waits for the whole file.
     items = touched.keys().sorted()
     for batch in items.chunks(uploads.batch_size) { check_totals(edit tx, id, batch) }
-    reconcile.resettle(edit tx, turn, invoice, items)
+    reconcile.follow(edit tx, turn, :credits_or_write_offs_added(invoice, items))
     added
   })
 }

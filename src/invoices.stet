@@ -90,25 +90,8 @@ fn cancel(edit tx: Tx, turn: Turn, id: Id<Invoices>) -> Invoice {
   invoice = get(edit tx, id)
   if invoice.is_canceled { return invoice }
   tx.execute("update {access.invoices()} set is_canceled = true where id = {id}")
-  line_figures.cancel(edit tx, turn, invoice)
-  touched = messages_billed_by(edit tx, invoice)
-  reconcile.reassess(edit tx, turn, touched)
+  reconcile.follow(edit tx, turn, :invoice_canceled(invoice))
   Invoice { ..invoice, is_canceled: true }
-}
-
-data Listed is Row { item: Int, reference: Text }
-
-fn messages_billed_by(edit tx: Tx, invoice: Invoice) -> Set<Int> {
-  var message_ids = Set<Int>(), after = 0
-  loop {
-    batch = tx.all<Listed>("""
-      select item, reference from {access.lines()}
-      where invoice_id = {invoice.id} and item > {after} order by item limit {uploads.batch_size}
-      """)
-    after = (batch.last() else return message_ids).item
-    references = batch.map(line => copy line.reference)
-    message_ids.extend(reconcile.messages_of(edit tx, invoice.carrier_id, references))
-  }
 }
 
 // A line's number on its invoice. It's what tells a file that was sent twice from a carrier that
@@ -119,16 +102,15 @@ pub data Billed is Csv, Row { item: Item, reference: Reference, parts: BilledPar
 fn upload(_: SignedIn<Text>, id: Id<Invoices>, body: http.TextBody) -> Counts {
   uploads.save<Billed>(body, (tx, turn, rows) => {
     invoice = get_standing(edit tx, id)
-    var added = 0, touched = Set<Int>()
+    var added = 0, touched = Set<Text>()
     for batch in rows.chunks(uploads.batch_size) {
       new = add_lines(edit tx, turn, invoice, batch)
       if new == 0 { continue }
       added += new
-      references = batch.map(billed => copy billed.row.reference)
-      touched.extend(reconcile.messages_of(edit tx, invoice.carrier_id, references))
+      touched.extend(batch.map(billed => copy billed.row.reference))
     }
 
-    reconcile.reassess(edit tx, turn, touched)
+    reconcile.follow(edit tx, turn, :receipts_or_lines_added(invoice.carrier_id, touched.keys()))
     added
   })
 }

@@ -33,16 +33,16 @@ data NewReceipt is Row { carrier_id: Id<Carriers>, report: Report }
 fn upload(_: SignedIn<Text>, id: Id<Carriers>, body: http.TextBody) -> Counts {
   uploads.save<Report>(body, (tx, turn, rows) => {
     carriers.check_exists(edit tx, id)
-    var added = 0, touched = Set<Int>()
+    var added = 0, touched = Set<Text>()
     for batch in rows.chunks(uploads.batch_size) {
       receipts = batch.map(each => NewReceipt { carrier_id: id, report: each.row })
       new = tx.insert_all(turn.receipts(), receipts, on_conflict: "do nothing")
       if new == 0 { continue }
       added += new
-      touched.extend(reconcile.messages_of(edit tx, id, batch.map(each => copy each.row.reference)))
+      touched.extend(batch.map(each => copy each.row.reference))
     }
 
-    reconcile.reassess(edit tx, turn, touched)
+    reconcile.follow(edit tx, turn, :receipts_or_lines_added(id, touched.keys()))
     added
   })
 }

@@ -1,12 +1,11 @@
 // Keeps the stored figures of messages and invoice lines true. Whatever changes a record calls
-// `reassess` before it commits. That starts again from all of the message's records, and never from
-// its last figures, so the order of uploads can't leave a trace.
+// `follow` once, before it commits, and needn't call anything else. A new kind of change gets a
+// case in `Change`, and an arm in `follow`.
 import sql { Row }
 import server/db { Tx }
 import server/row_ids { Id }
 import ./access { Carriers, Turn }
 import ./assessment { Attempt, Figures, Message }
-import ./audit { Charge, Verdict }
 import ./contracts { CarrierTerms, CustomerTerms }
 import ./invoices { Invoice }
 import ./line_figures { AttemptKey, Line }
@@ -14,31 +13,42 @@ import ./outcome { Parts, Receipt }
 import ./turns
 import ./uploads
 
-// Returns the ids of the messages whose attempts this carrier knows by these references.
-pub fn messages_of(edit tx: Tx, carrier_id: Id<Carriers>, references: [Text]) -> List<Int> {
-  tx.all<Int>("""
-    select message_id from unnest({references}::text[]) wanted (reference), lateral (
-      select message_id from {access.attempts()}
-      where carrier_id = {carrier_id} and attempt.reference = wanted.reference offset 0) found
-    """)
-}
+// What a transaction has done to the records.
+pub type Change =
+  | attempts_added(message_ids: List<Int>)
+  | attempts_withdrawn(List<WithdrawnAttempt>)
+  | receipts_or_lines_added(carrier_id: Id<Carriers>, references: List<Text>)
+  | credits_or_write_offs_added(invoice: Invoice, items: List<Int>)
+  | invoice_canceled(Invoice)
 
-pub fn reassess(edit tx: Tx, turn: Turn, message_ids: Set<Int>) {
-  for batch in message_ids.keys().sorted().chunks(uploads.batch_size) {
-    reassess_batch(edit tx, turn, batch)
-  }
-}
+pub data WithdrawnAttempt { message_id: Int, key: AttemptKey }
 
-// For lines that have new credits or write-offs. Each is saved here, since `reassess` only finds
-// those that match an attempt.
-pub fn resettle(edit tx: Tx, turn: Turn, invoice: Invoice, items: [Int]) {
+// Each arm finds the messages that the change touched. Reassessing those only reaches the lines
+// that count and that match an attempt, so the arm itself saves any others that are affected.
+pub fn follow(edit tx: Tx, turn: Turn, take change: Change) {
   var touched = Set<Int>()
-  for batch in items.chunks(uploads.batch_size) {
-    references = line_figures.resettle(edit tx, turn, invoice, batch)
-    touched.extend(messages_of(edit tx, invoice.carrier_id, references))
+  match take change {
+    :attempts_added(message_ids) => touched.extend(message_ids)
+    :attempts_withdrawn(attempts) => for batch in attempts.chunks(uploads.batch_size) {
+      line_figures.unmatch(edit tx, turn, batch.map(attempt => copy attempt.key))
+      touched.extend(batch.map(attempt => attempt.message_id))
+    }
+    :receipts_or_lines_added(carrier_id, references) => {
+      for batch in references.chunks(uploads.batch_size) {
+        touched.extend(messages_of(edit tx, carrier_id, batch))
+      }
+    }
+    :credits_or_write_offs_added(invoice, items) => for batch in items.chunks(uploads.batch_size) {
+      references = line_figures.resettle(edit tx, turn, invoice, batch)
+      touched.extend(messages_of(edit tx, invoice.carrier_id, references))
+    }
+    :invoice_canceled(invoice) => {
+      line_figures.cancel(edit tx, turn, invoice)
+      touched = messages_billed_by(edit tx, invoice)
+    }
   }
 
-  reassess(edit tx, turn, touched)
+  for batch in touched.keys().sorted().chunks(uploads.batch_size) { reassess(edit tx, turn, batch) }
 }
 
 // Reassesses the messages whose figures a migration has found to be from an older rule.
@@ -48,18 +58,48 @@ pub fn catch_up() {
     if ids.is_empty() { return }
     turns.queue_for(:others, () => db.transaction(tx => {
       turn = access.take_turn(edit tx)
-      reassess(edit tx, turn, Set.of(ids))
+      reassess(edit tx, turn, ids.sorted())
       tx.execute("delete from {turn.stale_messages()} where message_id = any({ids})")
     }))
   }
 }
+
+// ## Finding the messages
+
+// Returns the ids of the messages whose attempts this carrier knows by these references.
+fn messages_of(edit tx: Tx, carrier_id: Id<Carriers>, references: [Text]) -> List<Int> {
+  tx.all<Int>("""
+    select message_id from unnest({references}::text[]) wanted (reference), lateral (
+      select message_id from {access.attempts()}
+      where carrier_id = {carrier_id} and attempt.reference = wanted.reference offset 0) found
+    """)
+}
+
+data Listed is Row { item: Int, reference: Text }
+
+fn messages_billed_by(edit tx: Tx, invoice: Invoice) -> Set<Int> {
+  var message_ids = Set<Int>(), after = 0
+  loop {
+    batch = tx.all<Listed>("""
+      select item, reference from {access.lines()}
+      where invoice_id = {invoice.id} and item > {after} order by item limit {uploads.batch_size}
+      """)
+    after = (batch.last() else return message_ids).item
+    references = batch.map(line => copy line.reference)
+    message_ids.extend(messages_of(edit tx, invoice.carrier_id, references))
+  }
+}
+
+// ## Reassessing them
 
 data MessageRow is Row { id: Int, campaign_id: Int, parts: Parts, terms: CustomerTerms }
 data AttemptRow is Row { message_id: Int, key: AttemptKey, terms: CarrierTerms, sent_at: Moment }
 data ReceiptRow is Row { key: AttemptKey, receipt: Receipt }
 data AssessmentRow is Row { message_id: Int, campaign_id: Int, figures: Figures }
 
-fn reassess_batch(edit tx: Tx, turn: Turn, ids: [Int]) {
+// Starts again from all of each message's records, and never from its last figures, so the order of
+// uploads can't leave a trace.
+fn reassess(edit tx: Tx, turn: Turn, ids: [Int]) {
   attempts = load_attempts(edit tx, ids).group_by(row => row.message_id)
   receipts = load_receipts(edit tx, ids).group_by(row => copy row.key)
   lines = load_lines(edit tx, ids).group_by(line => copy line.key)

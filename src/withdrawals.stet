@@ -12,7 +12,7 @@ import ./attempts { Sent }
 import ./campaigns
 import ./fields { Paging }
 import ./line_figures { AttemptKey }
-import ./reconcile
+import ./reconcile { WithdrawnAttempt }
 import ./uploads { Numbered }
 
 pub fn add_routes(edit router: http.Router<Text>) {
@@ -27,16 +27,19 @@ data Counts is Json { withdrawn: Int, skipped: Int }
 fn upload(admin: Staff<Text>, id: Id<Campaigns>, body: http.TextBody) -> Counts {
   counts = uploads.save<Sent>(body, (tx, turn, rows) => {
     _ = campaigns.get(edit tx, id)
-    var withdrawn = 0, touched = Set<Int>()
+    var withdrawn = 0, touched = Set<WithdrawnAttempt>()
     for batch in rows.chunks(uploads.batch_size) {
       matches = find_matches(edit tx, id, batch)
       if matches.is_empty() { continue }
       withdraw(edit tx, turn, admin, matches)
       withdrawn += matches.size
-      touched.extend(matches.map(attempt => attempt.message_id))
+      touched.extend(matches.map(attempt => WithdrawnAttempt {
+        message_id: attempt.message_id,
+        key: AttemptKey { carrier_id: attempt.carrier_id, reference: attempt.sent.reference },
+      }))
     }
 
-    reconcile.reassess(edit tx, turn, touched)
+    reconcile.follow(edit tx, turn, :attempts_withdrawn(touched.keys()))
     withdrawn
   })
 
@@ -91,11 +94,6 @@ fn withdraw(edit tx: Tx, turn: Turn, admin: Staff<Text>, matches: [Stored]) {
     delete from {turn.attempts()}
     where (carrier_id, reference) in (select * from unnest({carrier_ids}::bigint[], {references}::text[]))
     """)
-  keys = matches.map(attempt => {
-    AttemptKey { carrier_id: attempt.carrier_id, reference: attempt.sent.reference }
-  })
-
-  line_figures.unmatch(edit tx, turn, keys)
 }
 
 data Withdrawn is Row {

@@ -91,7 +91,7 @@ fn issue(edit tx: Tx, turn: Turn, admin: Staff<Text>, id: Id<Invoices>, filter: 
     order by item limit {total.lines}
     returning item
     """)
-  reconcile.resettle(edit tx, turn, invoice, items)
+  reconcile.follow(edit tx, turn, :credits_or_write_offs_added(invoice, items))
   Issued { write_off: format.Flat(write_off), remaining: total.remaining }
 }
 
