@@ -8,6 +8,7 @@ import server/http { MaybeStaff }
 import server/row_ids { Id }
 import server/verbs { Verbs }
 import ./access { Campaigns, Turn }
+import ./bulk
 import ./campaigns
 import ./fields { Reference }
 import ./outcome { Parts }
@@ -15,7 +16,7 @@ import ./reconcile
 import ./uploads { Counts, Numbered }
 
 pub fn add_routes(edit router: http.Router<Text>) {
-  router.with(uploads.limits, group => group.write("POST /campaigns/:id/attempts", upload))
+  router.with(bulk.limits, group => group.write("POST /campaigns/:id/attempts", upload))
 }
 
 // Rows with the same `message` are tries of one message.
@@ -42,7 +43,7 @@ fn upload(
   uploads.save<Sent>(body, (tx, turn, rows) => {
     _ = campaigns.get(edit tx, id)
     var added = 0, touched = Set<Int>()
-    for batch in rows.chunks(uploads.batch_size) {
+    for batch in rows.chunks(bulk.batch_size) {
       if not options.restore { check_none_withdrawn(edit tx, id, batch) }
       messages = add_messages(edit tx, turn, id, batch)
       new = add_attempts(edit tx, turn, messages, batch)

@@ -9,6 +9,7 @@ import server/http { SignedIn }
 import server/row_ids { Id }
 import server/verbs { Verbs }
 import ./access { Invoices, Turn }
+import ./bulk
 import ./contracts { Naira }
 import ./fields { Paging, Reference }
 import ./invoices { Item }
@@ -17,7 +18,7 @@ import ./uploads { Counts, Numbered }
 
 pub fn add_routes(edit router: http.Router<Text>) {
   router.query("GET /invoices/:id/carrier-credits", list_credits)
-  router.with(uploads.limits, group => group.write("POST /invoices/:id/carrier-credits", upload))
+  router.with(bulk.limits, group => group.write("POST /invoices/:id/carrier-credits", upload))
 }
 
 data Credit is Csv, Json, Row { note: Reference, item: Item, amount: Naira }
@@ -26,7 +27,7 @@ fn upload(_: SignedIn<Text>, id: Id<Invoices>, body: http.TextBody) -> Counts {
   uploads.save<Credit>(body, (tx, turn, rows) => {
     invoice = invoices.get_standing(edit tx, id)
     var added = 0, touched = Set<Int>()
-    for batch in rows.chunks(uploads.batch_size) {
+    for batch in rows.chunks(bulk.batch_size) {
       check_items(edit tx, id, batch)
       new = add_credits(edit tx, turn, id, batch)
       if new == 0 { continue }
@@ -36,7 +37,7 @@ fn upload(_: SignedIn<Text>, id: Id<Invoices>, body: http.TextBody) -> Counts {
 
     // A later row may bring a line back in range, so this waits for the whole file.
     items = touched.keys().sorted()
-    for batch in items.chunks(uploads.batch_size) { check_totals(edit tx, id, batch) }
+    for batch in items.chunks(bulk.batch_size) { check_totals(edit tx, id, batch) }
     reconcile.follow(edit tx, turn, :credits_or_write_offs_added(invoice, items))
     added
   })

@@ -11,16 +11,16 @@ import server/row
 import server/row_ids { Id }
 import server/verbs { Verbs }
 import ./access { Campaigns, CreditNotes, Customers, Turn }
+import ./bulk
 import ./campaigns
 import ./contracts { Naira }
 import ./documents
 import ./fields { Paging }
 import ./turns
-import ./uploads
 
 pub fn add_routes(edit router: http.Router<Text>) {
   router.read("GET /credit-notes", list_notes)
-  router.with(uploads.limits, group => {
+  router.with(bulk.limits, group => {
     group.write("POST /campaigns/:id/credit-notes", post_note)
     group.query("GET /credit-notes/:id/lines", list_lines)
   })

@@ -12,17 +12,17 @@ import server/row_ids { Id }
 import server/verbs { Verbs }
 import ./access { Carriers, Disputes, Invoices, Turn }
 import ./audit { Reason }
+import ./bulk
 import ./contracts { Naira }
 import ./documents
 import ./fields { Paging }
 import ./invoices { Invoice }
 import ./settlement { Settlement }
 import ./turns
-import ./uploads
 
 pub fn add_routes(edit router: http.Router<Text>) {
   router.read("GET /disputes", list_disputes)
-  router.with(uploads.limits, group => {
+  router.with(bulk.limits, group => {
     group.query("GET /invoices/:id", show_balance)
     group.write("POST /invoices/:id/disputes", post_dispute)
     group.query("GET /disputes/:id/lines", list_lines)

@@ -11,6 +11,7 @@ import server/row_ids { Id }
 import server/verbs { Verbs }
 import ./access { Carriers, Invoices, Turn }
 import ./audit { Amount, BilledParts, Reason }
+import ./bulk
 import ./carriers
 import ./contracts { Naira }
 import ./fields { Paging, Reference }
@@ -23,7 +24,7 @@ import ./uploads { Counts, Numbered }
 pub fn add_routes(edit router: http.Router<Text>) {
   router.change("POST /carriers/:id/invoices", add_invoice)
   router.query("GET /carriers/:id/invoices", list_invoices)
-  router.with(uploads.limits, group => {
+  router.with(bulk.limits, group => {
     group.write("POST /invoices/:id/lines", upload)
     group.query("GET /invoices/:id/lines", list_lines)
     group.write("POST /invoices/:id/cancel", post_cancel)
@@ -103,7 +104,7 @@ fn upload(_: SignedIn<Text>, id: Id<Invoices>, body: http.TextBody) -> Counts {
   uploads.save<Billed>(body, (tx, turn, rows) => {
     invoice = get_standing(edit tx, id)
     var added = 0, touched = Set<Text>()
-    for batch in rows.chunks(uploads.batch_size) {
+    for batch in rows.chunks(bulk.batch_size) {
       new = add_lines(edit tx, turn, invoice, batch)
       if new == 0 { continue }
       added += new

@@ -8,12 +8,12 @@ import server/row
 import server/row_ids { Id }
 import server/verbs { Verbs }
 import ./access { Campaigns }
+import ./bulk
 import ./campaigns { Campaign }
 import ./contracts { Naira }
-import ./uploads
 
 pub fn add_routes(edit router: http.Router<Text>) {
-  router.with(uploads.limits, group => {
+  router.with(bulk.limits, group => {
     group.query("GET /campaigns/:id/margin", show_margin)
     group.query("GET /margins", list_margins)
   })

@@ -9,18 +9,18 @@ import server/row_ids { Id }
 import server/verbs { Verbs }
 import ./access { Campaigns }
 import ./assessment { Figures }
-import ./campaigns
 import ./audit { Reason }
+import ./bulk
+import ./campaigns
 import ./contracts { Naira }
 import ./fields { Paging }
 import ./line_figures { AttemptKey }
 import ./outcome { Outcome, Parts, Status }
 import ./settlement { Settlement }
-import ./uploads
 
 pub fn add_routes(edit router: http.Router<Text>) {
   router.query("GET /campaigns/:id/messages", list_messages)
-  router.with(uploads.limits, group => {
+  router.with(bulk.limits, group => {
     group.query("GET /campaigns/:id/messages/:message*", show_message)
   })
 }

@@ -8,6 +8,7 @@ import server/http { SignedIn }
 import server/row_ids { Id }
 import server/verbs { Verbs }
 import ./access { Carriers }
+import ./bulk
 import ./carriers
 import ./fields { Paging, Reference }
 import ./outcome { Parts, Status }
@@ -15,7 +16,7 @@ import ./reconcile
 import ./uploads { Counts }
 
 pub fn add_routes(edit router: http.Router<Text>) {
-  router.with(uploads.limits, group => {
+  router.with(bulk.limits, group => {
     group.write("POST /carriers/:id/receipts", upload)
     group.query("GET /carriers/:id/unmatched-receipts", list_unmatched)
   })
@@ -34,7 +35,7 @@ fn upload(_: SignedIn<Text>, id: Id<Carriers>, body: http.TextBody) -> Counts {
   uploads.save<Report>(body, (tx, turn, rows) => {
     carriers.check_exists(edit tx, id)
     var added = 0, touched = Set<Text>()
-    for batch in rows.chunks(uploads.batch_size) {
+    for batch in rows.chunks(bulk.batch_size) {
       receipts = batch.map(each => NewReceipt { carrier_id: id, report: each.row })
       new = tx.insert_all(turn.receipts(), receipts, on_conflict: "do nothing")
       if new == 0 { continue }

@@ -6,12 +6,12 @@ import server/db { Tx }
 import server/row_ids { Id }
 import ./access { Carriers, Turn }
 import ./assessment { Attempt, Figures, Message }
+import ./bulk
 import ./contracts { CarrierTerms, CustomerTerms }
 import ./invoices { Invoice }
 import ./line_figures { AttemptKey, Line }
 import ./outcome { Parts, Receipt }
 import ./turns
-import ./uploads
 
 // What a transaction has done to the records.
 pub type Change =
@@ -29,16 +29,16 @@ pub fn follow(edit tx: Tx, turn: Turn, take change: Change) {
   var touched = Set<Int>()
   match take change {
     :attempts_added(message_ids) => touched.extend(message_ids)
-    :attempts_withdrawn(attempts) => for batch in attempts.chunks(uploads.batch_size) {
+    :attempts_withdrawn(attempts) => for batch in attempts.chunks(bulk.batch_size) {
       line_figures.unmatch(edit tx, turn, batch.map(attempt => copy attempt.key))
       touched.extend(batch.map(attempt => attempt.message_id))
     }
     :receipts_or_lines_added(carrier_id, references) => {
-      for batch in references.chunks(uploads.batch_size) {
+      for batch in references.chunks(bulk.batch_size) {
         touched.extend(messages_of(edit tx, carrier_id, batch))
       }
     }
-    :credits_or_write_offs_added(invoice, items) => for batch in items.chunks(uploads.batch_size) {
+    :credits_or_write_offs_added(invoice, items) => for batch in items.chunks(bulk.batch_size) {
       references = line_figures.resettle(edit tx, turn, invoice, batch)
       touched.extend(messages_of(edit tx, invoice.carrier_id, references))
     }
@@ -48,13 +48,13 @@ pub fn follow(edit tx: Tx, turn: Turn, take change: Change) {
     }
   }
 
-  for batch in touched.keys().sorted().chunks(uploads.batch_size) { reassess(edit tx, turn, batch) }
+  for batch in touched.keys().sorted().chunks(bulk.batch_size) { reassess(edit tx, turn, batch) }
 }
 
 // Reassesses the messages whose figures a migration has found to be from an older rule.
 pub fn catch_up() {
   loop {
-    ids = db.all<Int>("select message_id from {access.stale_messages()} limit {uploads.batch_size}")
+    ids = db.all<Int>("select message_id from {access.stale_messages()} limit {bulk.batch_size}")
     if ids.is_empty() { return }
     turns.queue_for(:others, () => db.transaction(tx => {
       turn = access.take_turn(edit tx)
@@ -82,7 +82,7 @@ fn messages_billed_by(edit tx: Tx, invoice: Invoice) -> Set<Int> {
   loop {
     batch = tx.all<Listed>("""
       select item, reference from {access.lines()}
-      where invoice_id = {invoice.id} and item > {after} order by item limit {uploads.batch_size}
+      where invoice_id = {invoice.id} and item > {after} order by item limit {bulk.batch_size}
       """)
     after = (batch.last() else return message_ids).item
     references = batch.map(line => copy line.reference)

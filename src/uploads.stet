@@ -9,14 +9,6 @@ import server/http
 import ./access { Turn }
 import ./turns
 
-// For routes that work through a whole file, campaign, invoice or message. The memory is for the
-// worst file, whose every line bills the same attempt, since a message's records are loaded
-// together.
-pub const limits = http.Options { max_body: 8 << 20, time_limit: 15m, cpu: 2s, memory: 1 << 30 }
-
-// How many rows are held and sent at a time.
-pub const batch_size = 2000
-
 // A row of a file, with the line that it starts on.
 pub data Numbered<T> { line: Int, row: T }
 

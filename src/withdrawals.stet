@@ -9,6 +9,7 @@ import server/row_ids { Id }
 import server/verbs { Verbs }
 import ./access { Campaigns, Turn }
 import ./attempts { Sent }
+import ./bulk
 import ./campaigns
 import ./fields { Paging }
 import ./line_figures { AttemptKey }
@@ -17,7 +18,7 @@ import ./uploads { Numbered }
 
 pub fn add_routes(edit router: http.Router<Text>) {
   router.query("GET /campaigns/:id/withdrawn-attempts", list_withdrawn)
-  router.with(uploads.limits, group => {
+  router.with(bulk.limits, group => {
     group.write("POST /campaigns/:id/withdrawn-attempts", upload)
   })
 }
@@ -28,7 +29,7 @@ fn upload(admin: Staff<Text>, id: Id<Campaigns>, body: http.TextBody) -> Counts 
   counts = uploads.save<Sent>(body, (tx, turn, rows) => {
     _ = campaigns.get(edit tx, id)
     var withdrawn = 0, touched = Set<WithdrawnAttempt>()
-    for batch in rows.chunks(uploads.batch_size) {
+    for batch in rows.chunks(bulk.batch_size) {
       matches = find_matches(edit tx, id, batch)
       if matches.is_empty() { continue }
       withdraw(edit tx, turn, admin, matches)

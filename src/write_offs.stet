@@ -11,17 +11,17 @@ import server/row_ids { Id }
 import server/verbs { Verbs }
 import ./access { Invoices, Turn, WriteOffs }
 import ./audit { Reason }
+import ./bulk
 import ./contracts { Naira }
 import ./documents
 import ./fields { Paging }
 import ./invoices
 import ./reconcile
 import ./turns
-import ./uploads
 
 pub fn add_routes(edit router: http.Router<Text>) {
   router.query("GET /invoices/:id/write-offs", list_write_offs)
-  router.with(uploads.limits, group => {
+  router.with(bulk.limits, group => {
     group.write("POST /invoices/:id/write-offs", post_write_off)
     group.query("GET /write-offs/:id/lines", list_lines)
   })

@@ -1,8 +1,8 @@
 // What every kind of file shares.
 import tasks
 import server/scenarios { Reply, TestClient }
+import ../bulk
 import ../main
-import ../uploads
 import ./helpers/replies {
   counts, expect_added, expect_refusal, expect_withdrawn, fields_of, figures_of, invoice_totals,
   margin_of, outcomes, shares, withdrew,
@@ -100,7 +100,7 @@ fn good_row(kind: FileKind, n: Int) -> Text {
 
 // Sends a whole batch of good rows, and then `last`.
 fn send_long_file(client: TestClient, kind: FileKind, last: Str) -> Reply {
-  good = List.filled_by(uploads.batch_size, i => good_row(kind, i + 1))
+  good = List.filled_by(bulk.batch_size, i => good_row(kind, i + 1))
   rows = good.map(row => row[..]) + [last]
   match kind {
     :attempts => send_attempts(client, rows)
@@ -124,14 +124,14 @@ test "a file that's refused for a row past its first batch saves nothing" {
     before = saved_rows()
     refusal = send_long_file(ada, kind, bad)
     expect refusal.status() == status
-    expect refusal.text_at("error").contains("ine {uploads.batch_size + 2}")
+    expect refusal.text_at("error").contains("ine {bulk.batch_size + 2}")
     expect saved_rows() == before
   })
 }
 
 test "a new row counts, even after a whole batch of repeats" {
   set_time_limit(5m)
-  size = uploads.batch_size
+  size = bulk.batch_size
   with_campaigns(invoiced_by: glo, ada => {
     for kind in FileKind.all {
       for n in [size + 1, size + 2] {
@@ -158,7 +158,7 @@ test "a new row counts, even after a whole batch of repeats" {
 
 test "a withdrawal of more than one batch takes effect whole, or not at all" {
   set_time_limit(5m)
-  size = uploads.batch_size
+  size = bulk.batch_size
   with_campaigns(ada => {
     // The first message's retry is in the second batch.
     _ = send_long_file(ada, :attempts, "m1,1,mtn,retry")
@@ -179,7 +179,7 @@ test "a withdrawal of more than one batch takes effect whole, or not at all" {
 
 test "the first withdrawn row is named even past the first batch, and nothing is saved" {
   set_time_limit(5m)
-  size = uploads.batch_size
+  size = bulk.batch_size
   with_campaigns(ada => {
     withdrawn: List<Str> = ["y,1,glo,y", "x,1,glo,x"]
     _ = send_attempts(ada, withdrawn)
@@ -194,7 +194,7 @@ test "the first withdrawn row is named even past the first batch, and nothing is
 
 test "credits and a write-off of more than one batch take effect whole, or not at all" {
   set_time_limit(5m)
-  size = uploads.batch_size + 1
+  size = bulk.batch_size + 1
   with_campaigns(invoiced_by: glo, ada => {
     // Each line is disputed for 4.00.
     for kind in [FileKind.attempts, :lines] { _ = send_long_file(ada, kind, good_row(kind, size)) }
