@@ -40,20 +40,16 @@ fn upload(
     fail error.forbidden("Only an admin may restore withdrawn attempts.")
   }
 
-  uploads.save<Sent>(body, (tx, turn, rows) => {
+  uploads.save<Sent, Counts>(body, (tx, turn, rows) => {
     _ = campaigns.get(edit tx, id)
-    var added = 0, touched = Set<Int>()
-    for batch in rows.chunks(bulk.batch_size) {
+    (added, message_ids) = uploads.in_batches(rows, batch => {
       if not options.restore { check_none_withdrawn(edit tx, id, batch) }
       messages = add_messages(edit tx, turn, id, batch)
-      new = add_attempts(edit tx, turn, messages, batch)
-      if new == 0 { continue }
-      added += new
-      touched.extend(messages.map((_, message) => message.id))
-    }
+      (add_attempts(edit tx, turn, messages, batch), messages.map((_, message) => message.id))
+    })
 
-    reconcile.follow(edit tx, turn, :attempts_added(touched.keys()))
-    added
+    reconcile.follow(edit tx, turn, :attempts_added(message_ids))
+    Counts.of(added, rows.size)
   })
 }
 

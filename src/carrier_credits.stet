@@ -24,22 +24,18 @@ pub fn add_routes(edit router: http.Router<Text>) {
 data Credit is Csv, Json, Row { note: Reference, item: Item, amount: Naira }
 
 fn upload(_: SignedIn<Text>, id: Id<Invoices>, body: http.TextBody) -> Counts {
-  uploads.save<Credit>(body, (tx, turn, rows) => {
+  uploads.save<Credit, Counts>(body, (tx, turn, rows) => {
     invoice = invoices.get_standing(edit tx, id)
-    var added = 0, touched = Set<Int>()
-    for batch in rows.chunks(bulk.batch_size) {
+    (added, touched) = uploads.in_batches(rows, batch => {
       check_items(edit tx, id, batch)
-      new = add_credits(edit tx, turn, id, batch)
-      if new == 0 { continue }
-      added += new
-      touched.extend(batch.map(credit => credit.row.item))
-    }
+      (add_credits(edit tx, turn, id, batch), batch.map(credit => credit.row.item))
+    })
 
     // A later row may bring a line back in range, so this waits for the whole file.
-    items = touched.keys().sorted()
+    items = touched.sorted()
     for batch in items.chunks(bulk.batch_size) { check_totals(edit tx, id, batch) }
     reconcile.follow(edit tx, turn, :credits_or_write_offs_added(invoice, items))
-    added
+    Counts.of(added, rows.size)
   })
 }
 

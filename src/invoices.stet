@@ -101,18 +101,14 @@ pub type Item = Int where 1 <= it
 pub data Billed is Csv, Row { item: Item, reference: Reference, parts: BilledParts, amount: Amount }
 
 fn upload(_: SignedIn<Text>, id: Id<Invoices>, body: http.TextBody) -> Counts {
-  uploads.save<Billed>(body, (tx, turn, rows) => {
+  uploads.save<Billed, Counts>(body, (tx, turn, rows) => {
     invoice = get_standing(edit tx, id)
-    var added = 0, touched = Set<Text>()
-    for batch in rows.chunks(bulk.batch_size) {
-      new = add_lines(edit tx, turn, invoice, batch)
-      if new == 0 { continue }
-      added += new
-      touched.extend(batch.map(billed => copy billed.row.reference))
-    }
+    (added, references) = uploads.in_batches(rows, batch => {
+      (add_lines(edit tx, turn, invoice, batch), batch.map(billed => copy billed.row.reference))
+    })
 
-    reconcile.follow(edit tx, turn, :receipts_or_lines_added(invoice.carrier_id, touched.keys()))
-    added
+    reconcile.follow(edit tx, turn, :receipts_or_lines_added(invoice.carrier_id, references))
+    Counts.of(added, rows.size)
   })
 }
 

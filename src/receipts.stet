@@ -7,13 +7,13 @@ import server/db { Page, Tx }
 import server/http { SignedIn }
 import server/row_ids { Id }
 import server/verbs { Verbs }
-import ./access { Carriers }
+import ./access { Carriers, Turn }
 import ./bulk
 import ./carriers
 import ./fields { Paging, Reference }
 import ./outcome { Parts, Status }
 import ./reconcile
-import ./uploads { Counts }
+import ./uploads { Counts, Numbered }
 
 pub fn add_routes(edit router: http.Router<Text>) {
   router.with(bulk.limits, group => {
@@ -29,23 +29,24 @@ data Report is Csv, Json, Row {
   reported_at: Moment,
 }
 
+fn upload(_: SignedIn<Text>, id: Id<Carriers>, body: http.TextBody) -> Counts {
+  uploads.save<Report, Counts>(body, (tx, turn, rows) => {
+    carriers.check_exists(edit tx, id)
+    (added, references) = uploads.in_batches(rows, batch => {
+      (add_receipts(edit tx, turn, id, batch), batch.map(each => copy each.row.reference))
+    })
+
+    reconcile.follow(edit tx, turn, :receipts_or_lines_added(id, references))
+    Counts.of(added, rows.size)
+  })
+}
+
 data NewReceipt is Row { carrier_id: Id<Carriers>, report: Report }
 
-fn upload(_: SignedIn<Text>, id: Id<Carriers>, body: http.TextBody) -> Counts {
-  uploads.save<Report>(body, (tx, turn, rows) => {
-    carriers.check_exists(edit tx, id)
-    var added = 0, touched = Set<Text>()
-    for batch in rows.chunks(bulk.batch_size) {
-      receipts = batch.map(each => NewReceipt { carrier_id: id, report: each.row })
-      new = tx.insert_all(turn.receipts(), receipts, on_conflict: "do nothing")
-      if new == 0 { continue }
-      added += new
-      touched.extend(batch.map(each => copy each.row.reference))
-    }
-
-    reconcile.follow(edit tx, turn, :receipts_or_lines_added(id, touched.keys()))
-    added
-  })
+// Returns how many were new.
+fn add_receipts(edit tx: Tx, turn: Turn, id: Id<Carriers>, batch: [Numbered<Report>]) -> Int {
+  receipts = batch.map(each => NewReceipt { carrier_id: id, report: each.row })
+  tx.insert_all(turn.receipts(), receipts, on_conflict: "do nothing")
 }
 
 // These are for an attempt that we don't have, or for a part that its message doesn't, or are dated

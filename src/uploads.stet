@@ -7,6 +7,7 @@ import tasks
 import server/db { Tx }
 import server/http
 import ./access { Turn }
+import ./bulk
 import ./turns
 
 // A row of a file, with the line that it starts on.
@@ -14,6 +15,8 @@ pub data Numbered<T> { line: Int, row: T }
 
 // `repeated` counts the rows that were already saved, or that the file has more than once.
 pub data Counts is Json { added: Int, repeated: Int }
+
+pub fn Counts.of(added: Int, rows: Int) -> Counts { Counts { added, repeated: rows - added } }
 
 // Columns that T has no field for are ignored.
 fn read<T: Csv + Owned>(body: http.TextBody) -> List<Numbered<T>> {
@@ -41,19 +44,35 @@ fn read<T: Csv + Owned>(body: http.TextBody) -> List<Numbered<T>> {
   rows
 }
 
-// Saves a file in one transaction, by calling `add`, which returns how many rows were new. It's
-// only read once it has left the queue, so that those that are waiting hold no rows.
-pub inline fn save<T: Csv + Owned>(
+// Reads a file, and calls `f` with its rows in one transaction. It's only read once it has left the
+// queue, so that those that are waiting hold no rows.
+pub inline fn save<T: Csv + Owned, R: Owned>(
   body: http.TextBody,
-  add: fn(edit Tx, Turn, [Numbered<T>]) -> Int fails error.Error,
-) -> Counts {
+  f: fn(edit Tx, Turn, [Numbered<T>]) -> R fails error.Error,
+) -> R {
   turns.queue_for(:uploads, () => {
     rows = read<T>(body)
-    added = db.transaction(tx => {
+    db.transaction(tx => {
       turn = access.take_turn(edit tx)
-      add(edit tx, turn, rows)
+      f(edit tx, turn, rows)
     })
-
-    Counts { added, repeated: rows.size - added }
   })
+}
+
+// Calls `apply` with each batch. That returns how many of its rows changed anything, and what the
+// rows are about, such as their messages. This returns the total, and each thing that a batch with
+// any changes was about, once.
+pub inline fn in_batches<T, K: Key + Copy + Owned>(
+  rows: [Numbered<T>],
+  apply: fn([Numbered<T>]) -> (Int, List<K>) fails error.Error,
+) -> (Int, List<K>) {
+  var total = 0, touched = Set<K>()
+  for batch in rows.chunks(bulk.batch_size) {
+    (changed, subjects) = apply(batch)
+    if changed == 0 { continue }
+    total += changed
+    touched.extend(subjects)
+  }
+
+  (total, touched.keys())
 }

@@ -23,31 +23,28 @@ pub fn add_routes(edit router: http.Router<Text>) {
   })
 }
 
-data Counts is Json { withdrawn: Int, skipped: Int }
+data Tally is Json { withdrawn: Int, skipped: Int }
 
-fn upload(admin: Staff<Text>, id: Id<Campaigns>, body: http.TextBody) -> Counts {
-  counts = uploads.save<Sent>(body, (tx, turn, rows) => {
+fn upload(admin: Staff<Text>, id: Id<Campaigns>, body: http.TextBody) -> Tally {
+  uploads.save<Sent, Tally>(body, (tx, turn, rows) => {
     _ = campaigns.get(edit tx, id)
-    var withdrawn = 0, touched = Set<WithdrawnAttempt>()
-    for batch in rows.chunks(bulk.batch_size) {
+    (withdrawn, taken_back) = uploads.in_batches(rows, batch => {
       matches = find_matches(edit tx, id, batch)
-      if matches.is_empty() { continue }
-      withdraw(edit tx, turn, admin, matches)
-      withdrawn += matches.size
-      touched.extend(matches.map(attempt => WithdrawnAttempt {
-        message_id: attempt.message_id,
-        key: AttemptKey { carrier_id: attempt.carrier_id, reference: attempt.sent.reference },
-      }))
-    }
+      if not matches.is_empty() { withdraw(edit tx, turn, admin, matches) }
+      (matches.size, matches.map(attempt => attempt.as_withdrawn()))
+    })
 
-    reconcile.follow(edit tx, turn, :attempts_withdrawn(touched.keys()))
-    withdrawn
+    reconcile.follow(edit tx, turn, :attempts_withdrawn(taken_back))
+    Tally { withdrawn, skipped: rows.size - withdrawn }
   })
-
-  Counts { withdrawn: counts.added, skipped: counts.repeated }
 }
 
 data Stored is Row { campaign_id: Id<Campaigns>, message_id: Int, carrier_id: Int, sent: Sent }
+
+fn Stored.as_withdrawn(self) -> WithdrawnAttempt {
+  key = AttemptKey { carrier_id: @carrier_id, reference: @sent.reference }
+  WithdrawnAttempt { message_id: @message_id, key }
+}
 
 // Returns each of the campaign's attempts that a row matches in every column, once, and in the
 // rows' order. Times are sent as numbers, since a list of Moments is refused outside the years 0 to
