@@ -2,7 +2,6 @@
 // that's due and what earlier notes gave. A note is final, so a late delivery is a negative line in
 // the next one.
 import error
-import format
 import json { Json }
 import sql { Row, Rows }
 import server/db { Page, Tx }
@@ -14,7 +13,7 @@ import ./access { Campaigns, CreditNotes, Customers, Turn }
 import ./bulk
 import ./campaigns
 import ./contracts { Naira }
-import ./documents
+import ./documents { Due, Issued }
 import ./fields { Paging }
 import ./turns
 
@@ -36,17 +35,10 @@ data CreditNote is Json, Row {
   issued_at: Moment,
 }
 
-// A message's outcome, or `withdrawn` if it's gone.
-type LineOutcome = delivered | failed | pending | withdrawn
-LineOutcome is Json
-LineOutcome is Row
-
-data Difference is Row { message_id: Int, outcome: LineOutcome, amount: Naira }
-
 // Without `offset 0`, Postgres may read every campaign's messages to get these in order.
-fn differences_in(campaign_id: Id<Campaigns>) -> Rows<Difference> {
-  all: Rows<Difference> = """
-    select message_id, outcome, credit_due - (
+fn due_in(campaign_id: Id<Campaigns>) -> Rows<Due> {
+  all: Rows<Due> = """
+    select message_id as key, outcome as reason, credit_due - (
       select coalesce(sum(amount), 0) from {access.credit_lines()}
       where credit_line.message_id = due.message_id) as amount
     from (
@@ -58,43 +50,39 @@ fn differences_in(campaign_id: Id<Campaigns>) -> Rows<Difference> {
   all.where("amount <> 0")
 }
 
-// The default is for an answer that an older build kept for an idempotency key.
-data Issued is Json { note: format.Flat<CreditNote>, remaining: Int = 0 }
-
 fn post_note(
   operator: SignedIn<Text>,
   request: http.Request,
   body: http.Body,
   id: Id<Campaigns>,
-) -> Created<Issued> {
+) -> Created<Issued<CreditNote>> {
   Created(turns.change(operator.id, request, body, (), (tx, turn) => {
     issue(edit tx, turn, operator, id)
   }))
 }
 
-fn issue(edit tx: Tx, turn: Turn, operator: SignedIn<Text>, id: Id<Campaigns>) -> Issued {
+fn issue(
+  edit tx: Tx,
+  turn: Turn,
+  operator: SignedIn<Text>,
+  id: Id<Campaigns>,
+) -> Issued<CreditNote> {
   campaign = campaigns.get(edit tx, id)
-  differences = differences_in(id)
-  total =
-    documents.total_of(edit tx, "select message_id as key, amount from {differences} difference")
-  if total.lines == 0 {
-    fail error.conflict("Earlier notes have credited just what's due.", code: "nothing_to_issue")
-  }
-
+  draft =
+    documents.draft(edit tx, due_in(id), if_none: "Earlier notes have credited just what's due.")
   customer_id = row.required(
     tx.one<Int>("select customer_id from {access.contracts()} where id = {campaign.contract_id}")
   )
   note = row.required(tx.execute_one<CreditNote>("""
     insert into {turn.credit_notes()} (campaign_id, customer_id, lines, amount, issued_by)
-    values ({id}, {customer_id}, {total.lines}, {total.amount}, {access.account_of(operator.id)})
+    values ({id}, {customer_id}, {draft.total.lines}, {draft.total.amount}, {access.account_of(operator.id)})
     returning *
     """))
   tx.execute("""
     insert into {turn.credit_lines()} (note_id, message_id, outcome, amount)
-    select {note.id}, message_id, outcome, amount from {differences} difference
-    order by message_id limit {total.lines}
+    select {note.id}, key, reason, amount from {draft.lines} line
     """)
-  Issued { note: format.Flat(note), remaining: total.remaining }
+  draft.issued_as(note)
 }
 
 data Filter is http.Query { campaign_id: Int? = none, customer_id: Int? = none }
@@ -105,6 +93,11 @@ fn list_notes(_: SignedIn<Text>, filter: Filter, paging: Paging) -> Page<CreditN
   if filter.customer_id is some(id) { notes = notes.where("customer_id = {id}") }
   db.page<CreditNote>(notes, "id", paging.page())
 }
+
+// A message's outcome, or `withdrawn` if it's gone.
+type LineOutcome = delivered | failed | pending | withdrawn
+LineOutcome is Json
+LineOutcome is Row
 
 // The outcome is as it was when the note was issued.
 data CreditLine is Json, Row { message: Text, outcome: LineOutcome, amount: Naira }

@@ -14,7 +14,7 @@ import ./access { Carriers, Disputes, Invoices, Turn }
 import ./audit { Reason }
 import ./bulk
 import ./contracts { Naira }
-import ./documents
+import ./documents { Due, Issued }
 import ./fields { Paging }
 import ./invoices { Invoice }
 import ./settlement { Settlement }
@@ -75,11 +75,9 @@ data Dispute is Json, Row {
   issued_at: Moment,
 }
 
-data Difference is Row { item: Int, reason: Reason?, amount: Naira }
-
-fn differences_in(invoice_id: Id<Invoices>) -> Rows<Difference> {
+fn due_in(invoice_id: Id<Invoices>) -> Rows<Due> {
   """
-    select item, reason, disputed - raised as amount
+    select item as key, reason, disputed - raised as amount
     from {access.lines()}, lateral (
       select
         coalesce(sum(dispute_line.amount), 0) as raised,
@@ -91,39 +89,30 @@ fn differences_in(invoice_id: Id<Invoices>) -> Rows<Difference> {
     """
 }
 
-// The default is for an answer that an older build kept for an idempotency key.
-data Issued is Json { dispute: format.Flat<Dispute>, remaining: Int = 0 }
-
 fn post_dispute(
   operator: SignedIn<Text>,
   request: http.Request,
   body: http.Body,
   id: Id<Invoices>,
-) -> Created<Issued> {
+) -> Created<Issued<Dispute>> {
   Created(turns.change(operator.id, request, body, (), (tx, turn) => {
     issue(edit tx, turn, operator, id)
   }))
 }
 
-fn issue(edit tx: Tx, turn: Turn, operator: SignedIn<Text>, id: Id<Invoices>) -> Issued {
+fn issue(edit tx: Tx, turn: Turn, operator: SignedIn<Text>, id: Id<Invoices>) -> Issued<Dispute> {
   invoice = invoices.get(edit tx, id)
-  differences = differences_in(id)
-  total = documents.total_of(edit tx, "select item as key, amount from {differences} difference")
-  if total.lines == 0 {
-    fail error.conflict("Nothing is left to raise or to withdraw.", code: "nothing_to_issue")
-  }
-
+  draft = documents.draft(edit tx, due_in(id), if_none: "Nothing is left to raise or to withdraw.")
   dispute = row.required(tx.execute_one<Dispute>("""
     insert into {turn.disputes()} (invoice_id, carrier_id, lines, amount, issued_by)
-    values ({id}, {invoice.carrier_id}, {total.lines}, {total.amount}, {access.account_of(operator.id)})
+    values ({id}, {invoice.carrier_id}, {draft.total.lines}, {draft.total.amount}, {access.account_of(operator.id)})
     returning *
     """))
   tx.execute("""
     insert into {turn.dispute_lines()} (dispute_id, invoice_id, item, reason, amount)
-    select {dispute.id}, {id}, item, reason, amount from {differences} difference
-    order by item limit {total.lines}
+    select {dispute.id}, {id}, key, reason, amount from {draft.lines} line
     """)
-  Issued { dispute: format.Flat(dispute), remaining: total.remaining }
+  draft.issued_as(dispute)
 }
 
 data Filter is http.Query { invoice_id: Int? = none, carrier_id: Int? = none }

@@ -1,7 +1,6 @@
 // Write-offs, which give up what a carrier won't credit. Each takes only what the carrier has been
 // asked for by a notice. It's final, though how much of it counts follows each line's dispute.
 import error
-import format
 import json { Json }
 import sql { Row, Rows }
 import server/db { Page, Tx }
@@ -13,7 +12,7 @@ import ./access { Invoices, Turn, WriteOffs }
 import ./audit { Reason }
 import ./bulk
 import ./contracts { Naira }
-import ./documents
+import ./documents { Due, Issued }
 import ./fields { Paging }
 import ./invoices
 import ./reconcile
@@ -41,13 +40,11 @@ data Filter { reason: Reason? = none }
 // A write-off is final, so an empty reason mustn't be taken to mean all of them.
 Filter is http.Query { null_is_none = false }
 
-data Taken is Row { item: Int, reason: Reason, amount: Naira }
-
-fn takeable_in(invoice_id: Id<Invoices>, filter: Filter) -> Rows<Taken> {
+fn due_in(invoice_id: Id<Invoices>, filter: Filter) -> Rows<Due> {
   var lines = access.lines().where("invoice_id = {invoice_id} and open > 0")
   if filter.reason is some(wanted) { lines = lines.where("reason = {wanted}") }
   """
-    select item, reason, open - unraised as amount
+    select item as key, reason, open - unraised as amount
     from {lines}, lateral (
       select greatest(invoice_line.disputed - coalesce(sum(dispute_line.amount), 0), 0) as unraised
       from {access.dispute_lines()}
@@ -57,42 +54,43 @@ fn takeable_in(invoice_id: Id<Invoices>, filter: Filter) -> Rows<Taken> {
     """
 }
 
-// The default is for an answer that an older build kept for an idempotency key.
-data Issued is Json { write_off: format.Flat<WriteOff>, remaining: Int = 0 }
-
 fn post_write_off(
   admin: Staff<Text>,
   request: http.Request,
   body: http.Body,
   id: Id<Invoices>,
   filter: Filter,
-) -> Created<Issued> {
+) -> Created<Issued<WriteOff>> {
   Created(turns.change(admin.id, request, body, filter.reason, ["reason"], (tx, turn) => {
     issue(edit tx, turn, admin, id, filter)
   }))
 }
 
-fn issue(edit tx: Tx, turn: Turn, admin: Staff<Text>, id: Id<Invoices>, filter: Filter) -> Issued {
+fn issue(
+  edit tx: Tx,
+  turn: Turn,
+  admin: Staff<Text>,
+  id: Id<Invoices>,
+  filter: Filter,
+) -> Issued<WriteOff> {
   invoice = invoices.get(edit tx, id)
-  takeable = takeable_in(id, filter)
-  total = documents.total_of(edit tx, "select item as key, amount from {takeable} taken")
-  if total.lines == 0 {
-    fail error.conflict("Nothing is both open and raised by a notice.", code: "nothing_to_issue")
-  }
-
+  draft = documents.draft(
+    edit tx,
+    due_in(id, filter),
+    if_none: "Nothing is both open and raised by a notice.",
+  )
   write_off = row.required(tx.execute_one<WriteOff>("""
     insert into {turn.write_offs(admin)} (invoice_id, lines, amount, issued_by)
-    values ({id}, {total.lines}, {total.amount}, {access.account_of(admin.id)})
+    values ({id}, {draft.total.lines}, {draft.total.amount}, {access.account_of(admin.id)})
     returning *
     """))
   items = tx.execute_all<Int>("""
     insert into {turn.write_off_lines(admin)} (write_off_id, invoice_id, item, reason, amount)
-    select {write_off.id}, {id}, item, reason, amount from {takeable} taken
-    order by item limit {total.lines}
+    select {write_off.id}, {id}, key, reason, amount from {draft.lines} line
     returning item
     """)
   reconcile.follow(edit tx, turn, :credits_or_write_offs_added(invoice, items))
-  Issued { write_off: format.Flat(write_off), remaining: total.remaining }
+  draft.issued_as(write_off)
 }
 
 fn list_write_offs(
