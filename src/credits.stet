@@ -56,7 +56,7 @@ fn post_note(
   body: http.Body,
   id: Id<Campaigns>,
 ) -> Created<Issued<CreditNote>> {
-  Created(turns.change(operator.id, request, body, (), (tx, turn) => {
+  Created(turns.change(operator.id, request, body, (tx, turn) => {
     issue(edit tx, turn, operator, id)
   }))
 }

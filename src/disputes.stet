@@ -95,7 +95,7 @@ fn post_dispute(
   body: http.Body,
   id: Id<Invoices>,
 ) -> Created<Issued<Dispute>> {
-  Created(turns.change(operator.id, request, body, (), (tx, turn) => {
+  Created(turns.change(operator.id, request, body, (tx, turn) => {
     issue(edit tx, turn, operator, id)
   }))
 }

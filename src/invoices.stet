@@ -82,7 +82,7 @@ fn post_cancel(
   body: http.Body,
   id: Id<Invoices>,
 ) -> Invoice {
-  turns.change(operator.id, request, body, (), (tx, turn) => cancel(edit tx, turn, id))
+  turns.change(operator.id, request, body, (tx, turn) => cancel(edit tx, turn, id))
 }
 
 // For an invoice that was uploaded by mistake, or that the carrier has replaced. Its lines are

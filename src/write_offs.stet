@@ -61,7 +61,8 @@ fn post_write_off(
   id: Id<Invoices>,
   filter: Filter,
 ) -> Created<Issued<WriteOff>> {
-  Created(turns.change(admin.id, request, body, filter.reason, ["reason"], (tx, turn) => {
+  option = turns.Option { name: "reason", value: filter.reason.map(reason => copy reason.name) }
+  Created(turns.change(admin.id, request, body, option, (tx, turn) => {
     issue(edit tx, turn, admin, id, filter)
   }))
 }
