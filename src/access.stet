@@ -208,28 +208,31 @@ pub CreditNotes is row_ids.Table {
 pub fn credit_notes() -> Rows<CreditNotes> { CreditNotes.rows().read_only() }
 pub fn Turn.credit_notes(self) -> Writable<CreditNotes, Everyone> { CreditNotes.rows() }
 
-pub type CreditLines {}
-CreditLines is tables.Shared { name = "credit_line" }
+pub type CreditNoteLines {}
+CreditNoteLines is tables.Shared { name = "credit_line" }
 
-pub fn credit_lines() -> Rows<CreditLines> { CreditLines.rows().read_only() }
-pub fn Turn.credit_lines(self) -> Writable<CreditLines, Everyone> { CreditLines.rows() }
+pub fn credit_note_lines() -> Rows<CreditNoteLines> { CreditNoteLines.rows().read_only() }
 
-pub type Disputes {}
-Disputes is tables.Shared { name = "dispute" }
-
-pub Disputes is row_ids.Table {
-  Key = Int
-  fn column() -> row_ids.Column { Disputes.whole().ids_in("id") }
+pub fn Turn.credit_note_lines(self) -> Writable<CreditNoteLines, Everyone> {
+  CreditNoteLines.rows()
 }
 
-pub fn disputes() -> Rows<Disputes> { Disputes.rows().read_only() }
-pub fn Turn.disputes(self) -> Writable<Disputes, Everyone> { Disputes.rows() }
+pub type Notices {}
+Notices is tables.Shared { name = "dispute" }
 
-pub type DisputeLines {}
-DisputeLines is tables.Shared { name = "dispute_line" }
+pub Notices is row_ids.Table {
+  Key = Int
+  fn column() -> row_ids.Column { Notices.whole().ids_in("id") }
+}
 
-pub fn dispute_lines() -> Rows<DisputeLines> { DisputeLines.rows().read_only() }
-pub fn Turn.dispute_lines(self) -> Writable<DisputeLines, Everyone> { DisputeLines.rows() }
+pub fn notices() -> Rows<Notices> { Notices.rows().read_only() }
+pub fn Turn.notices(self) -> Writable<Notices, Everyone> { Notices.rows() }
+
+pub type NoticeLines {}
+NoticeLines is tables.Shared { name = "dispute_line" }
+
+pub fn notice_lines() -> Rows<NoticeLines> { NoticeLines.rows().read_only() }
+pub fn Turn.notice_lines(self) -> Writable<NoticeLines, Everyone> { NoticeLines.rows() }
 
 pub type CarrierCredits {}
 CarrierCredits is tables.Shared { name = "carrier_credit" }

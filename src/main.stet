@@ -15,14 +15,14 @@ import ./attempts
 import ./campaigns
 import ./carrier_credits
 import ./carriers
-import ./credits
+import ./credit_notes
 import ./customers
 import ./database
-import ./disputes
 import ./documents
 import ./invoices
 import ./margins
 import ./messages
+import ./notices
 import ./receipts
 import ./reconcile
 import ./withdrawals
@@ -43,8 +43,8 @@ fn add_routes(edit router: http.Router<Text>) {
   messages.add_routes(edit router)
   invoices.add_routes(edit router)
   margins.add_routes(edit router)
-  credits.add_routes(edit router)
-  disputes.add_routes(edit router)
+  credit_notes.add_routes(edit router)
+  notices.add_routes(edit router)
   carrier_credits.add_routes(edit router)
   write_offs.add_routes(edit router)
   router.health("/healthz", () => true)

@@ -47,7 +47,7 @@ fn due_in(invoice_id: Id<Invoices>, filter: Filter) -> Rows<Due> {
     select item as key, reason, open - unraised as amount
     from {lines}, lateral (
       select greatest(invoice_line.disputed - coalesce(sum(dispute_line.amount), 0), 0) as unraised
-      from {access.dispute_lines()}
+      from {access.notice_lines()}
       where dispute_line.invoice_id = invoice_line.invoice_id
         and dispute_line.item = invoice_line.item) told
     where open > unraised

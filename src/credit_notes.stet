@@ -1,6 +1,6 @@
-// Credit notes. Each has, for each of a campaign's messages, the difference between the credit
-// that's due and what earlier notes gave. A note is final, so a late delivery is a negative line in
-// the next one.
+// The credit notes that refund our customers. (What carriers credit us is in carrier_credits.stet.)
+// Each has, for each of a campaign's messages, the difference between the credit that's due and
+// what earlier notes gave. A note is final, so a late delivery is a negative line in the next one.
 import error
 import json { Json }
 import sql { Row, Rows }
@@ -39,7 +39,7 @@ data CreditNote is Json, Row {
 fn due_in(campaign_id: Id<Campaigns>) -> Rows<Due> {
   all: Rows<Due> = """
     select message_id as key, outcome as reason, credit_due - (
-      select coalesce(sum(amount), 0) from {access.credit_lines()}
+      select coalesce(sum(amount), 0) from {access.credit_note_lines()}
       where credit_line.message_id = due.message_id) as amount
     from (
       select message_id, outcome, credit_due from {access.assessments()} where campaign_id = {campaign_id}
@@ -79,7 +79,7 @@ fn issue(
     returning *
     """))
   tx.execute("""
-    insert into {turn.credit_lines()} (note_id, message_id, outcome, amount)
+    insert into {turn.credit_note_lines()} (note_id, message_id, outcome, amount)
     select {note.id}, key, reason, amount from {draft.lines} line
     """)
   draft.issued_as(note)
@@ -100,21 +100,21 @@ LineOutcome is Json
 LineOutcome is Row
 
 // The outcome is as it was when the note was issued.
-data CreditLine is Json, Row { message: Text, outcome: LineOutcome, amount: Naira }
+data CreditNoteLine is Json, Row { message: Text, outcome: LineOutcome, amount: Naira }
 
 fn list_lines(
   _: SignedIn<Text>,
   edit tx: Tx,
   id: Id<CreditNotes>,
   paging: Paging,
-) -> Page<CreditLine> {
+) -> Page<CreditNoteLine> {
   note = error.found(tx.find<CreditNote>(access.credit_notes(), id))
-  lines: Rows<CreditLine> = """
+  lines: Rows<CreditNoteLine> = """
     select reference as message, outcome, amount
     from {access.messages()}, lateral (
-      select note_id, outcome, amount from {access.credit_lines()}
+      select note_id, outcome, amount from {access.credit_note_lines()}
       where credit_line.message_id = message.id offset 0) found
     where campaign_id = {note.campaign_id} and note_id = {id}
     """
-  tx.page<CreditLine>(lines, "message", paging.page())
+  tx.page<CreditNoteLine>(lines, "message", paging.page())
 }
