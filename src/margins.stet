@@ -32,7 +32,7 @@ data Totals is Json, Row {
   open: Naira,
 }
 
-data Report is Json {
+data Margin is Json {
   campaign: Campaign,
   messages: MessageCounts,
   totals: Totals,
@@ -45,12 +45,12 @@ data Report is Json {
 
 // What carriers have yet to invoice is a cost already, or a campaign would look best before its
 // invoices came.
-fn report_of(
+fn margin_of(
   campaign: Campaign,
   messages: MessageCounts,
   totals: Totals,
   credited: Naira,
-) -> Report {
+) -> Margin {
   claim result.campaign == campaign and result.messages == messages
   claim result.totals == totals and result.credited == credited
 
@@ -63,7 +63,7 @@ fn report_of(
   revenue = totals.price - totals.credit_due
   cost = totals.accepted + totals.not_invoiced + totals.written_off
   margin = revenue - cost
-  Report {
+  Margin {
     campaign,
     messages,
     totals,
@@ -77,20 +77,20 @@ fn report_of(
 
 // A campaign doesn't look better for a note that hasn't been issued, or an invoice that hasn't
 // come.
-pub proof fn paperwork_leaves_the_margin_alone(before: Report, after: Report) {
+pub proof fn paperwork_leaves_the_margin_alone(before: Margin, after: Margin) {
   require before.totals.price == after.totals.price
   require before.totals.credit_due == after.totals.credit_due
   require before.totals.written_off == after.totals.written_off
   require after.totals.accepted - before.totals.accepted
     == before.totals.not_invoiced - after.totals.not_invoiced
 
-  claim report_of(before.campaign, before.messages, before.totals, before.credited).margin
-    == report_of(after.campaign, after.messages, after.totals, after.credited).margin
+  claim margin_of(before.campaign, before.messages, before.totals, before.credited).margin
+    == margin_of(after.campaign, after.messages, after.totals, after.credited).margin
 }
 
 data Sums is Row { messages: MessageCounts, totals: Totals }
 
-fn load_report(edit tx: Tx, campaign: Campaign) -> Report {
+fn load_margin(edit tx: Tx, campaign: Campaign) -> Margin {
   sums = row.required(tx.one<Sums>("""
     select
       count(*) filter (where outcome = 'delivered') as delivered,
@@ -111,18 +111,18 @@ fn load_report(edit tx: Tx, campaign: Campaign) -> Report {
       "select coalesce(sum(amount), 0) from {access.credit_notes()} where campaign_id = {campaign.id}"
     )
   )
-  report_of(campaign, sums.messages, sums.totals, credited)
+  margin_of(campaign, sums.messages, sums.totals, credited)
 }
 
-fn show_margin(_: SignedIn<Text>, edit tx: Tx, id: Id<Campaigns>) -> Report {
+fn show_margin(_: SignedIn<Text>, edit tx: Tx, id: Id<Campaigns>) -> Margin {
   campaign = campaigns.get(edit tx, id)
-  load_report(edit tx, campaign)
+  load_margin(edit tx, campaign)
 }
 
-// Pages are short, since each report reads all of its campaign's messages.
-fn list_margins(_: SignedIn<Text>, edit tx: Tx, paging: owned.Wanted<25>) -> Page<Report> {
+// Pages are short, since each margin reads all of its campaign's messages.
+fn list_margins(_: SignedIn<Text>, edit tx: Tx, paging: owned.Wanted<25>) -> Page<Margin> {
   page = tx.page<Campaign>(access.campaigns(), "id", paging.page())
-  var items = List<Report>()
-  for campaign in page.items { items.push(load_report(edit tx, campaign)) }
+  var items = List<Margin>()
+  for campaign in page.items { items.push(load_margin(edit tx, campaign)) }
   Page { items, next: page.next }
 }

@@ -32,7 +32,7 @@ pub fn carrier_of(id: Int) -> Int { 1 + id % 2 }
 pub data Terms { rule: Text, price: Int }
 
 // An `attempt` is a position in `tries`.
-pub data Report { attempt: Int, part: Int, status: Text, hour: Int }
+pub data Receipt { attempt: Int, part: Int, status: Text, hour: Int }
 pub data Bill { invoice: Int, item: Int, attempt: Int, parts: Int, amount: Int }
 
 pub data Stance { disputed: Int = 0, reason: Text = "null" }
@@ -44,7 +44,7 @@ pub data Model {
   most_lines: Int,              // Of a note, a notice or a write-off.
   sent: Map<Int, Try> = Map(),  // Each attempt as it was uploaded, which may be by mistake.
   withdrawn: Set<Try> = Set(),
-  reports: Set<Report> = Set(),
+  receipts: Set<Receipt> = Set(),
   bills: Set<Bill> = Set(),
   canceled: Set<Int> = Set(),
   credited: Map<(Int, Text), Int> = Map(),  // By campaign and message.
@@ -96,31 +96,33 @@ pub fn Model.withdraw(edit self, campaign: Int, row: Try) {
 
 pub fn Model.as_sent(self, attempt: Int) -> Try { @sent.get(attempt) else tries[attempt] }
 
-fn Model.is_too_old(self, report: Report) -> Bool {
-  report.hour + 24 < @as_sent(report.attempt).hour
+fn Model.is_too_old(self, receipt: Receipt) -> Bool {
+  receipt.hour + 24 < @as_sent(receipt.attempt).hour
 }
 
 pub const unmatched_fields: Str = "reference part status"
 
 pub fn Model.unmatched(self, carrier: Int) -> List<Text> {
   var rows = List<Text>()
-  for report in @reports {
-    sent = @as_sent(report.attempt)
-    is_matched = @sent.has(report.attempt) and report.part <= sent.parts and not @is_too_old(report)
+  for receipt in @receipts {
+    sent = @as_sent(receipt.attempt)
+    is_matched =
+      @sent.has(receipt.attempt) and receipt.part <= sent.parts and not @is_too_old(receipt)
     if carrier_of(sent.route) == carrier and not is_matched {
-      rows.push("{sent.reference} {report.part} {report.status}")
+      rows.push("{sent.reference} {receipt.part} {receipt.status}")
     }
   }
 
   rows.sorted()
 }
 
-// Plays the part's reports in the order of their dates. Of those with one date, a reversal is last.
+// Plays the part's receipts in the order of their dates. Of those with one date, a reversal is
+// last.
 fn Model.state_of_part(self, attempt: Int, part: Int) -> Str {
   var state: Str = "pending"
-  for report in @reports.keys().sorted_by(each => (each.hour, each.status == "reversed")) {
-    if report.attempt != attempt or report.part != part or @is_too_old(report) { continue }
-    match report.status {
+  for receipt in @receipts.keys().sorted_by(each => (each.hour, each.status == "reversed")) {
+    if receipt.attempt != attempt or receipt.part != part or @is_too_old(receipt) { continue }
+    match receipt.status {
       "delivered" => state = "delivered"
       "reversed" => state = "failed"
       "enroute" => {}

@@ -22,7 +22,7 @@ pub fn add_routes(edit router: http.Router<Text>) {
   })
 }
 
-data Report is Csv, Json, Row {
+data Receipt is Csv, Json, Row {
   reference: Reference,
   part: Parts,
   status: Status,
@@ -30,7 +30,7 @@ data Report is Csv, Json, Row {
 }
 
 fn upload(_: SignedIn<Text>, id: Id<Carriers>, body: http.TextBody) -> Counts {
-  uploads.save<Report, Counts>(body, (tx, turn, rows) => {
+  uploads.save<Receipt, Counts>(body, (tx, turn, rows) => {
     carriers.check_exists(edit tx, id)
     (added, references) = uploads.in_batches(rows, batch => {
       (add_receipts(edit tx, turn, id, batch), batch.map(each => copy each.row.reference))
@@ -41,11 +41,11 @@ fn upload(_: SignedIn<Text>, id: Id<Carriers>, body: http.TextBody) -> Counts {
   })
 }
 
-data NewReceipt is Row { carrier_id: Id<Carriers>, report: Report }
+data NewReceipt is Row { carrier_id: Id<Carriers>, receipt: Receipt }
 
 // Returns how many were new.
-fn add_receipts(edit tx: Tx, turn: Turn, id: Id<Carriers>, batch: [Numbered<Report>]) -> Int {
-  receipts = batch.map(each => NewReceipt { carrier_id: id, report: each.row })
+fn add_receipts(edit tx: Tx, turn: Turn, id: Id<Carriers>, batch: [Numbered<Receipt>]) -> Int {
+  receipts = batch.map(each => NewReceipt { carrier_id: id, receipt: each.row })
   tx.insert_all(turn.receipts(), receipts, on_conflict: "do nothing")
 }
 
@@ -56,9 +56,9 @@ fn list_unmatched(
   edit tx: Tx,
   id: Id<Carriers>,
   paging: Paging,
-) -> Page<Report> {
+) -> Page<Receipt> {
   carriers.check_exists(edit tx, id)
-  unmatched: Rows<Report> = """
+  unmatched: Rows<Receipt> = """
     select reference, part, status, reported_at from {access.receipts()}
     where carrier_id = {id} and not exists (
       select 1 from {access.attempts()} join {access.messages()} on message.id = attempt.message_id
@@ -67,5 +67,5 @@ fn list_unmatched(
         and attempt.sent_at - receipt.reported_at <= {outcome.clock_allowance}
       offset 0)
     """
-  tx.page<Report>(unmatched, "reference, part, status, reported_at", paging.page())
+  tx.page<Receipt>(unmatched, "reference, part, status, reported_at", paging.page())
 }

@@ -6,7 +6,7 @@ import server/test_db
 import ../audit { Reason }
 import ../contracts { CarrierRule, CustomerRule }
 import ../main { with_server }
-import ../model { Bill, Credit, Document, Model, Report, Terms, Try, carrier_of, naira, tries }
+import ../model { Bill, Credit, Document, Model, Receipt, Terms, Try, carrier_of, naira, tries }
 import ../outcome { Status }
 import ./helpers/replies { expect_added, expect_withdrawn, fields_of, margin_of, rows_of, withdrew }
 import ./helpers/requests {
@@ -151,7 +151,7 @@ fn withdraw_random_attempts(edit expected: Model, edit rng: random.Rng) {
 }
 
 fn send_random_receipts(ada: TestClient, edit expected: Model, edit rng: random.Rng) {
-  (carrier, had) = (1 + rng.below(2), expected.reports.size)
+  (carrier, had) = (1 + rng.below(2), expected.receipts.size)
   var rows = List<Text>()
   for attempt in draw_attempts(edit rng, 5, sent => carrier_of(sent.route) == carrier) {
     status = match rng.below(8) {
@@ -163,11 +163,11 @@ fn send_random_receipts(ada: TestClient, edit expected: Model, edit rng: random.
     part = 1 + rng.below(if rng.below(5) == 0 { 4 } else { tries[attempt].parts })
     hour = [2, 3, 4, 2, 3, 4, 40_000, -23, -24, -25, -26, -60_000][rng.below(12)]
     rows.push("{tries[attempt].reference},{part},{status.name},{time_at(hour)}")
-    expected.reports.add(Report { attempt, part, status: status.name, hour })
+    expected.receipts.add(Receipt { attempt, part, status: status.name, hour })
   }
 
   reply = upload(ada, "/carriers/{carrier}/receipts", receipt_columns, rows.map(row => row[..]))
-  expect_added(reply, expected.reports.size - had, rows.size)
+  expect_added(reply, expected.receipts.size - had, rows.size)
 }
 
 fn send_random_lines(ada: TestClient, edit expected: Model, edit rng: random.Rng) {
