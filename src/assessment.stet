@@ -3,7 +3,8 @@
 import json { Json }
 import sql { Row }
 import ./audit { Audit, Charge, Verdict }
-import ./contracts { CarrierTerms, CustomerTerms, Naira, parts_owed }
+import ./contracts { CarrierTerms, CustomerTerms, parts_owed }
+import ./money { Naira }
 import ./outcome { Outcome, Parts, Receipt, all_arrived, any_lost, are_among }
 
 pub data Attempt {

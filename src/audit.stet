@@ -1,7 +1,8 @@
 // Checks the invoice lines that bill one attempt against what its contract allows.
 import json { Json }
 import sql { Row }
-import ./contracts { Naira, PartCount, Price }
+import ./contracts { PartCount, Price }
+import ./money { Naira }
 import ./outcome { Parts }
 import ./settlement { Settlement }
 

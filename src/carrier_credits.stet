@@ -10,9 +10,9 @@ import server/row_ids { Id }
 import server/verbs { Verbs }
 import ./access { Invoices, Turn }
 import ./bulk
-import ./contracts { Naira }
 import ./fields { Paging, Reference }
 import ./invoices { Item }
+import ./money { Naira }
 import ./reconcile
 import ./uploads { Counts, Numbered }
 

@@ -1,10 +1,9 @@
 // What a contract makes billable, to a customer or by a carrier.
 import json { Json }
 import sql { Row }
+import ./money { Naira }
 import ./outcome { Outcome, Parts, Receipt, all_arrived, any_lost, has_arrived, is_taken_back }
 
-// A part can cost a fraction of a kobo. Nothing is ever divided, so nothing is rounded.
-pub type Naira = Decimal(4)
 pub type Price = Naira where 0 <= it <= 10_000
 
 // Which messages a customer pays for.

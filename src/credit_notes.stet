@@ -12,9 +12,9 @@ import server/verbs { Verbs }
 import ./access { Campaigns, CreditNotes, Customers, Turn }
 import ./bulk
 import ./campaigns
-import ./contracts { Naira }
 import ./documents { Due, Issued }
 import ./fields { Paging }
+import ./money { Naira }
 import ./turns
 
 pub fn add_routes(edit router: http.Router<Text>) {

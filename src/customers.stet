@@ -34,7 +34,7 @@ fn list_customers(_: SignedIn<Text>, paging: Paging) -> Page<Customer> {
 }
 
 // Fails with 404 if there's no such customer.
-pub fn check_exists(edit tx: Tx, id: Id<Customers>) {
+fn check_exists(edit tx: Tx, id: Id<Customers>) {
   _ = error.found(tx.find<Customer>(access.customers(), id))
 }
 

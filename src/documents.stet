@@ -7,7 +7,7 @@ import settings
 import sql { Row, Rows }
 import server/db { Tx }
 import server/row
-import ./contracts { Naira }
+import ./money { Naira }
 
 // The most lines that one may have. The database checks them all before it commits, which takes
 // minutes for this many, and fails for 10,000,000. Main gives it, so that a test can lower it.

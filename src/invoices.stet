@@ -7,15 +7,16 @@ import json { Json }
 import sql { Row }
 import server/db { Page, Tx }
 import server/http { Created, SignedIn }
+import server/row
 import server/row_ids { Id }
 import server/verbs { Verbs }
 import ./access { Carriers, Invoices, Turn }
 import ./audit { Amount, BilledParts, Reason }
 import ./bulk
 import ./carriers
-import ./contracts { Naira }
 import ./fields { Paging, Reference }
 import ./line_figures
+import ./money { Naira }
 import ./reconcile
 import ./settlement { Settlement }
 import ./turns
@@ -25,6 +26,7 @@ pub fn add_routes(edit router: http.Router<Text>) {
   router.change("POST /carriers/:id/invoices", add_invoice)
   router.query("GET /carriers/:id/invoices", list_invoices)
   router.with(bulk.limits, group => {
+    group.query("GET /invoices/:id", show_balance)
     group.write("POST /invoices/:id/lines", upload)
     group.query("GET /invoices/:id/lines", list_lines)
     group.write("POST /invoices/:id/cancel", post_cancel)
@@ -74,6 +76,40 @@ pub fn get_standing(edit tx: Tx, id: Id<Invoices>) -> Invoice {
   invoice = get(edit tx, id)
   if invoice.is_canceled { fail error.conflict(code: "invoice_canceled") }
   invoice
+}
+
+// Nothing on a canceled invoice is either accepted or disputed.
+data Totals is Json, Row {
+  lines: Int,
+  billed: Naira,
+  accepted: Naira,
+  disputed: Naira,
+  shares: format.Flat<Settlement>,
+  payable: Naira,
+}
+
+// `raised` is what the notices so far have disputed.
+data Balance is Json { invoice: Invoice, totals: Totals, raised: Naira }
+
+fn show_balance(_: SignedIn<Text>, edit tx: Tx, id: Id<Invoices>) -> Balance {
+  invoice = get(edit tx, id)
+  totals = row.required(tx.one<Totals>("""
+    select
+      count(*) as lines,
+      coalesce(sum(amount), 0) as billed,
+      coalesce(sum(amount - disputed) filter (where not {invoice.is_canceled}), 0) as accepted,
+      coalesce(sum(disputed), 0) as disputed,
+      coalesce(sum(recovered), 0) as recovered,
+      coalesce(sum(written_off), 0) as written_off,
+      coalesce(sum(open), 0) as open,
+      coalesce(sum(overcredited), 0) as overcredited,
+      coalesce(sum(amount - disputed + written_off) filter (where not {invoice.is_canceled}), 0) as payable
+    from {access.lines()} where invoice_id = {id}
+    """))
+  raised = row.required(
+    tx.one<Naira>("select coalesce(sum(amount), 0) from {access.notices()} where invoice_id = {id}")
+  )
+  Balance { invoice, totals, raised }
 }
 
 fn post_cancel(

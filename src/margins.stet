@@ -10,7 +10,7 @@ import server/verbs { Verbs }
 import ./access { Campaigns }
 import ./bulk
 import ./campaigns { Campaign }
-import ./contracts { Naira }
+import ./money { Naira }
 
 pub fn add_routes(edit router: http.Router<Text>) {
   router.with(bulk.limits, group => {

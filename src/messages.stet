@@ -12,9 +12,9 @@ import ./assessment { Figures }
 import ./audit { Reason }
 import ./bulk
 import ./campaigns
-import ./contracts { Naira }
 import ./fields { Paging }
 import ./line_figures { AttemptKey }
+import ./money { Naira }
 import ./outcome { Outcome, Parts, Status }
 import ./settlement { Settlement }
 

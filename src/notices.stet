@@ -3,7 +3,6 @@
 // notices raised. A notice is final, so a late receipt that justifies a charge is a negative line
 // in the next one, and a new reason for the same amount is a line of 0.
 import error
-import format
 import json { Json }
 import sql { Row, Rows }
 import server/db { Page, Tx }
@@ -14,54 +13,18 @@ import server/verbs { Verbs }
 import ./access { Carriers, Invoices, Notices, Turn }
 import ./audit { Reason }
 import ./bulk
-import ./contracts { Naira }
 import ./documents { Due, Issued }
 import ./fields { Paging }
-import ./invoices { Invoice }
-import ./settlement { Settlement }
+import ./invoices
+import ./money { Naira }
 import ./turns
 
 pub fn add_routes(edit router: http.Router<Text>) {
   router.read("GET /disputes", list_notices)
   router.with(bulk.limits, group => {
-    group.query("GET /invoices/:id", show_balance)
     group.write("POST /invoices/:id/disputes", post_notice)
     group.query("GET /disputes/:id/lines", list_lines)
   })
-}
-
-// Nothing on a canceled invoice is either accepted or disputed.
-data Totals is Json, Row {
-  lines: Int,
-  billed: Naira,
-  accepted: Naira,
-  disputed: Naira,
-  shares: format.Flat<Settlement>,
-  payable: Naira,
-}
-
-// `raised` is what the notices so far have disputed.
-data Balance is Json { invoice: Invoice, totals: Totals, raised: Naira }
-
-fn show_balance(_: SignedIn<Text>, edit tx: Tx, id: Id<Invoices>) -> Balance {
-  invoice = invoices.get(edit tx, id)
-  totals = row.required(tx.one<Totals>("""
-    select
-      count(*) as lines,
-      coalesce(sum(amount), 0) as billed,
-      coalesce(sum(amount - disputed) filter (where not {invoice.is_canceled}), 0) as accepted,
-      coalesce(sum(disputed), 0) as disputed,
-      coalesce(sum(recovered), 0) as recovered,
-      coalesce(sum(written_off), 0) as written_off,
-      coalesce(sum(open), 0) as open,
-      coalesce(sum(overcredited), 0) as overcredited,
-      coalesce(sum(amount - disputed + written_off) filter (where not {invoice.is_canceled}), 0) as payable
-    from {access.lines()} where invoice_id = {id}
-    """))
-  raised = row.required(
-    tx.one<Naira>("select coalesce(sum(amount), 0) from {access.notices()} where invoice_id = {id}")
-  )
-  Balance { invoice, totals, raised }
 }
 
 data Notice is Json, Row {

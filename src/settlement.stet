@@ -2,7 +2,7 @@
 // settled, so this is always worked out again from what the line is disputed for now.
 import json { Json }
 import sql { Row }
-import ./contracts { Naira }
+import ./money { Naira }
 
 pub data Settlement is Json, Row {
   recovered: Naira,     // The carrier has credited it.

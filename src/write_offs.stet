@@ -11,10 +11,10 @@ import server/verbs { Verbs }
 import ./access { Invoices, Turn, WriteOffs }
 import ./audit { Reason }
 import ./bulk
-import ./contracts { Naira }
 import ./documents { Due, Issued }
 import ./fields { Paging }
 import ./invoices
+import ./money { Naira }
 import ./reconcile
 import ./turns
 
