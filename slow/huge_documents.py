@@ -8,15 +8,11 @@ from decimal import Decimal
 from pathlib import Path
 
 sys.path.insert(0, str(Path(__file__).resolve().parent.parent / "test"))
-from harness import PORTS, call, files, servers_on
+from harness import PORTS, call, send_new, servers_on, set_up
 
 MOST_LINES = 2_000_000
 LINES_BILLED = int(os.environ.get("LINES_BILLED", MOST_LINES + 1))
 MESSAGES = MOST_LINES + 1
-
-
-def send(path, header, rows):
-    assert sum(call("POST", *file)["added"] for file in files(path, header, rows)) == len(rows)
 
 
 def issue_all(path, due, price):
@@ -31,18 +27,9 @@ def issue_all(path, due, price):
     return issued
 
 
-def set_up():
-    call("POST", "/customers", {"name": "Eko Bank"})
-    call("POST", "/customers/1/contracts", {"name": "2027", "rule": "delivered", "price_per_part": 6})
-    call("POST", "/carriers", {"name": "MTN"})
-    call("POST", "/carriers/1/routes", {"name": "d", "rule": "delivered", "price_per_part": 2})
-    call("POST", "/campaigns", {"name": "March", "contract_id": 1})
-    call("POST", "/carriers/1/invoices", {"number": "N1"})
-
-
 def settle_a_huge_invoice():
     price = Decimal("2.05")
-    send("/invoices/1/lines", "item,reference,parts,amount", [f"{n + 1},x{n},1,{price}" for n in range(LINES_BILLED)])
+    send_new("/invoices/1/lines", [f"{n + 1},x{n},1,{price}" for n in range(LINES_BILLED)])
     for kind in ["disputes", "write-offs"]:
         for number, before in issue_all(f"/invoices/1/{kind}", LINES_BILLED, price):
             assert call("GET", f"/{kind}/{number}/lines?limit=1")["items"][0]["item"] == before + 1
@@ -52,12 +39,12 @@ def settle_a_huge_invoice():
 
 def refund_a_huge_campaign():
     rows = [f"{n},1,d,{n},2027-03-01T09:00:00+01:00" for n in range(MESSAGES)]
-    send("/campaigns/1/attempts", "message,parts,route,reference,sent_at", rows)
+    send_new("/campaigns/1/attempts", rows)
     issue_all("/campaigns/1/credit-notes", MESSAGES, 6)
     assert call("GET", "/campaigns/1/margin")["credited"] == 6 * MESSAGES
 
 
 with servers_on(PORTS[:1]):
-    set_up()
+    set_up(price=6, routes=[("d", "delivered", 2)])
     settle_a_huge_invoice()
     refund_a_huge_campaign()

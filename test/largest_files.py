@@ -5,29 +5,15 @@
 import os
 from concurrent.futures import ThreadPoolExecutor
 
-from harness import PORTS, call, files, servers_on
+from harness import PORTS, call, count_items, files, send, send_new, servers_on, set_up
 
 MESSAGES = int(os.environ.get("MESSAGES", 40_000))
 REFERENCE_SIZE = int(os.environ.get("REFERENCE_SIZE", 200))
 WHEN = "2027-03-01T09:00:00+01:00"
 
 
-def count_items(path):
-    count, after = 0, ""
-    while after is not None:
-        page = call("GET", f"{path}?after={after}")
-        count, after = count + len(page["items"]), page.get("next")
-    return count
-
-
 def settle():
-    call("POST", "/customers", {"name": "Eko Bank"})
-    call("POST", "/customers/1/contracts", {"name": "2027", "rule": "delivered", "price_per_part": 5})
-    call("POST", "/carriers", {"name": "MTN"})
-    call("POST", "/carriers/1/routes", {"name": "direct", "rule": "delivered", "price_per_part": 2.25})
-    call("POST", "/carriers/1/routes", {"name": "backup", "rule": "sent", "price_per_part": 3})
-    call("POST", "/campaigns", {"name": "March", "contract_id": 1})
-    call("POST", "/carriers/1/invoices", {"number": "N1"})
+    set_up(price=5, routes=[("direct", "delivered", 2.25), ("backup", "sent", 3)])
 
     # Each message has two parts. Of every four, two arrive, one arrives on a retry, and one is lost.
     # The carrier bills every first attempt, delivered or not, and none of the retries.
@@ -42,9 +28,9 @@ def settle():
             receipts += [f"{retry},{part},delivered,{WHEN}" for part in (1, 2)]
 
     uploads = [
-        *files("/campaigns/1/attempts", "message,parts,route,reference,sent_at", attempts),
-        *files("/carriers/1/receipts", "reference,part,status,reported_at", receipts),
-        *files("/invoices/1/lines", "item,reference,parts,amount", lines),
+        *files("/campaigns/1/attempts", attempts),
+        *files("/carriers/1/receipts", receipts),
+        *files("/invoices/1/lines", lines),
     ]
     with ThreadPoolExecutor(4) as senders:
         replies = senders.map(lambda i: call("POST", *uploads[i], port=PORTS[i % 2]), range(len(uploads)))
@@ -65,8 +51,7 @@ def settle():
 
     # The carrier credits 1.00 on every line, disputed or not, and the rest is written off.
     credits = [f"{'CN'.ljust(REFERENCE_SIZE, 'x')},{n + 1},1" for n in range(MESSAGES)]
-    credit_files = files("/invoices/1/carrier-credits", "note,item,amount", credits)
-    assert sum(call("POST", *file)["added"] for file in credit_files) == MESSAGES
+    send_new("/invoices/1/carrier-credits", credits)
     assert count_items("/invoices/1/carrier-credits") == MESSAGES
     assert call("POST", "/invoices/1/write-offs")["amount"] == 7 * fours
     assert count_items("/write-offs/1/lines") == 2 * fours
@@ -79,8 +64,8 @@ def settle():
     assert call("POST", "/invoices/1/disputes")["amount"] == -9 * fours
     assert call("GET", "/margins")["items"][0]["totals"]["not_invoiced"] == 15 * fours
 
-    withdrawals = files("/campaigns/1/withdrawn-attempts", "message,parts,route,reference,sent_at", attempts)
-    assert sum(call("POST", *file)["withdrawn"] for file in withdrawals) == len(attempts)
+    replies = send("/campaigns/1/withdrawn-attempts", attempts)
+    assert sum(reply["withdrawn"] for reply in replies) == len(attempts)
     assert count_items("/campaigns/1/withdrawn-attempts") == len(attempts)
     assert count_items("/campaigns/1/messages") == 0
     assert call("POST", "/campaigns/1/credit-notes")["amount"] == -10 * fours

@@ -4,7 +4,7 @@
 # weeks. This counts the rows that the database reads, which unlike a time is the same on any machine.
 import time
 
-from harness import PORTS, call, files, servers_on, sql
+from harness import PORTS, add_campaign_and_invoice, add_carrier, add_customer, call, count_items, send, servers_on, sql
 
 MESSAGES = 4000
 WHEN = "2027-03-01T09:00:00Z"
@@ -21,14 +21,8 @@ def rows_read_so_far():
         select (select sum(seq_tup_read) from pg_stat_user_tables) + (select sum(idx_tup_read) from pg_stat_user_indexes)"""))
 
 
-def upload(path, header, rows):
-    for file in files(path, header, rows):
-        call("POST", *file)
-
-
 def send_attempts(n, messages, to="attempts"):
-    rows = [f"m{i},1,{n},r{i},{WHEN}" for i in messages]
-    upload(f"/campaigns/{n}/{to}", "message,parts,route,reference,sent_at", rows)
+    send(f"/campaigns/{n}/{to}", [f"m{i},1,{n},r{i},{WHEN}" for i in messages])
 
 
 def withdraw(n, messages):
@@ -37,15 +31,15 @@ def withdraw(n, messages):
 
 def send_receipts(n, messages):
     rows = [f"r{i},1,{'failed' if i % 2 else 'delivered'},{WHEN}" for i in messages]
-    upload(f"/carriers/{n}/receipts", "reference,part,status,reported_at", rows)
+    send(f"/carriers/{n}/receipts", rows)
 
 
 def send_lines(n, messages):
-    upload(f"/invoices/{n}/lines", "item,reference,parts,amount", [f"{i},r{i},1,2" for i in messages])
+    send(f"/invoices/{n}/lines", [f"{i},r{i},1,2" for i in messages])
 
 
 def send_credits(n, messages):
-    upload(f"/invoices/{n}/carrier-credits", "note,item,amount", [f"CN1,{i},1" for i in messages])
+    send(f"/invoices/{n}/carrier-credits", [f"CN1,{i},1" for i in messages])
 
 
 UPLOADS = [send_attempts, send_receipts, send_lines]
@@ -53,21 +47,16 @@ UPLOADS = [send_attempts, send_receipts, send_lines]
 
 def settle(n):
     """Adds carrier, campaign, invoice, note and notice n. Every other message is lost, and all are billed."""
-    call("POST", "/carriers", {"name": f"{n}"})
-    call("POST", f"/carriers/{n}/routes", {"name": f"{n}", "rule": "delivered", "price_per_part": 2})
-    call("POST", "/campaigns", {"name": f"{n}", "contract_id": 1})
-    call("POST", f"/carriers/{n}/invoices", {"number": "N1"})
-    for send in UPLOADS:
-        send(n, range(1, MESSAGES + 1))
+    add_carrier(f"{n}", [(f"{n}", "delivered", 2)])
+    add_campaign_and_invoice(f"{n}", carrier=n)
+    for upload in UPLOADS:
+        upload(n, range(1, MESSAGES + 1))
     call("POST", f"/campaigns/{n}/credit-notes")
     call("POST", f"/invoices/{n}/disputes")
 
 
 def read_list(path, items):
-    count, after = 0, ""
-    while after is not None:
-        page = call("GET", f"{path}{'&' if '?' in path else '?'}limit=100&after={after}")
-        count, after = count + len(page["items"]), page.get("next")
+    count = count_items(f"{path}{'&' if '?' in path else '?'}limit=100")
     assert count == items, (path, count)
 
 
@@ -87,8 +76,7 @@ def expect_to_read(most, action, *arguments):
 with servers_on(PORTS[:1]):
     for table in sql("select relname from pg_stat_user_tables").split():
         sql(f"alter table {table} set (autovacuum_enabled = false)")
-    call("POST", "/customers", {"name": "Eko Bank"})
-    call("POST", "/customers/1/contracts", {"name": "2027", "rule": "delivered", "price_per_part": 5})
+    add_customer(price=5)
     settle(1)
     send_credits(1, range(1, MESSAGES + 1))
     call("POST", "/invoices/1/write-offs")
@@ -118,8 +106,8 @@ for path in ["/campaigns/2/margin", "/margins", "/invoices/2"]:
 
 # What's about a few messages mustn't read the rest. Half of each file is sent for the second time.
 expect_to_read(MESSAGES // 2, call, "GET", "/campaigns/2/messages/m1")
-for send in [*UPLOADS, send_credits]:
-    expect_to_read(MESSAGES // 2, send, 2, range(MESSAGES - 9, MESSAGES + 11))
+for upload in [*UPLOADS, send_credits]:
+    expect_to_read(MESSAGES // 2, upload, 2, range(MESSAGES - 9, MESSAGES + 11))
 expect_to_read(MESSAGES // 2, withdraw, 2, range(MESSAGES + 1, MESSAGES + 21))
 
 expect_to_read(100 * MESSAGES, call, "POST", "/invoices/2/cancel")

@@ -7,11 +7,10 @@ import time
 from concurrent.futures import ThreadPoolExecutor
 from contextlib import contextmanager
 
-from harness import PORTS, call, servers_on, sql
+from harness import PORTS, add_campaign_and_invoice, add_carrier, add_customer, call, send, servers_on, sql
 
 TURN_LOCK = 0x5E771E  # As in src/access.stet.
 WRITERS = 20
-LINES = "item,reference,parts,amount\n1,a,1,3"
 
 
 def wait_for_lock(is_granted):
@@ -32,36 +31,34 @@ def turn_held():
         yield
 
 
-def add_campaign_and_invoice(n):
-    call("POST", "/campaigns", {"name": f"{n}", "contract_id": 1})
-    call("POST", f"/campaigns/{n}/attempts", f"message,parts,route,reference,sent_at\nm,1,d,r{n},2027-03-01T09:00:00Z")
-    call("POST", "/carriers/1/invoices", {"number": f"{n}"})
+def write(path, rows):
+    """Uploads the rows, or sends no body if there's no file to send."""
+    return call("POST", path) if rows is None else send(path, rows)
 
 
 with servers_on(PORTS[:1]), ThreadPoolExecutor(WRITERS + 1) as callers:
-    call("POST", "/customers", {"name": "Eko Bank"})
-    call("POST", "/customers/1/contracts", {"name": "2027", "rule": "delivered", "price_per_part": 5})
-    call("POST", "/carriers", {"name": "MTN"})
-    call("POST", "/carriers/1/routes", {"name": "d", "rule": "sent", "price_per_part": 1})
+    add_customer(price=5)
+    add_carrier("MTN", [("d", "sent", 1)])
     ids = range(1, WRITERS + 1)
     for n in ids:
-        add_campaign_and_invoice(n)
+        add_campaign_and_invoice(f"{n}")
+        send(f"/campaigns/{n}/attempts", [f"m,1,d,r{n},2027-03-01T09:00:00Z"])
 
-    for path, body in [
-        ("/invoices/{}/lines", LINES),
+    for path, rows in [
+        ("/invoices/{}/lines", ["1,a,1,3"]),
         ("/campaigns/{}/credit-notes", None),
         ("/invoices/{}/disputes", None),
         ("/invoices/{}/write-offs", None),
-        ("/invoices/{}/carrier-credits", "note,item,amount\nCN1,1,1"),
+        ("/invoices/{}/carrier-credits", ["CN1,1,1"]),
         ("/invoices/{}/cancel", None),
-        ("/campaigns/{}/withdrawn-attempts", "message,parts,route,reference,sent_at"),
+        ("/campaigns/{}/withdrawn-attempts", []),
     ]:
         with turn_held():
-            writes = [callers.submit(call, "POST", path.format(n), body) for n in ids]
+            writes = [callers.submit(write, path.format(n), rows) for n in ids]
             wait_for_lock(is_granted=False)
             time.sleep(1)  # For the rest to arrive.
             read = callers.submit(call, "GET", "/campaigns/1/margin")
             assert read.result(timeout=20)["cost"] == 1
-            assert not any(write.done() for write in writes)
-        for write in writes:
-            write.result()
+            assert not any(each.done() for each in writes)
+        for each in writes:
+            each.result()
