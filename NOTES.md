@@ -46,7 +46,6 @@ None.
 - When an invoice is canceled, its next notices withdraw all that was raised on it. Its credits and write-offs are still listed, but count for nothing, and don't pass to an invoice that replaces it.
 - A carrier's credit needs no notice, and may be for a line that isn't disputed. One of its credit notes may cover several lines and invoices.
 - A row of credits may be for any amount, even 0 or less. The file gets 409 if it gives a note and item another amount (`credit_taken`), names a line that the invoice doesn't have (`unknown_item`), or is for a canceled invoice (`invoice_canceled`). So it does if, after all of it, a line's credits would add up to less than nothing or more than it billed (`credit_out_of_range`).
-- A margin counts credits that are due but not issued, what carriers are owed but haven't invoiced, and what's written off. It leaves out what's open, which `margin_if_disputes_fail` counts.
 
 ### Notes, notices and write-offs
 - A note has no line when only a message's outcome has changed, as when a refunded one goes from `pending` to `failed`, or one that was never refunded is withdrawn.
@@ -54,7 +53,6 @@ None.
 - A write-off takes from each line what's open, less any of its dispute beyond what stands raised by notices. Its lines keep the reason that each then had. An empty `?reason=` gets 400, as an unknown one does, and isn't taken to mean every reason.
 - A write-off never lapses. It's what an admin gave up on that line, whatever the line is disputed for later, even for another reason or before a notice has raised it.
 - A write-off's `remaining` counts only the lines that it could have taken, so none that has another reason or isn't raised yet.
-- A repeated idempotency key gets the first answer, so asking for the next note, notice or write-off needs a new key.
 - Asking for a note or a notice when nothing has changed, or a write-off when there's nothing to take, gets 409 `nothing_to_issue`.
 
 ### Requests
