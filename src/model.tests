@@ -1,7 +1,7 @@
-// A slow, plain model of the service, which main.tests compares it with. It's written from SPEC.md
-// and NOTES.md, and calls none of the program's code. Its amounts are in ten-thousandths of a
-// naira, its times are in hours, and it shows each row of a reply as its fields with spaces between
-// them.
+// A slow, plain model of the service, which scenes/histories.tests compares it with. It's written
+// from SPEC.md and NOTES.md, and calls none of the program's code. Its amounts are in
+// ten-thousandths of a naira, its times are in hours, and it shows each row of a reply as its
+// fields with spaces between them.
 
 pub data Try {
   campaign: Int,
