@@ -4,8 +4,8 @@ import tasks
 import ../main
 import ./helpers/faults { fail_and_retry }
 import ./helpers/replies {
-  both_margins, counts, fields_of, invoice_totals, item_shows, items_where, margin_of, rows_of,
-  shares,
+  both_margins, counts, expect_refusal, fields_of, invoice_totals, item_shows, items_where,
+  margin_of, rows_of, shares,
 }
 import ./helpers/requests { send_attempts, send_credits, send_lines, send_receipts }
 import ./helpers/set_up {
@@ -85,7 +85,7 @@ test "a file with one bad credit is refused whole, and only its totals have to b
       ("CN2,2,922337203685477", "credit_out_of_range"),  // The total doesn't fit in a Naira.
     ] {
       refusal = send_credits(ada, ["CN2,3,1", bad])
-      expect refusal.status() == 409 and refusal.text_at("code") == code
+      expect_refusal(refusal, 409, code)
     }
 
     for bad in [

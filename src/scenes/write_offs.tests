@@ -6,7 +6,8 @@ import server/scenarios { TestClient }
 import ../main
 import ./helpers/faults { fail_and_retry, race }
 import ./helpers/replies {
-  both_margins, column, fields_of, invoice_totals, item_shows, margin_of, rows_of, shares,
+  both_margins, column, expect_refusal, fields_of, invoice_totals, item_shows, margin_of, rows_of,
+  shares,
 }
 import ./helpers/requests {
   cancel_invoice, issue_notice, send_attempts, send_credits, send_lines, send_receipts, withdraw,
@@ -110,7 +111,7 @@ test "nothing on a canceled invoice is settled or payable, but what was recorded
     expect invoice_totals(ada, "{shares} payable") == "0 0 0 0 0"
     expect margin_of(ada, "totals.not_invoiced cost margin") == "2 2 4"
     refusal = send_credits(ada, ["CN2,3,1"])
-    expect refusal.status() == 409 and refusal.text_at("code") == "invoice_canceled"
+    expect_refusal(refusal, 409, "invoice_canceled")
     expect write_off(admin()).text_at("code") == "nothing_to_issue"
     expect column(ada.get("/invoices/1/carrier-credits"), "item") == "2 4"
     expect column(ada.get("/invoices/1/write-offs"), "amount") == "1 3"
